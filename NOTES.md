@@ -1,0 +1,23 @@
+# Notes
+
+## Open questions about the spec
+- **What if a valve turns out to be stuck after a crew has been cleared to dig?** The spec offers a
+  wider plan or a postponement, but postponing reopens valves onto a pipe that may be cut. So the
+  clearance is withdrawn, and if no wider plan is allowed the job is *halted* with its valves shut.
+- **Is "supplied" about pressure?** Here a building has water if any open route joins it to a source.
+  Pressure, flow and one-way valves aren't modelled.
+- **Is the household limit for each job, or for all together?** It's taken to be for all together.
+- **Is a section one pipe?** It's taken to be one. A longer run is listed as several sections.
+- **Who may use the service?** One server is one utility, with one network. The operator names a
+  planner, who adds the crews. Nobody can sign themselves up.
+
+## Rules that must always hold
+1. A protected building never loses water, whichever of the crews' valves are shut at the moment.
+2. No more households are without water than the limit allows, counting every job together.
+3. A crew is cleared to dig only while it has confirmed every valve around its section shut, and
+   none of those is known to be stuck.
+4. Nobody is told to open a valve that another job needs, or to shut one that's being opened.
+5. No valve is forgotten: one that a crew was told to shut counts as shut until it's confirmed open.
+6. Two crews never have the same section.
+
+## Other rules
