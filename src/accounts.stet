@@ -1,5 +1,7 @@
-// Logging in and out.
-import server/http { Anyone, NoLimit, Request, Response, SignedIn }
+// Logging in and out, and the crews' accounts, which planners manage.
+import error
+import json
+import server/http { Anyone, Created, NoLimit, Reply, Request, Response, SignedIn, Staff }
 import server/members
 import server/verbs { Verbs }
 import ./state { database }
@@ -9,9 +11,13 @@ pub const planner_role = 1
 
 pub fn add_routes(edit router: http.Router<Text>) {
   router.write("POST /logout", log_out)
+  router.write("DELETE /crews/:name", remove_crew)
 
   // Hashing a password needs a longer time limit.
-  router.with(members.slow, group => group.write("POST /login", log_in))
+  router.with(members.slow, group => {
+    group.write("POST /login", log_in)
+    group.write("POST /crews", add_crew)
+  })
 }
 
 // server/members limits the rate of this itself.
@@ -21,4 +27,22 @@ fn log_in(_: Anyone<NoLimit>, request: Request) -> Response {
 
 fn log_out(caller: SignedIn<Text>, request: Request) -> Response {
   members.log_out(request, caller, database)
+}
+
+data NewCrew is json.Json { name: Text, password: Text }
+
+fn add_crew(planner: Staff<Text>, request: Request, new: NewCrew) -> Response {
+  password = members.hash_password(new.password, database)
+  database.write(request, planner, (_, tx) => {
+    members.add_account(edit tx, new.name, password, database).to_member().to_response(201)
+  })
+}
+
+fn remove_crew(planner: Staff<Text>, request: Request, name: Str) -> Response {
+  database.write(request, planner, (_, tx) => {
+    crew = error.found(tx.members.by_name(name))
+    if crew.role >= planner_role { fail error.not_found() }
+    members.remove_account(edit tx, crew.id, members.as_staff(planner), database)
+    http.empty(204)
+  })
 }

@@ -16,6 +16,12 @@ fn log_in(name: Str) -> TestClient {
     .with_login(anonymous().post("/login", "name={name}&password={name}+password", :form))
 }
 
+fn add_crew(planner: TestClient, name: Str) -> TestClient {
+  crew = json.object().put("name", name).put("password", "{name} password").finish()
+  expect planner.post("/crews", crew).status() == 201
+  log_in(name)
+}
+
 test "the planner's network survives a crash, and strangers can't see or change it" with scenarios {
   with_server(() => {
     planner = log_in("planner")
@@ -26,5 +32,21 @@ test "the planner's network survives a crash, and strangers can't see or change 
     kill()
     start([])
     expect planner.get("/network").body == json.encode(ring())
+  })
+}
+
+test "only a planner adds and removes crews, or changes the network" with scenarios {
+  with_server(() => {
+    planner = log_in("planner")
+    ann = add_crew(planner, "ann")
+    expect ann.get("/network").status() == 200
+    expect ann.put("/network", json.encode(ring())).status() == 403
+    expect ann.post("/crews", `{"name":"bo","password":"bo password"}`).status() == 403
+    expect ann.delete("/crews/ann").status() == 403
+    expect planner.post("/crews", `{"name":"ann","password":"another password"}`).status() == 409
+    expect planner.delete("/crews/planner").status() == 404
+
+    expect planner.delete("/crews/ann").status() == 204
+    expect ann.get("/network").status() == 401
   })
 }
