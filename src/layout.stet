@@ -1,0 +1,111 @@
+// How the pipes are joined, and where water can go.
+//
+// Pipes and junctions are both *parts*. They're numbered from 0, with the pipes first. A *region*
+// is a set of parts, written as a flag for each.
+
+// Where one end of a pipe meets a junction.
+pub data Joint { pipe: Size, junction: Size, valve: Text? }
+
+pub data Layout {
+  pipes: List<Text> = [],  // Each pipe's name.
+  joints: List<Joint> = [],
+  joints_at: List<List<Size>> = [],  // For each part, where its joints are in `joints`.
+  sources: List<Size> = [],
+}
+  where every source in sources { source < joints_at.size },
+    every part in 0..joints_at.size {
+      every at in joints_at[part] { at < joints.size }
+    },
+    every at, joint in joints {
+      joint.pipe < joints_at.size
+        and joint.junction < joints_at.size
+        and joints_at[joint.pipe].has(at)
+        and joints_at[joint.junction].has(at)
+    }
+
+pub fn Layout.part_count(self) -> Size { @joints_at.size }
+
+// Every joint between the region and the rest of the network has a valve that's shut.
+pub spec fn Layout.is_sealed(self, shut: Set<Text>, region: [Bool]) -> Bool {
+  region.size == @part_count() and every joint in @joints { holds(joint, shut, region) }
+}
+
+// No water crosses the edge of the region at this joint.
+spec fn holds(joint: Joint, shut: Set<Text>, region: [Bool]) -> Bool {
+  region.get(joint.pipe) == region.get(joint.junction)
+    or (joint.valve is some(valve) and shut.has(valve))
+}
+
+// What it means to be without water: the part is in a sealed region that has no source.
+pub spec fn Layout.is_cut_off(self, shut: Set<Text>, part: Int) -> Bool {
+  any region: List<Bool> {
+    @cuts_off(shut, region) and 0 <= part < region.size and region[part]
+  }
+}
+
+spec fn Layout.cuts_off(self, shut: Set<Text>, region: [Bool]) -> Bool {
+  @is_sealed(shut, region) and every source in @sources { not region[source] }
+}
+
+// No sealed region can separate the starts from any of the parts that were reached.
+spec fn Layout.is_joined(self, shut: Set<Text>, starts: [Size], reached: [Bool]) -> Bool {
+  every region: List<Bool> {
+    every side: Bool {
+      if @is_sealed(shut, region)
+          and every start in starts { start < region.size and region[start] == side } {
+        every part in 0..reached.size {
+          if reached[part] { region.get(part) == side }
+        }
+      }
+    }
+  }
+}
+
+// Returns the region that water would fill from the starts.
+fn Layout.flood(self, shut: Set<Text>, starts: [Size]) -> List<Bool> {
+  require every start in starts { start < @part_count() }
+  claim @is_sealed(shut, result) and @is_joined(shut, starts, result)
+  claim every start in starts { result[start] }
+
+  var reached = List.filled(@part_count(), false), pending = copy starts
+  for start in starts { reached[start] = true }
+
+  loop {
+    invariant reached.size == @part_count() and @is_joined(shut, starts, reached)
+    invariant every start in starts { reached[start] }
+    invariant every part in pending { part < reached.size and reached[part] }
+    invariant every joint in @joints {
+      holds(joint, shut, reached) or pending.has(joint.pipe) or pending.has(joint.junction)
+    }
+
+    part = pending.pop() else break
+    for done, at in @joints_at[part] {
+      invariant reached.size == @part_count() and @is_joined(shut, starts, reached)
+      invariant reached[part] and every start in starts { reached[start] }
+      invariant every other in pending { other < reached.size and reached[other] }
+      invariant every index, joint in @joints {
+        holds(joint, shut, reached)
+          or pending.has(joint.pipe)
+          or pending.has(joint.junction)
+          or @joints_at[part][done..].has(index)
+      }
+
+      joint = @joints[at]
+      if reached[joint.pipe] == reached[joint.junction] { continue }
+      if joint.valve is some(valve) and shut.has(valve) { continue }
+      next = if reached[joint.pipe] { joint.junction } else { joint.pipe }
+      reached[next] = true
+      pending.push(next)
+    }
+  }
+
+  reached
+}
+
+// Returns the region that has no water while these valves are shut.
+pub fn Layout.dry_parts(self, shut: Set<Text>) -> List<Bool> {
+  claim result.size == @part_count()
+  claim every part in 0..result.size { result[part] == @is_cut_off(shut, part) }
+
+  @flood(shut, @sources).map(is_wet => not is_wet)
+}
