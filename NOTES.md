@@ -21,3 +21,4 @@
 6. Two crews never have the same section.
 
 ## Other rules
+- A network is refused if some pipe has no route to a source, or one end of a pipe has two valves.

@@ -50,3 +50,12 @@ test "only a planner adds and removes crews, or changes the network" with scenar
     expect ann.get("/network").status() == 401
   })
 }
+
+test "a network with a mistake is refused, and the reply says where" with scenarios {
+  with_server(() => {
+    var drawing = ring()
+    drawing.valves[3].at = "C"
+    reply = log_in("planner").put("/network", json.encode(drawing))
+    expect reply.status() == 400 and reply.text_at("field") == "valves[3].at"
+  })
+}

@@ -2,6 +2,7 @@
 import server/http { Request, Response, SignedIn, Staff }
 import server/verbs { Verbs }
 import ./drawing { Drawing }
+import ./network { Network }
 import ./state { database }
 
 pub fn add_routes(edit router: http.Router<Text>) {
@@ -18,8 +19,10 @@ fn show_network(_: SignedIn<Text>, request: Request) -> Drawing {
 }
 
 fn set_network(planner: Staff<Text>, request: Request, drawing: Drawing) -> Response {
+  network = Frozen.of(Network.of(drawing))
   database.write(request, planner, (state, _) => {
     state.drawing = Frozen.of(drawing)
+    state.network = network
     http.empty(204)
   })
 }

@@ -3,8 +3,13 @@
 import server/saved_state { Tx }
 import server/store
 import ./drawing { Drawing }
+import ./network { Network }
 
-pub type State { pub drawing: Frozen<Drawing> = Frozen.of(Drawing.blank()) }
+pub type State {
+  pub drawing: Frozen<Drawing> = Frozen.of(Drawing.blank()),
+  pub network: Frozen<Network> = Frozen.of(Network {}),  // Made from the drawing.
+}
+
 pub State is store.Tables
 
 pub const database = saved_state.Database<State>.new()
