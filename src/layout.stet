@@ -109,3 +109,29 @@ pub fn Layout.dry_parts(self, shut: Set<Text>) -> List<Bool> {
 
   @flood(shut, @sources).map(is_wet => not is_wet)
 }
+
+// Returns the nearest working valves that isolate a part, or none if even shutting them all
+// wouldn't. That includes a valve that only leads to a dead end, whose water would drain back.
+pub fn Layout.boundary(self, working: Set<Text>, part: Size) -> Set<Text>? {
+  require part < @part_count()
+  claim (result is not none) == @is_cut_off(working, part)
+  claim if result is some(valves) {
+    @is_cut_off(valves, part) and every valve in valves { working.has(valve) }
+  }
+
+  zone = @flood(working, [part])
+  if @sources.any(source => zone[source]) { return none }
+
+  var valves = Set<Text>()
+  for done, joint in @joints {
+    invariant every valve in valves { working.has(valve) }
+    invariant every earlier in @joints[..done] { holds(earlier, valves, zone) }
+
+    if zone[joint.pipe] != zone[joint.junction] {
+      valves.add(joint.valve else panic("a flood only stops at a valve"))
+    }
+  }
+
+  prove @cuts_off(working, zone) and @cuts_off(valves, zone)
+  valves
+}

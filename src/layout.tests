@@ -22,3 +22,17 @@ test "water goes around a shut valve if there's another way" {
   expect dry_after(["b", "c"]) == [false, true, false, true]
   expect dry_after(["a", "c"]) == [true, true, false, true]
 }
+
+fn boundary_of(part: Size, working: [Text]) -> Set<Text>? {
+  twin_mains().boundary(Set.of(working), part)
+}
+
+test "a boundary is the nearest working valves" {
+  expect boundary_of(0, ["a", "b", "c"]) == Set<Text>.of(["a", "b"])
+  expect boundary_of(1, ["a", "b", "c"]) == Set<Text>.of(["b", "c"])
+  expect boundary_of(0, ["a", "c"]) == Set<Text>.of(["a", "c"])
+}
+
+test "a pipe that's joined to a source by no working valve has no boundary" {
+  expect boundary_of(0, ["b", "c"]) is none
+}
