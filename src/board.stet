@@ -1,0 +1,137 @@
+// The active jobs and the valves that they hold. Only this module can change them, and each of its
+// steps is proved to keep the rules in board_rules.stet.
+part board_rules
+
+import ./network { Network }
+import ./supply { Harm }
+
+// These keep every change short, since other writers wait for it.
+pub const max_jobs = 100
+pub const max_boundary_valves = 100
+
+pub type Stage = closing | digging | reopening
+
+pub data Job {
+  pipe: Size,
+  stage: Stage = :closing,
+
+  // The valves that may be shut on this job's account. While it's reopening, they're the ones that
+  // its crew has yet to open.
+  held: Set<Text>,
+
+  boundary: Set<Text>,  // The valves that isolate the pipe.
+}
+
+pub type Board {
+  pub readonly jobs: Map<Text, Job> = Map(),
+  pub readonly stuck: Set<Text> = Set(),  // The valves that can't be relied on to shut.
+}
+
+// Why a pipe can't be isolated now.
+pub type Obstacle = no_isolation | too_many_valves | valve_being_opened(Text) | harm(Harm)
+
+// Why a step isn't allowed.
+pub table Refusal | message: Str {
+  section_taken   | "another job has this section"
+  too_many_jobs   | "too many jobs are active"
+}
+
+// The valves that the jobs which pass the test hold.
+pub fn Board.held_by(self, is_wanted: fn(Text, Job) -> Bool) -> Set<Text> {
+  claim every valve: Text {
+    result.has(valve) == any id, job in @jobs { is_wanted(id, job) and job.held.has(valve) }
+  }
+
+  var valves = Set<Text>()
+  for id, job in @jobs {
+    if is_wanted(id, job) { valves.add_all(job.held) }
+  }
+
+  valves
+}
+
+// All the valves that may be shut.
+pub fn Board.held(self) -> Set<Text> {
+  claim every valve: Text { result.has(valve) == @holds(valve) }
+
+  @held_by((_, _) => true)
+}
+
+pub fn Board.job_on(self, pipe: Size) -> Text? {
+  claim if result is none {
+    every _, job in @jobs { job.pipe != pipe }
+  }
+
+  for id, job in @jobs {
+    if job.pipe == pipe { return id }
+  }
+
+  none
+}
+
+// What a plan needs to know about the valves. One survey serves for trying many pipes.
+type Survey { working: Set<Text>, held: Set<Text>, being_opened: Set<Text> }
+
+fn Board.survey(self, network: Network) -> Survey {
+  Survey {
+    working: network.valves.difference(@stuck),
+    held: @held(),
+    being_opened: @held_by((_, job) => job.stage is :reopening),
+  }
+}
+
+fn Survey.plan(self, network: Network, pipe: Size) -> Set<Text> {
+  boundary = network.layout.boundary(@working, pipe) else fail Obstacle.no_isolation
+  if boundary.size > max_boundary_valves { fail Obstacle.too_many_valves }
+
+  // The crew that was told to open such a valve could do so after this one had shut it.
+  for valve in boundary {
+    if @being_opened.has(valve) { fail Obstacle.valve_being_opened(valve) }
+  }
+
+  if supply.harm(network, @held.union(boundary)) is some(harm) { fail Obstacle.harm(harm) }
+  boundary
+}
+
+// Returns the valves that would isolate the pipe, or fails with the Obstacle to shutting them.
+pub fn Board.plan(self, network: Network, pipe: Size) -> Set<Text> {
+  claim if succeeds { network.layout.is_cut_off(result, pipe) }
+  claim if succeeds { @may_also_shut(network, result) }
+
+  survey = @survey(network)
+  boundary = survey.plan(network, pipe)
+  spec all = survey.held.union(boundary)
+  prove every shut: Set<Text> {
+    if every valve in shut { @holds(valve) or boundary.has(valve) } {
+      supply.is_harmless(network, shut)
+    }
+  } by {
+    supply.fewer_valves_do_no_more_harm(network, shut, all)
+  }
+
+  boundary
+}
+
+// Returns the first of the pipes that's free and can be isolated now.
+pub fn Board.first_available(self, network: Network, pipes: [Size]) -> Size? {
+  survey = @survey(network)
+  for pipe in pipes {
+    if @job_on(pipe) is not none { continue }
+    _ = survey.plan(network, pipe) catch _ { continue }
+    return pipe
+  }
+
+  none
+}
+
+// Adds a job for the pipe, under an id that's new.
+pub fn Board.grant(edit self, network: Network, id: Str, pipe: Size) {
+  require not @jobs.has(id)
+  claim if (old self).is_sound(network) { @is_sound(network) }
+  claim @holds_all_of(old self)
+
+  if @job_on(pipe) is not none { fail Refusal.section_taken }
+  if @jobs.size >= max_jobs { fail Refusal.too_many_jobs }
+  boundary = @plan(network, pipe)
+  @jobs[id] = Job { pipe, held: boundary, boundary }
+}

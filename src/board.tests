@@ -1,0 +1,37 @@
+import ./samples { ring }
+
+// A board on the ring, whose jobs are named for their pipes.
+type Site { network: Network, board: Board = Board {} }
+
+fn site_with_limit(limit: Int) -> Site { Site { network: Network.of(ring(limit)) } }
+
+fn Site.grant(edit self, pipe: Str) { @board.grant(@network, pipe, @network.pipe_parts[pipe]) }
+
+fn valves(names: Str) -> Set<Text> { Set.of(names.words().map(name => Text(name))) }
+
+test "a job gets the valves around its pipe, and nobody else gets that pipe" {
+  var site = site_with_limit(60)
+  site.grant("north")
+  expect site.board.jobs["north"].boundary == valves("north-A north-B")
+  expect site.board.grant(site.network, "again", 1) fails Refusal.section_taken
+}
+
+test "a claim is judged together with the jobs that are active" {
+  var site = site_with_limit(999)
+  expect site.grant("east") fails Obstacle.harm(:protected_building("hospital"))
+  site.grant("west")
+  expect site.grant("south") fails Obstacle.harm(:protected_building("hospital"))
+
+  site = site_with_limit(29)
+  site.grant("west")
+  expect site.grant("north") fails Obstacle.harm(:too_many_households(30))
+}
+
+test "the first available pipe is the first that's free and harmless" {
+  var site = site_with_limit(60)
+  (west, east, south, lane) = (0, 2, 3, 4)
+  expect site.board.first_available(site.network, [east, west, south]) == west
+  site.grant("west")
+  expect site.board.first_available(site.network, [east, west, south]) is none
+  expect site.board.first_available(site.network, [east, west, south, lane]) == lane
+}

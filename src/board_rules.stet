@@ -1,0 +1,60 @@
+// The rules in NOTES.md, as statements about a board.
+part of board
+
+pub spec fn Board.is_sound(self, network: Network) -> Bool {
+  @keeps_supply(network) and @isolates_every_job(network) and @keeps_jobs_apart()
+}
+
+pub spec fn Board.holds(self, valve: Text) -> Bool {
+  any _, job in @jobs { job.held.has(valve) }
+}
+
+// Rules 1 and 2. Whichever of the held valves are really shut, nobody is harmed.
+spec fn Board.keeps_supply(self, network: Network) -> Bool {
+  every shut: Set<Text> {
+    if every valve in shut { @holds(valve) } { supply.is_harmless(network, shut) }
+  }
+}
+
+// Until a job reopens, it holds valves that isolate its pipe.
+spec fn Board.isolates_every_job(self, network: Network) -> Bool {
+  every _, job in @jobs {
+    if job.stage is not :reopening {
+      network.layout.is_cut_off(job.boundary, job.pipe)
+        and every valve in job.boundary { job.held.has(valve) }
+    }
+  }
+}
+
+// Rules 4 and 6. No other job holds a valve that's being opened, or has the same pipe.
+spec fn Board.keeps_jobs_apart(self) -> Bool {
+  every id, job in @jobs {
+    every other_id, other in @jobs {
+      if id != other_id {
+        job.pipe != other.pipe
+          and (job.stage is not :reopening or every valve in job.held { not other.held.has(valve) })
+      }
+    }
+  }
+}
+
+// Rule 5, for every step but a confirmed opening.
+pub spec fn Board.holds_all_of(self, earlier: Board) -> Bool {
+  every valve: Text {
+    if earlier.holds(valve) { @holds(valve) }
+  }
+}
+
+// What a new plan has to meet.
+spec fn Board.may_also_shut(self, network: Network, valves: Set<Text>) -> Bool {
+  (every _, job in @jobs {
+    if job.stage is :reopening {
+      every valve in valves { not job.held.has(valve) }
+    }
+  })
+    and every shut: Set<Text> {
+      if every valve in shut { @holds(valve) or valves.has(valve) } {
+        supply.is_harmless(network, shut)
+      }
+    }
+}
