@@ -22,3 +22,6 @@
 
 ## Other rules
 - A network is refused if some pipe has no route to a source, or one end of a pipe has two valves.
+- While jobs are active, a new network must have the same valves, and the same pipes and sources in
+  the same order. Its buildings and limit may differ, if the active jobs still keep rules 1 and 2.
+- A new network must have every pipe that's listed for renewal.

@@ -2,6 +2,7 @@
 // steps is proved to keep the rules in board_rules.stet.
 part board_rules
 
+import server/store
 import ./network { Network }
 import ./supply { Harm }
 
@@ -27,6 +28,10 @@ pub type Board {
   pub readonly stuck: Set<Text> = Set(),  // The valves that can't be relied on to shut.
 }
 
+pub Board is store.Row
+
+pub fn Board.new() -> Board { Board {} }
+
 // Why a pipe can't be isolated now.
 pub type Obstacle = no_isolation | too_many_valves | valve_being_opened(Text) | harm(Harm)
 
@@ -34,6 +39,7 @@ pub type Obstacle = no_isolation | too_many_valves | valve_being_opened(Text) | 
 pub table Refusal | message: Str {
   section_taken   | "another job has this section"
   too_many_jobs   | "too many jobs are active"
+  jobs_active     | "the pipes, valves and sources can't change while jobs are active"
 }
 
 // The valves that the jobs which pass the test hold.
@@ -134,4 +140,25 @@ pub fn Board.grant(edit self, network: Network, id: Str, pipe: Size) {
   if @jobs.size >= max_jobs { fail Refusal.too_many_jobs }
   boundary = @plan(network, pipe)
   @jobs[id] = Job { pipe, held: boundary, boundary }
+}
+
+// Prepares for a new network. Under active jobs, only the buildings and the limit may change, and
+// only if the closures that were granted are still harmless.
+pub fn Board.move_to(edit self, current: Network, next: Network) {
+  claim if (old self).is_sound(current) {
+    if succeeds { @is_sound(next) } else { @is_sound(current) }
+  }
+
+  claim @holds_all_of(old self)
+
+  if not @jobs.is_empty() and next.layout != current.layout { fail Refusal.jobs_active }
+  held = @held()
+  if supply.harm(next, held) is some(harm) { fail Obstacle.harm(harm) }
+  prove every shut: Set<Text> {
+    if every valve in shut { @holds(valve) } { supply.is_harmless(next, shut) }
+  } by {
+    supply.fewer_valves_do_no_more_harm(next, shut, held)
+  }
+
+  @stuck.retain(valve => next.valves.has(valve))
 }

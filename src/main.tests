@@ -1,6 +1,7 @@
 // These tests run the real server on a simulated network, disk and clock.
 import json
-import server/scenarios { TestClient, anonymous, as_user, kill, start }
+import server/scenarios { Reply, TestClient, anonymous, as_user, kill, start }
+import ./drawing { Drawing }
 import ./samples { ring }
 
 fn with_server(scene: fn()) {
@@ -57,5 +58,24 @@ test "a network with a mistake is refused, and the reply says where" with scenar
     drawing.valves[3].at = "C"
     reply = log_in("planner").put("/network", json.encode(drawing))
     expect reply.status() == 400 and reply.text_at("field") == "valves[3].at"
+  })
+}
+
+fn list_sections(planner: TestClient, names: Str) -> Reply {
+  sections = names.words().map(name => Text(name))
+  planner.put("/sections", json.object().put("sections", sections).finish())
+}
+
+test "the sections are always pipes of the network, each listed once" with scenarios {
+  with_server(() => {
+    planner = log_in("planner")
+    expect planner.put("/network", json.encode(ring())).status() == 204
+    expect list_sections(planner, "lane north").status() == 204
+    expect list_sections(planner, "lane A").text_at("field") == "sections[1]"
+    expect list_sections(planner, "west lane west").text_at("field") == "sections[2]"
+    expect planner.put("/network", json.encode(Drawing.blank())).text_at("error")
+      == "section_listed"
+    expect planner.get("/sections").json_at("sections")
+      == `[{"section":"lane","job":null},{"section":"north","job":null}]`
   })
 }

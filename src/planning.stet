@@ -1,16 +1,21 @@
-// The routes by which a planner describes the network.
+// The routes by which a planner describes the network and lists the sections to renew.
+import error
+import json { Json }
 import server/http { Request, Response, SignedIn, Staff }
 import server/verbs { Verbs }
-import ./drawing { Drawing }
+import ./drawing { Drawing, Name }
 import ./network { Network }
+import ./refusals
 import ./state { database }
 
 pub fn add_routes(edit router: http.Router<Text>) {
+  router.read("GET /sections", list_sections)
   router.with(http.Options { max_body: 10 << 20, cpu: 2s }, group => {
     group.read("GET /network", show_network)
 
     // allow(mass-assignment): every field of a drawing is the planner's to set.
     group.write("PUT /network", set_network)
+    group.write("PUT /sections", set_sections)
   })
 }
 
@@ -20,9 +25,48 @@ fn show_network(_: SignedIn<Text>, request: Request) -> Drawing {
 
 fn set_network(planner: Staff<Text>, request: Request, drawing: Drawing) -> Response {
   network = Frozen.of(Network.of(drawing))
-  database.write(request, planner, (state, _) => {
+  database.write(request, planner, (state, _) => refusals.answering(() => {
+    if not state.sections.all(section => network.pipe_parts.has(section)) {
+      fail error.conflict("a pipe that's listed for renewal is missing", code: "section_listed")
+    }
+
+    state.board.move_to(state.network.value, network.value)
     state.drawing = Frozen.of(drawing)
     state.network = network
     http.empty(204)
+  }))
+}
+
+type SectionNames = List<Name> where it.size <= 1_000, "can have at most 1,000 sections"
+data NewSections is Json { sections: SectionNames }
+
+fn set_sections(planner: Staff<Text>, request: Request, new: NewSections) -> Response {
+  database.write(request, planner, (state, _) => {
+    var sections = Set<Text>()
+    for i, section in new.sections {
+      if not state.network.pipe_parts.has(section) { fail bad_section(i, "isn't a pipe") }
+      if not sections.add(section) { fail bad_section(i, "is listed twice") }
+    }
+
+    state.sections = sections.into_list()
+    http.empty(204)
+  })
+}
+
+fn bad_section(index: Int, reason: error.Sentence) -> error.Error {
+  error.with_field(error.bad_request(reason, code: "bad_section"), "sections[{index}]")
+}
+
+data SectionView { section: Text, job: Text? }
+SectionView is Json { writes_null = true }
+data SectionsView is Json { sections: List<SectionView> }
+
+fn list_sections(_: SignedIn<Text>, request: Request) -> SectionsView {
+  database.read(request, state => {
+    sections = state.sections.map(section => {
+      SectionView { section, job: state.board.job_on(state.network.pipe_parts[section]) }
+    })
+
+    SectionsView { sections }
   })
 }

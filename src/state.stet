@@ -2,12 +2,15 @@
 // response is sent.
 import server/saved_state { Tx }
 import server/store
+import ./board { Board }
 import ./drawing { Drawing }
 import ./network { Network }
 
 pub type State {
   pub drawing: Frozen<Drawing> = Frozen.of(Drawing.blank()),
   pub network: Frozen<Network> = Frozen.of(Network {}),  // Made from the drawing.
+  pub sections: List<Text> = [],  // The pipes that are still to be renewed, most urgent first.
+  pub board: Board = Board(),
 }
 
 pub State is store.Tables
@@ -17,5 +20,14 @@ pub const database = saved_state.Database<State>.new()
 pub State is saved_state.Stored {
   keeps_members = true
 
-  fn rules(_before: State, _after: State, edit _tx: Tx) {}
+  // These are proved for every route, including any that's added later.
+  fn rules(before: State, after: State, edit tx: Tx) {
+    if not tx.skips_proof {
+      proved require if before.is_sound() { after.is_sound() }
+    }
+  }
 }
+
+spec fn State.is_sound(self) -> Bool { @board.is_sound(@network.value) }
+
+pub proof fn a_new_state_is_sound() { claim State {}.is_sound() }
