@@ -100,7 +100,7 @@ fn Survey.plan(self, network: Network, pipe: Size) -> Set<Text> {
 }
 
 // Returns the valves that would isolate the pipe, or fails with the Obstacle to shutting them.
-pub fn Board.plan(self, network: Network, pipe: Size) -> Set<Text> {
+fn Board.plan(self, network: Network, pipe: Size) -> Set<Text> {
   claim if succeeds { network.layout.is_cut_off(result, pipe) }
   claim if succeeds { @may_also_shut(network, result) }
 
@@ -130,15 +130,19 @@ pub fn Board.first_available(self, network: Network, pipes: [Size]) -> Size? {
   none
 }
 
+pub fn Board.plan_new_job(self, network: Network, pipe: Size) -> Set<Text> {
+  if @job_on(pipe) is not none { fail Refusal.section_taken }
+  if @jobs.size >= max_jobs { fail Refusal.too_many_jobs }
+  @plan(network, pipe)
+}
+
 // Adds a job for the pipe, under an id that's new.
 pub fn Board.grant(edit self, network: Network, id: Str, pipe: Size) {
   require not @jobs.has(id)
   claim if (old self).is_sound(network) { @is_sound(network) }
   claim @holds_all_of(old self)
 
-  if @job_on(pipe) is not none { fail Refusal.section_taken }
-  if @jobs.size >= max_jobs { fail Refusal.too_many_jobs }
-  boundary = @plan(network, pipe)
+  boundary = @plan_new_job(network, pipe)
   @jobs[id] = Job { pipe, held: boundary, boundary }
 }
 

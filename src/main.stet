@@ -8,12 +8,14 @@ import server/http
 import server/members
 import server/saved_state
 import ./accounts { planner_role }
+import ./claims
 import ./planning
 import ./state { database }
 
 fn add_routes(edit router: http.Router<Text>) {
   accounts.add_routes(edit router)
   planning.add_routes(edit router)
+  claims.add_routes(edit router)
   router.health("/healthz", () => true)
 }
 

@@ -1,5 +1,6 @@
 // These tests run the real server on a simulated network, disk and clock.
 import json
+import tasks
 import server/scenarios { Reply, TestClient, anonymous, as_user, kill, start }
 import ./drawing { Drawing }
 import ./samples { ring }
@@ -77,5 +78,58 @@ test "the sections are always pipes of the network, each listed once" with scena
       == "section_listed"
     expect planner.get("/sections").json_at("sections")
       == `[{"section":"lane","job":null},{"section":"north","job":null}]`
+  })
+}
+
+// Enters the network and its sections, and returns the planner and two crews.
+fn set_up(drawing: Drawing, sections: Str) -> (TestClient, TestClient, TestClient) {
+  planner = log_in("planner")
+  expect planner.put("/network", json.encode(drawing)).status() == 204
+  expect list_sections(planner, sections).status() == 204
+  (planner, add_crew(planner, "ann"), add_crew(planner, "bo"))
+}
+
+fn claim_section(crew: TestClient, section: Str) -> Reply {
+  crew.post("/jobs", json.object().put("section", section).finish())
+}
+
+test "a crew gets the most urgent section that's harmless, and is told who loses water"
+    with scenarios {
+  with_server(() => {
+    (planner, ann, bo) = set_up(ring(), "east west south lane")
+    expect ann.get("/plan?section=south").int_at("loses_water.households") == 40
+    expect ann.get("/plan?section=north").status() == 404
+
+    job = ann.post("/jobs", "\{}")
+    expect job.status() == 201 and job.text_at("section") == "west"
+    expect job.json_at("boundary") == `["west-A","west-W"]`
+    expect job.json_at("loses_water") == `{"households":10,"buildings":["west flats"]}`
+    expect bo.get("/jobs/{job.text_at("id")}").body == job.body
+    expect planner.get("/sections").text_at("sections.1.job") == job.text_at("id")
+
+    expect claim_section(bo, "west").text_at("error") == "section_taken"
+    expect claim_section(bo, "south").text_at("building") == "hospital"
+    expect bo.get("/plan?section=south").status() == 409
+    expect bo.post("/jobs", "\{}").text_at("section") == "lane"
+    expect bo.post("/jobs", "\{}").text_at("error") == "no_work"
+
+    expect planner.get("/jobs").int_at("jobs.size") == 2
+    expect planner.get("/outage").int_at("households") == 15
+    expect planner.put("/network", json.encode(ring(14))).int_at("households") == 15
+  })
+}
+
+test "of two claims at once that would cut off the hospital, one is granted" with scenarios {
+  with_server(() => {
+    (_, ann, bo) = set_up(ring(), "west south")
+    statuses = simulate(only: [], () => {
+      tasks.map_index(2, i => if i == 0 {
+        claim_section(ann, "west").status()
+      } else {
+        claim_section(bo, "south").status()
+      })
+    })
+
+    expect statuses.sorted() == [201, 409]
   })
 }

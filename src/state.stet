@@ -6,11 +6,15 @@ import ./board { Board }
 import ./drawing { Drawing }
 import ./network { Network }
 
+// What's kept of a job for good. While it's active, the board has its valves under the same id.
+pub data JobRecord { section: Text, crew_id: Text, crew_name: Text, claimed_at: Moment }
+
 pub type State {
   pub drawing: Frozen<Drawing> = Frozen.of(Drawing.blank()),
   pub network: Frozen<Network> = Frozen.of(Network {}),  // Made from the drawing.
   pub sections: List<Text> = [],  // The pipes that are still to be renewed, most urgent first.
   pub board: Board = Board(),
+  pub records: store.Table<Text, JobRecord> = store.Table(),
 }
 
 pub State is store.Tables

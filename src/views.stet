@@ -1,0 +1,78 @@
+// What clients are shown of plans, jobs and the outage.
+import error
+import json { Json }
+import ./board { Job }
+import ./network { Tap }
+import ./state { State }
+import ./supply
+
+pub data Outage { households: Int, buildings: List<Text> }
+pub Outage is Json
+
+fn outage_of(taps: [Tap]) -> Outage {
+  Outage {
+    households: taps.sum(tap => Int(tap.households)),
+    buildings: taps.map(tap => tap.building),
+  }
+}
+
+// Everyone who may be without water, because of all the jobs together.
+pub fn outage(state: State) -> Outage {
+  outage_of(supply.dry_taps(state.network.value, state.board.held()))
+}
+
+pub data PlanView { section: Text, boundary: List<Text>, loses_water: Outage }
+pub PlanView is Json
+
+pub fn plan(state: State, section: Str, boundary: Set<Text>) -> PlanView {
+  losses = supply.losses(state.network.value, boundary, state.board.held())
+  PlanView { section, boundary: in_order(boundary), loses_water: outage_of(losses) }
+}
+
+fn in_order(valves: Set<Text>) -> List<Text> { valves.keys().sorted() }
+
+pub type StageView = closing | digging | reopening | ended
+
+pub data JobView {
+  id: Text,
+  section: Text,
+  crew: Text,
+  claimed_at: Moment,
+  stage: StageView = :ended,
+  boundary: List<Text> = [],
+  loses_water: Outage? = none,  // Lists leave this out.
+}
+
+pub JobView is Json
+
+// A job as it's shown in a list.
+pub fn job_in_brief(state: State, id: Str) -> JobView {
+  record = error.found(state.records.get(id))
+  view = JobView {
+    id,
+    section: record.section,
+    crew: record.crew_name,
+    claimed_at: record.claimed_at,
+  }
+
+  active = state.board.jobs.get(id) else return view
+  JobView { ..view, stage: stage_of(active), boundary: in_order(active.boundary) }
+}
+
+fn stage_of(job: Job) -> StageView {
+  match job.stage {
+    :closing => :closing
+    :digging => :digging
+    :reopening => :reopening
+  }
+}
+
+pub fn job(state: State, id: Str) -> JobView {
+  var view = job_in_brief(state, id)
+  if state.board.jobs.get(id) is some(active) {
+    others = state.board.held_by((other_id, _) => other_id != id)
+    view.loses_water = outage_of(supply.losses(state.network.value, active.held, others))
+  }
+
+  view
+}
