@@ -25,3 +25,4 @@
 - While jobs are active, a new network must have the same valves, and the same pipes and sources in
   the same order. Its buildings and limit may differ, if the active jobs still keep rules 1 and 2.
 - A new network must have every pipe that's listed for renewal.
+- Each job confirms its own valves, even one that another job has already confirmed.

@@ -3,6 +3,7 @@
 part board_rules
 
 import server/store
+import ./layout
 import ./network { Network }
 import ./supply { Harm }
 
@@ -20,13 +21,16 @@ pub data Job {
   // its crew has yet to open.
   held: Set<Text>,
 
-  boundary: Set<Text>,  // The valves that isolate the pipe.
+  boundary: Set<Text>,           // The valves that isolate the pipe.
+  confirmed: Set<Text> = Set(),  // The valves that this job's crew has confirmed shut.
 }
 
 pub type Board {
   pub readonly jobs: Map<Text, Job> = Map(),
   pub readonly stuck: Set<Text> = Set(),  // The valves that can't be relied on to shut.
 }
+  claim every method { @holds_all_of(old self) }
+  claim every method except [confirm_shut] { @confirms_no_more_than(old self) }
 
 pub Board is store.Row
 
@@ -36,10 +40,14 @@ pub fn Board.new() -> Board { Board {} }
 pub type Obstacle = no_isolation | too_many_valves | valve_being_opened(Text) | harm(Harm)
 
 // Why a step isn't allowed.
-pub table Refusal | message: Str {
-  section_taken   | "another job has this section"
-  too_many_jobs   | "too many jobs are active"
-  jobs_active     | "the pipes, valves and sources can't change while jobs are active"
+pub table Refusal    | message: Str {
+  section_taken      | "another job has this section"
+  too_many_jobs      | "too many jobs are active"
+  jobs_active        | "the pipes, valves and sources can't change while jobs are active"
+  job_over           | "the work on this job is over"
+  not_on_boundary    | "that valve isn't on this job's boundary"
+  valve_stuck        | "that valve has been reported stuck"
+  valves_unconfirmed | "not every boundary valve has been confirmed shut"
 }
 
 // The valves that the jobs which pass the test hold.
@@ -140,7 +148,6 @@ pub fn Board.plan_new_job(self, network: Network, pipe: Size) -> Set<Text> {
 pub fn Board.grant(edit self, network: Network, id: Str, pipe: Size) {
   require not @jobs.has(id)
   claim if (old self).is_sound(network) { @is_sound(network) }
-  claim @holds_all_of(old self)
 
   boundary = @plan_new_job(network, pipe)
   @jobs[id] = Job { pipe, held: boundary, boundary }
@@ -153,8 +160,6 @@ pub fn Board.move_to(edit self, current: Network, next: Network) {
     if succeeds { @is_sound(next) } else { @is_sound(current) }
   }
 
-  claim @holds_all_of(old self)
-
   if not @jobs.is_empty() and next.layout != current.layout { fail Refusal.jobs_active }
   held = @held()
   if supply.harm(next, held) is some(harm) { fail Obstacle.harm(harm) }
@@ -165,4 +170,43 @@ pub fn Board.move_to(edit self, current: Network, next: Network) {
   }
 
   @stuck.retain(valve => next.valves.has(valve))
+}
+
+// Returns a job that hasn't begun to reopen its valves.
+fn Board.job_at_work(self, id: Str) -> Job {
+  job = @jobs.get(id) else fail Refusal.job_over
+  if job.stage is :reopening { fail Refusal.job_over }
+  job
+}
+
+// Each crew confirms a valve for itself, even if another has already shut it.
+pub fn Board.confirm_shut(edit self, id: Str, valve: Str) {
+  claim every network: Network {
+    if (old self).is_sound(network) { @is_sound(network) }
+  }
+
+  claim every job_id: Text {
+    every other: Text {
+      @has_confirmed(job_id, other)
+        == ((old self).has_confirmed(job_id, other)
+          or (succeeds and job_id == id and other == valve))
+    }
+  }
+
+  var job = @job_at_work(id)
+  if not job.boundary.has(valve) { fail Refusal.not_on_boundary }
+  if @stuck.has(valve) { fail Refusal.valve_stuck }
+  job.confirmed.add(valve)
+  @jobs[id] = job
+}
+
+pub fn Board.clear_to_dig(edit self, id: Str) {
+  claim every network: Network {
+    if (old self).is_sound(network) { @is_sound(network) }
+  }
+
+  var job = @job_at_work(id)
+  if not job.confirmed.has_all(job.boundary) { fail Refusal.valves_unconfirmed }
+  job.stage = :digging
+  @jobs[id] = job
 }

@@ -2,7 +2,10 @@
 part of board
 
 pub spec fn Board.is_sound(self, network: Network) -> Bool {
-  @keeps_supply(network) and @isolates_every_job(network) and @keeps_jobs_apart()
+  @keeps_supply(network)
+    and @isolates_every_job(network)
+    and @digs_only_when_shut()
+    and @keeps_jobs_apart()
 }
 
 pub spec fn Board.holds(self, valve: Text) -> Bool {
@@ -22,6 +25,26 @@ spec fn Board.isolates_every_job(self, network: Network) -> Bool {
     if job.stage is not :reopening {
       network.layout.is_cut_off(job.boundary, job.pipe)
         and every valve in job.boundary { job.held.has(valve) }
+    }
+  }
+}
+
+// Rule 3. A stuck valve never counts as confirmed.
+spec fn Board.digs_only_when_shut(self) -> Bool {
+  every _, job in @jobs {
+    (every valve in job.confirmed { not @stuck.has(valve) })
+      and (job.stage is not :digging or every valve in job.boundary { job.confirmed.has(valve) })
+  }
+}
+
+pub spec fn Board.has_confirmed(self, id: Text, valve: Text) -> Bool {
+  @jobs.get(id) is some(job) and job.confirmed.has(valve)
+}
+
+spec fn Board.confirms_no_more_than(self, earlier: Board) -> Bool {
+  every id: Text {
+    every valve: Text {
+      if @has_confirmed(id, valve) { earlier.has_confirmed(id, valve) }
     }
   }
 }
@@ -57,4 +80,29 @@ spec fn Board.may_also_shut(self, network: Network, valves: Set<Text>) -> Bool {
         supply.is_harmless(network, shut)
       }
     }
+}
+
+// The harm that rules 3 and 4 are for. Suppose that the only valves which are really shut are those
+// that someone has confirmed, that aren't stuck, and that nobody has been told to open. Even then,
+// no water reaches a crew that's cleared to dig.
+pub proof fn no_water_reaches_a_trench(board: Board, network: Network, really_shut: Set<Text>) {
+  require board.is_sound(network)
+  require every _, job in board.jobs {
+    every valve in job.confirmed {
+      really_shut.has(valve) or board.stuck.has(valve) or board.is_being_opened(valve)
+    }
+  }
+
+  claim every _, job in board.jobs {
+    if job.stage is :digging { network.layout.is_cut_off(really_shut, job.pipe) }
+  } by {
+    if job.stage is :digging {
+      prove every valve in job.boundary { not board.is_being_opened(valve) }
+      layout.stays_cut_off(network.layout, job.boundary, really_shut, job.pipe)
+    }
+  }
+}
+
+pub spec fn Board.is_being_opened(self, valve: Text) -> Bool {
+  any _, job in @jobs { job.stage is :reopening and job.held.has(valve) }
 }

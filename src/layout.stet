@@ -47,6 +47,12 @@ spec fn Layout.cuts_off(self, shut: Set<Text>, region: [Bool]) -> Bool {
   @is_sealed(shut, region) and every source in @sources { not region[source] }
 }
 
+pub proof fn stays_cut_off(layout: Layout, fewer: Set<Text>, more: Set<Text>, part: Int) {
+  require every valve in fewer { more.has(valve) }
+  require layout.is_cut_off(fewer, part)
+  claim layout.is_cut_off(more, part)
+}
+
 // No sealed region can separate the starts from any of the parts that were reached.
 spec fn Layout.is_joined(self, shut: Set<Text>, starts: [Size], reached: [Bool]) -> Bool {
   every region: List<Bool> {

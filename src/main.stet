@@ -11,11 +11,13 @@ import ./accounts { planner_role }
 import ./claims
 import ./planning
 import ./state { database }
+import ./steps
 
 fn add_routes(edit router: http.Router<Text>) {
   accounts.add_routes(edit router)
   planning.add_routes(edit router)
   claims.add_routes(edit router)
+  steps.add_routes(edit router)
   router.health("/healthz", () => true)
 }
 

@@ -133,3 +133,31 @@ test "of two claims at once that would cut off the hospital, one is granted" wit
     expect statuses.sorted() == [201, 409]
   })
 }
+
+// Claims a section, and returns the job's path.
+fn job_on(crew: TestClient, section: Str) -> Text {
+  "/jobs/{claim_section(crew, section).text_at("id")}"
+}
+
+fn report(crew: TestClient, job: Str, step: Str, valve: Str) -> Reply {
+  crew.post("{job}/{step}", json.object().put("valve", valve).finish())
+}
+
+test "digging is cleared only once the job's own crew has confirmed every valve" with scenarios {
+  with_server(() => {
+    (planner, ann, bo) = set_up(ring(), "north")
+    job = job_on(ann, "north")
+    expect report(ann, job, "shut", "west-A").text_at("error") == "not_on_boundary"
+    for _ in 0..2 {
+      expect report(ann, job, "shut", "north-A").json_at("to_shut") == `["north-B"]`
+    }
+
+    expect report(bo, job, "shut", "north-B").status() == 403
+    expect ann.post("{job}/dig", "").text_at("error") == "valves_unconfirmed"
+
+    expect report(planner, job, "shut", "north-B").text_at("stage") == "closing"
+    expect bo.post("{job}/dig", "").status() == 403
+    expect ann.post("/jobs/unknown/dig", "").status() == 404
+    expect ann.post("{job}/dig", "").text_at("stage") == "digging"
+  })
+}

@@ -40,6 +40,7 @@ pub data JobView {
   claimed_at: Moment,
   stage: StageView = :ended,
   boundary: List<Text> = [],
+  to_shut: List<Text> = [],
   loses_water: Outage? = none,  // Lists leave this out.
 }
 
@@ -56,7 +57,12 @@ pub fn job_in_brief(state: State, id: Str) -> JobView {
   }
 
   active = state.board.jobs.get(id) else return view
-  JobView { ..view, stage: stage_of(active), boundary: in_order(active.boundary) }
+  JobView {
+    ..view,
+    stage: stage_of(active),
+    boundary: in_order(active.boundary),
+    to_shut: in_order(active.boundary.difference(active.confirmed)),
+  }
 }
 
 fn stage_of(job: Job) -> StageView {

@@ -1,0 +1,45 @@
+// The routes by which a crew takes its job from the first valve to the last.
+import error
+import json { Json }
+import server/http { Request, Response, SignedIn }
+import server/saved_state { Tx }
+import server/verbs { Verbs }
+import ./accounts { planner_role }
+import ./drawing { Name }
+import ./refusals
+import ./state { database, State }
+import ./views
+
+pub fn add_routes(edit router: http.Router<Text>) {
+  router.write("POST /jobs/:id/shut", confirm_shut)
+  router.write("POST /jobs/:id/dig", clear_to_dig)
+}
+
+// Every step on a job begins here. A planner may act for any crew, such as one that has left.
+fn begin_step(state: State, edit tx: Tx, id: Str) {
+  record = error.found(state.records.get(id))
+  if record.crew_id != tx.user_id and tx.role < planner_role {
+    fail error.forbidden("this is another crew's job", code: "not_your_job")
+  }
+
+  // A clearance or a list of valves goes out of date, so a repeated request mustn't get it again.
+  tx.mark_response_secret()
+}
+
+data OfValve is Json { valve: Name }
+
+fn confirm_shut(caller: SignedIn<Text>, request: Request, id: Str, body: OfValve) -> Response {
+  database.write(request, caller, (state, tx) => refusals.answering(() => {
+    begin_step(state, edit tx, id)
+    state.board.confirm_shut(id, body.valve)
+    http.json_of(200, views.job(state, id))
+  }))
+}
+
+fn clear_to_dig(caller: SignedIn<Text>, request: Request, id: Str) -> Response {
+  database.write(request, caller, (state, tx) => refusals.answering(() => {
+    begin_step(state, edit tx, id)
+    state.board.clear_to_dig(id)
+    http.json_of(200, views.job(state, id))
+  }))
+}
