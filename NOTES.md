@@ -26,3 +26,8 @@
   the same order. Its buildings and limit may differ, if the active jobs still keep rules 1 and 2.
 - A new network must have every pipe that's listed for renewal.
 - Each job confirms its own valves, even one that another job has already confirmed.
+- A job that ends its work must confirm each of its valves open, even one that it never confirmed
+  shut. A valve that won't open keeps the job active, and goes on counting as shut.
+- A renewed section leaves the list, and listing it again asks for it to be renewed again. A
+  postponed one keeps its place, and can be claimed once its job has ended.
+- Taking a section off the list doesn't stop its job. Nor does removing its crew.

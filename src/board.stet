@@ -23,13 +23,16 @@ pub data Job {
 
   boundary: Set<Text>,           // The valves that isolate the pipe.
   confirmed: Set<Text> = Set(),  // The valves that this job's crew has confirmed shut.
+
+  // Once a crew has been cleared, the pipe may be cut, even if the clearance is withdrawn.
+  was_cleared: Bool = false,
 }
 
 pub type Board {
   pub readonly jobs: Map<Text, Job> = Map(),
   pub readonly stuck: Set<Text> = Set(),  // The valves that can't be relied on to shut.
 }
-  claim every method { @holds_all_of(old self) }
+  claim every method except [confirm_open] { @holds_all_of(old self) }
   claim every method except [confirm_shut] { @confirms_no_more_than(old self) }
 
 pub Board is store.Row
@@ -48,6 +51,9 @@ pub table Refusal    | message: Str {
   not_on_boundary    | "that valve isn't on this job's boundary"
   valve_stuck        | "that valve has been reported stuck"
   valves_unconfirmed | "not every boundary valve has been confirmed shut"
+  never_cleared      | "this job was never cleared to dig, so it can only be postponed"
+  was_cleared        | "the pipe may be cut, so this job can only be finished"
+  not_released       | "that valve isn't one that this job has yet to open"
 }
 
 // The valves that the jobs which pass the test hold.
@@ -208,5 +214,59 @@ pub fn Board.clear_to_dig(edit self, id: Str) {
   var job = @job_at_work(id)
   if not job.confirmed.has_all(job.boundary) { fail Refusal.valves_unconfirmed }
   job.stage = :digging
+  job.was_cleared = true
   @jobs[id] = job
+}
+
+// The crew says that the pipe is whole again, and ready for water.
+pub fn Board.finish(edit self, id: Str) {
+  claim every network: Network {
+    if (old self).is_sound(network) { @is_sound(network) }
+  }
+
+  if not @job_at_work(id).was_cleared { fail Refusal.never_cleared }
+  @release(id)
+}
+
+// Gives up a job whose pipe hasn't been touched.
+pub fn Board.postpone(edit self, id: Str) {
+  claim every network: Network {
+    if (old self).is_sound(network) { @is_sound(network) }
+  }
+
+  if @job_at_work(id).was_cleared { fail Refusal.was_cleared }
+  @release(id)
+}
+
+// Tells the crew to open the valves that no other job holds. The rest pass to the jobs that do. An
+// unconfirmed valve has to be opened too, since the crew may have shut it and not said so.
+fn Board.release(edit self, id: Str) {
+  claim every network: Network {
+    if (old self).is_sound(network) { @is_sound(network) }
+  }
+
+  job = @job_at_work(id)
+  held = job.held.difference(@held_by((other_id, _) => other_id != id))
+  if held.is_empty() {
+    @jobs.swap_remove(id)
+  } else {
+    @jobs[id] = Job { ..job, stage: :reopening, held, boundary: Set(), confirmed: Set() }
+  }
+}
+
+// The job ends with its last valve.
+pub fn Board.confirm_open(edit self, id: Str, valve: Str) {
+  claim every network: Network {
+    if (old self).is_sound(network) { @is_sound(network) }
+  }
+
+  claim if succeeds { (old self).is_being_opened(valve) }
+  claim every other: Text {
+    if (old self).holds(other) { @holds(other) or (succeeds and other == valve) }
+  }
+
+  edit job = @jobs.get(id) else fail Refusal.not_released
+  if job.stage is not :reopening or not job.held.has(valve) { fail Refusal.not_released }
+  job.held.swap_remove(valve)
+  if job.held.is_empty() { @jobs.swap_remove(id) }
 }

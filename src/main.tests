@@ -161,3 +161,66 @@ test "digging is cleared only once the job's own crew has confirmed every valve"
     expect ann.post("{job}/dig", "").text_at("stage") == "digging"
   })
 }
+
+// The ring without north's valve at A, so that north and west share the valve west-A.
+fn ring_with_a_shared_valve() -> Drawing {
+  var drawing = ring()
+  drawing.valves.retain(valve => valve.id != "north-A")
+  drawing
+}
+
+fn shut_and_dig(crew: TestClient, job: Str, valves: Str) {
+  for valve in valves.words() { expect report(crew, job, "shut", valve).status() == 200 }
+  expect crew.post("{job}/dig", "").text_at("stage") == "digging"
+}
+
+const renewed = `{"outcome":"renewed"}`
+
+test "a shared valve is opened by the last job that needs it" with scenarios {
+  with_server(() => {
+    (planner, ann, bo) = set_up(ring_with_a_shared_valve(), "west north")
+    (west, north) = (job_on(ann, "west"), job_on(bo, "north"))
+    expect ann.post("{west}/finish", renewed).text_at("error") == "never_cleared"
+    shut_and_dig(ann, west, "west-W west-A")
+    expect report(ann, west, "open", "west-W").text_at("error") == "not_released"
+    expect planner.post("{west}/postpone", "").text_at("error") == "was_cleared"
+
+    expect ann.post("{west}/finish", renewed).json_at("to_open") == `["west-W"]`
+    expect report(ann, west, "open", "west-A").text_at("error") == "not_released"
+    expect ann.post("{west}/dig", "").text_at("error") == "job_over"
+    expect planner.get("/outage").int_at("households") == 30
+    expect report(ann, west, "open", "west-W").text_at("stage") == "ended"
+    expect planner.get("/outage").int_at("households") == 20
+
+    // Bo never confirmed west-A, but Ann left it shut.
+    expect bo.post("{north}/postpone", "").json_at("to_open") == `["north-B","west-A"]`
+    for valve in ["north-B", "west-A"] { expect report(bo, north, "open", valve).status() == 200 }
+    expect planner.get("/outage").int_at("households") == 0
+    expect planner.get(west).text_at("outcome") == "renewed"
+    expect planner.get("/sections").json_at("sections") == `[{"section":"north","job":null}]`
+  })
+}
+
+test "a claim waits for a valve that another crew has been told to open" with scenarios {
+  with_server(() => {
+    (_, ann, bo) = set_up(ring_with_a_shared_valve(), "west north")
+    west = job_on(ann, "west")
+    expect ann.post("{west}/postpone", "").status() == 200
+    refused = claim_section(bo, "north")
+    expect refused.text_at("error") == "valve_being_opened" and refused.text_at("valve") == "west-A"
+    expect report(ann, west, "open", "west-A").status() == 200
+    expect claim_section(bo, "north").status() == 201
+  })
+}
+
+test "when two jobs finish at once, exactly one is told to open their shared valve" with scenarios {
+  with_server(() => {
+    (planner, ann, bo) = set_up(ring_with_a_shared_valve(), "west north")
+    jobs = [job_on(ann, "west"), job_on(bo, "north")]
+    shut_and_dig(ann, jobs[0], "west-W west-A")
+    shut_and_dig(bo, jobs[1], "west-A north-B")
+    replies =
+      simulate(only: [], () => tasks.map_index(2, i => planner.post("{jobs[i]}/finish", renewed)))
+    expect replies.count(reply => reply.json_at("to_open").contains("west-A")) == 1
+  })
+}

@@ -6,8 +6,16 @@ import ./board { Board }
 import ./drawing { Drawing }
 import ./network { Network }
 
+pub type Outcome = renewed | postponed
+
 // What's kept of a job for good. While it's active, the board has its valves under the same id.
-pub data JobRecord { section: Text, crew_id: Text, crew_name: Text, claimed_at: Moment }
+pub data JobRecord {
+  section: Text,
+  crew_id: Text,
+  crew_name: Text,
+  claimed_at: Moment,
+  outcome: Outcome? = none,
+}
 
 pub type State {
   pub drawing: Frozen<Drawing> = Frozen.of(Drawing.blank()),
@@ -19,6 +27,14 @@ pub type State {
 
 pub State is store.Tables
 
+// A section that was postponed stays on the list, for a later claim.
+pub fn State.record_outcome(edit self, id: Str, outcome: Outcome) {
+  var record = @records.get(id) else panic("every job has a record")
+  record.outcome = outcome
+  if outcome is :renewed { @sections.retain(section => section != record.section) }
+  @records.put(id, record)
+}
+
 pub const database = saved_state.Database<State>.new()
 
 pub State is saved_state.Stored {
@@ -28,6 +44,11 @@ pub State is saved_state.Stored {
   fn rules(before: State, after: State, edit tx: Tx) {
     if not tx.skips_proof {
       proved require if before.is_sound() { after.is_sound() }
+      proved require every valve: Text {
+        if before.board.holds(valve) {
+          after.board.holds(valve) or before.board.is_being_opened(valve)
+        }
+      }
     }
   }
 }

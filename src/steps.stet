@@ -7,12 +7,15 @@ import server/verbs { Verbs }
 import ./accounts { planner_role }
 import ./drawing { Name }
 import ./refusals
-import ./state { database, State }
+import ./state { database, Outcome, State }
 import ./views
 
 pub fn add_routes(edit router: http.Router<Text>) {
   router.write("POST /jobs/:id/shut", confirm_shut)
   router.write("POST /jobs/:id/dig", clear_to_dig)
+  router.write("POST /jobs/:id/finish", finish)
+  router.write("POST /jobs/:id/postpone", postpone)
+  router.write("POST /jobs/:id/open", confirm_open)
 }
 
 // Every step on a job begins here. A planner may act for any crew, such as one that has left.
@@ -40,6 +43,34 @@ fn clear_to_dig(caller: SignedIn<Text>, request: Request, id: Str) -> Response {
   database.write(request, caller, (state, tx) => refusals.answering(() => {
     begin_step(state, edit tx, id)
     state.board.clear_to_dig(id)
+    http.json_of(200, views.job(state, id))
+  }))
+}
+
+data Ending is Json { outcome: Outcome }
+
+fn finish(caller: SignedIn<Text>, request: Request, id: Str, ending: Ending) -> Response {
+  database.write(request, caller, (state, tx) => refusals.answering(() => {
+    begin_step(state, edit tx, id)
+    state.board.finish(id)
+    state.record_outcome(id, ending.outcome)
+    http.json_of(200, views.job(state, id))
+  }))
+}
+
+fn postpone(caller: SignedIn<Text>, request: Request, id: Str) -> Response {
+  database.write(request, caller, (state, tx) => refusals.answering(() => {
+    begin_step(state, edit tx, id)
+    state.board.postpone(id)
+    state.record_outcome(id, :postponed)
+    http.json_of(200, views.job(state, id))
+  }))
+}
+
+fn confirm_open(caller: SignedIn<Text>, request: Request, id: Str, body: OfValve) -> Response {
+  database.write(request, caller, (state, tx) => refusals.answering(() => {
+    begin_step(state, edit tx, id)
+    state.board.confirm_open(id, body.valve)
     http.json_of(200, views.job(state, id))
   }))
 }

@@ -3,7 +3,7 @@ import error
 import json { Json }
 import ./board { Job }
 import ./network { Tap }
-import ./state { State }
+import ./state { Outcome, State }
 import ./supply
 
 pub data Outage { households: Int, buildings: List<Text> }
@@ -39,8 +39,10 @@ pub data JobView {
   crew: Text,
   claimed_at: Moment,
   stage: StageView = :ended,
+  outcome: Outcome?,
   boundary: List<Text> = [],
   to_shut: List<Text> = [],
+  to_open: List<Text> = [],
   loses_water: Outage? = none,  // Lists leave this out.
 }
 
@@ -54,6 +56,7 @@ pub fn job_in_brief(state: State, id: Str) -> JobView {
     section: record.section,
     crew: record.crew_name,
     claimed_at: record.claimed_at,
+    outcome: record.outcome,
   }
 
   active = state.board.jobs.get(id) else return view
@@ -62,6 +65,7 @@ pub fn job_in_brief(state: State, id: Str) -> JobView {
     stage: stage_of(active),
     boundary: in_order(active.boundary),
     to_shut: in_order(active.boundary.difference(active.confirmed)),
+    to_open: if active.stage is :reopening { in_order(active.held) } else { [] },
   }
 }
 
