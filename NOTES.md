@@ -31,3 +31,6 @@
 - A renewed section leaves the list, and listing it again asks for it to be renewed again. A
   postponed one keeps its place, and can be claimed once its job has ended.
 - Taking a section off the list doesn't stop its job. Nor does removing its crew.
+- A stuck report is about the valve, so every job with it on its boundary is planned again. Only the
+  reporting job is ever postponed by it. Another that can't be widened is halted.
+- A halted job isn't tried again by itself. Reporting its valve stuck again tries the wider plan again.

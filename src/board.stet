@@ -34,6 +34,7 @@ pub type Board {
 }
   claim every method except [confirm_open] { @holds_all_of(old self) }
   claim every method except [confirm_shut] { @confirms_no_more_than(old self) }
+  claim every method except [finish, release] { @keeps_cut_pipes_of(old self) }
 
 pub Board is store.Row
 
@@ -54,6 +55,7 @@ pub table Refusal    | message: Str {
   never_cleared      | "this job was never cleared to dig, so it can only be postponed"
   was_cleared        | "the pipe may be cut, so this job can only be finished"
   not_released       | "that valve isn't one that this job has yet to open"
+  not_stuck          | "that valve hasn't been reported stuck"
 }
 
 // The valves that the jobs which pass the test hold.
@@ -269,4 +271,85 @@ pub fn Board.confirm_open(edit self, id: Str, valve: Str) {
   if job.stage is not :reopening or not job.held.has(valve) { fail Refusal.not_released }
   job.held.swap_remove(valve)
   if job.held.is_empty() { @jobs.swap_remove(id) }
+}
+
+// What became of the job whose crew found a stuck valve.
+pub type Fallback = widened | postponed(Obstacle) | halted(Obstacle)
+
+// Every job that relied on the valve loses its clearance, and gets a wider plan if one is allowed.
+// One that can't have it is halted, with its valves as they are. The reporting job is postponed
+// instead, unless its pipe may be cut. The others never are, since their crews may be out shutting
+// valves, and wouldn't know that those had been released.
+pub fn Board.report_stuck(edit self, network: Network, id: Str, valve: Str) -> Fallback {
+  claim if (old self).is_sound(network) { @is_sound(network) }
+  claim if succeeds { @stuck.has(valve) }
+
+  if not @job_at_work(id).boundary.has(valve) { fail Refusal.not_on_boundary }
+  @mark_stuck(valve)
+  found = @widen(network, id)
+  for other_id in @jobs.keys() {
+    invariant if (old self).is_sound(network) { @is_sound(network) }
+    invariant @follows(old self) and @stuck.has(valve)
+
+    if other_id != id and @jobs[other_id].boundary.has(valve) { _ = @widen(network, other_id) }
+  }
+
+  // Releasing comes last, or the released valves could stand in the way of the others' plans.
+  obstacle = found else return :widened
+  if @jobs[id].was_cleared { return :halted(obstacle) }
+  @postpone(id)
+  :postponed(obstacle)
+}
+
+fn Board.mark_stuck(edit self, valve: Str) {
+  claim every network: Network {
+    if (old self).is_sound(network) { @is_sound(network) }
+  }
+
+  claim @stuck.has(valve)
+
+  ids = @jobs.keys()
+  for done, id in ids {
+    invariant every network: Network {
+      if (old self).is_sound(network) { @is_sound(network) }
+    }
+
+    invariant @follows(old self) and identical(@stuck, old @stuck)
+    invariant every other: Text { @jobs.has(other) == (old @jobs).has(other) }
+    invariant every earlier in ids[..done] { not @has_confirmed(earlier, valve) }
+
+    @withdraw_confirmation(id, valve)
+  }
+
+  @stuck.add(valve)
+}
+
+fn Board.withdraw_confirmation(edit self, id: Str, valve: Str) {
+  claim every network: Network {
+    if (old self).is_sound(network) { @is_sound(network) }
+  }
+
+  edit job = @jobs[id]
+  job.confirmed.swap_remove(valve)
+  if job.stage is :digging and job.boundary.has(valve) { job.stage = :closing }
+}
+
+// Plans the job again around the stuck valves, or returns why it can't. It goes on holding the
+// valves that are now inside its boundary, since they may be shut.
+fn Board.widen(edit self, network: Network, id: Str) -> Obstacle? {
+  claim if (old self).is_sound(network) { @is_sound(network) }
+
+  job = @job_at_work(id)
+  boundary = @plan(network, job.pipe) catch obstacle { return obstacle }
+  @jobs[id] = Job { ..job, stage: :closing, held: job.held.union(boundary), boundary }
+  none
+}
+
+// Plans that were widened stay so. A halted job can go on, once its crew confirms the valve shut.
+pub fn Board.mark_repaired(edit self, valve: Str) {
+  claim every network: Network {
+    if (old self).is_sound(network) { @is_sound(network) }
+  }
+
+  if not @stuck.swap_remove(valve) { fail Refusal.not_stuck }
 }

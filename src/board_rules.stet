@@ -33,7 +33,8 @@ spec fn Board.isolates_every_job(self, network: Network) -> Bool {
 spec fn Board.digs_only_when_shut(self) -> Bool {
   every _, job in @jobs {
     (every valve in job.confirmed { not @stuck.has(valve) })
-      and (job.stage is not :digging or every valve in job.boundary { job.confirmed.has(valve) })
+      and (job.stage is not :digging
+        or (job.was_cleared and every valve in job.boundary { job.confirmed.has(valve) }))
   }
 }
 
@@ -66,6 +67,22 @@ pub spec fn Board.holds_all_of(self, earlier: Board) -> Bool {
   every valve: Text {
     if earlier.holds(valve) { @holds(valve) }
   }
+}
+
+// The harm that a postponement could do. A job whose pipe may be cut doesn't begin to reopen.
+spec fn Board.keeps_cut_pipes_of(self, earlier: Board) -> Bool {
+  every id: Text {
+    if earlier.may_have_cut_pipe(id) { @may_have_cut_pipe(id) }
+  }
+}
+
+spec fn Board.may_have_cut_pipe(self, id: Text) -> Bool {
+  @jobs.get(id) is some(job) and job.was_cleared and job.stage is not :reopening
+}
+
+// What holds across most steps.
+spec fn Board.follows(self, earlier: Board) -> Bool {
+  @holds_all_of(earlier) and @confirms_no_more_than(earlier) and @keeps_cut_pipes_of(earlier)
 }
 
 // What a new plan has to meet.

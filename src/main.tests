@@ -224,3 +224,67 @@ test "when two jobs finish at once, exactly one is told to open their shared val
     expect replies.count(reply => reply.json_at("to_open").contains("west-A")) == 1
   })
 }
+
+test "a stuck valve widens the plan, and every valve is opened afterward" with scenarios {
+  with_server(() => {
+    (planner, ann, _) = set_up(ring(), "north")
+    job = job_on(ann, "north")
+    expect report(ann, job, "shut", "north-A").status() == 200
+    expect report(ann, job, "stuck", "west-W").text_at("error") == "not_on_boundary"
+    reply = report(ann, job, "stuck", "north-B")
+    expect reply.text_at("result") == "widened"
+    expect reply.json_at("job.to_shut") == `["east-B","lane-B"]`
+    expect reply.int_at("job.loses_water.households") == 25
+    expect planner.get("/stuck-valves").json_at("valves") == `["north-B"]`
+
+    shut_and_dig(ann, job, "east-B lane-B")
+    expect ann.post("{job}/finish", renewed).json_at("to_open")
+      == `["east-B","lane-B","north-A","north-B"]`
+  })
+}
+
+test "a stuck valve postpones a job whose wider plan is harmful, until it's repaired"
+    with scenarios {
+  with_server(() => {
+    (planner, ann, _) = set_up(ring(24), "north")
+    job = job_on(ann, "north")
+    reply = report(ann, job, "stuck", "north-B")
+    expect reply.text_at("result") == "postponed" and reply.int_at("obstacle.households") == 25
+    expect reply.text_at("job.outcome") == "postponed"
+    for valve in ["north-A", "north-B"] { expect report(ann, job, "open", valve).status() == 200 }
+    expect claim_section(ann, "north").text_at("error") == "too_many_households"
+
+    expect ann.post("/repairs", `{"valve":"north-B"}`).status() == 403
+    expect planner.post("/repairs", `{"valve":"north-A"}`).text_at("error") == "not_stuck"
+    expect planner.post("/repairs", `{"valve":"north-B"}`).status() == 204
+    expect claim_section(ann, "north").status() == 201
+  })
+}
+
+test "a valve that fails under an open trench halts the job, and releases nothing" with scenarios {
+  with_server(() => {
+    (planner, ann, _) = set_up(ring(), "west")
+    job = job_on(ann, "west")
+    shut_and_dig(ann, job, "west-W west-A")
+    reply = report(ann, job, "stuck", "west-W")
+    expect reply.text_at("result") == "halted" and reply.text_at("obstacle.error") == "no_isolation"
+    expect reply.text_at("job.stage") == "halted" and reply.json_at("job.to_open") == "[]"
+    expect report(ann, job, "shut", "west-W").text_at("error") == "valve_stuck"
+    expect ann.post("{job}/dig", "").status() == 409
+
+    expect planner.post("/repairs", `{"valve":"west-W"}`).status() == 204
+    expect ann.post("{job}/dig", "").status() == 409
+    shut_and_dig(ann, job, "west-W")
+  })
+}
+
+test "one crew's stuck valve withdraws the clearance of another that relied on it" with scenarios {
+  with_server(() => {
+    (_, ann, bo) = set_up(ring_with_a_shared_valve(), "west north")
+    (west, north) = (job_on(ann, "west"), job_on(bo, "north"))
+    shut_and_dig(ann, west, "west-W west-A")
+    expect report(bo, north, "stuck", "west-A").text_at("result") == "widened"
+    expect ann.get(west).text_at("stage") == "closing"
+    expect ann.get(west).json_at("to_shut") == `["north-B"]`
+  })
+}

@@ -1,4 +1,4 @@
-// The routes by which a planner describes the network and lists the sections to renew.
+// The routes by which a planner keeps the network, its stuck valves and the sections to renew.
 import error
 import json { Json }
 import server/http { Request, Response, SignedIn, Staff }
@@ -10,6 +10,8 @@ import ./state { database }
 
 pub fn add_routes(edit router: http.Router<Text>) {
   router.read("GET /sections", list_sections)
+  router.read("GET /stuck-valves", list_stuck_valves)
+  router.write("POST /repairs", record_repair)
   router.with(http.Options { max_body: 10 << 20, cpu: 2s }, group => {
     group.read("GET /network", show_network)
 
@@ -69,4 +71,19 @@ fn list_sections(_: SignedIn<Text>, request: Request) -> SectionsView {
 
     SectionsView { sections }
   })
+}
+
+data ValvesView is Json { valves: List<Text> }
+
+fn list_stuck_valves(_: SignedIn<Text>, request: Request) -> ValvesView {
+  database.read(request, state => ValvesView { valves: state.board.stuck.keys().sorted() })
+}
+
+data Repair is Json { valve: Name }
+
+fn record_repair(planner: Staff<Text>, request: Request, repair: Repair) -> Response {
+  database.write(request, planner, (state, _) => refusals.answering(() => {
+    state.board.mark_repaired(repair.valve)
+    http.empty(204)
+  }))
 }

@@ -6,12 +6,13 @@ import server/saved_state { Tx }
 import server/verbs { Verbs }
 import ./accounts { planner_role }
 import ./drawing { Name }
-import ./refusals
+import ./refusals { Explanation }
 import ./state { database, Outcome, State }
-import ./views
+import ./views { JobView }
 
 pub fn add_routes(edit router: http.Router<Text>) {
   router.write("POST /jobs/:id/shut", confirm_shut)
+  router.write("POST /jobs/:id/stuck", report_stuck)
   router.write("POST /jobs/:id/dig", clear_to_dig)
   router.write("POST /jobs/:id/finish", finish)
   router.write("POST /jobs/:id/postpone", postpone)
@@ -36,6 +37,22 @@ fn confirm_shut(caller: SignedIn<Text>, request: Request, id: Str, body: OfValve
     begin_step(state, edit tx, id)
     state.board.confirm_shut(id, body.valve)
     http.json_of(200, views.job(state, id))
+  }))
+}
+
+data StuckReply is Json { result: Text, obstacle: Explanation?, job: JobView }
+
+fn report_stuck(caller: SignedIn<Text>, request: Request, id: Str, body: OfValve) -> Response {
+  database.write(request, caller, (state, tx) => refusals.answering(() => {
+    begin_step(state, edit tx, id)
+    fallback = state.board.report_stuck(state.network.value, id, body.valve)
+    if fallback is :postponed(_) { state.record_outcome(id, :postponed) }
+    job = views.job(state, id)
+    http.json_of(200, match fallback {
+      :widened => StuckReply { result: "widened", obstacle: none, job }
+      :postponed(why) => StuckReply { result: "postponed", obstacle: refusals.explain(why), job }
+      :halted(why) => StuckReply { result: "halted", obstacle: refusals.explain(why), job }
+    })
   }))
 }
 

@@ -1,7 +1,6 @@
 // What clients are shown of plans, jobs and the outage.
 import error
 import json { Json }
-import ./board { Job }
 import ./network { Tap }
 import ./state { Outcome, State }
 import ./supply
@@ -31,7 +30,7 @@ pub fn plan(state: State, section: Str, boundary: Set<Text>) -> PlanView {
 
 fn in_order(valves: Set<Text>) -> List<Text> { valves.keys().sorted() }
 
-pub type StageView = closing | digging | reopening | ended
+pub type StageView = closing | halted | digging | reopening | ended
 
 pub data JobView {
   id: Text,
@@ -42,6 +41,7 @@ pub data JobView {
   outcome: Outcome?,
   boundary: List<Text> = [],
   to_shut: List<Text> = [],
+  stuck: List<Text> = [],
   to_open: List<Text> = [],
   loses_water: Outage? = none,  // Lists leave this out.
 }
@@ -60,20 +60,18 @@ pub fn job_in_brief(state: State, id: Str) -> JobView {
   }
 
   active = state.board.jobs.get(id) else return view
+  stuck = active.boundary.intersection(state.board.stuck)
   JobView {
     ..view,
-    stage: stage_of(active),
+    stage: match active.stage {
+      :closing => if stuck.is_empty() { :closing } else { :halted }
+      :digging => :digging
+      :reopening => :reopening
+    },
     boundary: in_order(active.boundary),
-    to_shut: in_order(active.boundary.difference(active.confirmed)),
+    to_shut: in_order(active.boundary.difference(active.confirmed).difference(stuck)),
+    stuck: in_order(stuck),
     to_open: if active.stage is :reopening { in_order(active.held) } else { [] },
-  }
-}
-
-fn stage_of(job: Job) -> StageView {
-  match job.stage {
-    :closing => :closing
-    :digging => :digging
-    :reopening => :reopening
   }
 }
 
