@@ -13,6 +13,7 @@ pub fn add_routes(edit router: http.Router<Text>) {
   router.write("POST /jobs", claim_job)
   router.read("GET /jobs", list_jobs)
   router.read("GET /jobs/:id", show_job)
+  router.read("GET /history", list_history)
   router.read("GET /outage", show_outage)
 }
 
@@ -72,6 +73,19 @@ data JobsView is Json { jobs: List<JobView> }
 fn list_jobs(_: SignedIn<Text>, request: Request) -> JobsView {
   database.read(request, state => {
     JobsView { jobs: state.board.jobs.keys().sorted().map(id => views.job_in_brief(state, id)) }
+  })
+}
+
+type PageSize = Int where 1 <= it <= 200
+data WantedPage is http.Query { from: Text = "", limit: PageSize = 50 }
+data HistoryView is Json { jobs: List<JobView>, next: Text? }
+
+// Every job, whether or not it has ended, with the newest first.
+fn list_history(_: SignedIn<Text>, request: Request, wanted: WantedPage) -> HistoryView {
+  database.read(request, state => {
+    rows = state.records.all().reversed()
+    page = rows.page(wanted.from, wanted.limit, (id, _) => views.job_in_brief(state, id))
+    HistoryView { jobs: page.items, next: page.next }
   })
 }
 

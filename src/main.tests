@@ -288,3 +288,24 @@ test "one crew's stuck valve withdraws the clearance of another that relied on i
     expect ann.get(west).json_at("to_shut") == `["north-B"]`
   })
 }
+
+test "the history has every job, newest first, and outlasts a crew's removal" with scenarios {
+  with_server(() => {
+    (planner, ann, bo) = set_up(ring(), "lane west")
+    lane = job_on(ann, "lane")
+    expect planner.delete("/crews/ann").status() == 204
+    expect add_crew(planner, "ann").post("{lane}/postpone", "").status() == 403
+    expect planner.post("{lane}/postpone", "").status() == 200
+    for valve in ["lane-B", "lane-D"] {
+      expect report(planner, lane, "open", valve).status() == 200
+    }
+
+    _ = job_on(bo, "west")
+
+    first = bo.get("/history?limit=1")
+    expect first.text_at("jobs.0.section") == "west"
+    second = bo.get("/history?from={first.text_at("next").percent_encode()}")
+    expect second.int_at("jobs.size") == 1 and second.text_at("jobs.0.crew") == "ann"
+    expect second.text_at("jobs.0.stage") == "ended"
+  })
+}
