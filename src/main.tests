@@ -1,6 +1,8 @@
 // These tests run the real server on a simulated network, disk and clock.
 import json
 import tasks
+import server/access_test { Customer }
+import server/request_search
 import server/scenarios { Reply, TestClient, anonymous, as_user, kill, start }
 import ./drawing { Drawing }
 import ./samples { ring }
@@ -308,4 +310,79 @@ test "the history has every job, newest first, and outlasts a crew's removal" wi
     expect second.int_at("jobs.size") == 1 and second.text_at("jobs.0.crew") == "ann"
     expect second.text_at("jobs.0.stage") == "ended"
   })
+}
+
+test "a repeated request isn't given a clearance that has since been withdrawn" with scenarios {
+  with_server(() => {
+    (_, ann, _) = set_up(ring(), "west")
+    job = job_on(ann, "west")
+    for valve in ["west-W", "west-A"] { expect report(ann, job, "shut", valve).status() == 200 }
+    retrying = ann.with_header("idempotency-key", "dig")
+    expect retrying.post("{job}/dig", "").text_at("stage") == "digging"
+    expect report(ann, job, "stuck", "west-W").text_at("result") == "halted"
+    expect retrying.post("{job}/dig", "").text_at("error") == "already_done"
+  })
+}
+
+fn ask_for_work(crew: TestClient, attempt: Int) -> Reply {
+  crew.with_header("idempotency-key", "claim-{attempt}").post("/jobs", "\{}")
+}
+
+// This runs many times, each with a crash, a power loss or a disk fault at a different moment.
+test "whatever fails, a granted job is kept, and a retry doesn't claim another" with scenarios {
+  set_time_limit(5m)
+  with_server(() => {
+    (_, ann, _) = set_up(ring(), "west north lane")
+    replies = simulate(() => tasks.map_index(2, i => ask_for_work(ann, i)))
+    saved = ann.get("/jobs")
+    for reply in replies {
+      if reply.end is :status(201) { expect saved.contains(reply.text_at("id")) }
+    }
+
+    for i in 0..2 { _ = ask_for_work(ann, i) }
+    expect ann.get("/jobs").int_at("jobs.size") == 2
+    expect ann.get("/history").int_at("jobs.size") == 2
+  })
+}
+
+// Takes a crew's jobs through every route, and leaves some active. Everyone shares the one network.
+fn set_up_crew(name: Str) -> Customer {
+  planner = log_in("planner")
+  (crew, spare) = (add_crew(planner, name), add_crew(planner, "{name}-spare"))
+  expect planner.put("/network", json.encode(Drawing { ..ring(), sources: ["W", "C"] })).status()
+    == 204
+  expect list_sections(planner, "lane north west south").status() == 204
+  expect crew.get("/plan?section=lane").status() == 200
+
+  lane = job_on(spare, "lane")
+  expect report(spare, lane, "stuck", "lane-D").status() == 200
+  expect spare.get("/stuck-valves").status() == 200
+  expect planner.post("/repairs", `{"valve":"lane-D"}`).status() == 204
+  expect spare.post("{lane}/postpone", "").status() == 200
+  for valve in ["lane-B", "lane-D"] { expect report(spare, lane, "open", valve).status() == 200 }
+
+  again = job_on(crew, "lane")
+  shut_and_dig(crew, again, "lane-B lane-D")
+  expect crew.post("{again}/finish", `{"outcome":"postponed"}`).status() == 200
+  for valve in ["lane-B", "lane-D"] { expect report(crew, again, "open", valve).status() == 200 }
+  _ = job_on(crew, if name == access_test.names[0] { "west" } else { "north" })
+
+  _ = add_crew(planner, "{name}-gone")
+  expect planner.delete("/crews/{name}-gone").status() == 204
+  Customer {
+    people: [crew],
+    staff: [planner],
+    staff_only: ["PUT /network", "PUT /sections", "POST /repairs", "/crews/*"],
+    leavers: [(spare, planner.new_request("DELETE", "/crews/{name}-spare", ""))],
+  }
+}
+
+test "each route refuses strangers, and the planner's routes refuse crews" with scenarios {
+  set_time_limit(5m)
+  access_test.run(with_server, set_up_crew, [:shared("/*")])
+}
+
+test "no sequence of requests causes a panic or a 500" (seed: request_search.Seed) with scenarios {
+  set_time_limit(5m)
+  request_search.run(with_server, seed, set_up_crew)
 }
