@@ -39,18 +39,23 @@ fn show_plan(_: SignedIn<Text>, request: Request, wanted: WantedPlan) -> Respons
 data Claim is Json { section: Name? }
 
 fn claim_job(crew: SignedIn<Text>, request: Request, wanted: Claim) -> Response {
+  // Searching a long list is slow, so it's done before the change, where it holds up nobody.
+  found = if wanted.section is none {
+    database.read(request, state => most_urgent(state))
+  } else {
+    none
+  }
+
   database.write(request, crew, (state, tx) => refusals.answering(() => {
-    pipe = if wanted.section is some(section) {
-      listed_pipe(state, section)
-    } else {
-      next_pipe(state)
-    }
+    section = wanted.section
+      else still_available(state, found)
+      else fail error.conflict("no listed section can be claimed now", code: "no_work")
 
     id = tx.new_id()
-    state.board.grant(state.network.value, id, pipe)
+    state.board.grant(state.network.value, id, listed_pipe(state, section))
     member = tx.members.get(tx.user_id) else panic("a removed member's write is refused")
     state.records.insert(id, JobRecord {
-      section: state.network.layout.pipes[pipe],
+      section,
       crew_id: member.id,
       crew_name: member.name,
       claimed_at: tx.now,
@@ -62,10 +67,17 @@ fn claim_job(crew: SignedIn<Text>, request: Request, wanted: Claim) -> Response 
   }))
 }
 
-fn next_pipe(state: State) -> Size {
-  pipes = state.sections.map(section => state.network.pipe_parts[section])
-  state.board.first_available(state.network.value, pipes)
-    else fail error.conflict("no listed section can be claimed now", code: "no_work")
+fn first_available(state: State, sections: [Text]) -> Text? {
+  pipes = sections.map(section => state.network.pipe_parts[section])
+  state.network.layout.pipes[try state.board.first_available(state.network.value, pipes)]
+}
+
+fn most_urgent(state: State) -> Text? { first_available(state, state.sections) }
+
+// If another crew has got in first, the search is made again.
+fn still_available(state: State, found: Text?) -> Text? {
+  section = try found
+  first_available(state, state.sections.filter(listed => listed == section)) else most_urgent(state)
 }
 
 data JobsView is Json { jobs: List<JobView> }

@@ -136,6 +136,17 @@ test "of two claims at once that would cut off the hospital, one is granted" wit
   })
 }
 
+test "crews that ask for any work at once each get a section of their own" with scenarios {
+  with_server(() => {
+    (_, ann, _) = set_up(ring(), "west north lane")
+    sections = simulate(only: [], () => {
+      tasks.map_index(3, _ => ann.post("/jobs", "\{}").text_at("section"))
+    })
+
+    expect sections.sorted() == ["lane", "north", "west"]
+  })
+}
+
 // Claims a section, and returns the job's path.
 fn job_on(crew: TestClient, section: Str) -> Text {
   "/jobs/{claim_section(crew, section).text_at("id")}"
