@@ -1,3 +1,4 @@
+import ./drawing { Drawing, Pipe, Valve }
 import ./samples { ring }
 
 // A board on the ring, whose jobs are named for their pipes.
@@ -53,4 +54,26 @@ test "under active jobs, only harmless changes to the buildings and the limit ar
   drawing = ring()
   _ = drawing.valves.pop()
   expect site.board.move_to(site.network, Network.of(drawing)) fails Refusal.jobs_active
+}
+
+// A source pipe leads to a hub, from which every other pipe is a dead end behind its own valve.
+fn hub_with_spokes(count: Int) -> Network {
+  var drawing = Drawing { ..Drawing.blank(), sources: ["W"] }
+  drawing.pipes.push(Pipe { id: "feed", from: "W", to: "hub" })
+  drawing.valves.push(Valve { id: "feed", pipe: "feed", at: "W" })
+  for i in 0..count {
+    drawing.pipes.push(Pipe { id: "P{i}", from: "hub", to: "J{i}" })
+    drawing.valves.push(Valve { id: "V{i}", pipe: "P{i}", at: "hub" })
+  }
+
+  Network.of(drawing)
+}
+
+test "a boundary may have 100 valves, and 100 jobs may be active" {
+  expect Board().plan(hub_with_spokes(99), 0).size == 100
+  expect Board().plan(hub_with_spokes(100), 0) fails Obstacle.too_many_valves
+
+  var site = Site { network: hub_with_spokes(101) }
+  for i in 0..100 { site.grant("P{i}") }
+  expect site.grant("P100") fails Refusal.too_many_jobs
 }

@@ -8,6 +8,13 @@ import /src/drawing { Building, Drawing, Name, Pipe, Valve }
 data Login is Json { name: Text, password: Text }
 data Session is Json { token: Text }
 
+data Sections is Json { sections: List<Text> }
+data Job is Json { id: Text, stage: Text, to_shut: List<Text>, to_open: List<Text> }
+data Jobs is Json { jobs: List<Job> }
+data StuckReply is Json { result: Text, job: Job }
+data Outage is Json { households: Int }
+data Refused is Json { error: Text }
+
 const password = "a long password"
 
 // Starts the server, and waits until it says that it's ready.
@@ -61,17 +68,49 @@ fn put(api: web.Client, path: Url, body: Str) {
   _ = api.request(path, web.Request { method: "PUT", body: :bytes("application/json", body) })
 }
 
+fn expect_no_job(api: web.Client, code: Str) {
+  request = web.Request { method: "POST", body: :bytes("application/json", "\{}") }
+  :response(reply) = api.send("/jobs", request) else panic("the claim got no reply")
+  if json.decode<Refused>(reply.body).error != code { panic("the claim wasn't refused rightly") }
+}
+
+fn of_valve(valve: Str) -> Text { json.object().put("valve", valve).finish() }
+
+// Takes a job to its end, by way of a stuck valve.
+fn renew(api: web.Client, claimed: Job) {
+  id = claimed.id
+  reply = api.post_json<StuckReply>("/jobs/{id}/stuck", of_valve(claimed.to_shut[0]))
+  if reply.result != "widened" { panic("the plan wasn't widened") }
+  for valve in reply.job.to_shut { _ = api.post_json<Job>("/jobs/{id}/shut", of_valve(valve)) }
+  _ = api.post_json<Job>("/jobs/{id}/dig", "\{}")
+  finished = api.post_json<Job>("/jobs/{id}/finish", `{"outcome":"renewed"}`)
+  for valve in finished.to_open { _ = api.post_json<Job>("/jobs/{id}/open", of_valve(valve)) }
+  if api.get_json<Job>("/jobs/{id}").stage != "ended" { panic("the job didn't end") }
+}
+
 fn main() {
   url = settings.url("URL") else panic("URL isn't set")
   var api = web.Client { site: web.site(url) }, server = start()
   token = api.post_json<Session>("/login", json.encode(Login { name: "planner", password })).token
   api.auth = web.bearer_from_secret(copy token, url)
-  drawing = largest_network()
-  put(api, "/network", json.encode(drawing))
 
-  // The network is really on the disk.
+  // The longest search: every section is tried, and none can be granted.
+  drawing = largest_network()
+  put(api, "/network", json.encode(Drawing { ..drawing, household_limit: 0 }))
+  sections = List.filled_by(1_000, i => name("P", 5 * i))
+  put(api, "/sections", json.encode(Sections { sections }))
+  expect_no_job(api, "no_work")
+
+  put(api, "/network", json.encode(drawing))
+  jobs = List.filled_by(100, _ => api.post_json<Job>("/jobs", "\{}"))
+  expect_no_job(api, "too_many_jobs")
+  renew(api, jobs[50])
+
+  // It's all really on the disk.
   _ = exec.stop(server, :kill, 0s)
   server = start()
   if api.get_json<Drawing>("/network") != drawing { panic("the network is lost") }
+  if api.get_json<Jobs>("/jobs").jobs.size != 99 { panic("the jobs are wrong") }
+  if api.get_json<Outage>("/outage").households != 99 * 4 { panic("the outage is wrong") }
   if exec.stop(server, :term, 10s) is not :exited(0) { panic("the server didn't stop cleanly") }
 }
