@@ -1,4 +1,99 @@
 # Water Main Shutoff Jobs
 
 An HTTP service that lets crews claim pipe replacements only when the valve closures, combined with
-everyone else's, leave the protected buildings supplied.
+everyone else's, leave the protected buildings supplied. A planner enters the network and lists the
+sections to renew. A crew claims one, confirms each valve shut, is cleared to dig, and afterward is
+told which valves it may open again.
+
+## Running it
+
+    stet build
+    PLANNER_NAME=planner PLANNER_PASSWORD='a long password' tmp/main
+
+It listens on 127.0.0.1:8080 and saves in data/. `HOST`, `PORT` and `DATA` change those.
+
+In another shell, enter a small ring main with a hospital on it, and add a crew:
+
+```sh
+call() { curl -s -X "$2" "127.0.0.1:8080$3" -H "Authorization: Bearer $1" ${4:+--json "$4"}; echo; }
+field() { python3 -c "import json, sys; print(json.load(sys.stdin)['$1'])"; }
+log_in() { curl -s 127.0.0.1:8080/login -d "name=$1" -d "password=$2" | field token; }
+
+planner=$(log_in planner 'a long password')
+call $planner PUT /network @examples/ring.json
+call $planner PUT /sections '{"sections": ["west", "south", "north"]}'
+call $planner POST /crews '{"name": "ann", "password": "another long password"}'
+
+ann=$(log_in ann 'another long password')
+job=/jobs/$(call $ann POST /jobs '{}' | field id)
+call $ann GET $job                              # west: shut V1 and V2, and 10 households lose water
+call $ann POST /jobs '{"section": "south"}'     # refused: with west, it would cut off the hospital
+call $ann POST $job/shut '{"valve": "V1"}'
+call $ann POST $job/stuck '{"valve": "V2"}'     # widened: shut V3, and 30 households lose water
+call $ann POST $job/shut '{"valve": "V3"}'
+call $ann POST $job/dig
+call $ann POST $job/finish '{"outcome": "renewed"}'
+for valve in V1 V2 V3; do call $ann POST $job/open "{\"valve\": \"$valve\"}"; done
+```
+
+## Routes
+
+Bodies are JSON. Everyone who is logged in may read everything.
+
+| Route | Who | What it does |
+|-|-|-|
+| `POST /login`, `POST /logout` | | Starts a session, given `name` and `password`, or ends it |
+| `POST /crews`, `DELETE /crews/:name` | planner | Adds a crew, given `name` and `password`, or removes it |
+| `PUT /network`, `GET /network` | planner sets | The whole network, as in examples/ring.json. A valve is on a `pipe`, at the end that meets the junction `at` |
+| `PUT /sections`, `GET /sections` | planner sets | The pipes still to renew, most urgent first |
+| `GET /plan?section=…` | | What a claim would get now, or why it would be refused |
+| `POST /jobs` | | Claims `section`, or with `{}` the most urgent one that can be granted |
+| `POST /jobs/:id/shut` | its crew | Confirms that `valve` is shut |
+| `POST /jobs/:id/stuck` | its crew | Reports that `valve` won't shut. The `result` is `widened`, `postponed` or `halted` |
+| `POST /jobs/:id/dig` | its crew | Asks for clearance to dig |
+| `POST /jobs/:id/finish` | its crew | After a clearance: the pipe is whole again, and the `outcome` is `renewed` or `postponed` |
+| `POST /jobs/:id/postpone` | its crew | Before any clearance: gives the job up |
+| `POST /jobs/:id/open` | its crew | Confirms that `valve` is open again. The last one ends the job |
+| `GET /jobs`, `GET /jobs/:id` | | The active jobs, or any one job |
+| `GET /history?from=…&limit=…` | | Every job, newest first. `from` is the last page's `next` |
+| `GET /outage` | | Who may be without water, because of all the jobs together |
+| `GET /stuck-valves`, `POST /repairs` | planner repairs | Lists the stuck valves, or records that `valve` works again |
+
+A planner may take any step for a crew. A job's `stage` is `closing`, `halted`, `digging`, `reopening`
+or `ended`. **A crew turns only the valves in its job's `to_shut` and `to_open`.** One that's missing
+from `to_open` has passed to another job. Another crew's stuck valve can withdraw a clearance, and
+the service sends no alerts, so a crew has to keep an eye on its job.
+
+A refusal is a 409 such as `{"error": "protected_building", "message": "…", "building": "中央病院"}`.
+A claim or a step that repeats an `idempotency-key` gets 409 `already_done` and not its first reply,
+which may be out of date, so read the job again.
+
+The limits are 5,000 pipes, 20,000 buildings, 1,000 listed sections, 100 active jobs, 100 valves on
+one boundary, 64 bytes in a name, and 10 MiB in a network's JSON.
+
+## What's proved
+
+These hold of the saved jobs after any sequence of requests. They're stated in src/board_rules.stet.
+"Without water" means enclosed by shut valves, with no source inside. The proofs take the store's word
+that it reads back what it saved.
+
+- Whichever of the jobs' valves are shut, no protected building is without water, and no more
+  households are than the limit allows.
+- A job that's cleared to dig has had every valve of its boundary confirmed shut, none of those is
+  marked stuck, and they cut its pipe off from every source.
+- A valve that's released for reopening is held by no other job, and no two jobs have the same pipe.
+- A valve stops counting as shut only after it has been released for reopening.
+
+Of the steps in src/board.stet, it's also proved that only confirming a valve shut marks it so, that
+only confirming it open stops it counting as shut, and that only finishing releases the valves of a
+job that has been cleared to dig.
+
+## What's only tested
+
+- Turning the planner's drawing into the network that the proofs are about.
+- That a plan uses the nearest valves, that a harmless claim isn't refused, and who is listed as losing
+  water. Plans, refusals and the outage are compared with a plain model, on random towns.
+- That each route takes the right step, and that its reply shows what was saved.
+- Who may call each route, simultaneous requests, crashes and retries, and the largest network.
+
+Nothing can check that the drawing matches the street, or that a crew turned the valve that it named.
