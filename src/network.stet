@@ -70,14 +70,17 @@ fn lay_out(drawing: Drawing, pipe_parts: Map<Text, Size>) -> Layout {
     joints[at].valve = valve.id
   }
 
-  var sources = List<Size>()
+  var sources = Set<Size>()
   for i, source in drawing.sources {
-    sources.push_unique(
-      junction_parts.get(source) else fail invalid("sources[{i}]", "isn't a junction")
-    )
+    sources.add(junction_parts.get(source) else fail invalid("sources[{i}]", "isn't a junction"))
   }
 
-  Layout { pipes: drawing.pipes.map(pipe => pipe.id), joints, joints_at, sources }
+  Layout {
+    pipes: drawing.pipes.map(pipe => pipe.id),
+    joints,
+    joints_at,
+    sources: sources.into_list(),
+  }
 }
 
 fn taps_of(drawing: Drawing, pipe_parts: Map<Text, Size>) -> List<Tap> {
