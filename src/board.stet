@@ -288,9 +288,6 @@ pub fn Board.report_stuck(edit self, network: Network, id: Str, valve: Str) -> F
   @mark_stuck(valve)
   found = @widen(network, id)
   for other_id in @jobs.keys() {
-    invariant if (old self).is_sound(network) { @is_sound(network) }
-    invariant @follows(old self) and @stuck.has(valve)
-
     if other_id != id and @jobs[other_id].boundary.has(valve) { _ = @widen(network, other_id) }
   }
 

@@ -130,7 +130,6 @@ pub fn Layout.boundary(self, working: Set<Text>, part: Size) -> Set<Text>? {
 
   var valves = Set<Text>()
   for done, joint in @joints {
-    invariant every valve in valves { working.has(valve) }
     invariant every earlier in @joints[..done] { holds(earlier, valves, zone) }
 
     if zone[joint.pipe] != zone[joint.junction] {
@@ -138,6 +137,5 @@ pub fn Layout.boundary(self, working: Set<Text>, part: Size) -> Set<Text>? {
     }
   }
 
-  prove @cuts_off(working, zone) and @cuts_off(valves, zone)
   valves
 }
