@@ -19,12 +19,15 @@
 4. Nobody is told to open a valve that another job needs, or to shut one that's being opened.
 5. No valve is forgotten: one that a crew was told to shut counts as shut until it's confirmed open.
 6. Two crews never have the same section.
+7. A valve that's reported stuck stays marked so until a planner records its repair.
 
 ## Other rules
 - A network is refused if some pipe has no route to a source, or one end of a pipe has two valves.
 - While jobs are active, a new network must have the same valves, and the same pipes and sources in
   the same order. Its buildings and limit may differ, if the active jobs still keep rules 1 and 2.
 - A new network must have every pipe that's listed for renewal.
+- A stuck valve stays on the list even if a new network leaves it out, since the next may have it
+  again. Recording its repair takes it off.
 - Each job confirms its own valves, even one that another job has already confirmed.
 - A job that ends its work must confirm each of its valves open, even one that it never confirmed
   shut. A valve that won't open keeps the job active, and goes on counting as shut.

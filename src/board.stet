@@ -35,6 +35,7 @@ pub type Board {
   claim every method except [confirm_open] { @holds_all_of(old self) }
   claim every method except [confirm_shut] { @confirms_no_more_than(old self) }
   claim every method except [finish, release] { @keeps_cut_pipes_of(old self) }
+  claim every method except [mark_repaired] { @keeps_stuck_marks_of(old self) }
 
 pub Board is store.Row
 
@@ -161,12 +162,10 @@ pub fn Board.grant(edit self, network: Network, id: Str, pipe: Size) {
   @jobs[id] = Job { pipe, held: boundary, boundary }
 }
 
-// Prepares for a new network. Under active jobs, only the buildings and the limit may change, and
-// only if the closures that were granted are still harmless.
-pub fn Board.move_to(edit self, current: Network, next: Network) {
-  claim if (old self).is_sound(current) {
-    if succeeds { @is_sound(next) } else { @is_sound(current) }
-  }
+// Fails unless a new network may be used. Under active jobs, only the buildings and the limit may
+// change, and only if the closures that were granted are still harmless.
+pub fn Board.check_move(self, current: Network, next: Network) {
+  claim if succeeds and @is_sound(current) { @is_sound(next) }
 
   if not @jobs.is_empty() and next.layout != current.layout { fail Refusal.jobs_active }
   held = @held()
@@ -176,8 +175,6 @@ pub fn Board.move_to(edit self, current: Network, next: Network) {
   } by {
     supply.fewer_valves_do_no_more_harm(next, shut, held)
   }
-
-  @stuck.retain(valve => next.valves.has(valve))
 }
 
 // Returns a job that hasn't begun to reopen its valves.
@@ -346,6 +343,11 @@ fn Board.widen(edit self, network: Network, id: Str) -> Obstacle? {
 pub fn Board.mark_repaired(edit self, valve: Str) {
   claim every network: Network {
     if (old self).is_sound(network) { @is_sound(network) }
+  }
+
+  claim succeeds == (old @stuck).has(valve)
+  claim every other: Text {
+    @stuck.has(other) == ((old @stuck).has(other) and other != valve)
   }
 
   if not @stuck.swap_remove(valve) { fail Refusal.not_stuck }

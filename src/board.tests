@@ -40,20 +40,20 @@ test "the first available pipe is the first that's free and harmless" {
 test "under active jobs, only harmless changes to the buildings and the limit are allowed" {
   var site = site_with_limit(60)
   site.grant("north")
-  site.board.move_to(site.network, Network.of(ring(20)))
-  expect site.board.move_to(site.network, Network.of(ring(19))) fails Obstacle.harm(
+  site.board.check_move(site.network, Network.of(ring(20)))
+  expect site.board.check_move(site.network, Network.of(ring(19))) fails Obstacle.harm(
     :too_many_households(20)
   )
 
   var drawing = ring()
   drawing.buildings[1].protected = true
-  expect site.board.move_to(site.network, Network.of(drawing)) fails Obstacle.harm(
+  expect site.board.check_move(site.network, Network.of(drawing)) fails Obstacle.harm(
     :protected_building("north flats")
   )
 
   drawing = ring()
   _ = drawing.valves.pop()
-  expect site.board.move_to(site.network, Network.of(drawing)) fails Refusal.jobs_active
+  expect site.board.check_move(site.network, Network.of(drawing)) fails Refusal.jobs_active
 }
 
 // A source pipe leads to a hub, from which every other pipe is a dead end behind its own valve.

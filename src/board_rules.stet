@@ -80,6 +80,11 @@ spec fn Board.may_have_cut_pipe(self, id: Text) -> Bool {
   @jobs.get(id) is some(job) and job.was_cleared and job.stage is not :reopening
 }
 
+// Rule 7, for every step but a repair.
+spec fn Board.keeps_stuck_marks_of(self, earlier: Board) -> Bool {
+  every valve in earlier.stuck { @stuck.has(valve) }
+}
+
 // What holds across most steps.
 spec fn Board.follows(self, earlier: Board) -> Bool {
   @holds_all_of(earlier) and @confirms_no_more_than(earlier) and @keeps_cut_pipes_of(earlier)

@@ -274,6 +274,28 @@ test "a stuck valve postpones a job whose wider plan is harmful, until it's repa
   })
 }
 
+test "a valve stays stuck even if a network leaves it out for a while" with scenarios {
+  with_server(() => {
+    (planner, ann, _) = set_up(ring(24), "north")
+    job = job_on(ann, "north")
+    expect report(ann, job, "stuck", "north-A").text_at("result") == "widened"
+    expect ann.post("{job}/postpone", "").status() == 200
+    for valve in ["north-A", "north-B", "west-A"] {
+      expect report(ann, job, "open", valve).status() == 200
+    }
+
+    expect planner.put("/network", json.encode(ring_with_a_shared_valve())).status() == 204
+    expect planner.put("/network", json.encode(ring())).status() == 204
+    expect ann.get("/plan?section=north").json_at("boundary") == `["north-B","west-A"]`
+
+    // A valve that's gone for good is taken off the list in the same way as one that's mended.
+    expect planner.put("/network", json.encode(ring_with_a_shared_valve())).status() == 204
+    expect ann.get("/stuck-valves").json_at("valves") == `["north-A"]`
+    expect planner.post("/repairs", `{"valve":"north-A"}`).status() == 204
+    expect ann.get("/stuck-valves").json_at("valves") == "[]"
+  })
+}
+
 test "a valve that fails under an open trench halts the job, and releases nothing" with scenarios {
   with_server(() => {
     (planner, ann, _) = set_up(ring(), "west")

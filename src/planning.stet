@@ -32,7 +32,7 @@ fn set_network(planner: Staff<Text>, request: Request, drawing: Drawing) -> Resp
       fail error.conflict("a pipe that's listed for renewal is missing", code: "section_listed")
     }
 
-    state.board.move_to(state.network.value, network.value)
+    state.board.check_move(state.network.value, network.value)
     state.drawing = Frozen.of(drawing)
     state.network = network
     http.empty(204)
