@@ -34,6 +34,7 @@ pub type Board {
 }
   claim every method except [confirm_open] { @holds_all_of(old self) }
   claim every method except [confirm_shut] { @confirms_no_more_than(old self) }
+  claim every method except [clear_to_dig] { @digs_no_more_than(old self) }
   claim every method except [finish, release] { @keeps_cut_pipes_of(old self) }
   claim every method except [mark_repaired] { @keeps_stuck_marks_of(old self) }
 
@@ -223,6 +224,8 @@ pub fn Board.finish(edit self, id: Str) {
     if (old self).is_sound(network) { @is_sound(network) }
   }
 
+  claim @keeps_other_jobs_of(old self, id)
+
   if not @job_at_work(id).was_cleared { fail Refusal.never_cleared }
   @release(id)
 }
@@ -232,6 +235,8 @@ pub fn Board.postpone(edit self, id: Str) {
   claim every network: Network {
     if (old self).is_sound(network) { @is_sound(network) }
   }
+
+  claim @keeps_other_jobs_of(old self, id)
 
   if @job_at_work(id).was_cleared { fail Refusal.was_cleared }
   @release(id)
@@ -280,11 +285,14 @@ pub type Fallback = widened | postponed(Obstacle) | halted(Obstacle)
 pub fn Board.report_stuck(edit self, network: Network, id: Str, valve: Str) -> Fallback {
   claim if (old self).is_sound(network) { @is_sound(network) }
   claim if succeeds { @stuck.has(valve) }
+  claim @keeps_other_jobs_of(old self, id)
 
   if not @job_at_work(id).boundary.has(valve) { fail Refusal.not_on_boundary }
   @mark_stuck(valve)
   found = @widen(network, id)
   for other_id in @jobs.keys() {
+    invariant @follows(old self) and @keeps_other_jobs_of(old self, id)
+
     if other_id != id and @jobs[other_id].boundary.has(valve) { _ = @widen(network, other_id) }
   }
 
@@ -301,6 +309,9 @@ fn Board.mark_stuck(edit self, valve: Str) {
   }
 
   claim @stuck.has(valve)
+  claim every id: Text {
+    if (old self).is_at_work(id) { @keeps_job_of(old self, id) }
+  }
 
   ids = @jobs.keys()
   for done, id in ids {
@@ -309,6 +320,10 @@ fn Board.mark_stuck(edit self, valve: Str) {
     }
 
     invariant @follows(old self) and identical(@stuck, old @stuck)
+    invariant every other: Text {
+      if (old self).is_at_work(other) { @keeps_job_of(old self, other) }
+    }
+
     invariant every other: Text { @jobs.has(other) == (old @jobs).has(other) }
     invariant every earlier in ids[..done] { not @has_confirmed(earlier, valve) }
 

@@ -42,7 +42,7 @@ pub spec fn Board.has_confirmed(self, id: Text, valve: Text) -> Bool {
   @jobs.get(id) is some(job) and job.confirmed.has(valve)
 }
 
-spec fn Board.confirms_no_more_than(self, earlier: Board) -> Bool {
+pub spec fn Board.confirms_no_more_than(self, earlier: Board) -> Bool {
   every id: Text {
     every valve: Text {
       if @has_confirmed(id, valve) { earlier.has_confirmed(id, valve) }
@@ -72,11 +72,35 @@ pub spec fn Board.holds_all_of(self, earlier: Board) -> Bool {
 // The harm that a postponement could do. A job whose pipe may be cut doesn't begin to reopen.
 spec fn Board.keeps_cut_pipes_of(self, earlier: Board) -> Bool {
   every id: Text {
-    if earlier.may_have_cut_pipe(id) { @may_have_cut_pipe(id) }
+    if earlier.may_have_cut_pipe(id) { @keeps_cut_pipe_of(earlier, id) }
   }
 }
 
-spec fn Board.may_have_cut_pipe(self, id: Text) -> Bool {
+pub spec fn Board.keeps_cut_pipe_of(self, earlier: Board, id: Text) -> Bool {
+  @may_have_cut_pipe(id) and @keeps_job_of(earlier, id)
+}
+
+// Only a job's own step can end its work, since its crew may be out shutting valves.
+pub spec fn Board.keeps_other_jobs_of(self, earlier: Board, id: Text) -> Bool {
+  every other_id: Text {
+    if other_id != id and earlier.is_at_work(other_id) { @keeps_job_of(earlier, other_id) }
+  }
+}
+
+spec fn Board.is_at_work(self, id: Text) -> Bool {
+  @jobs.get(id) is some(job) and job.stage is not :reopening
+}
+
+// The job is still at work on the same pipe, and has let go of none of its valves.
+spec fn Board.keeps_job_of(self, earlier: Board, id: Text) -> Bool {
+  earlier.jobs.get(id) is some(was)
+    and @jobs.get(id) is some(job)
+    and job.stage is not :reopening
+    and job.pipe == was.pipe
+    and every valve in was.held { job.held.has(valve) }
+}
+
+pub spec fn Board.may_have_cut_pipe(self, id: Text) -> Bool {
   @jobs.get(id) is some(job) and job.was_cleared and job.stage is not :reopening
 }
 
@@ -85,9 +109,44 @@ spec fn Board.keeps_stuck_marks_of(self, earlier: Board) -> Bool {
   every valve in earlier.stuck { @stuck.has(valve) }
 }
 
+pub spec fn Board.is_digging(self, id: Text) -> Bool {
+  @jobs.get(id) is some(job) and job.stage is :digging
+}
+
+spec fn Board.digs_no_more_than(self, earlier: Board) -> Bool {
+  every id: Text {
+    if @is_digging(id) { earlier.is_digging(id) }
+  }
+}
+
+// The valve was on the job's boundary, and no other valve or job has gained a confirmation.
+pub spec fn Board.is_a_confirmation(self, earlier: Board, id: Text, valve: Text) -> Bool {
+  (earlier.jobs.get(id) is some(was) and was.boundary.has(valve)) and every other_id, job in @jobs {
+    every other in job.confirmed {
+      earlier.has_confirmed(other_id, other) or (other_id == id and other == valve)
+    }
+  }
+}
+
+// No other valve has stopped counting as shut.
+pub spec fn Board.is_an_opening(self, earlier: Board, valve: Text) -> Bool {
+  every other: Text {
+    if earlier.holds(other) { @holds(other) or other == valve }
+  }
+}
+
+// No other valve has lost its mark, and the jobs are as they were.
+pub spec fn Board.is_a_repair(self, earlier: Board, valve: Text) -> Bool {
+  identical(@jobs, earlier.jobs)
+    and every other in earlier.stuck { @stuck.has(other) or other == valve }
+}
+
 // What holds across most steps.
 spec fn Board.follows(self, earlier: Board) -> Bool {
-  @holds_all_of(earlier) and @confirms_no_more_than(earlier) and @keeps_cut_pipes_of(earlier)
+  @holds_all_of(earlier)
+    and @confirms_no_more_than(earlier)
+    and @digs_no_more_than(earlier)
+    and @keeps_cut_pipes_of(earlier)
 }
 
 // What a new plan has to meet.

@@ -8,10 +8,19 @@ import server/http
 import server/members
 import server/saved_state
 import ./accounts { planner_role }
+import ./board { Board }
 import ./claims
 import ./planning
 import ./state { database }
 import ./steps
+
+// Each of these steps is somebody's word about the street, so only its own route may take it.
+claim never uses Board.confirm_shut except [steps.confirm_shut]
+claim never uses Board.clear_to_dig except [steps.clear_to_dig]
+claim never uses Board.finish except [steps.finish]
+claim never uses Board.release except [Board.finish, Board.postpone]
+claim never uses Board.confirm_open except [steps.confirm_open]
+claim never uses Board.mark_repaired except [planning.record_repair]
 
 fn add_routes(edit router: http.Router<Text>) {
   accounts.add_routes(edit router)

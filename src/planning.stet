@@ -3,6 +3,7 @@ import error
 import json { Json }
 import server/http { Request, Response, SignedIn, Staff }
 import server/verbs { Verbs }
+import ./board { Board }
 import ./drawing { Drawing, Name }
 import ./network { Network }
 import ./refusals
@@ -82,6 +83,8 @@ fn list_stuck_valves(_: SignedIn<Text>, request: Request) -> ValvesView {
 data Repair is Json { valve: Name }
 
 fn record_repair(planner: Staff<Text>, request: Request, repair: Repair) -> Response {
+  claim before Board.mark_repaired(_, valve) { valve == repair.valve }
+
   database.write(request, planner, (state, _) => refusals.answering(() => {
     state.board.mark_repaired(repair.valve)
     http.empty(204)

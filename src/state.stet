@@ -1,7 +1,10 @@
 // The stored data, and the rules that it follows. Each change is synced to a log on disk before its
 // response is sent.
+part state_rules
+
 import server/saved_state { Tx }
 import server/store
+import ./accounts { planner_role }
 import ./board { Board }
 import ./drawing { Drawing }
 import ./network { Network }
@@ -49,10 +52,12 @@ pub State is saved_state.Stored {
           after.board.holds(valve) or before.board.is_being_opened(valve)
         }
       }
+
+      proved require shuts_only_by_confirming(before, after, tx)
+      proved require digs_only_by_asking(before, after, tx)
+      proved require releases_cut_pipes_only_by_finishing(before, after, tx)
+      proved require if before.is_sound() { opens_only_by_confirming(before, after, tx) }
+      proved require unsticks_only_by_repairing(before, after, tx)
     }
   }
 }
-
-spec fn State.is_sound(self) -> Bool { @board.is_sound(@network.value) }
-
-pub proof fn a_new_state_is_sound() { claim State {}.is_sound() }

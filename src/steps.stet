@@ -5,6 +5,7 @@ import server/http { Request, Response, SignedIn }
 import server/saved_state { Tx }
 import server/verbs { Verbs }
 import ./accounts { planner_role }
+import ./board { Board }
 import ./drawing { Name }
 import ./refusals { Explanation }
 import ./state { database, Outcome, State }
@@ -33,6 +34,8 @@ fn begin_step(state: State, edit tx: Tx, id: Str) {
 data OfValve is Json { valve: Name }
 
 fn confirm_shut(caller: SignedIn<Text>, request: Request, id: Str, body: OfValve) -> Response {
+  claim before Board.confirm_shut(_, job, valve) { job == id and valve == body.valve }
+
   database.write(request, caller, (state, tx) => refusals.answering(() => {
     begin_step(state, edit tx, id)
     state.board.confirm_shut(id, body.valve)
@@ -57,6 +60,8 @@ fn report_stuck(caller: SignedIn<Text>, request: Request, id: Str, body: OfValve
 }
 
 fn clear_to_dig(caller: SignedIn<Text>, request: Request, id: Str) -> Response {
+  claim before Board.clear_to_dig(_, job) { job == id }
+
   database.write(request, caller, (state, tx) => refusals.answering(() => {
     begin_step(state, edit tx, id)
     state.board.clear_to_dig(id)
@@ -67,6 +72,8 @@ fn clear_to_dig(caller: SignedIn<Text>, request: Request, id: Str) -> Response {
 data Ending is Json { outcome: Outcome }
 
 fn finish(caller: SignedIn<Text>, request: Request, id: Str, ending: Ending) -> Response {
+  claim before Board.finish(_, job) { job == id }
+
   database.write(request, caller, (state, tx) => refusals.answering(() => {
     begin_step(state, edit tx, id)
     state.board.finish(id)
@@ -85,6 +92,8 @@ fn postpone(caller: SignedIn<Text>, request: Request, id: Str) -> Response {
 }
 
 fn confirm_open(caller: SignedIn<Text>, request: Request, id: Str, body: OfValve) -> Response {
+  claim before Board.confirm_open(_, job, valve) { job == id and valve == body.valve }
+
   database.write(request, caller, (state, tx) => refusals.answering(() => {
     begin_step(state, edit tx, id)
     state.board.confirm_open(id, body.valve)

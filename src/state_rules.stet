@@ -1,0 +1,63 @@
+// The rules in NOTES.md, as statements about the saved state and about one change to it. The claims
+// at the top of main.stet say which route may take each of the steps that are named here.
+part of state
+
+spec fn State.is_sound(self) -> Bool { @board.is_sound(@network.value) }
+
+pub proof fn a_new_state_is_sound() { claim State {}.is_sound() }
+
+// The change is made by the job's own crew, or by a planner.
+spec fn speaks_for(tx: Tx, state: State, id: Text) -> Bool {
+  tx.role >= planner_role
+    or (state.records.row(id) is some(record) and record.crew_id == tx.user_id)
+}
+
+// Rule 3. A valve comes to count as confirmed only while the job needs it, and only one at a time.
+spec fn shuts_only_by_confirming(before: State, after: State, tx: Tx) -> Bool {
+  every id, job in after.board.jobs {
+    every valve in job.confirmed {
+      before.board.has_confirmed(id, valve)
+        or (speaks_for(tx, before, id) and after.board.is_a_confirmation(before.board, id, valve))
+    }
+  }
+}
+
+// Rule 3. A clearance, even one that was withdrawn, isn't given until the crew asks for it.
+spec fn digs_only_by_asking(before: State, after: State, tx: Tx) -> Bool {
+  every id: Text {
+    if after.board.is_digging(id) and not before.board.is_digging(id) {
+      speaks_for(tx, before, id) and after.board.confirms_no_more_than(before.board)
+    }
+  }
+}
+
+// A job whose pipe may be cut keeps every valve that it has, until its crew gives the outcome.
+spec fn releases_cut_pipes_only_by_finishing(before: State, after: State, tx: Tx) -> Bool {
+  every id: Text {
+    if before.board.may_have_cut_pipe(id) and not after.board.keeps_cut_pipe_of(before.board, id) {
+      speaks_for(tx, before, id) and after.records.row(id)?.outcome is not none
+    }
+  }
+}
+
+// Rule 5. A valve counts as shut until the crew that was told to open it says that it has.
+spec fn opens_only_by_confirming(before: State, after: State, tx: Tx) -> Bool {
+  every id, job in before.board.jobs {
+    every valve in job.held {
+      after.board.holds(valve)
+        or (job.stage is :reopening
+          and speaks_for(tx, before, id)
+          and after.board.is_an_opening(before.board, valve))
+    }
+  }
+}
+
+// Rule 7. A mark is only removed by a planner, and never as a side effect of some other change.
+spec fn unsticks_only_by_repairing(before: State, after: State, tx: Tx) -> Bool {
+  every valve in before.board.stuck {
+    after.board.stuck.has(valve)
+      or (tx.role >= planner_role
+        and after.board.is_a_repair(before.board, valve)
+        and identical(after.network, before.network))
+  }
+}
