@@ -128,6 +128,12 @@ pub spec fn Board.is_a_confirmation(self, earlier: Board, id: Text, valve: Text)
   }
 }
 
+// The job reopens as one that was cleared, unless other jobs have taken over all of its valves.
+pub spec fn Board.is_a_finish(self, earlier: Board, id: Text) -> Bool {
+  @holds_all_of(earlier)
+    and if @jobs.get(id) is some(job) { job.stage is :reopening and job.was_cleared }
+}
+
 // No other valve has stopped counting as shut.
 pub spec fn Board.is_an_opening(self, earlier: Board, valve: Text) -> Bool {
   every other: Text {

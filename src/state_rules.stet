@@ -35,7 +35,9 @@ spec fn digs_only_by_asking(before: State, after: State, tx: Tx) -> Bool {
 spec fn releases_cut_pipes_only_by_finishing(before: State, after: State, tx: Tx) -> Bool {
   every id: Text {
     if before.board.may_have_cut_pipe(id) and not after.board.keeps_cut_pipe_of(before.board, id) {
-      speaks_for(tx, before, id) and after.records.row(id)?.outcome is not none
+      speaks_for(tx, before, id)
+        and after.board.is_a_finish(before.board, id)
+        and after.records.row(id)?.outcome is not none
     }
   }
 }
