@@ -1,6 +1,8 @@
 // A drawing that has been checked, and put in the form that searches need.
+part network_rules
+
 import error
-import ./drawing { Drawing, Households }
+import ./drawing { Building, Drawing, Households, Name, Pipe, Valve }
 import ./layout { Joint, Layout }
 
 // A building, and the part that it draws its water from.
@@ -16,17 +18,11 @@ pub data Network {
 
 // Fails with a 400 that names the first field that doesn't make sense.
 pub fn Network.of(drawing: Drawing) -> Network {
-  var pipe_parts = Map<Text, Size>()
-  for i, pipe in drawing.pipes {
-    if pipe_parts.has(pipe.id) { fail invalid("pipes[{i}].id", "is used twice") }
-    if pipe.from == pipe.to {
-      fail invalid("pipes[{i}].to", "must differ from the other end")
-    }
+  claim if succeeds { result.is_made_from(drawing) }
 
-    pipe_parts[pipe.id] = i
-  }
-
-  layout = lay_out(drawing, pipe_parts)
+  pipe_parts = number_pipes(drawing)
+  junction_parts = number_junctions(drawing)
+  layout = lay_out(drawing, pipe_parts, junction_parts)
 
   // This is most likely a misspelled junction, and plans that were made from it would be wrong.
   if layout.dry_parts(Set()).find(true) is some(i) {
@@ -46,46 +42,151 @@ fn invalid(field: Str, reason: error.Sentence) -> error.Error {
   error.with_field(error.bad_request(reason, code: "bad_network"), field)
 }
 
-fn lay_out(drawing: Drawing, pipe_parts: Map<Text, Size>) -> Layout {
-  var junction_parts = Map<Text, Size>(), joints = List<Joint>()
-  var joints_at = List.filled(drawing.pipes.size, List<Size>())
-  for pipe, drawn in drawing.pipes {
-    for end in [drawn.from, drawn.to] {
-      junction = junction_parts.get_or_insert(end, joints_at.size)
-      if junction == joints_at.size { joints_at.push([]) }
-      joints_at[pipe].push(joints.size)
-      joints_at[junction].push(joints.size)
-      joints.push(Joint { pipe, junction, valve: none })
+fn number_pipes(drawing: Drawing) -> Map<Text, Size> {
+  claim if succeeds { numbers_pipes(result, drawing) }
+
+  var pipe_parts = Map<Text, Size>()
+  for i, pipe in drawing.pipes {
+    invariant every part, earlier in drawing.pipes[..i] {
+      pipe_parts.get(earlier.id) == part and earlier.from != earlier.to
+    }
+
+    invariant every id, part in pipe_parts { part < i and drawing.pipes[part].id == id }
+
+    if pipe_parts.has(pipe.id) { fail invalid("pipes[{i}].id", "is used twice") }
+    if pipe.from == pipe.to {
+      fail invalid("pipes[{i}].to", "must differ from the other end")
+    }
+
+    pipe_parts[pipe.id] = i
+  }
+
+  pipe_parts
+}
+
+fn number_junctions(drawing: Drawing) -> Map<Text, Size> {
+  claim numbers_junctions(result, drawing.pipes.size)
+
+  var parts = Map<Text, Size>()
+  for pipe in drawing.pipes {
+    invariant numbers_junctions(parts, drawing.pipes.size)
+
+    for end in [pipe.from, pipe.to] {
+      invariant numbers_junctions(parts, drawing.pipes.size)
+
+      if not parts.has(end) { parts[end] = drawing.pipes.size + parts.size }
     }
   }
 
-  var valve_ids = Set<Text>()
-  for i, valve in drawing.valves {
-    if not valve_ids.add(valve.id) { fail invalid("valves[{i}].id", "is used twice") }
-    pipe = pipe_parts.get(valve.pipe) else fail invalid("valves[{i}].pipe", "isn't a pipe")
-    junction = junction_parts.get(valve.at)
-    at = joints_at[pipe].first_where(each => joints[each].junction == junction)
-      else fail invalid("valves[{i}].at", "isn't an end of the valve's pipe")
-    if joints[at].valve is not none { fail invalid("valves[{i}].at", "already has a valve") }
-    joints[at].valve = valve.id
-  }
+  parts
+}
 
-  var sources = Set<Size>()
-  for i, source in drawing.sources {
-    sources.add(junction_parts.get(source) else fail invalid("sources[{i}]", "isn't a junction"))
+fn lay_out(
+  drawing: Drawing,
+  pipe_parts: Map<Text, Size>,
+  junction_parts: Map<Text, Size>,
+) -> Layout {
+  proved require numbers_pipes(pipe_parts, drawing)
+  proved require numbers_junctions(junction_parts, drawing.pipes.size)
+  claim if succeeds { is_layout_of(result, drawing, junction_parts) }
+
+  var joints = bare_joints(drawing, junction_parts)
+  fit_valves(edit joints, drawing, pipe_parts)
+  var joints_at = List.filled(drawing.pipes.size + junction_parts.size, List<Size>())
+  for at, joint in joints {
+    joints_at[joint.pipe].push(at)
+    joints_at[joint.junction].push(at)
   }
 
   Layout {
     pipes: drawing.pipes.map(pipe => pipe.id),
     joints,
     joints_at,
-    sources: sources.into_list(),
+    sources: sources_of(drawing, junction_parts),
   }
 }
 
+fn bare_joints(drawing: Drawing, junction_parts: Map<Text, Size>) -> List<Joint> {
+  claim are_joints_of(result, drawing, junction_parts)
+  claim every joint in result { joint.valve is none }
+
+  var joints = List<Joint>()
+  for pipe, drawn in drawing.pipes {
+    invariant joints.size == 2 * pipe
+    invariant every at, joint in joints {
+      joint.pipe == at / 2
+        and junction_parts.get(end_of(drawing.pipes[at / 2], at)) == joint.junction
+        and joint.valve is none
+    }
+
+    joints.push(Joint { pipe, junction: junction_parts[drawn.from], valve: none })
+    joints.push(Joint { pipe, junction: junction_parts[drawn.to], valve: none })
+  }
+
+  joints
+}
+
+fn fit_valves(edit joints: List<Joint>, drawing: Drawing, pipe_parts: Map<Text, Size>) {
+  proved require numbers_pipes(pipe_parts, drawing)
+  proved require joints.size == 2 * drawing.pipes.size
+  proved require every joint in joints { joint.valve is none }
+  claim joints.size == old joints.size
+  claim every at, joint in joints {
+    joint.pipe == (old joints)[at].pipe and joint.junction == (old joints)[at].junction
+  }
+
+  claim if succeeds { has_valves(joints, drawing.pipes, drawing.valves) }
+
+  var ids = Set<Text>()
+  for i, valve in drawing.valves {
+    invariant joints.size == old joints.size
+    invariant every at, joint in joints {
+      joint.pipe == (old joints)[at].pipe and joint.junction == (old joints)[at].junction
+    }
+
+    invariant has_valves(joints, drawing.pipes, drawing.valves[..i])
+
+    if not ids.add(valve.id) { fail invalid("valves[{i}].id", "is used twice") }
+    pipe = pipe_parts.get(valve.pipe) else fail invalid("valves[{i}].pipe", "isn't a pipe")
+    at = joint_of(valve, drawing.pipes[pipe], pipe)
+      else fail invalid("valves[{i}].at", "isn't an end of the valve's pipe")
+    prove every other in 0..joints.size { sits_at(valve, drawing.pipes, other) == (other == at) }
+    if joints[at].valve is not none { fail invalid("valves[{i}].at", "already has a valve") }
+    joints[at].valve = valve.id
+  }
+}
+
+fn joint_of(valve: Valve, pipe: Pipe, part: Size) -> Size? {
+  if valve.at == pipe.from { 2 * part } else if valve.at == pipe.to { 2 * part + 1 } else { none }
+}
+
+fn sources_of(drawing: Drawing, junction_parts: Map<Text, Size>) -> List<Size> {
+  claim if succeeds { are_sources_of(result, drawing.sources, junction_parts) }
+
+  var sources = Set<Size>()
+  for i, source in drawing.sources {
+    invariant every name in drawing.sources[..i] {
+      junction_parts.get(name) is some(part) and sources.has(part)
+    }
+
+    invariant every part in sources {
+      any name in drawing.sources { junction_parts.get(name) == part }
+    }
+
+    sources.add(junction_parts.get(source) else fail invalid("sources[{i}]", "isn't a junction"))
+  }
+
+  sources.into_list()
+}
+
 fn taps_of(drawing: Drawing, pipe_parts: Map<Text, Size>) -> List<Tap> {
+  claim if succeeds { are_taps_of(result, drawing, pipe_parts) }
+
   var taps = List<Tap>(), ids = Set<Text>()
   for i, building in drawing.buildings {
+    invariant taps.size == i
+    invariant every at, tap in taps { is_tap_of(tap, drawing.buildings[at], pipe_parts) }
+
     if not ids.add(building.id) { fail invalid("buildings[{i}].id", "is used twice") }
     taps.push(Tap {
       building: building.id,

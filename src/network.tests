@@ -31,3 +31,11 @@ test "any drawing is either accepted or refused with a 400" (drawing: Drawing) {
     return
   }
 }
+
+// A saved layout is compared with a new one, so a release mustn't number the parts differently.
+test "junctions and joints are numbered in the order that the pipes name them" {
+  layout = Network.of(ring()).layout
+  expect layout.joints.map(joint => Int(joint.junction)) == [5, 6, 6, 7, 7, 8, 8, 5, 7, 9]
+  expect layout.joints_at[..2] == [[0, 1], [2, 3]]
+  expect layout.joints_at[5..] == [[0, 7], [1, 2], [3, 4, 8], [5, 6], [9]]
+}
