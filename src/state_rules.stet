@@ -2,7 +2,9 @@
 // at the top of main.stet say which route may take each of the steps that are named here.
 part of state
 
-spec fn State.is_sound(self) -> Bool { @board.is_sound(@network.value) }
+pub spec fn State.is_sound(self) -> Bool {
+  @network.value.is_made_from(@drawing.value) and @board.is_sound(@network.value)
+}
 
 pub proof fn a_new_state_is_sound() { claim State {}.is_sound() }
 
