@@ -29,3 +29,36 @@ pub Drawing is Json
 pub fn Drawing.blank() -> Drawing {
   Drawing { pipes: [], valves: [], sources: [], buildings: [], household_limit: 0 }
 }
+
+// Rules 1 and 2 follow, in the planner's own names. Nothing here depends on how a search numbers
+// the pipes.
+
+pub spec data Area { pipes: SpecSet<Text>, junctions: SpecSet<Text> }
+
+// A pipe is without water if it's in an area that shut valves enclose, with no source inside.
+pub spec fn Drawing.is_cut_off(self, shut: Set<Text>, pipe: Text) -> Bool {
+  any area: Area { area.pipes.has(pipe) and @cuts_off(shut, area) }
+}
+
+pub spec fn Drawing.cuts_off(self, shut: Set<Text>, area: Area) -> Bool {
+  (every source in @sources { not area.junctions.has(source) }) and every pipe in @pipes {
+    @holds(shut, area, pipe.id, pipe.from) and @holds(shut, area, pipe.id, pipe.to)
+  }
+}
+
+// No water crosses the edge of the area at this end of the pipe.
+pub spec fn Drawing.holds(self, shut: Set<Text>, area: Area, pipe: Text, end: Text) -> Bool {
+  area.pipes.has(pipe) == area.junctions.has(end) or any valve in @valves {
+    valve.pipe == pipe and valve.at == end and shut.has(valve.id)
+  }
+}
+
+pub spec fn Drawing.households_cut_off(self, shut: Set<Text>) -> Int {
+  @buildings.sum(building => if @is_cut_off(shut, building.pipe) { building.households } else { 0 })
+}
+
+pub spec fn Drawing.is_harmless(self, shut: Set<Text>) -> Bool {
+  (every building in @buildings {
+    if building.protected { not @is_cut_off(shut, building.pipe) }
+  }) and @households_cut_off(shut) <= @household_limit
+}

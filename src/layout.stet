@@ -43,7 +43,7 @@ pub spec fn Layout.is_cut_off(self, shut: Set<Text>, part: Int) -> Bool {
   }
 }
 
-spec fn Layout.cuts_off(self, shut: Set<Text>, region: [Bool]) -> Bool {
+pub spec fn Layout.cuts_off(self, shut: Set<Text>, region: [Bool]) -> Bool {
   @is_sealed(shut, region) and every source in @sources { not region[source] }
 }
 

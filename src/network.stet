@@ -2,7 +2,7 @@
 part network_rules
 
 import error
-import ./drawing { Building, Drawing, Households, Name, Pipe, Valve }
+import ./drawing { Area, Building, Drawing, Households, Name, Pipe, Valve }
 import ./layout { Joint, Layout }
 
 // A building, and the part that it draws its water from.

@@ -85,3 +85,99 @@ spec fn are_sources_of(parts: [Size], names: [Name], junction_parts: Map<Text, S
       any name in names { junction_parts.get(name) == part }
     }
 }
+
+// A search of the network finds a pipe without water just when the drawing has it so.
+pub proof fn cuts_off_as_drawn(network: Network, drawing: Drawing, shut: Set<Text>, pipe: Text) {
+  require network.is_made_from(drawing) and network.pipe_parts.has(pipe)
+  claim network.layout.is_cut_off(shut, network.pipe_parts[pipe]) == drawing.is_cut_off(shut, pipe)
+
+  part = network.pipe_parts[pipe]
+  prove every junction_parts: Map<Text, Size> {
+    every region: List<Bool> {
+      if is_layout_of(network.layout, drawing, junction_parts)
+          and network.layout.cuts_off(shut, region)
+          and region[part] {
+        drawing.is_cut_off(shut, pipe)
+      }
+    }
+  } by {
+    region_is_an_area(network, drawing, junction_parts, shut, region, pipe)
+  }
+
+  prove every junction_parts: Map<Text, Size> {
+    every area: Area {
+      if is_layout_of(network.layout, drawing, junction_parts)
+          and drawing.cuts_off(shut, area)
+          and area.pipes.has(pipe) {
+        network.layout.is_cut_off(shut, part)
+      }
+    }
+  } by {
+    area_is_a_region(network, drawing, junction_parts, shut, area, pipe)
+  }
+}
+
+spec fn names_in(region: [Bool], parts: Map<Text, Size>) -> SpecSet<Text> {
+  SpecSet.of(parts.keys())
+    .filter(name => parts.get(name) is some(part) and region.get(part) == true)
+}
+
+proof fn region_is_an_area(
+  network: Network,
+  drawing: Drawing,
+  junction_parts: Map<Text, Size>,
+  shut: Set<Text>,
+  region: [Bool],
+  pipe: Text,
+) {
+  require numbers_pipes(network.pipe_parts, drawing) and network.pipe_parts.has(pipe)
+  require is_layout_of(network.layout, drawing, junction_parts)
+  require network.layout.cuts_off(shut, region) and region[network.pipe_parts[pipe]]
+  claim drawing.is_cut_off(shut, pipe)
+
+  area = Area {
+    pipes: names_in(region, network.pipe_parts),
+    junctions: names_in(region, junction_parts),
+  }
+
+  prove every at, _ in network.layout.joints {
+    drawing.holds(shut, area, drawing.pipes[at / 2].id, end_of(drawing.pipes[at / 2], at))
+  }
+
+  prove every i, drawn in drawing.pipes {
+    drawing.holds(shut, area, drawn.id, drawn.from)
+      and drawing.holds(shut, area, drawn.id, drawn.to)
+  } by {
+    prove network.layout.joints[2 * i].pipe == i and network.layout.joints[2 * i + 1].pipe == i
+  }
+
+  prove area.pipes.has(pipe) and drawing.cuts_off(shut, area)
+}
+
+proof fn area_is_a_region(
+  network: Network,
+  drawing: Drawing,
+  junction_parts: Map<Text, Size>,
+  shut: Set<Text>,
+  area: Area,
+  pipe: Text,
+) {
+  require numbers_pipes(network.pipe_parts, drawing) and network.pipe_parts.has(pipe)
+  require is_layout_of(network.layout, drawing, junction_parts)
+  require drawing.cuts_off(shut, area) and area.pipes.has(pipe)
+  claim network.layout.is_cut_off(shut, network.pipe_parts[pipe])
+
+  region = range_list(0, network.layout.part_count()).map(part => if part < drawing.pipes.size {
+    area.pipes.has(drawing.pipes[part].id)
+  } else {
+    any name, numbered in junction_parts { numbered == part and area.junctions.has(name) }
+  })
+
+  prove every name, part in junction_parts { region[part] == area.junctions.has(name) }
+  prove every at, _ in network.layout.joints {
+    drawing.holds(shut, area, drawing.pipes[at / 2].id, end_of(drawing.pipes[at / 2], at))
+  }
+
+  prove network.layout.is_sealed(shut, region)
+  prove network.layout.cuts_off(shut, region) and region[network.pipe_parts[pipe]]
+}

@@ -8,6 +8,7 @@ import ./accounts { planner_role }
 import ./board { Board }
 import ./drawing { Drawing }
 import ./network { Network }
+import ./supply
 
 pub type Outcome = renewed | postponed
 

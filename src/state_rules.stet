@@ -8,6 +8,15 @@ pub spec fn State.is_sound(self) -> Bool {
 
 pub proof fn a_new_state_is_sound() { claim State {}.is_sound() }
 
+// Rules 1 and 2, for the drawing that the planner entered.
+pub proof fn nobody_is_harmed(state: State, shut: Set<Text>) {
+  require state.is_sound()
+  require every valve in shut { state.board.holds(valve) }
+  claim state.drawing.is_harmless(shut)
+
+  supply.harms_as_drawn(state.network.value, state.drawing.value, shut)
+}
+
 // The change is made by the job's own crew, or by a planner.
 spec fn speaks_for(tx: Tx, state: State, id: Text) -> Bool {
   tx.role >= planner_role

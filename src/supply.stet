@@ -1,5 +1,6 @@
 // Who loses water when some valves are shut, and whether that's allowed.
-import ./network { Network, Tap }
+import ./drawing { Drawing }
+import ./network { cuts_off_as_drawn, Network, Tap }
 
 pub spec fn protects_buildings(network: Network, shut: Set<Text>) -> Bool {
   every tap in network.taps {
@@ -42,6 +43,18 @@ pub proof fn fewer_valves_do_no_more_harm(network: Network, fewer: Set<Text>, mo
 
   prove every tap in network.taps {
     if network.layout.is_cut_off(fewer, tap.part) { network.layout.is_cut_off(more, tap.part) }
+  }
+}
+
+pub proof fn harms_as_drawn(network: Network, drawing: Drawing, shut: Set<Text>) {
+  require network.is_made_from(drawing)
+  claim households_cut_off(network, shut) == drawing.households_cut_off(shut)
+  claim is_harmless(network, shut) == drawing.is_harmless(shut)
+
+  prove every i, building in drawing.buildings {
+    network.layout.is_cut_off(shut, network.taps[i].part) == drawing.is_cut_off(shut, building.pipe)
+  } by {
+    cuts_off_as_drawn(network, drawing, shut, building.pipe)
   }
 }
 
