@@ -32,6 +32,7 @@ pub type Board {
   pub readonly jobs: Map<Text, Job> = Map(),
   pub readonly stuck: Set<Text> = Set(),  // The valves that can't be relied on to shut.
 }
+  claim every method except [grant] { @has_only_jobs_of(old self) }
   claim every method except [confirm_open] { @holds_all_of(old self) }
   claim every method except [confirm_shut] { @confirms_no_more_than(old self) }
   claim every method except [clear_to_dig] { @digs_no_more_than(old self) }

@@ -109,6 +109,11 @@ spec fn Board.keeps_stuck_marks_of(self, earlier: Board) -> Bool {
   every valve in earlier.stuck { @stuck.has(valve) }
 }
 
+// No job has been added, or moved to another pipe.
+spec fn Board.has_only_jobs_of(self, earlier: Board) -> Bool {
+  every id, job in @jobs { earlier.jobs.get(id) is some(was) and was.pipe == job.pipe }
+}
+
 pub spec fn Board.is_digging(self, id: Text) -> Bool {
   @jobs.get(id) is some(job) and job.stage is :digging
 }
@@ -152,6 +157,7 @@ spec fn Board.follows(self, earlier: Board) -> Bool {
   @holds_all_of(earlier)
     and @confirms_no_more_than(earlier)
     and @digs_no_more_than(earlier)
+    and @has_only_jobs_of(earlier)
     and @keeps_cut_pipes_of(earlier)
 }
 

@@ -5,7 +5,7 @@ part state_rules
 import server/saved_state { Tx }
 import server/store
 import ./accounts { planner_role }
-import ./board { Board }
+import ./board { Board, Job }
 import ./drawing { Drawing }
 import ./network { Network }
 import ./supply

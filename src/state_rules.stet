@@ -3,7 +3,16 @@
 part of state
 
 pub spec fn State.is_sound(self) -> Bool {
-  @network.value.is_made_from(@drawing.value) and @board.is_sound(@network.value)
+  @network.value.is_made_from(@drawing.value)
+    and @board.is_sound(@network.value)
+    and @names_every_job()
+}
+
+// The section that a crew is sent to is the pipe that its valves were chosen for.
+spec fn State.names_every_job(self) -> Bool {
+  every id, job in @board.jobs {
+    @records.row(id) is some(record) and @network.layout.pipes.get(job.pipe) == record.section
+  }
 }
 
 pub proof fn a_new_state_is_sound() { claim State {}.is_sound() }
@@ -15,6 +24,16 @@ pub proof fn nobody_is_harmed(state: State, shut: Set<Text>) {
   claim state.drawing.is_harmless(shut)
 
   supply.harms_as_drawn(state.network.value, state.drawing.value, shut)
+}
+
+// Until a job reopens, its boundary isolates the section that it was claimed for, as that's drawn.
+pub proof fn isolates_its_section(state: State, id: Text, job: Job, record: JobRecord) {
+  require state.is_sound()
+  require state.board.jobs.get(id) is some(active) and identical(active, job)
+  require job.stage is not :reopening and state.records.row(id) == record
+  claim state.drawing.is_cut_off(job.boundary, record.section)
+
+  network.cuts_off_as_drawn(state.network.value, state.drawing.value, job.boundary, record.section)
 }
 
 // The change is made by the job's own crew, or by a planner.
