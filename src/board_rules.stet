@@ -6,6 +6,7 @@ pub spec fn Board.is_sound(self, network: Network) -> Bool {
     and @isolates_every_job(network)
     and @digs_only_when_shut()
     and @keeps_jobs_apart()
+    and @needs_nothing_to_reopen()
 }
 
 pub spec fn Board.holds(self, valve: Text) -> Bool {
@@ -26,6 +27,13 @@ spec fn Board.isolates_every_job(self, network: Network) -> Bool {
       network.layout.is_cut_off(job.boundary, job.pipe)
         and every valve in job.boundary { job.held.has(valve) }
     }
+  }
+}
+
+// A job that's reopening has no valves left to shut.
+spec fn Board.needs_nothing_to_reopen(self) -> Bool {
+  every _, job in @jobs {
+    if job.stage is :reopening { job.boundary.is_empty() }
   }
 }
 

@@ -1,8 +1,11 @@
 // What clients are shown of plans, jobs and the outage.
+part view_rules
+
 import error
 import json { Json }
+import ./board { Board, Job }
 import ./network { Tap }
-import ./state { Outcome, State }
+import ./state { isolates_its_section, Outcome, State }
 import ./supply
 
 pub data Outage { households: Int, buildings: List<Text> }
@@ -28,28 +31,38 @@ pub fn plan(state: State, section: Str, boundary: Set<Text>) -> PlanView {
   PlanView { section, boundary: in_order(boundary), loses_water: outage_of(losses) }
 }
 
-fn in_order(valves: Set<Text>) -> List<Text> { valves.keys().sorted() }
+fn in_order(valves: Set<Text>) -> List<Text> {
+  claim every valve: Text { result.has(valve) == valves.has(valve) }
+
+  valves.keys().sorted()
+}
 
 pub type StageView = closing | halted | digging | reopening | ended
 
-pub data JobView {
-  id: Text,
-  section: Text,
-  crew: Text,
-  claimed_at: Moment,
-  stage: StageView = :ended,
-  outcome: Outcome?,
-  boundary: List<Text> = [],
-  to_shut: List<Text> = [],
-  stuck: List<Text> = [],
-  to_open: List<Text> = [],
-  loses_water: Outage? = none,  // Lists leave this out.
+// Only this module can make or change one, so its claims cover every reply that shows a job.
+pub type JobView {
+  pub readonly id: Text,
+  pub readonly section: Text,
+  pub readonly crew: Text,
+  pub readonly claimed_at: Moment,
+  pub readonly stage: StageView = :ended,
+  pub readonly outcome: Outcome?,
+  pub readonly boundary: List<Text> = [],
+  pub readonly to_shut: List<Text> = [],
+  pub readonly stuck: List<Text> = [],
+  pub readonly to_open: List<Text> = [],
+  pub readonly loses_water: Outage? = none,  // Lists leave this out.
 }
 
 pub JobView is Json
 
 // A job as it's shown in a list.
 pub fn job_in_brief(state: State, id: Str) -> JobView {
+  claim if succeeds { result.shows(state, id) }
+  claim if succeeds and state.is_sound() { result.is_safe_to_follow(state) } by {
+    a_true_view_is_safe(result, state, id)
+  }
+
   record = error.found(state.records.get(id))
   view = JobView {
     id,
@@ -76,6 +89,11 @@ pub fn job_in_brief(state: State, id: Str) -> JobView {
 }
 
 pub fn job(state: State, id: Str) -> JobView {
+  claim if succeeds { result.shows(state, id) }
+  claim if succeeds and state.is_sound() { result.is_safe_to_follow(state) } by {
+    a_true_view_is_safe(result, state, id)
+  }
+
   var view = job_in_brief(state, id)
   if state.board.jobs.get(id) is some(active) {
     others = state.board.held_by((other_id, _) => other_id != id)

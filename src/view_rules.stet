@@ -1,0 +1,74 @@
+// What a crew may rely on in a reply about a job, since it acts on that and never sees the board.
+part of views
+
+// Rules 3 and 4, from the side of a crew that does just as it's told.
+pub spec fn JobView.is_safe_to_follow(self, state: State) -> Bool {
+  @shuts_only_what_is_granted(state.board)
+    and @opens_only_what_is_free(state.board)
+    and @digs_only_when_dry(state)
+}
+
+// Rules 1 and 2 cover the valves that the board holds.
+spec fn JobView.shuts_only_what_is_granted(self, board: Board) -> Bool {
+  every valve in @to_shut { board.holds(valve) and not board.is_being_opened(valve) }
+}
+
+spec fn JobView.opens_only_what_is_free(self, board: Board) -> Bool {
+  every valve in @to_open {
+    every id, job in board.jobs {
+      if job.held.has(valve) { id == @id and job.stage is :reopening }
+    }
+  }
+}
+
+spec fn JobView.digs_only_when_dry(self, state: State) -> Bool {
+  if @stage is :digging {
+    (every valve in @boundary {
+      state.board.has_confirmed(@id, valve) and not state.board.stuck.has(valve)
+    })
+      and any shut: Set<Text> {
+        (every valve in shut { @boundary.has(valve) }) and state.drawing.is_cut_off(shut, @section)
+      }
+  }
+}
+
+// A reply that listed no valves would be safe, so this says that it leaves nothing out either.
+pub spec fn JobView.shows(self, state: State, id: Text) -> Bool {
+  @id == id
+    and state.records.row(id)?.section == @section
+    and if state.board.jobs.get(id) is some(job) {
+      @shows_stage_of(job, state.board.stuck) and @shows_valves_of(job, state.board.stuck)
+    } else {
+      @stage is :ended and @boundary.is_empty() and @to_shut.is_empty() and @to_open.is_empty()
+    }
+}
+
+spec fn JobView.shows_stage_of(self, job: Job, stuck: Set<Text>) -> Bool {
+  match @stage {
+    :closing => job.stage is :closing and every valve in job.boundary { not stuck.has(valve) }
+    :halted => job.stage is :closing and any valve in job.boundary { stuck.has(valve) }
+    :digging => job.stage is :digging
+    :reopening => job.stage is :reopening
+    :ended => false
+  }
+}
+
+spec fn JobView.shows_valves_of(self, job: Job, stuck: Set<Text>) -> Bool {
+  every valve: Text {
+    is_needed = job.boundary.has(valve)
+    @boundary.has(valve) == is_needed
+      and @stuck.has(valve) == (is_needed and stuck.has(valve))
+      and @to_shut.has(valve)
+        == (is_needed and not job.confirmed.has(valve) and not stuck.has(valve))
+      and @to_open.has(valve) == (job.stage is :reopening and job.held.has(valve))
+  }
+}
+
+proof fn a_true_view_is_safe(view: JobView, state: State, id: Text) {
+  require state.is_sound() and view.shows(state, id)
+  claim view.is_safe_to_follow(state)
+
+  if state.board.jobs.get(id) is some(job) and state.records.row(id) is some(record) {
+    if job.stage is :digging { isolates_its_section(state, id, job, record) }
+  }
+}
