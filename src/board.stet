@@ -160,6 +160,9 @@ pub fn Board.grant(edit self, network: Network, id: Str, pipe: Size) {
   require not @jobs.has(id)
   claim if (old self).is_sound(network) { @is_sound(network) }
 
+  claim if succeeds { @is_at_work(id) and @jobs[id].pipe == pipe }
+  claim @keeps_other_jobs_of(old self, id)
+
   boundary = @plan_new_job(network, pipe)
   @jobs[id] = Job { pipe, held: boundary, boundary }
 }
@@ -200,6 +203,11 @@ pub fn Board.confirm_shut(edit self, id: Str, valve: Str) {
     }
   }
 
+  claim succeeds
+    == ((old self).is_at_work(id)
+      and (old @jobs)[id].boundary.has(valve)
+      and not (old @stuck).has(valve))
+
   var job = @job_at_work(id)
   if not job.boundary.has(valve) { fail Refusal.not_on_boundary }
   if @stuck.has(valve) { fail Refusal.valve_stuck }
@@ -211,6 +219,11 @@ pub fn Board.clear_to_dig(edit self, id: Str) {
   claim every network: Network {
     if (old self).is_sound(network) { @is_sound(network) }
   }
+
+  claim succeeds
+    == ((old self).is_at_work(id)
+      and every valve in (old @jobs)[id].boundary { (old self).has_confirmed(id, valve) })
+  claim if succeeds { @is_digging(id) and @may_have_cut_pipe(id) }
 
   var job = @job_at_work(id)
   if not job.confirmed.has_all(job.boundary) { fail Refusal.valves_unconfirmed }
@@ -226,6 +239,8 @@ pub fn Board.finish(edit self, id: Str) {
   }
 
   claim @keeps_other_jobs_of(old self, id)
+  claim succeeds == (old self).may_have_cut_pipe(id)
+  claim if succeeds { not @is_at_work(id) }
 
   if not @job_at_work(id).was_cleared { fail Refusal.never_cleared }
   @release(id)
@@ -238,6 +253,8 @@ pub fn Board.postpone(edit self, id: Str) {
   }
 
   claim @keeps_other_jobs_of(old self, id)
+  claim succeeds == ((old self).is_at_work(id) and not (old self).may_have_cut_pipe(id))
+  claim if succeeds { not @is_at_work(id) }
 
   if @job_at_work(id).was_cleared { fail Refusal.was_cleared }
   @release(id)
@@ -265,7 +282,10 @@ pub fn Board.confirm_open(edit self, id: Str, valve: Str) {
     if (old self).is_sound(network) { @is_sound(network) }
   }
 
+  claim succeeds
+    == ((old @jobs).get(id) is some(job) and job.stage is :reopening and job.held.has(valve))
   claim if succeeds { (old self).is_being_opened(valve) }
+  claim if succeeds and @jobs.get(id) is some(job) { not job.held.has(valve) }
   claim every other: Text {
     if (old self).holds(other) { @holds(other) or (succeeds and other == valve) }
   }

@@ -25,6 +25,15 @@ pub type Harm = protected_building(Text) | too_many_households(Int)
 // Returns why these valves mustn't all be shut at once, or none if they may be.
 pub fn harm(network: Network, shut: Set<Text>) -> Harm? {
   claim (result is none) == is_harmless(network, shut)
+  claim if result is some(:protected_building(name)) {
+    any tap in network.taps {
+      tap.building == name and tap.is_protected and network.layout.is_cut_off(shut, tap.part)
+    }
+  }
+
+  claim if result is some(:too_many_households(count)) {
+    count == households_cut_off(network, shut) and count > network.household_limit
+  }
 
   dry = network.layout.dry_parts(shut)
   if network.taps.first_where(tap => tap.is_protected and dry[tap.part]) is some(tap) {
@@ -60,6 +69,8 @@ pub proof fn harms_as_drawn(network: Network, drawing: Drawing, shut: Set<Text>)
 
 // The buildings that have no water while these valves are shut.
 pub fn dry_taps(network: Network, shut: Set<Text>) -> List<Tap> {
+  claim result == network.taps.filter(tap => network.layout.is_cut_off(shut, tap.part))
+
   dry = network.layout.dry_parts(shut)
   network.taps.filter(tap => dry[tap.part])
 }
