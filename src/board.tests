@@ -1,4 +1,5 @@
 import ./drawing { Drawing, Pipe, Valve }
+import ./refusals
 import ./samples { ring }
 
 // A board on the ring, whose jobs are named for their pipes.
@@ -72,8 +73,17 @@ fn hub_with_spokes(count: Int) -> Network {
 test "a boundary may have 100 valves, and 100 jobs may be active" {
   expect Board().plan(hub_with_spokes(99), 0).size == 100
   expect Board().plan(hub_with_spokes(100), 0) fails Obstacle.too_many_valves
+  expect refusals.explain(:too_many_valves).error == "too_many_valves"
 
   var site = Site { network: hub_with_spokes(101) }
   for i in 0..100 { site.grant("P{i}") }
   expect site.grant("P100") fails Refusal.too_many_jobs
+}
+
+test "a wider plan may have no more valves than a new claim" {
+  spokes = each(100, 101)
+  var site = Site { network: hub_with_spokes(spokes) }
+  site.grant("P0")
+  expect site.board.report_stuck(site.network, "P0", "V0")
+    == if spokes == 100 { Fallback.widened } else { :postponed(:too_many_valves) }
 }

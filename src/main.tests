@@ -136,6 +136,22 @@ test "of two claims at once that would cut off the hospital, one is granted" wit
   })
 }
 
+test "of a claim and a lower limit at once, only one is accepted" with scenarios {
+  with_server(() => {
+    (planner, ann, _) = set_up(ring(), "south")
+    statuses = simulate(only: [], () => {
+      tasks.map_index(2, i => if i == 0 {
+        claim_section(ann, "south").status()
+      } else {
+        planner.put("/network", json.encode(ring(39))).status()
+      })
+    })
+
+    expect statuses == [201, 409] or statuses == [409, 204]
+    expect ann.get("/outage").int_at("households") <= ann.get("/network").int_at("household_limit")
+  })
+}
+
 test "crews that ask for any work at once each get a section of their own" with scenarios {
   with_server(() => {
     (_, ann, _) = set_up(ring(), "west north lane")
@@ -321,6 +337,70 @@ test "one crew's stuck valve withdraws the clearance of another that relied on i
     expect report(bo, north, "stuck", "west-A").text_at("result") == "widened"
     expect ann.get(west).text_at("stage") == "closing"
     expect ann.get(west).json_at("to_shut") == `["north-B"]`
+  })
+}
+
+// The ring with no valve at A, so that west and north have the same boundary.
+fn ring_with_a_shared_zone() -> Drawing {
+  var drawing = ring()
+  drawing.valves.retain(valve => valve.at != "A")
+  drawing
+}
+
+test "another job that can't be widened is halted, and keeps its valves" with scenarios {
+  was_cleared = each(false, true)
+  with_server(() => {
+    (planner, ann, bo) = set_up(ring_with_a_shared_zone(), "west north")
+    (west, north) = (job_on(ann, "west"), job_on(bo, "north"))
+    for valve in ["west-W", "north-B"] { expect report(ann, west, "shut", valve).status() == 200 }
+    if was_cleared { expect ann.post("{west}/dig", "").status() == 200 }
+
+    // Bo's job is postponed, and has nothing to open, since Ann's needs both of its valves.
+    reply = report(bo, north, "stuck", "west-W")
+    expect reply.text_at("result") == "postponed"
+    expect reply.text_at("job.stage") == "ended" and reply.json_at("job.to_open") == "[]"
+
+    halted = ann.get(west)
+    expect halted.text_at("stage") == "halted" and not halted.contains("postponed")
+    expect halted.json_at("boundary") == `["north-B","west-W"]`
+    expect halted.json_at("stuck") == `["west-W"]`
+    expect halted.json_at("to_shut") == "[]" and halted.json_at("to_open") == "[]"
+    expect planner.get("/outage").int_at("households") == 30
+    expect ann.post("{west}/dig", "").text_at("error") == "valves_unconfirmed"
+    expect report(ann, west, "open", "north-B").text_at("error") == "not_released"
+
+    // After the repair, only the valve that was stuck has to be confirmed again.
+    expect planner.post("/repairs", `{"valve":"west-W"}`).status() == 204
+    expect ann.get(west).json_at("to_shut") == `["west-W"]`
+    shut_and_dig(ann, west, "west-W")
+    expect ann.post("{west}/finish", renewed).json_at("to_open") == `["north-B","west-W"]`
+  })
+}
+
+test "a stuck report leaves no clearance behind, even one that's asked for at the same time"
+    with scenarios {
+  with_server(() => {
+    (_, ann, bo) = set_up(ring_with_a_shared_zone(), "west north")
+    (west, north) = (job_on(ann, "west"), job_on(bo, "north"))
+    for valve in ["west-W", "north-B"] { expect report(ann, west, "shut", valve).status() == 200 }
+    replies = simulate(only: [], () => {
+      tasks.map_index(2, i => if i == 0 {
+        ann.post("{west}/dig", "")
+      } else {
+        report(bo, north, "stuck", "west-W")
+      })
+    })
+
+    expect replies[1].text_at("result") == "postponed"
+    expect ann.get(west).text_at("stage") == "halted"
+
+    // If Ann was cleared first, she may already have cut the pipe.
+    if replies[0].status() == 200 {
+      expect ann.post("{west}/postpone", "").text_at("error") == "was_cleared"
+    } else {
+      expect replies[0].text_at("error") == "valves_unconfirmed"
+      expect ann.post("{west}/postpone", "").text_at("stage") == "reopening"
+    }
   })
 }
 
