@@ -1,66 +1,15 @@
-// A slow, plain model of a town, written from the spec. It works on the drawing, and calls none of
-// the code that it checks. Crews turn real valves as the board tells them to, and after every step
-// the model looks at where the water is.
+// The board against the plain answers in plain.tests. Crews turn real valves as the board tells
+// them to, and after every step the model looks at where the water is.
 import random { Rng }
-import ./board { Board }
-import ./drawing { Building, Drawing, Pipe, Valve }
+import ./board { Board, Job, Obstacle, Refusal }
+import ./drawing { Drawing }
 import ./network { Network }
+import ./plain { dry_buildings, is_acceptable, random_town, Reason, Valves, wet }
+import ./refusals { Explanation }
 import ./supply
 
-// A tree of pipes with a few loops added. Pipes are called P0, P1… and junctions J0, J1…
-fn random_town(edit rng: Rng) -> Drawing {
-  junction_count = 3 + rng.below(5)
-  var town = Drawing { ..Drawing.blank(), sources: ["J0"], household_limit: rng.below(60) }
-  if rng.below(2) == 0 { town.sources.push("J{junction_count - 1}") }
-  for i in 0..junction_count + rng.below(4) {
-    to = 1 + i % (junction_count - 1)
-    pipe = Pipe { id: "P{i}", from: "J{rng.below(to)}", to: "J{to}" }
-    for at in [pipe.from, pipe.to] {
-      if rng.below(5) > 0 {
-        town.valves.push(Valve { id: "{pipe.id}-{at}", pipe: pipe.id, at })
-      }
-    }
-
-    (households, protected) = (rng.below(9), rng.below(8) == 0)
-    town.buildings.push(Building { id: "B{i}", pipe: pipe.id, households, protected })
-    town.pipes.push(pipe)
-  }
-
-  town
-}
-
-// The pipes and junctions that are joined to the starts.
-fn spread(town: Drawing, starts: [Text], shut: Set<Text>) -> Set<Text> {
-  var joined = Set.of(starts), earlier_size = -1
-  while joined.size != earlier_size {
-    earlier_size = joined.size
-    for pipe in town.pipes {
-      for end in [pipe.from, pipe.to] {
-        is_blocked = town.valves.any(it => it.pipe == pipe.id and it.at == end and shut.has(it.id))
-        if not is_blocked and (joined.has(pipe.id) or joined.has(end)) {
-          joined.add(pipe.id)
-          joined.add(end)
-        }
-      }
-    }
-  }
-
-  joined
-}
-
-fn wet(town: Drawing, shut: Set<Text>) -> Set<Text> {
-  spread(town, town.sources.map(source => Text(source)), shut)
-}
-
-fn dry_buildings(town: Drawing, shut: Set<Text>) -> List<Building> {
-  supplied = wet(town, shut)
-  town.buildings.filter(building => not supplied.has(building.pipe))
-}
-
-fn is_acceptable(town: Drawing, shut: Set<Text>) -> Bool {
-  dry = dry_buildings(town, shut)
-  not dry.any(it => it.protected) and dry.sum(it => Int(it.households)) <= town.household_limit
-}
+// How far a day got into the cases that are hard to reach.
+data Tally { most_digging: Int = 0, others_widened: Int = 0, others_halted: Int = 0 }
 
 type Town {
   drawing: Drawing,
@@ -68,42 +17,74 @@ type Town {
   board: Board = Board(),
   really_shut: Set<Text> = Set(),
   stuck: Set<Text> = Set(),
+  tally: Tally = Tally {},
 }
 
-// The boundary that a crew should get for this pipe, or none if it should be refused.
-fn Town.right_plan(self, pipe: Str) -> Set<Text>? {
-  working = @drawing.valves.filter(valve => not @stuck.has(valve.id))
-  zone = spread(@drawing, [Text(pipe)], Set.of(working.map(valve => Text(valve.id))))
-  if @drawing.sources.any(source => zone.has(source)) { return none }
-  boundary =
-    Set.of(working.filter(it => zone.has(it.pipe) != zone.has(it.at)).map(it => Text(it.id)))
-
-  var all = copy boundary
+fn Town.valves(self) -> Valves {
+  var valves = Valves { held: Set(), being_opened: Set(), stuck: @stuck }
   for _, job in @board.jobs {
-    if job.stage is :reopening and job.held.has_any(boundary) { return none }
-    all.add_all(job.held)
+    valves.held.add_all(job.held)
+    if job.stage is :reopening { valves.being_opened.add_all(job.held) }
   }
 
-  if is_acceptable(@drawing, all) { boundary } else { none }
+  valves
+}
+
+fn reason_for(obstacle: Obstacle) -> Reason {
+  Explanation { error, valve, building, households, .. } = refusals.explain(obstacle)
+  Reason { error, valve, building, households }
 }
 
 fn Town.ask_for(edit self, id: Str, pipe: Size) {
   is_taken = @board.jobs.any((_, job) => job.pipe == pipe)
-  expected = if is_taken { none } else { @right_plan("P{pipe}") }
+  verdict = plain.judge(@drawing, @valves(), "P{pipe}")
+  expected = if is_taken or not verdict.reasons.is_empty() { none } else { some(verdict.boundary) }
   expect (@board.first_available(@network, [pipe]) is none) == (expected is none)
-  @board.grant(@network, id, pipe) catch _ {}
+  @board.grant(@network, id, pipe) catch e {
+    match e {
+      Obstacle(obstacle) => expect not is_taken and verdict.reasons.has(reason_for(obstacle))
+      Refusal(refusal) => expect is_taken and refusal == :section_taken
+    }
+  }
+
   expect @board.jobs.get(id)?.boundary == expected
 }
 
 fn Town.find_stuck(edit self, id: Str, valve: Str) {
-  job = copy @board.jobs[id]
+  jobs = copy @board.jobs
+  job = jobs[id]
   @stuck.add(valve)
-  expected = @right_plan("P{job.pipe}")
+  valves = @valves()
+  verdict = plain.judge(@drawing, valves, "P{job.pipe}")
   match @board.report_stuck(@network, id, valve) {
-    :widened => expect expected == @board.jobs[id].boundary
-    :postponed(_) => expect expected is none and not job.was_cleared
-    :halted(_) => expect expected is none and job.was_cleared
+    :widened => expect verdict.reasons.is_empty() and verdict.boundary == @board.jobs[id].boundary
+    :postponed(why) => expect verdict.reasons.has(reason_for(why)) and not job.was_cleared
+    :halted(why) => expect verdict.reasons.has(reason_for(why)) and job.was_cleared
   }
+
+  // The others may be planned in any order, so each is judged beside all the plans that were made.
+  // The valves that a postponement has just released don't stand in their way.
+  with_new_plans = Valves { ..valves, held: @valves().held }
+  for other_id, other in jobs {
+    if other_id == id { continue }
+    expect @board.jobs[other_id] == @after_report(other, valve, with_new_plans)
+    if other.boundary.has(valve) {
+      if @board.jobs[other_id].boundary.has(valve) {
+        @tally.others_halted += 1
+      } else {
+        @tally.others_widened += 1
+      }
+    }
+  }
+}
+
+// What should become of a job when another's crew reports the valve stuck.
+fn Town.after_report(self, take job: Job, valve: Str, valves: Valves) -> Job {
+  job.confirmed.swap_remove(valve)
+  if not job.boundary.has(valve) { return job }
+  verdict = plain.judge(@drawing, valves, "P{job.pipe}")
+  if not verdict.reasons.is_empty() { return Job { ..job, stage: :closing } }
+  Job { ..job, stage: :closing, boundary: verdict.boundary, held: job.held.union(verdict.boundary) }
 }
 
 // The job's crew does something that the board's instructions allow.
@@ -154,9 +135,20 @@ fn Town.expect_no_harm(self) {
     == dry_buildings(@drawing, held).map(building => Text(building.id))
 }
 
-// Plays out a day, and returns how many crews were digging at the busiest moment.
-fn play(seed: u64) -> Int {
-  var rng = random.new(seed), most_digging = 0
+fn Town.expect_right_losses(self, id: Str) {
+  own = copy (@board.jobs.get(id) else return).held
+  var others = Set<Text>()
+  for other_id, other in @board.jobs {
+    if other_id != id { others.add_all(other.held) }
+  }
+
+  expect supply.losses(@network, own, others).map(tap => tap.building)
+    == plain.losses(@drawing, own, others).map(building => Text(building.id))
+}
+
+// Plays out a day.
+fn play(seed: u64) -> Tally {
+  var rng = random.new(seed)
   drawing = random_town(edit rng)
   var town = Town { drawing, network: Network.of(drawing) }
   for step in 0..200 {
@@ -166,14 +158,17 @@ fn play(seed: u64) -> Int {
     } else if choice < 4 or town.board.jobs.is_empty() {
       town.ask_for("job {step}", rng.below(drawing.pipes.size))
     } else {
-      town.work_on(town.board.jobs.keys()[rng.below(town.board.jobs.size)], edit rng)
+      id = town.board.jobs.keys()[rng.below(town.board.jobs.size)]
+      town.work_on(id, edit rng)
+      town.expect_right_losses(id)
     }
 
     town.expect_no_harm()
-    most_digging = max(most_digging, town.board.jobs.count((_, job) => job.stage is :digging))
+    digging = town.board.jobs.count((_, job) => job.stage is :digging)
+    town.tally.most_digging = max(town.tally.most_digging, digging)
   }
 
-  most_digging
+  town.tally
 }
 
 test "in any town, plans are the model's, and crews that follow them harm nobody" (seed: u64) {
@@ -181,7 +176,10 @@ test "in any town, plans are the model's, and crews that follow them harm nobody
   _ = play(seed)
 }
 
-test "the model's days do reach several crews digging at once" {
+test "the model's days do reach several crews digging at once, and other jobs being replanned" {
   set_time_limit(120s)
-  expect List.filled_by(40, seed => play(u64(seed))).count(digging => digging >= 2) >= 5
+  days = List.filled_by(40, seed => play(u64(seed)))
+  expect days.count(day => day.most_digging >= 2) >= 5
+  expect days.count(day => day.others_widened > 0) >= 3
+  expect days.count(day => day.others_halted > 0) >= 3
 }

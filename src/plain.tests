@@ -1,0 +1,110 @@
+// Slow, plain answers about a town, written from the spec. They work on the drawing, and call none
+// of the code that they check.
+import json { Json }
+import random { Rng }
+import ./drawing { Building, Drawing, Pipe, Valve }
+
+// A tree of pipes with a few loops added. Pipes are called P0, P1… and junctions J0, J1…
+pub fn random_town(edit rng: Rng) -> Drawing {
+  junction_count = 3 + rng.below(5)
+  var town = Drawing { ..Drawing.blank(), sources: ["J0"], household_limit: rng.below(60) }
+  if rng.below(2) == 0 { town.sources.push("J{junction_count - 1}") }
+  for i in 0..junction_count + rng.below(4) {
+    to = 1 + i % (junction_count - 1)
+    pipe = Pipe { id: "P{i}", from: "J{rng.below(to)}", to: "J{to}" }
+    for at in [pipe.from, pipe.to] {
+      if rng.below(5) > 0 {
+        town.valves.push(Valve { id: "{pipe.id}-{at}", pipe: pipe.id, at })
+      }
+    }
+
+    (households, protected) = (rng.below(9), rng.below(8) == 0)
+    town.buildings.push(Building { id: "B{i}", pipe: pipe.id, households, protected })
+    town.pipes.push(pipe)
+  }
+
+  town
+}
+
+// The pipes and junctions that are joined to the starts.
+fn spread(town: Drawing, starts: [Text], shut: Set<Text>) -> Set<Text> {
+  var joined = Set.of(starts), earlier_size = -1
+  while joined.size != earlier_size {
+    earlier_size = joined.size
+    for pipe in town.pipes {
+      for end in [pipe.from, pipe.to] {
+        is_blocked = town.valves.any(it => it.pipe == pipe.id and it.at == end and shut.has(it.id))
+        if not is_blocked and (joined.has(pipe.id) or joined.has(end)) {
+          joined.add(pipe.id)
+          joined.add(end)
+        }
+      }
+    }
+  }
+
+  joined
+}
+
+pub fn wet(town: Drawing, shut: Set<Text>) -> Set<Text> {
+  spread(town, town.sources.map(source => Text(source)), shut)
+}
+
+pub fn dry_buildings(town: Drawing, shut: Set<Text>) -> List<Building> {
+  supplied = wet(town, shut)
+  town.buildings.filter(building => not supplied.has(building.pipe))
+}
+
+pub fn is_acceptable(town: Drawing, shut: Set<Text>) -> Bool {
+  dry = dry_buildings(town, shut)
+  not dry.any(it => it.protected) and dry.sum(it => Int(it.households)) <= town.household_limit
+}
+
+// A job answers for those that it would cut off alone, and those that would have water without it.
+pub fn losses(town: Drawing, own: Set<Text>, others: Set<Text>) -> List<Building> {
+  (wet_if_alone, wet_without_it) = (wet(town, own), wet(town, others))
+  dry_buildings(town, own.union(others))
+    .filter(building => not wet_if_alone.has(building.pipe) or wet_without_it.has(building.pipe))
+}
+
+// A refusal as a client reads it, without its message.
+pub data Reason {
+  error: Text,
+  valve: Text? = none,
+  building: Text? = none,
+  households: Int? = none,
+}
+
+pub Reason is Json
+
+// What the other jobs and the stuck reports say about the valves.
+pub data Valves { held: Set<Text>, being_opened: Set<Text>, stuck: Set<Text> }
+
+// The nearest working valves around a pipe, and every true reason for refusing to shut them.
+pub data Verdict { boundary: Set<Text>, reasons: List<Reason> }
+
+pub fn harms(town: Drawing, shut: Set<Text>) -> List<Reason> {
+  dry = dry_buildings(town, shut)
+  var reasons = dry
+    .filter(it => it.protected)
+    .map(it => Reason { error: "protected_building", building: Text(it.id) })
+  households = dry.sum(it => Int(it.households))
+  if households > town.household_limit {
+    reasons.push(Reason { error: "too_many_households", households })
+  }
+
+  reasons
+}
+
+pub fn judge(town: Drawing, valves: Valves, pipe: Str) -> Verdict {
+  working = town.valves.filter(valve => not valves.stuck.has(valve.id))
+  zone = spread(town, [Text(pipe)], Set.of(working.map(valve => Text(valve.id))))
+  if town.sources.any(source => zone.has(source)) {
+    return Verdict { boundary: Set(), reasons: [Reason { error: "no_isolation" }] }
+  }
+
+  boundary =
+    Set.of(working.filter(it => zone.has(it.pipe) != zone.has(it.at)).map(it => Text(it.id)))
+  clashes = boundary.intersection(valves.being_opened)
+    .map(valve => Reason { error: "valve_being_opened", valve })
+  Verdict { boundary, reasons: clashes + harms(town, valves.held.union(boundary)) }
+}
