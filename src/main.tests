@@ -6,6 +6,7 @@ import server/request_search
 import server/scenarios { Reply, TestClient, anonymous, as_user, kill, start }
 import ./drawing { Drawing }
 import ./samples { ring }
+import ./workday
 
 fn with_server(scene: fn()) {
   scenarios.run(
@@ -456,6 +457,38 @@ test "whatever fails, a granted job is kept, and a retry doesn't claim another" 
     expect ann.get("/jobs").int_at("jobs.size") == 2
     expect ann.get("/history").int_at("jobs.size") == 2
   })
+}
+
+fn play_workday(seed: u64) -> Set<Text> {
+  var seen = Set<Text>()
+  with_server(() => {
+    planner = log_in("planner")
+    seen = workday.play(seed, planner, [add_crew(planner, "ann"), add_crew(planner, "bo")])
+  })
+
+  seen
+}
+
+test "in any town, every reply is the rulebook's, and crews that follow them harm nobody" (
+  seed: u64,
+) with scenarios {
+  set_time_limit(120s)
+  _ = play_workday(seed)
+}
+
+test "the rulebook's days do reach every stage, result and refusal but the quotas" with scenarios {
+  set_time_limit(120s)
+  var seen = Set<Text>()
+  for seed in 0..12 { seen.add_all(play_workday(u64(seed))) }
+  wanted: List<Text> = [
+    "closing", "halted", "digging", "reopening", "reporter widened", "reporter postponed",
+    "reporter halted", "other closing", "other halted", "no_isolation", "valve_being_opened",
+    "protected_building", "too_many_households", "no_work", "not_found", "not_your_job",
+    "section_taken", "jobs_active", "job_over", "not_on_boundary", "valve_stuck",
+    "valves_unconfirmed", "never_cleared", "was_cleared", "not_released", "not_stuck",
+  ]
+
+  expect wanted.filter(it => not seen.has(it)) == []
 }
 
 // Takes a crew's jobs through every route, and leaves some active. Everyone shares the one network.

@@ -1,0 +1,217 @@
+// The whole service as README.md and NOTES.md describe it, kept in plain lists. It never looks at
+// the board. Each step returns every true reason for refusing it, and is taken if there's none.
+import json { Json }
+import ./drawing { Building, Drawing }
+import ./plain { Reason, Valves, Verdict }
+
+pub data Outage is Json { households: Int, buildings: List<Text> }
+
+fn outage_of(buildings: [Building]) -> Outage {
+  Outage {
+    households: buildings.sum(it => Int(it.households)),
+    buildings: buildings.map(it => Text(it.id)),
+  }
+}
+
+// A job as a client reads it.
+pub data Sheet is Json {
+  id: Text,
+  section: Text,
+  crew: Text,
+  stage: Text,
+  outcome: Text?,
+  boundary: List<Text>,
+  to_shut: List<Text>,
+  stuck: List<Text>,
+  to_open: List<Text>,
+  loses_water: Outage?,
+}
+
+// A job is active for as long as it holds a valve, and its work is over once it has an outcome.
+pub data Entry {
+  id: Text,
+  section: Text,
+  crew: Text,
+  held: Set<Text>,
+  boundary: Set<Text>,
+  confirmed: Set<Text> = Set(),
+  is_cleared: Bool = false,
+  was_cleared: Bool = false,
+  outcome: Text? = none,
+}
+
+pub data Rulebook {
+  town: Drawing,
+  sections: List<Text> = [],
+  stuck: Set<Text> = Set(),
+  jobs: List<Entry> = [],  // Every job that there has been. The steps name one by its position.
+}
+
+pub fn refused(error: Str) -> List<Reason> { [Reason { error }] }
+
+pub fn Rulebook.active(self) -> List<Size> {
+  List.filled_by(@jobs.size, at => Size(at)).filter(at => not @jobs[at].held.is_empty())
+}
+
+fn Rulebook.held_by(self, is_wanted: fn(Entry) -> Bool) -> Set<Text> {
+  Set.of(@jobs.filter(is_wanted).flat_map(job => job.held.keys()))
+}
+
+fn Rulebook.held(self) -> Set<Text> { @held_by(_ => true) }
+
+fn Rulebook.judge(self, section: Str) -> Verdict {
+  being_opened = @held_by(job => job.outcome is not none)
+  plain.judge(@town, Valves { held: @held(), being_opened, stuck: @stuck }, section)
+}
+
+pub fn Rulebook.job_on(self, section: Str) -> Text? {
+  @jobs.first_where(job => job.section == section and not job.held.is_empty())?.id
+}
+
+pub fn Rulebook.plan(self, section: Str) -> Verdict {
+  var verdict = @judge(section)
+  if not @sections.has(section) {
+    verdict.reasons = refused("not_found")
+  } else if @job_on(section) is not none {
+    verdict.reasons = refused("section_taken")
+  }
+
+  verdict
+}
+
+pub fn Rulebook.outage(self) -> Outage { outage_of(plain.dry_buildings(@town, @held())) }
+
+pub fn Rulebook.losses(self, id: Str, own: Set<Text>) -> Outage {
+  outage_of(plain.losses(@town, own, @held_by(job => job.id != id)))
+}
+
+// A job as it's shown in a list.
+pub fn Rulebook.brief_sheet(self, at: Size) -> Sheet {
+  job = @jobs[at]
+  boundary = job.boundary.keys().sorted()
+  stuck = boundary.filter(valve => @stuck.has(valve))
+  Sheet {
+    id: job.id,
+    section: job.section,
+    crew: job.crew,
+    stage: if job.held.is_empty() {
+      "ended"
+    } else if job.outcome is not none {
+      "reopening"
+    } else if not stuck.is_empty() {
+      "halted"
+    } else if job.is_cleared {
+      "digging"
+    } else {
+      "closing"
+    },
+    outcome: job.outcome,
+    boundary,
+    to_shut: boundary.filter(valve => not job.confirmed.has(valve) and not @stuck.has(valve)),
+    stuck,
+    to_open: if job.outcome is none { [] } else { job.held.keys().sorted() },
+    loses_water: none,
+  }
+}
+
+pub fn Rulebook.sheet(self, at: Size) -> Sheet {
+  job = @jobs[at]
+  var sheet = @brief_sheet(at)
+  if not job.held.is_empty() { sheet.loses_water = @losses(job.id, job.held) }
+  sheet
+}
+
+// Says why the job's crew can't report on this valve.
+pub fn Rulebook.check_valve(self, at: Size, valve: Str) -> List<Reason> {
+  if @jobs[at].outcome is not none { return refused("job_over") }
+  if @jobs[at].boundary.has(valve) { [] } else { refused("not_on_boundary") }
+}
+
+pub fn Rulebook.shut(edit self, at: Size, valve: Str) -> List<Reason> {
+  reasons = @check_valve(at, valve)
+  if not reasons.is_empty() { return reasons }
+  if @stuck.has(valve) { return refused("valve_stuck") }
+  @jobs[at].confirmed.add(valve)
+  []
+}
+
+pub fn Rulebook.dig(edit self, at: Size) -> List<Reason> {
+  edit job = @jobs[at]
+  if job.outcome is not none { return refused("job_over") }
+  if not job.confirmed.has_all(job.boundary) { return refused("valves_unconfirmed") }
+  (job.is_cleared, job.was_cleared) = (true, true)
+  []
+}
+
+pub fn Rulebook.finish(edit self, at: Size, outcome: Str) -> List<Reason> {
+  if @jobs[at].outcome is not none { return refused("job_over") }
+  if not @jobs[at].was_cleared { return refused("never_cleared") }
+  @end_work(at, outcome)
+  []
+}
+
+pub fn Rulebook.postpone(edit self, at: Size) -> List<Reason> {
+  if @jobs[at].outcome is not none { return refused("job_over") }
+  if @jobs[at].was_cleared { return refused("was_cleared") }
+  @end_work(at, "postponed")
+  []
+}
+
+fn Rulebook.end_work(edit self, at: Size, outcome: Str) {
+  job = copy @jobs[at]
+  held = job.held.difference(@held_by(other => other.id != job.id))
+  @jobs[at] = Entry { ..job, held, boundary: Set(), outcome }
+  if outcome == "renewed" { @sections.retain(section => section != job.section) }
+}
+
+pub fn Rulebook.open(edit self, at: Size, valve: Str) -> List<Reason> {
+  edit job = @jobs[at]
+  if job.outcome is none or not job.held.has(valve) { return refused("not_released") }
+  job.held.swap_remove(valve)
+  []
+}
+
+// Takes a report that check_valve allows, and returns its result and the reasons for that. The spec
+// leaves open the order in which the other jobs are planned again, so the caller gives one.
+pub fn Rulebook.report_stuck(
+  edit self,
+  at: Size,
+  valve: Str,
+  order: [Size],
+) -> (Text, List<Reason>) {
+  @stuck.add(valve)
+  for edit job in @jobs { job.confirmed.swap_remove(valve) }
+  reasons = @plan_again(at)
+  for other in order {
+    if other != at and @jobs[other].boundary.has(valve) { _ = @plan_again(other) }
+  }
+
+  if reasons.is_empty() { return ("widened", reasons) }
+  if @jobs[at].was_cleared { return ("halted", reasons) }
+  @end_work(at, "postponed")
+  ("postponed", reasons)
+}
+
+fn Rulebook.plan_again(edit self, at: Size) -> List<Reason> {
+  verdict = @judge(@jobs[at].section)
+  edit job = @jobs[at]
+  job.is_cleared = false
+  if verdict.reasons.is_empty() {
+    job.boundary = verdict.boundary
+    job.held.add_all(verdict.boundary)
+  }
+
+  verdict.reasons
+}
+
+pub fn Rulebook.repair(edit self, valve: Str) -> List<Reason> {
+  if @stuck.swap_remove(valve) { [] } else { refused("not_stuck") }
+}
+
+// The new drawing has the same pipes and sources.
+pub fn Rulebook.redraw(edit self, town: Drawing) -> List<Reason> {
+  if not @active().is_empty() and town.valves != @town.valves { return refused("jobs_active") }
+  reasons = plain.harms(town, @held())
+  if reasons.is_empty() { @town = town }
+  reasons
+}

@@ -1,0 +1,282 @@
+// A day's work through the real routes. Every reply has to be the rulebook's. Each crew turns real
+// valves by the last reply that it read, which may be out of date, and now and then it reports on a
+// valve that it was never given.
+import json { Json }
+import random { Rng }
+import server/scenarios { Reply, TestClient, kill, start }
+import ./drawing { Drawing }
+import ./plain { Reason }
+import ./rulebook { Entry, Outage, refused, Rulebook, Sheet }
+
+data Sheets is Json { jobs: List<Sheet> }
+data Plan is Json { section: Text, boundary: List<Text>, loses_water: Outage }
+data StuckReply is Json { result: Text, obstacle: Reason?, job: Sheet }
+data Listed is Json { section: Text, job: Text? }
+data Sections is Json { sections: List<Listed> }
+data StuckValves is Json { valves: List<Text> }
+
+type Day {
+  rng: Rng,
+  planner: TestClient,
+  crews: List<TestClient>,
+  first_drawing: Drawing,
+  book: Rulebook,
+  last_read: List<Sheet> = [],  // For each of the book's jobs.
+  really_shut: Set<Text> = Set(),
+  seen: Set<Text> = Set(),  // The errors, results and stages that have come up.
+}
+
+fn Day.one_in(edit self, n: Size) -> Bool { @rng.below(n) == 0 }
+fn Day.pick(edit self, names: [Text]) -> Text { names[@rng.below(names.size)] }
+
+fn Day.any_valve(edit self) -> Text {
+  @pick(@first_drawing.valves.map(valve => Text(valve.id)) + ["unknown"])
+}
+
+fn Day.pipes(self) -> List<Text> { @first_drawing.pipes.map(pipe => Text(pipe.id)) }
+fn of_valve(valve: Str) -> Text { json.object().put("valve", valve).finish() }
+
+// Expects the request to have been refused for one of the reasons, or accepted if there are none.
+fn Day.is_accepted(edit self, reply: Reply, reasons: [Reason]) -> Bool {
+  if reasons.is_empty() {
+    expect reply.status() < 300
+    return true
+  }
+
+  reason = json.decode<Reason>(reply.body)
+  expect reasons.has(reason)
+  expect reply.status() == match reason.error {
+    "not_found" => 404
+    "not_your_job" => 403
+    else => 409
+  }
+
+  @seen.add(reason.error)
+  false
+}
+
+fn Day.list_sections(edit self) {
+  var sections = @pipes().filter(_ => not @one_in(8))
+  @rng.shuffle(edit sections)
+  expect @planner.put("/sections", json.object().put("sections", sections).finish()).status() == 204
+  @book.sections = sections
+}
+
+// Changes one building and the limit, and may take a valve out or put one back.
+fn Day.redraw(edit self) {
+  var town = copy if @one_in(3) { @first_drawing } else { @book.town }
+  if @one_in(3) and not town.valves.is_empty() { town.valves.remove(@rng.below(town.valves.size)) }
+  at = @rng.below(town.buildings.size)
+  town.buildings[at].protected = @one_in(3)
+  town.buildings[at].households = @rng.below(20)
+  town.household_limit = @rng.below(80)
+  _ = @is_accepted(@planner.put("/network", json.encode(town)), @book.redraw(town))
+  expect json.decode<Drawing>(@planner.get("/network").body) == @book.town
+}
+
+// A repair leaves the valve open, which is the worst case for a crew that needs it shut.
+fn Day.repair(edit self) {
+  valve = if @book.stuck.is_empty() { @any_valve() } else { @pick(@book.stuck.keys()) }
+  if @is_accepted(@planner.post("/repairs", of_valve(valve)), @book.repair(valve)) {
+    @really_shut.swap_remove(valve)
+  }
+}
+
+fn Day.preview(edit self, section: Str) {
+  verdict = @book.plan(section)
+  reply = @crews[0].get("/plan?section={section}")
+  if not @is_accepted(reply, verdict.reasons) { return }
+  expect json.decode<Plan>(reply.body) == Plan {
+    section,
+    boundary: verdict.boundary.keys().sorted(),
+    loses_water: @book.losses("", verdict.boundary),
+  }
+}
+
+fn Day.ask_for_work(edit self, wanted: Text?) {
+  crew = @crews[@rng.below(@crews.size)]
+  reply = crew.post("/jobs", json.object().put("section", wanted).finish())
+  section = wanted else @book.sections.first_where(it => @book.plan(it).reasons.is_empty()) else {
+    _ = @is_accepted(reply, refused("no_work"))
+    return
+  }
+
+  verdict = @book.plan(section)
+  if not @is_accepted(reply, verdict.reasons) { return }
+  sheet = json.decode<Sheet>(reply.body)
+  boundary = verdict.boundary
+  @book.jobs.push(Entry { id: sheet.id, section, crew: crew.name, held: boundary, boundary })
+  expect sheet == @book.sheet(@book.jobs.size - 1)
+  @last_read.push(sheet)
+}
+
+// Sends a step as the job's crew or the planner, after another crew may have tried to.
+fn Day.send(edit self, at: Size, step: Str, body: Str) -> Reply {
+  job = @book.jobs[at]
+  path = "/jobs/{job.id}/{step}"
+  if @one_in(10) and @crews.first_where(crew => crew.name != job.crew) is some(other) {
+    _ = @is_accepted(other.post(path, body), refused("not_your_job"))
+  }
+
+  own = @crews.first_where(crew => crew.name == job.crew) else panic("every job has a crew")
+  if @one_in(10) { @planner.post(path, body) } else { own.post(path, body) }
+}
+
+fn Day.read(edit self, at: Size, sheet: Sheet) {
+  expect sheet == @book.sheet(at)
+  @last_read[at] = sheet
+}
+
+fn Day.read_again(edit self, at: Size) {
+  @read(at, json.decode<Sheet>(@planner.get("/jobs/{@book.jobs[at].id}").body))
+}
+
+fn Day.step(edit self, at: Size, step: Str, body: Str, reasons: [Reason]) {
+  reply = @send(at, step, body)
+  if @is_accepted(reply, reasons) {
+    @read(at, json.decode<Sheet>(reply.body))
+  } else {
+    @read_again(at)
+  }
+}
+
+fn Day.shut(edit self, at: Size, valve: Str) {
+  @step(at, "shut", of_valve(valve), @book.shut(at, valve))
+}
+
+fn Day.open(edit self, at: Size, valve: Str) {
+  @step(at, "open", of_valve(valve), @book.open(at, valve))
+}
+
+fn Day.dig(edit self, at: Size) { @step(at, "dig", "", @book.dig(at)) }
+fn Day.postpone(edit self, at: Size) { @step(at, "postpone", "", @book.postpone(at)) }
+
+fn Day.finish(edit self, at: Size) {
+  outcome = @pick(["renewed", "postponed"])
+  @step(at, "finish", json.object().put("outcome", outcome).finish(), @book.finish(at, outcome))
+}
+
+fn Day.report_stuck(edit self, at: Size, valve: Str) {
+  reply = @send(at, "stuck", of_valve(valve))
+  if not @is_accepted(reply, @book.check_valve(at, valve)) { return @read_again(at) }
+
+  // If any order of planning gives the server's plans, one that leaves its halted jobs to last
+  // does.
+  halted = @listed_jobs().filter(job => job.stuck.has(valve)).map(job => job.id)
+  others = @book.active().filter(other => other != at and @book.jobs[other].boundary.has(valve))
+  order = others.sorted_by(other => halted.has(@book.jobs[other].id))
+  (result, reasons) = @book.report_stuck(at, valve, order)
+
+  answer = json.decode<StuckReply>(reply.body)
+  expect answer.result == result
+  expect if answer.obstacle is some(reason) { reasons.has(reason) } else { reasons.is_empty() }
+  @read(at, answer.job)
+  @seen.add("reporter {result}")
+  for other in others { @seen.add("other {@book.brief_sheet(other).stage}") }
+}
+
+// The crew does what its last reply says.
+fn Day.work_on(edit self, at: Size) {
+  sheet = copy @last_read[at]
+  if not sheet.to_open.is_empty() {
+    valve = @pick(sheet.to_open)
+    @really_shut.swap_remove(valve)
+    if not @one_in(6) { @open(at, valve) }
+  } else if @one_in(8) {
+    @report_stuck(at, @pick(sheet.boundary))
+  } else if not sheet.to_shut.is_empty() {
+    valve = @pick(sheet.to_shut)
+    @really_shut.add(valve)
+    if not @one_in(6) { @shut(at, valve) }
+  } else if sheet.stage == "halted" and @one_in(2) {
+    // The crew forces the valve, which only counts if it has been repaired meanwhile.
+    valve = @pick(sheet.stuck)
+    @really_shut.add(valve)
+    @shut(at, valve)
+  } else if sheet.stage == "closing" {
+    @dig(at)
+  } else if @one_in(3) {
+    @finish(at)
+  } else {
+    @read_again(at)
+  }
+}
+
+// Any step at all, on any job. A crew's word is true, so one that's accepted turns the valve.
+fn Day.try_anything(edit self, at: Size) {
+  valve = if @one_in(2) { @any_valve() } else { @pick(@book.jobs[at].held.keys() + ["unknown"]) }
+  sheet = @book.brief_sheet(at)
+  match @rng.below(6) {
+    0 => {
+      if sheet.to_shut.has(valve) { @really_shut.add(valve) }
+      @shut(at, valve)
+    }
+    1 => {
+      if sheet.to_open.has(valve) { @really_shut.swap_remove(valve) }
+      @open(at, valve)
+    }
+    2 => @report_stuck(at, valve)
+    3 => @dig(at)
+    4 => @finish(at)
+    else => @postpone(at)
+  }
+}
+
+fn Day.listed_jobs(self) -> List<Sheet> { json.decode<Sheets>(@planner.get("/jobs").body).jobs }
+
+// This looks only at the replies and the real valves, so it also checks the rulebook's own rules.
+fn Day.expect_no_harm(self, jobs: [Sheet]) {
+  expect plain.is_acceptable(@book.town, @really_shut)
+  flooded = plain.wet(@book.town, @really_shut.difference(@book.stuck))
+  expect jobs.all(job => job.stage != "digging" or not flooded.has(job.section))
+  expect jobs.all(job => jobs.all(other => not job.to_open.any(valve => other.boundary.has(valve))))
+  expect Set.of(jobs.map(job => job.section)).size == jobs.size
+  if jobs.is_empty() { expect @really_shut.is_empty() }
+}
+
+fn Day.expect_right_lists(self) {
+  expect json.decode<Outage>(@planner.get("/outage").body) == @book.outage()
+  expect json.decode<StuckValves>(@planner.get("/stuck-valves").body).valves
+    == @book.stuck.keys().sorted()
+  expect json.decode<Sections>(@planner.get("/sections").body).sections
+    == @book.sections.map(section => Listed { section, job: @book.job_on(section) })
+  expect json.decode<Sheets>(@planner.get("/history?limit=200").body).jobs
+    == List.filled_by(@book.jobs.size, at => @book.brief_sheet(at)).reversed()
+}
+
+fn Day.take_turn(edit self) {
+  active = @book.active()
+  match @rng.below(100) {
+    0 => {
+      kill()
+      start([])
+    }
+    1..=2 => @list_sections()
+    3..=6 => @redraw()
+    7..=10 => @repair()
+    11..=14 => @preview(@pick(@pipes()))
+    15..=19 => @ask_for_work(none)
+    20..=22 if not @book.jobs.is_empty() => @try_anything(@rng.below(@book.jobs.size))
+    23..=32 if not active.is_empty() => @try_anything(active[@rng.below(active.size)])
+    33..=89 if not active.is_empty() => @work_on(active[@rng.below(active.size)])
+    else => @ask_for_work(@pick(@pipes()))
+  }
+
+  jobs = @listed_jobs()
+  expect jobs == @book.active().map(at => @book.brief_sheet(at)).sorted_by(job => job.id[..])
+  @expect_no_harm(jobs)
+  @seen.extend(jobs.map(job => job.stage))
+  if @one_in(5) { @expect_right_lists() }
+}
+
+// Plays out a day on a new server, and returns the errors, results and stages that came up.
+pub fn play(seed: u64, planner: TestClient, crews: [TestClient]) -> Set<Text> {
+  var rng = random.new(seed)
+  town = plain.random_town(edit rng)
+  expect planner.put("/network", json.encode(town)).status() == 204
+  var day = Day { rng, planner, crews, first_drawing: town, book: Rulebook { town } }
+  day.list_sections()
+  for _ in 0..120 { day.take_turn() }
+  day.expect_right_lists()
+  day.seen
+}
