@@ -307,12 +307,14 @@ pub fn Board.report_stuck(edit self, network: Network, id: Str, valve: Str) -> F
   claim if (old self).is_sound(network) { @is_sound(network) }
   claim if succeeds { @stuck.has(valve) }
   claim @keeps_other_jobs_of(old self, id)
+  claim if @is_at_work(id) { @keeps_job_of(old self, id) }
 
   if not @job_at_work(id).boundary.has(valve) { fail Refusal.not_on_boundary }
   @mark_stuck(valve)
   found = @widen(network, id)
   for other_id in @jobs.keys() {
     invariant @follows(old self) and @keeps_other_jobs_of(old self, id)
+    invariant @keeps_job_of(old self, id)
 
     if other_id != id and @jobs[other_id].boundary.has(valve) { _ = @widen(network, other_id) }
   }
@@ -350,6 +352,9 @@ fn Board.mark_stuck(edit self, valve: Str) {
 
     @withdraw_confirmation(id, valve)
   }
+
+  // No job counts on the valve any longer, so it can be marked.
+  prove every _, job in @jobs { not job.confirmed.has(valve) }
 
   @stuck.add(valve)
 }

@@ -30,17 +30,18 @@ spec fn Board.isolates_every_job(self, network: Network) -> Bool {
   }
 }
 
-// A job that's reopening has no valves left to shut.
+// A job that's reopening has no valves left to shut, and counts on none being shut.
 spec fn Board.needs_nothing_to_reopen(self) -> Bool {
   every _, job in @jobs {
-    if job.stage is :reopening { job.boundary.is_empty() }
+    if job.stage is :reopening { job.boundary.is_empty() and job.confirmed.is_empty() }
   }
 }
 
-// Rule 3. A stuck valve never counts as confirmed.
+// Rule 3. A valve never counts as confirmed if it's stuck, or if the job has let go of it, since
+// another crew could then have opened it.
 spec fn Board.digs_only_when_shut(self) -> Bool {
   every _, job in @jobs {
-    (every valve in job.confirmed { not @stuck.has(valve) })
+    (every valve in job.confirmed { job.held.has(valve) and not @stuck.has(valve) })
       and (job.stage is not :digging
         or (job.was_cleared and every valve in job.boundary { job.confirmed.has(valve) }))
   }
@@ -95,12 +96,12 @@ pub spec fn Board.keeps_other_jobs_of(self, earlier: Board, id: Text) -> Bool {
   }
 }
 
-spec fn Board.is_at_work(self, id: Text) -> Bool {
+pub spec fn Board.is_at_work(self, id: Text) -> Bool {
   @jobs.get(id) is some(job) and job.stage is not :reopening
 }
 
 // The job is still at work on the same pipe, and has let go of none of its valves.
-spec fn Board.keeps_job_of(self, earlier: Board, id: Text) -> Bool {
+pub spec fn Board.keeps_job_of(self, earlier: Board, id: Text) -> Bool {
   earlier.jobs.get(id) is some(was)
     and @jobs.get(id) is some(job)
     and job.stage is not :reopening

@@ -56,6 +56,7 @@ pub State is saved_state.Stored {
 
       proved require shuts_only_by_confirming(before, after, tx)
       proved require digs_only_by_asking(before, after, tx)
+      proved require releases_only_its_own_jobs(before, after, tx)
       proved require releases_cut_pipes_only_by_finishing(before, after, tx)
       proved require if before.is_sound() { opens_only_by_confirming(before, after, tx) }
       proved require unsticks_only_by_repairing(before, after, tx)

@@ -61,6 +61,15 @@ spec fn digs_only_by_asking(before: State, after: State, tx: Tx) -> Bool {
   }
 }
 
+// Rule 4. A job lets go of no valve until its own crew ends its work.
+spec fn releases_only_its_own_jobs(before: State, after: State, tx: Tx) -> Bool {
+  every id: Text {
+    if before.board.is_at_work(id) and not after.board.keeps_job_of(before.board, id) {
+      speaks_for(tx, before, id) and not after.board.is_at_work(id)
+    }
+  }
+}
+
 // A job whose pipe may be cut keeps every valve that it has, until its crew gives the outcome.
 spec fn releases_cut_pipes_only_by_finishing(before: State, after: State, tx: Tx) -> Bool {
   every id: Text {
