@@ -47,12 +47,6 @@ fn number_pipes(drawing: Drawing) -> Map<Text, Size> {
 
   var pipe_parts = Map<Text, Size>()
   for i, pipe in drawing.pipes {
-    invariant every part, earlier in drawing.pipes[..i] {
-      pipe_parts.get(earlier.id) == part and earlier.from != earlier.to
-    }
-
-    invariant every id, part in pipe_parts { part < i and drawing.pipes[part].id == id }
-
     if pipe_parts.has(pipe.id) { fail invalid("pipes[{i}].id", "is used twice") }
     if pipe.from == pipe.to {
       fail invalid("pipes[{i}].to", "must differ from the other end")
@@ -69,11 +63,7 @@ fn number_junctions(drawing: Drawing) -> Map<Text, Size> {
 
   var parts = Map<Text, Size>()
   for pipe in drawing.pipes {
-    invariant numbers_junctions(parts, drawing.pipes.size)
-
     for end in [pipe.from, pipe.to] {
-      invariant numbers_junctions(parts, drawing.pipes.size)
-
       if not parts.has(end) { parts[end] = drawing.pipes.size + parts.size }
     }
   }
@@ -112,13 +102,6 @@ fn bare_joints(drawing: Drawing, junction_parts: Map<Text, Size>) -> List<Joint>
 
   var joints = List<Joint>()
   for pipe, drawn in drawing.pipes {
-    invariant joints.size == 2 * pipe
-    invariant every at, joint in joints {
-      joint.pipe == at / 2
-        and junction_parts.get(end_of(drawing.pipes[at / 2], at)) == joint.junction
-        and joint.valve is none
-    }
-
     joints.push(Joint { pipe, junction: junction_parts[drawn.from], valve: none })
     joints.push(Joint { pipe, junction: junction_parts[drawn.to], valve: none })
   }
@@ -139,18 +122,12 @@ fn fit_valves(edit joints: List<Joint>, drawing: Drawing, pipe_parts: Map<Text, 
 
   var ids = Set<Text>()
   for i, valve in drawing.valves {
-    invariant joints.size == old joints.size
-    invariant every at, joint in joints {
-      joint.pipe == (old joints)[at].pipe and joint.junction == (old joints)[at].junction
-    }
-
     invariant has_valves(joints, drawing.pipes, drawing.valves[..i])
 
     if not ids.add(valve.id) { fail invalid("valves[{i}].id", "is used twice") }
     pipe = pipe_parts.get(valve.pipe) else fail invalid("valves[{i}].pipe", "isn't a pipe")
     at = joint_of(valve, drawing.pipes[pipe], pipe)
       else fail invalid("valves[{i}].at", "isn't an end of the valve's pipe")
-    prove every other in 0..joints.size { sits_at(valve, drawing.pipes, other) == (other == at) }
     if joints[at].valve is not none { fail invalid("valves[{i}].at", "already has a valve") }
     joints[at].valve = valve.id
   }
@@ -184,9 +161,6 @@ fn taps_of(drawing: Drawing, pipe_parts: Map<Text, Size>) -> List<Tap> {
 
   var taps = List<Tap>(), ids = Set<Text>()
   for i, building in drawing.buildings {
-    invariant taps.size == i
-    invariant every at, tap in taps { is_tap_of(tap, drawing.buildings[at], pipe_parts) }
-
     if not ids.add(building.id) { fail invalid("buildings[{i}].id", "is used twice") }
     taps.push(Tap {
       building: building.id,

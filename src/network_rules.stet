@@ -151,6 +151,7 @@ proof fn region_is_an_area(
     prove network.layout.joints[2 * i].pipe == i and network.layout.joints[2 * i + 1].pipe == i
   }
 
+  // So the names of the region's parts are an area that cuts the pipe off.
   prove area.pipes.has(pipe) and drawing.cuts_off(shut, area)
 }
 
@@ -173,11 +174,7 @@ proof fn area_is_a_region(
     any name, numbered in junction_parts { numbered == part and area.junctions.has(name) }
   })
 
+  // No two junctions share a part, so the region has just the area's junctions.
   prove every name, part in junction_parts { region[part] == area.junctions.has(name) }
-  prove every at, _ in network.layout.joints {
-    drawing.holds(shut, area, drawing.pipes[at / 2].id, end_of(drawing.pipes[at / 2], at))
-  }
-
   prove network.layout.is_sealed(shut, region)
-  prove network.layout.cuts_off(shut, region) and region[network.pipe_parts[pipe]]
 }

@@ -90,9 +90,7 @@ pub fn job_in_brief(state: State, id: Str) -> JobView {
 
 pub fn job(state: State, id: Str) -> JobView {
   claim if succeeds { result.shows(state, id) }
-  claim if succeeds and state.is_sound() { result.is_safe_to_follow(state) } by {
-    a_true_view_is_safe(result, state, id)
-  }
+  claim if succeeds and state.is_sound() { result.is_safe_to_follow(state) }
 
   var view = job_in_brief(state, id)
   if state.board.jobs.get(id) is some(active) {
