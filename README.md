@@ -73,27 +73,69 @@ one boundary, 64 bytes in a name, and 10 MiB in a network's JSON.
 
 ## What's proved
 
-These hold of the saved jobs after any sequence of requests. They're stated in src/board_rules.stet.
-"Without water" means enclosed by shut valves, with no source inside. The proofs take the store's word
-that it reads back what it saved.
+"Without water" means enclosed by shut valves, with no source inside. src/drawing.stet says that in
+the planner's own names.
 
-- Whichever of the jobs' valves are shut, no protected building is without water, and no more
-  households are than the limit allows.
+**Of what's saved, after any sequence of requests** (src/state_rules.stet, src/board_rules.stet):
+
+- The network that's searched has the saved drawing's pipes, valves, sources, buildings, households,
+  protection and limit, and nothing else (src/network_rules.stet).
+- Whichever of the jobs' valves are shut, none of the drawing's protected buildings is without water,
+  and no more households are than its limit allows.
 - A job that's cleared to dig has had every valve of its boundary confirmed shut, none of those is
-  marked stuck, and they cut its pipe off from every source.
+  marked stuck, and they cut the section that it names off from every source.
 - A valve that's released for reopening is held by no other job, and no two jobs have the same pipe.
-- A valve stops counting as shut only after it has been released for reopening.
 
-Of the steps in src/board.stet, it's also proved that only confirming a valve shut marks it so, that
-only confirming it open stops it counting as shut, and that only finishing releases the valves of a
-job that has been cleared to dig.
+**Of every change, by any route, including one that's added later:**
+
+- Only a job's own crew or a planner can confirm a valve shut for it, have it cleared to dig, or end
+  its work. Until its work ends, it keeps all of its valves, whatever other crews report.
+- A job that has ever been cleared lets go of its valves only by finishing, with its outcome recorded.
+- A valve stops counting as shut only after it has been released, by the word of the crew that was
+  told to open it or of a planner.
+- A valve stays marked stuck until a planner records its repair.
+- Only the handlers of `/shut`, `/dig`, `/finish`, `/open` and `/repairs` can take those steps on the
+  board, each for the job and the valve that its request names (src/main.stet).
+
+**Of a job as a reply shows it** (src/view_rules.stet):
+
+- Its `stage`, `boundary`, `to_shut`, `stuck` and `to_open` are the board's, with no valve left out.
+- A valve in `to_shut` is among those that the supply was checked for, and nobody is opening it. One in
+  `to_open` is held by no other job. If `stage` is `digging`, its `boundary` is confirmed, isn't stuck,
+  and isolates its `section`.
+
+**Of the board's steps** (src/board.stet, src/supply.stet): confirming, digging, finishing, postponing,
+opening and repairing are accepted whenever the job or the valve is ready for them. The check for harm
+only names a building that's protected and would be cut off, or the true count of households.
+
+### Where the proofs stop
+
+- They start from a new server, and take the store's word that it reads back what it saved. Nothing
+  checks them against the saved data as the server runs.
+- They take the server library's word for who is calling.
+- The rules on a change know a step by what it changes. New code in src/board.stet that copied
+  `finish` exactly would count as finishing.
+- A reply is right for the state that it was made from. It may be out of date when it's read.
+
+## What's checked at run time
+
+The limits on names, pipes, buildings and sections, that a network's numbers for its parts are in
+range and agree with each other, and that a new job's id isn't in use.
 
 ## What's only tested
 
-- Turning the planner's drawing into the network that the proofs are about.
-- That a plan uses the nearest valves, that a harmless claim isn't refused, and who is listed as losing
-  water. Plans, refusals and the outage are compared with a plain model, on random towns.
-- That each route takes the right step, and that its reply shows what was saved.
-- Who may call each route, simultaneous requests, crashes and retries, and the largest network.
+src/workday.tests plays random days through the real routes, with crews that act only on their last
+reply, and compares every reply with a plain rulebook. src/model.tests plays longer days on the board
+alone. Both look at where the water is after each step. Between them and the fixed examples, they test:
+
+- That a plan uses the nearest valves, that a harmless claim or a good drawing isn't refused, and that
+  a crew which names no section gets the most urgent one.
+- Whether a stuck valve widens, postpones or halts each job that relied on it.
+- Who is listed as losing water, for a plan, a job or the whole outage, and the reason in a refusal.
+- That each path leads to the right handler, that it saves what was sent, and that its reply is made
+  after the change and written as the right JSON.
+
+Other tests cover who may call each route, simultaneous requests, crashes and retries, the limits of
+100 jobs and 100 valves, and the largest network.
 
 Nothing can check that the drawing matches the street, or that a crew turned the valve that it named.
