@@ -39,7 +39,11 @@ pub spec fn JobView.shows(self, state: State, id: Text) -> Bool {
     and if state.board.jobs.get(id) is some(job) {
       @shows_stage_of(job, state.board.stuck) and @shows_valves_of(job, state.board.stuck)
     } else {
-      @stage is :ended and @boundary.is_empty() and @to_shut.is_empty() and @to_open.is_empty()
+      @stage is :ended
+        and @boundary.is_empty()
+        and @stuck.is_empty()
+        and @to_shut.is_empty()
+        and @to_open.is_empty()
     }
 }
 
