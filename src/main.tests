@@ -56,6 +56,21 @@ test "only a planner adds and removes crews, or changes the network" with scenar
   })
 }
 
+test "a crew can be removed, whatever it's called" with scenarios {
+  name = each("ann@example.com", "crew@north", "第1班", "North Crew", "50%?#")
+  with_server(() => {
+    planner = log_in("planner")
+    login = json.object().put("name", name).put("password", "a long password").finish()
+    expect planner.post("/crews", login).status() == 201
+    crew = as_user("crew").with_login(anonymous().post("/login", login))
+    expect crew.get("/jobs").status() == 200
+
+    expect planner.delete("/crews/{name.percent_encode()}").status() == 204
+    expect crew.get("/jobs").status() == 401
+    expect anonymous().post("/login", login).status() == 401
+  })
+}
+
 test "a network with a mistake is refused, and the reply says where" with scenarios {
   with_server(() => {
     var drawing = ring()
