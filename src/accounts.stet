@@ -40,7 +40,9 @@ fn add_crew(planner: Staff<Text>, request: Request, new: NewCrew) -> Response {
 
 fn remove_crew(planner: Staff<Text>, request: Request, name: Str) -> Response {
   database.write(request, planner, (_, tx) => {
-    crew = error.found(tx.members.by_name(name))
+    // `by_name` skips names that look like email addresses, in case a stranger signed up with one.
+    // Here a planner chose them all.
+    crew = error.found(tx.members.any_by_name(name))
     if crew.role >= planner_role { fail error.not_found() }
     members.remove_account(edit tx, crew.id, members.as_staff(planner), database)
     http.empty(204)
