@@ -474,6 +474,28 @@ test "whatever fails, a granted job is kept, and a retry doesn't claim another" 
   })
 }
 
+test "a full disk stops new claims, but not a stuck report or the rest of a job" with scenarios {
+  with_server(() => {
+    (_, ann, bo) = set_up(ring_with_a_shared_valve(), "west north lane")
+    (west, north) = (job_on(ann, "west"), job_on(bo, "north"))
+    shut_and_dig(ann, west, "west-W west-A")
+    scenarios.main_host().edit_disk(disk => { disk.free_bytes = 0 })
+    expect claim_section(bo, "lane").status() == 507
+    scenarios.wait(5s)
+
+    expect report(bo, north, "stuck", "west-A").status() == 200
+    expect ann.get(west).text_at("stage") == "closing"
+    expect bo.post("{north}/postpone", "").text_at("stage") == "ended"
+    shut_and_dig(ann, west, "north-B")
+    expect ann.post("{west}/finish", renewed).status() == 200
+    for valve in ["north-B", "west-A", "west-W"] {
+      expect report(ann, west, "open", valve).status() == 200
+    }
+
+    expect claim_section(bo, "lane").status() == 507
+  })
+}
+
 fn play_workday(seed: u64) -> Set<Text> {
   var seen = Set<Text>()
   with_server(() => {
