@@ -29,6 +29,9 @@ fn begin_step(state: State, edit tx: Tx, id: Str) {
 
   // A clearance or a list of valves goes out of date, so a repeated request mustn't get it again.
   tx.mark_response_secret()
+
+  // Short of room or not, a stuck valve has to withdraw clearances, and the water has to come back.
+  tx.allow_when_full()
 }
 
 data OfValve is Json { valve: Name }
