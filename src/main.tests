@@ -4,7 +4,7 @@ import tasks
 import server/access_test { Customer }
 import server/request_search
 import server/scenarios { Reply, TestClient, anonymous, as_user, kill, start }
-import ./drawing { Drawing }
+import ./drawing { Drawing, Pipe, Valve }
 import ./samples { ring }
 import ./workday
 
@@ -417,6 +417,41 @@ test "a stuck report leaves no clearance behind, even one that's asked for at th
       expect replies[0].text_at("error") == "valves_unconfirmed"
       expect ann.post("{west}/postpone", "").text_at("stage") == "reopening"
     }
+  })
+}
+
+// The lane goes on, as B --lane-- D --alley-- E --mews-- F.
+fn ring_with_a_long_lane() -> Drawing {
+  var drawing = ring()
+  for pipe in [Pipe { id: "alley", from: "D", to: "E" }, Pipe { id: "mews", from: "E", to: "F" }] {
+    drawing.pipes.push(pipe)
+    for at in [pipe.from, pipe.to] {
+      drawing.valves.push(Valve { id: "{pipe.id}-{at}", pipe: pipe.id, at })
+    }
+  }
+
+  drawing
+}
+
+test "a valve isn't released while it's what keeps the water from another job's cut pipe"
+    with scenarios {
+  result = each("widened", "halted")
+  with_server(() => {
+    (_, ann, bo) = set_up(ring_with_a_long_lane(), "lane alley mews")
+    (mews, lane) = (job_on(ann, "mews"), job_on(bo, "lane"))
+    shut_and_dig(ann, mews, "mews-E mews-F")
+    shut_and_dig(bo, lane, "lane-B lane-D")
+
+    // Ann's wider plan needs alley-E, which she can't have while it's being opened.
+    if result == "halted" {
+      expect bo.post("{job_on(bo, "alley")}/postpone", "").status() == 200
+    }
+
+    expect report(ann, mews, "stuck", "mews-E").text_at("result") == result
+
+    expect bo.post("{lane}/finish", renewed).json_at("to_open") == `["lane-B"]`
+    expect report(bo, lane, "open", "lane-D").text_at("error") == "not_released"
+    expect ann.post("{mews}/finish", renewed).json_at("to_open").contains("lane-D")
   })
 }
 
