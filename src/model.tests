@@ -16,6 +16,7 @@ type Town {
   network: Network,
   board: Board = Board(),
   really_shut: Set<Text> = Set(),
+  said_shut: Set<Text> = Set(),  // Confirmed by some crew, and neither stuck nor released since.
   stuck: Set<Text> = Set(),
   tally: Tally = Tally {},
 }
@@ -109,6 +110,7 @@ fn Town.work_on(edit self, id: Str, edit rng: Rng) {
     }
     else => if not @stuck.has(valve) {
       @really_shut.add(valve)
+      @said_shut.add(valve)
       @board.confirm_shut(id, valve)
     }
   }
@@ -133,6 +135,18 @@ fn Town.expect_no_harm(self) {
   expect held.has_all(@really_shut)
   expect supply.dry_taps(@network, held).map(tap => tap.building)
     == dry_buildings(@drawing, held).map(building => Text(building.id))
+}
+
+// Whether or not a crew is still cleared, no valve that's just been released lets water reach its
+// cut pipe.
+fn Town.expect_no_flood(edit self) {
+  before = @said_shut.difference(@stuck)
+  @said_shut = before.difference(@valves().being_opened)
+  if @said_shut == before { return }
+  flooded = wet(@drawing, @said_shut).difference(wet(@drawing, before))
+  for _, job in @board.jobs {
+    if job.was_cleared and job.stage is not :reopening { expect not flooded.has("P{job.pipe}") }
+  }
 }
 
 fn Town.expect_right_losses(self, id: Str) {
@@ -164,6 +178,7 @@ fn play(seed: u64) -> Tally {
     }
 
     town.expect_no_harm()
+    town.expect_no_flood()
     digging = town.board.jobs.count((_, job) => job.stage is :digging)
     town.tally.most_digging = max(town.tally.most_digging, digging)
   }
