@@ -20,6 +20,8 @@
 5. No valve is forgotten: one that a crew was told to shut counts as shut until it's confirmed open.
 6. Two crews never have the same section.
 7. A valve that's reported stuck stays marked so until a planner records its repair.
+8. No valve is released if that would let water reach a pipe that may be cut, and that valves which
+   were confirmed shut are keeping dry, whichever jobs they were shut for.
 
 ## Other rules
 - A network is refused if some pipe has no route to a source, or one end of a pipe has two valves.

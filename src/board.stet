@@ -31,6 +31,9 @@ pub data Job {
 pub type Board {
   pub readonly jobs: Map<Text, Job> = Map(),
   pub readonly stuck: Set<Text> = Set(),  // The valves that can't be relied on to shut.
+
+  // The valves that a crew confirmed shut, and left so for other jobs when its own work ended.
+  pub readonly left_shut: Set<Text> = Set(),
 }
   claim every method except [grant] { @has_only_jobs_of(old self) }
   claim every method except [confirm_open] { @holds_all_of(old self) }
@@ -38,6 +41,7 @@ pub type Board {
   claim every method except [clear_to_dig] { @digs_no_more_than(old self) }
   claim every method except [finish, release] { @keeps_cut_pipes_of(old self) }
   claim every method except [mark_repaired] { @keeps_stuck_marks_of(old self) }
+  claim every method { @leaves_shut_only_what_was(old self) }
 
 pub Board is store.Row
 
@@ -269,6 +273,7 @@ fn Board.release(edit self, id: Str) {
 
   job = @job_at_work(id)
   held = job.held.difference(@held_by((other_id, _) => other_id != id))
+  @left_shut = @left_shut.union(job.confirmed).difference(held)
   if held.is_empty() {
     @jobs.swap_remove(id)
   } else {
@@ -356,6 +361,7 @@ fn Board.mark_stuck(edit self, valve: Str) {
   // No job counts on the valve any longer, so it can be marked.
   prove every _, job in @jobs { not job.confirmed.has(valve) }
 
+  @left_shut.swap_remove(valve)
   @stuck.add(valve)
 }
 

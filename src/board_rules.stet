@@ -7,6 +7,7 @@ pub spec fn Board.is_sound(self, network: Network) -> Bool {
     and @digs_only_when_shut()
     and @keeps_jobs_apart()
     and @needs_nothing_to_reopen()
+    and @holds_what_was_left_shut()
 }
 
 pub spec fn Board.holds(self, valve: Text) -> Bool {
@@ -118,6 +119,41 @@ spec fn Board.keeps_stuck_marks_of(self, earlier: Board) -> Bool {
   every valve in earlier.stuck { @stuck.has(valve) }
 }
 
+spec fn Board.is_known_shut(self, valve: Text) -> Bool {
+  @left_shut.has(valve) or any _, job in @jobs { job.confirmed.has(valve) }
+}
+
+// Like a confirmed valve, one that was left shut stops counting once it's stuck or released.
+spec fn Board.holds_what_was_left_shut(self) -> Bool {
+  every valve in @left_shut {
+    @holds(valve) and not @is_being_opened(valve) and not @stuck.has(valve)
+  }
+}
+
+pub spec fn Board.leaves_shut_only_what_was(self, earlier: Board) -> Bool {
+  every valve in @left_shut { earlier.is_known_shut(valve) }
+}
+
+// Rule 8. If shut valves kept the water from a cut pipe, and none of them has stuck since, then
+// shut valves still do. They needn't be its own job's.
+pub spec fn Board.floods_no_trench(self, earlier: Board, network: Network) -> Bool {
+  every id, job in earlier.jobs {
+    every shut: Set<Text> {
+      if @may_have_cut_pipe(id)
+          and network.layout.is_cut_off(shut, job.pipe)
+          and every valve in shut { earlier.is_known_shut(valve) and not @stuck.has(valve) } {
+        @keeps_dry(network, job.pipe)
+      }
+    }
+  }
+}
+
+spec fn Board.keeps_dry(self, network: Network, pipe: Size) -> Bool {
+  any shut: Set<Text> {
+    network.layout.is_cut_off(shut, pipe) and every valve in shut { @is_known_shut(valve) }
+  }
+}
+
 // No job has been added, or moved to another pipe.
 spec fn Board.has_only_jobs_of(self, earlier: Board) -> Bool {
   every id, job in @jobs { earlier.jobs.get(id) is some(was) and was.pipe == job.pipe }
@@ -168,6 +204,7 @@ spec fn Board.follows(self, earlier: Board) -> Bool {
     and @digs_no_more_than(earlier)
     and @has_only_jobs_of(earlier)
     and @keeps_cut_pipes_of(earlier)
+    and @leaves_shut_only_what_was(earlier)
 }
 
 // What a new plan has to meet.
