@@ -33,6 +33,8 @@
 - Each job confirms its own valves, even one that another job has already confirmed.
 - A job that ends its work must confirm each of its valves open, even one that it never confirmed
   shut. A valve that won't open keeps the job active, and goes on counting as shut.
+- Where rule 8 stops a release, the shut valves that are nearest to the cut pipe pass to its job. That
+  job opens them when its own work ends, even if it has shut a wider boundary meanwhile.
 - A renewed section leaves the list, and listing it again asks for it to be renewed again. A
   postponed one keeps its place, and can be claimed once its job has ended.
 - Taking a section off the list doesn't stop its job. Nor does removing its crew.

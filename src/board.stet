@@ -86,6 +86,20 @@ pub fn Board.held(self) -> Set<Text> {
   @held_by((_, _) => true)
 }
 
+fn Board.held_only_by(self, id: Str) -> Set<Text> {
+  claim every valve: Text { result.has(valve) == @is_held_only_by(id, valve) }
+
+  @jobs[id].held.difference(@held_by((other_id, _) => other_id != id))
+}
+
+fn Board.known_shut(self) -> Set<Text> {
+  claim every valve: Text { result.has(valve) == @is_known_shut(valve) }
+
+  var valves = @left_shut
+  for _, job in @jobs { valves.add_all(job.confirmed) }
+  valves
+}
+
 pub fn Board.job_on(self, pipe: Size) -> Text? {
   claim if result is none {
     every _, job in @jobs { job.pipe != pipe }
@@ -237,31 +251,76 @@ pub fn Board.clear_to_dig(edit self, id: Str) {
 }
 
 // The crew says that the pipe is whole again, and ready for water.
-pub fn Board.finish(edit self, id: Str) {
-  claim every network: Network {
-    if (old self).is_sound(network) { @is_sound(network) }
-  }
-
+pub fn Board.finish(edit self, network: Network, id: Str) {
+  claim if (old self).is_sound(network) { @is_sound(network) }
+  claim @floods_no_trench(old self, network)
   claim @keeps_other_jobs_of(old self, id)
   claim succeeds == (old self).may_have_cut_pipe(id)
   claim if succeeds { not @is_at_work(id) }
 
   if not @job_at_work(id).was_cleared { fail Refusal.never_cleared }
+  @hold_for_trenches(network, id)
+  spec shared = self
   @release(id)
+  proof releasing_floods_nothing(old self, shared, self, network, id)
 }
 
 // Gives up a job whose pipe hasn't been touched.
-pub fn Board.postpone(edit self, id: Str) {
-  claim every network: Network {
-    if (old self).is_sound(network) { @is_sound(network) }
-  }
-
+pub fn Board.postpone(edit self, network: Network, id: Str) {
+  claim if (old self).is_sound(network) { @is_sound(network) }
+  claim @floods_no_trench(old self, network)
   claim @keeps_other_jobs_of(old self, id)
   claim succeeds == ((old self).is_at_work(id) and not (old self).may_have_cut_pipe(id))
   claim if succeeds { not @is_at_work(id) }
 
   if @job_at_work(id).was_cleared { fail Refusal.was_cleared }
+  @hold_for_trenches(network, id)
+  spec shared = self
   @release(id)
+  proof releasing_floods_nothing(old self, shared, self, network, id)
+}
+
+// Once a valve has stuck, another job's cut pipe may be dry only because of valves that this job is
+// about to release. That job then holds them too.
+fn Board.hold_for_trenches(edit self, network: Network, id: Str) {
+  proved require @is_at_work(id)
+  claim @only_shares_valves_of(old self, id)
+  claim if (old self).is_sound(network) { @is_sound(network) } by {
+    sharing_is_sound(self, old self, network, id)
+  }
+
+  claim @keeps_trenches_dry_without(old self, network, id)
+
+  (shut, freed) = (@known_shut(), @held_only_by(id))
+  ids = @jobs.keys()
+  for done, other_id in ids {
+    invariant @only_shares_valves_of(old self, id)
+    invariant every earlier in ids[..done] {
+      if earlier != id and @may_have_cut_pipe(earlier) {
+        network.layout.stays_dry(shut, freed, @jobs[earlier].held, @jobs[earlier].pipe)
+      }
+    }
+
+    edit other = @jobs[other_id]
+    if other_id != id and other.was_cleared and other.stage is not :reopening {
+      other.held.add_all(network.layout.needed_to_stay_dry(shut, freed, other.pipe))
+    }
+  }
+
+  prove every other_id, job in old @jobs {
+    if other_id != id and @may_have_cut_pipe(other_id) and (old self).keeps_dry(network, job.pipe) {
+      @keeps_dry_without(network, job.pipe, id)
+    }
+  } by {
+    prove network.layout.is_cut_off(shut, job.pipe) by {
+      known_valves_keep_dry(old self, network, shut, job.pipe)
+    }
+
+    prove network.layout.stays_dry(shut, freed, @jobs[other_id].held, job.pipe)
+    prove every valve in shut {
+      if @jobs[other_id].held.has(valve) or not freed.has(valve) { @stays_shut_without(id, valve) }
+    }
+  }
 }
 
 // Tells the crew to open the valves that no other job holds. The rest pass to the jobs that do. An
@@ -271,14 +330,23 @@ fn Board.release(edit self, id: Str) {
     if (old self).is_sound(network) { @is_sound(network) }
   }
 
+  claim @keeps_other_jobs_of(old self, id)
+  claim every valve: Text {
+    if (old self).stays_shut_without(id, valve) { @is_known_shut(valve) }
+  }
+
+  claim succeeds == (old self).is_at_work(id) and not @is_at_work(id)
+
   job = @job_at_work(id)
-  held = job.held.difference(@held_by((other_id, _) => other_id != id))
+  held = @held_only_by(id)
   @left_shut = @left_shut.union(job.confirmed).difference(held)
   if held.is_empty() {
     @jobs.swap_remove(id)
   } else {
     @jobs[id] = Job { ..job, stage: :reopening, held, boundary: Set(), confirmed: Set() }
   }
+
+  prove every valve: Text { @holds(valve) == (old self).holds(valve) }
 }
 
 // The job ends with its last valve.
@@ -313,13 +381,14 @@ pub fn Board.report_stuck(edit self, network: Network, id: Str, valve: Str) -> F
   claim if succeeds { @stuck.has(valve) }
   claim @keeps_other_jobs_of(old self, id)
   claim if @is_at_work(id) { @keeps_job_of(old self, id) }
+  claim @floods_no_trench(old self, network)
 
   if not @job_at_work(id).boundary.has(valve) { fail Refusal.not_on_boundary }
   @mark_stuck(valve)
   found = @widen(network, id)
   for other_id in @jobs.keys() {
     invariant @follows(old self) and @keeps_other_jobs_of(old self, id)
-    invariant @keeps_job_of(old self, id)
+    invariant @keeps_job_of(old self, id) and @forgets_only_stuck_valves_of(old self)
 
     if other_id != id and @jobs[other_id].boundary.has(valve) { _ = @widen(network, other_id) }
   }
@@ -327,7 +396,7 @@ pub fn Board.report_stuck(edit self, network: Network, id: Str, valve: Str) -> F
   // Releasing comes last, or the released valves could stand in the way of the others' plans.
   obstacle = found else return :widened
   if @jobs[id].was_cleared { return :halted(obstacle) }
-  @postpone(id)
+  @postpone(network, id)
   :postponed(obstacle)
 }
 
@@ -336,7 +405,7 @@ fn Board.mark_stuck(edit self, valve: Str) {
     if (old self).is_sound(network) { @is_sound(network) }
   }
 
-  claim @stuck.has(valve)
+  claim @stuck.has(valve) and @forgets_only_stuck_valves_of(old self)
   claim every id: Text {
     if (old self).is_at_work(id) { @keeps_job_of(old self, id) }
   }
@@ -354,6 +423,9 @@ fn Board.mark_stuck(edit self, valve: Str) {
 
     invariant every other: Text { @jobs.has(other) == (old @jobs).has(other) }
     invariant every earlier in ids[..done] { not @has_confirmed(earlier, valve) }
+    invariant every other: Text {
+      if (old self).is_known_shut(other) { @is_known_shut(other) or other == valve }
+    }
 
     @withdraw_confirmation(id, valve)
   }

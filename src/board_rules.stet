@@ -154,6 +154,104 @@ spec fn Board.keeps_dry(self, network: Network, pipe: Size) -> Bool {
   }
 }
 
+spec fn Board.keeps_trenches_dry_without(self, earlier: Board, network: Network, id: Text) -> Bool {
+  every other_id, job in earlier.jobs {
+    if other_id != id and @may_have_cut_pipe(other_id) and earlier.keeps_dry(network, job.pipe) {
+      @keeps_dry_without(network, job.pipe, id)
+    }
+  }
+}
+
+spec fn Board.keeps_dry_without(self, network: Network, pipe: Size, id: Text) -> Bool {
+  any shut: Set<Text> {
+    network.layout.is_cut_off(shut, pipe) and every valve in shut { @stays_shut_without(id, valve) }
+  }
+}
+
+spec fn Board.stays_shut_without(self, id: Text, valve: Text) -> Bool {
+  @is_known_shut(valve) and not @is_held_only_by(id, valve)
+}
+
+spec fn Board.is_held_only_by(self, id: Text, valve: Text) -> Bool {
+  (@jobs.get(id) is some(job) and job.held.has(valve))
+    and every other_id, other in @jobs { other_id == id or not other.held.has(valve) }
+}
+
+spec fn Board.forgets_only_stuck_valves_of(self, earlier: Board) -> Bool {
+  every valve: Text {
+    if earlier.is_known_shut(valve) { @is_known_shut(valve) or @stuck.has(valve) }
+  }
+}
+
+// Nothing has changed, except that jobs which are at work may have come to hold this job's valves.
+spec fn Board.only_shares_valves_of(self, earlier: Board, id: Text) -> Bool {
+  identical(@stuck, earlier.stuck)
+    and identical(@left_shut, earlier.left_shut)
+    and earlier.jobs.get(id) is some(giver)
+    and (every other_id, was in earlier.jobs {
+      @jobs.get(other_id) is some(job) and job.only_gains_from(was, giver)
+    })
+    and every other_id, job in @jobs {
+      earlier.jobs.get(other_id) is some(was) and job.only_gains_from(was, giver)
+    }
+}
+
+spec fn Job.only_gains_from(self, was: Job, giver: Job) -> Bool {
+  identical(self, Job { ..was, held: @held })
+    and (every valve in was.held { @held.has(valve) })
+    and every valve in @held {
+      was.held.has(valve) or (@stage is not :reopening and giver.held.has(valve))
+    }
+}
+
+proof fn sharing_is_sound(board: Board, earlier: Board, network: Network, id: Text) {
+  require board.only_shares_valves_of(earlier, id) and earlier.is_at_work(id)
+  require earlier.is_sound(network)
+  claim board.is_sound(network)
+
+  prove every valve: Text { board.holds(valve) == earlier.holds(valve) }
+  prove every valve: Text {
+    board.is_being_opened(valve) == earlier.is_being_opened(valve)
+  }
+
+  prove every other_id, job in board.jobs {
+    earlier.jobs.get(other_id) is some(was) and identical(job, Job { ..was, held: job.held })
+  }
+
+  prove board.keeps_supply(network)
+  prove board.isolates_every_job(network)
+  prove board.digs_only_when_shut()
+  prove board.keeps_jobs_apart()
+  prove board.needs_nothing_to_reopen()
+}
+
+proof fn known_valves_keep_dry(board: Board, network: Network, known: Set<Text>, pipe: Size) {
+  require board.keeps_dry(network, pipe)
+  require every valve: Text { known.has(valve) == board.is_known_shut(valve) }
+  claim network.layout.is_cut_off(known, pipe)
+}
+
+proof fn releasing_floods_nothing(
+  earlier: Board,
+  shared: Board,
+  released: Board,
+  network: Network,
+  id: Text,
+) {
+  require shared.keeps_trenches_dry_without(earlier, network, id)
+  require every other_id: Text {
+    if released.may_have_cut_pipe(other_id) {
+      other_id != id and shared.may_have_cut_pipe(other_id)
+    }
+  }
+
+  require every valve: Text {
+    if shared.stays_shut_without(id, valve) { released.is_known_shut(valve) }
+  }
+
+  claim released.floods_no_trench(earlier, network)
+}
+
 // No job has been added, or moved to another pipe.
 spec fn Board.has_only_jobs_of(self, earlier: Board) -> Bool {
   every id, job in @jobs { earlier.jobs.get(id) is some(was) and was.pipe == job.pipe }

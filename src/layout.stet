@@ -139,3 +139,29 @@ pub fn Layout.boundary(self, working: Set<Text>, part: Size) -> Set<Text>? {
 
   valves
 }
+
+// If the shut valves cut the part off, they still do once the freed ones that aren't kept are open.
+pub spec fn Layout.stays_dry(
+  self,
+  shut: Set<Text>,
+  freed: Set<Text>,
+  kept: Set<Text>,
+  part: Int,
+) -> Bool {
+  if @is_cut_off(shut, part) {
+    any rest: Set<Text> {
+      @is_cut_off(rest, part) and every valve in rest {
+        shut.has(valve) and (kept.has(valve) or not freed.has(valve))
+      }
+    }
+  }
+}
+
+// If opening the freed valves would let water reach a dry part, returns the nearest of them.
+pub fn Layout.needed_to_stay_dry(self, shut: Set<Text>, freed: Set<Text>, part: Size) -> Set<Text> {
+  claim @stays_dry(shut, freed, result, part) and every valve in result { freed.has(valve) }
+
+  if @boundary(shut.difference(freed), part) is not none { return Set() }
+  nearest = @boundary(shut, part) else return Set()
+  nearest.intersection(freed)
+}

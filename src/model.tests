@@ -55,9 +55,11 @@ fn Town.find_stuck(edit self, id: Str, valve: Str) {
   jobs = copy @board.jobs
   job = jobs[id]
   @stuck.add(valve)
+  @said_shut.swap_remove(valve)
   valves = @valves()
   verdict = plain.judge(@drawing, valves, "P{job.pipe}")
-  match @board.report_stuck(@network, id, valve) {
+  fallback = @board.report_stuck(@network, id, valve)
+  match fallback {
     :widened => expect verdict.reasons.is_empty() and verdict.boundary == @board.jobs[id].boundary
     :postponed(why) => expect verdict.reasons.has(reason_for(why)) and not job.was_cleared
     :halted(why) => expect verdict.reasons.has(reason_for(why)) and job.was_cleared
@@ -66,10 +68,20 @@ fn Town.find_stuck(edit self, id: Str, valve: Str) {
   // The others may be planned in any order, so each is judged beside all the plans that were made.
   // The valves that a postponement has just released don't stand in their way.
   with_new_plans = Valves { ..valves, held: @valves().held }
+  var others = Map<Text, Job>(), freed = job.held
   for other_id, other in jobs {
     if other_id == id { continue }
-    expect @board.jobs[other_id] == @after_report(other, valve, with_new_plans)
-    if other.boundary.has(valve) {
+    others[other_id] = @after_report(other, valve, with_new_plans)
+    freed = freed.difference(others[other_id].held)
+  }
+
+  for other_id, edit other in others {
+    if fallback is :postponed(_) and other.was_cleared and other.stage is not :reopening {
+      other.held.add_all(plain.kept_for(@drawing, "P{other.pipe}", @said_shut, freed))
+    }
+
+    expect @board.jobs[other_id] == other
+    if jobs[other_id].boundary.has(valve) {
       if @board.jobs[other_id].boundary.has(valve) {
         @tally.others_halted += 1
       } else {
@@ -101,7 +113,7 @@ fn Town.work_on(edit self, id: Str, edit rng: Rng) {
   valve = job.boundary.key_at(rng.below(job.boundary.size))
   match rng.below(24) {
     0 => @find_stuck(id, valve)
-    1 => if job.was_cleared { @board.finish(id) } else { @board.postpone(id) }
+    1 => if job.was_cleared { @board.finish(@network, id) } else { @board.postpone(@network, id) }
     2 => @really_shut.add(valve)  // The crew hasn't said so yet.
     3..=9 => if job.boundary.all(it => job.confirmed.has(it)) {
       @board.clear_to_dig(id)
@@ -140,7 +152,7 @@ fn Town.expect_no_harm(self) {
 // Whether or not a crew is still cleared, no valve that's just been released lets water reach its
 // cut pipe.
 fn Town.expect_no_flood(edit self) {
-  before = @said_shut.difference(@stuck)
+  before = @said_shut
   @said_shut = before.difference(@valves().being_opened)
   if @said_shut == before { return }
   flooded = wet(@drawing, @said_shut).difference(wet(@drawing, before))

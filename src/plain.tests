@@ -66,6 +66,14 @@ pub fn losses(town: Drawing, own: Set<Text>, others: Set<Text>) -> List<Building
     .filter(building => not wet_if_alone.has(building.pipe) or wet_without_it.has(building.pipe))
 }
 
+// The freed valves that pass to the job on a cut pipe, since opening them all would flood it.
+pub fn kept_for(town: Drawing, pipe: Str, shut: Set<Text>, freed: Set<Text>) -> Set<Text> {
+  if wet(town, shut).has(pipe) or not wet(town, shut.difference(freed)).has(pipe) { return Set() }
+  zone = spread(town, [Text(pipe)], shut)
+  around = town.valves.filter(it => zone.has(it.pipe) != zone.has(it.at))
+  Set.of(around.map(it => Text(it.id))).intersection(freed)
+}
+
 // A refusal as a client reads it, without its message.
 pub data Reason {
   error: Text,

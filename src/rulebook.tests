@@ -44,6 +44,7 @@ pub data Rulebook {
   town: Drawing,
   sections: List<Text> = [],
   stuck: Set<Text> = Set(),
+  said_shut: Set<Text> = Set(),  // Confirmed by some crew, and neither stuck nor released since.
   jobs: List<Entry> = [],  // Every job that there has been. The steps name one by its position.
 }
 
@@ -132,6 +133,7 @@ pub fn Rulebook.shut(edit self, at: Size, valve: Str) -> List<Reason> {
   if not reasons.is_empty() { return reasons }
   if @stuck.has(valve) { return refused("valve_stuck") }
   @jobs[at].confirmed.add(valve)
+  @said_shut.add(valve)
   []
 }
 
@@ -159,7 +161,15 @@ pub fn Rulebook.postpone(edit self, at: Size) -> List<Reason> {
 
 fn Rulebook.end_work(edit self, at: Size, outcome: Str) {
   job = copy @jobs[at]
-  held = job.held.difference(@held_by(other => other.id != job.id))
+  freed = job.held.difference(@held_by(other => other.id != job.id))
+  for edit other in @jobs {
+    if other.id != job.id and other.was_cleared and other.outcome is none {
+      other.held.add_all(plain.kept_for(@town, other.section, @said_shut, freed))
+    }
+  }
+
+  held = freed.difference(@held_by(other => other.id != job.id))
+  @said_shut = @said_shut.difference(held)
   @jobs[at] = Entry { ..job, held, boundary: Set(), outcome }
   if outcome == "renewed" { @sections.retain(section => section != job.section) }
 }
@@ -180,6 +190,7 @@ pub fn Rulebook.report_stuck(
   order: [Size],
 ) -> (Text, List<Reason>) {
   @stuck.add(valve)
+  @said_shut.swap_remove(valve)
   for edit job in @jobs { job.confirmed.swap_remove(valve) }
   reasons = @plan_again(at)
   for other in order {

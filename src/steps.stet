@@ -75,11 +75,11 @@ fn clear_to_dig(caller: SignedIn<Text>, request: Request, id: Str) -> Response {
 data Ending is Json { outcome: Outcome }
 
 fn finish(caller: SignedIn<Text>, request: Request, id: Str, ending: Ending) -> Response {
-  claim before Board.finish(_, job) { job == id }
+  claim before Board.finish(_, _, job) { job == id }
 
   database.write(request, caller, (state, tx) => refusals.answering(() => {
     begin_step(state, edit tx, id)
-    state.board.finish(id)
+    state.board.finish(state.network.value, id)
     state.record_outcome(id, ending.outcome)
     http.json_of(200, views.job(state, id))
   }))
@@ -88,7 +88,7 @@ fn finish(caller: SignedIn<Text>, request: Request, id: Str, ending: Ending) -> 
 fn postpone(caller: SignedIn<Text>, request: Request, id: Str) -> Response {
   database.write(request, caller, (state, tx) => refusals.answering(() => {
     begin_step(state, edit tx, id)
-    state.board.postpone(id)
+    state.board.postpone(state.network.value, id)
     state.record_outcome(id, :postponed)
     http.json_of(200, views.job(state, id))
   }))
