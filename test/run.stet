@@ -2,6 +2,7 @@
 import exec
 import json { Json }
 import settings
+import tasks
 import web
 import /src/drawing { Building, Drawing, Name, Pipe, Valve }
 
@@ -88,6 +89,44 @@ fn renew(api: web.Client, claimed: Job) {
   if api.get_json<Job>("/jobs/{id}").stage != "ended" { panic("the job didn't end") }
 }
 
+fn time_to_post(api: web.Client, path: Url, body: Str) -> Duration {
+  began = Clock.monotonic()
+  _ = api.request(path, web.Request { method: "POST", body: :bytes("application/json", body) })
+  Clock.monotonic() - began
+}
+
+// Many crews ask for any work at once, and each has to search most of the list. Meanwhile another
+// keeps confirming a valve. Its waits are compared with the whole rush, to suit any machine.
+fn rush(api: web.Client, take drawing: Drawing) {
+  for i in 0..950 { drawing.buildings[4 * 5 * i].protected = true }
+  put(api, "/network", json.encode(drawing))
+  working = api.post_json<Job>("/jobs", "\{}")
+  crews = 8
+  times = tasks.map_index(crews + 1, i => if i > 0 {
+    time_to_post(api, "/jobs", "\{}")
+  } else {
+    var longest = 0s
+    while api.get_json<Jobs>("/jobs").jobs.size <= crews {
+      valve = of_valve(working.to_shut[0])
+      longest = max(longest, time_to_post(api, "/jobs/{working.id}/shut", valve))
+    }
+
+    longest
+  })
+
+  whole = times.max() else panic("there are crews")
+  if times[0] > whole / 5 {
+    Log.line("a step took {times[0]} of the rush's {whole}")
+    panic("a step waited for other crews' searches")
+  }
+
+  for job in api.get_json<Jobs>("/jobs").jobs {
+    for valve in api.post_json<Job>("/jobs/{job.id}/postpone", "\{}").to_open {
+      _ = api.post_json<Job>("/jobs/{job.id}/open", of_valve(valve))
+    }
+  }
+}
+
 fn main() {
   url = settings.url("URL") else panic("URL isn't set")
   var api = web.Client { site: web.site(url) }, server = start()
@@ -100,6 +139,7 @@ fn main() {
   sections = List.filled_by(1_000, i => name("P", 5 * i))
   put(api, "/sections", json.encode(Sections { sections }))
   expect_no_job(api, "no_work")
+  rush(api, drawing)
 
   put(api, "/network", json.encode(drawing))
   jobs = List.filled_by(100, _ => api.post_json<Job>("/jobs", "\{}"))
