@@ -39,12 +39,7 @@ fn show_plan(_: SignedIn<Text>, request: Request, wanted: WantedPlan) -> Respons
 data Claim is Json { section: Name? }
 
 fn claim_job(crew: SignedIn<Text>, request: Request, wanted: Claim) -> Response {
-  // Searching a long list is slow, so it's done before the change, where it holds up nobody.
-  found = if wanted.section is none {
-    database.read(request, state => most_urgent(state))
-  } else {
-    none
-  }
+  found = if wanted.section is none { search_for_work(request) } else { none }
 
   database.write(request, crew, (state, tx) => refusals.answering(() => {
     section = wanted.section
@@ -65,6 +60,10 @@ fn claim_job(crew: SignedIn<Text>, request: Request, wanted: Claim) -> Response 
     tx.mark_response_secret()
     http.json_of(201, views.job(state, id))
   }))
+}
+
+fn search_for_work(request: Request) -> Text? {
+  database.read(request, state => most_urgent(state))
 }
 
 fn first_available(state: State, sections: [Text]) -> Text? {

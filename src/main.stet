@@ -22,6 +22,9 @@ claim never uses Board.release except [Board.finish, Board.postpone]
 claim never uses Board.confirm_open except [steps.confirm_open]
 claim never uses Board.mark_repaired except [planning.record_repair]
 
+// Searching a long list is slow, and in a change it would hold up every other crew's steps.
+claim never uses Board.first_available except [claims.search_for_work]
+
 fn add_routes(edit router: http.Router<Text>) {
   accounts.add_routes(edit router)
   planning.add_routes(edit router)
