@@ -155,16 +155,20 @@ fn Board.plan(self, network: Network, pipe: Size) -> Set<Text> {
   boundary
 }
 
-// Returns the first of the pipes that's free and can be isolated now.
+// Whether the pipe is free, and can be isolated now.
+fn Board.can_take(self, survey: Survey, network: Network, pipe: Size) -> Bool {
+  if @job_on(pipe) is not none { return false }
+  _ = survey.plan(network, pipe) catch _ { return false }
+  true
+}
+
+pub fn Board.is_available(self, network: Network, pipe: Size) -> Bool {
+  @can_take(@survey(network), network, pipe)
+}
+
 pub fn Board.first_available(self, network: Network, pipes: [Size]) -> Size? {
   survey = @survey(network)
-  for pipe in pipes {
-    if @job_on(pipe) is not none { continue }
-    _ = survey.plan(network, pipe) catch _ { continue }
-    return pipe
-  }
-
-  none
+  pipes.first_where(pipe => @can_take(survey, network, pipe))
 }
 
 pub fn Board.plan_new_job(self, network: Network, pipe: Size) -> Set<Text> {

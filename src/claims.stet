@@ -2,6 +2,7 @@
 import error
 import json { Json }
 import server/http { Request, Response, SignedIn }
+import server/saved_state { Tx }
 import server/verbs { Verbs }
 import ./drawing { Name }
 import ./refusals { Explanation }
@@ -39,13 +40,47 @@ fn show_plan(_: SignedIn<Text>, request: Request, wanted: WantedPlan) -> Respons
 data Claim is Json { section: Name? }
 
 fn claim_job(crew: SignedIn<Text>, request: Request, wanted: Claim) -> Response {
-  found = if wanted.section is none { search_for_work(request) } else { none }
+  section = wanted.section else return claim_any(crew, request)
+  database.write(request, crew, (state, tx) => grant(edit state, edit tx, section))
+}
 
-  database.write(request, crew, (state, tx) => refusals.answering(() => {
-    section = wanted.section
-      else still_available(state, found)
-      else fail error.conflict("no listed section can be claimed now", code: "no_work")
+// If another crew gets in between the search and the change, the search goes on from there.
+fn claim_any(crew: SignedIn<Text>, request: Request) -> Response {
+  var found: Text? = none
+  loop {
+    found = search_for_work(request, found)
+    return database.write(request, crew, (state, tx) => {
+      section =
+        found else fail error.conflict("no listed section can be claimed now", code: "no_work")
+      if not is_available(state, section) {
+        tx.rollback()  // This lets the request write again.
+        fail error.conflict(code: "overtaken")
+      }
 
+      grant(edit state, edit tx, section)
+    }) catch error.Error { code: "overtaken", .. } {
+      continue
+    }
+  }
+}
+
+// Returns the first section that can be granted, going once around the list from `start`.
+fn search_for_work(request: Request, start: Text?) -> Text? {
+  database.read(request, state => {
+    at = state.sections.find_where(section => section == start) else 0
+    sections = state.sections[at..] + state.sections[..at]
+    pipes = sections.map(section => state.network.pipe_parts[section])
+    some(state.network.layout.pipes[try state.board.first_available(state.network.value, pipes)])
+  })
+}
+
+fn is_available(state: State, section: Str) -> Bool {
+  state.sections.has(section)
+    and state.board.is_available(state.network.value, state.network.pipe_parts[section])
+}
+
+inline fn grant(edit state: State, edit tx: Tx, section: Str) -> Response {
+  refusals.answering(() => {
     id = tx.new_id()
     state.board.grant(state.network.value, id, listed_pipe(state, section))
     member = tx.members.get(tx.user_id) else panic("a removed member's write is refused")
@@ -59,24 +94,7 @@ fn claim_job(crew: SignedIn<Text>, request: Request, wanted: Claim) -> Response 
     // Instructions about valves go out of date, so a repeated request mustn't be sent them again.
     tx.mark_response_secret()
     http.json_of(201, views.job(state, id))
-  }))
-}
-
-fn search_for_work(request: Request) -> Text? {
-  database.read(request, state => most_urgent(state))
-}
-
-fn first_available(state: State, sections: [Text]) -> Text? {
-  pipes = sections.map(section => state.network.pipe_parts[section])
-  state.network.layout.pipes[try state.board.first_available(state.network.value, pipes)]
-}
-
-fn most_urgent(state: State) -> Text? { first_available(state, state.sections) }
-
-// If another crew has got in first, the search is made again.
-fn still_available(state: State, found: Text?) -> Text? {
-  section = try found
-  first_available(state, state.sections.filter(listed => listed == section)) else most_urgent(state)
+  })
 }
 
 data JobsView is Json { jobs: List<JobView> }

@@ -179,6 +179,20 @@ test "crews that ask for any work at once each get a section of their own" with 
   })
 }
 
+test "a crew that's beaten to the last section is told so, and a retry claims no second"
+    with scenarios {
+  with_server(() => {
+    (_, ann, _) = set_up(ring(), "west south lane")
+    replies = simulate(only: [], () => tasks.map_index(3, i => ask_for_work(ann, i)))
+    expect replies.map(reply => reply.status()).sorted() == [201, 201, 409]
+    for i, reply in replies {
+      error = if reply.status() == 201 { "already_done" } else { "no_work" }
+      expect reply.status() == 201 or reply.text_at("error") == error
+      expect ask_for_work(ann, i).text_at("error") == error
+    }
+  })
+}
+
 // Claims a section, and returns the job's path.
 fn job_on(crew: TestClient, section: Str) -> Text {
   "/jobs/{claim_section(crew, section).text_at("id")}"

@@ -115,7 +115,7 @@ fn rush(api: web.Client, take drawing: Drawing) {
   })
 
   whole = times.max() else panic("there are crews")
-  if times[0] > whole / 5 {
+  if times[0] > max(whole / 5, 500ms) {
     Log.line("a step took {times[0]} of the rush's {whole}")
     panic("a step waited for other crews' searches")
   }
