@@ -382,7 +382,12 @@ pub type Fallback = widened | postponed(Obstacle) | halted(Obstacle)
 // valves, and wouldn't know that those had been released.
 pub fn Board.report_stuck(edit self, network: Network, id: Str, valve: Str) -> Fallback {
   claim if (old self).is_sound(network) { @is_sound(network) }
-  claim if succeeds { @stuck.has(valve) }
+  claim if succeeds { (old self).is_at_work(id) and @stuck.has(valve) }
+  claim if (old self).is_sound(network) {
+    succeeds == ((old self).is_at_work(id) and (old @jobs)[id].boundary.has(valve))
+  }
+
+  claim if succeeds { (result is :postponed(_)) == not @is_at_work(id) }
   claim @keeps_other_jobs_of(old self, id)
   claim if @is_at_work(id) { @keeps_job_of(old self, id) }
   claim @floods_no_trench(old self, network)
@@ -400,7 +405,9 @@ pub fn Board.report_stuck(edit self, network: Network, id: Str, valve: Str) -> F
   // Releasing comes last, or the released valves could stand in the way of the others' plans.
   obstacle = found else return :widened
   if @jobs[id].was_cleared { return :halted(obstacle) }
+  spec replanned = self
   @postpone(network, id)
+  proof replanning_floods_nothing(old self, replanned, self, network)
   :postponed(obstacle)
 }
 

@@ -252,6 +252,18 @@ proof fn releasing_floods_nothing(
   claim released.floods_no_trench(earlier, network)
 }
 
+proof fn replanning_floods_nothing(
+  earlier: Board,
+  replanned: Board,
+  last: Board,
+  network: Network,
+) {
+  require replanned.forgets_only_stuck_valves_of(earlier) and replanned.has_only_jobs_of(earlier)
+  require last.keeps_stuck_marks_of(replanned) and last.has_only_jobs_of(replanned)
+  require last.floods_no_trench(replanned, network)
+  claim last.floods_no_trench(earlier, network)
+}
+
 // No job has been added, or moved to another pipe.
 spec fn Board.has_only_jobs_of(self, earlier: Board) -> Bool {
   every id, job in @jobs { earlier.jobs.get(id) is some(was) and was.pipe == job.pipe }

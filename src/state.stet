@@ -54,6 +54,8 @@ pub State is saved_state.Stored {
         }
       }
 
+      proved require keeps_its_records(before, after, tx)
+      proved require is_redrawn_only_by_a_planner(before, after, tx)
       proved require shuts_only_by_confirming(before, after, tx)
       proved require digs_only_by_asking(before, after, tx)
       proved require releases_only_its_own_jobs(before, after, tx)

@@ -42,6 +42,28 @@ spec fn speaks_for(tx: Tx, state: State, id: Text) -> Bool {
     or (state.records.row(id) is some(record) and record.crew_id == tx.user_id)
 }
 
+// The rules below rest on whose job it is, so a job stays with the crew that claimed it. Its record
+// changes only to take an outcome, as its work ends.
+spec fn keeps_its_records(before: State, after: State, tx: Tx) -> Bool {
+  every id: Text {
+    match (before.records.row(id), after.records.row(id)) {
+      (none, none) => true
+      (none, some(record)) => record.crew_id == tx.user_id and record.outcome is none
+      (some(_), none) => false
+      (some(was), some(record)) => record == was
+        or (record == JobRecord { ..was, outcome: record.outcome }
+          and before.board.is_at_work(id)
+          and not after.board.is_at_work(id)
+          and (record.outcome != some(:renewed) or before.board.may_have_cut_pipe(id)))
+    }
+  }
+}
+
+// Rules 1 and 2 would mean nothing if a crew could raise the limit, or unprotect a building.
+spec fn is_redrawn_only_by_a_planner(before: State, after: State, tx: Tx) -> Bool {
+  tx.role >= planner_role or identical(after.drawing, before.drawing)
+}
+
 // Rule 3. A valve comes to count as confirmed only while the job needs it, and only one at a time.
 spec fn shuts_only_by_confirming(before: State, after: State, tx: Tx) -> Bool {
   every id, job in after.board.jobs {

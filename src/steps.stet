@@ -49,6 +49,8 @@ fn confirm_shut(caller: SignedIn<Text>, request: Request, id: Str, body: OfValve
 data StuckReply is Json { result: Text, obstacle: Explanation?, job: JobView }
 
 fn report_stuck(caller: SignedIn<Text>, request: Request, id: Str, body: OfValve) -> Response {
+  claim before Board.report_stuck(_, _, job, valve) { job == id and valve == body.valve }
+
   database.write(request, caller, (state, tx) => refusals.answering(() => {
     begin_step(state, edit tx, id)
     fallback = state.board.report_stuck(state.network.value, id, body.valve)
@@ -86,6 +88,8 @@ fn finish(caller: SignedIn<Text>, request: Request, id: Str, ending: Ending) -> 
 }
 
 fn postpone(caller: SignedIn<Text>, request: Request, id: Str) -> Response {
+  claim before Board.postpone(_, _, job) { job == id }
+
   database.write(request, caller, (state, tx) => refusals.answering(() => {
     begin_step(state, edit tx, id)
     state.board.postpone(state.network.value, id)
