@@ -101,9 +101,7 @@ fn Board.known_shut(self) -> Set<Text> {
 }
 
 pub fn Board.job_on(self, pipe: Size) -> Text? {
-  claim if result is none {
-    every _, job in @jobs { job.pipe != pipe }
-  }
+  claim (result is none) == every _, job in @jobs { job.pipe != pipe }
 
   for id, job in @jobs {
     if job.pipe == pipe { return id }
@@ -125,6 +123,12 @@ fn Board.survey(self, network: Network) -> Survey {
 
 fn Survey.plan(self, network: Network, pipe: Size) -> Set<Text> {
   boundary = network.layout.boundary(@working, pipe) else fail Obstacle.no_isolation
+  prove every valves: Set<Text> {
+    if every valve in boundary { valves.has(valve) } { boundary.size <= valves.size }
+  } by {
+    pigeonhole(boundary.keys(), valve => valve, valves.keys())
+  }
+
   if boundary.size > max_boundary_valves { fail Obstacle.too_many_valves }
 
   // The crew that was told to open such a valve could do so after this one had shut it.
@@ -140,6 +144,10 @@ fn Survey.plan(self, network: Network, pipe: Size) -> Set<Text> {
 fn Board.plan(self, network: Network, pipe: Size) -> Set<Text> {
   claim if succeeds { network.layout.is_cut_off(result, pipe) }
   claim if succeeds { @may_also_shut(network, result) }
+  claim if succeeds { @is_plan_for(network, pipe, result) }
+  claim every valves: Set<Text> {
+    if @is_plan_for(network, pipe, valves) and @allows(network, valves) { succeeds }
+  }
 
   survey = @survey(network)
   boundary = survey.plan(network, pipe)
@@ -183,6 +191,16 @@ pub fn Board.grant(edit self, network: Network, id: Str, pipe: Size) {
   claim if (old self).is_sound(network) { @is_sound(network) }
 
   claim if succeeds { @is_at_work(id) and @jobs[id].pipe == pipe }
+  claim if succeeds { (old self).is_plan_for(network, pipe, @jobs[id].boundary) }
+  claim every valves: Set<Text> {
+    if (old self).is_plan_for(network, pipe, valves)
+        and (old self).allows(network, valves)
+        and (old @jobs).size < max_jobs
+        and every _, job in old @jobs { job.pipe != pipe } {
+      succeeds
+    }
+  }
+
   claim @keeps_other_jobs_of(old self, id)
 
   boundary = @plan_new_job(network, pipe)

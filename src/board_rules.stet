@@ -317,6 +317,20 @@ spec fn Board.follows(self, earlier: Board) -> Bool {
     and @leaves_shut_only_what_was(earlier)
 }
 
+// These are the nearest valves to the pipe that aren't stuck, and they isolate it.
+spec fn Board.is_plan_for(self, network: Network, pipe: Size, valves: Set<Text>) -> Bool {
+  working = network.valves.difference(@stuck)
+  network.layout.is_cut_off(valves, pipe)
+    and (every valve in valves { working.has(valve) })
+    and every valve: Text {
+      valves.has(valve) == network.layout.is_nearest(working, pipe, valve)
+    }
+}
+
+spec fn Board.allows(self, network: Network, valves: Set<Text>) -> Bool {
+  valves.size <= max_boundary_valves and @may_also_shut(network, valves)
+}
+
 // What a new plan has to meet.
 spec fn Board.may_also_shut(self, network: Network, valves: Set<Text>) -> Bool {
   (every _, job in @jobs {

@@ -116,6 +116,21 @@ pub fn Layout.dry_parts(self, shut: Set<Text>) -> List<Bool> {
   @flood(shut, @sources).map(is_wet => not is_wet)
 }
 
+// No choice of the valves can separate the two parts.
+spec fn Layout.share_a_zone(self, valves: Set<Text>, part: Int, other: Int) -> Bool {
+  every region: List<Bool> {
+    if @is_sealed(valves, region) { region.get(part) == region.get(other) }
+  }
+}
+
+// The valve is on the edge of the part's zone.
+pub spec fn Layout.is_nearest(self, working: Set<Text>, part: Int, valve: Text) -> Bool {
+  any joint in @joints {
+    joint.valve == valve
+      and @share_a_zone(working, part, joint.pipe) != @share_a_zone(working, part, joint.junction)
+  }
+}
+
 // Returns the nearest working valves that isolate a part, or none if even shutting them all
 // wouldn't. That includes a valve that only leads to a dead end, whose water would drain back.
 pub fn Layout.boundary(self, working: Set<Text>, part: Size) -> Set<Text>? {
@@ -125,12 +140,18 @@ pub fn Layout.boundary(self, working: Set<Text>, part: Size) -> Set<Text>? {
     @is_cut_off(valves, part) and every valve in valves { working.has(valve) }
   }
 
+  claim if result is some(valves) {
+    every valve: Text { valves.has(valve) == @is_nearest(working, part, valve) }
+  }
+
   zone = @flood(working, [part])
+  prove every other in 0..zone.size { zone[other] == @share_a_zone(working, part, other) }
   if @sources.any(source => zone[source]) { return none }
 
   var valves = Set<Text>()
   for done, joint in @joints {
     invariant every earlier in @joints[..done] { holds(earlier, valves, zone) }
+    invariant every valve in valves { working.has(valve) and @is_nearest(working, part, valve) }
 
     if zone[joint.pipe] != zone[joint.junction] {
       valves.add(joint.valve else panic("a flood only stops at a valve"))
