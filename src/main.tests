@@ -599,13 +599,13 @@ fn set_up_crew(name: Str) -> Customer {
   for valve in ["lane-B", "lane-D"] { expect report(crew, again, "open", valve).status() == 200 }
   _ = job_on(crew, if name == access_test.names[0] { "west" } else { "north" })
 
-  _ = add_crew(planner, "{name}-gone")
+  gone = add_crew(planner, "{name}-gone")
   expect planner.delete("/crews/{name}-gone").status() == 204
   Customer {
     people: [crew],
     staff: [planner],
     staff_only: ["PUT /network", "PUT /sections", "POST /repairs", "/crews/*"],
-    leavers: [(spare, planner.new_request("DELETE", "/crews/{name}-spare", ""))],
+    refused: [(gone, "/* except /login /healthz")],
   }
 }
 
