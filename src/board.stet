@@ -123,6 +123,8 @@ fn Board.survey(self, network: Network) -> Survey {
 
 fn Survey.plan(self, network: Network, pipe: Size) -> Set<Text> {
   boundary = network.layout.boundary(@working, pipe) else fail Obstacle.no_isolation
+
+  // For Board.plan: any other set of the same valves would be over the limit too.
   prove every valves: Set<Text> {
     if every valve in boundary { valves.has(valve) } { boundary.size <= valves.size }
   } by {
