@@ -10,6 +10,16 @@
 - **Is a section one pipe?** It's taken to be one. A longer run is listed as several sections.
 - **Who may use the service?** One server is one utility, with one network. The operator names a
   planner, who adds the crews. Nobody can sign themselves up.
+- **Should a planner be removable, or able to change a password?** Neither is built, so one who leaves
+  keeps full access. The alternative is for the operator's settings to replace the planner at startup.
+- **Should a halted job be widened as soon as there's room?** It waits for its valve to be reported
+  again, and a new claim may take the room first. The alternative is to try it before every claim.
+- **May a crew report any valve stuck?** Only one on its job's boundary, so a second bad valve goes
+  unrecorded if the first has postponed the job. Allowing any would let any crew stop any dig.
+- **May a planner protect a building that's already without water?** That's refused until the jobs
+  have ended, so as to keep rule 1. The alternative is to accept it and flag those jobs.
+- **How much may one crew claim?** It may have all 100 jobs, and the history is kept for good, in
+  memory, at about 250 bytes a job. The alternatives are a quota, or dropping old jobs.
 
 ## Rules that must always hold
 1. A protected building never loses water, whichever of the crews' valves are shut at the moment.
@@ -41,4 +51,5 @@
 - A stuck report is about the valve, so every job with it on its boundary is planned again. Only the
   reporting job is ever postponed by it. Another that can't be widened is halted.
 - A wider plan has to pass the same checks as a new claim, including the limit of 100 valves.
+- It's made afresh from the valves that work, so after a repair a `widened` plan may be narrower.
 - A halted job isn't tried again by itself. Reporting its valve stuck again tries the wider plan again.

@@ -11,6 +11,7 @@ told which valves it may open again.
     PLANNER_NAME=planner PLANNER_PASSWORD='a long password' tmp/main
 
 It listens on 127.0.0.1:8080 and saves in data/. `HOST`, `PORT` and `DATA` change those.
+The password only counts the first time that a name is used. Another name adds another planner.
 
 In another shell, enter a small ring main with a hospital on it, and add a crew:
 
@@ -71,6 +72,9 @@ which may be out of date, so read the job again.
 The limits are 5,000 pipes, 20,000 buildings, 1,000 listed sections, 100 active jobs, 100 valves on
 one boundary, 64 bytes in a name, and 10 MiB in a network's JSON.
 
+If the disk or the memory is full, a crew's claim gets 507. The steps of active jobs go on for as long
+as the store's reserve lasts, though the write that first meets a full disk has to be sent again.
+
 ## What's proved
 
 "Without water" means enclosed by shut valves, with no source inside. src/drawing.stet says that in
@@ -88,14 +92,20 @@ the planner's own names.
 
 **Of every change, by any route, including one that's added later:**
 
+- Only a planner can change the drawing.
+- A job's record keeps its section and the crew that claimed it. Its outcome is only set as its work
+  ends, and can only be `renewed` if it was cleared to dig.
 - Only a job's own crew or a planner can confirm a valve shut for it, have it cleared to dig, or end
   its work. Until its work ends, it keeps all of its valves, whatever other crews report.
 - A job that has ever been cleared lets go of its valves only by finishing, with its outcome recorded.
 - A valve stops counting as shut only after it has been released, by the word of the crew that was
   told to open it or of a planner.
+- If valves that were confirmed shut keep the water from a pipe that may be cut, then such valves go on
+  doing so until its job finishes or one of them is reported stuck, even if they were other jobs'.
 - A valve stays marked stuck until a planner records its repair.
-- Only the handlers of `/shut`, `/dig`, `/finish`, `/open` and `/repairs` can take those steps on the
-  board, each for the job and the valve that its request names (src/main.stet).
+- Only the handlers of `/shut`, `/stuck`, `/dig`, `/finish`, `/postpone`, `/open` and `/repairs` can
+  call those steps of the board, each for the job and the valve that its request names. A stuck report
+  may also postpone its own job (src/main.stet).
 
 **Of a job as a reply shows it** (src/view_rules.stet):
 
@@ -104,9 +114,14 @@ the planner's own names.
   `to_open` is held by no other job. If `stage` is `digging`, its `boundary` is confirmed, isn't stuck,
   and isolates its `section`.
 
-**Of the board's steps** (src/board.stet, src/supply.stet): confirming, digging, finishing, postponing,
-opening and repairing are accepted whenever the job or the valve is ready for them. The check for harm
-only names a building that's protected and would be cut off, or the true count of households.
+**Of the board's steps** (src/board.stet, src/supply.stet):
+
+- A new job gets the nearest valves that aren't stuck. The board grants it whenever those isolate the
+  pipe, are harmless and aren't being opened, the pipe is free, and the limits on jobs and valves allow.
+- Confirming, reporting a stuck valve, digging, finishing, postponing, opening and repairing are
+  accepted whenever the job or the valve is ready for them.
+- The check for harm only names a building that's protected and would be cut off, or the true count of
+  households.
 
 ### Where the proofs stop
 
@@ -115,6 +130,7 @@ only names a building that's protected and would be cut off, or the true count o
 - They take the server library's word for who is calling.
 - The rules on a change know a step by what it changes. New code in src/board.stet that copied
   `finish` exactly would count as finishing.
+- A valve that's been shut but not yet confirmed isn't counted as keeping any pipe dry.
 - A reply is right for the state that it was made from. It may be out of date when it's read.
 
 ## What's checked at run time
@@ -128,14 +144,14 @@ src/workday.tests plays random days through the real routes, with crews that act
 reply, and compares every reply with a plain rulebook. src/model.tests plays longer days on the board
 alone. Both look at where the water is after each step. Between them and the fixed examples, they test:
 
-- That a plan uses the nearest valves, that a harmless claim or a good drawing isn't refused, and that
-  a crew which names no section gets the most urgent one.
+- That a good drawing isn't refused, and that a crew which names no section gets the most urgent one.
+- That a job is told to open every valve that no other job or cut pipe needs.
 - Whether a stuck valve widens, postpones or halts each job that relied on it.
 - Who is listed as losing water, for a plan, a job or the whole outage, and the reason in a refusal.
 - That each path leads to the right handler, that it saves what was sent, and that its reply is made
   after the change and written as the right JSON.
 
-Other tests cover who may call each route, simultaneous requests, crashes and retries, the limits of
-100 jobs and 100 valves, and the largest network.
+Other tests cover who may call each route, simultaneous requests, crashes and retries, a full disk,
+the limits of 100 jobs and 100 valves, and the largest network.
 
 Nothing can check that the drawing matches the street, or that a crew turned the valve that it named.
