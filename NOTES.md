@@ -51,5 +51,5 @@
 - A stuck report is about the valve, so every job with it on its boundary is planned again. Only the
   reporting job is ever postponed by it. Another that can't be widened is halted.
 - A wider plan has to pass the same checks as a new claim, including the limit of 100 valves.
-- It's made afresh from the valves that work, so after a repair a `widened` plan may be narrower.
+  It's made afresh from the valves that work, so after a repair a `widened` plan may be narrower.
 - A halted job isn't tried again by itself. Reporting its valve stuck again tries the wider plan again.

@@ -145,7 +145,7 @@ reply, and compares every reply with a plain rulebook. src/model.tests plays lon
 alone. Both look at where the water is after each step. Between them and the fixed examples, they test:
 
 - That a good drawing isn't refused, and that a crew which names no section gets the most urgent one.
-- That a job is told to open every valve that no other job or cut pipe needs.
+- Just which valves pass to the job on a cut pipe, and that the rest are released.
 - Whether a stuck valve widens, postpones or halts each job that relied on it.
 - Who is listed as losing water, for a plan, a job or the whole outage, and the reason in a refusal.
 - That each path leads to the right handler, that it saves what was sent, and that its reply is made
