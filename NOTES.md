@@ -1,25 +1,9 @@
 # Notes
 
 ## Open questions about the spec
-- **What if a valve turns out to be stuck after a crew has been cleared to dig?** The spec offers a
-  wider plan or a postponement, but postponing reopens valves onto a pipe that may be cut. So the
-  clearance is withdrawn, and if no wider plan is allowed the job is *halted* with its valves shut.
-- **Is "supplied" about pressure?** Here a building has water if any open route joins it to a source.
-  Pressure, flow and one-way valves aren't modelled.
-- **Is the household limit for each job, or for all together?** It's taken to be for all together.
-- **Is a section one pipe?** It's taken to be one. A longer run is listed as several sections.
-- **Who may use the service?** One server is one utility, with one network. The operator names a
-  planner, who adds the crews. Nobody can sign themselves up.
-- **Should a planner be removable, or able to change a password?** Neither is built, so one who leaves
-  keeps full access. The alternative is for the operator's settings to replace the planner at startup.
-- **Should a halted job be widened as soon as there's room?** It waits for its valve to be reported
-  again, and a new claim may take the room first. The alternative is to try it before every claim.
-- **May a crew report any valve stuck?** Only one on its job's boundary, so a second bad valve goes
-  unrecorded if the first has postponed the job. Allowing any would let any crew stop any dig.
-- **May a planner protect a building that's already without water?** That's refused until the jobs
-  have ended, so as to keep rule 1. The alternative is to accept it and flag those jobs.
-- **How much may one crew claim?** It may have all 100 jobs, and the history is kept for good, in
-  memory, at about 250 bytes a job. The alternatives are a quota, or dropping old jobs.
+- **Should removing a planner also lock out the crews that they added?** A planner chooses each crew's
+  password, so one who kept those can still log in as that crew. The crews are left alone, since they
+  may be at work. The alternative is to let a planner set a crew's password again.
 
 ## Rules that must always hold
 1. A protected building never loses water, whichever of the crews' valves are shut at the moment.
@@ -32,8 +16,20 @@
 7. A valve that's reported stuck stays marked so until a planner records its repair.
 8. No valve is released if that would let water reach a pipe that may be cut, and that valves which
    were confirmed shut are keeping dry, whichever jobs they were shut for.
+9. After a request that makes room, no job that's still halted could have its wider plan. Such a plan
+   keeps rules 1 and 2, like any other.
+10. Reporting a valve in `to_open` never withdraws anyone's clearance.
+11. A removed planner can do nothing more, and one planner always remains.
 
 ## Other rules
+- One server is one utility, with one network. The operator names the planners, who add the crews.
+  Nobody can sign themselves up.
+- A building has water if any open route joins it to a source. Pressure, flow and one-way valves
+  aren't modelled.
+- The household limit is for all the jobs together.
+- A section is one pipe. A longer run is listed as several sections.
+- A crew has no quota, so it may have all 100 jobs. The history is kept for good.
+- A building that's without water can't be made protected until it has water again.
 - A network is refused if some pipe has no route to a source, or one end of a pipe has two valves.
 - While jobs are active, a new network must have the same valves, and the same pipes and sources in
   the same order. Its buildings and limit may differ, if the active jobs still keep rules 1 and 2.
@@ -47,9 +43,24 @@
   job opens them when its own work ends, even if it has shut a wider boundary meanwhile.
 - A renewed section leaves the list, and listing it again asks for it to be renewed again. A
   postponed one keeps its place, and can be claimed once its job has ended.
-- Taking a section off the list doesn't stop its job. Nor does removing its crew.
+- Taking a section off the list doesn't stop its job. Nor does removing the crew or the planner who
+  claimed it.
+- A valve that sticks after a clearance withdraws it. If no wider plan is allowed, the job is *halted*
+  with its valves shut, since postponing would reopen them onto a pipe that may be cut.
 - A stuck report is about the valve, so every job with it on its boundary is planned again. Only the
   reporting job is ever postponed by it. Another that can't be widened is halted.
 - A wider plan has to pass the same checks as a new claim, including the limit of 100 valves.
   It's made afresh from the valves that work, so after a repair a `widened` plan may be narrower.
-- A halted job isn't tried again by itself. Reporting its valve stuck again tries the wider plan again.
+- Every opening, repair, new network and stuck report ends by trying the halted jobs' wider plans. A
+  stuck report can make room too, since a plan then goes around that valve. It first deals with the
+  jobs that relied on its valve.
+- Halted jobs whose pipe may be cut are tried first, and then the rest, each in the order of their
+  claims. Each try counts the plans just given. A job that gets one goes to `closing`. One that doesn't
+  stays halted, and holds up neither the request, the next job nor a new claim.
+- A halted job whose own stuck valves are all repaired goes on with its old boundary.
+- A job that an older build saved as halted waits for the next of those four requests, even if it has
+  room already.
+- A crew may also report a valve in its job's `to_open` as stuck. The job keeps its stage, outcome and
+  `to_open`, and the valve counts as shut until it's confirmed open.
+- A planner may remove any planner but themselves. Starting the server with a removed planner's name
+  doesn't bring them back.
