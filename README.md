@@ -13,6 +13,10 @@ told which valves it may open again.
 It listens on 127.0.0.1:8080 and saves in data/. `HOST`, `PORT` and `DATA` change those.
 The password only counts the first time that a name is used. Another name adds another planner.
 
+To replace a planner whose password has leaked, start the server with a new name and password, log in
+with those, and remove the old one by `DELETE /planners/:name`. That ends their sessions at once, and
+starting with the old name doesn't bring them back. Crews that they added keep their passwords.
+
 In another shell, enter a small ring main with a hospital on it, and add a crew:
 
 ```sh
@@ -45,6 +49,7 @@ Bodies are JSON. Everyone who is logged in may read everything.
 |-|-|-|
 | `POST /login`, `POST /logout` | | Starts a session, given `name` and `password`, or ends it |
 | `POST /crews`, `DELETE /crews/:name` | planner | Adds a crew, given `name` and `password`, or removes it |
+| `DELETE /planners/:name` | planner | Removes another planner. Their jobs go on. Removing yourself gets 409 `own_account` |
 | `PUT /network`, `GET /network` | planner sets | The whole network, as in examples/ring.json. A valve is on a `pipe`, at the end that meets the junction `at` |
 | `PUT /sections`, `GET /sections` | planner sets | The pipes still to renew, most urgent first |
 | `GET /plan?section=…` | | What a claim would get now, or why it would be refused |

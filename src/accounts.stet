@@ -1,8 +1,9 @@
-// Logging in and out, and the crews' accounts, which planners manage.
+// Logging in and out, and the accounts, which planners manage.
 import error
 import json
 import server/http { Anyone, Created, NoLimit, Reply, Request, Response, SignedIn, Staff }
 import server/members
+import server/saved_state { Tx }
 import server/verbs { Verbs }
 import ./state { database }
 
@@ -12,6 +13,7 @@ pub const planner_role = 1
 pub fn add_routes(edit router: http.Router<Text>) {
   router.write("POST /logout", log_out)
   router.write("DELETE /crews/:name", remove_crew)
+  router.write("DELETE /planners/:name", remove_planner)
 
   // Hashing a password needs a longer time limit.
   router.with(members.slow, group => {
@@ -38,13 +40,30 @@ fn add_crew(planner: Staff<Text>, request: Request, new: NewCrew) -> Response {
   })
 }
 
+// `by_name` skips names that look like email addresses, in case a stranger signed up with one.
+// Here a planner or the operator chose them all.
+fn member_called(tx: Tx, name: Str) -> members.Member { error.found(tx.members.any_by_name(name)) }
+
 fn remove_crew(planner: Staff<Text>, request: Request, name: Str) -> Response {
   database.write(request, planner, (_, tx) => {
-    // `by_name` skips names that look like email addresses, in case a stranger signed up with one.
-    // Here a planner chose them all.
-    crew = error.found(tx.members.any_by_name(name))
+    crew = member_called(tx, name)
     if crew.role >= planner_role { fail error.not_found() }
     members.remove_account(edit tx, crew.id, members.as_staff(planner), database)
+    http.empty(204)
+  })
+}
+
+// The caller always remains. If they've just been removed themselves, the store refuses the write.
+fn remove_planner(planner: Staff<Text>, request: Request, name: Str) -> Response {
+  database.write(request, planner, (_, tx) => {
+    leaver = member_called(tx, name)
+    if leaver.role < planner_role { fail error.not_found() }
+    if leaver.id == tx.user_id {
+      fail error.conflict("a planner can't remove their own account", code: "own_account")
+    }
+
+    // `as_staff` only covers members of a lower role.
+    members.remove_account(edit tx, leaver.id, members.allowed_by_app(), database)
     http.empty(204)
   })
 }

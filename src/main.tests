@@ -469,6 +469,80 @@ test "a valve isn't released while it's what keeps the water from another job's 
   })
 }
 
+// Restarts the server as an operator would to add a planner, and logs in as that one.
+fn add_planner(name: Str) -> TestClient {
+  start(["PLANNER_NAME={name}", "PLANNER_PASSWORD={name} password"])
+  log_in(name)
+}
+
+fn can_log_in(name: Str) -> Bool {
+  login = json.object().put("name", name).put("password", "{name} password").finish()
+  status = anonymous().post("/login", login).status()
+  expect status == 200 or status == 401
+  status == 200
+}
+
+test "a planner removes another for good, but not themselves or a crew" with scenarios {
+  scenarios.run(main, settings: ["PLANNER_NAME=mori", "PLANNER_PASSWORD=mori password"], () => {
+    mori = log_in("mori")
+    sato = add_planner("sato")
+    ann = add_crew(mori, "ann")
+    expect sato.put("/network", json.encode(ring())).status() == 204
+    expect list_sections(sato, "lane west").status() == 204
+    lane = job_on(mori, "lane")
+
+    for name in ["sato", "SATO"] {
+      refused = sato.delete("/planners/{name}")
+      expect refused.status() == 409 and refused.text_at("error") == "own_account"
+    }
+
+    expect sato.delete("/planners/ann").status() == 404
+    expect sato.delete("/planners/nobody").status() == 404
+    expect ann.delete("/planners/mori").status() == 403
+    expect can_log_in("mori")
+
+    expect sato.delete("/planners/mori").status() == 204
+    expect mori.get("/jobs").status() == 401 and not can_log_in("mori")
+    expect sato.delete("/planners/mori").status() == 404
+    expect claim_section(ann, "west").status() == 201
+    expect sato.get(lane).text_at("crew") == "mori"
+    shut_and_dig(sato, lane, "lane-B lane-D")
+
+    for name in ["mori", "Mori"] {
+      start(["PLANNER_NAME={name}", "PLANNER_PASSWORD={name} password"])
+      expect mori.get("/jobs").status() == 401 and not can_log_in(name)
+    }
+
+    expect can_log_in("sato")
+  })
+}
+
+test "a planner can be removed, whatever they're called" with scenarios {
+  name = each("mori@example.com", "森", "Mori Aya", "50%?#")
+  with_server(() => {
+    start(["PLANNER_NAME={name}", "PLANNER_PASSWORD={name} password"])
+    expect can_log_in(name)
+    expect log_in("planner").delete("/planners/{name.percent_encode()}").status() == 204
+    expect not can_log_in(name)
+  })
+}
+
+test "if two planners remove each other at once, exactly one is removed" with scenarios {
+  with_server(() => {
+    names = ["planner", "sato"]
+    planners = [log_in("planner"), add_planner("sato")]
+    replies = simulate(only: [], () => {
+      tasks.map_index(2, i => planners[i].delete("/planners/{names[1 - i]}"))
+    })
+
+    expect replies.count(reply => reply.status() == 204) == 1
+    for i, reply in replies {
+      expect can_log_in(names[i]) == (reply.status() == 204)
+      expect planners[i].get("/jobs").status() == if reply.status() == 204 { 200 } else { 401 }
+    }
+  })
+}
+
 test "the history has every job, newest first, and outlasts a crew's removal" with scenarios {
   with_server(() => {
     (planner, ann, bo) = set_up(ring(), "lane west")
@@ -601,11 +675,13 @@ fn set_up_crew(name: Str) -> Customer {
 
   gone = add_crew(planner, "{name}-gone")
   expect planner.delete("/crews/{name}-gone").status() == 204
+  left = add_planner("{name}-left")
+  expect planner.delete("/planners/{name}-left").status() == 204
   Customer {
     people: [crew],
     staff: [planner],
-    staff_only: ["PUT /network", "PUT /sections", "POST /repairs", "/crews/*"],
-    refused: [(gone, "/* except /login /healthz")],
+    staff_only: ["PUT /network", "PUT /sections", "POST /repairs", "/crews/*", "/planners/*"],
+    refused: [(gone, "/* except /login /healthz"), (left, "/* except /login /healthz")],
   }
 }
 
