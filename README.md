@@ -55,7 +55,7 @@ Bodies are JSON. Everyone who is logged in may read everything.
 | `GET /plan?section=…` | | What a claim would get now, or why it would be refused |
 | `POST /jobs` | | Claims `section`, or with `{}` the most urgent one that can be granted |
 | `POST /jobs/:id/shut` | its crew | Confirms that `valve` is shut |
-| `POST /jobs/:id/stuck` | its crew | Reports that `valve` won't shut. The `result` is `widened`, `postponed` or `halted` |
+| `POST /jobs/:id/stuck` | its crew | Reports that `valve` won't shut. The `result` is `widened`, `postponed` or `halted`, or for a valve in `to_open`, `recorded` |
 | `POST /jobs/:id/dig` | its crew | Asks for clearance to dig |
 | `POST /jobs/:id/finish` | its crew | After a clearance: the pipe is whole again, and the `outcome` is `renewed` or `postponed` |
 | `POST /jobs/:id/postpone` | its crew | Before any clearance: gives the job up |

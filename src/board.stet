@@ -373,6 +373,10 @@ fn Board.release(edit self, id: Str) {
   prove every valve: Text { @holds(valve) == (old self).holds(valve) }
 }
 
+fn Board.has_yet_to_open(self, id: Str, valve: Str) -> Bool {
+  @jobs.get(id) is some(job) and job.stage is :reopening and job.held.has(valve)
+}
+
 // The job ends with its last valve.
 pub fn Board.confirm_open(edit self, id: Str, valve: Str) {
   claim every network: Network {
@@ -393,8 +397,9 @@ pub fn Board.confirm_open(edit self, id: Str, valve: Str) {
   if job.held.is_empty() { @jobs.swap_remove(id) }
 }
 
-// What became of the job whose crew found a stuck valve.
-pub type Fallback = widened | postponed(Obstacle) | halted(Obstacle)
+// What became of the job whose crew found a stuck valve. If its work was already over, the valve is
+// just recorded.
+pub type Fallback = widened | postponed(Obstacle) | halted(Obstacle) | recorded
 
 // Every job that relied on the valve loses its clearance, and gets a wider plan if one is allowed.
 // One that can't have it is halted, with its valves as they are. The reporting job is postponed
@@ -402,15 +407,27 @@ pub type Fallback = widened | postponed(Obstacle) | halted(Obstacle)
 // valves, and wouldn't know that those had been released.
 pub fn Board.report_stuck(edit self, network: Network, id: Str, valve: Str) -> Fallback {
   claim if (old self).is_sound(network) { @is_sound(network) }
-  claim if succeeds { (old self).is_at_work(id) and @stuck.has(valve) }
-  claim if (old self).is_sound(network) {
-    succeeds == ((old self).is_at_work(id) and (old @jobs)[id].boundary.has(valve))
+  claim if succeeds {
+    @stuck.has(valve) and (old self).is_at_work(id) == (result is not :recorded)
   }
 
-  claim if succeeds { (result is :postponed(_)) == not @is_at_work(id) }
+  claim if (old self).is_sound(network) {
+    succeeds
+      == (((old self).is_at_work(id) and (old @jobs)[id].boundary.has(valve))
+        or (old self).has_yet_to_open(id, valve))
+  }
+
+  claim if (old self).has_yet_to_open(id, valve) { identical(@jobs, old @jobs) }
+  claim if succeeds { (result is :postponed(_) | :recorded) == not @is_at_work(id) }
   claim @keeps_other_jobs_of(old self, id)
   claim if @is_at_work(id) { @keeps_job_of(old self, id) }
   claim @floods_no_trench(old self, network)
+
+  // No job relies on a valve that's being opened.
+  if @has_yet_to_open(id, valve) {
+    @stuck.add(valve)
+    return :recorded
+  }
 
   if not @job_at_work(id).boundary.has(valve) { fail Refusal.not_on_boundary }
   @mark_stuck(valve)

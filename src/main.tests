@@ -5,7 +5,7 @@ import server/access_test { Customer }
 import server/request_search
 import server/scenarios { Reply, TestClient, anonymous, as_user, kill, start }
 import ./drawing { Drawing, Pipe, Valve }
-import ./samples { ring }
+import ./samples { branches, ring }
 import ./workday
 
 fn with_server(scene: fn()) {
@@ -469,6 +469,49 @@ test "a valve isn't released while it's what keeps the water from another job's 
   })
 }
 
+// Enters `branches` with all of its pipes listed, and returns the planner and three crews.
+fn set_up_branches() -> (TestClient, TestClient, TestClient, TestClient) {
+  (planner, ann, bo) = set_up(branches(), "a1 a2 b1 b2 b3 c")
+  (planner, ann, bo, add_crew(planner, "cy"))
+}
+
+fn open_valves(crew: TestClient, job: Str, valves: Str) {
+  for valve in valves.words() { expect report(crew, job, "open", valve).status() == 200 }
+}
+
+test "a second bad valve is recorded while its job has yet to open it" with scenarios {
+  with_server(() => {
+    (_, ann, bo, cy) = set_up_branches()
+    a1 = job_on(cy, "a1")
+    postponed = report(cy, a1, "stuck", "VA1")
+    expect postponed.text_at("result") == "postponed"
+    expect report(ann, a1, "stuck", "VA2").status() == 403
+    b2 = job_on(bo, "b2")
+    shut_and_dig(bo, b2, "VB2")
+    job = cy.get(a1).body
+    for _ in 0..2 {
+      reply = report(cy, a1, "stuck", "VA2")
+      expect reply.status() == 200 and reply.text_at("result") == "recorded"
+      expect reply.json_at("job.to_open") == `["VA1","VA2"]` and reply.json_at("job") == job
+      expect not reply.contains("obstacle")
+    }
+
+    for valve in ["VC", "VB2"] {
+      refused = report(cy, a1, "stuck", valve)
+      expect refused.status() == 409 and refused.text_at("error") == "job_over"
+    }
+
+    expect cy.get("/stuck-valves").json_at("valves") == `["VA1","VA2"]`
+    expect bo.get(b2).text_at("stage") == "digging"
+
+    open_valves(cy, a1, "VA1")
+    expect report(cy, a1, "stuck", "VA1").text_at("error") == "job_over"
+    expect cy.get("/outage").int_at("households") == 20
+    open_valves(cy, a1, "VA2")
+    expect ann.get("/plan?section=a2").text_at("error") == "no_isolation"
+  })
+}
+
 // Restarts the server as an operator would to add a planner, and logs in as that one.
 fn add_planner(name: Str) -> TestClient {
   start(["PLANNER_NAME={name}", "PLANNER_PASSWORD={name} password"])
@@ -642,9 +685,9 @@ test "the rulebook's days do reach every stage, result and refusal but the quota
   for seed in 0..12 { seen.add_all(play_workday(u64(seed))) }
   wanted: List<Text> = [
     "closing", "halted", "digging", "reopening", "reporter widened", "reporter postponed",
-    "reporter halted", "other closing", "other halted", "no_isolation", "valve_being_opened",
-    "protected_building", "too_many_households", "no_work", "not_found", "not_your_job",
-    "section_taken", "jobs_active", "job_over", "not_on_boundary", "valve_stuck",
+    "reporter halted", "reporter recorded", "other closing", "other halted", "no_isolation",
+    "valve_being_opened", "protected_building", "too_many_households", "no_work", "not_found",
+    "not_your_job", "section_taken", "jobs_active", "job_over", "not_on_boundary", "valve_stuck",
     "valves_unconfirmed", "never_cleared", "was_cleared", "not_released", "not_stuck",
   ]
 

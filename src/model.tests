@@ -63,6 +63,7 @@ fn Town.find_stuck(edit self, id: Str, valve: Str) {
     :widened => expect verdict.reasons.is_empty() and verdict.boundary == @board.jobs[id].boundary
     :postponed(why) => expect verdict.reasons.has(reason_for(why)) and not job.was_cleared
     :halted(why) => expect verdict.reasons.has(reason_for(why)) and job.was_cleared
+    :recorded => panic("the job was at work")
   }
 
   // The others may be planned in any order, so each is judged beside all the plans that were made.
@@ -91,6 +92,14 @@ fn Town.find_stuck(edit self, id: Str, valve: Str) {
   }
 }
 
+// The crew finds that a valve which it has yet to open is bad too.
+fn Town.find_stuck_while_opening(edit self, id: Str, valve: Str) {
+  jobs = copy @board.jobs
+  @stuck.add(valve)
+  expect @board.report_stuck(@network, id, valve) == :recorded
+  expect @board.stuck == @stuck and @board.jobs == jobs
+}
+
 // What should become of a job when another's crew reports the valve stuck.
 fn Town.after_report(self, take job: Job, valve: Str, valves: Valves) -> Job {
   job.confirmed.swap_remove(valve)
@@ -105,6 +114,7 @@ fn Town.work_on(edit self, id: Str, edit rng: Rng) {
   job = copy @board.jobs[id]
   if job.stage is :reopening {
     valve = job.held.key_at(rng.below(job.held.size))
+    if rng.below(12) == 0 { return @find_stuck_while_opening(id, valve) }
     @really_shut.swap_remove(valve)
     if rng.below(3) > 0 { @board.confirm_open(id, valve) }
     return

@@ -181,8 +181,13 @@ pub fn Rulebook.open(edit self, at: Size, valve: Str) -> List<Reason> {
   []
 }
 
-// Takes a report that check_valve allows, and returns its result and the reasons for that. The spec
-// leaves open the order in which the other jobs are planned again, so the caller gives one.
+// A crew may also report a valve stuck while it has yet to open it.
+pub fn Rulebook.check_report(self, at: Size, valve: Str) -> List<Reason> {
+  if @brief_sheet(at).to_open.has(valve) { [] } else { @check_valve(at, valve) }
+}
+
+// Takes a report that check_report allows, and returns its result and the reasons for that. The
+// spec leaves open the order in which the other jobs are planned again, so the caller gives one.
 pub fn Rulebook.report_stuck(
   edit self,
   at: Size,
@@ -190,6 +195,7 @@ pub fn Rulebook.report_stuck(
   order: [Size],
 ) -> (Text, List<Reason>) {
   @stuck.add(valve)
+  if @jobs[at].outcome is not none { return ("recorded", []) }
   @said_shut.swap_remove(valve)
   for edit job in @jobs { job.confirmed.swap_remove(valve) }
   reasons = @plan_again(at)

@@ -1,4 +1,4 @@
-// A network that the tests share.
+// The networks that the tests share.
 import ./drawing { Building, Drawing, Pipe, Valve }
 
 // A ring main with a source at W, a valve at each end of each pipe, and one dead end. A valve is
@@ -34,4 +34,28 @@ pub fn ring(household_limit: Int = 60) -> Drawing {
   ]
 
   Drawing { pipes, valves, sources: ["W"], buildings, household_limit }
+}
+
+// Three branches from a source at W. Each pipe but b3 has a valve at its left end, such as "VA1",
+// and the households that are shown. Nothing is protected.
+//
+//     W --a1 (20)-- A --a2 (10)-- A2
+//     W --b1 (20)-- B --b2 (10)-- B2 --b3-- B3
+//     W --c (20)--- C
+pub fn branches(household_limit: Int = 40) -> Drawing {
+  var drawing = Drawing { ..Drawing.blank(), sources: ["W"], household_limit }
+  for (id, from, to, households) in [
+    ("a1", "W", "A", 20),
+    ("a2", "A", "A2", 10),
+    ("b1", "W", "B", 20),
+    ("b2", "B", "B2", 10),
+    ("c", "W", "C", 20),
+  ] {
+    drawing.pipes.push(Pipe { id, from, to })
+    drawing.valves.push(Valve { id: "V{id.upper_ascii()}", pipe: id, at: from })
+    drawing.buildings.push(Building { id: "{id} flats", pipe: id, households, protected: false })
+  }
+
+  drawing.pipes.push(Pipe { id: "b3", from: "B2", to: "B3" })
+  drawing
 }

@@ -60,6 +60,7 @@ fn report_stuck(caller: SignedIn<Text>, request: Request, id: Str, body: OfValve
       :widened => StuckReply { result: "widened", obstacle: none, job }
       :postponed(why) => StuckReply { result: "postponed", obstacle: refusals.explain(why), job }
       :halted(why) => StuckReply { result: "halted", obstacle: refusals.explain(why), job }
+      :recorded => StuckReply { result: "recorded", obstacle: none, job }
     })
   }))
 }

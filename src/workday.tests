@@ -158,7 +158,7 @@ fn Day.finish(edit self, at: Size) {
 
 fn Day.report_stuck(edit self, at: Size, valve: Str) {
   reply = @send(at, "stuck", of_valve(valve))
-  if not @is_accepted(reply, @book.check_valve(at, valve)) { return @read_again(at) }
+  if not @is_accepted(reply, @book.check_report(at, valve)) { return @read_again(at) }
 
   // If any order of planning gives the server's plans, one that leaves its halted jobs to last
   // does.
@@ -180,6 +180,7 @@ fn Day.work_on(edit self, at: Size) {
   sheet = copy @last_read[at]
   if not sheet.to_open.is_empty() {
     valve = @pick(sheet.to_open)
+    if @one_in(12) { return @report_stuck(at, valve) }
     @really_shut.swap_remove(valve)
     if not @one_in(6) { @open(at, valve) }
   } else if @one_in(8) {
