@@ -506,6 +506,18 @@ fn Board.widen(edit self, network: Network, id: Str) -> Obstacle? {
   none
 }
 
+fn Board.is_halted(self, id: Str) -> Bool {
+  @jobs.get(id) is some(job) and job.stage is :closing and job.boundary.has_any(@stuck)
+}
+
+// Gives each halted job its wider plan, if that's allowed now. Those whose pipe may be cut go
+// first, and ids sort in the order of their claims. A plan never makes room, so one round is
+// enough.
+pub fn Board.widen_halted(edit self, network: Network) {
+  halted = @jobs.keys().filter(id => @is_halted(id))
+  for id in halted.sorted_by(id => (not @jobs[id].was_cleared, id[..])) { _ = @widen(network, id) }
+}
+
 // Plans that were widened stay so. A halted job can go on, once its crew confirms the valve shut.
 pub fn Board.mark_repaired(edit self, valve: Str) {
   claim every network: Network {

@@ -9,7 +9,12 @@ import ./refusals { Explanation }
 import ./supply
 
 // How far a day got into the cases that are hard to reach.
-data Tally { most_digging: Int = 0, others_widened: Int = 0, others_halted: Int = 0 }
+data Tally {
+  most_digging: Int = 0,
+  others_widened: Int = 0,
+  others_halted: Int = 0,
+  given_room: Int = 0,
+}
 
 type Town {
   drawing: Drawing,
@@ -109,6 +114,27 @@ fn Town.after_report(self, take job: Job, valve: Str, valves: Valves) -> Job {
   Job { ..job, stage: :closing, boundary: verdict.boundary, held: job.held.union(verdict.boundary) }
 }
 
+// Each halted job in turn gets its wider plan if that's allowed, beside those that were just given.
+fn Town.give_room(edit self) {
+  var jobs = copy @board.jobs, valves = @valves()
+  for may_be_cut in [true, false] {
+    for id in jobs.keys().sorted() {
+      edit job = jobs[id]
+      if job.was_cleared != may_be_cut or not job.boundary.any(it => @stuck.has(it)) { continue }
+      verdict = plain.judge(@drawing, valves, "P{job.pipe}")
+      if verdict.reasons.is_empty() {
+        job.boundary = verdict.boundary
+        job.held.add_all(verdict.boundary)
+        valves.held.add_all(verdict.boundary)
+        @tally.given_room += 1
+      }
+    }
+  }
+
+  @board.widen_halted(@network)
+  expect @board.jobs == jobs
+}
+
 // The job's crew does something that the board's instructions allow.
 fn Town.work_on(edit self, id: Str, edit rng: Rng) {
   job = copy @board.jobs[id]
@@ -192,13 +218,14 @@ fn play(seed: u64) -> Tally {
     if choice == 0 {
       town.repair(edit rng)
     } else if choice < 4 or town.board.jobs.is_empty() {
-      town.ask_for("job {step}", rng.below(drawing.pipes.size))
+      town.ask_for("job {step.zero_pad(3)}", rng.below(drawing.pipes.size))
     } else {
       id = town.board.jobs.keys()[rng.below(town.board.jobs.size)]
       town.work_on(id, edit rng)
       town.expect_right_losses(id)
     }
 
+    town.give_room()
     town.expect_no_harm()
     town.expect_no_flood()
     digging = town.board.jobs.count((_, job) => job.stage is :digging)
@@ -219,4 +246,5 @@ test "the model's days do reach several crews digging at once, and other jobs be
   expect days.count(day => day.most_digging >= 2) >= 5
   expect days.count(day => day.others_widened > 0) >= 3
   expect days.count(day => day.others_halted > 0) >= 3
+  expect days.count(day => day.given_room > 0) >= 3
 }

@@ -46,6 +46,7 @@ pub data Rulebook {
   stuck: Set<Text> = Set(),
   said_shut: Set<Text> = Set(),  // Confirmed by some crew, and neither stuck nor released since.
   jobs: List<Entry> = [],  // Every job that there has been. The steps name one by its position.
+  times_room_given: Int = 0,
 }
 
 pub fn refused(error: Str) -> List<Reason> { [Reason { error }] }
@@ -178,6 +179,7 @@ pub fn Rulebook.open(edit self, at: Size, valve: Str) -> List<Reason> {
   edit job = @jobs[at]
   if job.outcome is none or not job.held.has(valve) { return refused("not_released") }
   job.held.swap_remove(valve)
+  @give_room()
   []
 }
 
@@ -195,7 +197,17 @@ pub fn Rulebook.report_stuck(
   order: [Size],
 ) -> (Text, List<Reason>) {
   @stuck.add(valve)
-  if @jobs[at].outcome is not none { return ("recorded", []) }
+  answer: (Text, List<Reason>) = if @jobs[at].outcome is none {
+    @plan_around(at, valve, order)
+  } else {
+    ("recorded", [])
+  }
+
+  @give_room()
+  answer
+}
+
+fn Rulebook.plan_around(edit self, at: Size, valve: Str, order: [Size]) -> (Text, List<Reason>) {
   @said_shut.swap_remove(valve)
   for edit job in @jobs { job.confirmed.swap_remove(valve) }
   reasons = @plan_again(at)
@@ -221,14 +233,34 @@ fn Rulebook.plan_again(edit self, at: Size) -> List<Reason> {
   verdict.reasons
 }
 
+// The job is halted, though its wider plan is allowed.
+pub fn Rulebook.has_room_for(self, at: Size) -> Bool {
+  @brief_sheet(at).stage == "halted" and @judge(@jobs[at].section).reasons.is_empty()
+}
+
+fn Rulebook.give_room(edit self) {
+  for may_be_cut in [true, false] {
+    for at in @active() {
+      if @jobs[at].was_cleared == may_be_cut and @has_room_for(at) {
+        _ = @plan_again(at)
+        @times_room_given += 1
+      }
+    }
+  }
+}
+
 pub fn Rulebook.repair(edit self, valve: Str) -> List<Reason> {
-  if @stuck.swap_remove(valve) { [] } else { refused("not_stuck") }
+  if not @stuck.swap_remove(valve) { return refused("not_stuck") }
+  @give_room()
+  []
 }
 
 // The new drawing has the same pipes and sources.
 pub fn Rulebook.redraw(edit self, town: Drawing) -> List<Reason> {
   if not @active().is_empty() and town.valves != @town.valves { return refused("jobs_active") }
   reasons = plain.harms(town, @held())
-  if reasons.is_empty() { @town = town }
-  reasons
+  if not reasons.is_empty() { return reasons }
+  @town = town
+  @give_room()
+  []
 }

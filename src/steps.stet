@@ -55,6 +55,9 @@ fn report_stuck(caller: SignedIn<Text>, request: Request, id: Str, body: OfValve
     begin_step(state, edit tx, id)
     fallback = state.board.report_stuck(state.network.value, id, body.valve)
     if fallback is :postponed(_) { state.record_outcome(id, :postponed) }
+
+    // A plan goes around a stuck valve, and may then be clear of what was in its way.
+    state.board.widen_halted(state.network.value)
     job = views.job(state, id)
     http.json_of(200, match fallback {
       :widened => StuckReply { result: "widened", obstacle: none, job }
@@ -105,6 +108,7 @@ fn confirm_open(caller: SignedIn<Text>, request: Request, id: Str, body: OfValve
   database.write(request, caller, (state, tx) => refusals.answering(() => {
     begin_step(state, edit tx, id)
     state.board.confirm_open(id, body.valve)
+    state.board.widen_halted(state.network.value)
     http.json_of(200, views.job(state, id))
   }))
 }

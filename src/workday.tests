@@ -266,6 +266,7 @@ fn Day.take_turn(edit self) {
   jobs = @listed_jobs()
   expect jobs == @book.active().map(at => @book.brief_sheet(at)).sorted_by(job => job.id[..])
   @expect_no_harm(jobs)
+  expect not @book.active().any(at => @book.has_room_for(at))
   @seen.extend(jobs.map(job => job.stage))
   if @one_in(5) { @expect_right_lists() }
 }
@@ -279,5 +280,6 @@ pub fn play(seed: u64, planner: TestClient, crews: [TestClient]) -> Set<Text> {
   day.list_sections()
   for _ in 0..120 { day.take_turn() }
   day.expect_right_lists()
+  if day.book.times_room_given > 0 { day.seen.add("room given") }
   day.seen
 }
