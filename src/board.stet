@@ -114,6 +114,8 @@ pub fn Board.job_on(self, pipe: Size) -> Text? {
 type Survey { working: Set<Text>, held: Set<Text>, being_opened: Set<Text> }
 
 fn Board.survey(self, network: Network) -> Survey {
+  claim result.is_of(self, network)
+
   Survey {
     working: network.valves.difference(@stuck),
     held: @held(),
@@ -143,7 +145,8 @@ fn Survey.plan(self, network: Network, pipe: Size) -> Set<Text> {
 }
 
 // Returns the valves that would isolate the pipe, or fails with the Obstacle to shutting them.
-fn Board.plan(self, network: Network, pipe: Size) -> Set<Text> {
+fn Board.plan(self, survey: Survey, network: Network, pipe: Size) -> Set<Text> {
+  proved require survey.is_of(self, network)
   claim if succeeds { network.layout.is_cut_off(result, pipe) }
   claim if succeeds { @may_also_shut(network, result) }
   claim if succeeds { @is_plan_for(network, pipe, result) }
@@ -151,7 +154,6 @@ fn Board.plan(self, network: Network, pipe: Size) -> Set<Text> {
     if @is_plan_for(network, pipe, valves) and @allows(network, valves) { succeeds }
   }
 
-  survey = @survey(network)
   boundary = survey.plan(network, pipe)
   spec all = survey.held.union(boundary)
   prove every shut: Set<Text> {
@@ -184,7 +186,7 @@ pub fn Board.first_available(self, network: Network, pipes: [Size]) -> Size? {
 pub fn Board.plan_new_job(self, network: Network, pipe: Size) -> Set<Text> {
   if @job_on(pipe) is not none { fail Refusal.section_taken }
   if @jobs.size >= max_jobs { fail Refusal.too_many_jobs }
-  @plan(network, pipe)
+  @plan(@survey(network), network, pipe)
 }
 
 // Adds a job for the pipe, under an id that's new.
@@ -431,12 +433,16 @@ pub fn Board.report_stuck(edit self, network: Network, id: Str, valve: Str) -> F
 
   if not @job_at_work(id).boundary.has(valve) { fail Refusal.not_on_boundary }
   @mark_stuck(valve)
-  found = @widen(network, id)
+  var survey = @survey(network)
+  found = @widen(edit survey, network, id)
   for other_id in @jobs.keys() {
+    invariant survey.is_of(self, network)
     invariant @follows(old self) and @keeps_other_jobs_of(old self, id)
     invariant @keeps_job_of(old self, id) and @forgets_only_stuck_valves_of(old self)
 
-    if other_id != id and @jobs[other_id].boundary.has(valve) { _ = @widen(network, other_id) }
+    if other_id != id and @jobs[other_id].boundary.has(valve) {
+      _ = @widen(edit survey, network, other_id)
+    }
   }
 
   // Releasing comes last, or the released valves could stand in the way of the others' plans.
@@ -496,12 +502,16 @@ fn Board.withdraw_confirmation(edit self, id: Str, valve: Str) {
 }
 
 // Plans the job again around the stuck valves, or returns why it can't. It goes on holding the
-// valves that are now inside its boundary, since they may be shut.
-fn Board.widen(edit self, network: Network, id: Str) -> Obstacle? {
+// valves that are now inside its boundary, since they may be shut. The survey is kept up to
+// date, since a new one for each of many jobs could take longer than a change may.
+fn Board.widen(edit self, edit survey: Survey, network: Network, id: Str) -> Obstacle? {
+  proved require survey.is_of(self, network)
+  claim survey.is_of(self, network)
   claim if (old self).is_sound(network) { @is_sound(network) }
 
   job = @job_at_work(id)
-  boundary = @plan(network, job.pipe) catch obstacle { return obstacle }
+  boundary = @plan(survey, network, job.pipe) catch obstacle { return obstacle }
+  survey.held.add_all(boundary)
   @jobs[id] = Job { ..job, stage: :closing, held: job.held.union(boundary), boundary }
   none
 }
@@ -515,7 +525,11 @@ fn Board.is_halted(self, id: Str) -> Bool {
 // enough.
 pub fn Board.widen_halted(edit self, network: Network) {
   halted = @jobs.keys().filter(id => @is_halted(id))
-  for id in halted.sorted_by(id => (not @jobs[id].was_cleared, id[..])) { _ = @widen(network, id) }
+  if halted.is_empty() { return }
+  var survey = @survey(network)
+  for id in halted.sorted_by(id => (not @jobs[id].was_cleared, id[..])) {
+    _ = @widen(edit survey, network, id)
+  }
 }
 
 // Plans that were widened stay so. A halted job can go on, once its crew confirms the valve shut.

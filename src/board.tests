@@ -71,8 +71,8 @@ fn hub_with_spokes(count: Int) -> Network {
 }
 
 test "a boundary may have 100 valves, and 100 jobs may be active" {
-  expect Board().plan(hub_with_spokes(99), 0).size == 100
-  expect Board().plan(hub_with_spokes(100), 0) fails Obstacle.too_many_valves
+  expect Board().plan_new_job(hub_with_spokes(99), 0).size == 100
+  expect Board().plan_new_job(hub_with_spokes(100), 0) fails Obstacle.too_many_valves
   expect refusals.explain(:too_many_valves).error == "too_many_valves"
 
   var site = Site { network: hub_with_spokes(101) }

@@ -317,6 +317,13 @@ spec fn Board.follows(self, earlier: Board) -> Bool {
     and @leaves_shut_only_what_was(earlier)
 }
 
+spec fn Survey.is_of(self, board: Board, network: Network) -> Bool {
+  identical(@working, network.valves.difference(board.stuck)) and every valve: Text {
+    @held.has(valve) == board.holds(valve)
+      and @being_opened.has(valve) == board.is_being_opened(valve)
+  }
+}
+
 // These are the nearest valves to the pipe that aren't stuck, and they isolate it.
 spec fn Board.is_plan_for(self, network: Network, pipe: Size, valves: Set<Text>) -> Bool {
   working = network.valves.difference(@stuck)
