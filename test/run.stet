@@ -19,13 +19,14 @@ data Refused is Json { error: Text }
 const password = "a long password"
 
 // Starts the server, and waits until it says that it's ready.
-fn start() -> exec.Child {
+fn start(folder: Str = "data") -> exec.Child {
   program = settings.program("PROGRAM") else panic("PROGRAM isn't set")
   options = exec.Start {
     output: :pipe,
     error: :inherit,
     overrides: exec.any_environment(),
     env: [
+      exec.Variable { name: "DATA", value: folder },
       exec.Variable { name: "PLANNER_NAME", value: "planner" },
       exec.Variable { name: "PLANNER_PASSWORD", value: password },
     ],
@@ -89,9 +90,19 @@ fn renew(api: web.Client, claimed: Job) {
   if api.get_json<Job>("/jobs/{id}").stage != "ended" { panic("the job didn't end") }
 }
 
+fn post(api: web.Client, path: Url, body: Str) {
+  _ = api.request(path, web.Request { method: "POST", body: :bytes("application/json", body) })
+}
+
+fn give_up(api: web.Client, job: Job) {
+  for valve in api.post_json<Job>("/jobs/{job.id}/postpone", "\{}").to_open {
+    _ = api.post_json<Job>("/jobs/{job.id}/open", of_valve(valve))
+  }
+}
+
 fn time_to_post(api: web.Client, path: Url, body: Str) -> Duration {
   began = Clock.monotonic()
-  _ = api.request(path, web.Request { method: "POST", body: :bytes("application/json", body) })
+  post(api, path, body)
   Clock.monotonic() - began
 }
 
@@ -120,18 +131,83 @@ fn rush(api: web.Client, take drawing: Drawing) {
     panic("a step waited for other crews' searches")
   }
 
-  for job in api.get_json<Jobs>("/jobs").jobs {
-    for valve in api.post_json<Job>("/jobs/{job.id}/postpone", "\{}").to_open {
-      _ = api.post_json<Job>("/jobs/{job.id}/open", of_valve(valve))
+  for job in api.get_json<Jobs>("/jobs").jobs { give_up(api, job) }
+}
+
+// As large a network, with 100 branches from one source. In each, a feed leads to 48 pipes side by
+// side, and those to a dead end. Each feed has 100 households. The last dead end has as many as the
+// limit allows, and no valve of its own, so that its job has 48 to open.
+fn largest_branches(protects_feeds: Bool) -> Drawing {
+  source = name("W", 0)
+  var drawing = Drawing { ..Drawing.blank(), sources: [source], household_limit: 10_000 }
+  var pipes = List<Pipe>()
+  for i in 0..100 {
+    (top, bottom) = (name("top", i), name("bottom", i))
+    pipes.push(Pipe { id: name("feed", i), from: source, to: top })
+    drawing.valves.push(Valve { id: name("feed", i), pipe: name("feed", i), at: source })
+    pipes.push(Pipe { id: name("end", i), from: bottom, to: name("J", i) })
+    if i < 99 {
+      drawing.valves.push(Valve { id: name("end", i), pipe: name("end", i), at: bottom })
+    }
+
+    for k in 48 * i..48 * (i + 1) {
+      pipes.push(Pipe { id: name("P", k), from: top, to: bottom })
+      drawing.valves.push(Valve { id: name("upper", k), pipe: name("P", k), at: top })
+      drawing.valves.push(Valve { id: name("lower", k), pipe: name("P", k), at: bottom })
     }
   }
+
+  buildings = List.filled_by(20_000, i => {
+    is_on_feed = i < 10_000
+    pipe = if is_on_feed { name("feed", i / 100) } else { name("end", 99) }
+    Building { id: name("B", i), pipe, households: 1, protected: is_on_feed and protects_feeds }
+  })
+
+  Drawing { ..drawing, pipes, buildings }
+}
+
+fn expect_halted(api: web.Client, count: Int) {
+  halted = api.get_json<Jobs>("/jobs").jobs.count(job => job.stage == "halted")
+  if halted != count { panic("the wrong jobs are halted") }
+}
+
+// 99 jobs are halted, since each needs its feed shut. The hundredth's openings make room for none
+// of them while the feeds are protected, and for all once they aren't.
+fn free_halted_jobs(api: web.Client) {
+  put(api, "/network", json.encode(largest_branches(protects_feeds: true)))
+  sections = List.filled_by(100, i => name("end", i))
+  put(api, "/sections", json.encode(Sections { sections }))
+  for i in 0..99 {
+    job = api.post_json<Job>("/jobs", "\{}")
+    post(api, "/jobs/{job.id}/shut", of_valve(name("end", i)))
+    post(api, "/jobs/{job.id}/dig", "\{}")
+    for valve in [name("end", i), name("lower", 48 * i), name("upper", 48 * i)] {
+      post(api, "/jobs/{job.id}/stuck", of_valve(valve))
+    }
+  }
+
+  give_up(api, api.post_json<Job>("/jobs", "\{}"))
+  expect_halted(api, 99)
+
+  last = api.post_json<Job>("/jobs", "\{}")
+  put(api, "/network", json.encode(largest_branches(protects_feeds: false)))
+  expect_halted(api, 99)
+  give_up(api, last)
+  expect_halted(api, 0)
+  if api.get_json<Outage>("/outage").households != 99 * 100 { panic("the outage is wrong") }
+}
+
+fn log_in() -> web.Client {
+  url = settings.url("URL") else panic("URL isn't set")
+  var api = web.Client { site: web.site(url) }
+  token = api.post_json<Session>("/login", json.encode(Login { name: "planner", password })).token
+  api.auth = web.bearer_from_secret(copy token, url)
+  api
 }
 
 fn main() {
-  url = settings.url("URL") else panic("URL isn't set")
-  var api = web.Client { site: web.site(url) }, server = start()
-  token = api.post_json<Session>("/login", json.encode(Login { name: "planner", password })).token
-  api.auth = web.bearer_from_secret(copy token, url)
+  var server = start()
+  api = log_in()
 
   // The longest search: every section is tried, and none can be granted.
   drawing = largest_network()
@@ -153,4 +229,8 @@ fn main() {
   if api.get_json<Jobs>("/jobs").jobs.size != 99 { panic("the jobs are wrong") }
   if api.get_json<Outage>("/outage").households != 99 * 4 { panic("the outage is wrong") }
   if exec.stop(server, :term, 10s) is not :exited(0) { panic("the server didn't stop cleanly") }
+
+  server = start("branches")
+  free_halted_jobs(log_in())
+  _ = exec.stop(server, :kill, 0s)
 }
