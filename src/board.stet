@@ -140,7 +140,14 @@ fn Survey.plan(self, network: Network, pipe: Size) -> Set<Text> {
     if @being_opened.has(valve) { fail Obstacle.valve_being_opened(valve) }
   }
 
-  if supply.harm(network, @held.union(boundary)) is some(harm) { fail Obstacle.harm(harm) }
+  all = @held.union(boundary)
+  prove every valves: Set<Text> {
+    if (every valve in boundary { valves.has(valve) }) and @has_room_for(network, valves) {
+      supply.is_harmless(network, all)
+    }
+  }
+
+  if supply.harm(network, all) is some(harm) { fail Obstacle.harm(harm) }
   boundary
 }
 
@@ -150,8 +157,16 @@ fn Board.plan(self, survey: Survey, network: Network, pipe: Size) -> Set<Text> {
   claim if succeeds { network.layout.is_cut_off(result, pipe) }
   claim if succeeds { @may_also_shut(network, result) }
   claim if succeeds { @is_plan_for(network, pipe, result) }
+  claim if succeeds {
+    every valve in result { not @stuck.has(valve) }
+  }
+
   claim every valves: Set<Text> {
     if @is_plan_for(network, pipe, valves) and @allows(network, valves) { succeeds }
+  }
+
+  prove every valves: Set<Text> {
+    if @may_also_shut(network, valves) { survey.has_room_for(network, valves) }
   }
 
   boundary = survey.plan(network, pipe)
@@ -215,6 +230,11 @@ pub fn Board.grant(edit self, network: Network, id: Str, pipe: Size) {
 // change, and only if the closures that were granted are still harmless.
 pub fn Board.check_move(self, current: Network, next: Network) {
   claim if succeeds and @is_sound(current) { @is_sound(next) }
+  claim if succeeds {
+    every _, job in @jobs {
+      next.layout.pipes.get(job.pipe) == current.layout.pipes.get(job.pipe)
+    }
+  }
 
   if not @jobs.is_empty() and next.layout != current.layout { fail Refusal.jobs_active }
   held = @held()
@@ -388,6 +408,24 @@ pub fn Board.confirm_open(edit self, id: Str, valve: Str) {
   claim succeeds
     == ((old @jobs).get(id) is some(job) and job.stage is :reopening and job.held.has(valve))
   claim if succeeds { (old self).is_being_opened(valve) }
+  claim every other_id, job in old @jobs {
+    if other_id != id {
+      every other in job.held { @holds(other) }
+    }
+  }
+
+  claim every other_id: Text {
+    if other_id != id or (old self).is_at_work(id) {
+      identical(@jobs.get(other_id), (old @jobs).get(other_id))
+    }
+  }
+
+  claim every network: Network {
+    if (old self).is_sound(network) {
+      every other: Text { @is_known_shut(other) == (old self).is_known_shut(other) }
+    }
+  }
+
   claim if succeeds and @jobs.get(id) is some(job) { not job.held.has(valve) }
   claim every other: Text {
     if (old self).holds(other) { @holds(other) or (succeeds and other == valve) }
@@ -433,17 +471,7 @@ pub fn Board.report_stuck(edit self, network: Network, id: Str, valve: Str) -> F
 
   if not @job_at_work(id).boundary.has(valve) { fail Refusal.not_on_boundary }
   @mark_stuck(valve)
-  var survey = @survey(network)
-  found = @widen(edit survey, network, id)
-  for other_id in @jobs.keys() {
-    invariant survey.is_of(self, network)
-    invariant @follows(old self) and @keeps_other_jobs_of(old self, id)
-    invariant @keeps_job_of(old self, id) and @forgets_only_stuck_valves_of(old self)
-
-    if other_id != id and @jobs[other_id].boundary.has(valve) {
-      _ = @widen(edit survey, network, other_id)
-    }
-  }
+  found = @widen_around(network, id, valve)
 
   // Releasing comes last, or the released valves could stand in the way of the others' plans.
   obstacle = found else return :widened
@@ -452,6 +480,30 @@ pub fn Board.report_stuck(edit self, network: Network, id: Str, valve: Str) -> F
   @postpone(network, id)
   proof replanning_floods_nothing(old self, replanned, self, network)
   :postponed(obstacle)
+}
+
+// Widens the job, and then the others that relied on the valve. Returns what's in the job's own
+// way.
+fn Board.widen_around(edit self, network: Network, id: Str, valve: Str) -> Obstacle? {
+  proved require @is_at_work(id)
+  claim if (old self).is_sound(network) { succeeds and @is_sound(network) }
+  claim @only_replans(old self)
+  claim @forgets_only_stuck_valves_of(old self)
+    and @keeps_other_jobs_of(old self, id)
+    and @keeps_job_of(old self, id)
+
+  var survey = @survey(network)
+  found = @widen(edit survey, network, id)
+  for other_id in @jobs.keys() {
+    invariant survey.is_of(self, network) and @only_replans(old self)
+    invariant if (old self).is_sound(network) { @is_sound(network) }
+
+    if other_id != id and @jobs[other_id].boundary.has(valve) {
+      _ = @widen(edit survey, network, other_id)
+    }
+  }
+
+  found
 }
 
 fn Board.mark_stuck(edit self, valve: Str) {
@@ -507,28 +559,58 @@ fn Board.withdraw_confirmation(edit self, id: Str, valve: Str) {
 fn Board.widen(edit self, edit survey: Survey, network: Network, id: Str) -> Obstacle? {
   proved require survey.is_of(self, network)
   claim survey.is_of(self, network)
+  claim identical(@stuck, old @stuck) and identical(@left_shut, old @left_shut)
+  claim if fails or result is not none { identical(self, old self) }
+  claim succeeds == (old self).is_at_work(id)
+  claim every other_id: Text {
+    if other_id != id { identical(@jobs.get(other_id), (old @jobs).get(other_id)) }
+  }
+
+  claim if succeeds and result is none {
+    @jobs.get(id) is some(job)
+      and job.is_replanned((old @jobs)[id])
+      and not job.relies_on_any(@stuck)
+  }
+
   claim if (old self).is_sound(network) { @is_sound(network) }
 
   job = @job_at_work(id)
   boundary = @plan(survey, network, job.pipe) catch obstacle { return obstacle }
   survey.held.add_all(boundary)
   @jobs[id] = Job { ..job, stage: :closing, held: job.held.union(boundary), boundary }
+  proof widening_is_sound(self, old self, network, id)
   none
 }
 
-fn Board.is_halted(self, id: Str) -> Bool {
-  @jobs.get(id) is some(job) and job.stage is :closing and job.boundary.has_any(@stuck)
+fn Board.is_halted(self, job: Job) -> Bool {
+  claim result == job.relies_on_any(@stuck)
+
+  job.stage is :closing and job.boundary.has_any(@stuck)
 }
 
 // Gives each halted job its wider plan, if that's allowed now. Those whose pipe may be cut go
 // first, and ids sort in the order of their claims. A plan never makes room, so one round is
 // enough.
 pub fn Board.widen_halted(edit self, network: Network) {
-  halted = @jobs.keys().filter(id => @is_halted(id))
-  if halted.is_empty() { return }
+  claim if (old self).is_sound(network) { @is_sound(network) }
+  claim succeeds and @only_widens_halted_jobs_of(old self)
+  claim every valve: Text { @is_known_shut(valve) == (old self).is_known_shut(valve) }
+  claim every id: Text {
+    @is_at_work(id) == (old self).is_at_work(id)
+      and if @is_at_work(id) { @keeps_job_of(old self, id) }
+  }
+
+  claim identical(@stuck, old @stuck) and identical(@left_shut, old @left_shut)
+
+  if not @jobs.any((_, job) => @is_halted(job)) { return }
   var survey = @survey(network)
-  for id in halted.sorted_by(id => (not @jobs[id].was_cleared, id[..])) {
-    _ = @widen(edit survey, network, id)
+  ids = @jobs.keys().sorted_by(id => (not @jobs[id].was_cleared, id[..]))
+  for id in ids {
+    invariant survey.is_of(self, network) and @only_widens_halted_jobs_of(old self)
+    invariant identical(@stuck, old @stuck) and identical(@left_shut, old @left_shut)
+    invariant if (old self).is_sound(network) { @is_sound(network) }
+
+    if @is_halted(@jobs[id]) { _ = @widen(edit survey, network, id) }
   }
 }
 

@@ -301,10 +301,86 @@ pub spec fn Board.is_an_opening(self, earlier: Board, valve: Text) -> Bool {
   }
 }
 
-// No other valve has lost its mark, and the jobs are as they were.
+// No other valve has lost its mark. The jobs are as they were, unless it didn't free a halted one
+// but made room to widen it.
 pub spec fn Board.is_a_repair(self, earlier: Board, valve: Text) -> Bool {
-  identical(@jobs, earlier.jobs)
+  @only_widens_halted_jobs_of(earlier)
     and every other in earlier.stuck { @stuck.has(other) or other == valve }
+}
+
+spec fn Job.relies_on_any(self, stuck: Set<Text>) -> Bool {
+  @stage is :closing and any valve in @boundary { stuck.has(valve) }
+}
+
+// The jobs are as they were, except that halted ones may have gained valves and a new boundary.
+spec fn Board.only_widens_halted_jobs_of(self, earlier: Board) -> Bool {
+  (every id, was in earlier.jobs { @jobs.get(id) is some(job) and job.only_widens(was, @stuck) })
+    and every id, job in @jobs {
+      earlier.jobs.get(id) is some(was) and job.only_widens(was, @stuck)
+    }
+}
+
+spec fn Job.only_widens(self, was: Job, stuck: Set<Text>) -> Bool {
+  identical(self, was)
+    or (was.relies_on_any(stuck) and @is_replanned(was) and not @relies_on_any(stuck))
+}
+
+spec fn Job.is_replanned(self, was: Job) -> Bool {
+  identical(self, Job { ..was, stage: :closing, held: @held, boundary: @boundary })
+    and every valve in was.held { @held.has(valve) }
+}
+
+// Nothing has changed, except that jobs which are at work may have been planned again.
+spec fn Board.only_replans(self, earlier: Board) -> Bool {
+  identical(@stuck, earlier.stuck)
+    and identical(@left_shut, earlier.left_shut)
+    and (every id, was in earlier.jobs { @jobs.get(id) is some(job) and job.only_replans(was) })
+    and every id, job in @jobs { earlier.jobs.get(id) is some(was) and job.only_replans(was) }
+}
+
+spec fn Job.only_replans(self, was: Job) -> Bool {
+  identical(self, was) or (was.stage is not :reopening and @is_replanned(was))
+}
+
+proof fn widening_is_sound(board: Board, earlier: Board, network: Network, id: Text) {
+  require identical(board.stuck, earlier.stuck) and identical(board.left_shut, earlier.left_shut)
+  require every other_id: Text {
+    if other_id != id {
+      identical(board.jobs.get(other_id), earlier.jobs.get(other_id))
+    }
+  }
+
+  require earlier.is_at_work(id)
+    and board.jobs.get(id) is some(job)
+    and job.is_replanned(earlier.jobs[id])
+    and (every valve: Text {
+      job.held.has(valve) == (earlier.jobs[id].held.has(valve) or job.boundary.has(valve))
+    })
+    and network.layout.is_cut_off(job.boundary, job.pipe)
+    and earlier.may_also_shut(network, job.boundary)
+  claim if earlier.is_sound(network) { board.is_sound(network) }
+
+  if earlier.is_sound(network) {
+    prove every valve: Text {
+      board.holds(valve) == (earlier.holds(valve) or board.jobs[id].boundary.has(valve))
+    }
+
+    prove every valve: Text {
+      board.is_being_opened(valve) == earlier.is_being_opened(valve)
+    }
+
+    prove every other_id, other in board.jobs {
+      if other_id != id {
+        earlier.jobs.get(other_id) is some(was) and identical(other, was)
+      }
+    }
+
+    prove board.keeps_supply(network)
+    prove board.isolates_every_job(network)
+    prove board.digs_only_when_shut()
+    prove board.keeps_jobs_apart()
+    prove board.needs_nothing_to_reopen()
+  }
 }
 
 // What holds across most steps.
@@ -317,9 +393,18 @@ spec fn Board.follows(self, earlier: Board) -> Bool {
     and @leaves_shut_only_what_was(earlier)
 }
 
+spec fn Survey.has_room_for(self, network: Network, valves: Set<Text>) -> Bool {
+  (every valve in valves { not @being_opened.has(valve) }) and every shut: Set<Text> {
+    if every valve in shut { @held.has(valve) or valves.has(valve) } {
+      supply.is_harmless(network, shut)
+    }
+  }
+}
+
 spec fn Survey.is_of(self, board: Board, network: Network) -> Bool {
   identical(@working, network.valves.difference(board.stuck)) and every valve: Text {
-    @held.has(valve) == board.holds(valve)
+    @working.has(valve) == (network.valves.has(valve) and not board.stuck.has(valve))
+      and @held.has(valve) == board.holds(valve)
       and @being_opened.has(valve) == board.is_being_opened(valve)
   }
 }
