@@ -41,6 +41,14 @@ pub type Board {
   claim every method except [clear_to_dig] { @digs_no_more_than(old self) }
   claim every method except [finish, release] { @keeps_cut_pipes_of(old self) }
   claim every method except [mark_repaired] { @keeps_stuck_marks_of(old self) }
+  claim every method except [
+    confirm_open,
+    mark_repaired,
+    report_stuck,
+    mark_stuck,
+    withdraw_confirmation,
+    widen_around,
+  ] { @makes_no_room(old self) }
   claim every method { @leaves_shut_only_what_was(old self) }
 
 pub Board is store.Row
@@ -163,6 +171,17 @@ fn Board.plan(self, survey: Survey, network: Network, pipe: Size) -> Set<Text> {
 
   claim every valves: Set<Text> {
     if @is_plan_for(network, pipe, valves) and @allows(network, valves) { succeeds }
+  }
+
+  prove every working: Set<Text> {
+    if @are_working(network, working) {
+      every valve: Text {
+        network.layout.is_nearest(working, pipe, valve)
+          == network.layout.is_nearest(survey.working, pipe, valve)
+      }
+    }
+  } by {
+    layout.has_the_same_nearest(network.layout, working, survey.working, pipe)
   }
 
   prove every valves: Set<Text> {
@@ -457,6 +476,7 @@ pub fn Board.report_stuck(edit self, network: Network, id: Str, valve: Str) -> F
         or (old self).has_yet_to_open(id, valve))
   }
 
+  claim if fails and (old self).is_sound(network) { identical(self, old self) }
   claim if (old self).has_yet_to_open(id, valve) { identical(@jobs, old @jobs) }
   claim if succeeds { (result is :postponed(_) | :recorded) == not @is_at_work(id) }
   claim @keeps_other_jobs_of(old self, id)
@@ -562,6 +582,7 @@ fn Board.widen(edit self, edit survey: Survey, network: Network, id: Str) -> Obs
   claim identical(@stuck, old @stuck) and identical(@left_shut, old @left_shut)
   claim if fails or result is not none { identical(self, old self) }
   claim succeeds == (old self).is_at_work(id)
+  claim if succeeds and result is not none { not @has_room_for(network, @jobs[id].pipe) }
   claim every other_id: Text {
     if other_id != id { identical(@jobs.get(other_id), (old @jobs).get(other_id)) }
   }
@@ -594,6 +615,7 @@ fn Board.is_halted(self, job: Job) -> Bool {
 pub fn Board.widen_halted(edit self, network: Network) {
   claim if (old self).is_sound(network) { @is_sound(network) }
   claim succeeds and @only_widens_halted_jobs_of(old self)
+  claim @keeps_no_job_waiting(network)
   claim every valve: Text { @is_known_shut(valve) == (old self).is_known_shut(valve) }
   claim every id: Text {
     @is_at_work(id) == (old self).is_at_work(id)
@@ -605,13 +627,25 @@ pub fn Board.widen_halted(edit self, network: Network) {
   if not @jobs.any((_, job) => @is_halted(job)) { return }
   var survey = @survey(network)
   ids = @jobs.keys().sorted_by(id => (not @jobs[id].was_cleared, id[..]))
-  for id in ids {
+  for done, id in ids {
+    invariant every earlier in ids[..done] {
+      if @jobs.get(earlier) is some(job) and job.relies_on_any(@stuck) {
+        not @has_room_for(network, job.pipe)
+      }
+    }
+
+    invariant @makes_no_room(old self)
     invariant survey.is_of(self, network) and @only_widens_halted_jobs_of(old self)
     invariant identical(@stuck, old @stuck) and identical(@left_shut, old @left_shut)
     invariant if (old self).is_sound(network) { @is_sound(network) }
 
-    if @is_halted(@jobs[id]) { _ = @widen(edit survey, network, id) }
+    if not @is_halted(@jobs[id]) { continue }
+    spec untried = self
+    _ = @widen(edit survey, network, id)
+    proof room_only_shrinks(self, untried, network)
   }
+
+  prove every id, _ in @jobs { ids.has(id) }
 }
 
 // Plans that were widened stay so. A halted job can go on, once its crew confirms the valve shut.

@@ -402,25 +402,72 @@ spec fn Survey.has_room_for(self, network: Network, valves: Set<Text>) -> Bool {
 }
 
 spec fn Survey.is_of(self, board: Board, network: Network) -> Bool {
-  identical(@working, network.valves.difference(board.stuck)) and every valve: Text {
-    @working.has(valve) == (network.valves.has(valve) and not board.stuck.has(valve))
-      and @held.has(valve) == board.holds(valve)
+  board.are_working(network, @working) and every valve: Text {
+    @held.has(valve) == board.holds(valve)
       and @being_opened.has(valve) == board.is_being_opened(valve)
   }
 }
 
 // These are the nearest valves to the pipe that aren't stuck, and they isolate it.
 spec fn Board.is_plan_for(self, network: Network, pipe: Size, valves: Set<Text>) -> Bool {
-  working = network.valves.difference(@stuck)
-  network.layout.is_cut_off(valves, pipe)
-    and (every valve in valves { working.has(valve) })
-    and every valve: Text {
-      valves.has(valve) == network.layout.is_nearest(working, pipe, valve)
-    }
+  network.layout.is_cut_off(valves, pipe) and any working: Set<Text> {
+    @are_working(network, working)
+      and (every valve in valves { working.has(valve) })
+      and every valve: Text {
+        valves.has(valve) == network.layout.is_nearest(working, pipe, valve)
+      }
+  }
+}
+
+spec fn Board.are_working(self, network: Network, valves: Set<Text>) -> Bool {
+  every valve: Text {
+    valves.has(valve) == (network.valves.has(valve) and not @stuck.has(valve))
+  }
 }
 
 spec fn Board.allows(self, network: Network, valves: Set<Text>) -> Bool {
   valves.size <= max_boundary_valves and @may_also_shut(network, valves)
+}
+
+spec fn Board.has_room_for(self, network: Network, pipe: Size) -> Bool {
+  any valves: Set<Text> {
+    @is_plan_for(network, pipe, valves) and @allows(network, valves)
+  }
+}
+
+// Rule 9. No job that's halted could have its wider plan.
+pub spec fn Board.keeps_no_job_waiting(self, network: Network) -> Bool {
+  every _, job in @jobs {
+    if job.relies_on_any(@stuck) { not @has_room_for(network, job.pipe) }
+  }
+}
+
+// Whatever was in the way of a plan still is, and no other job has been halted.
+pub spec fn Board.makes_no_room(self, earlier: Board) -> Bool {
+  identical(@stuck, earlier.stuck)
+    and @holds_all_of(earlier)
+    and (every valve: Text {
+      if earlier.is_being_opened(valve) { @is_being_opened(valve) }
+    })
+    and every id, job in @jobs {
+      if job.relies_on_any(@stuck) {
+        earlier.jobs.get(id) is some(was) and was.pipe == job.pipe and was.relies_on_any(@stuck)
+      }
+    }
+}
+
+// So a change that makes no room can't leave a job waiting, unless one already was.
+pub proof fn room_only_shrinks(board: Board, earlier: Board, network: Network) {
+  require board.makes_no_room(earlier)
+  claim every pipe: Size {
+    if board.has_room_for(network, pipe) { earlier.has_room_for(network, pipe) }
+  }
+
+  claim if earlier.keeps_no_job_waiting(network) { board.keeps_no_job_waiting(network) }
+
+  prove every valves: Set<Text> {
+    if board.may_also_shut(network, valves) { earlier.may_also_shut(network, valves) }
+  }
 }
 
 // What a new plan has to meet.

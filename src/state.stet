@@ -62,6 +62,7 @@ pub State is saved_state.Stored {
       proved require releases_cut_pipes_only_by_finishing(before, after, tx)
       proved require if before.is_sound() { opens_only_by_confirming(before, after, tx) }
       proved require unsticks_only_by_repairing(before, after, tx)
+      proved require if before.is_sound() { gives_room_to_halted_jobs(before, after) }
       proved require after.board.leaves_shut_only_what_was(before.board)
       proved require if before.is_sound() {
         after.board.floods_no_trench(before.board, before.network.value)

@@ -105,7 +105,7 @@ spec fn releases_cut_pipes_only_by_finishing(before: State, after: State, tx: Tx
 
 // Rule 5. A valve counts as shut until the crew that was told to open it says that it has.
 spec fn opens_only_by_confirming(before: State, after: State, tx: Tx) -> Bool {
-  every id, job in before.board.jobs {
+  after.board.holds_all_of(before.board) or every id, job in before.board.jobs {
     every valve in job.held {
       after.board.holds(valve)
         or (job.stage is :reopening
@@ -123,4 +123,10 @@ spec fn unsticks_only_by_repairing(before: State, after: State, tx: Tx) -> Bool 
         and after.board.is_a_repair(before.board, valve)
         and identical(after.network, before.network))
   }
+}
+
+// Rule 9. A change that may have made room gives it to the halted jobs that it's enough for.
+spec fn gives_room_to_halted_jobs(before: State, after: State) -> Bool {
+  after.board.keeps_no_job_waiting(after.network.value)
+    or (identical(after.network, before.network) and after.board.makes_no_room(before.board))
 }
