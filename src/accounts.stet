@@ -55,10 +55,12 @@ fn remove_crew(planner: Staff<Text>, request: Request, name: Str) -> Response {
 
 // The caller always remains. If they've just been removed themselves, the store refuses the write.
 fn remove_planner(planner: Staff<Text>, request: Request, name: Str) -> Response {
+  claim before members.remove_account(_, id, _, _) { id != planner.id }
+
   database.write(request, planner, (_, tx) => {
     leaver = member_called(tx, name)
     if leaver.role < planner_role { fail error.not_found() }
-    if leaver.id == tx.user_id {
+    if leaver.id == planner.id {
       fail error.conflict("a planner can't remove their own account", code: "own_account")
     }
 

@@ -24,6 +24,9 @@ claim never uses Board.release except [Board.finish, Board.postpone]
 claim never uses Board.confirm_open except [steps.confirm_open]
 claim never uses Board.mark_repaired except [planning.record_repair]
 
+// This permission covers every account, so it's kept to the route that checks for itself.
+claim never uses members.allowed_by_app except [accounts.remove_planner]
+
 // Searching a long list is slow, and in a change it would hold up every other crew's steps.
 claim never uses Board.first_available except [claims.search_for_work]
 
