@@ -508,6 +508,7 @@ fn Board.widen_around(edit self, network: Network, id: Str, valve: Str) -> Obsta
   proved require @is_at_work(id)
   claim if (old self).is_sound(network) { succeeds and @is_sound(network) }
   claim @only_replans(old self)
+  claim Board.survey.calls.size <= 1
   claim @forgets_only_stuck_valves_of(old self)
     and @keeps_other_jobs_of(old self, id)
     and @keeps_job_of(old self, id)
@@ -616,6 +617,7 @@ pub fn Board.widen_halted(edit self, network: Network) {
   claim if (old self).is_sound(network) { @is_sound(network) }
   claim succeeds and @only_widens_halted_jobs_of(old self)
   claim @keeps_no_job_waiting(network)
+  claim Board.survey.calls.size <= 1
   claim every valve: Text { @is_known_shut(valve) == (old self).is_known_shut(valve) }
   claim every id: Text {
     @is_at_work(id) == (old self).is_at_work(id)
