@@ -180,8 +180,6 @@ fn Board.plan(self, survey: Survey, network: Network, pipe: Size) -> Set<Text> {
           == network.layout.is_nearest(survey.working, pipe, valve)
       }
     }
-  } by {
-    layout.has_the_same_nearest(network.layout, working, survey.working, pipe)
   }
 
   prove every valves: Set<Text> {

@@ -464,10 +464,6 @@ pub proof fn room_only_shrinks(board: Board, earlier: Board, network: Network) {
   }
 
   claim if earlier.keeps_no_job_waiting(network) { board.keeps_no_job_waiting(network) }
-
-  prove every valves: Set<Text> {
-    if board.may_also_shut(network, valves) { earlier.may_also_shut(network, valves) }
-  }
 }
 
 // What a new plan has to meet.

@@ -131,21 +131,6 @@ pub spec fn Layout.is_nearest(self, working: Set<Text>, part: Int, valve: Text) 
   }
 }
 
-pub proof fn has_the_same_nearest(layout: Layout, valves: Set<Text>, same: Set<Text>, part: Int) {
-  require every valve: Text { valves.has(valve) == same.has(valve) }
-  claim every valve: Text {
-    layout.is_nearest(valves, part, valve) == layout.is_nearest(same, part, valve)
-  }
-
-  prove every region: List<Bool> {
-    layout.is_sealed(valves, region) == layout.is_sealed(same, region)
-  }
-
-  prove every other: Int {
-    layout.share_a_zone(valves, part, other) == layout.share_a_zone(same, part, other)
-  }
-}
-
 // Returns the nearest working valves that isolate a part, or none if even shutting them all
 // wouldn't. That includes a valve that only leads to a dead end, whose water would drain back.
 pub fn Layout.boundary(self, working: Set<Text>, part: Size) -> Set<Text>? {
