@@ -820,6 +820,36 @@ test "a full disk stops new claims, but not a stuck report or the rest of a job"
   })
 }
 
+test "a full disk doesn't keep a halted job from its room, or a planner from being removed"
+    with scenarios {
+  way = each("open", "repair", "network")
+  with_server(() => {
+    _ = add_planner("mori")
+    (planner, ann, _, cy) = set_up_branches()
+    if way == "repair" {
+      a1 = job_on(cy, "a1")
+      expect report(cy, a1, "stuck", "VA1").text_at("result") == "postponed"
+      open_valves(cy, a1, "VA1 VA2")
+    }
+
+    a2 = job_on(ann, "a2")
+    other = job_on(cy, if way == "repair" { "b2" } else { "c" })
+    halt(ann, a2, "VA2")
+    scenarios.main_host().edit_disk(disk => { disk.free_bytes = 0 })
+    expect claim_section(cy, "b3").status() == 507
+    scenarios.wait(5s)
+
+    match way {
+      "open" => give_up(cy, other, "VC")
+      "repair" => expect planner.post("/repairs", `{"valve":"VA1"}`).status() == 204
+      else => expect planner.put("/network", json.encode(branches(50))).status() == 204
+    }
+
+    expect has_to_shut(ann, a2, "VA1")
+    expect planner.delete("/planners/mori").status() == 204
+  })
+}
+
 fn play_workday(seed: u64) -> Set<Text> {
   var seen = Set<Text>()
   with_server(() => {
