@@ -70,6 +70,9 @@ or `ended`. **A crew turns only the valves in its job's `to_shut` and `to_open`.
 from `to_open` has passed to another job. Another crew's stuck valve can withdraw a clearance, and
 the service sends no alerts, so a crew has to keep an eye on its job.
 
+A `halted` job gets its wider plan in the request that makes room for it, before any new claim can. It's
+then `closing`, and its crew has to confirm the new valves and ask to dig. NOTES.md says who goes first.
+
 A refusal is a 409 such as `{"error": "protected_building", "message": "…", "building": "中央病院"}`.
 A claim or a step that repeats an `idempotency-key` gets 409 `already_done` and not its first reply,
 which may be out of date, so read the job again.
@@ -108,6 +111,8 @@ the planner's own names.
 - If valves that were confirmed shut keep the water from a pipe that may be cut, then such valves go on
   doing so until its job finishes or one of them is reported stuck, even if they were other jobs'.
 - A valve stays marked stuck until a planner records its repair.
+- After a change that opens a valve, changes which are stuck or brings a new network, no job that's
+  still halted could have its wider plan. No other change halts a job, or makes room for one.
 - Only the handlers of `/shut`, `/stuck`, `/dig`, `/finish`, `/postpone`, `/open` and `/repairs` can
   call those steps of the board, each for the job and the valve that its request names. A stuck report
   may also postpone its own job (src/main.stet).
@@ -125,8 +130,13 @@ the planner's own names.
   pipe, are harmless and aren't being opened, the pipe is free, and the limits on jobs and valves allow.
 - Confirming, reporting a stuck valve, digging, finishing, postponing, opening and repairing are
   accepted whenever the job or the valve is ready for them.
+- Trying the halted jobs never fails, and changes no other job. One that's widened keeps its valves,
+  and is neither cleared to dig nor given a confirmation.
+- Recording a stuck valve that's in `to_open` changes no job, so it withdraws no clearance.
 - The check for harm only names a building that's protected and would be cut off, or the true count of
   households.
+
+**Of accounts** (src/accounts.stet): `DELETE /planners/:name` never removes its caller.
 
 ### Where the proofs stop
 
@@ -152,11 +162,13 @@ alone. Both look at where the water is after each step. Between them and the fix
 - That a good drawing isn't refused, and that a crew which names no section gets the most urgent one.
 - Just which valves pass to the job on a cut pipe, and that the rest are released.
 - Whether a stuck valve widens, postpones or halts each job that relied on it.
+- The order in which halted jobs get room, and that each gets just the plan that a new claim would.
 - Who is listed as losing water, for a plan, a job or the whole outage, and the reason in a refusal.
 - That each path leads to the right handler, that it saves what was sent, and that its reply is made
   after the change and written as the right JSON.
 
 Other tests cover who may call each route, simultaneous requests, crashes and retries, a full disk,
-the limits of 100 jobs and 100 valves, and the largest network.
+the limits of 100 jobs and 100 valves, and the largest network, also with 99 jobs halted. That a removed
+planner can do nothing more, and that one is left when two remove each other at once, is only tested.
 
 Nothing can check that the drawing matches the street, or that a crew turned the valve that it named.

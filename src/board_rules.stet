@@ -301,13 +301,14 @@ pub spec fn Board.is_an_opening(self, earlier: Board, valve: Text) -> Bool {
   }
 }
 
-// No other valve has lost its mark. The jobs are as they were, unless it didn't free a halted one
-// but made room to widen it.
+// No other valve has lost its mark. The jobs are as they were, except that those which the repair
+// itself left halted may have been widened.
 pub spec fn Board.is_a_repair(self, earlier: Board, valve: Text) -> Bool {
   @only_widens_halted_jobs_of(earlier)
     and every other in earlier.stuck { @stuck.has(other) or other == valve }
 }
 
+// What it means to be halted.
 spec fn Job.relies_on_any(self, stuck: Set<Text>) -> Bool {
   @stage is :closing and any valve in @boundary { stuck.has(valve) }
 }
