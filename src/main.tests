@@ -744,6 +744,29 @@ test "if two planners remove each other at once, exactly one is removed" with sc
   })
 }
 
+test "a planner's write that's under way when they're removed is refused" with scenarios {
+  with_server(() => {
+    (planner, sato) = (log_in("planner"), add_planner("sato"))
+
+    // Sato's requests are let in while the removal is still being saved.
+    scenarios.set_disk_fault(:slow(2s))
+    replies = tasks.map_index(3, i => {
+      if i == 0 { return planner.delete("/planners/sato") }
+      scenarios.wait(500ms)
+      if i == 1 {
+        sato.delete("/planners/planner")
+      } else {
+        sato.put("/network", json.encode(ring()))
+      }
+    })
+
+    scenarios.set_disk_fault(:ok)
+    expect replies[0].status() == 204
+    for reply in replies[1..] { expect reply.status() == 401 }
+    expect planner.get("/network").body == json.encode(Drawing.blank())
+  })
+}
+
 test "the history has every job, newest first, and outlasts a crew's removal" with scenarios {
   with_server(() => {
     (planner, ann, bo) = set_up(ring(), "lane west")
