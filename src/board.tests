@@ -20,9 +20,9 @@ test "a job gets the valves around its pipe, and nobody else gets that pipe" {
 
 test "a claim is judged together with the jobs that are active" {
   var site = site_with_limit(999)
-  expect site.grant("east") fails Obstacle.harm(:protected_building("hospital"))
+  expect site.grant("east") fails Obstacle.harm(:protected_building(["hospital"]))
   site.grant("west")
-  expect site.grant("south") fails Obstacle.harm(:protected_building("hospital"))
+  expect site.grant("south") fails Obstacle.harm(:protected_building(["hospital"]))
 
   site = site_with_limit(29)
   site.grant("west")
@@ -49,7 +49,7 @@ test "under active jobs, only harmless changes to the buildings and the limit ar
   var drawing = ring()
   drawing.buildings[1].protected = true
   expect site.board.check_move(site.network, Network.of(drawing)) fails Obstacle.harm(
-    :protected_building("north flats")
+    :protected_building(["north flats"])
   )
 
   drawing = ring()

@@ -5,7 +5,7 @@ import server/access_test { Customer }
 import server/request_search
 import server/scenarios { Reply, TestClient, anonymous, as_user, kill, start }
 import ./drawing { Drawing, Pipe, Valve }
-import ./samples { branches, ring }
+import ./samples { branches, readme_ring, ring }
 import ./workday
 
 fn with_server(scene: fn()) {
@@ -667,6 +667,32 @@ test "a second bad valve is recorded while its job has yet to open it" with scen
     expect cy.get("/outage").int_at("households") == 20
     open_valves(cy, a1, "VA2")
     expect ann.get("/plan?section=a2").text_at("error") == "no_isolation"
+  })
+}
+
+const hospital = "中央病院"
+
+fn set_up_readme_ring(household_limit: Int = 60) -> (TestClient, TestClient, TestClient) {
+  set_up(readme_ring(household_limit), "east south west north")
+}
+
+fn is_refused(reply: Reply, error: Str) -> Bool {
+  reply.status() == 409 and reply.text_at("error") == error
+}
+
+test "a refusal names every protected building that would be cut off" with scenarios {
+  with_server(() => {
+    (planner, ann, _) = set_up_readme_ring()
+    var drawing = readme_ring()
+    drawing.buildings[1].protected = true
+    expect planner.put("/network", json.encode(drawing)).status() == 204
+    south = job_on(ann, "south")
+    refused = ann.get("/plan?section=west")
+    expect is_refused(refused, "protected_building") and refused.text_at("building") == "Kita Court"
+    expect refused.json_at("buildings") == `["Kita Court","中央病院"]`
+
+    expect report(ann, south, "stuck", "V4").json_at("obstacle.buildings") == `["中央病院"]`
+    expect not planner.put("/network", json.encode(readme_ring(0))).contains("buildings")
   })
 }
 

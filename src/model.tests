@@ -37,8 +37,8 @@ fn Town.valves(self) -> Valves {
 }
 
 fn reason_for(obstacle: Obstacle) -> Reason {
-  Explanation { error, valve, building, households, .. } = refusals.explain(obstacle)
-  Reason { error, valve, building, households }
+  Explanation { error, valve, building, buildings, households, .. } = refusals.explain(obstacle)
+  Reason { error, valve, building, buildings, households }
 }
 
 fn Town.ask_for(edit self, id: Str, pipe: Size) {

@@ -79,6 +79,7 @@ pub data Reason {
   error: Text,
   valve: Text? = none,
   building: Text? = none,
+  buildings: List<Text>? = none,
   households: Int? = none,
 }
 
@@ -92,9 +93,12 @@ pub data Verdict { boundary: Set<Text>, reasons: List<Reason> }
 
 pub fn harms(town: Drawing, shut: Set<Text>) -> List<Reason> {
   dry = dry_buildings(town, shut)
-  var reasons = dry
-    .filter(it => it.protected)
-    .map(it => Reason { error: "protected_building", building: Text(it.id) })
+  buildings = dry.filter(it => it.protected).map(it => Text(it.id))
+  var reasons = List<Reason>()
+  if buildings.first() is some(building) {
+    reasons.push(Reason { error: "protected_building", building, buildings })
+  }
+
   households = dry.sum(it => Int(it.households))
   if households > town.household_limit {
     reasons.push(Reason { error: "too_many_households", households })

@@ -10,6 +10,7 @@ pub data Explanation {
   message: Text,
   valve: Text? = none,
   building: Text? = none,
+  buildings: List<Text>? = none,
   households: Int? = none,
 }
 
@@ -30,10 +31,11 @@ pub fn explain(obstacle: Obstacle) -> Explanation {
       message: "another crew has been told to open a valve that the section needs",
       valve,
     }
-    :harm(:protected_building(building)) => Explanation {
+    :harm(:protected_building(buildings)) => Explanation {
       error: "protected_building",
       message: "a protected building would lose water",
-      building,
+      building: buildings.first(),
+      buildings,
     }
     :harm(:too_many_households(households)) => Explanation {
       error: "too_many_households",

@@ -1,4 +1,5 @@
 // The networks that the tests share.
+import json
 import ./drawing { Building, Drawing, Pipe, Valve }
 
 // A ring main with a source at W, a valve at each end of each pipe, and one dead end. A valve is
@@ -34,6 +35,14 @@ pub fn ring(household_limit: Int = 60) -> Drawing {
   ]
 
   Drawing { pipes, valves, sources: ["W"], buildings, household_limit }
+}
+
+const example: [u8] = embed "../examples/ring.json"
+
+// README.md's ring. Its valves V1 to V5 go round from W, and 中央病院 is on east, between V3 and
+// V4.
+pub fn readme_ring(household_limit: Int = 60) -> Drawing {
+  Drawing { ..json.decode<Drawing>(example), household_limit }
 }
 
 // Three branches from a source at W. Each pipe but b3 has a valve at its left end, such as "VA1",

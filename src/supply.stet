@@ -20,15 +20,18 @@ pub spec fn is_harmless(network: Network, shut: Set<Text>) -> Bool {
   protects_buildings(network, shut) and households_cut_off(network, shut) <= network.household_limit
 }
 
-pub type Harm = protected_building(Text) | too_many_households(Int)
+// The protected buildings are all those that would be cut off, in the network's order.
+pub type Harm = protected_building(List<Text>) | too_many_households(Int)
 
 // Returns why these valves mustn't all be shut at once, or none if they may be.
 pub fn harm(network: Network, shut: Set<Text>) -> Harm? {
   claim (result is none) == is_harmless(network, shut)
-  claim if result is some(:protected_building(name)) {
-    any tap in network.taps {
-      tap.building == name and tap.is_protected and network.layout.is_cut_off(shut, tap.part)
-    }
+  claim if result is some(:protected_building(names)) {
+    not names.is_empty()
+      and names
+        == network.taps
+          .filter(tap => tap.is_protected and network.layout.is_cut_off(shut, tap.part))
+          .map(tap => tap.building)
   }
 
   claim if result is some(:too_many_households(count)) {
@@ -36,8 +39,9 @@ pub fn harm(network: Network, shut: Set<Text>) -> Harm? {
   }
 
   dry = network.layout.dry_parts(shut)
-  if network.taps.first_where(tap => tap.is_protected and dry[tap.part]) is some(tap) {
-    return :protected_building(tap.building)
+  protected = network.taps.filter(tap => tap.is_protected and dry[tap.part])
+  if not protected.is_empty() {
+    return :protected_building(protected.map(tap => tap.building))
   }
 
   households = network.taps.sum(tap => if dry[tap.part] { Int(tap.households) } else { 0 })

@@ -13,7 +13,7 @@ test "the limit may be reached but not passed" {
 test "closures that are harmless apart can cut off the hospital together" {
   expect harm_on_ring(999, "west-W west-A") is none
   expect harm_on_ring(999, "south-W south-C") is none
-  expect harm_on_ring(999, "west-W west-A south-W south-C") == :protected_building("hospital")
+  expect harm_on_ring(999, "west-W west-A south-W south-C") == :protected_building(["hospital"])
 }
 
 fn lost(own: Str, others: Str) -> List<Text> {
