@@ -1,8 +1,9 @@
-// The active jobs and the valves that they hold. Only this module can change them, and each of its
-// steps is proved to keep the rules in board_rules.stet.
-part board_rules
+// The active jobs, the valves that they hold, and the bypasses. Only this module can change them,
+// and each of its steps is proved to keep the rules in board_rules.stet.
+part board_bypasses, board_rules
 
 import server/store
+import ./bypass { Bypass, Bypasses }
 import ./layout
 import ./network { Network }
 import ./supply { Harm }
@@ -34,6 +35,8 @@ pub type Board {
 
   // The valves that a crew confirmed shut, and left so for other jobs when its own work ended.
   pub readonly left_shut: Set<Text> = Set(),
+
+  pub readonly bypasses: Bypasses = Map(),
 }
   claim every method except [grant] { @has_only_jobs_of(old self) }
   claim every method except [confirm_open] { @holds_all_of(old self) }
@@ -71,6 +74,10 @@ pub table Refusal    | message: Str {
   was_cleared        | "the pipe may be cut, so this job can only be finished"
   not_released       | "that valve isn't one that this job has yet to open"
   not_stuck          | "that valve hasn't been reported stuck"
+  has_bypass         | "a bypass to that building from that feed is already listed"
+  too_many_bypasses  | "too many bypasses are listed"
+  wrong_stage        | "the bypass isn't at the stage for this step"
+  bypass_listed      | "a listed bypass's building or feed is missing"
 }
 
 // The valves that the jobs which pass the test hold.
@@ -243,8 +250,8 @@ pub fn Board.grant(edit self, network: Network, id: Str, pipe: Size) {
   @jobs[id] = Job { pipe, held: boundary, boundary }
 }
 
-// Fails unless a new network may be used. Under active jobs, only the buildings and the limit may
-// change, and only if the closures that were granted are still harmless.
+// Fails unless a new network may be used. It needs both ends of every bypass. Under active jobs,
+// only the buildings and the limit may change, and only if their closures are still harmless.
 pub fn Board.check_move(self, current: Network, next: Network) {
   claim if succeeds and @is_sound(current) { @is_sound(next) }
   claim if succeeds {
@@ -253,6 +260,7 @@ pub fn Board.check_move(self, current: Network, next: Network) {
     }
   }
 
+  if not @bypasses.all((_, bypass) => next.has_ends_of(bypass)) { fail Refusal.bypass_listed }
   if not @jobs.is_empty() and next.layout != current.layout { fail Refusal.jobs_active }
   held = @held()
   if supply.harm(next, held) is some(harm) { fail Obstacle.harm(harm) }

@@ -80,6 +80,16 @@ test "a boundary may have 100 valves, and 100 jobs may be active" {
   expect site.grant("P100") fails Refusal.too_many_jobs
 }
 
+test "200 bypasses may be listed, at any stage" {
+  var board = Board()
+  for i in 0..200 { board.order_bypass("{i}", "B{i}", "feed") }
+  board.release_bypass("0")
+  expect board.order_bypass("200", "B1", "feed") fails Refusal.has_bypass
+  expect board.order_bypass("200", "B200", "feed") fails Refusal.too_many_bypasses
+  board.remove_bypass("0")
+  board.order_bypass("200", "B200", "feed")
+}
+
 test "a wider plan may have no more valves than a new claim" {
   spokes = each(100, 101)
   var site = Site { network: hub_with_spokes(spokes) }

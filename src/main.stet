@@ -9,6 +9,7 @@ import server/members
 import server/saved_state
 import ./accounts { planner_role }
 import ./board { Board }
+import ./bypassing
 import ./claims
 import ./planning
 import ./state { database }
@@ -23,6 +24,8 @@ claim never uses Board.postpone except [steps.postpone, Board.report_stuck]
 claim never uses Board.release except [Board.finish, Board.postpone]
 claim never uses Board.confirm_open except [steps.confirm_open]
 claim never uses Board.mark_repaired except [planning.record_repair]
+claim never uses Board.release_bypass except [bypassing.release]
+claim never uses Board.remove_bypass except [bypassing.remove]
 
 // This permission covers every account, so it's kept to the route that checks for itself.
 claim never uses members.allowed_by_app except [accounts.remove_planner]
@@ -35,6 +38,7 @@ fn add_routes(edit router: http.Router<Text>) {
   planning.add_routes(edit router)
   claims.add_routes(edit router)
   steps.add_routes(edit router)
+  bypassing.add_routes(edit router)
   router.health("/healthz", () => true)
 }
 

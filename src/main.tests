@@ -696,6 +696,79 @@ test "a refusal names every protected building that would be cut off" with scena
   })
 }
 
+fn order(planner: TestClient, building: Str, feed: Str) -> Reply {
+  planner.post("/bypasses", json.object().put("building", building).put("feed", feed).finish())
+}
+
+// Orders a bypass, and returns its path.
+fn bypass_to(planner: TestClient, building: Str, feed: Str) -> Text {
+  "/bypasses/{order(planner, building, feed).text_at("id")}"
+}
+
+fn take_step(caller: TestClient, bypass: Str, step: Str) -> Reply {
+  caller.post("{bypass}/{step}", "")
+}
+
+test "a bypass is listed, oldest first, from its order until its removal" with scenarios {
+  with_server(() => {
+    (planner, ann, _) = set_up_readme_ring()
+    ordered = order(planner, hospital, "west")
+    id = ordered.text_at("id")
+    expect ordered.status() == 201
+    expect ordered.body
+      == `{"id":"` + id + `","building":"中央病院","feed":"west","stage":"ordered"}`
+    for feed in ["south", "north"] { expect order(planner, hospital, feed).status() == 201 }
+    expect ann.get("/bypasses").json_at("bypasses.0") == ordered.body
+
+    first = "/bypasses/{id}"
+    expect is_refused(take_step(ann, first, "remove"), "wrong_stage")
+    expect take_step(planner, first, "release").text_at("stage") == "released"
+    expect is_refused(take_step(planner, first, "release"), "wrong_stage")
+    expect is_refused(order(planner, hospital, "west"), "has_bypass")
+    expect take_step(ann, first, "remove").status() == 204
+    for step in ["release", "remove"] { expect take_step(planner, first, step).status() == 404 }
+
+    expect order(planner, hospital, "west").status() == 201
+    listed = ann.get("/bypasses")
+    expect List.filled_by(3, i => listed.text_at("bypasses.{i}.feed")) == ["south", "north", "west"]
+  })
+}
+
+test "a bypass needs a building and another pipe, when it's ordered and while it's listed"
+    with scenarios {
+  with_server(() => {
+    (planner, ann, _) = set_up(ring(), "west")
+    for (building, feed, field) in [
+      ("clinic", "west", "building"),
+      ("", "west", "building"),
+      ("hospital", "W", "feed"),
+      ("hospital", "east", "feed"),
+    ] {
+      refused = order(planner, building, feed)
+      expect refused.status() == 400 and refused.text_at("error") == "bad_bypass"
+      expect refused.text_at("field") == field
+    }
+
+    var (no_lane, no_hospital) = (ring(), ring())
+    _ = no_lane.pipes.pop()
+    no_lane.valves.retain(valve => valve.pipe != "lane")
+    no_lane.buildings.retain(building => building.pipe != "lane")
+    no_hospital.buildings.remove(2)
+    bypass = bypass_to(planner, "hospital", "lane")
+    for (caller, step) in [(planner, "release"), (ann, "remove")] {
+      for drawing in [no_lane, no_hospital] {
+        expect is_refused(planner.put("/network", json.encode(drawing)), "bypass_listed")
+      }
+
+      expect take_step(caller, bypass, step).status() < 300
+    }
+
+    for drawing in [no_lane, no_hospital] {
+      expect planner.put("/network", json.encode(drawing)).status() == 204
+    }
+  })
+}
+
 // Restarts the server as an operator would to add a planner, and logs in as that one.
 fn add_planner(name: Str) -> TestClient {
   start(["PLANNER_NAME={name}", "PLANNER_PASSWORD={name} password"])
@@ -954,6 +1027,11 @@ fn set_up_crew(name: Str) -> Customer {
   for valve in ["lane-B", "lane-D"] { expect report(crew, again, "open", valve).status() == 200 }
   _ = job_on(crew, if name == access_test.names[0] { "west" } else { "north" })
 
+  bypass = bypass_to(planner, "lane houses", "south")
+  expect take_step(planner, bypass, "release").status() == 200
+  expect take_step(crew, bypass, "remove").status() == 204
+  _ = bypass_to(planner, "hospital", if name == access_test.names[0] { "south" } else { "lane" })
+
   gone = add_crew(planner, "{name}-gone")
   expect planner.delete("/crews/{name}-gone").status() == 204
   left = add_planner("{name}-left")
@@ -961,7 +1039,15 @@ fn set_up_crew(name: Str) -> Customer {
   Customer {
     people: [crew],
     staff: [planner],
-    staff_only: ["PUT /network", "PUT /sections", "POST /repairs", "/crews/*", "/planners/*"],
+    staff_only: [
+      "PUT /network",
+      "PUT /sections",
+      "POST /repairs",
+      "POST /bypasses",
+      "POST /bypasses/:id/release",
+      "/crews/*",
+      "/planners/*",
+    ],
     refused: [(gone, "/* except /login /healthz"), (left, "/* except /login /healthz")],
   }
 }

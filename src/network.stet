@@ -2,6 +2,7 @@
 part network_rules
 
 import error
+import ./bypass { Bypass }
 import ./drawing { Area, Building, Drawing, Households, Name, Pipe, Valve }
 import ./layout { Joint, Layout }
 
@@ -36,6 +37,14 @@ pub fn Network.of(drawing: Drawing) -> Network {
     taps: taps_of(drawing, pipe_parts),
     household_limit: drawing.household_limit,
   }
+}
+
+pub fn Network.tap_of(self, building: Str) -> Tap? {
+  @taps.first_where(tap => tap.building == building)
+}
+
+pub fn Network.has_ends_of(self, bypass: Bypass) -> Bool {
+  @pipe_parts.has(bypass.feed) and @taps.any(tap => tap.building == bypass.building)
 }
 
 fn invalid(field: Str, reason: error.Sentence) -> error.Error {
