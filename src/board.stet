@@ -74,6 +74,8 @@ pub table Refusal    | message: Str {
   was_cleared        | "the pipe may be cut, so this job can only be finished"
   not_released       | "that valve isn't one that this job has yet to open"
   not_stuck          | "that valve hasn't been reported stuck"
+  feeds_bypass       | "the section feeds a connected bypass"
+  feed_dry           | "the bypass's feed may be without water"
   has_bypass         | "a bypass to that building from that feed is already listed"
   too_many_bypasses  | "too many bypasses are listed"
   wrong_stage        | "the bypass isn't at the stage for this step"
@@ -208,7 +210,7 @@ fn Board.plan(self, survey: Survey, network: Network, pipe: Size) -> Set<Text> {
 
 // Whether the pipe is free, and can be isolated now.
 fn Board.can_take(self, survey: Survey, network: Network, pipe: Size) -> Bool {
-  if @job_on(pipe) is not none { return false }
+  if @job_on(pipe) is not none or @feeds_a_bypass(network, pipe) { return false }
   _ = survey.plan(network, pipe) catch _ { return false }
   true
 }
@@ -225,6 +227,7 @@ pub fn Board.first_available(self, network: Network, pipes: [Size]) -> Size? {
 pub fn Board.plan_new_job(self, network: Network, pipe: Size) -> Set<Text> {
   if @job_on(pipe) is not none { fail Refusal.section_taken }
   if @jobs.size >= max_jobs { fail Refusal.too_many_jobs }
+  if @feeds_a_bypass(network, pipe) { fail Refusal.feeds_bypass }
   @plan(@survey(network), network, pipe)
 }
 

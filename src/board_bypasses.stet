@@ -3,6 +3,11 @@ part of board
 
 pub const max_bypasses = 200
 
+fn Board.feeds_a_bypass(self, network: Network, pipe: Size) -> Bool {
+  name = network.layout.pipes[pipe]
+  @bypasses.any((_, bypass) => bypass.stage is :connected and bypass.feed == name)
+}
+
 // Lists a bypass, under an id that's new.
 pub fn Board.order_bypass(edit self, id: Str, building: Str, feed: Str) {
   require not @bypasses.has(id)
@@ -13,6 +18,16 @@ pub fn Board.order_bypass(edit self, id: Str, building: Str, feed: Str) {
 
   if @bypasses.size >= max_bypasses { fail Refusal.too_many_bypasses }
   @bypasses[id] = Bypass { building, feed }
+}
+
+// Somebody says that the bypass is laid and running. A pipe that a crew is at work on may be dry,
+// so it can't become a feed.
+pub fn Board.connect_bypass(edit self, network: Network, id: Str) {
+  bypass = @bypasses[id]
+  if bypass.stage is not :ordered { fail Refusal.wrong_stage }
+  dry = network.layout.dry_parts(@held())
+  if dry[network.pipe_parts[bypass.feed]] { fail Refusal.feed_dry }
+  @bypasses[id].stage = :connected
 }
 
 // Tells the crews to take the bypass away.

@@ -12,6 +12,7 @@ import ./state { database, State }
 pub fn add_routes(edit router: http.Router<Text>) {
   router.read("GET /bypasses", list)
   router.write("POST /bypasses", order)
+  router.write("POST /bypasses/:id/connect", connect)
   router.write("POST /bypasses/:id/release", release)
   router.write("POST /bypasses/:id/remove", remove)
 }
@@ -57,6 +58,16 @@ fn begin_step(state: State, edit tx: Tx, id: Str) {
   if not state.board.bypasses.has(id) { fail error.not_found() }
   tx.mark_response_secret()
   tx.allow_when_full()
+}
+
+fn connect(caller: SignedIn<Text>, request: Request, id: Str) -> Response {
+  claim before Board.connect_bypass(_, _, connected) { connected == id }
+
+  database.write(request, caller, (state, tx) => refusals.answering(() => {
+    begin_step(state, edit tx, id)
+    state.board.connect_bypass(state.network.value, id)
+    http.json_of(200, view(state, id))
+  }))
 }
 
 fn release(planner: Staff<Text>, request: Request, id: Str) -> Response {

@@ -726,7 +726,9 @@ test "a bypass is listed, oldest first, from its order until its removal" with s
     expect is_refused(take_step(planner, first, "release"), "wrong_stage")
     expect is_refused(order(planner, hospital, "west"), "has_bypass")
     expect take_step(ann, first, "remove").status() == 204
-    for step in ["release", "remove"] { expect take_step(planner, first, step).status() == 404 }
+    for step in ["connect", "release", "remove"] {
+      expect take_step(planner, first, step).status() == 404
+    }
 
     expect order(planner, hospital, "west").status() == 201
     listed = ann.get("/bypasses")
@@ -755,7 +757,7 @@ test "a bypass needs a building and another pipe, when it's ordered and while it
     no_lane.buildings.retain(building => building.pipe != "lane")
     no_hospital.buildings.remove(2)
     bypass = bypass_to(planner, "hospital", "lane")
-    for (caller, step) in [(planner, "release"), (ann, "remove")] {
+    for (caller, step) in [(ann, "connect"), (planner, "release"), (ann, "remove")] {
       for drawing in [no_lane, no_hospital] {
         expect is_refused(planner.put("/network", json.encode(drawing)), "bypass_listed")
       }
@@ -765,6 +767,72 @@ test "a bypass needs a building and another pipe, when it's ordered and while it
 
     for drawing in [no_lane, no_hospital] {
       expect planner.put("/network", json.encode(drawing)).status() == 204
+    }
+  })
+}
+
+test "a bypass isn't connected to a dry feed, and only a planner orders or releases one"
+    with scenarios {
+  with_server(() => {
+    (planner, ann, _) = set_up_readme_ring()
+    _ = job_on(ann, "west")
+    bypass = bypass_to(planner, hospital, "west")
+    expect is_refused(take_step(ann, bypass, "connect"), "feed_dry")
+    expect is_refused(order(planner, hospital, "west"), "has_bypass")
+    own_pipe = order(planner, hospital, "east")
+    expect own_pipe.status() == 400 and own_pipe.text_at("error") == "bad_bypass"
+    expect order(ann, hospital, "south").status() == 403
+    expect take_step(ann, bypass, "release").status() == 403
+
+    expect take_step(planner, bypass, "release").text_at("stage") == "released"
+    var drawing = readme_ring()
+    drawing.buildings.remove(2)
+    expect is_refused(planner.put("/network", json.encode(drawing)), "bypass_listed")
+    expect take_step(ann, bypass, "remove").status() == 204
+    expect planner.put("/network", json.encode(drawing)).status() == 204
+  })
+}
+
+test "a feed can't be claimed from when its bypass is connected until it's released"
+    with scenarios {
+  with_server(() => {
+    (planner, ann, _) = set_up_readme_ring()
+    bypass = bypass_to(planner, "Kita Court", "south")
+    expect ann.get("/plan?section=south").status() == 200
+    expect take_step(ann, bypass, "connect").text_at("stage") == "connected"
+    for step in ["connect", "remove"] {
+      expect is_refused(take_step(ann, bypass, step), "wrong_stage")
+    }
+
+    expect is_refused(ann.get("/plan?section=south"), "feeds_bypass")
+    west = ann.post("/jobs", "\{}")
+    expect west.text_at("section") == "west"
+
+    // With west, south's valves would cut off the hospital, but they aren't looked at.
+    expect is_refused(claim_section(ann, "south"), "feeds_bypass")
+    give_up(ann, "/jobs/{west.text_at("id")}", "V1 V2")
+    expect take_step(planner, bypass, "release").status() == 200
+    expect claim_section(ann, "south").status() == 201
+  })
+}
+
+test "of a claim on a feed and its bypass's connection at once, one is accepted" with scenarios {
+  with_server(() => {
+    (planner, ann, bo) = set_up_readme_ring()
+    bypass = bypass_to(planner, hospital, "south")
+    replies = simulate(only: [], () => {
+      tasks.map_index(2, i => if i == 0 {
+        claim_section(ann, "south")
+      } else {
+        take_step(bo, bypass, "connect")
+      })
+    })
+
+    (claimed, connected) = (replies[0], replies[1])
+    if claimed.status() == 201 {
+      expect is_refused(connected, "feed_dry")
+    } else {
+      expect is_refused(claimed, "feeds_bypass") and connected.status() == 200
     }
   })
 }
@@ -1028,6 +1096,7 @@ fn set_up_crew(name: Str) -> Customer {
   _ = job_on(crew, if name == access_test.names[0] { "west" } else { "north" })
 
   bypass = bypass_to(planner, "lane houses", "south")
+  expect take_step(crew, bypass, "connect").status() == 200
   expect take_step(planner, bypass, "release").status() == 200
   expect take_step(crew, bypass, "remove").status() == 204
   _ = bypass_to(planner, "hospital", if name == access_test.names[0] { "south" } else { "lane" })
