@@ -127,8 +127,8 @@ pub fn Board.job_on(self, pipe: Size) -> Text? {
   none
 }
 
-// What a plan needs to know about the valves. One survey serves for trying many pipes.
-type Survey { working: Set<Text>, held: Set<Text>, being_opened: Set<Text> }
+// What a plan needs to know about the valves and bypasses. One survey serves for trying many pipes.
+type Survey { working: Set<Text>, held: Set<Text>, being_opened: Set<Text>, bypasses: Bypasses }
 
 fn Board.survey(self, network: Network) -> Survey {
   claim result.is_of(self, network)
@@ -137,6 +137,7 @@ fn Board.survey(self, network: Network) -> Survey {
     working: network.valves.difference(@stuck),
     held: @held(),
     being_opened: @held_by((_, job) => job.stage is :reopening),
+    bypasses: @bypasses,
   }
 }
 
@@ -160,11 +161,11 @@ fn Survey.plan(self, network: Network, pipe: Size) -> Set<Text> {
   all = @held.union(boundary)
   prove every valves: Set<Text> {
     if (every valve in boundary { valves.has(valve) }) and @has_room_for(network, valves) {
-      supply.is_harmless(network, all)
+      supply.is_harmless(network, @bypasses, all)
     }
   }
 
-  if supply.harm(network, all) is some(harm) { fail Obstacle.harm(harm) }
+  if supply.harm(network, @bypasses, all) is some(harm) { fail Obstacle.harm(harm) }
   boundary
 }
 
@@ -199,10 +200,10 @@ fn Board.plan(self, survey: Survey, network: Network, pipe: Size) -> Set<Text> {
   spec all = survey.held.union(boundary)
   prove every shut: Set<Text> {
     if every valve in shut { @holds(valve) or boundary.has(valve) } {
-      supply.is_harmless(network, shut)
+      supply.is_harmless(network, @bypasses, shut)
     }
   } by {
-    supply.fewer_valves_do_no_more_harm(network, shut, all)
+    supply.fewer_valves_do_no_more_harm(network, @bypasses, shut, all)
   }
 
   boundary
@@ -266,11 +267,11 @@ pub fn Board.check_move(self, current: Network, next: Network) {
   if not @bypasses.all((_, bypass) => next.has_ends_of(bypass)) { fail Refusal.bypass_listed }
   if not @jobs.is_empty() and next.layout != current.layout { fail Refusal.jobs_active }
   held = @held()
-  if supply.harm(next, held) is some(harm) { fail Obstacle.harm(harm) }
+  if supply.harm(next, @bypasses, held) is some(harm) { fail Obstacle.harm(harm) }
   prove every shut: Set<Text> {
-    if every valve in shut { @holds(valve) } { supply.is_harmless(next, shut) }
+    if every valve in shut { @holds(valve) } { supply.is_harmless(next, @bypasses, shut) }
   } by {
-    supply.fewer_valves_do_no_more_harm(next, shut, held)
+    supply.fewer_valves_do_no_more_harm(next, @bypasses, shut, held)
   }
 }
 

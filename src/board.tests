@@ -83,7 +83,7 @@ test "a boundary may have 100 valves, and 100 jobs may be active" {
 test "200 bypasses may be listed, at any stage" {
   var board = Board()
   for i in 0..200 { board.order_bypass("{i}", "B{i}", "feed") }
-  board.release_bypass("0")
+  board.release_bypass(Network {}, "0")
   expect board.order_bypass("200", "B1", "feed") fails Refusal.has_bypass
   expect board.order_bypass("200", "B200", "feed") fails Refusal.too_many_bypasses
   board.remove_bypass("0")

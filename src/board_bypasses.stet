@@ -30,10 +30,13 @@ pub fn Board.connect_bypass(edit self, network: Network, id: Str) {
   @bypasses[id].stage = :connected
 }
 
-// Tells the crews to take the bypass away.
-pub fn Board.release_bypass(edit self, id: Str) {
+// Tells the crews to take the bypass away, unless the active jobs need it.
+pub fn Board.release_bypass(edit self, network: Network, id: Str) {
   if @bypasses[id].stage is :released { fail Refusal.wrong_stage }
-  @bypasses[id].stage = :released
+  var bypasses = @bypasses
+  bypasses[id].stage = :released
+  if supply.harm(network, bypasses, @held()) is some(harm) { fail Obstacle.harm(harm) }
+  @bypasses = bypasses
 }
 
 pub fn Board.remove_bypass(edit self, id: Str) {

@@ -17,7 +17,7 @@ pub spec fn Board.holds(self, valve: Text) -> Bool {
 // Rules 1 and 2. Whichever of the held valves are really shut, nobody is harmed.
 spec fn Board.keeps_supply(self, network: Network) -> Bool {
   every shut: Set<Text> {
-    if every valve in shut { @holds(valve) } { supply.is_harmless(network, shut) }
+    if every valve in shut { @holds(valve) } { supply.is_harmless(network, @bypasses, shut) }
   }
 }
 
@@ -397,16 +397,18 @@ spec fn Board.follows(self, earlier: Board) -> Bool {
 spec fn Survey.has_room_for(self, network: Network, valves: Set<Text>) -> Bool {
   (every valve in valves { not @being_opened.has(valve) }) and every shut: Set<Text> {
     if every valve in shut { @held.has(valve) or valves.has(valve) } {
-      supply.is_harmless(network, shut)
+      supply.is_harmless(network, @bypasses, shut)
     }
   }
 }
 
 spec fn Survey.is_of(self, board: Board, network: Network) -> Bool {
-  board.are_working(network, @working) and every valve: Text {
-    @held.has(valve) == board.holds(valve)
-      and @being_opened.has(valve) == board.is_being_opened(valve)
-  }
+  identical(@bypasses, board.bypasses)
+    and board.are_working(network, @working)
+    and every valve: Text {
+      @held.has(valve) == board.holds(valve)
+        and @being_opened.has(valve) == board.is_being_opened(valve)
+    }
 }
 
 // These are the nearest valves to the pipe that aren't stuck, and they isolate it.
@@ -476,7 +478,7 @@ spec fn Board.may_also_shut(self, network: Network, valves: Set<Text>) -> Bool {
   })
     and every shut: Set<Text> {
       if every valve in shut { @holds(valve) or valves.has(valve) } {
-        supply.is_harmless(network, shut)
+        supply.is_harmless(network, @bypasses, shut)
       }
     }
 }

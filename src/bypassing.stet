@@ -66,16 +66,17 @@ fn connect(caller: SignedIn<Text>, request: Request, id: Str) -> Response {
   database.write(request, caller, (state, tx) => refusals.answering(() => {
     begin_step(state, edit tx, id)
     state.board.connect_bypass(state.network.value, id)
+    state.board.widen_halted(state.network.value)
     http.json_of(200, view(state, id))
   }))
 }
 
 fn release(planner: Staff<Text>, request: Request, id: Str) -> Response {
-  claim before Board.release_bypass(_, released) { released == id }
+  claim before Board.release_bypass(_, _, released) { released == id }
 
   database.write(request, planner, (state, tx) => refusals.answering(() => {
     begin_step(state, edit tx, id)
-    state.board.release_bypass(id)
+    state.board.release_bypass(state.network.value, id)
     http.json_of(200, view(state, id))
   }))
 }

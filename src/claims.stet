@@ -7,7 +7,7 @@ import server/verbs { Verbs }
 import ./drawing { Name }
 import ./refusals { Explanation }
 import ./state { database, JobRecord, State }
-import ./views { JobView, Outage }
+import ./views { JobView, OutageView }
 
 pub fn add_routes(edit router: http.Router<Text>) {
   router.read("GET /plan", show_plan)
@@ -122,6 +122,6 @@ fn show_job(_: SignedIn<Text>, request: Request, id: Str) -> JobView {
   database.read(request, state => views.job(state, id))
 }
 
-fn show_outage(_: SignedIn<Text>, request: Request) -> Outage {
+fn show_outage(_: SignedIn<Text>, request: Request) -> OutageView {
   database.read(request, state => views.outage(state))
 }

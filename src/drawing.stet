@@ -1,5 +1,6 @@
 // The network as a planner writes it down, with everything called by its name.
 import json { Json }
+import ./bypass { Bypasses }
 
 pub type Name = Text where 1 <= it.size <= 64, "must have 1 to 64 bytes"
 pub type Households = Int where 0 <= it <= 100_000_000
@@ -53,12 +54,30 @@ pub spec fn Drawing.holds(self, shut: Set<Text>, area: Area, pipe: Text, end: Te
   }
 }
 
-pub spec fn Drawing.households_cut_off(self, shut: Set<Text>) -> Int {
-  @buildings.sum(building => if @is_cut_off(shut, building.pipe) { building.households } else { 0 })
+// A building has water if its own pipe does, or the feed of one of its connected bypasses.
+pub spec fn Drawing.is_without_water(
+  self,
+  bypasses: Bypasses,
+  shut: Set<Text>,
+  building: Building,
+) -> Bool {
+  @is_cut_off(shut, building.pipe) and every _, bypass in bypasses {
+    if bypass.building == building.id and bypass.stage is :connected {
+      @is_cut_off(shut, bypass.feed)
+    }
+  }
 }
 
-pub spec fn Drawing.is_harmless(self, shut: Set<Text>) -> Bool {
+pub spec fn Drawing.households_cut_off(self, bypasses: Bypasses, shut: Set<Text>) -> Int {
+  @buildings.sum(building => if @is_without_water(bypasses, shut, building) {
+    building.households
+  } else {
+    0
+  })
+}
+
+pub spec fn Drawing.is_harmless(self, bypasses: Bypasses, shut: Set<Text>) -> Bool {
   (every building in @buildings {
-    if building.protected { not @is_cut_off(shut, building.pipe) }
-  }) and @households_cut_off(shut) <= @household_limit
+    if building.protected { not @is_without_water(bypasses, shut, building) }
+  }) and @households_cut_off(bypasses, shut) <= @household_limit
 }

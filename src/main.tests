@@ -837,6 +837,135 @@ test "of a claim on a feed and its bypass's connection at once, one is accepted"
   })
 }
 
+// Orders a bypass and connects it, and returns its path.
+fn connected_bypass(planner: TestClient, building: Str, feed: Str) -> Text {
+  bypass = bypass_to(planner, building, feed)
+  expect take_step(planner, bypass, "connect").text_at("stage") == "connected"
+  bypass
+}
+
+const nobody = `{"households":0,"buildings":[]}`
+
+test "a hospital's main is renewed on a bypass, which stays until the water is back"
+    with scenarios {
+  with_server(() => {
+    (planner, ann, _) = set_up_readme_ring()
+    expect claim_section(ann, "east").json_at("buildings") == `["中央病院"]`
+    bypass = bypass_to(planner, hospital, "south")
+    expect is_refused(claim_section(ann, "east"), "protected_building")
+    expect is_refused(ann.get("/plan?section=east"), "protected_building")
+
+    expect take_step(ann, bypass, "connect").text_at("stage") == "connected"
+    expect is_refused(claim_section(ann, "south"), "feeds_bypass")
+    granted = ann.post("/jobs", "\{}")
+    expect granted.text_at("section") == "east" and granted.json_at("to_shut") == `["V3","V4"]`
+    expect granted.json_at("loses_water") == nobody
+    job = "/jobs/{granted.text_at("id")}"
+    for _ in 0..2 {
+      expect ann.get("/outage").body == `{"households":0,"buildings":[],"on_bypass":["中央病院"]}`
+      expect ann.get(job).body == granted.body
+      expect ann.get("/bypasses").text_at("bypasses.0.stage") == "connected"
+      expect is_refused(claim_section(ann, "south"), "feeds_bypass")
+      kill()
+      start([])
+    }
+
+    expect take_step(planner, bypass, "release").json_at("buildings") == `["中央病院"]`
+    expect is_refused(take_step(ann, bypass, "remove"), "wrong_stage")
+    shut_and_dig(ann, job, "V3 V4")
+    expect ann.post("{job}/finish", renewed).status() == 200
+    expect is_refused(take_step(planner, bypass, "release"), "protected_building")
+    open_valves(ann, job, "V3")
+    expect take_step(planner, bypass, "release").text_at("stage") == "released"
+    expect is_refused(take_step(ann, bypass, "connect"), "wrong_stage")
+    expect take_step(ann, bypass, "remove").status() == 204
+    expect ann.get("/bypasses").body == `{"bypasses":[]}`
+    expect take_step(ann, bypass, "remove").status() == 404
+  })
+}
+
+test "a bypass counts only while its feed has water, and a second one frees a halted job"
+    with scenarios {
+  with_server(() => {
+    (planner, ann, bo) = set_up_readme_ring()
+    from_north = connected_bypass(planner, hospital, "north")
+    job = job_on(ann, "east")
+    expect is_refused(claim_section(bo, "west"), "protected_building")
+    shut_and_dig(ann, job, "V3 V4")
+    expect report(ann, job, "stuck", "V3").text_at("result") == "halted"
+    from_south = bypass_to(planner, hospital, "south")
+    expect is_halted(ann, job)
+
+    expect take_step(bo, from_south, "connect").status() == 200
+    expect has_to_shut(ann, job, "V2")
+    expect ann.get("/outage").body
+      == `{"households":20,"buildings":["Kita Court"],"on_bypass":["中央病院"]}`
+    expect is_refused(take_step(planner, from_south, "release"), "protected_building")
+    expect take_step(planner, from_north, "release").status() == 200
+  })
+}
+
+test "a bypass keeps its building's households out of the count" with scenarios {
+  with_server(() => {
+    (planner, ann, _) = set_up_readme_ring(30)
+    refused = claim_section(ann, "south")
+    expect is_refused(refused, "too_many_households") and refused.int_at("households") == 40
+    bypass = connected_bypass(planner, "Minami Tower", "west")
+    expect claim_section(ann, "south").json_at("loses_water") == nobody
+    needed = take_step(planner, bypass, "release")
+    expect is_refused(needed, "too_many_households") and needed.int_at("households") == 40
+
+    expect planner.put("/network", json.encode(readme_ring(40))).status() == 204
+    expect take_step(planner, bypass, "release").status() == 200
+    expect ann.get("/outage").body
+      == `{"households":40,"buildings":["Minami Tower"],"on_bypass":[]}`
+  })
+}
+
+test "a bypass follows its building and its feed into a network that's in another order"
+    with scenarios {
+  with_server(() => {
+    (planner, ann, _) = set_up_readme_ring()
+    _ = connected_bypass(planner, hospital, "south")
+    var drawing = readme_ring()
+    drawing.pipes.reverse()
+    drawing.buildings.reverse()
+    expect planner.put("/network", json.encode(drawing)).status() == 204
+    expect is_refused(claim_section(ann, "south"), "feeds_bypass")
+    expect claim_section(ann, "east").status() == 201
+    expect ann.get("/outage").json_at("on_bypass") == `["中央病院"]`
+  })
+}
+
+test "of a claim and the release of the bypass that it needs, one is accepted" with scenarios {
+  with_server(() => {
+    (planner, ann, _) = set_up_readme_ring()
+    bypass = connected_bypass(planner, hospital, "south")
+    statuses = simulate(only: [], () => {
+      tasks.map_index(2, i => if i == 0 {
+        claim_section(ann, "east").status()
+      } else {
+        take_step(planner, bypass, "release").status()
+      })
+    })
+
+    expect statuses == [201, 409] or statuses == [409, 200]
+  })
+}
+
+test "of two bypasses that are released at once, the job keeps one" with scenarios {
+  with_server(() => {
+    (planner, ann, _) = set_up_readme_ring()
+    bypasses = ["north", "south"].map(feed => connected_bypass(planner, hospital, feed))
+    _ = job_on(ann, "east")
+    statuses = simulate(only: [], () => {
+      tasks.map_index(2, i => take_step(planner, bypasses[i], "release").status())
+    })
+
+    expect statuses.sorted() == [200, 409]
+  })
+}
+
 // Restarts the server as an operator would to add a planner, and logs in as that one.
 fn add_planner(name: Str) -> TestClient {
   start(["PLANNER_NAME={name}", "PLANNER_PASSWORD={name} password"])

@@ -181,7 +181,7 @@ fn Town.expect_no_harm(self) {
 
   held = @board.held()
   expect held.has_all(@really_shut)
-  expect supply.dry_taps(@network, held).map(tap => tap.building)
+  expect supply.dry_taps(@network, @board.bypasses, held).map(tap => tap.building)
     == dry_buildings(@drawing, held).map(building => Text(building.id))
 }
 
@@ -204,7 +204,7 @@ fn Town.expect_right_losses(self, id: Str) {
     if other_id != id { others.add_all(other.held) }
   }
 
-  expect supply.losses(@network, own, others).map(tap => tap.building)
+  expect supply.losses(@network, @board.bypasses, own, others).map(tap => tap.building)
     == plain.losses(@drawing, own, others).map(building => Text(building.id))
 }
 

@@ -21,9 +21,9 @@ pub proof fn a_new_state_is_sound() { claim State {}.is_sound() }
 pub proof fn nobody_is_harmed(state: State, shut: Set<Text>) {
   require state.is_sound()
   require every valve in shut { state.board.holds(valve) }
-  claim state.drawing.is_harmless(shut)
+  claim state.drawing.is_harmless(state.board.bypasses, shut)
 
-  supply.harms_as_drawn(state.network.value, state.drawing.value, shut)
+  supply.harms_as_drawn(state.network.value, state.drawing.value, state.board.bypasses, shut)
 }
 
 // Until a job reopens, its boundary isolates the section that it was claimed for, as that's drawn.

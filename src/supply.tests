@@ -2,7 +2,9 @@ import ./samples { ring }
 
 fn valves(names: Str) -> Set<Text> { Set.of(names.words().map(name => Text(name))) }
 
-fn harm_on_ring(limit: Int, shut: Str) -> Harm? { harm(Network.of(ring(limit)), valves(shut)) }
+fn harm_on_ring(limit: Int, shut: Str) -> Harm? {
+  harm(Network.of(ring(limit)), Map(), valves(shut))
+}
 
 test "the limit may be reached but not passed" {
   expect harm_on_ring(20, "north-A north-B") is none
@@ -17,7 +19,7 @@ test "closures that are harmless apart can cut off the hospital together" {
 }
 
 fn lost(own: Str, others: Str) -> List<Text> {
-  losses(Network.of(ring()), valves(own), valves(others)).map(tap => tap.building)
+  losses(Network.of(ring()), Map(), valves(own), valves(others)).map(tap => tap.building)
 }
 
 test "a job's losses include what it only cuts off together with the others" {

@@ -18,16 +18,27 @@ fn outage_of(taps: [Tap]) -> Outage {
   }
 }
 
-// Everyone who may be without water, because of all the jobs together.
-pub fn outage(state: State) -> Outage {
-  outage_of(supply.dry_taps(state.network.value, state.board.held()))
+pub data OutageView { households: Int, buildings: List<Text>, on_bypass: List<Text> }
+pub OutageView is Json
+
+// Everyone who may be without water, because of all the jobs together, and those whom a bypass
+// spares.
+pub fn outage(state: State) -> OutageView {
+  held = state.board.held()
+  dry = outage_of(supply.dry_taps(state.network.value, state.board.bypasses, held))
+  spared = supply.taps_on_bypass(state.network.value, state.board.bypasses, held)
+  OutageView {
+    households: dry.households,
+    buildings: dry.buildings,
+    on_bypass: spared.map(tap => tap.building),
+  }
 }
 
 pub data PlanView { section: Text, boundary: List<Text>, loses_water: Outage }
 pub PlanView is Json
 
 pub fn plan(state: State, section: Str, boundary: Set<Text>) -> PlanView {
-  losses = supply.losses(state.network.value, boundary, state.board.held())
+  losses = supply.losses(state.network.value, state.board.bypasses, boundary, state.board.held())
   PlanView { section, boundary: in_order(boundary), loses_water: outage_of(losses) }
 }
 
@@ -95,7 +106,8 @@ pub fn job(state: State, id: Str) -> JobView {
   var view = job_in_brief(state, id)
   if state.board.jobs.get(id) is some(active) {
     others = state.board.held_by((other_id, _) => other_id != id)
-    view.loses_water = outage_of(supply.losses(state.network.value, active.held, others))
+    losses = supply.losses(state.network.value, state.board.bypasses, active.held, others)
+    view.loses_water = outage_of(losses)
   }
 
   view
