@@ -43,3 +43,16 @@ pub fn Board.remove_bypass(edit self, id: Str) {
   if @bypasses[id].stage is not :released { fail Refusal.wrong_stage }
   @bypasses.swap_remove(id)
 }
+
+// The board as it would be with every ordered bypass connected, which is only for showing a plan.
+// The halted jobs would get their room before any claim could.
+pub fn Board.with_ordered_connected(self, network: Network) -> Board {
+  var board = self
+  if not @bypasses.any((_, bypass) => bypass.stage is :ordered) { return board }
+  for _, edit bypass in board.bypasses {
+    if bypass.stage is :ordered { bypass.stage = :connected }
+  }
+
+  board.widen_halted(network)
+  board
+}

@@ -26,13 +26,19 @@ fn listed_pipe(state: State, section: Str) -> Size {
   state.network.pipe_parts[section]
 }
 
-data WantedPlan is http.Query { section: Name }
+data WantedPlan is http.Query { section: Name, with_ordered: Bool = false }
 
-// Shows what a claim would get now, and saves nothing.
+// Shows what a claim would get now, or once the ordered bypasses are connected, and saves nothing.
 fn show_plan(_: SignedIn<Text>, request: Request, wanted: WantedPlan) -> Response {
   database.read(request, state => refusals.answering(() => {
-    boundary = state.board.plan_new_job(state.network.value, listed_pipe(state, wanted.section))
-    http.json_of(200, views.plan(state, wanted.section, boundary))
+    (network, pipe) = (state.network.value, listed_pipe(state, wanted.section))
+    board = if wanted.with_ordered {
+      state.board.with_ordered_connected(network)
+    } else {
+      state.board
+    }
+
+    http.json_of(200, views.plan(network, board, wanted.section, board.plan_new_job(network, pipe)))
   }))
 }
 

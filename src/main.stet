@@ -28,6 +28,9 @@ claim never uses Board.connect_bypass except [bypassing.connect]
 claim never uses Board.release_bypass except [bypassing.release]
 claim never uses Board.remove_bypass except [bypassing.remove]
 
+// A claim never counts an ordered bypass.
+claim never uses Board.with_ordered_connected except [claims.show_plan]
+
 // This permission covers every account, so it's kept to the route that checks for itself.
 claim never uses members.allowed_by_app except [accounts.remove_planner]
 

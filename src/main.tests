@@ -852,8 +852,13 @@ test "a hospital's main is renewed on a bypass, which stays until the water is b
     (planner, ann, _) = set_up_readme_ring()
     expect claim_section(ann, "east").json_at("buildings") == `["中央病院"]`
     bypass = bypass_to(planner, hospital, "south")
+    plan = ann.get("/plan?section=east&with_ordered=true")
+    expect plan.json_at("boundary") == `["V3","V4"]` and plan.json_at("loses_water") == nobody
+    expect is_refused(ann.get("/plan?section=south&with_ordered=true"), "feeds_bypass")
     expect is_refused(claim_section(ann, "east"), "protected_building")
-    expect is_refused(ann.get("/plan?section=east"), "protected_building")
+    for query in ["", "&with_ordered=false"] {
+      expect is_refused(ann.get("/plan?section=east{query}"), "protected_building")
+    }
 
     expect take_step(ann, bypass, "connect").text_at("stage") == "connected"
     expect is_refused(claim_section(ann, "south"), "feeds_bypass")
@@ -963,6 +968,26 @@ test "of two bypasses that are released at once, the job keeps one" with scenari
     })
 
     expect statuses.sorted() == [200, 409]
+  })
+}
+
+test "a plan with the ordered bypasses is the one that connecting them would give" with scenarios {
+  with_server(() => {
+    (planner, ann, _, cy) = set_up_branches()
+    a2 = job_on(ann, "a2")
+    _ = job_on(cy, "c")
+    halt(ann, a2, "VA2")
+    expect take_step(planner, bypass_to(planner, "b2 flats", "b1"), "release").status() == 200
+
+    // There's room for b2 now, but with this bypass Ann's wider plan would fit, and take it.
+    bypass = bypass_to(planner, "a2 flats", "b1")
+    expect ann.get("/plan?section=b2").status() == 200
+    planned = ann.get("/plan?section=b2&with_ordered=true")
+    expect is_refused(planned, "too_many_households") and planned.int_at("households") == 50
+    expect is_halted(ann, a2) and ann.get("/bypasses").text_at("bypasses.1.stage") == "ordered"
+
+    expect take_step(ann, bypass, "connect").status() == 200
+    expect has_to_shut(ann, a2, "VA1") and ann.get("/plan?section=b2").body == planned.body
   })
 }
 

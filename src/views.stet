@@ -4,7 +4,7 @@ part view_rules
 import error
 import json { Json }
 import ./board { Board, Job }
-import ./network { Tap }
+import ./network { Network, Tap }
 import ./state { isolates_its_section, Outcome, State }
 import ./supply
 
@@ -37,8 +37,8 @@ pub fn outage(state: State) -> OutageView {
 pub data PlanView { section: Text, boundary: List<Text>, loses_water: Outage }
 pub PlanView is Json
 
-pub fn plan(state: State, section: Str, boundary: Set<Text>) -> PlanView {
-  losses = supply.losses(state.network.value, state.board.bypasses, boundary, state.board.held())
+pub fn plan(network: Network, board: Board, section: Str, boundary: Set<Text>) -> PlanView {
+  losses = supply.losses(network, board.bypasses, boundary, board.held())
   PlanView { section, boundary: in_order(boundary), loses_water: outage_of(losses) }
 }
 
