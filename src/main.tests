@@ -1214,14 +1214,15 @@ test "in any town, every reply is the rulebook's, and crews that follow them har
 test "the rulebook's days do reach every stage, result and refusal but the quotas" with scenarios {
   set_time_limit(120s)
   var seen = Set<Text>()
-  for seed in 0..12 { seen.add_all(play_workday(u64(seed))) }
+  for seed in 0..24 { seen.add_all(play_workday(u64(seed))) }
   wanted: List<Text> = [
     "closing", "halted", "digging", "reopening", "reporter widened", "reporter postponed",
     "reporter halted", "reporter recorded", "other closing", "other halted", "room given",
     "no_isolation", "valve_being_opened", "protected_building", "too_many_households", "no_work",
     "not_found", "not_your_job", "section_taken", "jobs_active", "job_over", "not_on_boundary",
     "valve_stuck", "valves_unconfirmed", "never_cleared", "was_cleared", "not_released",
-    "not_stuck",
+    "not_stuck", "bad_bypass", "has_bypass", "feed_dry", "wrong_stage", "feeds_bypass",
+    "bypass_listed", "bypass needed", "on bypass",
   ]
 
   expect wanted.filter(it => not seen.has(it)) == []

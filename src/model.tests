@@ -4,7 +4,7 @@ import random { Rng }
 import ./board { Board, Job, Obstacle, Refusal }
 import ./drawing { Drawing }
 import ./network { Network }
-import ./plain { dry_buildings, is_acceptable, random_town, Reason, Valves, wet }
+import ./plain { dry_buildings, Hose, is_acceptable, random_town, Reason, Valves, wet }
 import ./refusals { Explanation }
 import ./supply
 
@@ -14,6 +14,7 @@ data Tally {
   others_widened: Int = 0,
   others_halted: Int = 0,
   given_room: Int = 0,
+  freed_by_a_bypass: Int = 0,
 }
 
 type Town {
@@ -23,6 +24,7 @@ type Town {
   really_shut: Set<Text> = Set(),
   said_shut: Set<Text> = Set(),  // Confirmed by some crew, and neither stuck nor released since.
   stuck: Set<Text> = Set(),
+  hoses: List<Hose> = [],
   tally: Tally = Tally {},
 }
 
@@ -43,13 +45,17 @@ fn reason_for(obstacle: Obstacle) -> Reason {
 
 fn Town.ask_for(edit self, id: Str, pipe: Size) {
   is_taken = @board.jobs.any((_, job) => job.pipe == pipe)
-  verdict = plain.judge(@drawing, @valves(), "P{pipe}")
+  verdict = plain.judge(@drawing, @hoses, @valves(), "P{pipe}")
   expected = if is_taken or not verdict.reasons.is_empty() { none } else { some(verdict.boundary) }
   expect (@board.first_available(@network, [pipe]) is none) == (expected is none)
   @board.grant(@network, id, pipe) catch e {
     match e {
       Obstacle(obstacle) => expect not is_taken and verdict.reasons.has(reason_for(obstacle))
-      Refusal(refusal) => expect is_taken and refusal == :section_taken
+      Refusal(refusal) => expect if is_taken {
+        refusal == :section_taken
+      } else {
+        verdict.reasons == [Reason { error: refusal.name }]
+      }
     }
   }
 
@@ -62,7 +68,7 @@ fn Town.find_stuck(edit self, id: Str, valve: Str) {
   @stuck.add(valve)
   @said_shut.swap_remove(valve)
   valves = @valves()
-  verdict = plain.judge(@drawing, valves, "P{job.pipe}")
+  verdict = plain.judge(@drawing, @hoses, valves, "P{job.pipe}")
   fallback = @board.report_stuck(@network, id, valve)
   match fallback {
     :widened => expect verdict.reasons.is_empty() and verdict.boundary == @board.jobs[id].boundary
@@ -109,7 +115,7 @@ fn Town.find_stuck_while_opening(edit self, id: Str, valve: Str) {
 fn Town.after_report(self, take job: Job, valve: Str, valves: Valves) -> Job {
   job.confirmed.swap_remove(valve)
   if not job.boundary.has(valve) { return job }
-  verdict = plain.judge(@drawing, valves, "P{job.pipe}")
+  verdict = plain.judge(@drawing, @hoses, valves, "P{job.pipe}")
   if not verdict.reasons.is_empty() { return Job { ..job, stage: :closing } }
   Job { ..job, stage: :closing, boundary: verdict.boundary, held: job.held.union(verdict.boundary) }
 }
@@ -121,7 +127,7 @@ fn Town.give_room(edit self) {
     for id in jobs.keys().sorted() {
       edit job = jobs[id]
       if job.was_cleared != may_be_cut or not job.boundary.any(it => @stuck.has(it)) { continue }
-      verdict = plain.judge(@drawing, valves, "P{job.pipe}")
+      verdict = plain.judge(@drawing, @hoses, valves, "P{job.pipe}")
       if verdict.reasons.is_empty() {
         job.boundary = verdict.boundary
         job.held.add_all(verdict.boundary)
@@ -173,16 +179,52 @@ fn Town.repair(edit self, edit rng: Rng) {
   @board.mark_repaired(valve)
 }
 
+// Takes the bypass away if it's there and isn't needed. Otherwise lays it, if its feed has water.
+fn Town.lay_or_lift(edit self, hose: Hose) {
+  (id, held) = ("{hose.building} from {hose.feed}", @valves().held)
+  if @hoses.has(hose) {
+    others = @hoses.filter(it => it != hose)
+    reasons = plain.harms(@drawing, others, held)
+    @board.release_bypass(@network, id) catch Obstacle(obstacle) {
+      expect reasons.has(reason_for(obstacle))
+      return
+    }
+
+    expect reasons.is_empty()
+    @hoses = others
+    return @board.remove_bypass(id)
+  }
+
+  if not @board.bypasses.has(id) { @board.order_bypass(id, hose.building, hose.feed) }
+  if not wet(@drawing, held).has(hose.feed) {
+    expect @board.connect_bypass(@network, id) fails :feed_dry
+    return
+  }
+
+  @board.connect_bypass(@network, id)
+  @hoses.push(hose)
+  earlier = @tally.given_room
+  @give_room()
+  @tally.freed_by_a_bypass += @tally.given_room - earlier
+}
+
+fn Town.any_hose(self, edit rng: Rng) -> Hose {
+  if not @hoses.is_empty() and rng.below(3) < @hoses.size { return @hoses[rng.below(@hoses.size)] }
+  count = @drawing.pipes.size
+  own = rng.below(count)
+  Hose { building: "B{own}", feed: "P{(own + 1 + rng.below(count - 1)) % count}" }
+}
+
 fn Town.expect_no_harm(self) {
   // A stuck valve may stop the supply, and yet let enough through to flood a trench.
-  expect is_acceptable(@drawing, @really_shut)
+  expect is_acceptable(@drawing, @hoses, @really_shut)
   flooded = wet(@drawing, @really_shut.difference(@stuck))
   expect @board.jobs.all((_, job) => job.stage is not :digging or not flooded.has("P{job.pipe}"))
 
   held = @board.held()
   expect held.has_all(@really_shut)
   expect supply.dry_taps(@network, @board.bypasses, held).map(tap => tap.building)
-    == dry_buildings(@drawing, held).map(building => Text(building.id))
+    == dry_buildings(@drawing, @hoses, held).map(building => Text(building.id))
 }
 
 // Whether or not a crew is still cleared, no valve that's just been released lets water reach its
@@ -205,7 +247,7 @@ fn Town.expect_right_losses(self, id: Str) {
   }
 
   expect supply.losses(@network, @board.bypasses, own, others).map(tap => tap.building)
-    == plain.losses(@drawing, own, others).map(building => Text(building.id))
+    == plain.losses(@drawing, @hoses, own, others).map(building => Text(building.id))
 }
 
 // Plays out a day.
@@ -213,10 +255,12 @@ fn play(seed: u64) -> Tally {
   var rng = random.new(seed)
   drawing = random_town(edit rng)
   var town = Town { drawing, network: Network.of(drawing) }
-  for step in 0..200 {
-    choice = rng.below(20)
+  for step in 0..230 {
+    choice = rng.below(23)
     if choice == 0 {
       town.repair(edit rng)
+    } else if choice >= 20 {
+      town.lay_or_lift(town.any_hose(edit rng))
     } else if choice < 4 or town.board.jobs.is_empty() {
       town.ask_for("job {step.zero_pad(3)}", rng.below(drawing.pipes.size))
     } else {
@@ -247,4 +291,5 @@ test "the model's days do reach several crews digging at once, and other jobs be
   expect days.count(day => day.others_widened > 0) >= 3
   expect days.count(day => day.others_halted > 0) >= 3
   expect days.count(day => day.given_room > 0) >= 3
+  expect days.count(day => day.freed_by_a_bypass > 0) >= 1
 }

@@ -49,21 +49,29 @@ pub fn wet(town: Drawing, shut: Set<Text>) -> Set<Text> {
   spread(town, town.sources.map(source => Text(source)), shut)
 }
 
-pub fn dry_buildings(town: Drawing, shut: Set<Text>) -> List<Building> {
-  supplied = wet(town, shut)
-  town.buildings.filter(building => not supplied.has(building.pipe))
+// A bypass that's connected.
+pub data Hose { building: Text, feed: Text }
+
+fn has_water(building: Building, hoses: [Hose], wet_pipes: Set<Text>) -> Bool {
+  wet_pipes.has(building.pipe)
+    or hoses.any(it => it.building == building.id and wet_pipes.has(it.feed))
 }
 
-pub fn is_acceptable(town: Drawing, shut: Set<Text>) -> Bool {
-  dry = dry_buildings(town, shut)
+pub fn dry_buildings(town: Drawing, hoses: [Hose], shut: Set<Text>) -> List<Building> {
+  supplied = wet(town, shut)
+  town.buildings.filter(building => not has_water(building, hoses, supplied))
+}
+
+pub fn is_acceptable(town: Drawing, hoses: [Hose], shut: Set<Text>) -> Bool {
+  dry = dry_buildings(town, hoses, shut)
   not dry.any(it => it.protected) and dry.sum(it => Int(it.households)) <= town.household_limit
 }
 
 // A job answers for those that it would cut off alone, and those that would have water without it.
-pub fn losses(town: Drawing, own: Set<Text>, others: Set<Text>) -> List<Building> {
+pub fn losses(town: Drawing, hoses: [Hose], own: Set<Text>, others: Set<Text>) -> List<Building> {
   (wet_if_alone, wet_without_it) = (wet(town, own), wet(town, others))
-  dry_buildings(town, own.union(others))
-    .filter(building => not wet_if_alone.has(building.pipe) or wet_without_it.has(building.pipe))
+  dry_buildings(town, hoses, own.union(others))
+    .filter(it => not has_water(it, hoses, wet_if_alone) or has_water(it, hoses, wet_without_it))
 }
 
 // The freed valves that pass to the job on a cut pipe, since opening them all would flood it.
@@ -91,8 +99,8 @@ pub data Valves { held: Set<Text>, being_opened: Set<Text>, stuck: Set<Text> }
 // The nearest working valves around a pipe, and every true reason for refusing to shut them.
 pub data Verdict { boundary: Set<Text>, reasons: List<Reason> }
 
-pub fn harms(town: Drawing, shut: Set<Text>) -> List<Reason> {
-  dry = dry_buildings(town, shut)
+pub fn harms(town: Drawing, hoses: [Hose], shut: Set<Text>) -> List<Reason> {
+  dry = dry_buildings(town, hoses, shut)
   buildings = dry.filter(it => it.protected).map(it => Text(it.id))
   var reasons = List<Reason>()
   if buildings.first() is some(building) {
@@ -107,7 +115,11 @@ pub fn harms(town: Drawing, shut: Set<Text>) -> List<Reason> {
   reasons
 }
 
-pub fn judge(town: Drawing, valves: Valves, pipe: Str) -> Verdict {
+pub fn judge(town: Drawing, hoses: [Hose], valves: Valves, pipe: Str) -> Verdict {
+  if hoses.any(it => it.feed == pipe) {
+    return Verdict { boundary: Set(), reasons: [Reason { error: "feeds_bypass" }] }
+  }
+
   working = town.valves.filter(valve => not valves.stuck.has(valve.id))
   zone = spread(town, [Text(pipe)], Set.of(working.map(valve => Text(valve.id))))
   if town.sources.any(source => zone.has(source)) {
@@ -118,5 +130,5 @@ pub fn judge(town: Drawing, valves: Valves, pipe: Str) -> Verdict {
     Set.of(working.filter(it => zone.has(it.pipe) != zone.has(it.at)).map(it => Text(it.id)))
   clashes = boundary.intersection(valves.being_opened)
     .map(valve => Reason { error: "valve_being_opened", valve })
-  Verdict { boundary, reasons: clashes + harms(town, valves.held.union(boundary)) }
+  Verdict { boundary, reasons: clashes + harms(town, hoses, valves.held.union(boundary)) }
 }

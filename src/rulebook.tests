@@ -2,9 +2,11 @@
 // the board. Each step returns every true reason for refusing it, and is taken if there's none.
 import json { Json }
 import ./drawing { Building, Drawing }
-import ./plain { Reason, Valves, Verdict }
+import ./plain { Hose, Reason, Valves, Verdict }
 
 pub data Outage is Json { households: Int, buildings: List<Text> }
+
+pub data WholeOutage is Json { households: Int, buildings: List<Text>, on_bypass: List<Text> }
 
 fn outage_of(buildings: [Building]) -> Outage {
   Outage {
@@ -40,12 +42,15 @@ pub data Entry {
   outcome: Text? = none,
 }
 
+pub data Bypass is Json { id: Text, building: Text, feed: Text, stage: Text }
+
 pub data Rulebook {
   town: Drawing,
   sections: List<Text> = [],
   stuck: Set<Text> = Set(),
   said_shut: Set<Text> = Set(),  // Confirmed by some crew, and neither stuck nor released since.
   jobs: List<Entry> = [],  // Every job that there has been. The steps name one by its position.
+  bypasses: List<Bypass> = [],  // Those that are listed, oldest first.
   times_room_given: Int = 0,
 }
 
@@ -61,9 +66,15 @@ fn Rulebook.held_by(self, is_wanted: fn(Entry) -> Bool) -> Set<Text> {
 
 fn Rulebook.held(self) -> Set<Text> { @held_by(_ => true) }
 
+pub fn Rulebook.hoses(self) -> List<Hose> {
+  @bypasses
+    .filter(it => it.stage == "connected")
+    .map(it => Hose { building: it.building, feed: it.feed })
+}
+
 fn Rulebook.judge(self, section: Str) -> Verdict {
   being_opened = @held_by(job => job.outcome is not none)
-  plain.judge(@town, Valves { held: @held(), being_opened, stuck: @stuck }, section)
+  plain.judge(@town, @hoses(), Valves { held: @held(), being_opened, stuck: @stuck }, section)
 }
 
 pub fn Rulebook.job_on(self, section: Str) -> Text? {
@@ -81,10 +92,15 @@ pub fn Rulebook.plan(self, section: Str) -> Verdict {
   verdict
 }
 
-pub fn Rulebook.outage(self) -> Outage { outage_of(plain.dry_buildings(@town, @held())) }
+pub fn Rulebook.outage(self) -> WholeOutage {
+  dry = outage_of(plain.dry_buildings(@town, @hoses(), @held()))
+  on_dry_pipes = outage_of(plain.dry_buildings(@town, [], @held())).buildings
+  on_bypass = on_dry_pipes.filter(building => not dry.buildings.has(building))
+  WholeOutage { households: dry.households, buildings: dry.buildings, on_bypass }
+}
 
 pub fn Rulebook.losses(self, id: Str, own: Set<Text>) -> Outage {
-  outage_of(plain.losses(@town, own, @held_by(job => job.id != id)))
+  outage_of(plain.losses(@town, @hoses(), own, @held_by(job => job.id != id)))
 }
 
 // A job as it's shown in a list.
@@ -257,10 +273,56 @@ pub fn Rulebook.repair(edit self, valve: Str) -> List<Reason> {
 
 // The new drawing has the same pipes and sources.
 pub fn Rulebook.redraw(edit self, town: Drawing) -> List<Reason> {
+  if not @bypasses.all(bypass => town.buildings.any(it => it.id == bypass.building)) {
+    return refused("bypass_listed")
+  }
+
   if not @active().is_empty() and town.valves != @town.valves { return refused("jobs_active") }
-  reasons = plain.harms(town, @held())
+  reasons = plain.harms(town, @hoses(), @held())
   if not reasons.is_empty() { return reasons }
   @town = town
   @give_room()
   []
+}
+
+pub fn Rulebook.check_order(self, building: Str, feed: Str) -> List<Reason> {
+  is_good = @town.buildings.any(it => it.id == building and it.pipe != feed)
+    and @town.pipes.any(it => it.id == feed)
+  if not is_good { return refused("bad_bypass") }
+  if @bypasses.any(it => it.building == building and it.feed == feed) {
+    refused("has_bypass")
+  } else {
+    []
+  }
+}
+
+pub fn Rulebook.connect(edit self, at: Size) -> List<Reason> {
+  if @bypasses[at].stage != "ordered" { return refused("wrong_stage") }
+  if not plain.wet(@town, @held()).has(@bypasses[at].feed) { return refused("feed_dry") }
+  @bypasses[at].stage = "connected"
+  @give_room()
+  []
+}
+
+pub fn Rulebook.release(edit self, at: Size) -> List<Reason> {
+  bypass = copy @bypasses[at]
+  if bypass.stage == "released" { return refused("wrong_stage") }
+  others = @hoses().filter(it => it != Hose { building: bypass.building, feed: bypass.feed })
+  reasons = plain.harms(@town, others, @held())
+  if reasons.is_empty() { @bypasses[at].stage = "released" }
+  reasons
+}
+
+pub fn Rulebook.remove(edit self, at: Size) -> List<Reason> {
+  if @bypasses[at].stage != "released" { return refused("wrong_stage") }
+  @bypasses.remove(at)
+  []
+}
+
+pub fn Rulebook.connect_all_ordered(edit self) {
+  for edit bypass in @bypasses {
+    if bypass.stage == "ordered" { bypass.stage = "connected" }
+  }
+
+  @give_room()
 }

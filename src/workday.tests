@@ -5,8 +5,8 @@ import json { Json }
 import random { Rng }
 import server/scenarios { Reply, TestClient, kill, start }
 import ./drawing { Drawing }
-import ./plain { Reason }
-import ./rulebook { Entry, Outage, refused, Rulebook, Sheet }
+import ./plain { Hose, Reason }
+import ./rulebook { Bypass, Entry, Outage, refused, Rulebook, Sheet, WholeOutage }
 
 data Sheets is Json { jobs: List<Sheet> }
 data Plan is Json { section: Text, boundary: List<Text>, loses_water: Outage }
@@ -14,6 +14,7 @@ data StuckReply is Json { result: Text, obstacle: Reason?, job: Sheet }
 data Listed is Json { section: Text, job: Text? }
 data Sections is Json { sections: List<Listed> }
 data StuckValves is Json { valves: List<Text> }
+data Bypasses is Json { bypasses: List<Bypass> }
 
 type Day {
   rng: Rng,
@@ -46,6 +47,7 @@ fn Day.is_accepted(edit self, reply: Reply, reasons: [Reason]) -> Bool {
   reason = json.decode<Reason>(reply.body)
   expect reasons.has(reason)
   expect reply.status() == match reason.error {
+    "bad_bypass" => 400
     "not_found" => 404
     "not_your_job" => 403
     else => 409
@@ -62,11 +64,16 @@ fn Day.list_sections(edit self) {
   @book.sections = sections
 }
 
-// Changes one building and the limit, and may take a valve out or put one back.
+// Changes one building and the limit, and may take a valve or a building out, or put them back.
 fn Day.redraw(edit self) {
   var town = copy if @one_in(3) { @first_drawing } else { @book.town }
   if @one_in(3) and not town.valves.is_empty() { town.valves.remove(@rng.below(town.valves.size)) }
+  if @one_in(6) and town.buildings.size > 1 {
+    town.buildings.remove(@rng.below(town.buildings.size))
+  }
+
   at = @rng.below(town.buildings.size)
+  if @one_in(6) { town.buildings[at].pipe = @pick(@pipes()) }
   town.buildings[at].protected = @one_in(3)
   town.buildings[at].households = @rng.below(20)
   town.household_limit = @rng.below(80)
@@ -83,13 +90,16 @@ fn Day.repair(edit self) {
 }
 
 fn Day.preview(edit self, section: Str) {
-  verdict = @book.plan(section)
-  reply = @crews[0].get("/plan?section={section}")
+  with_ordered = @one_in(2)
+  var book = copy @book
+  if with_ordered { book.connect_all_ordered() }
+  verdict = book.plan(section)
+  reply = @crews[0].get("/plan?section={section}&with_ordered={with_ordered}")
   if not @is_accepted(reply, verdict.reasons) { return }
   expect json.decode<Plan>(reply.body) == Plan {
     section,
     boundary: verdict.boundary.keys().sorted(),
-    loses_water: @book.losses("", verdict.boundary),
+    loses_water: book.losses("", verdict.boundary),
   }
 }
 
@@ -223,11 +233,53 @@ fn Day.try_anything(edit self, at: Size) {
   }
 }
 
+// Protected buildings get more than their share.
+fn Day.order_bypass(edit self) {
+  may_be_any = @one_in(3)
+  buildings =
+    @first_drawing.buildings.filter(it => it.protected or may_be_any).map(it => Text(it.id))
+  (building, feed) = (@pick(buildings + ["B0", "unknown"]), @pick(@pipes() + ["J0"]))
+  reply =
+    @planner.post("/bypasses", json.object().put("building", building).put("feed", feed).finish())
+  if not @is_accepted(reply, @book.check_order(building, feed)) { return }
+  bypass = Bypass { id: reply.text_at("id"), building, feed, stage: "ordered" }
+  expect reply.status() == 201 and json.decode<Bypass>(reply.body) == bypass
+  @book.bypasses.push(bypass)
+}
+
+fn Day.work_on_bypass(edit self) {
+  if @book.bypasses.is_empty() or @one_in(4) { return @order_bypass() }
+  at = @rng.below(@book.bypasses.size)
+  path = "/bypasses/{@book.bypasses[at].id}"
+  crew = @crews[@rng.below(@crews.size)]
+  (reply, reasons) = match @rng.below(5) {
+    0 => (crew.post("{path}/remove", ""), @book.remove(at))
+    1 => (@planner.post("{path}/release", ""), @book.release(at))
+    else => (crew.post("{path}/connect", ""), @book.connect(at))
+  }
+
+  if @is_accepted(reply, reasons) and reply.status() != 204 {
+    expect json.decode<Bypass>(reply.body) == @book.bypasses[at]
+  }
+
+  if reasons.any(it => it.buildings is not none or it.households is not none) {
+    @seen.add("bypass needed")
+  }
+}
+
+fn Day.listed_bypasses(self) -> List<Bypass> {
+  json.decode<Bypasses>(@planner.get("/bypasses").body).bypasses
+}
+
 fn Day.listed_jobs(self) -> List<Sheet> { json.decode<Sheets>(@planner.get("/jobs").body).jobs }
 
 // This looks only at the replies and the real valves, so it also checks the rulebook's own rules.
-fn Day.expect_no_harm(self, jobs: [Sheet]) {
-  expect plain.is_acceptable(@book.town, @really_shut)
+fn Day.expect_no_harm(self, jobs: [Sheet], bypasses: [Bypass]) {
+  hoses = bypasses
+    .filter(it => it.stage == "connected")
+    .map(it => Hose { building: it.building, feed: it.feed })
+  expect plain.is_acceptable(@book.town, hoses, @really_shut)
+  expect jobs.all(job => job.stage == "reopening" or not hoses.any(it => it.feed == job.section))
   flooded = plain.wet(@book.town, @really_shut.difference(@book.stuck))
   expect jobs.all(job => job.stage != "digging" or not flooded.has(job.section))
   expect jobs.all(job => jobs.all(other => not job.to_open.any(valve => other.boundary.has(valve))))
@@ -236,7 +288,7 @@ fn Day.expect_no_harm(self, jobs: [Sheet]) {
 }
 
 fn Day.expect_right_lists(self) {
-  expect json.decode<Outage>(@planner.get("/outage").body) == @book.outage()
+  expect json.decode<WholeOutage>(@planner.get("/outage").body) == @book.outage()
   expect json.decode<StuckValves>(@planner.get("/stuck-valves").body).valves
     == @book.stuck.keys().sorted()
   expect json.decode<Sections>(@planner.get("/sections").body).sections
@@ -247,7 +299,7 @@ fn Day.expect_right_lists(self) {
 
 fn Day.take_turn(edit self) {
   active = @book.active()
-  match @rng.below(100) {
+  match @rng.below(125) {
     0 => {
       kill()
       start([])
@@ -260,14 +312,17 @@ fn Day.take_turn(edit self) {
     20..=22 if not @book.jobs.is_empty() => @try_anything(@rng.below(@book.jobs.size))
     23..=32 if not active.is_empty() => @try_anything(active[@rng.below(active.size)])
     33..=89 if not active.is_empty() => @work_on(active[@rng.below(active.size)])
+    100..=124 => @work_on_bypass()
     else => @ask_for_work(@pick(@pipes()))
   }
 
-  jobs = @listed_jobs()
+  (jobs, bypasses) = (@listed_jobs(), @listed_bypasses())
+  expect bypasses == @book.bypasses
   expect jobs == @book.active().map(at => @book.brief_sheet(at)).sorted_by(job => job.id[..])
-  @expect_no_harm(jobs)
+  @expect_no_harm(jobs, bypasses)
   expect not @book.active().any(at => @book.has_room_for(at))
   @seen.extend(jobs.map(job => job.stage))
+  if not @book.outage().on_bypass.is_empty() { @seen.add("on bypass") }
   if @one_in(5) { @expect_right_lists() }
 }
 
@@ -278,7 +333,7 @@ pub fn play(seed: u64, planner: TestClient, crews: [TestClient]) -> Set<Text> {
   expect planner.put("/network", json.encode(town)).status() == 204
   var day = Day { rng, planner, crews, first_drawing: town, book: Rulebook { town } }
   day.list_sections()
-  for _ in 0..120 { day.take_turn() }
+  for _ in 0..150 { day.take_turn() }
   day.expect_right_lists()
   if day.book.times_room_given > 0 { day.seen.add("room given") }
   day.seen
