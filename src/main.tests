@@ -1194,6 +1194,33 @@ test "a full disk doesn't keep a halted job from its room, or a planner from bei
   })
 }
 
+test "a full disk stops no step of a bypass" with scenarios {
+  with_server(() => {
+    (planner, ann, bo) = set_up_readme_ring()
+    scenarios.main_host().edit_disk(disk => { disk.free_bytes = 0 })
+    expect claim_section(bo, "west").status() == 507
+    scenarios.wait(5s)
+
+    bypass = bypass_to(planner, hospital, "south")
+    for (caller, step) in [(ann, "connect"), (planner, "release"), (ann, "remove")] {
+      expect take_step(caller, bypass, step).status() < 300
+    }
+  })
+}
+
+test "a repeated request isn't told a stage that its bypass has since left" with scenarios {
+  with_server(() => {
+    (planner, ann, _) = set_up_readme_ring()
+    ordering = planner.with_header("idempotency-key", "order")
+    connecting = ann.with_header("idempotency-key", "connect")
+    bypass = bypass_to(ordering, hospital, "south")
+    expect take_step(connecting, bypass, "connect").status() == 200
+    expect take_step(planner, bypass, "release").status() == 200
+    expect is_refused(order(ordering, hospital, "south"), "already_done")
+    expect is_refused(take_step(connecting, bypass, "connect"), "already_done")
+  })
+}
+
 fn play_workday(seed: u64) -> Set<Text> {
   var seen = Set<Text>()
   with_server(() => {

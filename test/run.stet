@@ -14,6 +14,9 @@ data Job is Json { id: Text, stage: Text, to_shut: List<Text>, to_open: List<Tex
 data Jobs is Json { jobs: List<Job> }
 data StuckReply is Json { result: Text, job: Job }
 data Outage is Json { households: Int }
+data Plan is Json { boundary: List<Text> }
+data Bypass is Json { id: Text }
+data OnBypass is Json { on_bypass: List<Text> }
 data Refused is Json { error: Text }
 
 const password = "a long password"
@@ -70,11 +73,13 @@ fn put(api: web.Client, path: Url, body: Str) {
   _ = api.request(path, web.Request { method: "PUT", body: :bytes("application/json", body) })
 }
 
-fn expect_no_job(api: web.Client, code: Str) {
-  request = web.Request { method: "POST", body: :bytes("application/json", "\{}") }
-  :response(reply) = api.send("/jobs", request) else panic("the claim got no reply")
-  if json.decode<Refused>(reply.body).error != code { panic("the claim wasn't refused rightly") }
+fn expect_refused(api: web.Client, path: Url, body: Str, code: Str) {
+  request = web.Request { method: "POST", body: :bytes("application/json", body) }
+  :response(reply) = api.send(path, request) else panic("the request got no reply")
+  if json.decode<Refused>(reply.body).error != code { panic("the request wasn't refused rightly") }
 }
+
+fn expect_no_job(api: web.Client, code: Str) { expect_refused(api, "/jobs", "\{}", code) }
 
 fn of_valve(valve: Str) -> Text { json.object().put("valve", valve).finish() }
 
@@ -134,6 +139,50 @@ fn rush(api: web.Client, take drawing: Drawing) {
   for job in api.get_json<Jobs>("/jobs").jobs { give_up(api, job) }
 }
 
+fn of_bypass(building: Int, feed: Int) -> Text {
+  json.object().put("building", name("B", building)).put("feed", name("P", feed)).finish()
+}
+
+fn order(api: web.Client, building: Int, feed: Int) -> Text {
+  api.post_json<Bypass>("/bypasses", of_bypass(building, feed)).id
+}
+
+// Each of 100 jobs has two protected buildings on its pipe, and each of those has a bypass.
+fn work_on_bypasses(api: web.Client) {
+  var drawing = largest_network()
+  hospitals = List.filled_by(200, i => 20 * (i / 2) + i % 2)
+  for building in hospitals { drawing.buildings[building].protected = true }
+  put(api, "/network", json.encode(drawing))
+  put(api, "/sections", json.encode(Sections {
+    sections: List.filled_by(100, i => name("P", 5 * i)),
+  }))
+
+  expect_no_job(api, "no_work")
+
+  ids = List.filled_by(200, i => order(api, hospitals[i], 4_000 + i))
+  for id in ids[..199] { post(api, "/bypasses/{id}/connect", "") }
+  var jobs = List.filled_by(99, _ => api.post_json<Job>("/jobs", "\{}"))
+  _ = api.get_json<Plan>("/plan?section={name("P", 495)}&with_ordered=true")
+  post(api, "/bypasses/{ids[199]}/connect", "")
+  jobs.push(api.post_json<Job>("/jobs", "\{}"))
+  expect_refused(api, "/bypasses", of_bypass(2, 4_000), "too_many_bypasses")
+  put(api, "/network", json.encode(drawing))
+  if api.get_json<OnBypass>("/outage").on_bypass != hospitals.map(i => name("B", i)) {
+    panic("the wrong buildings are on a bypass")
+  }
+
+  expect_refused(api, "/bypasses/{ids[100]}/release", "", "protected_building")
+  renew(api, jobs[50])
+
+  // With 100 jobs again, that one's bypass can go, and another take its place.
+  put(api, "/sections", json.encode(Sections { sections: [name("P", 500)] }))
+  _ = api.post_json<Job>("/jobs", "\{}")
+  post(api, "/bypasses/{ids[100]}/release", "")
+  post(api, "/bypasses/{ids[100]}/remove", "")
+  post(api, "/bypasses/{order(api, 2, 4_000)}/connect", "")
+  give_up(api, jobs[0])
+}
+
 // As large a network, with 100 branches from one source. In each, a feed leads to 48 pipes side by
 // side, and those to a dead end. Each feed has 100 households. The last dead end has as many as the
 // limit allows, and no valve of its own, so that its job has 48 to open.
@@ -172,11 +221,14 @@ fn expect_halted(api: web.Client, count: Int) {
 }
 
 // 99 jobs are halted, since each needs its feed shut. The hundredth's openings make room for none
-// of them while the feeds are protected, and for all once they aren't.
+// of them while the feeds are protected, and for all once they aren't. Nor do 200 bypasses, which
+// supply two of the buildings on each feed.
 fn free_halted_jobs(api: web.Client) {
   put(api, "/network", json.encode(largest_branches(protects_feeds: true)))
   sections = List.filled_by(100, i => name("end", i))
   put(api, "/sections", json.encode(Sections { sections }))
+  bypasses = List.filled_by(200, i => order(api, 50 * i, 48 * 99))
+  for id in bypasses[1..] { post(api, "/bypasses/{id}/connect", "") }
   for i in 0..99 {
     job = api.post_json<Job>("/jobs", "\{}")
     post(api, "/jobs/{job.id}/shut", of_valve(name("end", i)))
@@ -186,6 +238,8 @@ fn free_halted_jobs(api: web.Client) {
     }
   }
 
+  _ = api.get_json<Plan>("/plan?section={name("end", 99)}&with_ordered=true")
+  post(api, "/bypasses/{bypasses[0]}/connect", "")
   give_up(api, api.post_json<Job>("/jobs", "\{}"))
   expect_halted(api, 99)
 
@@ -194,7 +248,7 @@ fn free_halted_jobs(api: web.Client) {
   expect_halted(api, 99)
   give_up(api, last)
   expect_halted(api, 0)
-  if api.get_json<Outage>("/outage").households != 99 * 100 { panic("the outage is wrong") }
+  if api.get_json<Outage>("/outage").households != 99 * 98 { panic("the outage is wrong") }
 }
 
 fn log_in() -> web.Client {
@@ -232,5 +286,9 @@ fn main() {
 
   server = start("branches")
   free_halted_jobs(log_in())
+  _ = exec.stop(server, :kill, 0s)
+
+  server = start("bypasses")
+  work_on_bypasses(log_in())
   _ = exec.stop(server, :kill, 0s)
 }
