@@ -80,10 +80,13 @@ pub fn harm(network: Network, bypasses: Bypasses, shut: Set<Text>) -> Harm? {
   }
 
   water = Water.of(network, bypasses, shut)
-  protected = network.taps.filter(tap => tap.is_protected and water.misses(tap))
-  if not protected.is_empty() {
-    return :protected_building(protected.map(tap => tap.building))
-  }
+  protected = network.taps.filter_map(tap => if tap.is_protected and water.misses(tap) {
+    some(tap.building)
+  } else {
+    none
+  })
+
+  if not protected.is_empty() { return :protected_building(protected) }
 
   households = network.taps.sum(tap => if water.misses(tap) { Int(tap.households) } else { 0 })
   if households > network.household_limit { :too_many_households(households) } else { none }
