@@ -3,7 +3,7 @@
 part board_bypasses, board_rules
 
 import server/store
-import ./bypass { Bypass, Bypasses }
+import ./bypass { Bypass, Bypasses, connects_no_more }
 import ./layout
 import ./network { Network }
 import ./supply { Harm }
@@ -46,12 +46,16 @@ pub type Board {
   claim every method except [mark_repaired] { @keeps_stuck_marks_of(old self) }
   claim every method except [
     confirm_open,
+    connect_bypass,
     mark_repaired,
     report_stuck,
     mark_stuck,
     withdraw_confirmation,
     widen_around,
   ] { @makes_no_room(old self) }
+  claim every method except [order_bypass, connect_bypass, release_bypass, remove_bypass] {
+    identical(@bypasses, old @bypasses)
+  }
   claim every method { @leaves_shut_only_what_was(old self) }
 
 pub Board is store.Row
@@ -243,6 +247,7 @@ pub fn Board.grant(edit self, network: Network, id: Str, pipe: Size) {
     if (old self).is_plan_for(network, pipe, valves)
         and (old self).allows(network, valves)
         and (old @jobs).size < max_jobs
+        and not (old self).is_a_feed(network, pipe)
         and every _, job in old @jobs { job.pipe != pipe } {
       succeeds
     }
@@ -252,6 +257,9 @@ pub fn Board.grant(edit self, network: Network, id: Str, pipe: Size) {
 
   boundary = @plan_new_job(network, pipe)
   @jobs[id] = Job { pipe, held: boundary, boundary }
+  prove if (old self).is_sound(network) { @keeps_jobs_apart() }
+  prove if (old self).is_sound(network) { @keeps_supply(network) }
+  prove if (old self).is_sound(network) { @spares_every_feed(network) }
 }
 
 // Fails unless a new network may be used. It needs both ends of every bypass. Under active jobs,

@@ -8,17 +8,62 @@ pub spec fn Board.is_sound(self, network: Network) -> Bool {
     and @keeps_jobs_apart()
     and @needs_nothing_to_reopen()
     and @holds_what_was_left_shut()
+    and @knows_every_feed(network)
+    and @spares_every_feed(network)
 }
 
 pub spec fn Board.holds(self, valve: Text) -> Bool {
   any _, job in @jobs { job.held.has(valve) }
 }
 
-// Rules 1 and 2. Whichever of the held valves are really shut, nobody is harmed.
+// Rules 1, 2 and 12. Whichever of the held valves are really shut, nobody is harmed.
 spec fn Board.keeps_supply(self, network: Network) -> Bool {
+  @keeps_supply_with(network, @bypasses)
+}
+
+spec fn Board.keeps_supply_with(self, network: Network, bypasses: Bypasses) -> Bool {
   every shut: Set<Text> {
-    if every valve in shut { @holds(valve) } { supply.is_harmless(network, @bypasses, shut) }
+    if every valve in shut { @holds(valve) } { supply.is_harmless(network, bypasses, shut) }
   }
+}
+
+spec fn Board.knows_every_feed(self, network: Network) -> Bool {
+  every _, bypass in @bypasses { network.pipe_parts.has(bypass.feed) }
+}
+
+// Rule 14. Only a job that's at work can be cleared to dig.
+spec fn Board.spares_every_feed(self, network: Network) -> Bool {
+  every _, job in @jobs {
+    if job.stage is not :reopening { not @is_a_feed(network, job.pipe) }
+  }
+}
+
+spec fn Board.is_a_feed(self, network: Network, pipe: Size) -> Bool {
+  any _, bypass in @bypasses {
+    bypass.stage is :connected and network.layout.pipes.get(pipe) == bypass.feed
+  }
+}
+
+// The feed has water, whichever of the held valves are really shut.
+pub spec fn Board.leaves_water_in(self, network: Network, feed: Text) -> Bool {
+  network.pipe_parts.get(feed) is some(part) and every shut: Set<Text> {
+    if every valve in shut { @holds(valve) } { not network.layout.is_cut_off(shut, part) }
+  }
+}
+
+// Nothing has changed but this bypass.
+spec fn Board.only_changes_bypass(self, earlier: Board, id: Text) -> Bool {
+  identical(@jobs, earlier.jobs)
+    and identical(@stuck, earlier.stuck)
+    and identical(@left_shut, earlier.left_shut)
+    and every other_id: Text {
+      if other_id != id { @bypasses.get(other_id) == earlier.bypasses.get(other_id) }
+    }
+}
+
+// The bypass has gone from one stage to another, and is otherwise the same.
+spec fn Board.moves_bypass(self, earlier: Board, id: Text, stage: bypass.Stage) -> Bool {
+  earlier.bypasses.get(id) is some(was) and @bypasses.get(id) == Bypass { ..was, stage }
 }
 
 // Until a job reopens, it holds valves that isolate its pipe.
@@ -187,6 +232,7 @@ spec fn Board.forgets_only_stuck_valves_of(self, earlier: Board) -> Bool {
 spec fn Board.only_shares_valves_of(self, earlier: Board, id: Text) -> Bool {
   identical(@stuck, earlier.stuck)
     and identical(@left_shut, earlier.left_shut)
+    and identical(@bypasses, earlier.bypasses)
     and earlier.jobs.get(id) is some(giver)
     and (every other_id, was in earlier.jobs {
       @jobs.get(other_id) is some(job) and job.only_gains_from(was, giver)
@@ -335,6 +381,7 @@ spec fn Job.is_replanned(self, was: Job) -> Bool {
 spec fn Board.only_replans(self, earlier: Board) -> Bool {
   identical(@stuck, earlier.stuck)
     and identical(@left_shut, earlier.left_shut)
+    and identical(@bypasses, earlier.bypasses)
     and (every id, was in earlier.jobs { @jobs.get(id) is some(job) and job.only_replans(was) })
     and every id, job in @jobs { earlier.jobs.get(id) is some(was) and job.only_replans(was) }
 }
@@ -345,6 +392,7 @@ spec fn Job.only_replans(self, was: Job) -> Bool {
 
 proof fn widening_is_sound(board: Board, earlier: Board, network: Network, id: Text) {
   require identical(board.stuck, earlier.stuck) and identical(board.left_shut, earlier.left_shut)
+  require identical(board.bypasses, earlier.bypasses)
   require every other_id: Text {
     if other_id != id {
       identical(board.jobs.get(other_id), earlier.jobs.get(other_id))
@@ -387,6 +435,7 @@ proof fn widening_is_sound(board: Board, earlier: Board, network: Network, id: T
 // What holds across most steps.
 spec fn Board.follows(self, earlier: Board) -> Bool {
   @holds_all_of(earlier)
+    and identical(@bypasses, earlier.bypasses)
     and @confirms_no_more_than(earlier)
     and @digs_no_more_than(earlier)
     and @has_only_jobs_of(earlier)
@@ -449,6 +498,7 @@ pub spec fn Board.keeps_no_job_waiting(self, network: Network) -> Bool {
 pub spec fn Board.makes_no_room(self, earlier: Board) -> Bool {
   identical(@stuck, earlier.stuck)
     and @holds_all_of(earlier)
+    and connects_no_more(@bypasses, earlier.bypasses)
     and (every valve: Text {
       if earlier.is_being_opened(valve) { @is_being_opened(valve) }
     })
@@ -467,6 +517,8 @@ pub proof fn room_only_shrinks(board: Board, earlier: Board, network: Network) {
   }
 
   claim if earlier.keeps_no_job_waiting(network) { board.keeps_no_job_waiting(network) }
+
+  supply.more_bypasses_do_no_more_harm(network, board.bypasses, earlier.bypasses)
 }
 
 // What a new plan has to meet.

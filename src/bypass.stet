@@ -8,3 +8,10 @@ pub Stage is Json
 pub data Bypass { building: Text, feed: Text, stage: Stage = :ordered }
 
 pub type Bypasses = Map<Text, Bypass>  // By their ids.
+
+// Every bypass that's connected in the first is in the second too.
+pub spec fn connects_no_more(fewer: Bypasses, more: Bypasses) -> Bool {
+  every id, bypass in fewer {
+    if bypass.stage is :connected { more.get(id) == bypass }
+  }
+}

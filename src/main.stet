@@ -24,6 +24,7 @@ claim never uses Board.postpone except [steps.postpone, Board.report_stuck]
 claim never uses Board.release except [Board.finish, Board.postpone]
 claim never uses Board.confirm_open except [steps.confirm_open]
 claim never uses Board.mark_repaired except [planning.record_repair]
+claim never uses Board.order_bypass except [bypassing.order]
 claim never uses Board.connect_bypass except [bypassing.connect]
 claim never uses Board.release_bypass except [bypassing.release]
 claim never uses Board.remove_bypass except [bypassing.remove]

@@ -11,6 +11,10 @@ pub spec fn Network.is_made_from(self, drawing: Drawing) -> Bool {
     and any junction_parts: Map<Text, Size> { is_layout_of(@layout, drawing, junction_parts) }
 }
 
+pub spec fn Network.names_its_pipes(self) -> Bool {
+  every part, name in @layout.pipes { @pipe_parts.get(name) == part }
+}
+
 // A pipe's part is its position in the drawing.
 spec fn numbers_pipes(pipe_parts: Map<Text, Size>, drawing: Drawing) -> Bool {
   (every part, pipe in drawing.pipes { pipe_parts.get(pipe.id) == part and pipe.from != pipe.to })

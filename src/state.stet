@@ -6,6 +6,7 @@ import server/saved_state { Tx }
 import server/store
 import ./accounts { planner_role }
 import ./board { Board, Job }
+import ./bypass { Bypass }
 import ./drawing { Drawing }
 import ./network { Network }
 import ./supply
@@ -62,6 +63,7 @@ pub State is saved_state.Stored {
       proved require releases_cut_pipes_only_by_finishing(before, after, tx)
       proved require if before.is_sound() { opens_only_by_confirming(before, after, tx) }
       proved require unsticks_only_by_repairing(before, after, tx)
+      proved require moves_bypasses_in_order(before, after, tx)
       proved require if before.is_sound() { gives_room_to_halted_jobs(before, after) }
       proved require after.board.leaves_shut_only_what_was(before.board)
       proved require if before.is_sound() {

@@ -17,7 +17,7 @@ spec fn State.names_every_job(self) -> Bool {
 
 pub proof fn a_new_state_is_sound() { claim State {}.is_sound() }
 
-// Rules 1 and 2, for the drawing that the planner entered.
+// Rules 1, 2 and 12, for the drawing that the planner entered.
 pub proof fn nobody_is_harmed(state: State, shut: Set<Text>) {
   require state.is_sound()
   require every valve in shut { state.board.holds(valve) }
@@ -34,6 +34,15 @@ pub proof fn isolates_its_section(state: State, id: Text, job: Job, record: JobR
   claim state.drawing.is_cut_off(job.boundary, record.section)
 
   network.cuts_off_as_drawn(state.network.value, state.drawing.value, job.boundary, record.section)
+}
+
+// Rule 14, for the section that the crew is sent to. It holds even after a clearance is withdrawn.
+pub proof fn nobody_digs_up_a_feed(state: State, id: Text, record: JobRecord) {
+  require state.is_sound() and state.records.row(id) == record
+  require state.board.is_digging(id) or state.board.may_have_cut_pipe(id)
+  claim every _, bypass in state.board.bypasses {
+    if bypass.stage is :connected { bypass.feed != record.section }
+  }
 }
 
 // The change is made by the job's own crew, or by a planner.
@@ -122,6 +131,23 @@ spec fn unsticks_only_by_repairing(before: State, after: State, tx: Tx) -> Bool 
       or (tx.role >= planner_role
         and after.board.is_a_repair(before.board, valve)
         and identical(after.network, before.network))
+  }
+}
+
+// Rule 13. A bypass keeps its building and its feed, and only goes forward. A planner orders and
+// releases it, and it's only connected to a feed that has water.
+spec fn moves_bypasses_in_order(before: State, after: State, tx: Tx) -> Bool {
+  every id: Text {
+    match (before.board.bypasses.get(id), after.board.bypasses.get(id)) {
+      (none, none) => true
+      (none, some(bypass)) => bypass.stage is :ordered and tx.role >= planner_role
+      (some(was), none) => was.stage is :released
+      (some(was), some(bypass)) => bypass == was
+        or (bypass == Bypass { ..was, stage: :released } and tx.role >= planner_role)
+        or (bypass == Bypass { ..was, stage: :connected }
+          and was.stage is :ordered
+          and before.board.leaves_water_in(before.network.value, was.feed))
+    }
   }
 }
 

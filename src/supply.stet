@@ -1,5 +1,5 @@
 // Who loses water when some valves are shut, and whether that's allowed.
-import ./bypass { Bypasses }
+import ./bypass { Bypasses, connects_no_more }
 import ./drawing { Drawing }
 import ./network { cuts_off_as_drawn, Network, Tap }
 
@@ -112,6 +112,17 @@ pub proof fn fewer_valves_do_no_more_harm(
   }
 }
 
+pub proof fn more_bypasses_do_no_more_harm(network: Network, fewer: Bypasses, more: Bypasses) {
+  require connects_no_more(fewer, more)
+  claim every shut: Set<Text> {
+    if is_harmless(network, fewer, shut) { is_harmless(network, more, shut) }
+  } by {
+    prove every tap in network.taps {
+      if is_dry(network, more, shut, tap) { is_dry(network, fewer, shut, tap) }
+    }
+  }
+}
+
 pub proof fn harms_as_drawn(
   network: Network,
   drawing: Drawing,
@@ -148,6 +159,10 @@ pub fn dry_taps(network: Network, bypasses: Bypasses, shut: Set<Text>) -> List<T
 
 // The buildings that have water only through a bypass while these valves are shut.
 pub fn taps_on_bypass(network: Network, bypasses: Bypasses, shut: Set<Text>) -> List<Tap> {
+  claim result == network.taps.filter(
+    tap => network.layout.is_cut_off(shut, tap.part) and not is_dry(network, bypasses, shut, tap)
+  )
+
   water = Water.of(network, bypasses, shut)
   network.taps.filter(tap => water.dry[tap.part] and water.fed.has(tap.building))
 }
