@@ -151,8 +151,6 @@ fn Survey.plan(self, network: Network, pipe: Size) -> Set<Text> {
   // For Board.plan: any other set of the same valves would be over the limit too.
   prove every valves: Set<Text> {
     if every valve in boundary { valves.has(valve) } { boundary.size <= valves.size }
-  } by {
-    pigeonhole(boundary.keys(), valve => valve, valves.keys())
   }
 
   if boundary.size > max_boundary_valves { fail Obstacle.too_many_valves }

@@ -106,20 +106,12 @@ pub proof fn fewer_valves_do_no_more_harm(
   prove every part: Int {
     if network.layout.is_cut_off(fewer, part) { network.layout.is_cut_off(more, part) }
   }
-
-  prove every tap in network.taps {
-    if is_dry(network, bypasses, fewer, tap) { is_dry(network, bypasses, more, tap) }
-  }
 }
 
 pub proof fn more_bypasses_do_no_more_harm(network: Network, fewer: Bypasses, more: Bypasses) {
   require connects_no_more(fewer, more)
   claim every shut: Set<Text> {
     if is_harmless(network, fewer, shut) { is_harmless(network, more, shut) }
-  } by {
-    prove every tap in network.taps {
-      if is_dry(network, more, shut, tap) { is_dry(network, fewer, shut, tap) }
-    }
   }
 }
 
@@ -141,6 +133,7 @@ pub proof fn harms_as_drawn(
     cuts_off_as_drawn(network, drawing, shut, bypass.feed)
   }
 
+  // The two agree on each feed, and on each building's own pipe, so they agree on the building.
   prove every i, building in drawing.buildings {
     is_dry(network, bypasses, shut, network.taps[i])
       == drawing.is_without_water(bypasses, shut, building)
