@@ -3,7 +3,7 @@
 An HTTP service that lets crews claim pipe replacements only when the valve closures, combined with
 everyone else's, leave the protected buildings supplied. A planner enters the network and lists the
 sections to renew. A crew claims one, confirms each valve shut, is cleared to dig, and afterward is
-told which valves it may open again.
+told which valves it may open again. A temporary bypass can keep a building supplied meanwhile.
 
 ## Running it
 
@@ -15,7 +15,9 @@ The password only counts the first time that a name is used. Another name adds a
 
 To replace a planner whose password has leaked, start the server with a new name and password, log in
 with those, and remove the old one by `DELETE /planners/:name`. That ends their sessions at once, and
-starting with the old name doesn't bring them back. Crews that they added keep their passwords.
+starting with the old name doesn't bring them back. Crews that they added keep their passwords, so
+replace any crew whose password that planner knew: remove it by `DELETE /crews/:name`, and add it again
+with a new one. A planner then has to take the steps of the old crew's active jobs.
 
 In another shell, enter a small ring main with a hospital on it, and add a crew:
 
@@ -41,6 +43,27 @@ call $ann POST $job/finish '{"outcome": "renewed"}'
 for valve in V1 V2 V3; do call $ann POST $job/open "{\"valve\": \"$valve\"}"; done
 ```
 
+The hospital's own main is east. To renew it, first run a hose to the hospital from another main, its
+*feed*:
+
+```sh
+call $planner PUT /sections '{"sections": ["east", "south", "north"]}'
+call $ann GET '/plan?section=east'                      # refused, and `buildings` says who needs a bypass
+bypass=/bypasses/$(call $planner POST /bypasses '{"building": "中央病院", "feed": "south"}' | field id)
+call $ann GET '/plan?section=east&with_ordered=true'    # once it's laid: shut V3 and V4, and nobody loses water
+call $ann POST $bypass/connect                          # it's laid and running
+
+job=/jobs/$(call $ann POST /jobs '{"section": "east"}' | field id)
+call $ann GET /outage                                   # the hospital is in `on_bypass`
+for valve in V3 V4; do call $ann POST $job/shut "{\"valve\": \"$valve\"}"; done
+call $ann POST $job/dig
+call $ann POST $job/finish '{"outcome": "renewed"}'
+call $planner POST $bypass/release                      # refused: east has no water yet
+for valve in V3 V4; do call $ann POST $job/open "{\"valve\": \"$valve\"}"; done
+call $planner POST $bypass/release
+call $ann POST $bypass/remove                           # it's gone from the street
+```
+
 ## Routes
 
 Bodies are JSON. Everyone who is logged in may read everything.
@@ -52,7 +75,7 @@ Bodies are JSON. Everyone who is logged in may read everything.
 | `DELETE /planners/:name` | planner | Removes another planner. Their jobs go on. Removing yourself gets 409 `own_account` |
 | `PUT /network`, `GET /network` | planner sets | The whole network, as in examples/ring.json. A valve is on a `pipe`, at the end that meets the junction `at` |
 | `PUT /sections`, `GET /sections` | planner sets | The pipes still to renew, most urgent first |
-| `GET /plan?section=…` | | What a claim would get now, or why it would be refused |
+| `GET /plan?section=…` | | What a claim would get now, or why it would be refused. With `with_ordered=true`, as if every ordered bypass were connected |
 | `POST /jobs` | | Claims `section`, or with `{}` the most urgent one that can be granted |
 | `POST /jobs/:id/shut` | its crew | Confirms that `valve` is shut |
 | `POST /jobs/:id/stuck` | its crew | Reports that `valve` won't shut. The `result` is `widened`, `postponed` or `halted`, or for a valve in `to_open`, `recorded` |
@@ -62,8 +85,12 @@ Bodies are JSON. Everyone who is logged in may read everything.
 | `POST /jobs/:id/open` | its crew | Confirms that `valve` is open again. The last one ends the job |
 | `GET /jobs`, `GET /jobs/:id` | | The active jobs, or any one job |
 | `GET /history?from=…&limit=…` | | Every job, newest first. `from` is the last page's `next` |
-| `GET /outage` | | Who may be without water, because of all the jobs together |
+| `GET /outage` | | Who may be without water, because of all the jobs together. `on_bypass` has the buildings that only a bypass is sure to supply |
 | `GET /stuck-valves`, `POST /repairs` | planner repairs | Lists the stuck valves, or records that `valve` works again |
+| `POST /bypasses`, `GET /bypasses` | planner orders | Orders a bypass to `building` from the pipe `feed`, or lists them, oldest first |
+| `POST /bypasses/:id/connect` | | Confirms that an `ordered` bypass is laid and running. Refused with `feed_dry` if its feed may be without water |
+| `POST /bypasses/:id/release` | planner | Has an `ordered` or `connected` bypass taken away. Refused, as a claim would be, if the active jobs need it |
+| `POST /bypasses/:id/remove` | | Confirms that a `released` bypass is gone, and takes it off the list |
 
 A planner may take any step for a crew. A job's `stage` is `closing`, `halted`, `digging`, `reopening`
 or `ended`. **A crew turns only the valves in its job's `to_shut` and `to_open`.** One that's missing
@@ -73,27 +100,37 @@ the service sends no alerts, so a crew has to keep an eye on its job.
 A `halted` job gets its wider plan in the request that makes room for it, before any new claim can. It's
 then `closing`, and its crew has to confirm the new valves and ask to dig. NOTES.md says who goes first.
 
-A refusal is a 409 such as `{"error": "protected_building", "message": "…", "building": "中央病院"}`.
+A bypass supplies its one building while it's `connected` and its feed has water. A claim on the feed of
+a connected bypass gets `feeds_bypass`. An order gets 400 `bad_bypass` for an unknown building or pipe or
+the building's own pipe, and `has_bypass` for a pair that's listed. A step at another stage gets
+`wrong_stage`, and a network that lacks a listed bypass's building or feed gets `bypass_listed`.
+
+A refusal is a 409 such as `{"error": "protected_building", "message": "…", "building": "中央病院",
+"buildings": ["中央病院"]}`, where `buildings` has all the protected ones that would be cut off.
 A claim or a step that repeats an `idempotency-key` gets 409 `already_done` and not its first reply,
 which may be out of date, so read the job again.
 
 The limits are 5,000 pipes, 20,000 buildings, 1,000 listed sections, 100 active jobs, 100 valves on
-one boundary, 64 bytes in a name, and 10 MiB in a network's JSON.
+one boundary, 200 listed bypasses, 64 bytes in a name, and 10 MiB in a network's JSON.
 
-If the disk or the memory is full, a crew's claim gets 507. The steps of active jobs go on for as long
-as the store's reserve lasts, though the write that first meets a full disk has to be sent again.
+If the disk or the memory is full, a crew's claim gets 507. The steps of active jobs and of bypasses go
+on for as long as the store's reserve lasts, though the write that first meets a full disk has to be
+sent again.
 
 ## What's proved
 
-"Without water" means enclosed by shut valves, with no source inside. src/drawing.stet says that in
-the planner's own names.
+A pipe is "without water" if it's enclosed by shut valves, with no source inside. A building is if its
+own pipe is, and so is the feed of each of its connected bypasses. src/drawing.stet says that in the
+planner's own names.
 
 **Of what's saved, after any sequence of requests** (src/state_rules.stet, src/board_rules.stet):
 
 - The network that's searched has the saved drawing's pipes, valves, sources, buildings, households,
   protection and limit, and nothing else (src/network_rules.stet).
 - Whichever of the jobs' valves are shut, none of the drawing's protected buildings is without water,
-  and no more households are than its limit allows.
+  and no more households are than its limit allows. That counts no bypass that's ordered or released,
+  so none that the crews were told to take away is needed.
+- No job that's cleared to dig, or whose pipe may be cut, is on the feed of a connected bypass.
 - A job that's cleared to dig has had every valve of its boundary confirmed shut, none of those is
   marked stuck, and they cut the section that it names off from every source.
 - A valve that's released for reopening is held by no other job, and no two jobs have the same pipe.
@@ -111,11 +148,13 @@ the planner's own names.
 - If valves that were confirmed shut keep the water from a pipe that may be cut, then such valves go on
   doing so until its job finishes or one of them is reported stuck, even if they were other jobs'.
 - A valve stays marked stuck until a planner records its repair.
-- After a change that opens a valve, changes which are stuck or brings a new network, no job that's
-  still halted could have its wider plan. No other change halts a job, or makes room for one.
+- A bypass keeps its building and feed. Only a planner orders or releases it. It's only connected after
+  it was ordered, while its feed has water, and it only leaves the list once it's released.
+- After a change that opens a valve, changes which are stuck, connects a bypass or brings a new network,
+  no job that's still halted could have its wider plan. No other change halts a job, or makes room for one.
 - Only the handlers of `/shut`, `/stuck`, `/dig`, `/finish`, `/postpone`, `/open` and `/repairs` can
   call those steps of the board, each for the job and the valve that its request names. A stuck report
-  may also postpone its own job (src/main.stet).
+  may also postpone its own job (src/main.stet). Likewise a bypass's `/connect`, `/release` and `/remove`.
 
 **Of a job as a reply shows it** (src/view_rules.stet):
 
@@ -124,17 +163,20 @@ the planner's own names.
   `to_open` is held by no other job. If `stage` is `digging`, its `boundary` is confirmed, isn't stuck,
   and isolates its `section`.
 
-**Of the board's steps** (src/board.stet, src/supply.stet):
+**Of the board's steps** (src/board.stet, src/board_bypasses.stet, src/supply.stet):
 
 - A new job gets the nearest valves that aren't stuck. The board grants it whenever those isolate the
-  pipe, are harmless and aren't being opened, the pipe is free, and the limits on jobs and valves allow.
+  pipe, are harmless and aren't being opened, the pipe is free and feeds no connected bypass, and the
+  limits on jobs and valves allow.
 - Confirming, reporting a stuck valve, digging, finishing, postponing, opening and repairing are
   accepted whenever the job or the valve is ready for them.
 - Trying the halted jobs never fails, and changes no other job. One that's widened keeps its valves,
   and is neither cleared to dig nor given a confirmation.
 - Recording a stuck valve that's in `to_open` changes no job, so it withdraws no clearance.
-- The check for harm only names a building that's protected and would be cut off, or the true count of
-  households.
+- A bypass is listed whenever its pair is new and there's room, connected whenever it's ordered and its
+  feed has water, released whenever the jobs can do without it, and removed whenever it's released.
+- The check for harm names just the protected buildings that would be cut off, in the network's order, or
+  the true count of households.
 
 **Of accounts** (src/accounts.stet): `DELETE /planners/:name` never removes its caller.
 
@@ -163,12 +205,17 @@ alone. Both look at where the water is after each step. Between them and the fix
 - Just which valves pass to the job on a cut pipe, and that the rest are released.
 - Whether a stuck valve widens, postpones or halts each job that relied on it.
 - The order in which halted jobs get room, and that each gets just the plan that a new claim would.
-- Who is listed as losing water, for a plan, a job or the whole outage, and the reason in a refusal.
+- Who is listed as losing water, for a plan, a job or the whole outage, who is in `on_bypass`, and the
+  reason in a refusal.
+- What a plan `with_ordered` answers, which orders get `bad_bypass`, that a new network keeps each
+  bypass's building, and the order of the list of bypasses.
 - That each path leads to the right handler, that it saves what was sent, and that its reply is made
   after the change and written as the right JSON.
 
 Other tests cover who may call each route, simultaneous requests, crashes and retries, a full disk,
-the limits of 100 jobs and 100 valves, and the largest network, also with 99 jobs halted. That a removed
-planner can do nothing more, and that one is left when two remove each other at once, is only tested.
+the limits of 100 jobs, 100 valves and 200 bypasses, and the largest network, also with 200 bypasses and
+100 jobs active or 99 halted. That a removed planner can do nothing more, and that one is left when two
+remove each other at once, is only tested.
 
-Nothing can check that the drawing matches the street, or that a crew turned the valve that it named.
+Nothing can check that the drawing matches the street, that a crew turned the valve that it named, or
+that a hose carries enough water.
