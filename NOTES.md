@@ -1,11 +1,10 @@
 # Notes
 
 ## Open questions about the spec
-- **Should a plan `with_ordered` give halted jobs their room first?** Connecting the bypasses would, so
-  the plan does too, and shows what a claim would then get. The alternative is to leave halted jobs as
-  they are, which can promise room that a claim won't find.
-- **May a crew dig up the feed of a bypass that's released, but not yet removed?** The ticket only
-  guards the feed of a connected one, so it may, though the hose may still be in the street.
+- **May a job be cancelled when it's the last to hold a valve that another job passed on?** Its own crew
+  turned nothing, but the other crew may have left that valve shut, and nobody would be told to open it.
+  So rule 5 wins: it gets `cannot_cancel`, and has to be postponed. The alternative is to cancel it and
+  leave just those valves in its `to_open`, but the ticket says that a cancelled job has none.
 
 ## Rules that must always hold
 1. A protected building never loses water, whichever of the crews' valves are shut at the moment.
@@ -13,7 +12,8 @@
 3. A crew is cleared to dig only while it has confirmed every valve around its section shut, and
    none of those is known to be stuck.
 4. Nobody is told to open a valve that another job needs, or to shut one that's being opened.
-5. No valve is forgotten: one that a crew was told to shut counts as shut until it's confirmed open.
+5. No valve is forgotten: one that a crew was told to shut counts as shut until it's confirmed open, or
+   until every job that has held it since it was last open is cancelled.
 6. Two crews never have the same section.
 7. A valve that's reported stuck stays marked so until a planner records its repair.
 8. No valve is released if that would let water reach a pipe that may be cut, and that valves which
@@ -26,6 +26,8 @@
 13. A bypass counts only from when it's confirmed connected until a planner releases it, and only while
     its feed has water.
 14. No crew is cleared to dig up the feed of a connected bypass.
+15. A job that was ever cleared to dig is never cancelled.
+16. Only a job's own crew or a planner can cancel it, and it stays in the history.
 
 ## Other rules
 - One server is one utility, with one network. The operator names the planners, who add the crews.
@@ -46,12 +48,18 @@
 - A stuck valve stays on the list even if a new network leaves it out, since the next may have it
   again. Recording its repair takes it off.
 - Each job confirms its own valves, even one that another job has already confirmed.
-- A job that ends its work must confirm each of its valves open, even one that it never confirmed
-  shut. A valve that won't open keeps the job active, and goes on counting as shut.
+- A job that's finished or postponed must confirm each of its valves open, even one that it never
+  confirmed shut. A valve that won't open keeps the job active, and goes on counting as shut.
+- A job can't be cancelled once a valve has been confirmed shut or reported stuck for it, even if that
+  confirmation was withdrawn or the valve repaired. A planner's report counts, and a refused one doesn't.
+  A job that was only widened or halted by another job's report can still be cancelled.
+- A valve that a finished or postponed job passed on may be shut, whether or not that job confirmed it.
+  A job that holds it can be cancelled only while another job holds it too.
+- A job that was claimed before the service could cancel jobs gets `cannot_cancel`.
 - Where rule 8 stops a release, the shut valves that are nearest to the cut pipe pass to its job. That
   job opens them when its own work ends, even if it has shut a wider boundary meanwhile.
 - A renewed section leaves the list, and listing it again asks for it to be renewed again. A
-  postponed one keeps its place, and can be claimed once its job has ended.
+  postponed or cancelled one keeps its place, and can be claimed once its job has ended.
 - Taking a section off the list doesn't stop its job. Nor does removing the crew or the planner who
   claimed it.
 - A valve that sticks after a clearance withdraws it. If no wider plan is allowed, the job is *halted*
@@ -60,14 +68,15 @@
   reporting job is ever postponed by it. Another that can't be widened is halted.
 - A wider plan has to pass the same checks as a new claim, including the limit of 100 valves.
   It's made afresh from the valves that work, so after a repair a `widened` plan may be narrower.
-- Every opening, repair, new network, stuck report and connection of a bypass ends by trying the halted
-  jobs' wider plans. A stuck report can make room too, since a plan then goes around that valve. It
-  first deals with the jobs that relied on its valve.
+- Every opening, cancellation, repair, new network, stuck report and connection of a bypass ends by
+  trying the halted jobs' wider plans. So a halted job may take the room that a cancelled section would
+  need to be claimed again. A stuck report can make room too, since a plan then goes around that valve.
+  It first deals with the jobs that relied on its valve.
 - Halted jobs whose pipe may be cut are tried first, and then the rest, each in the order of their
   claims. Each try counts the plans just given. A job that gets one goes to `closing`. One that doesn't
   stays halted, and holds up neither the request, the next job nor a new claim.
 - A halted job whose own stuck valves are all repaired goes on with its old boundary.
-- A job that an older build saved as halted waits for the next of those five requests, even if it has
+- A job that an older build saved as halted waits for the next of those six requests, even if it has
   room already.
 - A crew may also report a valve in its job's `to_open` as stuck. The job keeps its stage, outcome and
   `to_open`, and the valve counts as shut until it's confirmed open.
@@ -80,3 +89,5 @@
   bypass stays `connected`, and counts again once the feed has water.
 - A plan `with_ordered` also counts an ordered bypass whose feed is dry now. That supplies nobody, but
   its feed gets `feeds_bypass`.
+- A plan `with_ordered` gives halted jobs their room first, as connecting the bypasses would.
+- The feed of a released bypass may be claimed and dug up before the hose is removed.
