@@ -27,6 +27,10 @@ pub data Job {
 
   // Once a crew has been cleared, the pipe may be cut, even if the clearance is withdrawn.
   was_cleared: Bool = false,
+
+  // It's at work, and no valve has ever been confirmed shut or reported stuck for it. That isn't
+  // known of a job that was saved without this field.
+  is_untouched: Bool = false,
 }
 
 pub type Board {
@@ -35,6 +39,10 @@ pub type Board {
 
   // The valves that a crew confirmed shut, and left so for other jobs when its own work ended.
   pub readonly left_shut: Set<Text> = Set(),
+
+  // The valves that passed to other jobs from one that was finished or postponed. Its crew may have
+  // shut any of them, and not said so.
+  pub readonly passed_on: Set<Text> = Set(),
 
   pub readonly bypasses: Bypasses = Map(),
 }
@@ -76,6 +84,7 @@ pub table Refusal    | message: Str {
   valves_unconfirmed | "not every boundary valve has been confirmed shut"
   never_cleared      | "this job was never cleared to dig, so it can only be postponed"
   was_cleared        | "the pipe may be cut, so this job can only be finished"
+  cannot_cancel      | "the work on this job is over, or one of its valves may have been turned"
   not_released       | "that valve isn't one that this job has yet to open"
   not_stuck          | "that valve hasn't been reported stuck"
   feeds_bypass       | "the section feeds a connected bypass"
@@ -254,7 +263,7 @@ pub fn Board.grant(edit self, network: Network, id: Str, pipe: Size) {
   claim @keeps_other_jobs_of(old self, id)
 
   boundary = @plan_new_job(network, pipe)
-  @jobs[id] = Job { pipe, held: boundary, boundary }
+  @jobs[id] = Job { pipe, held: boundary, boundary, is_untouched: true }
   prove if (old self).is_sound(network) { @keeps_jobs_apart() }
   prove if (old self).is_sound(network) { @keeps_supply(network) }
   prove if (old self).is_sound(network) { @spares_every_feed(network) }
@@ -311,6 +320,7 @@ pub fn Board.confirm_shut(edit self, id: Str, valve: Str) {
   if not job.boundary.has(valve) { fail Refusal.not_on_boundary }
   if @stuck.has(valve) { fail Refusal.valve_stuck }
   job.confirmed.add(valve)
+  job.is_untouched = false
   @jobs[id] = job
 }
 
@@ -359,6 +369,14 @@ pub fn Board.postpone(edit self, network: Network, id: Str) {
   spec shared = self
   @release(id)
   proof releasing_floods_nothing(old self, shared, self, network, id)
+}
+
+// The crew says that it has turned no valve, so the job ends with none to open. That says nothing
+// of a valve that another job passed on, so some job has to go on holding each of those.
+pub fn Board.cancel(edit self, id: Str) {
+  job = @jobs.get(id) else fail Refusal.cannot_cancel
+  if not job.is_untouched or @held_only_by(id).has_any(@passed_on) { fail Refusal.cannot_cancel }
+  @jobs.swap_remove(id)
 }
 
 // Once a valve has stuck, another job's cut pipe may be dry only because of valves that this job is
@@ -421,10 +439,18 @@ fn Board.release(edit self, id: Str) {
   job = @job_at_work(id)
   held = @held_only_by(id)
   @left_shut = @left_shut.union(job.confirmed).difference(held)
+  @passed_on = @passed_on.union(job.held).difference(held)
   if held.is_empty() {
     @jobs.swap_remove(id)
   } else {
-    @jobs[id] = Job { ..job, stage: :reopening, held, boundary: Set(), confirmed: Set() }
+    @jobs[id] = Job {
+      ..job,
+      stage: :reopening,
+      held,
+      boundary: Set(),
+      confirmed: Set(),
+      is_untouched: false,
+    }
   }
 
   prove every valve: Text { @holds(valve) == (old self).holds(valve) }
@@ -506,6 +532,7 @@ pub fn Board.report_stuck(edit self, network: Network, id: Str, valve: Str) -> F
   }
 
   if not @job_at_work(id).boundary.has(valve) { fail Refusal.not_on_boundary }
+  @jobs[id].is_untouched = false
   @mark_stuck(valve)
   found = @widen_around(network, id, valve)
 

@@ -57,6 +57,58 @@ test "under active jobs, only harmless changes to the buildings and the limit ar
   expect site.board.check_move(site.network, Network.of(drawing)) fails Refusal.jobs_active
 }
 
+test "a cancelled job leaves nothing behind" {
+  var site = site_with_limit(60)
+  site.grant("north")
+  site.board.cancel("north")
+  expect site.board == Board()
+  expect site.board.cancel("north") fails Refusal.cannot_cancel
+}
+
+test "a job that was saved before jobs could be cancelled can only be postponed" {
+  var site = site_with_limit(60)
+  boundary = valves("north-A north-B")
+  site.board.jobs["north"] = Job { pipe: 1, held: boundary, boundary }
+  expect site.board.cancel("north") fails Refusal.cannot_cancel
+  site.board.postpone(site.network, "north")
+}
+
+// The ring's only valve at B is the lane's, and it has none at A. So west, north and east have the
+// same boundary, and nothing is protected.
+fn site_with_one_zone() -> Site {
+  var drawing = ring()
+  drawing.valves.retain(valve => valve.at != "A" and (valve.at != "B" or valve.pipe == "lane"))
+  drawing.buildings[2].protected = false
+  Site { network: Network.of(drawing) }
+}
+
+test "the last job to hold a valve that was passed on isn't cancelled, until it has been opened" {
+  var site = site_with_one_zone()
+  site.grant("west")
+  site.grant("north")
+  if each(false, true) { site.board.confirm_shut("west", "west-W") }
+  site.board.postpone(site.network, "west")
+  expect site.board.cancel("north") fails Refusal.cannot_cancel
+
+  // A later job takes the valves over, though it was never there when they were passed on.
+  site.grant("east")
+  site.board.cancel("north")
+  expect site.board.cancel("east") fails Refusal.cannot_cancel
+
+  site.board.postpone(site.network, "east")
+  for valve in ["west-W", "lane-B", "east-C"] { site.board.confirm_open("east", valve) }
+  site.grant("north")
+  site.board.cancel("north")
+  expect site.board == Board()
+}
+
+test "jobs that share their valves can all be cancelled" {
+  var site = site_with_one_zone()
+  for pipe in ["west", "north", "east"] { site.grant(pipe) }
+  for pipe in ["north", "west", "east"] { site.board.cancel(pipe) }
+  expect site.board == Board()
+}
+
 // A source pipe leads to a hub, from which every other pipe is a dead end behind its own valve.
 fn hub_with_spokes(count: Int) -> Network {
   var drawing = Drawing { ..Drawing.blank(), sources: ["W"] }
