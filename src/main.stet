@@ -21,6 +21,7 @@ claim never uses Board.clear_to_dig except [steps.clear_to_dig]
 claim never uses Board.finish except [steps.finish]
 claim never uses Board.report_stuck except [steps.report_stuck]
 claim never uses Board.postpone except [steps.postpone, Board.report_stuck]
+claim never uses Board.cancel except [steps.cancel]
 claim never uses Board.release except [Board.finish, Board.postpone]
 claim never uses Board.confirm_open except [steps.confirm_open]
 claim never uses Board.mark_repaired except [planning.record_repair]

@@ -991,6 +991,117 @@ test "a plan with the ordered bypasses is the one that connecting them would giv
   })
 }
 
+fn set_up_west_first() -> (TestClient, TestClient, TestClient) {
+  set_up(readme_ring(), "west south north east")
+}
+
+fn cancel(caller: TestClient, job: Str) -> Reply { caller.post("{job}/cancel", "") }
+
+// Asks to cancel the job, and says whether that was refused and changed nothing.
+fn cannot_cancel(caller: TestClient, job: Str) -> Bool {
+  paths: List<Text> = [job, "/jobs", "/outage"]
+  before = paths.map(path => caller.get(path).body)
+  is_refused(cancel(caller, job), "cannot_cancel")
+    and paths.map(path => caller.get(path).body) == before
+}
+
+test "a cancelled job ends at once and stays in the history, and its section keeps its place"
+    with scenarios {
+  with_server(() => {
+    (_, ann, bo) = set_up_west_first()
+    job = job_on(ann, "west")
+    expect ann.get("/outage").body
+      == `{"households":10,"buildings":["Sakura Heights"],"on_bypass":[]}`
+    cancelled = cancel(ann, job)
+    expect cancelled.status() == 200
+    expect cancelled.text_at("stage") == "ended" and cancelled.text_at("outcome") == "cancelled"
+    expect cancelled.json_at("to_shut") == "[]" and cancelled.json_at("to_open") == "[]"
+    for _ in 0..2 {
+      expect ann.get(job).body == cancelled.body
+      expect ann.get("/jobs").json_at("jobs") == "[]"
+      expect ann.get("/outage").int_at("households") == 0
+      expect ann.get("/history").json_at("jobs") == "[{cancelled.body}]"
+      kill()
+      start([])
+    }
+
+    granted = bo.post("/jobs", "\{}")
+    expect granted.text_at("section") == "west" and granted.json_at("to_shut") == `["V1","V2"]`
+  })
+}
+
+test "a cancelled job no longer stands in the way of a claim" with scenarios {
+  with_server(() => {
+    (_, ann, bo) = set_up_west_first()
+    job = job_on(ann, "west")
+    expect is_refused(claim_section(bo, "south"), "protected_building")
+    expect cancel(ann, job).status() == 200
+    granted = claim_section(bo, "south")
+    expect granted.status() == 201 and granted.json_at("to_shut") == `["V4","V5"]`
+  })
+}
+
+test "a job with a valve confirmed shut can be postponed, but not cancelled" with scenarios {
+  with_server(() => {
+    (_, ann, _) = set_up_west_first()
+    job = job_on(ann, "west")
+    expect report(ann, job, "shut", "V1").status() == 200
+    expect cannot_cancel(ann, job) and has_to_shut(ann, job, "V2")
+    expect ann.post("{job}/postpone", "").json_at("to_open") == `["V1","V2"]`
+    expect cannot_cancel(ann, job)
+  })
+}
+
+test "a job that reported a stuck valve can't be cancelled, or finished as cancelled"
+    with scenarios {
+  with_server(() => {
+    (_, ann, _) = set_up_west_first()
+    job = job_on(ann, "west")
+    expect report(ann, job, "stuck", "V2").json_at("job.to_shut") == `["V1","V3"]`
+    expect cannot_cancel(ann, job)
+    shut_and_dig(ann, job, "V1 V3")
+    expect ann.post("{job}/finish", `{"outcome":"cancelled"}`).status() == 400
+    expect cannot_cancel(ann, job) and ann.get(job).text_at("stage") == "digging"
+  })
+}
+
+test "only its own crew or a planner cancels a job, and only once" with scenarios {
+  with_server(() => {
+    (planner, ann, bo) = set_up_west_first()
+    job = job_on(ann, "west")
+    refused = cancel(bo, job)
+    expect refused.status() == 403 and refused.text_at("error") == "not_your_job"
+    expect cancel(bo, "/jobs/unknown").status() == 404
+    expect cancel(planner, job).text_at("outcome") == "cancelled"
+    expect cannot_cancel(planner, job)
+    expect is_refused(report(ann, job, "shut", "V1"), "job_over")
+  })
+}
+
+test "a cancelled job's bypass stays connected, and may then be released" with scenarios {
+  with_server(() => {
+    (planner, ann, _) = set_up_west_first()
+    bypass = connected_bypass(planner, hospital, "south")
+    job = job_on(ann, "east")
+    expect ann.get("/outage").json_at("on_bypass") == `["中央病院"]`
+    expect cancel(ann, job).status() == 200
+    expect ann.get("/bypasses").text_at("bypasses.0.stage") == "connected"
+    expect ann.get("/outage").json_at("on_bypass") == "[]"
+    expect take_step(planner, bypass, "release").status() == 200
+  })
+}
+
+test "a halted job gets the room that a cancellation makes, before any new claim" with scenarios {
+  with_server(() => {
+    (_, ann, _, cy) = set_up_branches()
+    (a2, c) = (job_on(ann, "a2"), job_on(cy, "c"))
+    halt(ann, a2, "VA2")
+    expect cancel(cy, c).status() == 200
+    expect has_to_shut(ann, a2, "VA1")
+    expect is_refused(claim_section(cy, "c"), "too_many_households")
+  })
+}
+
 // Restarts the server as an operator would to add a planner, and logs in as that one.
 fn add_planner(name: Str) -> TestClient {
   start(["PLANNER_NAME={name}", "PLANNER_PASSWORD={name} password"])
@@ -1271,6 +1382,7 @@ fn set_up_crew(name: Str) -> Customer {
   expect spare.post("{lane}/postpone", "").status() == 200
   for valve in ["lane-B", "lane-D"] { expect report(spare, lane, "open", valve).status() == 200 }
 
+  expect cancel(crew, job_on(crew, "lane")).status() == 200
   again = job_on(crew, "lane")
   shut_and_dig(crew, again, "lane-B lane-D")
   expect crew.post("{again}/finish", `{"outcome":"postponed"}`).status() == 200

@@ -11,7 +11,7 @@ import ./drawing { Drawing }
 import ./network { Network }
 import ./supply
 
-pub type Outcome = renewed | postponed
+pub type Outcome = renewed | postponed | cancelled
 
 // What's kept of a job for good. While it's active, the board has its valves under the same id.
 pub data JobRecord {
@@ -32,7 +32,7 @@ pub type State {
 
 pub State is store.Tables
 
-// A section that was postponed stays on the list, for a later claim.
+// A section that was postponed or cancelled stays on the list, for a later claim.
 pub fn State.record_outcome(edit self, id: Str, outcome: Outcome) {
   var record = @records.get(id) else panic("every job has a record")
   record.outcome = outcome

@@ -8,7 +8,7 @@ import ./accounts { planner_role }
 import ./board { Board }
 import ./drawing { Name }
 import ./refusals { Explanation }
-import ./state { database, Outcome, State }
+import ./state { database, State }
 import ./views { JobView }
 
 pub fn add_routes(edit router: http.Router<Text>) {
@@ -17,6 +17,7 @@ pub fn add_routes(edit router: http.Router<Text>) {
   router.write("POST /jobs/:id/dig", clear_to_dig)
   router.write("POST /jobs/:id/finish", finish)
   router.write("POST /jobs/:id/postpone", postpone)
+  router.write("POST /jobs/:id/cancel", cancel)
   router.write("POST /jobs/:id/open", confirm_open)
 }
 
@@ -78,7 +79,9 @@ fn clear_to_dig(caller: SignedIn<Text>, request: Request, id: Str) -> Response {
   }))
 }
 
-data Ending is Json { outcome: Outcome }
+// A job that has been cleared to dig can't end as cancelled.
+type OutcomeOfDigging = renewed | postponed
+data Ending is Json { outcome: OutcomeOfDigging }
 
 fn finish(caller: SignedIn<Text>, request: Request, id: Str, ending: Ending) -> Response {
   claim before Board.finish(_, _, job) { job == id }
@@ -86,7 +89,11 @@ fn finish(caller: SignedIn<Text>, request: Request, id: Str, ending: Ending) -> 
   database.write(request, caller, (state, tx) => refusals.answering(() => {
     begin_step(state, edit tx, id)
     state.board.finish(state.network.value, id)
-    state.record_outcome(id, ending.outcome)
+    state.record_outcome(id, match ending.outcome {
+      :renewed => :renewed
+      :postponed => :postponed
+    })
+
     http.json_of(200, views.job(state, id))
   }))
 }
@@ -98,6 +105,18 @@ fn postpone(caller: SignedIn<Text>, request: Request, id: Str) -> Response {
     begin_step(state, edit tx, id)
     state.board.postpone(state.network.value, id)
     state.record_outcome(id, :postponed)
+    http.json_of(200, views.job(state, id))
+  }))
+}
+
+fn cancel(caller: SignedIn<Text>, request: Request, id: Str) -> Response {
+  claim before Board.cancel(_, job) { job == id }
+
+  database.write(request, caller, (state, tx) => refusals.answering(() => {
+    begin_step(state, edit tx, id)
+    state.board.cancel(id)
+    state.record_outcome(id, :cancelled)
+    state.board.widen_halted(state.network.value)
     http.json_of(200, views.job(state, id))
   }))
 }
