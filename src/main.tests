@@ -1102,6 +1102,117 @@ test "a halted job gets the room that a cancellation makes, before any new claim
   })
 }
 
+test "a job isn't cancelled if it's the last to hold a valve that another crew may have shut"
+    with scenarios {
+  way = each("finished", "postponed", "stuck")
+  with_server(() => {
+    (_, ann, bo) = set_up_west_first()
+    (west, north) = (job_on(ann, "west"), job_on(bo, "north"))
+    if way == "finished" {
+      shut_and_dig(bo, north, "V2 V3")
+      expect bo.post("{north}/finish", renewed).json_at("to_open") == `["V3"]`
+    } else {
+      if way == "stuck" { expect report(bo, north, "stuck", "V2").status() == 200 }
+      expect bo.post("{north}/postpone", "").status() == 200
+    }
+
+    expect cannot_cancel(ann, west)
+    kill()
+    start([])
+    expect cannot_cancel(ann, west)
+    expect ann.post("{west}/postpone", "").json_at("to_open").contains("V2")
+  })
+}
+
+test "a job may be cancelled beside another that has shut their shared valve" with scenarios {
+  with_server(() => {
+    (_, ann, bo) = set_up_west_first()
+    (west, north) = (job_on(ann, "west"), job_on(bo, "north"))
+    shut_and_dig(bo, north, "V2 V3")
+    expect cancel(ann, west).status() == 200
+    expect bo.get(north).text_at("stage") == "digging"
+    expect bo.post("{north}/finish", renewed).json_at("to_open") == `["V2","V3"]`
+  })
+}
+
+test "another crew's stuck report neither stops a cancellation nor allows one" with scenarios {
+  has_confirmed = each(false, true)
+  with_server(() => {
+    (planner, ann, bo) = set_up_west_first()
+    (west, north) = (job_on(ann, "west"), job_on(bo, "north"))
+    if has_confirmed { expect report(ann, west, "shut", "V2").status() == 200 }
+    expect is_refused(report(ann, west, "shut", "V3"), "not_on_boundary")
+    expect is_refused(report(ann, west, "stuck", "V3"), "not_on_boundary")
+
+    // That withdraws any confirmation of Ann's, so both days leave her job looking the same.
+    expect report(bo, north, "stuck", "V2").text_at("result") == "widened"
+    expect planner.post("/repairs", `{"valve":"V2"}`).status() == 204
+    expect ann.get(west).json_at("to_shut") == `["V1","V3"]`
+    expect if has_confirmed { cannot_cancel(ann, west) } else { cancel(ann, west).status() == 200 }
+    expect cannot_cancel(bo, north)
+  })
+}
+
+test "of a planner's cancellation and its crew's confirmation at once, one is accepted"
+    with scenarios {
+  with_server(() => {
+    (planner, ann, _) = set_up_west_first()
+    job = job_on(ann, "west")
+    replies = simulate(only: [], () => {
+      tasks.map_index(2, i => if i == 0 {
+        cancel(planner, job)
+      } else {
+        report(ann, job, "shut", "V1")
+      })
+    })
+
+    (cancelled, confirmed) = (replies[0], replies[1])
+    if cancelled.status() == 200 {
+      expect is_refused(confirmed, "job_over")
+    } else {
+      expect is_refused(cancelled, "cannot_cancel") and confirmed.status() == 200
+    }
+  })
+}
+
+test "if one job is cancelled as another finishes, their shared valve isn't forgotten"
+    with scenarios {
+  with_server(() => {
+    (_, ann, bo) = set_up_west_first()
+    (west, north) = (job_on(ann, "west"), job_on(bo, "north"))
+    shut_and_dig(bo, north, "V2 V3")
+    replies = simulate(only: [], () => {
+      tasks.map_index(2, i => if i == 0 {
+        cancel(ann, west)
+      } else {
+        bo.post("{north}/finish", renewed)
+      })
+    })
+
+    (cancelled, finished) = (replies[0], replies[1])
+    if cancelled.status() == 200 {
+      expect finished.json_at("to_open") == `["V2","V3"]`
+    } else {
+      expect is_refused(cancelled, "cannot_cancel") and finished.json_at("to_open") == `["V3"]`
+    }
+  })
+}
+
+test "a full disk doesn't stop a cancellation, and a repeat of it is told that it's done"
+    with scenarios {
+  with_server(() => {
+    (_, ann, bo) = set_up_west_first()
+    job = job_on(ann, "west")
+    scenarios.main_host().edit_disk(disk => { disk.free_bytes = 0 })
+    expect claim_section(bo, "north").status() == 507
+    scenarios.wait(5s)
+
+    retrying = ann.with_header("idempotency-key", "cancel")
+    expect cancel(retrying, job).status() == 200
+    expect is_refused(cancel(retrying, job), "already_done")
+  })
+}
+
 // Restarts the server as an operator would to add a planner, and logs in as that one.
 fn add_planner(name: Str) -> TestClient {
   start(["PLANNER_NAME={name}", "PLANNER_PASSWORD={name} password"])
