@@ -1475,6 +1475,9 @@ test "the rulebook's days do reach every stage, result and refusal but the quota
   ]
 
   expect wanted.filter(it => not seen.has(it)) == []
+  for answer in ["accepted", "work over", "cleared", "reported", "valve passed on"] {
+    expect seen.has("cancel: {answer}")
+  }
 }
 
 // Takes a crew's jobs through every route, and leaves some active. Everyone shares the one network.

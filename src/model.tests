@@ -15,6 +15,7 @@ data Tally {
   others_halted: Int = 0,
   given_room: Int = 0,
   freed_by_a_bypass: Int = 0,
+  kept_for_a_shut_valve: Int = 0,
 }
 
 type Town {
@@ -25,6 +26,12 @@ type Town {
   said_shut: Set<Text> = Set(),  // Confirmed by some crew, and neither stuck nor released since.
   stuck: Set<Text> = Set(),
   hoses: List<Hose> = [],
+  in_depot: Set<Text> = Set(),      // The jobs whose crews haven't set out.
+  has_reported: Set<Text> = Set(),  // The jobs that have reported a valve shut or stuck.
+  has_turned: Set<Text> = Set(),    // The jobs whose crews have shut a valve and not said so.
+
+  // For each valve, the jobs that have held it since it was last opened, and weren't cancelled.
+  holders: Map<Text, Set<Text>> = Map(),
   tally: Tally = Tally {},
 }
 
@@ -65,6 +72,7 @@ fn Town.ask_for(edit self, id: Str, pipe: Size) {
 fn Town.find_stuck(edit self, id: Str, valve: Str) {
   jobs = copy @board.jobs
   job = jobs[id]
+  @has_reported.add(id)
   @stuck.add(valve)
   @said_shut.swap_remove(valve)
   valves = @valves()
@@ -141,14 +149,53 @@ fn Town.give_room(edit self) {
   expect @board.jobs == jobs
 }
 
+fn Town.note_holders(edit self) {
+  for id, job in @board.jobs {
+    for valve in job.held { @holders.get_or_insert(valve, Set()).add(id) }
+  }
+}
+
+// A valve that only this job holds is let go only if every other that held it was cancelled too.
+fn Town.cancel(edit self, id: Str) {
+  board = copy @board
+  if board.jobs[id].stage is :reopening or @has_reported.has(id) {
+    expect @board.cancel(id) fails :cannot_cancel
+    return
+  }
+
+  if @has_turned.has(id) { return }  // A crew's word is true.
+  freed = board.jobs[id].held.difference(board.held_by((other_id, _) => other_id != id))
+  if freed.any(valve => @holders[valve].size > 1) {
+    expect @board.cancel(id) fails :cannot_cancel
+    if freed.has_any(@really_shut) { @tally.kept_for_a_shut_valve += 1 }
+    return
+  }
+
+  @board.cancel(id)
+  expect @board.jobs.size == board.jobs.size - 1 and not @board.jobs.has(id)
+  expect @board.jobs.all((other_id, job) => job == board.jobs[other_id])
+  for _, edit holders in @holders { holders.swap_remove(id) }
+}
+
 // The job's crew does something that the board's instructions allow.
 fn Town.work_on(edit self, id: Str, edit rng: Rng) {
+  if @in_depot.has(id) {
+    if rng.below(8) > 0 { return }
+    @in_depot.swap_remove(id)
+    return @cancel(id)
+  }
+
+  if rng.below(24) == 0 { return @cancel(id) }
   job = copy @board.jobs[id]
   if job.stage is :reopening {
     valve = job.held.key_at(rng.below(job.held.size))
     if rng.below(12) == 0 { return @find_stuck_while_opening(id, valve) }
     @really_shut.swap_remove(valve)
-    if rng.below(3) > 0 { @board.confirm_open(id, valve) }
+    if rng.below(3) > 0 {
+      @board.confirm_open(id, valve)
+      @holders.swap_remove(valve)
+    }
+
     return
   }
 
@@ -156,7 +203,10 @@ fn Town.work_on(edit self, id: Str, edit rng: Rng) {
   match rng.below(24) {
     0 => @find_stuck(id, valve)
     1 => if job.was_cleared { @board.finish(@network, id) } else { @board.postpone(@network, id) }
-    2 => @really_shut.add(valve)  // The crew hasn't said so yet.
+    2 => {
+      @really_shut.add(valve)
+      @has_turned.add(id)
+    }
     3..=9 => if job.boundary.all(it => job.confirmed.has(it)) {
       @board.clear_to_dig(id)
     } else {
@@ -165,6 +215,7 @@ fn Town.work_on(edit self, id: Str, edit rng: Rng) {
     else => if not @stuck.has(valve) {
       @really_shut.add(valve)
       @said_shut.add(valve)
+      @has_reported.add(id)
       @board.confirm_shut(id, valve)
     }
   }
@@ -262,7 +313,9 @@ fn play(seed: u64) -> Tally {
     } else if choice >= 20 {
       town.lay_or_lift(town.any_hose(edit rng))
     } else if choice < 4 or town.board.jobs.is_empty() {
-      town.ask_for("job {step.zero_pad(3)}", rng.below(drawing.pipes.size))
+      id = "job {step.zero_pad(3)}"
+      town.ask_for(id, rng.below(drawing.pipes.size))
+      if rng.below(4) == 0 { town.in_depot.add(id) }
     } else {
       id = town.board.jobs.keys()[rng.below(town.board.jobs.size)]
       town.work_on(id, edit rng)
@@ -270,6 +323,7 @@ fn play(seed: u64) -> Tally {
     }
 
     town.give_room()
+    town.note_holders()
     town.expect_no_harm()
     town.expect_no_flood()
     digging = town.board.jobs.count((_, job) => job.stage is :digging)
@@ -292,4 +346,5 @@ test "the model's days do reach several crews digging at once, and other jobs be
   expect days.count(day => day.others_halted > 0) >= 3
   expect days.count(day => day.given_room > 0) >= 3
   expect days.count(day => day.freed_by_a_bypass > 0) >= 1
+  expect days.count(day => day.kept_for_a_shut_valve > 0) >= 3
 }

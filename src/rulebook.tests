@@ -39,7 +39,11 @@ pub data Entry {
   confirmed: Set<Text> = Set(),
   is_cleared: Bool = false,
   was_cleared: Bool = false,
+  has_reported: Bool = false,  // A valve shut or stuck.
   outcome: Text? = none,
+
+  // The valves that it held when it was finished or postponed, and that nobody has opened since.
+  unopened: Set<Text> = Set(),
 }
 
 pub data Bypass is Json { id: Text, building: Text, feed: Text, stage: Text }
@@ -150,6 +154,7 @@ pub fn Rulebook.shut(edit self, at: Size, valve: Str) -> List<Reason> {
   if not reasons.is_empty() { return reasons }
   if @stuck.has(valve) { return refused("valve_stuck") }
   @jobs[at].confirmed.add(valve)
+  @jobs[at].has_reported = true
   @said_shut.add(valve)
   []
 }
@@ -176,6 +181,23 @@ pub fn Rulebook.postpone(edit self, at: Size) -> List<Reason> {
   []
 }
 
+// Returns the reason why the job can't be cancelled, though a client is only told that it can't.
+pub fn Rulebook.bar_to_cancelling(self, at: Size) -> Str? {
+  job = @jobs[at]
+  if job.outcome is not none { return "work over" }
+  if job.was_cleared { return "cleared" }
+  if job.has_reported { return "reported" }
+  still_held = @held_by(other => other.id != job.id)
+  if @jobs.all(other => still_held.has_all(other.unopened)) { none } else { "valve passed on" }
+}
+
+pub fn Rulebook.cancel(edit self, at: Size) -> List<Reason> {
+  if @bar_to_cancelling(at) is not none { return refused("cannot_cancel") }
+  @jobs[at] = Entry { ..@jobs[at], held: Set(), boundary: Set(), outcome: "cancelled" }
+  @give_room()
+  []
+}
+
 fn Rulebook.end_work(edit self, at: Size, outcome: Str) {
   job = copy @jobs[at]
   freed = job.held.difference(@held_by(other => other.id != job.id))
@@ -187,7 +209,7 @@ fn Rulebook.end_work(edit self, at: Size, outcome: Str) {
 
   held = freed.difference(@held_by(other => other.id != job.id))
   @said_shut = @said_shut.difference(held)
-  @jobs[at] = Entry { ..job, held, boundary: Set(), outcome }
+  @jobs[at] = Entry { ..job, held, boundary: Set(), outcome, unopened: job.held }
   if outcome == "renewed" { @sections.retain(section => section != job.section) }
 }
 
@@ -195,6 +217,7 @@ pub fn Rulebook.open(edit self, at: Size, valve: Str) -> List<Reason> {
   edit job = @jobs[at]
   if job.outcome is none or not job.held.has(valve) { return refused("not_released") }
   job.held.swap_remove(valve)
+  for edit other in @jobs { other.unopened.swap_remove(valve) }
   @give_room()
   []
 }
@@ -213,6 +236,7 @@ pub fn Rulebook.report_stuck(
   order: [Size],
 ) -> (Text, List<Reason>) {
   @stuck.add(valve)
+  @jobs[at].has_reported = true
   answer: (Text, List<Reason>) = if @jobs[at].outcome is none {
     @plan_around(at, valve, order)
   } else {

@@ -24,7 +24,8 @@ type Day {
   book: Rulebook,
   last_read: List<Sheet> = [],  // For each of the book's jobs.
   really_shut: Set<Text> = Set(),
-  seen: Set<Text> = Set(),  // The errors, results and stages that have come up.
+  has_turned: Set<Size> = Set(),  // The jobs whose crews have really shut a valve.
+  seen: Set<Text> = Set(),        // The errors, results and stages that have come up.
 }
 
 fn Day.one_in(edit self, n: Size) -> Bool { @rng.below(n) == 0 }
@@ -161,6 +162,13 @@ fn Day.open(edit self, at: Size, valve: Str) {
 fn Day.dig(edit self, at: Size) { @step(at, "dig", "", @book.dig(at)) }
 fn Day.postpone(edit self, at: Size) { @step(at, "postpone", "", @book.postpone(at)) }
 
+// A crew that has shut a valve, and not said so, doesn't give its word that it hasn't.
+fn Day.cancel(edit self, at: Size) {
+  if @has_turned.has(at) and @book.bar_to_cancelling(at) is none { return }
+  @seen.add("cancel: {@book.bar_to_cancelling(at) else "accepted"}")
+  @step(at, "cancel", "", @book.cancel(at))
+}
+
 fn Day.finish(edit self, at: Size) {
   outcome = @pick(["renewed", "postponed"])
   @step(at, "finish", json.object().put("outcome", outcome).finish(), @book.finish(at, outcome))
@@ -185,6 +193,11 @@ fn Day.report_stuck(edit self, at: Size, valve: Str) {
   for other in others { @seen.add("other {@book.brief_sheet(other).stage}") }
 }
 
+fn Day.really_shut_for(edit self, at: Size, valve: Str) {
+  @really_shut.add(valve)
+  @has_turned.add(at)
+}
+
 // The crew does what its last reply says.
 fn Day.work_on(edit self, at: Size) {
   sheet = copy @last_read[at]
@@ -193,16 +206,18 @@ fn Day.work_on(edit self, at: Size) {
     if @one_in(12) { return @report_stuck(at, valve) }
     @really_shut.swap_remove(valve)
     if not @one_in(6) { @open(at, valve) }
+  } else if not @has_turned.has(at) and @one_in(8) {
+    @cancel(at)
   } else if @one_in(8) {
     @report_stuck(at, @pick(sheet.boundary))
   } else if not sheet.to_shut.is_empty() {
     valve = @pick(sheet.to_shut)
-    @really_shut.add(valve)
+    @really_shut_for(at, valve)
     if not @one_in(6) { @shut(at, valve) }
   } else if sheet.stage == "halted" and @one_in(2) {
     // The crew forces the valve, which only counts if it has been repaired meanwhile.
     valve = @pick(sheet.stuck)
-    @really_shut.add(valve)
+    @really_shut_for(at, valve)
     @shut(at, valve)
   } else if sheet.stage == "closing" {
     @dig(at)
@@ -217,9 +232,9 @@ fn Day.work_on(edit self, at: Size) {
 fn Day.try_anything(edit self, at: Size) {
   valve = if @one_in(2) { @any_valve() } else { @pick(@book.jobs[at].held.keys() + ["unknown"]) }
   sheet = @book.brief_sheet(at)
-  match @rng.below(6) {
+  match @rng.below(7) {
     0 => {
-      if sheet.to_shut.has(valve) { @really_shut.add(valve) }
+      if sheet.to_shut.has(valve) { @really_shut_for(at, valve) }
       @shut(at, valve)
     }
     1 => {
@@ -229,6 +244,7 @@ fn Day.try_anything(edit self, at: Size) {
     2 => @report_stuck(at, valve)
     3 => @dig(at)
     4 => @finish(at)
+    5 => @cancel(at)
     else => @postpone(at)
   }
 }
