@@ -105,6 +105,12 @@ fn give_up(api: web.Client, job: Job) {
   }
 }
 
+fn cancel(api: web.Client, job: Job) {
+  if api.post_json<Job>("/jobs/{job.id}/cancel", "\{}").stage != "ended" {
+    panic("the cancelled job didn't end")
+  }
+}
+
 fn time_to_post(api: web.Client, path: Url, body: Str) -> Duration {
   began = Clock.monotonic()
   post(api, path, body)
@@ -180,6 +186,7 @@ fn work_on_bypasses(api: web.Client) {
   post(api, "/bypasses/{ids[100]}/release", "")
   post(api, "/bypasses/{ids[100]}/remove", "")
   post(api, "/bypasses/{order(api, 2, 4_000)}/connect", "")
+  cancel(api, jobs[1])
   give_up(api, jobs[0])
 }
 
@@ -241,6 +248,7 @@ fn free_halted_jobs(api: web.Client) {
   _ = api.get_json<Plan>("/plan?section={name("end", 99)}&with_ordered=true")
   post(api, "/bypasses/{bypasses[0]}/connect", "")
   give_up(api, api.post_json<Job>("/jobs", "\{}"))
+  cancel(api, api.post_json<Job>("/jobs", "\{}"))
   expect_halted(api, 99)
 
   last = api.post_json<Job>("/jobs", "\{}")
