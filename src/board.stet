@@ -28,8 +28,8 @@ pub data Job {
   // Once a crew has been cleared, the pipe may be cut, even if the clearance is withdrawn.
   was_cleared: Bool = false,
 
-  // It's at work, and no valve has ever been confirmed shut or reported stuck for it. That isn't
-  // known of a job that was saved without this field.
+  // Its crew has taken no step since the claim. That isn't known of a job that was saved without
+  // this field.
   is_untouched: Bool = false,
 }
 
@@ -47,12 +47,15 @@ pub type Board {
   pub readonly bypasses: Bypasses = Map(),
 }
   claim every method except [grant] { @has_only_jobs_of(old self) }
-  claim every method except [confirm_open] { @holds_all_of(old self) }
+  claim every method except [confirm_open, cancel] { @holds_all_of(old self) }
+  claim every method except [confirm_open] { @keeps_turned_valves_of(old self) }
+  claim every method except [grant] { @keeps_touches_of(old self) }
   claim every method except [confirm_shut] { @confirms_no_more_than(old self) }
   claim every method except [clear_to_dig] { @digs_no_more_than(old self) }
   claim every method except [finish, release] { @keeps_cut_pipes_of(old self) }
   claim every method except [mark_repaired] { @keeps_stuck_marks_of(old self) }
   claim every method except [
+    cancel,
     confirm_open,
     connect_bypass,
     mark_repaired,
@@ -248,7 +251,10 @@ pub fn Board.grant(edit self, network: Network, id: Str, pipe: Size) {
   require not @jobs.has(id)
   claim if (old self).is_sound(network) { @is_sound(network) }
 
-  claim if succeeds { @is_at_work(id) and @jobs[id].pipe == pipe }
+  claim if succeeds {
+    @is_at_work(id) and @is_untouched(id) and @jobs[id].pipe == pipe
+  }
+
   claim if succeeds { (old self).is_plan_for(network, pipe, @jobs[id].boundary) }
   claim every valves: Set<Text> {
     if (old self).is_plan_for(network, pipe, valves)
@@ -338,6 +344,7 @@ pub fn Board.clear_to_dig(edit self, id: Str) {
   if not job.confirmed.has_all(job.boundary) { fail Refusal.valves_unconfirmed }
   job.stage = :digging
   job.was_cleared = true
+  job.is_untouched = false
   @jobs[id] = job
 }
 
@@ -347,7 +354,7 @@ pub fn Board.finish(edit self, network: Network, id: Str) {
   claim @floods_no_trench(old self, network)
   claim @keeps_other_jobs_of(old self, id)
   claim succeeds == (old self).may_have_cut_pipe(id)
-  claim if succeeds { not @is_at_work(id) }
+  claim if succeeds { not @is_at_work(id) and @doubts_valves_of(old self, id) }
 
   if not @job_at_work(id).was_cleared { fail Refusal.never_cleared }
   @hold_for_trenches(network, id)
@@ -362,7 +369,7 @@ pub fn Board.postpone(edit self, network: Network, id: Str) {
   claim @floods_no_trench(old self, network)
   claim @keeps_other_jobs_of(old self, id)
   claim succeeds == ((old self).is_at_work(id) and not (old self).may_have_cut_pipe(id))
-  claim if succeeds { not @is_at_work(id) }
+  claim if succeeds { not @is_at_work(id) and @doubts_valves_of(old self, id) }
 
   if @job_at_work(id).was_cleared { fail Refusal.was_cleared }
   @hold_for_trenches(network, id)
@@ -374,7 +381,30 @@ pub fn Board.postpone(edit self, network: Network, id: Str) {
 // The crew says that it has turned no valve, so the job ends with none to open. That says nothing
 // of a valve that another job passed on, so some job has to go on holding each of those.
 pub fn Board.cancel(edit self, id: Str) {
+  claim every network: Network {
+    if (old self).is_sound(network) { @is_sound(network) }
+  }
+
+  claim every valve: Text {
+    if (old self).knows_what_was_touched() {
+      @is_known_shut(valve) == (old self).is_known_shut(valve)
+    }
+  }
+
+  claim succeeds
+    == ((old self).is_untouched(id)
+      and (old self).is_at_work(id)
+      and not (old self).may_have_cut_pipe(id)
+      and every valve in old @passed_on { not (old self).is_held_only_by(id, valve) })
+  claim if succeeds { @only_drops_job(old self, id) } else { identical(self, old self) }
+  claim every other_id, job in old @jobs {
+    every valve in job.held {
+      @holds(valve) or (other_id == id and not (old self).may_be_turned(valve))
+    }
+  }
+
   job = @jobs.get(id) else fail Refusal.cannot_cancel
+  if job.stage is :reopening or job.was_cleared { fail Refusal.cannot_cancel }
   if not job.is_untouched or @held_only_by(id).has_any(@passed_on) { fail Refusal.cannot_cancel }
   @jobs.swap_remove(id)
 }
@@ -435,6 +465,7 @@ fn Board.release(edit self, id: Str) {
   }
 
   claim succeeds == (old self).is_at_work(id) and not @is_at_work(id)
+  claim if succeeds { @doubts_valves_of(old self, id) }
 
   job = @job_at_work(id)
   held = @held_only_by(id)
@@ -454,6 +485,16 @@ fn Board.release(edit self, id: Str) {
   }
 
   prove every valve: Text { @holds(valve) == (old self).holds(valve) }
+  prove every valve: Text {
+    @is_being_opened(valve)
+      == ((old self).is_being_opened(valve) or (old self).is_held_only_by(id, valve))
+  }
+
+  prove @doubts_valves_of(old self, id)
+  prove @keeps_turned_valves_of(old self)
+  prove if (old self).digs_only_when_shut() and (old self).knows_what_was_touched() {
+    @knows_what_was_touched()
+  }
 }
 
 fn Board.has_yet_to_open(self, id: Str, valve: Str) -> Bool {
@@ -492,6 +533,10 @@ pub fn Board.confirm_open(edit self, id: Str, valve: Str) {
     if (old self).holds(other) { @holds(other) or (succeeds and other == valve) }
   }
 
+  claim every other: Text {
+    if (old self).may_be_turned(other) { @may_be_turned(other) or (succeeds and other == valve) }
+  }
+
   edit job = @jobs.get(id) else fail Refusal.not_released
   if job.stage is not :reopening or not job.held.has(valve) { fail Refusal.not_released }
   job.held.swap_remove(valve)
@@ -521,6 +566,10 @@ pub fn Board.report_stuck(edit self, network: Network, id: Str, valve: Str) -> F
   claim if fails and (old self).is_sound(network) { identical(self, old self) }
   claim if (old self).has_yet_to_open(id, valve) { identical(@jobs, old @jobs) }
   claim if succeeds { (result is :postponed(_) | :recorded) == not @is_at_work(id) }
+  claim if succeeds and (old self).is_at_work(id) {
+    not @is_untouched(id) and @doubts_valves_of(old self, id)
+  }
+
   claim @keeps_other_jobs_of(old self, id)
   claim if @is_at_work(id) { @keeps_job_of(old self, id) }
   claim @floods_no_trench(old self, network)
@@ -532,9 +581,13 @@ pub fn Board.report_stuck(edit self, network: Network, id: Str, valve: Str) -> F
   }
 
   if not @job_at_work(id).boundary.has(valve) { fail Refusal.not_on_boundary }
-  @jobs[id].is_untouched = false
+  @mark_touched(id)
   @mark_stuck(valve)
+  prove @keeps_other_jobs_of(old self, id) and @keeps_job_of(old self, id)
+  prove @follows(old self)
   found = @widen_around(network, id, valve)
+  prove @keeps_other_jobs_of(old self, id) and @keeps_job_of(old self, id)
+  prove @follows(old self)
 
   // Releasing comes last, or the released valves could stand in the way of the others' plans.
   obstacle = found else return :widened
@@ -568,6 +621,21 @@ fn Board.widen_around(edit self, network: Network, id: Str, valve: Str) -> Obsta
   }
 
   found
+}
+
+fn Board.mark_touched(edit self, id: Str) {
+  claim every network: Network {
+    if (old self).is_sound(network) { @is_sound(network) }
+  }
+
+  claim @has_same_marks_as(old self) and not @is_untouched(id) and @doubts_valves_of(old self, id)
+  claim every valve: Text { @is_known_shut(valve) == (old self).is_known_shut(valve) }
+  claim every other_id: Text {
+    @is_at_work(other_id) == (old self).is_at_work(other_id)
+      and if @is_at_work(other_id) { @keeps_job_of(old self, other_id) }
+  }
+
+  @jobs[id].is_untouched = false
 }
 
 fn Board.mark_stuck(edit self, valve: Str) {
@@ -623,7 +691,7 @@ fn Board.withdraw_confirmation(edit self, id: Str, valve: Str) {
 fn Board.widen(edit self, edit survey: Survey, network: Network, id: Str) -> Obstacle? {
   proved require survey.is_of(self, network)
   claim survey.is_of(self, network)
-  claim identical(@stuck, old @stuck) and identical(@left_shut, old @left_shut)
+  claim @has_same_marks_as(old self)
   claim if fails or result is not none { identical(self, old self) }
   claim succeeds == (old self).is_at_work(id)
   claim if succeeds and result is not none { not @has_room_for(network, @jobs[id].pipe) }
@@ -667,7 +735,7 @@ pub fn Board.widen_halted(edit self, network: Network) {
       and if @is_at_work(id) { @keeps_job_of(old self, id) }
   }
 
-  claim identical(@stuck, old @stuck) and identical(@left_shut, old @left_shut)
+  claim @has_same_marks_as(old self)
 
   if not @jobs.any((_, job) => @is_halted(job)) { return }
   var survey = @survey(network)
@@ -681,7 +749,7 @@ pub fn Board.widen_halted(edit self, network: Network) {
 
     invariant @makes_no_room(old self)
     invariant survey.is_of(self, network) and @only_widens_halted_jobs_of(old self)
-    invariant identical(@stuck, old @stuck) and identical(@left_shut, old @left_shut)
+    invariant @has_same_marks_as(old self)
     invariant if (old self).is_sound(network) { @is_sound(network) }
 
     if not @is_halted(@jobs[id]) { continue }

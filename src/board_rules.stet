@@ -10,6 +10,7 @@ pub spec fn Board.is_sound(self, network: Network) -> Bool {
     and @holds_what_was_left_shut()
     and @knows_every_feed(network)
     and @spares_every_feed(network)
+    and @knows_what_was_touched()
 }
 
 pub spec fn Board.holds(self, valve: Text) -> Bool {
@@ -51,14 +52,18 @@ pub spec fn Board.leaves_water_in(self, network: Network, feed: Text) -> Bool {
   }
 }
 
+// The same valves are stuck, left shut and passed on.
+spec fn Board.has_same_marks_as(self, earlier: Board) -> Bool {
+  identical(@stuck, earlier.stuck)
+    and identical(@left_shut, earlier.left_shut)
+    and identical(@passed_on, earlier.passed_on)
+}
+
 // Nothing has changed but this bypass.
 spec fn Board.only_changes_bypass(self, earlier: Board, id: Text) -> Bool {
-  identical(@jobs, earlier.jobs)
-    and identical(@stuck, earlier.stuck)
-    and identical(@left_shut, earlier.left_shut)
-    and every other_id: Text {
-      if other_id != id { @bypasses.get(other_id) == earlier.bypasses.get(other_id) }
-    }
+  identical(@jobs, earlier.jobs) and @has_same_marks_as(earlier) and every other_id: Text {
+    if other_id != id { @bypasses.get(other_id) == earlier.bypasses.get(other_id) }
+  }
 }
 
 // The bypass has gone from one stage to another, and is otherwise the same.
@@ -117,10 +122,53 @@ spec fn Board.keeps_jobs_apart(self) -> Bool {
   }
 }
 
-// Rule 5, for every step but a confirmed opening.
+// Rule 5, for every step but a confirmed opening or a cancellation.
 pub spec fn Board.holds_all_of(self, earlier: Board) -> Bool {
   every valve: Text {
     if earlier.holds(valve) { @holds(valve) }
+  }
+}
+
+pub spec fn Board.is_untouched(self, id: Text) -> Bool {
+  @jobs.get(id) is some(job) and job.is_untouched
+}
+
+// Cancelling its jobs wouldn't show that the valve is open.
+pub spec fn Board.may_be_turned(self, valve: Text) -> Bool {
+  @passed_on.has(valve) or any _, job in @jobs { not job.is_untouched and job.held.has(valve) }
+}
+
+// Rule 15, and what rule 5 needs of a cancellation.
+spec fn Board.knows_what_was_touched(self) -> Bool {
+  (every _, job in @jobs {
+    if job.is_untouched {
+      job.stage is :closing and not job.was_cleared and job.confirmed.is_empty()
+    }
+  }) and every valve in @left_shut { @may_be_turned(valve) }
+}
+
+// A job never goes back to being untouched.
+pub spec fn Board.keeps_touches_of(self, earlier: Board) -> Bool {
+  every id, was in earlier.jobs {
+    if @is_untouched(id) { was.is_untouched }
+  }
+}
+
+pub spec fn Board.keeps_turned_valves_of(self, earlier: Board) -> Bool {
+  every valve: Text {
+    if earlier.may_be_turned(valve) { @may_be_turned(valve) }
+  }
+}
+
+// Any valve that the job held may be turned.
+spec fn Board.doubts_valves_of(self, earlier: Board, id: Text) -> Bool {
+  earlier.jobs.get(id) is some(was) and every valve in was.held { @may_be_turned(valve) }
+}
+
+// Nothing has changed, except that this job is gone.
+spec fn Board.only_drops_job(self, earlier: Board, id: Text) -> Bool {
+  identical(self, Board { ..earlier, jobs: @jobs }) and not @jobs.has(id) and every other_id: Text {
+    if other_id != id { identical(@jobs.get(other_id), earlier.jobs.get(other_id)) }
   }
 }
 
@@ -230,8 +278,7 @@ spec fn Board.forgets_only_stuck_valves_of(self, earlier: Board) -> Bool {
 
 // Nothing has changed, except that jobs which are at work may have come to hold this job's valves.
 spec fn Board.only_shares_valves_of(self, earlier: Board, id: Text) -> Bool {
-  identical(@stuck, earlier.stuck)
-    and identical(@left_shut, earlier.left_shut)
+  @has_same_marks_as(earlier)
     and identical(@bypasses, earlier.bypasses)
     and earlier.jobs.get(id) is some(giver)
     and (every other_id, was in earlier.jobs {
@@ -269,6 +316,7 @@ proof fn sharing_is_sound(board: Board, earlier: Board, network: Network, id: Te
   prove board.digs_only_when_shut()
   prove board.keeps_jobs_apart()
   prove board.needs_nothing_to_reopen()
+  prove board.knows_what_was_touched()
 }
 
 proof fn known_valves_keep_dry(board: Board, network: Network, known: Set<Text>, pipe: Size) {
@@ -379,8 +427,7 @@ spec fn Job.is_replanned(self, was: Job) -> Bool {
 
 // Nothing has changed, except that jobs which are at work may have been planned again.
 spec fn Board.only_replans(self, earlier: Board) -> Bool {
-  identical(@stuck, earlier.stuck)
-    and identical(@left_shut, earlier.left_shut)
+  @has_same_marks_as(earlier)
     and identical(@bypasses, earlier.bypasses)
     and (every id, was in earlier.jobs { @jobs.get(id) is some(job) and job.only_replans(was) })
     and every id, job in @jobs { earlier.jobs.get(id) is some(was) and job.only_replans(was) }
@@ -391,7 +438,7 @@ spec fn Job.only_replans(self, was: Job) -> Bool {
 }
 
 proof fn widening_is_sound(board: Board, earlier: Board, network: Network, id: Text) {
-  require identical(board.stuck, earlier.stuck) and identical(board.left_shut, earlier.left_shut)
+  require board.has_same_marks_as(earlier)
   require identical(board.bypasses, earlier.bypasses)
   require every other_id: Text {
     if other_id != id {
@@ -438,6 +485,8 @@ spec fn Board.follows(self, earlier: Board) -> Bool {
     and identical(@bypasses, earlier.bypasses)
     and @confirms_no_more_than(earlier)
     and @digs_no_more_than(earlier)
+    and @keeps_touches_of(earlier)
+    and @keeps_turned_valves_of(earlier)
     and @has_only_jobs_of(earlier)
     and @keeps_cut_pipes_of(earlier)
     and @leaves_shut_only_what_was(earlier)

@@ -12,7 +12,7 @@ import ./board { Board }
 import ./bypassing
 import ./claims
 import ./planning
-import ./state { database }
+import ./state { database, State }
 import ./steps
 
 // Each of these steps is somebody's word about the street, so only its own route may take it.
@@ -29,6 +29,11 @@ claim never uses Board.order_bypass except [bypassing.order]
 claim never uses Board.connect_bypass except [bypassing.connect]
 claim never uses Board.release_bypass except [bypassing.release]
 claim never uses Board.remove_bypass except [bypassing.remove]
+
+// Only a cancellation gives that outcome.
+claim before State.record_outcome(_, id, outcome) {
+  outcome is not :cancelled or Board.cancel(_, id) returned _
+}
 
 // A claim never counts an ordered bypass.
 claim never uses Board.with_ordered_connected except [claims.show_plan]

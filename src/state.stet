@@ -51,7 +51,9 @@ pub State is saved_state.Stored {
       proved require if before.is_sound() { after.is_sound() }
       proved require every valve: Text {
         if before.board.holds(valve) {
-          after.board.holds(valve) or before.board.is_being_opened(valve)
+          after.board.holds(valve)
+            or before.board.is_being_opened(valve)
+            or not before.board.may_be_turned(valve)
         }
       }
 
@@ -62,6 +64,8 @@ pub State is saved_state.Stored {
       proved require releases_only_its_own_jobs(before, after, tx)
       proved require releases_cut_pipes_only_by_finishing(before, after, tx)
       proved require if before.is_sound() { opens_only_by_confirming(before, after, tx) }
+      proved require if before.is_sound() { cancels_only_untouched_jobs(before, after, tx) }
+      proved require if before.is_sound() { remembers_what_was_touched(before, after) }
       proved require unsticks_only_by_repairing(before, after, tx)
       proved require moves_bypasses_in_order(before, after, tx)
       proved require if before.is_sound() { gives_room_to_halted_jobs(before, after) }

@@ -112,7 +112,8 @@ spec fn releases_cut_pipes_only_by_finishing(before: State, after: State, tx: Tx
   }
 }
 
-// Rule 5. A valve counts as shut until the crew that was told to open it says that it has.
+// Rule 5. A valve counts as shut until the crew that was told to open it says that it has, or
+// until the last job that holds it is cancelled and nobody may have turned it.
 spec fn opens_only_by_confirming(before: State, after: State, tx: Tx) -> Bool {
   after.board.holds_all_of(before.board) or every id, job in before.board.jobs {
     every valve in job.held {
@@ -120,8 +121,46 @@ spec fn opens_only_by_confirming(before: State, after: State, tx: Tx) -> Bool {
         or (job.stage is :reopening
           and speaks_for(tx, before, id)
           and after.board.is_an_opening(before.board, valve))
+        or (job.is_untouched and after.is_cancelled(id) and not before.board.may_be_turned(valve))
     }
   }
+}
+
+spec fn State.is_cancelled(self, id: Text) -> Bool {
+  @records.row(id) is some(record) and record.outcome == some(:cancelled)
+}
+
+// Rules 15 and 16. A cancelled job ends at once, and leaves the bypasses as they are.
+spec fn cancels_only_untouched_jobs(before: State, after: State, tx: Tx) -> Bool {
+  every id: Text {
+    if after.is_cancelled(id) and not before.is_cancelled(id) {
+      speaks_for(tx, before, id)
+        and before.board.is_untouched(id)
+        and not before.board.may_have_cut_pipe(id)
+        and not after.board.jobs.has(id)
+        and identical(after.board.bypasses, before.board.bypasses)
+    }
+  }
+}
+
+// What rules 5 and 15 rest on. Only a new job becomes untouched. One that ends its work without
+// being cancelled may have turned any of its valves, which is remembered until they're opened.
+spec fn remembers_what_was_touched(before: State, after: State) -> Bool {
+  (every id: Text {
+    if after.board.is_untouched(id) {
+      before.board.is_untouched(id) or before.records.row(id) is none
+    }
+  })
+    and (every id, job in before.board.jobs {
+      if before.board.is_at_work(id) and not after.board.is_at_work(id) {
+        after.is_cancelled(id) or every valve in job.held { after.board.may_be_turned(valve) }
+      }
+    })
+    and every valve: Text {
+      if before.board.may_be_turned(valve) {
+        after.board.may_be_turned(valve) or before.board.is_being_opened(valve)
+      }
+    }
 }
 
 // Rule 7. A mark is only removed by a planner, and never as a side effect of some other change.
