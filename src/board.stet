@@ -584,7 +584,6 @@ pub fn Board.report_stuck(edit self, network: Network, id: Str, valve: Str) -> F
   @mark_touched(id)
   @mark_stuck(valve)
   prove @keeps_other_jobs_of(old self, id) and @keeps_job_of(old self, id)
-  prove @follows(old self)
   found = @widen_around(network, id, valve)
   prove @keeps_other_jobs_of(old self, id) and @keeps_job_of(old self, id)
   prove @follows(old self)

@@ -138,6 +138,7 @@ pub proof fn harms_as_drawn(
     is_dry(network, bypasses, shut, network.taps[i])
       == drawing.is_without_water(bypasses, shut, building)
   } by {
+    // The feeds were dealt with above, which leaves the building's own pipe.
     cuts_off_as_drawn(network, drawing, shut, building.pipe)
   }
 }
