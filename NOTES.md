@@ -55,7 +55,6 @@
   A job that was only widened or halted by another job's report can still be cancelled.
 - A valve that a finished or postponed job passed on may be shut, whether or not that job confirmed it.
   A job that holds it can be cancelled only while another job holds it too.
-- A job that was claimed before the service could cancel jobs gets `cannot_cancel`.
 - Where rule 8 stops a release, the shut valves that are nearest to the cut pipe pass to its job. That
   job opens them when its own work ends, even if it has shut a wider boundary meanwhile.
 - A renewed section leaves the list, and listing it again asks for it to be renewed again. A

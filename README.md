@@ -64,6 +64,25 @@ call $planner POST $bypass/release
 call $ann POST $bypass/remove                           # it's gone from the street
 ```
 
+### Cancel or postpone?
+
+**Cancel** a job if its crew has turned no valve for it, as when it claimed the wrong section or was
+called away before it left the depot. The job ends at once with the outcome `cancelled`, and has no
+valves to open. Its section keeps its place on the list, and bypasses stay as they are.
+
+```sh
+job=/jobs/$(call $ann POST /jobs '{"section": "north"}' | field id)
+call $ann POST $job/cancel
+```
+
+**Postpone** it if the crew has turned a valve or tried to, even without reporting it, or if you aren't
+sure. The crew then confirms each valve in `to_open` open. After a clearance to dig, it can only finish.
+
+Cancelling gets 409 `cannot_cancel`, and changes nothing, once a valve has been confirmed shut or reported
+stuck for the job, or its work has ended. So does a job that was claimed before the service could cancel.
+So does the last job to hold a valve that passed to it from a finished or postponed job: the other crew
+may have left that valve shut, so postpone the job and open it.
+
 ## Routes
 
 Bodies are JSON. Everyone who is logged in may read everything.
@@ -82,6 +101,7 @@ Bodies are JSON. Everyone who is logged in may read everything.
 | `POST /jobs/:id/dig` | its crew | Asks for clearance to dig |
 | `POST /jobs/:id/finish` | its crew | After a clearance: the pipe is whole again, and the `outcome` is `renewed` or `postponed` |
 | `POST /jobs/:id/postpone` | its crew | Before any clearance: gives the job up |
+| `POST /jobs/:id/cancel` | its crew | Before any valve is turned: ends the job at once, with none to open |
 | `POST /jobs/:id/open` | its crew | Confirms that `valve` is open again. The last one ends the job |
 | `GET /jobs`, `GET /jobs/:id` | | The active jobs, or any one job |
 | `GET /history?from=…&limit=…` | | Every job, newest first. `from` is the last page's `next` |
@@ -139,22 +159,27 @@ planner's own names.
 
 - Only a planner can change the drawing.
 - A job's record keeps its section and the crew that claimed it. Its outcome is only set as its work
-  ends, and can only be `renewed` if it was cleared to dig.
+  ends, and can only be `renewed` if it was cleared to dig. It's never removed from the history.
+- Only a job's own crew or a planner can cancel it, and never if it was ever cleared to dig or had a
+  valve confirmed shut. A cancelled job ends in that same change, which leaves the bypasses alone.
 - Only a job's own crew or a planner can confirm a valve shut for it, have it cleared to dig, or end
   its work. Until its work ends, it keeps all of its valves, whatever other crews report.
 - A job that has ever been cleared lets go of its valves only by finishing, with its outcome recorded.
 - A valve stops counting as shut only after it has been released, by the word of the crew that was
-  told to open it or of a planner.
+  told to open it or of a planner, or when the last job that holds it is cancelled. That never lets go
+  of a valve that was passed on by a finished or postponed job, and hasn't been released since.
 - If valves that were confirmed shut keep the water from a pipe that may be cut, then such valves go on
   doing so until its job finishes or one of them is reported stuck, even if they were other jobs'.
 - A valve stays marked stuck until a planner records its repair.
 - A bypass keeps its building and feed. Only a planner orders or releases it. It's only connected after
   it was ordered, while its feed has water, and it only leaves the list once it's released.
-- After a change that opens a valve, changes which are stuck, connects a bypass or brings a new network,
-  no job that's still halted could have its wider plan. No other change halts a job, or makes room for one.
-- Only the handlers of `/shut`, `/stuck`, `/dig`, `/finish`, `/postpone`, `/open` and `/repairs` can
-  call those steps of the board, each for the job and the valve that its request names. A stuck report
+- After a change that opens or lets go of a valve, changes which are stuck, connects a bypass or brings
+  a new network, no job that's still halted could have its wider plan. No other change halts a job, or
+  makes room for one.
+- Only the handlers of `/shut`, `/stuck`, `/dig`, `/finish`, `/postpone`, `/cancel`, `/open` and `/repairs`
+  can call those steps of the board, each for the job and the valve that its request names. A stuck report
   may also postpone its own job (src/main.stet). Likewise a bypass's `/connect`, `/release` and `/remove`.
+  The function that records outcomes is only given `cancelled` for a job that the board has cancelled.
 
 **Of a job as a reply shows it** (src/view_rules.stet):
 
@@ -170,6 +195,9 @@ planner's own names.
   limits on jobs and valves allow.
 - Confirming, reporting a stuck valve, digging, finishing, postponing, opening and repairing are
   accepted whenever the job or the valve is ready for them.
+- A new job is marked as untouched, and one that reports a stuck valve loses that mark for good. Cancelling
+  is accepted whenever a job has the mark and isn't the last to hold a valve that's marked as passed on.
+  It changes no other job, and nothing at all if it's refused.
 - Trying the halted jobs never fails, and changes no other job. One that's widened keeps its valves,
   and is neither cleared to dig nor given a confirmation.
 - Recording a stuck valve that's in `to_open` changes no job, so it withdraws no clearance.
@@ -204,6 +232,8 @@ alone. Both look at where the water is after each step. Between them and the fix
 - That a good drawing isn't refused, and that a crew which names no section gets the most urgent one.
 - Just which valves pass to the job on a cut pipe, and that the rest are released.
 - Whether a stuck valve widens, postpones or halts each job that relied on it.
+- That no job is needlessly kept from being cancelled, by another crew's steps or by a valve that has
+  since been opened.
 - The order in which halted jobs get room, and that each gets just the plan that a new claim would.
 - Who is listed as losing water, for a plan, a job or the whole outage, who is in `on_bypass`, and the
   reason in a refusal.
@@ -217,5 +247,5 @@ the limits of 100 jobs, 100 valves and 200 bypasses, and the largest network, al
 100 jobs active or 99 halted. That a removed planner can do nothing more, and that one is left when two
 remove each other at once, is only tested.
 
-Nothing can check that the drawing matches the street, that a crew turned the valve that it named, or
-that a hose carries enough water.
+Nothing can check that the drawing matches the street, that a crew turned the valve that it named or
+turned none for a job that it cancels, or that a hose carries enough water.
