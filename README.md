@@ -143,6 +143,11 @@ A pipe is "without water" if it's enclosed by shut valves, with no source inside
 own pipe is, and so is the feed of each of its connected bypasses. src/drawing.stet says that in the
 planner's own names.
 
+The *drawing* is the network as the planner entered it. The *board* is the service's record of the active
+jobs, their valves and the bypasses. A job *holds* each valve that may be shut on its account. A valve is
+*released* when it's put in a job's `to_open`. A pipe *may be cut* from its job's first clearance until
+that job finishes.
+
 **Of what's saved, after any sequence of requests** (src/state_rules.stet, src/board_rules.stet):
 
 - The network that's searched has the saved drawing's pipes, valves, sources, buildings, households,
@@ -164,18 +169,18 @@ planner's own names.
   valve confirmed shut. A cancelled job ends in that same change, which leaves the bypasses alone.
 - Only a job's own crew or a planner can confirm a valve shut for it, have it cleared to dig, or end
   its work. Until its work ends, it keeps all of its valves, whatever other crews report.
-- A job that has ever been cleared lets go of its valves only by finishing, with its outcome recorded.
-- A valve stops counting as shut only after it has been released, by the word of the crew that was
-  told to open it or of a planner, or when the last job that holds it is cancelled. That never lets go
-  of a valve that was passed on by a finished or postponed job, and hasn't been released since.
-- If valves that were confirmed shut keep the water from a pipe that may be cut, then such valves go on
-  doing so until its job finishes or one of them is reported stuck, even if they were other jobs'.
+- A job that has ever been cleared keeps all of its valves until it finishes, with its outcome recorded.
+- A valve counts as shut until it's released and then confirmed open, by that job's crew or a planner, or
+  until the last job that holds it is cancelled. One that a finished or postponed job passed on to another
+  always has to be confirmed open.
+- No valve is released if that would let water reach a pipe that may be cut, and that valves which were
+  confirmed shut are keeping dry, whichever jobs they were shut for. This doesn't cover a valve that was
+  released earlier (see "Where the proofs stop").
 - A valve stays marked stuck until a planner records its repair.
 - A bypass keeps its building and feed. Only a planner orders or releases it. It's only connected after
   it was ordered, while its feed has water, and it only leaves the list once it's released.
-- After a change that opens or lets go of a valve, changes which are stuck, connects a bypass or brings
-  a new network, no job that's still halted could have its wider plan. No other change halts a job, or
-  makes room for one.
+- A halted job isn't kept waiting: after any change that makes room, no job that's still halted could
+  have its wider plan.
 - Only the handlers of `/shut`, `/stuck`, `/dig`, `/finish`, `/postpone`, `/cancel`, `/open` and `/repairs`
   can call those steps of the board, each for the job and the valve that its request names. A stuck report
   may also postpone its own job (src/main.stet). Likewise a bypass's `/connect`, `/release` and `/remove`.
@@ -188,19 +193,20 @@ planner's own names.
   `to_open` is held by no other job. If `stage` is `digging`, its `boundary` is confirmed, isn't stuck,
   and isolates its `section`.
 
-**Of the board's steps** (src/board.stet, src/board_bypasses.stet, src/supply.stet):
+**Of the board's steps** (src/board.stet, src/board_bypasses.stet, src/supply.stet). A request may
+go on to try the halted jobs, so a cancellation or a stuck report can still widen one of those.
 
 - A new job gets the nearest valves that aren't stuck. The board grants it whenever those isolate the
   pipe, are harmless and aren't being opened, the pipe is free and feeds no connected bypass, and the
   limits on jobs and valves allow.
 - Confirming, reporting a stuck valve, digging, finishing, postponing, opening and repairing are
   accepted whenever the job or the valve is ready for them.
-- A new job is marked as untouched, and one that reports a stuck valve loses that mark for good. Cancelling
-  is accepted whenever a job has the mark and isn't the last to hold a valve that's marked as passed on.
-  It changes no other job, and nothing at all if it's refused.
+- A job that has reported a stuck valve can't be cancelled. A new job can be, unless it's the last to
+  hold a valve that the board has down as passed on. That it still can after other crews' steps is only
+  tested. Cancelling itself changes no other job, and nothing at all if it's refused.
 - Trying the halted jobs never fails, and changes no other job. One that's widened keeps its valves,
   and is neither cleared to dig nor given a confirmation.
-- Recording a stuck valve that's in `to_open` changes no job, so it withdraws no clearance.
+- Recording a stuck valve that's in `to_open` withdraws no clearance, and itself changes no job.
 - A bypass is listed whenever its pair is new and there's room, connected whenever it's ordered and its
   feed has water, released whenever the jobs can do without it, and removed whenever it's released.
 - The check for harm names just the protected buildings that would be cut off, in the network's order, or
@@ -215,7 +221,11 @@ planner's own names.
 - They take the server library's word for who is calling.
 - The rules on a change know a step by what it changes. New code in src/board.stet that copied
   `finish` exactly would count as finishing.
-- A valve that's been shut but not yet confirmed isn't counted as keeping any pipe dry.
+- A valve isn't counted as keeping any pipe dry before it's confirmed shut, or once it's released. So if a
+  stuck valve leaves a cut pipe depending on one that's already in another job's `to_open`, that crew is
+  still told to open it, and water can reach the pipe. The job on the pipe has lost its clearance by then.
+- That the board accepts a step doesn't prove that its request succeeds. It can still run out of time,
+  memory or disk, or fail a check at run time.
 - A reply is right for the state that it was made from. It may be out of date when it's read.
 
 ## What's checked at run time
