@@ -68,3 +68,14 @@ pub fn branches(household_limit: Int = 40) -> Drawing {
   drawing.pipes.push(Pipe { id: "b3", from: "B2", to: "B3" })
   drawing
 }
+
+// Pipes p0, p1… in a line from the source, with the valves V0, V1… at their ends nearer to it.
+pub fn line(length: Int = 4) -> Drawing {
+  var drawing = Drawing { ..Drawing.blank(), sources: ["J0"] }
+  for i in 0..length {
+    drawing.pipes.push(Pipe { id: "p{i}", from: "J{i}", to: "J{i + 1}" })
+    drawing.valves.push(Valve { id: "V{i}", pipe: "p{i}", at: "J{i}" })
+  }
+
+  drawing
+}
