@@ -247,6 +247,14 @@ spec fn Board.keeps_dry(self, network: Network, pipe: Size) -> Bool {
   }
 }
 
+// Rule 17's count of the shut valves.
+pub spec fn Board.count_as_shut(self, valves: Set<Text>) -> Bool {
+  every valve: Text {
+    valves.has(valve)
+      == ((@is_known_shut(valve) or @is_being_opened(valve)) and not @stuck.has(valve))
+  }
+}
+
 spec fn Board.keeps_trenches_dry_without(self, earlier: Board, network: Network, id: Text) -> Bool {
   every other_id, job in earlier.jobs {
     if other_id != id and @may_have_cut_pipe(other_id) and earlier.keeps_dry(network, job.pipe) {

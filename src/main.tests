@@ -1539,11 +1539,11 @@ test "a repeated request isn't told a stage that its bypass has since left" with
   })
 }
 
-fn play_workday(seed: u64) -> Set<Text> {
+fn play_workday(seed: u64, kind: workday.Kind = :ordinary) -> Set<Text> {
   var seen = Set<Text>()
   with_server(() => {
     planner = log_in("planner")
-    seen = workday.play(seed, planner, [add_crew(planner, "ann"), add_crew(planner, "bo")])
+    seen = workday.play(seed, kind, planner, [add_crew(planner, "ann"), add_crew(planner, "bo")])
   })
 
   seen
@@ -1554,6 +1554,12 @@ test "in any town, every reply is the rulebook's, and crews that follow them har
 ) with scenarios {
   set_time_limit(120s)
   _ = play_workday(seed)
+}
+
+test "in any town full of trenches, no crew is told to open a valve onto one" (seed: u64)
+    with scenarios {
+  set_time_limit(120s)
+  _ = play_workday(seed, :in_trenches)
 }
 
 test "the rulebook's days do reach every stage, result and refusal but the quotas" with scenarios {

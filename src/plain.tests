@@ -12,18 +12,35 @@ pub fn random_town(edit rng: Rng) -> Drawing {
   for i in 0..junction_count + rng.below(4) {
     to = 1 + i % (junction_count - 1)
     pipe = Pipe { id: "P{i}", from: "J{rng.below(to)}", to: "J{to}" }
-    for at in [pipe.from, pipe.to] {
-      if rng.below(5) > 0 {
-        town.valves.push(Valve { id: "{pipe.id}-{at}", pipe: pipe.id, at })
-      }
-    }
-
+    town.valves.append(random_valves(pipe, edit rng))
     (households, protected) = (rng.below(9), rng.below(8) == 0)
     town.buildings.push(Building { id: "B{i}", pipe: pipe.id, households, protected })
     town.pipes.push(pipe)
   }
 
   town
+}
+
+// A long main with a few branches, which may close into a ring. Most pipes get their water through
+// many others, and any may be shut off.
+pub fn random_long_town(edit rng: Rng) -> Drawing {
+  var town = Drawing { ..Drawing.blank(), sources: ["J0"], household_limit: 99 }
+  for i in 0..7 {
+    from = if i > 1 and rng.below(3) == 0 { i - 1 } else { i }
+    to = if i == 6 and rng.below(4) == 0 { 0 } else { i + 1 }
+    pipe = Pipe { id: "P{i}", from: "J{from}", to: "J{to}" }
+    town.valves.append(random_valves(pipe, edit rng))
+    town.buildings.push(Building { id: "B{i}", pipe: pipe.id, households: 1, protected: false })
+    town.pipes.push(pipe)
+  }
+
+  town
+}
+
+fn random_valves(pipe: Pipe, edit rng: Rng) -> List<Valve> {
+  [pipe.from, pipe.to]
+    .filter(_ => rng.below(5) > 0)
+    .map(at => Valve { id: "{pipe.id}-{at}", pipe: pipe.id, at })
 }
 
 // The pipes and junctions that are joined to the starts.

@@ -76,8 +76,14 @@ pub fn Rulebook.hoses(self) -> List<Hose> {
     .map(it => Hose { building: it.building, feed: it.feed })
 }
 
+fn Rulebook.released(self) -> Set<Text> { @held_by(job => job.outcome is not none) }
+
+pub fn Rulebook.counted_shut(self) -> Set<Text> { @said_shut.union(@released()).difference(@stuck) }
+
+pub fn Entry.may_be_cut(self) -> Bool { @was_cleared and @outcome is none }
+
 fn Rulebook.judge(self, section: Str) -> Verdict {
-  being_opened = @held_by(job => job.outcome is not none)
+  being_opened = @released()
   plain.judge(@town, @hoses(), Valves { held: @held(), being_opened, stuck: @stuck }, section)
 }
 

@@ -76,3 +76,15 @@ proof fn a_true_view_is_safe(view: JobView, state: State, id: Text) {
     if job.stage is :digging { isolates_its_section(state, id, job, record) }
   }
 }
+
+// Rule 17. Suppose that the crews open every valve that any reply tells them to. A cut pipe that
+// was dry, counting the released valves as shut, is still dry with those that are left.
+pub proof fn no_opening_floods_a_trench(state: State, shut: Set<Text>, left: Set<Text>, id: Text) {
+  require state.is_sound() and state.board.count_as_shut(shut) and state.board.may_have_cut_pipe(id)
+  require state.network.layout.is_cut_off(shut, state.board.jobs[id].pipe)
+  require every valve in shut {
+    left.has(valve) or any view: JobView { view.shows(state, view.id) and view.to_open.has(valve) }
+  }
+
+  claim state.network.layout.is_cut_off(left, state.board.jobs[id].pipe)
+}

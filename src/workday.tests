@@ -303,6 +303,14 @@ fn Day.expect_no_harm(self, jobs: [Sheet], bypasses: [Bypass]) {
   if jobs.is_empty() { expect @really_shut.is_empty() }
 }
 
+// If every crew opened all that it's told to, no cut pipe that's dry would get water.
+fn Day.expect_no_flood(self, jobs: [Sheet]) {
+  shut = @book.counted_shut()
+  left = shut.difference(Set.of(jobs.flat_map(job => job.to_open)))
+  flooded = plain.wet(@book.town, left).difference(plain.wet(@book.town, shut))
+  expect not @book.jobs.any(job => job.may_be_cut() and flooded.has(job.section))
+}
+
 fn Day.expect_right_lists(self) {
   expect json.decode<WholeOutage>(@planner.get("/outage").body) == @book.outage()
   expect json.decode<StuckValves>(@planner.get("/stuck-valves").body).valves
@@ -332,24 +340,70 @@ fn Day.take_turn(edit self) {
     else => @ask_for_work(@pick(@pipes()))
   }
 
+  @look_around()
+}
+
+// Crews dig wherever they can, their valves fail under them, and they're slow to open any.
+fn Day.take_turn_in_trenches(edit self) {
+  active = @book.active()
+  if active.is_empty() or @one_in(4) {
+    @ask_for_work(@pick(@pipes()))
+  } else if @one_in(10) {
+    @repair()
+  } else {
+    at = active[@rng.below(active.size)]
+    @read_again(at)
+    sheet = copy @last_read[at]
+    match sheet.stage {
+      "closing" if not @book.jobs[at].was_cleared => if @one_in(3) {
+        @postpone(at)
+      } else {
+        for valve in sheet.to_shut {
+          @really_shut_for(at, valve)
+          @shut(at, valve)
+        }
+
+        @dig(at)
+      }
+      "digging" => @report_stuck(at, @pick(sheet.boundary))
+      else => if @one_in(2) { @work_on(at) } else if @one_in(2) { @try_anything(at) }
+    }
+  }
+
+  @look_around()
+}
+
+fn Day.look_around(edit self) {
   (jobs, bypasses) = (@listed_jobs(), @listed_bypasses())
   expect bypasses == @book.bypasses
   expect jobs == @book.active().map(at => @book.brief_sheet(at)).sorted_by(job => job.id[..])
   @expect_no_harm(jobs, bypasses)
+  @expect_no_flood(jobs)
   expect not @book.active().any(at => @book.has_room_for(at))
   @seen.extend(jobs.map(job => job.stage))
   if not @book.outage().on_bypass.is_empty() { @seen.add("on bypass") }
   if @one_in(5) { @expect_right_lists() }
 }
 
+// An ordinary day seldom leaves a cut pipe depending on another job's valves.
+pub type Kind = ordinary | in_trenches
+
 // Plays out a day on a new server, and returns the errors, results and stages that came up.
-pub fn play(seed: u64, planner: TestClient, crews: [TestClient]) -> Set<Text> {
+pub fn play(seed: u64, kind: Kind, planner: TestClient, crews: [TestClient]) -> Set<Text> {
   var rng = random.new(seed)
-  town = plain.random_town(edit rng)
+  town = match kind {
+    :ordinary => plain.random_town(edit rng)
+    :in_trenches => plain.random_long_town(edit rng)
+  }
+
   expect planner.put("/network", json.encode(town)).status() == 204
   var day = Day { rng, planner, crews, first_drawing: town, book: Rulebook { town } }
   day.list_sections()
-  for _ in 0..150 { day.take_turn() }
+  match kind {
+    :ordinary => for _ in 0..150 { day.take_turn() }
+    :in_trenches => for _ in 0..80 { day.take_turn_in_trenches() }
+  }
+
   day.expect_right_lists()
   if day.book.times_room_given > 0 { day.seen.add("room given") }
   day.seen
