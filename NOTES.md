@@ -11,7 +11,7 @@
 2. No more households are without water than the limit allows, counting every job together.
 3. A crew is cleared to dig only while it has confirmed every valve around its section shut, and
    none of those is known to be stuck.
-4. Nobody is told to open a valve that another job needs, or to shut one that's being opened.
+4. Nobody is told to open a valve that another job needs, or to shut one that's in a `to_open`.
 5. No valve is forgotten: one that a crew was told to shut counts as shut until it's confirmed open, or
    until every job that has held it since it was last open is cancelled.
 6. Two crews never have the same section.
@@ -20,7 +20,7 @@
    were confirmed shut are keeping dry, whichever jobs they were shut for.
 9. After a request that makes room, no job that's still halted could have its wider plan. Such a plan
    keeps rules 1 and 2, like any other.
-10. Reporting a valve in `to_open` never withdraws anyone's clearance.
+10. Reporting a released valve as stuck never withdraws anyone's clearance.
 11. A removed planner can do nothing more, and one planner always remains.
 12. Nobody is told to take away a bypass that's needed: rules 1 and 2 hold without any released one.
 13. A bypass counts only from when it's confirmed connected until a planner releases it, and only while
@@ -28,6 +28,8 @@
 14. No crew is cleared to dig up the feed of a connected bypass.
 15. A job that was ever cleared to dig is never cancelled.
 16. Only a job's own crew or a planner can cancel it, and it stays in the history.
+17. Opening everything in every `to_open` never lets water reach a cut pipe that's dry, counting as shut
+    the valves that are known to be shut and the released ones, but no stuck one.
 
 ## Other rules
 - One server is one utility, with one network. The operator names the planners, who add the crews.
@@ -67,18 +69,20 @@
   reporting job is ever postponed by it. Another that can't be widened is halted.
 - A wider plan has to pass the same checks as a new claim, including the limit of 100 valves.
   It's made afresh from the valves that work, so after a repair a `widened` plan may be narrower.
-- Every opening, cancellation, repair, new network, stuck report and connection of a bypass ends by
-  trying the halted jobs' wider plans. So a halted job may take the room that a cancelled section would
-  need to be claimed again. A stuck report can make room too, since a plan then goes around that valve.
-  It first deals with the jobs that relied on its valve.
+- Every opening, cancellation, repair, new network, stuck report, connection of a bypass and confirmation
+  of a called-back valve ends by trying the halted jobs' wider plans. So a halted job may take the room
+  that a cancelled section would need to be claimed again. A stuck report can make room too, since a plan
+  then goes around that valve. It first deals with the jobs that relied on its valve.
 - Halted jobs whose pipe may be cut are tried first, and then the rest, each in the order of their
   claims. Each try counts the plans just given. A job that gets one goes to `closing`. One that doesn't
   stays halted, and holds up neither the request, the next job nor a new claim.
 - A halted job whose own stuck valves are all repaired goes on with its old boundary.
-- A job that an older build saved as halted waits for the next of those six requests, even if it has
+- A job that an older build saved as halted waits for the next of those seven requests, even if it has
   room already.
-- A crew may also report a valve in its job's `to_open` as stuck. The job keeps its stage, outcome and
-  `to_open`, and the valve counts as shut until it's confirmed open.
+- A crew may also report one of its job's released valves as stuck. The job keeps its stage, outcome and
+  valves. For the supply, that one counts as shut until it's confirmed open.
+- A called-back valve is still released until it's confirmed shut, so a plan that needs it gets
+  `valve_being_opened`. Confirming it a second time gets `job_over`, since it has passed on by then.
 - A planner may remove any planner but themselves. Starting the server with a removed planner's name
   doesn't bring them back. The crews that they added are left alone.
 - A bypass is listed from its order until its removal. At any stage it counts toward the 200, and keeps

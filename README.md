@@ -64,6 +64,28 @@ call $planner POST $bypass/release
 call $ann POST $bypass/remove                           # it's gone from the street
 ```
 
+### When a valve is called back
+
+If a valve sticks under a crew whose pipe may be cut, its trench may be dry only because of valves that
+another crew has been told to open. The nearest of those are then *called back*. Their job is still
+`reopening`, but has them in `to_shut`, and its `to_open` is empty for as long as it has any.
+
+That crew leaves each one shut, or shuts it again, and confirms it by `/shut`. The valve then passes to
+each job whose pipe called it back. If it's open already, `/open` is still accepted, and so is `/stuck` if
+it won't shut. A valve goes back to `to_open` by itself once the trench no longer depends on it.
+
+Calling back counts as shut the valves that were confirmed shut, and every one that's yet to be confirmed
+open, but no stuck one. **It can't protect against:**
+
+- A valve that was opened before the call, or by a crew that hasn't read its job since. Nobody is alerted,
+  so read the job again just before opening each valve.
+- A valve that's counted as shut and isn't, because its crew never shut it, a repair left it open, or it
+  leaks. A valve further off that's really holding the water back can then be in a `to_open`.
+- A trench that's already wet by that count. Nothing is called back for it, even if a stuck valve, or one
+  that a `closing` job has shut and not confirmed, is really helping to keep it dry.
+
+So a crew that has lost its clearance has to stay out of the trench until it's cleared again.
+
 ### Cancel or postpone?
 
 **Cancel** a job if its crew has turned no valve for it, as when it claimed the wrong section or was
@@ -96,8 +118,8 @@ Bodies are JSON. Everyone who is logged in may read everything.
 | `PUT /sections`, `GET /sections` | planner sets | The pipes still to renew, most urgent first |
 | `GET /plan?section=…` | | What a claim would get now, or why it would be refused. With `with_ordered=true`, as if every ordered bypass were connected |
 | `POST /jobs` | | Claims `section`, or with `{}` the most urgent one that can be granted |
-| `POST /jobs/:id/shut` | its crew | Confirms that `valve` is shut |
-| `POST /jobs/:id/stuck` | its crew | Reports that `valve` won't shut. The `result` is `widened`, `postponed` or `halted`, or for a valve in `to_open`, `recorded` |
+| `POST /jobs/:id/shut` | its crew | Confirms that `valve` is shut. On a `reopening` job, one that isn't called back gets `job_over` |
+| `POST /jobs/:id/stuck` | its crew | Reports that `valve` won't shut. The `result` is `widened`, `postponed` or `halted`, or on a `reopening` job, `recorded` |
 | `POST /jobs/:id/dig` | its crew | Asks for clearance to dig |
 | `POST /jobs/:id/finish` | its crew | After a clearance: the pipe is whole again, and the `outcome` is `renewed` or `postponed` |
 | `POST /jobs/:id/postpone` | its crew | Before any clearance: gives the job up |
@@ -114,8 +136,9 @@ Bodies are JSON. Everyone who is logged in may read everything.
 
 A planner may take any step for a crew. A job's `stage` is `closing`, `halted`, `digging`, `reopening`
 or `ended`. **A crew turns only the valves in its job's `to_shut` and `to_open`.** One that's missing
-from `to_open` has passed to another job. Another crew's stuck valve can withdraw a clearance, and
-the service sends no alerts, so a crew has to keep an eye on its job.
+from `to_open` has passed to another job, or is waiting on a valve that's called back. Another crew's stuck
+valve can withdraw a clearance or call a valve back, and the service sends no alerts, so a crew has to keep
+an eye on its job.
 
 A `halted` job gets its wider plan in the request that makes room for it, before any new claim can. It's
 then `closing`, and its crew has to confirm the new valves and ask to dig. NOTES.md says who goes first.
@@ -145,8 +168,8 @@ planner's own names.
 
 The *drawing* is the network as the planner entered it. The *board* is the service's record of the active
 jobs, their valves and the bypasses. A job *holds* each valve that may be shut on its account. A valve is
-*released* when it's put in a job's `to_open`. A pipe *may be cut* from its job's first clearance until
-that job finishes.
+*released* while a `reopening` job holds it. A pipe *may be cut* from its job's first clearance until that
+job finishes.
 
 **Of what's saved, after any sequence of requests** (src/state_rules.stet, src/board_rules.stet):
 
@@ -174,8 +197,7 @@ that job finishes.
   until the last job that holds it is cancelled. One that a finished or postponed job passed on to another
   always has to be confirmed open.
 - No valve is released if that would let water reach a pipe that may be cut, and that valves which were
-  confirmed shut are keeping dry, whichever jobs they were shut for. This doesn't cover a valve that was
-  released earlier (see "Where the proofs stop").
+  confirmed shut are keeping dry, whichever jobs they were shut for.
 - A valve stays marked stuck until a planner records its repair.
 - A bypass keeps its building and feed. Only a planner orders or releases it. It's only connected after
   it was ordered, while its feed has water, and it only leaves the list once it's released.
@@ -188,13 +210,16 @@ that job finishes.
 
 **Of a job as a reply shows it** (src/view_rules.stet):
 
-- Its `stage`, `boundary`, `to_shut`, `stuck` and `to_open` are the board's, with no valve left out.
-- A valve in `to_shut` is among those that the supply was checked for, and nobody is opening it. One in
+- Its `stage`, `boundary`, `to_shut`, `stuck` and `to_open` are the board's, with no valve left out. A
+  `reopening` job's `to_shut` has just its called-back valves, and while it has any, `to_open` is empty.
+- A valve in `to_shut` is among those that the supply was checked for, and is in nobody's `to_open`. One in
   `to_open` is held by no other job. If `stage` is `digging`, its `boundary` is confirmed, isn't stuck,
   and isolates its `section`.
+- Opening everything in every `to_open` lets no water reach a pipe that may be cut, if that's dry by the
+  count that calling back uses.
 
-**Of the board's steps** (src/board.stet, src/board_bypasses.stet, src/supply.stet). A request may
-go on to try the halted jobs, so a cancellation or a stuck report can still widen one of those.
+**Of the board's steps** (src/board.stet and its parts, src/supply.stet). A request may go on to try the
+halted jobs, so it can still widen one of those.
 
 - A new job gets the nearest valves that aren't stuck. The board grants it whenever those isolate the
   pipe, are harmless and aren't being opened, the pipe is free and feeds no connected bypass, and the
@@ -204,9 +229,11 @@ go on to try the halted jobs, so a cancellation or a stuck report can still wide
 - A job that has reported a stuck valve can't be cancelled. A new job can be, unless it's the last to
   hold a valve that the board has down as passed on. That it still can after other crews' steps is only
   tested. Cancelling itself changes no other job, and nothing at all if it's refused.
+- A released valve can be confirmed shut just when it's called back. It's then known to be shut, and
+  passes to just the jobs whose pipes called it back. A job that's left with no valve ends.
 - Trying the halted jobs never fails, and changes no other job. One that's widened keeps its valves,
   and is neither cleared to dig nor given a confirmation.
-- Recording a stuck valve that's in `to_open` withdraws no clearance, and itself changes no job.
+- Recording a released valve as stuck withdraws no clearance, and itself takes no valve from any job.
 - A bypass is listed whenever its pair is new and there's room, connected whenever it's ordered and its
   feed has water, released whenever the jobs can do without it, and removed whenever it's released.
 - The check for harm names just the protected buildings that would be cut off, in the network's order, or
@@ -221,9 +248,8 @@ go on to try the halted jobs, so a cancellation or a stuck report can still wide
 - They take the server library's word for who is calling.
 - The rules on a change know a step by what it changes. New code in src/board.stet that copied
   `finish` exactly would count as finishing.
-- A valve isn't counted as keeping any pipe dry before it's confirmed shut, or once it's released. So if a
-  stuck valve leaves a cut pipe depending on one that's already in another job's `to_open`, that crew is
-  still told to open it, and water can reach the pipe. The job on the pipe has lost its clearance by then.
+- Once a clearance is withdrawn, a pipe is only dry by a count of valves that may be wrong (see "When a
+  valve is called back").
 - That the board accepts a step doesn't prove that its request succeeds. It can still run out of time,
   memory or disk, or fail a check at run time.
 - A reply is right for the state that it was made from. It may be out of date when it's read.
@@ -240,7 +266,7 @@ reply, and compares every reply with a plain rulebook. src/model.tests plays lon
 alone. Both look at where the water is after each step. Between them and the fixed examples, they test:
 
 - That a good drawing isn't refused, and that a crew which names no section gets the most urgent one.
-- Just which valves pass to the job on a cut pipe, and that the rest are released.
+- Just which valves pass to the job on a cut pipe as another's work ends, and that the rest are released.
 - Whether a stuck valve widens, postpones or halts each job that relied on it.
 - That no job is needlessly kept from being cancelled, by another crew's steps or by a valve that has
   since been opened.

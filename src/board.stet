@@ -1,6 +1,6 @@
 // The active jobs, the valves that they hold, and the bypasses. Only this module can change them,
 // and each of its steps is proved to keep the rules in board_rules.stet.
-part board_bypasses, board_rules
+part board_bypasses, board_call_backs, board_rules
 
 import server/store
 import ./bypass { Bypass, Bypasses, connects_no_more }
@@ -37,7 +37,7 @@ pub type Board {
   pub readonly jobs: Map<Text, Job> = Map(),
   pub readonly stuck: Set<Text> = Set(),  // The valves that can't be relied on to shut.
 
-  // The valves that a crew confirmed shut, and left so for other jobs when its own work ended.
+  // The valves that a crew confirmed shut, and left so for other jobs once its own work was over.
   pub readonly left_shut: Set<Text> = Set(),
 
   // The valves that passed to other jobs from one that was finished or postponed. Its crew may have
@@ -56,6 +56,7 @@ pub type Board {
   claim every method except [mark_repaired] { @keeps_stuck_marks_of(old self) }
   claim every method except [
     cancel,
+    confirm_called_back,
     confirm_open,
     connect_bypass,
     mark_repaired,
@@ -67,7 +68,7 @@ pub type Board {
   claim every method except [order_bypass, connect_bypass, release_bypass, remove_bypass] {
     identical(@bypasses, old @bypasses)
   }
-  claim every method { @leaves_shut_only_what_was(old self) }
+  claim every method except [confirm_called_back] { @leaves_shut_only_what_was(old self) }
 
 pub Board is store.Row
 
@@ -125,12 +126,22 @@ fn Board.held_only_by(self, id: Str) -> Set<Text> {
   @jobs[id].held.difference(@held_by((other_id, _) => other_id != id))
 }
 
+fn Board.being_opened(self) -> Set<Text> {
+  claim every valve: Text { result.has(valve) == @is_being_opened(valve) }
+
+  @held_by((_, job) => job.stage is :reopening)
+}
+
 fn Board.known_shut(self) -> Set<Text> {
   claim every valve: Text { result.has(valve) == @is_known_shut(valve) }
 
   var valves = @left_shut
   for _, job in @jobs { valves.add_all(job.confirmed) }
   valves
+}
+
+pub fn Board.is_reopening(self, id: Str) -> Bool {
+  @jobs.get(id) is some(job) and job.stage is :reopening
 }
 
 pub fn Board.job_on(self, pipe: Size) -> Text? {
@@ -152,7 +163,7 @@ fn Board.survey(self, network: Network) -> Survey {
   Survey {
     working: network.valves.difference(@stuck),
     held: @held(),
-    being_opened: @held_by((_, job) => job.stage is :reopening),
+    being_opened: @being_opened(),
     bypasses: @bypasses,
   }
 }

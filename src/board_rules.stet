@@ -255,6 +255,180 @@ pub spec fn Board.count_as_shut(self, valves: Set<Text>) -> Bool {
   }
 }
 
+// The job's cut pipe is dry by that count, but wouldn't be with the released valves open, and this
+// is one of those that are nearest to it.
+spec fn Board.calls_back(self, network: Network, id: Text, valve: Text) -> Bool {
+  @may_have_cut_pipe(id)
+    and @jobs.get(id) is some(job)
+    and @is_being_opened(valve)
+    and @depends_on(network, job.pipe, valve)
+}
+
+spec fn Board.depends_on(self, network: Network, pipe: Size, valve: Text) -> Bool {
+  opaque
+  not @keeps_dry(network, pipe) and any shut: Set<Text> {
+    @count_as_shut(shut)
+      and network.layout.is_cut_off(shut, pipe)
+      and network.layout.is_nearest(shut, pipe, valve)
+  }
+}
+
+proof fn calls_back_by_these_valves(
+  board: Board,
+  network: Network,
+  known: Set<Text>,
+  shut: Set<Text>,
+) {
+  require board.count_as_shut(shut)
+  require every valve: Text { known.has(valve) == board.is_known_shut(valve) }
+  claim every pipe: Size {
+    every valve: Text {
+      board.depends_on(network, pipe, valve)
+        == (not network.layout.is_cut_off(known, pipe)
+          and network.layout.is_cut_off(shut, pipe)
+          and network.layout.is_nearest(shut, pipe, valve))
+    }
+  }
+
+  prove every pipe: Size {
+    board.keeps_dry(network, pipe) == network.layout.is_cut_off(known, pipe)
+  }
+
+  prove every same: Set<Text> {
+    if board.count_as_shut(same) { network.layout.cuts_alike(same, shut) }
+  } by {
+    layout.same_valves_cut_alike(network.layout, same, shut)
+  }
+}
+
+// Rule 17. Of the released valves, a cut pipe only needs those that are called back.
+pub proof fn calling_back_is_enough(
+  board: Board,
+  network: Network,
+  shut: Set<Text>,
+  left: Set<Text>,
+  id: Text,
+) {
+  require board.is_sound(network) and board.count_as_shut(shut) and board.may_have_cut_pipe(id)
+  require network.layout.is_cut_off(shut, board.jobs[id].pipe)
+  require every valve in shut {
+    left.has(valve) or (board.is_being_opened(valve) and not board.is_called_back(network, valve))
+  }
+
+  claim network.layout.is_cut_off(left, board.jobs[id].pipe)
+
+  pipe = board.jobs[id].pipe
+  if board.keeps_dry(network, pipe) {
+    prove every valve: Text {
+      if board.is_known_shut(valve) {
+        not board.is_being_opened(valve) and not board.stuck.has(valve)
+      }
+    }
+
+    prove every valve: Text {
+      if board.is_known_shut(valve) { left.has(valve) }
+    }
+  } else {
+    prove every valve in shut {
+      if network.layout.is_nearest(shut, pipe, valve) { left.has(valve) }
+    } by {
+      prove board.depends_on(network, pipe, valve)
+    }
+
+    layout.nearest_valves_are_enough(network.layout, shut, left, pipe)
+  }
+}
+
+pub spec fn Board.is_called_back(self, network: Network, valve: Text) -> Bool {
+  any id, _ in @jobs { @calls_back(network, id, valve) }
+}
+
+// Nothing has changed, except that the valve is left shut, and has passed from this job to some
+// that are at work. This job is gone if it had no other.
+spec fn Board.only_passes_on(self, earlier: Board, id: Text, valve: Text) -> Bool {
+  identical(@stuck, earlier.stuck)
+    and identical(@bypasses, earlier.bypasses)
+    and @holds(valve)
+    and (every other: Text {
+      @left_shut.has(other) == (earlier.left_shut.has(other) or other == valve)
+        and @passed_on.has(other) == (earlier.passed_on.has(other) or other == valve)
+    })
+    and (every job_id, was in earlier.jobs {
+      if @jobs.get(job_id) is some(job) {
+        job.only_trades(was, valve, job_id == id)
+      } else {
+        job_id == id and every other in was.held { other == valve }
+      }
+    })
+    and every job_id, job in @jobs {
+      earlier.jobs.get(job_id) is some(was) and job.only_trades(was, valve, job_id == id)
+    }
+}
+
+spec fn Job.only_trades(self, was: Job, valve: Text, is_giver: Bool) -> Bool {
+  identical(self, Job { ..was, held: @held })
+    and (every other: Text {
+      if other != valve { @held.has(other) == was.held.has(other) }
+    })
+    and if is_giver {
+      not @held.has(valve)
+    } else {
+      @held.has(valve) == was.held.has(valve) or (@held.has(valve) and @stage is not :reopening)
+    }
+}
+
+proof fn passing_on_is_sound(
+  board: Board,
+  earlier: Board,
+  network: Network,
+  id: Text,
+  valve: Text,
+) {
+  require earlier.has_yet_to_open(id, valve) and not earlier.stuck.has(valve)
+  require board.only_passes_on(earlier, id, valve) and earlier.is_sound(network)
+  claim board.is_sound(network)
+
+  prove every job_id, was in earlier.jobs {
+    was.held.has(valve) == (job_id == id)
+      and not was.confirmed.has(valve)
+      and not was.boundary.has(valve)
+  }
+
+  prove every job_id, job in board.jobs {
+    earlier.jobs.get(job_id) is some(was) and identical(job, Job { ..was, held: job.held })
+  }
+
+  prove every _, job in board.jobs {
+    if job.held.has(valve) { job.stage is not :reopening }
+  }
+
+  prove every other: Text { board.holds(other) == earlier.holds(other) }
+  prove every other: Text {
+    if board.is_being_opened(other) { earlier.is_being_opened(other) and other != valve }
+  }
+
+  prove board.keeps_supply(network)
+  prove board.isolates_every_job(network)
+  prove board.digs_only_when_shut()
+  prove board.keeps_jobs_apart()
+  prove board.needs_nothing_to_reopen()
+  prove board.holds_what_was_left_shut()
+  prove board.spares_every_feed(network)
+  prove board.knows_what_was_touched() by { passing_on_loses_nothing(board, earlier, id, valve) }
+}
+
+proof fn passing_on_loses_nothing(board: Board, earlier: Board, id: Text, valve: Text) {
+  require earlier.has_yet_to_open(id, valve) and board.only_passes_on(earlier, id, valve)
+  claim every other: Text { board.holds(other) == earlier.holds(other) }
+  claim board.keeps_other_jobs_of(earlier, id)
+  claim board.keeps_turned_valves_of(earlier)
+  claim if earlier.needs_nothing_to_reopen() {
+    every other: Text {
+      board.is_known_shut(other) == (earlier.is_known_shut(other) or other == valve)
+    }
+  }
+}
+
 spec fn Board.keeps_trenches_dry_without(self, earlier: Board, network: Network, id: Text) -> Bool {
   every other_id, job in earlier.jobs {
     if other_id != id and @may_have_cut_pipe(other_id) and earlier.keeps_dry(network, job.pipe) {

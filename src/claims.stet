@@ -107,7 +107,7 @@ data JobsView is Json { jobs: List<JobView> }
 
 fn list_jobs(_: SignedIn<Text>, request: Request) -> JobsView {
   database.read(request, state => {
-    JobsView { jobs: state.board.jobs.keys().sorted().map(id => views.job_in_brief(state, id)) }
+    JobsView { jobs: views.jobs_in_brief(state, state.board.jobs.keys().sorted()) }
   })
 }
 
@@ -119,8 +119,8 @@ data HistoryView is Json { jobs: List<JobView>, next: Text? }
 fn list_history(_: SignedIn<Text>, request: Request, wanted: WantedPage) -> HistoryView {
   database.read(request, state => {
     rows = state.records.all().reversed()
-    page = rows.page(wanted.from, wanted.limit, (id, _) => views.job_in_brief(state, id))
-    HistoryView { jobs: page.items, next: page.next }
+    page = rows.page(wanted.from, wanted.limit, (id, _) => Text(id))
+    HistoryView { jobs: views.jobs_in_brief(state, page.items), next: page.next }
   })
 }
 

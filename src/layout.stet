@@ -161,6 +161,38 @@ pub fn Layout.boundary(self, working: Set<Text>, part: Size) -> Set<Text>? {
   valves
 }
 
+pub spec fn Layout.cuts_alike(self, one: Set<Text>, other: Set<Text>) -> Bool {
+  every part: Int {
+    @is_cut_off(one, part) == @is_cut_off(other, part) and every valve: Text {
+      @is_nearest(one, part, valve) == @is_nearest(other, part, valve)
+    }
+  }
+}
+
+pub proof fn same_valves_cut_alike(layout: Layout, one: Set<Text>, other: Set<Text>) {
+  require every valve: Text { one.has(valve) == other.has(valve) }
+  claim layout.cuts_alike(one, other)
+}
+
+pub proof fn nearest_valves_are_enough(
+  layout: Layout,
+  shut: Set<Text>,
+  left: Set<Text>,
+  part: Size,
+) {
+  require layout.is_cut_off(shut, part)
+  require every valve in shut {
+    if layout.is_nearest(shut, part, valve) { left.has(valve) }
+  }
+
+  claim layout.is_cut_off(left, part)
+
+  zone = range_list(0, layout.part_count()).map(other => layout.share_a_zone(shut, part, other))
+  prove every joint in layout.joints { holds(joint, shut, zone) }
+  prove every joint in layout.joints { holds(joint, left, zone) }
+  prove layout.cuts_off(left, zone) and zone[part]
+}
+
 // If the shut valves cut the part off, they still do once the freed ones that aren't kept are open.
 pub spec fn Layout.stays_dry(
   self,

@@ -17,6 +17,7 @@ import ./steps
 
 // Each of these steps is somebody's word about the street, so only its own route may take it.
 claim never uses Board.confirm_shut except [steps.confirm_shut]
+claim never uses Board.confirm_called_back except [steps.confirm_shut]
 claim never uses Board.clear_to_dig except [steps.clear_to_dig]
 claim never uses Board.finish except [steps.finish]
 claim never uses Board.report_stuck except [steps.report_stuck]

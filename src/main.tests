@@ -1309,6 +1309,49 @@ test "if a called-back valve is stuck, the next is called back until the trench 
   })
 }
 
+test "a called-back valve passes to every job that called it, and the last one opens it"
+    with scenarios {
+  first = each(0, 1)
+  with_server(() => {
+    (_, ann, bo) = set_up(line(6), "p0 p3 p5")
+    (jobs, p0) = ([job_on(ann, "p3"), job_on(ann, "p5")], job_on(bo, "p0"))
+    shut_and_dig(ann, jobs[0], "V3 V4")
+    shut_and_dig(ann, jobs[1], "V5")
+    expect bo.post("{p0}/postpone", "").status() == 200
+    for (at, valve) in [(0, "V3"), (0, "V4"), (1, "V5")] {
+      expect report(ann, jobs[at], "stuck", valve).text_at("result") == "widened"
+    }
+
+    expect report(bo, p0, "shut", "V1").json_at("to_open") == `["V0"]`
+    for job in jobs { shut_and_dig(ann, job, "V2") }
+    expect not ann.post("{jobs[first]}/finish", renewed).json_at("to_open").contains("V1")
+    expect ann.post("{jobs[1 - first]}/finish", renewed).json_at("to_open").contains("V1")
+  })
+}
+
+test "if a valve is shut again as the job that called it finishes, just one is told to open it"
+    with scenarios {
+  with_server(() => {
+    (_, ann, bo) = set_up_west_first()
+    (west, north) = depend_on_a_released_valve(ann, bo)
+    replies = simulate(only: [], () => {
+      tasks.map_index(2, i => if i == 0 {
+        report(bo, north, "shut", "V3")
+      } else {
+        ann.post("{west}/finish", renewed)
+      })
+    })
+
+    if replies[0].status() == 200 {
+      expect is_reopening(ann, west, to_open: "V1 V2 V3")
+        and bo.get(north).text_at("stage") == "ended"
+    } else {
+      expect is_refused(replies[0], "job_over")
+      expect is_reopening(ann, west, to_open: "V1 V2") and is_reopening(bo, north, to_open: "V3")
+    }
+  })
+}
+
 // Restarts the server as an operator would to add a planner, and logs in as that one.
 fn add_planner(name: Str) -> TestClient {
   start(["PLANNER_NAME={name}", "PLANNER_PASSWORD={name} password"])
@@ -1560,6 +1603,15 @@ test "in any town full of trenches, no crew is told to open a valve onto one" (s
     with scenarios {
   set_time_limit(120s)
   _ = play_workday(seed, :in_trenches)
+}
+
+test "the days in trenches do reach every step on a called-back valve" with scenarios {
+  set_time_limit(120s)
+  var seen = Set<Text>()
+  for seed in 28..42 { seen.add_all(play_workday(u64(seed), :in_trenches)) }
+  for step in ["one: shut", "several: shut", "one: open", "one: stuck"] {
+    expect seen.has("called back by {step}")
+  }
 }
 
 test "the rulebook's days do reach every stage, result and refusal but the quotas" with scenarios {

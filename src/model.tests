@@ -149,6 +149,33 @@ fn Town.give_room(edit self) {
   expect @board.jobs == jobs
 }
 
+// Has the crew shut a released valve again, and returns true, if a cut pipe calls it back.
+fn Town.shuts_again(edit self, id: Str, valve: Str) -> Bool {
+  released = @valves().being_opened
+  shut = @said_shut.union(released).difference(@stuck)
+  var jobs = copy @board.jobs
+  for _, edit job in jobs {
+    if job.was_cleared
+        and job.stage is not :reopening
+        and plain.kept_for(@drawing, "P{job.pipe}", shut, released).has(valve) {
+      job.held.add(valve)
+    }
+  }
+
+  if jobs == @board.jobs {
+    expect @board.confirm_called_back(@network, id, valve) fails :job_over
+    return false
+  }
+
+  jobs[id].held.swap_remove(valve)
+  jobs.retain((_, job) => not job.held.is_empty())
+  @really_shut.add(valve)
+  @said_shut.add(valve)
+  @board.confirm_called_back(@network, id, valve)
+  expect @board.jobs == jobs
+  true
+}
+
 fn Town.note_holders(edit self) {
   for id, job in @board.jobs {
     for valve in job.held { @holders.get_or_insert(valve, Set()).add(id) }
@@ -190,6 +217,7 @@ fn Town.work_on(edit self, id: Str, edit rng: Rng) {
   if job.stage is :reopening {
     valve = job.held.key_at(rng.below(job.held.size))
     if rng.below(12) == 0 { return @find_stuck_while_opening(id, valve) }
+    if @shuts_again(id, valve) { return }
     @really_shut.swap_remove(valve)
     if rng.below(3) > 0 {
       @board.confirm_open(id, valve)

@@ -91,7 +91,7 @@ pub fn losses(town: Drawing, hoses: [Hose], own: Set<Text>, others: Set<Text>) -
     .filter(it => not has_water(it, hoses, wet_if_alone) or has_water(it, hoses, wet_without_it))
 }
 
-// The freed valves that pass to the job on a cut pipe, since opening them all would flood it.
+// The freed valves that a cut pipe keeps or calls back, since opening them all would flood it.
 pub fn kept_for(town: Drawing, pipe: Str, shut: Set<Text>, freed: Set<Text>) -> Set<Text> {
   if wet(town, shut).has(pipe) or not wet(town, shut.difference(freed)).has(pipe) { return Set() }
   zone = spread(town, [Text(pipe)], shut)

@@ -82,6 +82,16 @@ pub fn Rulebook.counted_shut(self) -> Set<Text> { @said_shut.union(@released()).
 
 pub fn Entry.may_be_cut(self) -> Bool { @was_cleared and @outcome is none }
 
+fn Rulebook.called_back_by(self, job: Entry) -> Set<Text> {
+  if not job.may_be_cut() { return Set() }
+  plain.kept_for(@town, job.section, @counted_shut(), @released())
+}
+
+// The jobs whose pipes call the valve back.
+pub fn Rulebook.callers_of(self, valve: Str) -> List<Size> {
+  @active().filter(at => @called_back_by(@jobs[at]).has(valve))
+}
+
 fn Rulebook.judge(self, section: Str) -> Verdict {
   being_opened = @released()
   plain.judge(@town, @hoses(), Valves { held: @held(), being_opened, stuck: @stuck }, section)
@@ -118,6 +128,8 @@ pub fn Rulebook.brief_sheet(self, at: Size) -> Sheet {
   job = @jobs[at]
   boundary = job.boundary.keys().sorted()
   stuck = boundary.filter(valve => @stuck.has(valve))
+  released: List<Text> = if job.outcome is none { [] } else { job.held.keys().sorted() }
+  called_back = released.filter(valve => not @callers_of(valve).is_empty())
   Sheet {
     id: job.id,
     section: job.section,
@@ -135,9 +147,10 @@ pub fn Rulebook.brief_sheet(self, at: Size) -> Sheet {
     },
     outcome: job.outcome,
     boundary,
-    to_shut: boundary.filter(valve => not job.confirmed.has(valve) and not @stuck.has(valve)),
+    to_shut: called_back
+      + boundary.filter(valve => not job.confirmed.has(valve) and not @stuck.has(valve)),
     stuck,
-    to_open: if job.outcome is none { [] } else { job.held.keys().sorted() },
+    to_open: if called_back.is_empty() { released } else { [] },
     loses_water: none,
   }
 }
@@ -155,7 +168,19 @@ pub fn Rulebook.check_valve(self, at: Size, valve: Str) -> List<Reason> {
   if @jobs[at].boundary.has(valve) { [] } else { refused("not_on_boundary") }
 }
 
+pub fn Rulebook.is_released_to(self, at: Size, valve: Str) -> Bool {
+  @jobs[at].outcome is not none and @jobs[at].held.has(valve)
+}
+
 pub fn Rulebook.shut(edit self, at: Size, valve: Str) -> List<Reason> {
+  if @is_released_to(at, valve) and not @callers_of(valve).is_empty() {
+    for caller in @callers_of(valve) { @jobs[caller].held.add(valve) }
+    @jobs[at].held.swap_remove(valve)
+    @said_shut.add(valve)
+    @give_room()
+    return []
+  }
+
   reasons = @check_valve(at, valve)
   if not reasons.is_empty() { return reasons }
   if @stuck.has(valve) { return refused("valve_stuck") }
@@ -220,9 +245,8 @@ fn Rulebook.end_work(edit self, at: Size, outcome: Str) {
 }
 
 pub fn Rulebook.open(edit self, at: Size, valve: Str) -> List<Reason> {
-  edit job = @jobs[at]
-  if job.outcome is none or not job.held.has(valve) { return refused("not_released") }
-  job.held.swap_remove(valve)
+  if not @is_released_to(at, valve) { return refused("not_released") }
+  @jobs[at].held.swap_remove(valve)
   for edit other in @jobs { other.unopened.swap_remove(valve) }
   @give_room()
   []
@@ -230,7 +254,7 @@ pub fn Rulebook.open(edit self, at: Size, valve: Str) -> List<Reason> {
 
 // A crew may also report a valve stuck while it has yet to open it.
 pub fn Rulebook.check_report(self, at: Size, valve: Str) -> List<Reason> {
-  if @brief_sheet(at).to_open.has(valve) { [] } else { @check_valve(at, valve) }
+  if @is_released_to(at, valve) { [] } else { @check_valve(at, valve) }
 }
 
 // Takes a report that check_report allows, and returns its result and the reasons for that. The

@@ -69,7 +69,7 @@ pub State is saved_state.Stored {
       proved require unsticks_only_by_repairing(before, after, tx)
       proved require moves_bypasses_in_order(before, after, tx)
       proved require if before.is_sound() { gives_room_to_halted_jobs(before, after) }
-      proved require after.board.leaves_shut_only_what_was(before.board)
+      proved require leaves_shut_only_what_is_confirmed(before, after, tx)
       proved require if before.is_sound() {
         after.board.floods_no_trench(before.board, before.network.value)
       }

@@ -83,6 +83,16 @@ spec fn shuts_only_by_confirming(before: State, after: State, tx: Tx) -> Bool {
   }
 }
 
+// What rules 8 and 17 rest on. A valve is left shut only if it was known to be shut, or if it was
+// called back and its crew says so.
+spec fn leaves_shut_only_what_is_confirmed(before: State, after: State, tx: Tx) -> Bool {
+  after.board.leaves_shut_only_what_was(before.board) or every valve in after.board.left_shut {
+    before.board.left_shut.has(valve)
+      or (before.board.is_called_back(before.network.value, valve)
+        and any id, job in before.board.jobs { job.held.has(valve) and speaks_for(tx, before, id) })
+  }
+}
+
 // Rule 3. A clearance, even one that was withdrawn, isn't given until the crew asks for it.
 spec fn digs_only_by_asking(before: State, after: State, tx: Tx) -> Bool {
   every id: Text {

@@ -39,10 +39,17 @@ data OfValve is Json { valve: Name }
 
 fn confirm_shut(caller: SignedIn<Text>, request: Request, id: Str, body: OfValve) -> Response {
   claim before Board.confirm_shut(_, job, valve) { job == id and valve == body.valve }
+  claim before Board.confirm_called_back(_, _, job, valve) { job == id and valve == body.valve }
 
   database.write(request, caller, (state, tx) => refusals.answering(() => {
     begin_step(state, edit tx, id)
-    state.board.confirm_shut(id, body.valve)
+    if state.board.is_reopening(id) {
+      state.board.confirm_called_back(state.network.value, id, body.valve)
+      state.board.widen_halted(state.network.value)
+    } else {
+      state.board.confirm_shut(id, body.valve)
+    }
+
     http.json_of(200, views.job(state, id))
   }))
 }

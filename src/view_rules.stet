@@ -3,14 +3,21 @@ part of views
 
 // Rules 3 and 4, from the side of a crew that does just as it's told.
 pub spec fn JobView.is_safe_to_follow(self, state: State) -> Bool {
-  @shuts_only_what_is_granted(state.board)
+  @shuts_only_what_is_granted(state)
     and @opens_only_what_is_free(state.board)
     and @digs_only_when_dry(state)
 }
 
-// Rules 1 and 2 cover the valves that the board holds.
-spec fn JobView.shuts_only_what_is_granted(self, board: Board) -> Bool {
-  every valve in @to_shut { board.holds(valve) and not board.is_being_opened(valve) }
+// Rules 1 and 2 cover the valves that the board holds. One that's called back was released to this
+// job alone, whose crew is no longer told to open it.
+spec fn JobView.shuts_only_what_is_granted(self, state: State) -> Bool {
+  every valve in @to_shut {
+    state.board.holds(valve) and not @to_open.has(valve) and every id, job in state.board.jobs {
+      if job.stage is :reopening and job.held.has(valve) {
+        id == @id and state.board.is_called_back(state.network.value, valve)
+      }
+    }
+  }
 }
 
 spec fn JobView.opens_only_what_is_free(self, board: Board) -> Bool {
@@ -37,7 +44,7 @@ pub spec fn JobView.shows(self, state: State, id: Text) -> Bool {
   @id == id
     and state.records.row(id)?.section == @section
     and if state.board.jobs.get(id) is some(job) {
-      @shows_stage_of(job, state.board.stuck) and @shows_valves_of(job, state.board.stuck)
+      @shows_stage_of(job, state.board.stuck) and @shows_valves_of(job, state)
     } else {
       @stage is :ended
         and @boundary.is_empty()
@@ -57,14 +64,20 @@ spec fn JobView.shows_stage_of(self, job: Job, stuck: Set<Text>) -> Bool {
   }
 }
 
-spec fn JobView.shows_valves_of(self, job: Job, stuck: Set<Text>) -> Bool {
+spec fn JobView.shows_valves_of(self, job: Job, state: State) -> Bool {
   every valve: Text {
     is_needed = job.boundary.has(valve)
+    is_stuck = state.board.stuck.has(valve)
     @boundary.has(valve) == is_needed
-      and @stuck.has(valve) == (is_needed and stuck.has(valve))
+      and @stuck.has(valve) == (is_needed and is_stuck)
+      and @to_open.has(valve)
+        == (job.stage is :reopening and job.held.has(valve) and @to_shut.is_empty())
       and @to_shut.has(valve)
-        == (is_needed and not job.confirmed.has(valve) and not stuck.has(valve))
-      and @to_open.has(valve) == (job.stage is :reopening and job.held.has(valve))
+        == if job.stage is :reopening {
+          job.held.has(valve) and state.board.is_called_back(state.network.value, valve)
+        } else {
+          is_needed and not job.confirmed.has(valve) and not is_stuck
+        }
   }
 }
 
@@ -87,4 +100,6 @@ pub proof fn no_opening_floods_a_trench(state: State, shut: Set<Text>, left: Set
   }
 
   claim state.network.layout.is_cut_off(left, state.board.jobs[id].pipe)
+
+  calling_back_is_enough(state.board, state.network.value, shut, left, id)
 }

@@ -3,7 +3,7 @@ part view_rules
 
 import error
 import json { Json }
-import ./board { Board, Job }
+import ./board { Board, calling_back_is_enough, Job }
 import ./network { Network, Tap }
 import ./state { isolates_its_section, Outcome, State }
 import ./supply
@@ -67,8 +67,14 @@ pub type JobView {
 
 pub JobView is Json
 
-// A job as it's shown in a list.
-pub fn job_in_brief(state: State, id: Str) -> JobView {
+// Finding the called-back valves takes a search, which a list of jobs only makes once.
+fn job_in_brief(state: State, called_back: Set<Text>, id: Str) -> JobView {
+  proved require every valve: Text {
+    if state.board.is_reopening(id) {
+      called_back.has(valve) == state.board.is_called_back(state.network.value, valve)
+    }
+  }
+
   claim if succeeds { result.shows(state, id) }
   claim if succeeds and state.is_sound() { result.is_safe_to_follow(state) } by {
     a_true_view_is_safe(result, state, id)
@@ -85,6 +91,12 @@ pub fn job_in_brief(state: State, id: Str) -> JobView {
 
   active = state.board.jobs.get(id) else return view
   stuck = active.boundary.intersection(state.board.stuck)
+  to_shut = if active.stage is :reopening {
+    active.held.intersection(called_back)
+  } else {
+    active.boundary.difference(active.confirmed).difference(stuck)
+  }
+
   JobView {
     ..view,
     stage: match active.stage {
@@ -93,17 +105,41 @@ pub fn job_in_brief(state: State, id: Str) -> JobView {
       :reopening => :reopening
     },
     boundary: in_order(active.boundary),
-    to_shut: in_order(active.boundary.difference(active.confirmed).difference(stuck)),
+    to_shut: in_order(to_shut),
     stuck: in_order(stuck),
-    to_open: if active.stage is :reopening { in_order(active.held) } else { [] },
+    to_open: if active.stage is :reopening and to_shut.is_empty() {
+      in_order(active.held)
+    } else {
+      []
+    },
   }
+}
+
+// Jobs as they're shown in a list.
+pub fn jobs_in_brief(state: State, ids: [Text]) -> List<JobView> {
+  claim if succeeds {
+    result.size == ids.size and every i, view in result { view.shows(state, ids[i]) }
+  }
+
+  claim if succeeds and state.is_sound() {
+    every view in result { view.is_safe_to_follow(state) }
+  }
+
+  called_back = state.board.called_back(state.network.value)
+  ids.map(id => job_in_brief(state, called_back, id))
 }
 
 pub fn job(state: State, id: Str) -> JobView {
   claim if succeeds { result.shows(state, id) }
   claim if succeeds and state.is_sound() { result.is_safe_to_follow(state) }
 
-  var view = job_in_brief(state, id)
+  called_back = if state.board.is_reopening(id) {
+    state.board.called_back(state.network.value)
+  } else {
+    Set()
+  }
+
+  var view = job_in_brief(state, called_back, id)
   if state.board.jobs.get(id) is some(active) {
     others = state.board.held_by((other_id, _) => other_id != id)
     losses = supply.losses(state.network.value, state.board.bypasses, active.held, others)

@@ -151,11 +151,22 @@ fn Day.step(edit self, at: Size, step: Str, body: Str, reasons: [Reason]) {
   }
 }
 
+// Notes a step that's about to be taken on a valve, if that has been called back.
+fn Day.note_call_back(edit self, at: Size, valve: Str, step: Str) {
+  if not @book.is_released_to(at, valve) { return }
+  callers = @book.callers_of(valve).size
+  if callers > 0 {
+    @seen.add("called back by {if callers == 1 { "one" } else { "several" }}: {step}")
+  }
+}
+
 fn Day.shut(edit self, at: Size, valve: Str) {
+  @note_call_back(at, valve, "shut")
   @step(at, "shut", of_valve(valve), @book.shut(at, valve))
 }
 
 fn Day.open(edit self, at: Size, valve: Str) {
+  @note_call_back(at, valve, "open")
   @step(at, "open", of_valve(valve), @book.open(at, valve))
 }
 
@@ -175,6 +186,7 @@ fn Day.finish(edit self, at: Size) {
 }
 
 fn Day.report_stuck(edit self, at: Size, valve: Str) {
+  @note_call_back(at, valve, "stuck")
   reply = @send(at, "stuck", of_valve(valve))
   if not @is_accepted(reply, @book.check_report(at, valve)) { return @read_again(at) }
 
@@ -209,7 +221,10 @@ fn Day.work_on(edit self, at: Size) {
   } else if not @has_turned.has(at) and @one_in(8) {
     @cancel(at)
   } else if @one_in(8) {
-    @report_stuck(at, @pick(sheet.boundary))
+    @report_stuck(
+      at,
+      @pick(if sheet.stage == "reopening" { sheet.to_shut } else { sheet.boundary }),
+    )
   } else if not sheet.to_shut.is_empty() {
     valve = @pick(sheet.to_shut)
     @really_shut_for(at, valve)
@@ -238,7 +253,7 @@ fn Day.try_anything(edit self, at: Size) {
       @shut(at, valve)
     }
     1 => {
-      if sheet.to_open.has(valve) { @really_shut.swap_remove(valve) }
+      if @book.is_released_to(at, valve) { @really_shut.swap_remove(valve) }
       @open(at, valve)
     }
     2 => @report_stuck(at, valve)
@@ -299,6 +314,7 @@ fn Day.expect_no_harm(self, jobs: [Sheet], bypasses: [Bypass]) {
   flooded = plain.wet(@book.town, @really_shut.difference(@book.stuck))
   expect jobs.all(job => job.stage != "digging" or not flooded.has(job.section))
   expect jobs.all(job => jobs.all(other => not job.to_open.any(valve => other.boundary.has(valve))))
+  expect jobs.all(job => jobs.all(other => not job.to_open.any(valve => other.to_shut.has(valve))))
   expect Set.of(jobs.map(job => job.section)).size == jobs.size
   if jobs.is_empty() { expect @really_shut.is_empty() }
 }
@@ -366,7 +382,14 @@ fn Day.take_turn_in_trenches(edit self) {
         @dig(at)
       }
       "digging" => @report_stuck(at, @pick(sheet.boundary))
-      else => if @one_in(2) { @work_on(at) } else if @one_in(2) { @try_anything(at) }
+      "reopening" if not sheet.to_shut.is_empty() and @one_in(3) => {
+        // The valve that's called back is bad, or the call comes too late.
+        valve = @pick(sheet.to_shut)
+        @really_shut.swap_remove(valve)
+        if @one_in(2) { @report_stuck(at, valve) } else { @open(at, valve) }
+      }
+      "reopening" if not sheet.to_shut.is_empty() => @work_on(at)
+      else => if @one_in(4) { @work_on(at) } else if @one_in(4) { @try_anything(at) }
     }
   }
 
