@@ -1702,7 +1702,7 @@ test "the rulebook's days do reach every stage, result and refusal but the quota
     "not_found", "not_your_job", "section_taken", "jobs_active", "job_over", "not_on_boundary",
     "valve_stuck", "valves_unconfirmed", "never_cleared", "was_cleared", "not_released",
     "not_stuck", "bad_bypass", "has_bypass", "feed_dry", "wrong_stage", "feeds_bypass",
-    "bypass_listed", "bypass needed", "on bypass",
+    "bypass_listed", "bypass needed", "on bypass", "harmful burst",
   ]
 
   expect wanted.filter(it => not seen.has(it)) == []

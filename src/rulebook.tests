@@ -48,6 +48,8 @@ pub data Entry {
 
 pub data Bypass is Json { id: Text, building: Text, feed: Text, stage: Text }
 
+fn Bypass.awaits_connection(self) -> Bool { @stage == "ordered" or @stage == "failed" }
+
 pub data Rulebook {
   town: Drawing,
   sections: List<Text> = [],
@@ -111,6 +113,8 @@ pub fn Rulebook.plan(self, section: Str) -> Verdict {
 
   verdict
 }
+
+pub fn Rulebook.is_acceptable(self) -> Bool { plain.is_acceptable(@town, @hoses(), @held()) }
 
 pub fn Rulebook.outage(self) -> WholeOutage {
   dry = outage_of(plain.dry_buildings(@town, @hoses(), @held()))
@@ -351,10 +355,16 @@ pub fn Rulebook.check_order(self, building: Str, feed: Str) -> List<Reason> {
 }
 
 pub fn Rulebook.connect(edit self, at: Size) -> List<Reason> {
-  if @bypasses[at].stage != "ordered" { return refused("wrong_stage") }
+  if not @bypasses[at].awaits_connection() { return refused("wrong_stage") }
   if not plain.wet(@town, @held()).has(@bypasses[at].feed) { return refused("feed_dry") }
   @bypasses[at].stage = "connected"
   @give_room()
+  []
+}
+
+pub fn Rulebook.report_failure(edit self, at: Size) -> List<Reason> {
+  if @bypasses[at].stage != "connected" { return refused("wrong_stage") }
+  @bypasses[at].stage = "failed"
   []
 }
 
@@ -375,7 +385,7 @@ pub fn Rulebook.remove(edit self, at: Size) -> List<Reason> {
 
 pub fn Rulebook.connect_all_ordered(edit self) {
   for edit bypass in @bypasses {
-    if bypass.stage == "ordered" { bypass.stage = "connected" }
+    if bypass.awaits_connection() { bypass.stage = "connected" }
   }
 
   @give_room()

@@ -25,6 +25,7 @@ type Day {
   last_read: List<Sheet> = [],  // For each of the book's jobs.
   really_shut: Set<Text> = Set(),
   has_turned: Set<Size> = Set(),  // The jobs whose crews have really shut a valve.
+  left_dry: Set<Text> = Set(),    // The buildings in an outage that a burst hose made unacceptable.
   seen: Set<Text> = Set(),        // The errors, results and stages that have come up.
 }
 
@@ -278,14 +279,25 @@ fn Day.order_bypass(edit self) {
   @book.bypasses.push(bypass)
 }
 
+fn Day.burst(edit self, at: Size) -> List<Reason> {
+  reasons = @book.report_failure(at)
+  if reasons.is_empty() and not @book.is_acceptable() {
+    @left_dry = Set.of(@book.outage().buildings)
+    @seen.add("harmful burst")
+  }
+
+  reasons
+}
+
 fn Day.work_on_bypass(edit self) {
   if @book.bypasses.is_empty() or @one_in(4) { return @order_bypass() }
   at = @rng.below(@book.bypasses.size)
   path = "/bypasses/{@book.bypasses[at].id}"
   crew = @crews[@rng.below(@crews.size)]
-  (reply, reasons) = match @rng.below(5) {
+  (reply, reasons) = match @rng.below(7) {
     0 => (crew.post("{path}/remove", ""), @book.remove(at))
     1 => (@planner.post("{path}/release", ""), @book.release(at))
+    2 => (crew.post("{path}/fail", ""), @burst(at))
     else => (crew.post("{path}/connect", ""), @book.connect(at))
   }
 
@@ -310,6 +322,7 @@ fn Day.expect_no_harm(self, jobs: [Sheet], bypasses: [Bypass]) {
     .filter(it => it.stage == "connected")
     .map(it => Hose { building: it.building, feed: it.feed })
   expect plain.is_acceptable(@book.town, hoses, @really_shut)
+    or plain.dry_buildings(@book.town, hoses, @really_shut).all(it => @left_dry.has(it.id))
   expect jobs.all(job => job.stage == "reopening" or not hoses.any(it => it.feed == job.section))
   flooded = plain.wet(@book.town, @really_shut.difference(@book.stuck))
   expect jobs.all(job => job.stage != "digging" or not flooded.has(job.section))
@@ -400,6 +413,7 @@ fn Day.look_around(edit self) {
   (jobs, bypasses) = (@listed_jobs(), @listed_bypasses())
   expect bypasses == @book.bypasses
   expect jobs == @book.active().map(at => @book.brief_sheet(at)).sorted_by(job => job.id[..])
+  if @book.is_acceptable() { @left_dry = Set() }
   @expect_no_harm(jobs, bypasses)
   @expect_no_flood(jobs)
   expect not @book.active().any(at => @book.has_room_for(at))
