@@ -1,14 +1,20 @@
 # Notes
 
 ## Open questions about the spec
+- **May a bypass that nobody needs be released while a failure has left someone dry?** For now no bypass
+  can be, as rule 12 says. So if 200 are listed, no new one can be ordered until that harm has ended. The
+  failed one can still be connected again.
+- **Should a released bypass be called back if another fails?** A hospital's second hose may have been
+  released, but still be in the street, when the first bursts. For now it stays `released`, and its removal
+  is accepted, since its pair can't be ordered again until then. README.md tells the planner to stop the crew.
 - **May a job be cancelled when it's the last to hold a valve that another job passed on?** Its own crew
   turned nothing, but the other crew may have left that valve shut, and nobody would be told to open it.
   So rule 5 wins: it gets `cannot_cancel`, and has to be postponed. The alternative is to cancel it and
   leave just those valves in its `to_open`, but the ticket says that a cancelled job has none.
 
 ## Rules that must always hold
-1. A protected building never loses water, whichever of the crews' valves are shut at the moment.
-2. No more households are without water than the limit allows, counting every job together.
+1. Only a bypass's failure can cut off a protected building, whichever of the crews' valves are shut.
+2. Only a bypass's failure can pass the household limit, counting every job together.
 3. A crew is cleared to dig only while it has confirmed every valve around its section shut, and
    none of those is known to be stuck.
 4. Nobody is told to open a valve that another job needs, or to shut one that's in a `to_open`.
@@ -22,9 +28,9 @@
    keeps rules 1 and 2, like any other.
 10. Reporting a released valve as stuck never withdraws anyone's clearance.
 11. A removed planner can do nothing more, and one planner always remains.
-12. Nobody is told to take away a bypass that's needed: rules 1 and 2 hold without any released one.
-13. A bypass counts only from when it's confirmed connected until a planner releases it, and only while
-    its feed has water.
+12. A bypass is only released if, without it, no protected building is dry and the limit isn't passed.
+13. A bypass counts only from when it's confirmed connected until it fails or a planner releases it, and
+    only while its feed has water. So nothing is granted on the strength of a failed one.
 14. No crew is cleared to dig up the feed of a connected bypass.
 15. A job that was ever cleared to dig is never cancelled.
 16. Only a job's own crew or a planner can cancel it, and it stays in the history.
@@ -43,7 +49,8 @@
 - A building that's without water can't be made protected until it has water again.
 - A network is refused if some pipe has no route to a source, or one end of a pipe has two valves.
 - While jobs are active, a new network must have the same valves, and the same pipes and sources in
-  the same order. Its buildings and limit may differ, if the active jobs still keep rules 1 and 2.
+  the same order. Its buildings and limit may differ, if the active jobs then leave no protected
+  building dry and keep to the limit. So while a failure has done such harm, it has to end that harm.
 - A new network must have every pipe that's listed for renewal, and then the building and the feed of
   every listed bypass. Both are checked before the active jobs are. It may move a building onto its
   bypass's feed, and that bypass then adds nothing.
@@ -90,7 +97,7 @@
 - A section that's taken, or one job too many, is refused as that, even if it also feeds a bypass.
 - A job may shut off a connected bypass's feed without digging it up, if rules 1 and 2 still hold. The
   bypass stays `connected`, and counts again once the feed has water.
-- A plan `with_ordered` also counts an ordered bypass whose feed is dry now. That supplies nobody, but
-  its feed gets `feeds_bypass`.
+- A plan `with_ordered` also counts an ordered or failed bypass whose feed is dry now. That supplies
+  nobody, but its feed gets `feeds_bypass`.
 - A plan `with_ordered` gives halted jobs their room first, as connecting the bypasses would.
-- The feed of a released bypass may be claimed and dug up before the hose is removed.
+- The feed of a released or failed bypass may be claimed and dug up before the hose is removed.

@@ -64,6 +64,19 @@ call $planner POST $bypass/release
 call $ann POST $bypass/remove                           # it's gone from the street
 ```
 
+### When a bypass fails
+
+Anyone who's logged in reports a burst hose by `POST /bypasses/:id/fail`, which is accepted whoever it
+leaves dry. A `failed` bypass is like an `ordered` one: it supplies nobody, `with_ordered` counts it, and it
+can be connected or released. While a protected building is dry or the household limit is passed, every
+claim, wider plan and release of a bypass is refused.
+
+Active jobs keep their stages and valves, so their crews are still told to shut valves and can be cleared to
+dig. **The planner should postpone any job that needed the hose and hasn't been cleared.** `/outage` shows
+who is dry, and each job's `loses_water` shows whose doing that is. If the building has a `released` hose
+that's still in the street, stop the crew from taking it away. To count it again, confirm its removal, order
+it and connect it.
+
 ### When a valve is called back
 
 If a valve sticks under a crew whose pipe may be cut, its trench may be dry only because of valves that
@@ -116,7 +129,7 @@ Bodies are JSON. Everyone who is logged in may read everything.
 | `DELETE /planners/:name` | planner | Removes another planner. Their jobs go on. Removing yourself gets 409 `own_account` |
 | `PUT /network`, `GET /network` | planner sets | The whole network, as in examples/ring.json. A valve is on a `pipe`, at the end that meets the junction `at` |
 | `PUT /sections`, `GET /sections` | planner sets | The pipes still to renew, most urgent first |
-| `GET /plan?section=…` | | What a claim would get now, or why it would be refused. With `with_ordered=true`, as if every ordered bypass were connected |
+| `GET /plan?section=…` | | What a claim would get now, or why it would be refused. With `with_ordered=true`, as if every ordered or failed bypass were connected |
 | `POST /jobs` | | Claims `section`, or with `{}` the most urgent one that can be granted |
 | `POST /jobs/:id/shut` | its crew | Confirms that `valve` is shut. On a `reopening` job, one that isn't called back gets `job_over` |
 | `POST /jobs/:id/stuck` | its crew | Reports that `valve` won't shut. The `result` is `widened`, `postponed` or `halted`, or on a `reopening` job, `recorded` |
@@ -130,8 +143,9 @@ Bodies are JSON. Everyone who is logged in may read everything.
 | `GET /outage` | | Who may be without water, because of all the jobs together. `on_bypass` has the buildings that only a bypass is sure to supply |
 | `GET /stuck-valves`, `POST /repairs` | planner repairs | Lists the stuck valves, or records that `valve` works again |
 | `POST /bypasses`, `GET /bypasses` | planner orders | Orders a bypass to `building` from the pipe `feed`, or lists them, oldest first |
-| `POST /bypasses/:id/connect` | | Confirms that an `ordered` bypass is laid and running. Refused with `feed_dry` if its feed may be without water |
-| `POST /bypasses/:id/release` | planner | Has an `ordered` or `connected` bypass taken away. Refused, as a claim would be, if the active jobs need it |
+| `POST /bypasses/:id/connect` | | Confirms that an `ordered` or `failed` bypass is laid and running. Refused with `feed_dry` if its feed may be without water |
+| `POST /bypasses/:id/fail` | | Reports that a `connected` bypass no longer carries water |
+| `POST /bypasses/:id/release` | planner | Has an `ordered`, `connected` or `failed` bypass taken away. Refused, as a claim would be, unless the active jobs are harmless without it |
 | `POST /bypasses/:id/remove` | | Confirms that a `released` bypass is gone, and takes it off the list |
 
 A planner may take any step for a crew. A job's `stage` is `closing`, `halted`, `digging`, `reopening`
@@ -175,9 +189,9 @@ job finishes.
 
 - The network that's searched has the saved drawing's pipes, valves, sources, buildings, households,
   protection and limit, and nothing else (src/network_rules.stet).
-- Whichever of the jobs' valves are shut, none of the drawing's protected buildings is without water,
-  and no more households are than its limit allows. That counts no bypass that's ordered or released,
-  so none that the crews were told to take away is needed.
+- Until a bypass fails, the jobs are *harmless*: whichever of their valves are shut, none of the drawing's
+  protected buildings is without water, and no more households are than its limit allows. That counts no
+  bypass that's ordered, failed or released.
 - No job that's cleared to dig, or whose pipe may be cut, is on the feed of a connected bypass.
 - A job that's cleared to dig has had every valve of its boundary confirmed shut, none of those is
   marked stuck, and they cut the section that it names off from every source.
@@ -186,6 +200,8 @@ job finishes.
 **Of every change, by any route, including one that's added later:**
 
 - Only a planner can change the drawing.
+- Only a bypass's failure can stop the jobs being harmless. A change that adds a job, puts a new valve on
+  a boundary, changes the network or releases a bypass always leaves them harmless.
 - A job's record keeps its section and the crew that claimed it. Its outcome is only set as its work
   ends, and can only be `renewed` if it was cleared to dig. It's never removed from the history.
 - Only a job's own crew or a planner can cancel it, and never if it was ever cleared to dig or had a
@@ -199,14 +215,16 @@ job finishes.
 - No valve is released if that would let water reach a pipe that may be cut, and that valves which were
   confirmed shut are keeping dry, whichever jobs they were shut for.
 - A valve stays marked stuck until a planner records its repair.
-- A bypass keeps its building and feed. Only a planner orders or releases it. It's only connected after
-  it was ordered, while its feed has water, and it only leaves the list once it's released.
+- A bypass keeps its building and feed. Only a planner orders or releases it. It's only connected when
+  it's ordered or failed, and its feed has water. It only fails when it's connected, and only leaves the
+  list once it's released.
 - A halted job isn't kept waiting: after any change that makes room, no job that's still halted could
   have its wider plan.
 - Only the handlers of `/shut`, `/stuck`, `/dig`, `/finish`, `/postpone`, `/cancel`, `/open` and `/repairs`
   can call those steps of the board, each for the job and the valve that its request names. A stuck report
-  may also postpone its own job (src/main.stet). Likewise a bypass's `/connect`, `/release` and `/remove`.
-  The function that records outcomes is only given `cancelled` for a job that the board has cancelled.
+  may also postpone its own job (src/main.stet). Likewise a bypass's `/connect`, `/fail`, `/release` and
+  `/remove`. The function that records outcomes is only given `cancelled` for a job that the board has
+  cancelled.
 
 **Of a job as a reply shows it** (src/view_rules.stet):
 
@@ -234,8 +252,9 @@ halted jobs, so it can still widen one of those.
 - Trying the halted jobs never fails, and changes no other job. One that's widened keeps its valves,
   and is neither cleared to dig nor given a confirmation.
 - Recording a released valve as stuck withdraws no clearance, and itself takes no valve from any job.
-- A bypass is listed whenever its pair is new and there's room, connected whenever it's ordered and its
-  feed has water, released whenever the jobs can do without it, and removed whenever it's released.
+- A bypass is listed whenever its pair is new and there's room, connected whenever it's ordered or failed
+  and its feed has water, released whenever the jobs are harmless without it, and removed whenever it's
+  released. Its failure is recorded whenever it's connected, and changes no job.
 - The check for harm names just the protected buildings that would be cut off, in the network's order, or
   the true count of households.
 

@@ -65,9 +65,16 @@ pub type Board {
     withdraw_confirmation,
     widen_around,
   ] { @makes_no_room(old self) }
-  claim every method except [order_bypass, connect_bypass, release_bypass, remove_bypass] {
-    identical(@bypasses, old @bypasses)
+  claim every method except [grant, report_stuck, widen, widen_around, widen_halted] {
+    @plans_no_more_than(old self)
   }
+  claim every method except [
+    order_bypass,
+    connect_bypass,
+    fail_bypass,
+    release_bypass,
+    remove_bypass,
+  ] { identical(@bypasses, old @bypasses) }
   claim every method except [confirm_called_back] { @leaves_shut_only_what_was(old self) }
 
 pub Board is store.Row
@@ -261,6 +268,7 @@ pub fn Board.plan_new_job(self, network: Network, pipe: Size) -> Set<Text> {
 pub fn Board.grant(edit self, network: Network, id: Str, pipe: Size) {
   require not @jobs.has(id)
   claim if (old self).is_sound(network) { @is_sound(network) }
+  claim if succeeds { @keeps_supply(network) }
 
   claim if succeeds {
     @is_at_work(id) and @is_untouched(id) and @jobs[id].pipe == pipe
@@ -282,7 +290,6 @@ pub fn Board.grant(edit self, network: Network, id: Str, pipe: Size) {
   boundary = @plan_new_job(network, pipe)
   @jobs[id] = Job { pipe, held: boundary, boundary, is_untouched: true }
   prove if (old self).is_sound(network) { @keeps_jobs_apart() }
-  prove if (old self).is_sound(network) { @keeps_supply(network) }
   prove if (old self).is_sound(network) { @spares_every_feed(network) }
 }
 
@@ -290,6 +297,7 @@ pub fn Board.grant(edit self, network: Network, id: Str, pipe: Size) {
 // only the buildings and the limit may change, and only if their closures are still harmless.
 pub fn Board.check_move(self, current: Network, next: Network) {
   claim if succeeds and @is_sound(current) { @is_sound(next) }
+  claim if succeeds { @keeps_supply(next) }
   claim if succeeds {
     every _, job in @jobs {
       next.layout.pipes.get(job.pipe) == current.layout.pipes.get(job.pipe)
@@ -370,7 +378,14 @@ pub fn Board.finish(edit self, network: Network, id: Str) {
   if not @job_at_work(id).was_cleared { fail Refusal.never_cleared }
   @hold_for_trenches(network, id)
   spec shared = self
+  prove @keeps_job_of(old self, id) and @keeps_other_jobs_of(old self, id) and @follows(old self)
+  prove every valve: Text { @is_known_shut(valve) == (old self).is_known_shut(valve) }
   @release(id)
+  prove @doubts_valves_of(shared, id) and @leaves_shut_only_what_was(shared)
+  prove every other_id: Text {
+    if other_id != id { identical(@jobs.get(other_id), shared.jobs.get(other_id)) }
+  }
+
   proof releasing_floods_nothing(old self, shared, self, network, id)
 }
 
@@ -385,7 +400,14 @@ pub fn Board.postpone(edit self, network: Network, id: Str) {
   if @job_at_work(id).was_cleared { fail Refusal.was_cleared }
   @hold_for_trenches(network, id)
   spec shared = self
+  prove @keeps_job_of(old self, id) and @keeps_other_jobs_of(old self, id) and @follows(old self)
+  prove every valve: Text { @is_known_shut(valve) == (old self).is_known_shut(valve) }
   @release(id)
+  prove @doubts_valves_of(shared, id) and @leaves_shut_only_what_was(shared)
+  prove every other_id: Text {
+    if other_id != id { identical(@jobs.get(other_id), shared.jobs.get(other_id)) }
+  }
+
   proof releasing_floods_nothing(old self, shared, self, network, id)
 }
 
@@ -564,6 +586,7 @@ pub type Fallback = widened | postponed(Obstacle) | halted(Obstacle) | recorded
 // valves, and wouldn't know that those had been released.
 pub fn Board.report_stuck(edit self, network: Network, id: Str, valve: Str) -> Fallback {
   claim if (old self).is_sound(network) { @is_sound(network) }
+  claim @plans_no_harm(old self, network)
   claim if succeeds {
     @stuck.has(valve) and (old self).is_at_work(id) == (result is not :recorded)
   }
@@ -595,9 +618,17 @@ pub fn Board.report_stuck(edit self, network: Network, id: Str, valve: Str) -> F
   @mark_touched(id)
   @mark_stuck(valve)
   prove @keeps_other_jobs_of(old self, id) and @keeps_job_of(old self, id)
+  prove @plans_no_more_than(old self)
+  spec marked = self
   found = @widen_around(network, id, valve)
+  proof two_steps_plan_no_harm(old self, marked, self, network)
   prove @keeps_other_jobs_of(old self, id) and @keeps_job_of(old self, id)
   prove @follows(old self)
+  prove every other: Text {
+    if @is_known_shut(other) { (old self).is_known_shut(other) }
+  } by {
+    knows_no_more(self, old self)
+  }
 
   // Releasing comes last, or the released valves could stand in the way of the others' plans.
   obstacle = found else return :widened
@@ -605,6 +636,7 @@ pub fn Board.report_stuck(edit self, network: Network, id: Str, valve: Str) -> F
   spec replanned = self
   @postpone(network, id)
   proof replanning_floods_nothing(old self, replanned, self, network)
+  proof two_steps_plan_no_harm(old self, replanned, self, network)
   :postponed(obstacle)
 }
 
@@ -614,6 +646,7 @@ fn Board.widen_around(edit self, network: Network, id: Str, valve: Str) -> Obsta
   proved require @is_at_work(id)
   claim if (old self).is_sound(network) { succeeds and @is_sound(network) }
   claim @only_replans(old self)
+  claim @plans_no_harm(old self, network)
   claim Board.survey.calls.size <= 1
   claim @forgets_only_stuck_valves_of(old self)
     and @keeps_other_jobs_of(old self, id)
@@ -624,6 +657,7 @@ fn Board.widen_around(edit self, network: Network, id: Str, valve: Str) -> Obsta
   for other_id in @jobs.keys() {
     invariant survey.is_of(self, network) and @only_replans(old self)
     invariant if (old self).is_sound(network) { @is_sound(network) }
+    invariant @plans_no_harm(old self, network)
 
     if other_id != id and @jobs[other_id].boundary.has(valve) {
       _ = @widen(edit survey, network, other_id)
@@ -716,6 +750,7 @@ fn Board.widen(edit self, edit survey: Survey, network: Network, id: Str) -> Obs
   }
 
   claim if (old self).is_sound(network) { @is_sound(network) }
+  claim @plans_no_harm(old self, network)
 
   job = @job_at_work(id)
   boundary = @plan(survey, network, job.pipe) catch obstacle { return obstacle }
@@ -737,6 +772,7 @@ fn Board.is_halted(self, job: Job) -> Bool {
 pub fn Board.widen_halted(edit self, network: Network) {
   claim if (old self).is_sound(network) { @is_sound(network) }
   claim succeeds and @only_widens_halted_jobs_of(old self)
+  claim @plans_no_harm(old self, network)
   claim @keeps_no_job_waiting(network)
   claim Board.survey.calls.size <= 1
   claim every valve: Text { @is_known_shut(valve) == (old self).is_known_shut(valve) }
@@ -761,6 +797,7 @@ pub fn Board.widen_halted(edit self, network: Network) {
     invariant survey.is_of(self, network) and @only_widens_halted_jobs_of(old self)
     invariant @has_same_marks_as(old self)
     invariant if (old self).is_sound(network) { @is_sound(network) }
+    invariant @plans_no_harm(old self, network)
 
     if not @is_halted(@jobs[id]) { continue }
     spec untried = self

@@ -15,8 +15,6 @@ pub fn Board.order_bypass(edit self, id: Str, building: Str, feed: Str) {
   require not @bypasses.has(id)
   claim every network: Network {
     if (old self).is_sound(network) and network.pipe_parts.has(feed) { @is_sound(network) }
-  } by {
-    supply.more_bypasses_do_no_more_harm(network, old @bypasses, @bypasses)
   }
 
   claim succeeds
@@ -41,19 +39,16 @@ pub fn Board.order_bypass(edit self, id: Str, building: Str, feed: Str) {
 // Somebody says that the bypass is laid and running. A pipe that a crew is at work on may be dry,
 // so it can't become a feed.
 pub fn Board.connect_bypass(edit self, network: Network, id: Str) {
-  claim if (old self).is_sound(network) and network.names_its_pipes() { @is_sound(network) } by {
-    supply.more_bypasses_do_no_more_harm(network, old @bypasses, @bypasses)
-  }
-
+  claim if (old self).is_sound(network) and network.names_its_pipes() { @is_sound(network) }
   claim succeeds
     == ((old @bypasses).get(id) is some(was)
-      and was.stage is :ordered
+      and was.stage is :ordered | :failed
       and (old self).leaves_water_in(network, was.feed))
   claim @only_changes_bypass(old self, id)
   claim if succeeds { @moves_bypass(old self, id, :connected) }
 
   bypass = @bypasses[id]
-  if bypass.stage is not :ordered { fail Refusal.wrong_stage }
+  if not bypass.stage.awaits_connection() { fail Refusal.wrong_stage }
   held = @held()
   prove every _, job in @jobs {
     if @is_sound(network) and job.stage is not :reopening {
@@ -74,8 +69,23 @@ pub fn Board.connect_bypass(edit self, network: Network, id: Str) {
   @bypasses[id].stage = :connected
 }
 
-// Tells the crews to take the bypass away, unless the active jobs need it.
+// Somebody says that the bypass no longer carries water. That's so, whoever it leaves dry.
+pub fn Board.fail_bypass(edit self, id: Str) {
+  claim every network: Network {
+    if (old self).is_sound(network) { @is_sound(network) }
+  }
+
+  claim succeeds == ((old @bypasses).get(id) is some(was) and was.stage is :connected)
+  claim @only_changes_bypass(old self, id)
+  claim if succeeds { @moves_bypass(old self, id, :failed) }
+
+  if @bypasses[id].stage is not :connected { fail Refusal.wrong_stage }
+  @bypasses[id].stage = :failed
+}
+
+// Tells the crews to take the bypass away, if the active jobs are harmless without it.
 pub fn Board.release_bypass(edit self, network: Network, id: Str) {
+  claim if succeeds { @keeps_supply(network) }
   claim if (old self).is_sound(network) { @is_sound(network) }
   claim every rest: Bypasses {
     if (old @bypasses).get(id) is some(was)
@@ -119,8 +129,6 @@ pub fn Board.release_bypass(edit self, network: Network, id: Str) {
 pub fn Board.remove_bypass(edit self, id: Str) {
   claim every network: Network {
     if (old self).is_sound(network) { @is_sound(network) }
-  } by {
-    supply.more_bypasses_do_no_more_harm(network, old @bypasses, @bypasses)
   }
 
   claim succeeds == ((old @bypasses).get(id) is some(was) and was.stage is :released)
@@ -131,13 +139,13 @@ pub fn Board.remove_bypass(edit self, id: Str) {
   @bypasses.swap_remove(id)
 }
 
-// The board as it would be with every ordered bypass connected, which is only for showing a plan.
-// The halted jobs would get their room before any claim could.
+// The board as it would be with every ordered or failed bypass connected, which is only for showing
+// a plan. The halted jobs would get their room before any claim could.
 pub fn Board.with_ordered_connected(self, network: Network) -> Board {
   var board = self
-  if not @bypasses.any((_, bypass) => bypass.stage is :ordered) { return board }
+  if not @bypasses.any((_, bypass) => bypass.stage.awaits_connection()) { return board }
   for _, edit bypass in board.bypasses {
-    if bypass.stage is :ordered { bypass.stage = :connected }
+    if bypass.stage.awaits_connection() { bypass.stage = :connected }
   }
 
   board.widen_halted(network)

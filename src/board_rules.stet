@@ -1,9 +1,9 @@
 // The rules in NOTES.md, as statements about a board.
 part of board
 
+// What holds of every board. That leaves out `keeps_supply`, which a bypass's failure can break.
 pub spec fn Board.is_sound(self, network: Network) -> Bool {
-  @keeps_supply(network)
-    and @isolates_every_job(network)
+  @isolates_every_job(network)
     and @digs_only_when_shut()
     and @keeps_jobs_apart()
     and @needs_nothing_to_reopen()
@@ -18,7 +18,7 @@ pub spec fn Board.holds(self, valve: Text) -> Bool {
 }
 
 // Rules 1, 2 and 12. Whichever of the held valves are really shut, nobody is harmed.
-spec fn Board.keeps_supply(self, network: Network) -> Bool {
+pub spec fn Board.keeps_supply(self, network: Network) -> Bool {
   @keeps_supply_with(network, @bypasses)
 }
 
@@ -26,6 +26,24 @@ spec fn Board.keeps_supply_with(self, network: Network, bypasses: Bypasses) -> B
   every shut: Set<Text> {
     if every valve in shut { @holds(valve) } { supply.is_harmless(network, bypasses, shut) }
   }
+}
+
+// There's no new job, no boundary has gained a valve, and no other valve may be shut.
+pub spec fn Board.plans_no_more_than(self, earlier: Board) -> Bool {
+  opaque
+  earlier.holds_all_of(self) and every id, job in @jobs {
+    earlier.jobs.get(id) is some(was) and every valve in job.boundary { was.boundary.has(valve) }
+  }
+}
+
+spec fn Board.plans_no_harm(self, earlier: Board, network: Network) -> Bool {
+  @keeps_supply(network) or @plans_no_more_than(earlier)
+}
+
+proof fn two_steps_plan_no_harm(earlier: Board, middle: Board, last: Board, network: Network) {
+  require middle.plans_no_harm(earlier, network) and last.plans_no_harm(middle, network)
+  require identical(last.bypasses, middle.bypasses)
+  claim last.plans_no_harm(earlier, network)
 }
 
 spec fn Board.knows_every_feed(self, network: Network) -> Bool {
@@ -227,6 +245,13 @@ pub spec fn Board.leaves_shut_only_what_was(self, earlier: Board) -> Bool {
   every valve in @left_shut { earlier.is_known_shut(valve) }
 }
 
+proof fn knows_no_more(board: Board, earlier: Board) {
+  require board.confirms_no_more_than(earlier) and board.leaves_shut_only_what_was(earlier)
+  claim every valve: Text {
+    if board.is_known_shut(valve) { earlier.is_known_shut(valve) }
+  }
+}
+
 // Rule 8. If shut valves kept the water from a cut pipe, and none of them has stuck since, then
 // shut valves still do. They needn't be its own job's.
 pub spec fn Board.floods_no_trench(self, earlier: Board, network: Network) -> Bool {
@@ -407,7 +432,6 @@ proof fn passing_on_is_sound(
     if board.is_being_opened(other) { earlier.is_being_opened(other) and other != valve }
   }
 
-  prove board.keeps_supply(network)
   prove board.isolates_every_job(network)
   prove board.digs_only_when_shut()
   prove board.keeps_jobs_apart()
@@ -493,7 +517,6 @@ proof fn sharing_is_sound(board: Board, earlier: Board, network: Network, id: Te
     earlier.jobs.get(other_id) is some(was) and identical(job, Job { ..was, held: job.held })
   }
 
-  prove board.keeps_supply(network)
   prove board.isolates_every_job(network)
   prove board.digs_only_when_shut()
   prove board.keeps_jobs_apart()
@@ -653,7 +676,6 @@ proof fn widening_is_sound(board: Board, earlier: Board, network: Network, id: T
       }
     }
 
-    prove board.keeps_supply(network)
     prove board.isolates_every_job(network)
     prove board.digs_only_when_shut()
     prove board.keeps_jobs_apart()
@@ -750,6 +772,32 @@ pub proof fn room_only_shrinks(board: Board, earlier: Board, network: Network) {
   claim if earlier.keeps_no_job_waiting(network) { board.keeps_no_job_waiting(network) }
 
   supply.more_bypasses_do_no_more_harm(network, board.bypasses, earlier.bypasses)
+}
+
+// What held across a step still does once the halted jobs have been tried.
+pub proof fn trying_halted_jobs_spoils_nothing(
+  earlier: Board,
+  untried: Board,
+  tried: Board,
+  network: Network,
+) {
+  require tried.only_widens_halted_jobs_of(untried) and tried.has_same_marks_as(untried)
+  require tried.plans_no_harm(untried, network) and identical(tried.bypasses, untried.bypasses)
+  require every valve: Text { tried.is_known_shut(valve) == untried.is_known_shut(valve) }
+  require untried.plans_no_harm(earlier, network) and untried.floods_no_trench(earlier, network)
+  claim tried.plans_no_harm(earlier, network) and tried.floods_no_trench(earlier, network)
+  claim every id: Text {
+    if untried.keeps_job_of(earlier, id) { tried.keeps_job_of(earlier, id) }
+  }
+
+  two_steps_plan_no_harm(earlier, untried, tried, network)
+  prove every id: Text {
+    if tried.may_have_cut_pipe(id) { untried.may_have_cut_pipe(id) }
+  }
+
+  prove every pipe: Size {
+    if untried.keeps_dry(network, pipe) { tried.keeps_dry(network, pipe) }
+  }
 }
 
 // What a new plan has to meet.

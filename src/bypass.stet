@@ -1,8 +1,10 @@
 // A temporary hose to one building from another main, its feed.
 import json { Json }
 
-pub type Stage = ordered | connected | released
+pub type Stage = ordered | connected | released | failed
 pub Stage is Json
+
+pub fn Stage.awaits_connection(self) -> Bool { self is :ordered | :failed }
 
 // It goes by names, since a new network may number the same building and pipe differently.
 pub data Bypass { building: Text, feed: Text, stage: Stage = :ordered }

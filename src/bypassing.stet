@@ -1,4 +1,4 @@
-// The routes by which a bypass is ordered, laid and taken away again.
+// The routes by which a bypass is ordered, laid, reported failed and taken away again.
 import error
 import json { Json }
 import server/http { Request, Response, SignedIn, Staff }
@@ -13,6 +13,7 @@ pub fn add_routes(edit router: http.Router<Text>) {
   router.read("GET /bypasses", list)
   router.write("POST /bypasses", order)
   router.write("POST /bypasses/:id/connect", connect)
+  router.write("POST /bypasses/:id/fail", report_failure)
   router.write("POST /bypasses/:id/release", release)
   router.write("POST /bypasses/:id/remove", remove)
 }
@@ -67,6 +68,16 @@ fn connect(caller: SignedIn<Text>, request: Request, id: Str) -> Response {
     begin_step(state, edit tx, id)
     state.board.connect_bypass(state.network.value, id)
     state.board.widen_halted(state.network.value)
+    http.json_of(200, view(state, id))
+  }))
+}
+
+fn report_failure(caller: SignedIn<Text>, request: Request, id: Str) -> Response {
+  claim before Board.fail_bypass(_, failed) { failed == id }
+
+  database.write(request, caller, (state, tx) => refusals.answering(() => {
+    begin_step(state, edit tx, id)
+    state.board.fail_bypass(id)
     http.json_of(200, view(state, id))
   }))
 }

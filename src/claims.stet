@@ -28,7 +28,7 @@ fn listed_pipe(state: State, section: Str) -> Size {
 
 data WantedPlan is http.Query { section: Name, with_ordered: Bool = false }
 
-// Shows what a claim would get now, or once the ordered bypasses are connected, and saves nothing.
+// Shows what a claim would get now, or once the ordered and failed bypasses are connected.
 fn show_plan(_: SignedIn<Text>, request: Request, wanted: WantedPlan) -> Response {
   database.read(request, state => refusals.answering(() => {
     (network, pipe) = (state.network.value, listed_pipe(state, wanted.section))

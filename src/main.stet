@@ -28,6 +28,7 @@ claim never uses Board.confirm_open except [steps.confirm_open]
 claim never uses Board.mark_repaired except [planning.record_repair]
 claim never uses Board.order_bypass except [bypassing.order]
 claim never uses Board.connect_bypass except [bypassing.connect]
+claim never uses Board.fail_bypass except [bypassing.report_failure]
 claim never uses Board.release_bypass except [bypassing.release]
 claim never uses Board.remove_bypass except [bypassing.remove]
 
@@ -36,7 +37,7 @@ claim before State.record_outcome(_, id, outcome) {
   outcome is not :cancelled or Board.cancel(_, id) returned _
 }
 
-// A claim never counts an ordered bypass.
+// A claim never counts an ordered or failed bypass.
 claim never uses Board.with_ordered_connected except [claims.show_plan]
 
 // This permission covers every account, so it's kept to the route that checks for itself.

@@ -758,7 +758,7 @@ test "a bypass needs a building and another pipe, when it's ordered and while it
     no_lane.buildings.retain(building => building.pipe != "lane")
     no_hospital.buildings.remove(2)
     bypass = bypass_to(planner, "hospital", "lane")
-    for (caller, step) in [(ann, "connect"), (planner, "release"), (ann, "remove")] {
+    for (caller, step) in [(ann, "connect"), (ann, "fail"), (planner, "release"), (ann, "remove")] {
       for drawing in [no_lane, no_hospital] {
         expect is_refused(planner.put("/network", json.encode(drawing)), "bypass_listed")
       }
@@ -1066,6 +1066,28 @@ test "while a failed bypass has passed the limit, jobs go on, but get no wider p
     }
 
     expect has_to_shut(ann, a2, "VA1")
+  })
+}
+
+test "a failure is recorded once, whatever is claimed or reported at the same time" with scenarios {
+  with_server(() => {
+    (planner, ann, bo) = set_up_readme_ring()
+    bypass = connected_bypass(planner, hospital, "south")
+    replies = simulate(only: [], () => {
+      tasks.map_index(3, i => if i == 0 {
+        claim_section(ann, "east")
+      } else {
+        take_step(bo, bypass, "fail")
+      })
+    })
+
+    expect replies[1..].map(reply => reply.status()).sorted() == [200, 409]
+    dry = bo.get("/outage").json_at("buildings")
+    if replies[0].status() == 201 {
+      expect replies[0].json_at("loses_water") == nobody and dry == `["中央病院"]`
+    } else {
+      expect is_refused(replies[0], "protected_building") and dry == "[]"
+    }
   })
 }
 
@@ -1640,7 +1662,7 @@ test "a full disk stops no step of a bypass" with scenarios {
     scenarios.wait(5s)
 
     bypass = bypass_to(planner, hospital, "south")
-    for (caller, step) in [(ann, "connect"), (planner, "release"), (ann, "remove")] {
+    for (caller, step) in [(ann, "connect"), (ann, "fail"), (planner, "release"), (ann, "remove")] {
       expect take_step(caller, bypass, step).status() < 300
     }
   })
@@ -1736,6 +1758,7 @@ fn set_up_crew(name: Str) -> Customer {
 
   bypass = bypass_to(planner, "lane houses", "south")
   expect take_step(crew, bypass, "connect").status() == 200
+  expect take_step(crew, bypass, "fail").status() == 200
   expect take_step(planner, bypass, "release").status() == 200
   expect take_step(crew, bypass, "remove").status() == 204
   _ = bypass_to(planner, "hospital", if name == access_test.names[0] { "south" } else { "lane" })

@@ -16,6 +16,7 @@ data Tally {
   given_room: Int = 0,
   freed_by_a_bypass: Int = 0,
   kept_for_a_shut_valve: Int = 0,
+  harmed_by_a_burst: Int = 0,
 }
 
 type Town {
@@ -26,9 +27,10 @@ type Town {
   said_shut: Set<Text> = Set(),  // Confirmed by some crew, and neither stuck nor released since.
   stuck: Set<Text> = Set(),
   hoses: List<Hose> = [],
-  in_depot: Set<Text> = Set(),      // The jobs whose crews haven't set out.
+  left_dry: Set<Text> = Set(),  // The buildings in an outage that a burst hose made unacceptable.
+  in_depot: Set<Text> = Set(),  // The jobs whose crews haven't set out.
   has_reported: Set<Text> = Set(),  // The jobs that have reported a valve shut or stuck.
-  has_turned: Set<Text> = Set(),    // The jobs whose crews have shut a valve and not said so.
+  has_turned: Set<Text> = Set(),  // The jobs whose crews have shut a valve and not said so.
 
   // For each valve, the jobs that have held it since it was last opened, and weren't cancelled.
   holders: Map<Text, Set<Text>> = Map(),
@@ -287,6 +289,12 @@ fn Town.lay_or_lift(edit self, hose: Hose) {
   @tally.freed_by_a_bypass += @tally.given_room - earlier
 }
 
+fn Town.burst(edit self, hose: Hose) {
+  @board.fail_bypass("{hose.building} from {hose.feed}")
+  @hoses.retain(it => it != hose)
+  @left_dry = Set.of(dry_buildings(@drawing, @hoses, @valves().held).map(it => Text(it.id)))
+}
+
 fn Town.any_hose(self, edit rng: Rng) -> Hose {
   if not @hoses.is_empty() and rng.below(3) < @hoses.size { return @hoses[rng.below(@hoses.size)] }
   count = @drawing.pipes.size
@@ -297,6 +305,7 @@ fn Town.any_hose(self, edit rng: Rng) -> Hose {
 fn Town.expect_no_harm(self) {
   // A stuck valve may stop the supply, and yet let enough through to flood a trench.
   expect is_acceptable(@drawing, @hoses, @really_shut)
+    or dry_buildings(@drawing, @hoses, @really_shut).all(it => @left_dry.has(it.id))
   flooded = wet(@drawing, @really_shut.difference(@stuck))
   expect @board.jobs.all((_, job) => job.stage is not :digging or not flooded.has("P{job.pipe}"))
 
@@ -339,7 +348,12 @@ fn play(seed: u64) -> Tally {
     if choice == 0 {
       town.repair(edit rng)
     } else if choice >= 20 {
-      town.lay_or_lift(town.any_hose(edit rng))
+      hose = town.any_hose(edit rng)
+      if town.hoses.has(hose) and rng.below(4) == 0 {
+        town.burst(hose)
+      } else {
+        town.lay_or_lift(hose)
+      }
     } else if choice < 4 or town.board.jobs.is_empty() {
       id = "job {step.zero_pad(3)}"
       town.ask_for(id, rng.below(drawing.pipes.size))
@@ -352,6 +366,14 @@ fn play(seed: u64) -> Tally {
 
     town.give_room()
     town.note_holders()
+    if not town.left_dry.is_empty() {
+      if is_acceptable(drawing, town.hoses, town.valves().held) {
+        town.left_dry = Set()
+      } else {
+        town.tally.harmed_by_a_burst += 1
+      }
+    }
+
     town.expect_no_harm()
     town.expect_no_flood()
     digging = town.board.jobs.count((_, job) => job.stage is :digging)
@@ -368,11 +390,12 @@ test "in any town, plans are the model's, and crews that follow them harm nobody
 
 test "the model's days do reach several crews digging at once, and other jobs being replanned" {
   set_time_limit(120s)
-  days = List.filled_by(40, seed => play(u64(seed)))
+  days = List.filled_by(80, seed => play(u64(seed)))
   expect days.count(day => day.most_digging >= 2) >= 5
   expect days.count(day => day.others_widened > 0) >= 3
   expect days.count(day => day.others_halted > 0) >= 3
   expect days.count(day => day.given_room > 0) >= 3
   expect days.count(day => day.freed_by_a_bypass > 0) >= 1
   expect days.count(day => day.kept_for_a_shut_valve > 0) >= 3
+  expect days.count(day => day.harmed_by_a_burst > 0) >= 1
 }

@@ -49,6 +49,7 @@ pub State is saved_state.Stored {
   fn rules(before: State, after: State, edit tx: Tx) {
     if not tx.skips_proof {
       proved require if before.is_sound() { after.is_sound() }
+      proved require harms_only_by_a_failure(before, after)
       proved require every valve: Text {
         if before.board.holds(valve) {
           after.board.holds(valve)

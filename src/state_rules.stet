@@ -15,11 +15,43 @@ spec fn State.names_every_job(self) -> Bool {
   }
 }
 
-pub proof fn a_new_state_is_sound() { claim State {}.is_sound() }
+spec fn State.keeps_supply(self) -> Bool { @board.keeps_supply(@network.value) }
+
+pub proof fn a_new_state_is_sound() { claim State {}.is_sound() and State {}.keeps_supply() }
+
+// Rules 1 and 2. A change after which anyone may be harmed has granted nothing, has kept the
+// network, and has lost no connected bypass but by its failure.
+spec fn harms_only_by_a_failure(before: State, after: State) -> Bool {
+  after.keeps_supply()
+    or (identical(after.network, before.network)
+      and after.board.plans_no_more_than(before.board)
+      and every id, was in before.board.bypasses {
+        if was.stage is :connected { after.board.bypasses.get(id) == was or after.has_failed(id) }
+      })
+}
+
+spec fn State.has_failed(self, id: Text) -> Bool {
+  @board.bypasses.get(id) is some(bypass) and bypass.stage is :failed
+}
+
+pub proof fn supply_lasts_until_a_failure(before: State, after: State) {
+  require before.keeps_supply() and harms_only_by_a_failure(before, after)
+  require every id: Text {
+    if after.has_failed(id) { before.has_failed(id) }
+  }
+
+  claim after.keeps_supply()
+
+  if not after.keeps_supply() {
+    supply.more_bypasses_do_no_more_harm(
+      before.network.value, before.board.bypasses, after.board.bypasses,
+    )
+  }
+}
 
 // Rules 1, 2 and 12, for the drawing that the planner entered.
 pub proof fn nobody_is_harmed(state: State, shut: Set<Text>) {
-  require state.is_sound()
+  require state.is_sound() and state.keeps_supply()
   require every valve in shut { state.board.holds(valve) }
   claim state.drawing.is_harmless(state.board.bypasses, shut)
 
@@ -183,8 +215,8 @@ spec fn unsticks_only_by_repairing(before: State, after: State, tx: Tx) -> Bool 
   }
 }
 
-// Rule 13. A bypass keeps its building and its feed, and only goes forward. A planner orders and
-// releases it, and it's only connected to a feed that has water.
+// Rules 12 and 13. A bypass keeps its building and its feed. A planner orders it, and releases it
+// if nobody is harmed. It's only connected to a feed that has water, and only then can it fail.
 spec fn moves_bypasses_in_order(before: State, after: State, tx: Tx) -> Bool {
   every id: Text {
     match (before.board.bypasses.get(id), after.board.bypasses.get(id)) {
@@ -192,9 +224,12 @@ spec fn moves_bypasses_in_order(before: State, after: State, tx: Tx) -> Bool {
       (none, some(bypass)) => bypass.stage is :ordered and tx.role >= planner_role
       (some(was), none) => was.stage is :released
       (some(was), some(bypass)) => bypass == was
-        or (bypass == Bypass { ..was, stage: :released } and tx.role >= planner_role)
+        or (bypass == Bypass { ..was, stage: :released }
+          and tx.role >= planner_role
+          and after.keeps_supply())
+        or (bypass == Bypass { ..was, stage: :failed } and was.stage is :connected)
         or (bypass == Bypass { ..was, stage: :connected }
-          and was.stage is :ordered
+          and was.stage is :ordered | :failed
           and before.board.leaves_water_in(before.network.value, was.feed))
     }
   }

@@ -61,11 +61,16 @@ fn report_stuck(caller: SignedIn<Text>, request: Request, id: Str, body: OfValve
 
   database.write(request, caller, (state, tx) => refusals.answering(() => {
     begin_step(state, edit tx, id)
+    spec earlier = state.board
     fallback = state.board.report_stuck(state.network.value, id, body.valve)
     if fallback is :postponed(_) { state.record_outcome(id, :postponed) }
 
     // A plan goes around a stuck valve, and may then be clear of what was in its way.
+    spec untried = state.board
     state.board.widen_halted(state.network.value)
+    proof board.trying_halted_jobs_spoils_nothing(
+      earlier, untried, state.board, state.network.value,
+    )
     job = views.job(state, id)
     http.json_of(200, match fallback {
       :widened => StuckReply { result: "widened", obstacle: none, job }

@@ -369,6 +369,11 @@ fn Day.take_turn(edit self) {
     else => @ask_for_work(@pick(@pipes()))
   }
 
+  // A job is seldom in this state for long enough that its crew would try by chance.
+  for at in active {
+    if @book.bar_to_cancelling(at) == "valve passed on" { @cancel(at) }
+  }
+
   @look_around()
 }
 
