@@ -1178,6 +1178,24 @@ test "only its own crew or a planner cancels a job, and only once" with scenario
   })
 }
 
+test "a planner has to postpone somebody else's job, whose crew may have shut a valve"
+    with scenarios {
+  with_server(() => {
+    (planner, ann, bo) = set_up_west_first()
+    job = job_on(ann, "west")
+    expect cannot_cancel(planner, job)
+    refused = cancel(bo, job)
+    expect refused.status() == 403 and refused.text_at("error") == "not_your_job"
+    expect planner.post("{job}/postpone", "").json_at("to_open") == `["V1","V2"]`
+    expect is_refused(claim_section(bo, "south"), "protected_building")
+    open_valves(ann, job, "V1 V2")
+
+    own = job_on(planner, "north")
+    expect cannot_cancel(add_planner("sato"), own)
+    expect cancel(planner, own).text_at("outcome") == "cancelled"
+  })
+}
+
 test "a cancelled job's bypass stays connected, and may then be released" with scenarios {
   with_server(() => {
     (planner, ann, _) = set_up_west_first()
