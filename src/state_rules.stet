@@ -79,8 +79,11 @@ pub proof fn nobody_digs_up_a_feed(state: State, id: Text, record: JobRecord) {
 
 // The change is made by the job's own crew, or by a planner.
 spec fn speaks_for(tx: Tx, state: State, id: Text) -> Bool {
-  tx.role >= planner_role
-    or (state.records.row(id) is some(record) and record.crew_id == tx.user_id)
+  tx.role >= planner_role or is_by_claimant(tx, state, id)
+}
+
+spec fn is_by_claimant(tx: Tx, state: State, id: Text) -> Bool {
+  state.records.row(id) is some(record) and record.crew_id == tx.user_id
 }
 
 // The rules below rest on whose job it is, so a job stays with the crew that claimed it. Its record
@@ -155,7 +158,7 @@ spec fn releases_cut_pipes_only_by_finishing(before: State, after: State, tx: Tx
 }
 
 // Rule 5. A valve counts as shut until the crew that was told to open it says that it has, or
-// until the last job that holds it is cancelled and nobody may have turned it.
+// until the last job that holds it is cancelled by its own crew and nobody may have turned it.
 spec fn opens_only_by_confirming(before: State, after: State, tx: Tx) -> Bool {
   after.board.holds_all_of(before.board) or every id, job in before.board.jobs {
     every valve in job.held {
@@ -163,7 +166,10 @@ spec fn opens_only_by_confirming(before: State, after: State, tx: Tx) -> Bool {
         or (job.stage is :reopening
           and speaks_for(tx, before, id)
           and after.board.is_an_opening(before.board, valve))
-        or (job.is_untouched and after.is_cancelled(id) and not before.board.may_be_turned(valve))
+        or (job.is_untouched
+          and is_by_claimant(tx, before, id)
+          and after.is_cancelled(id)
+          and not before.board.may_be_turned(valve))
     }
   }
 }
@@ -176,7 +182,7 @@ spec fn State.is_cancelled(self, id: Text) -> Bool {
 spec fn cancels_only_untouched_jobs(before: State, after: State, tx: Tx) -> Bool {
   every id: Text {
     if after.is_cancelled(id) and not before.is_cancelled(id) {
-      speaks_for(tx, before, id)
+      is_by_claimant(tx, before, id)
         and before.board.is_untouched(id)
         and not before.board.may_have_cut_pipe(id)
         and not after.board.jobs.has(id)

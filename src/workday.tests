@@ -131,7 +131,7 @@ fn Day.send(edit self, at: Size, step: Str, body: Str) -> Reply {
   }
 
   own = @crews.first_where(crew => crew.name == job.crew) else panic("every job has a crew")
-  if @one_in(10) { @planner.post(path, body) } else { own.post(path, body) }
+  if @one_in(10) and step != "cancel" { @planner.post(path, body) } else { own.post(path, body) }
 }
 
 fn Day.read(edit self, at: Size, sheet: Sheet) {
@@ -174,8 +174,10 @@ fn Day.open(edit self, at: Size, valve: Str) {
 fn Day.dig(edit self, at: Size) { @step(at, "dig", "", @book.dig(at)) }
 fn Day.postpone(edit self, at: Size) { @step(at, "postpone", "", @book.postpone(at)) }
 
-// A crew that has shut a valve, and not said so, doesn't give its word that it hasn't.
+// A crew that has shut a valve, and not said so, doesn't give its word that it hasn't. The planner
+// doesn't know what it has shut.
 fn Day.cancel(edit self, at: Size) {
+  _ = @is_accepted(@planner.post("/jobs/{@book.jobs[at].id}/cancel", ""), refused("cannot_cancel"))
   if @has_turned.has(at) and @book.bar_to_cancelling(at) is none { return }
   @seen.add("cancel: {@book.bar_to_cancelling(at) else "accepted"}")
   @step(at, "cancel", "", @book.cancel(at))
