@@ -7,10 +7,6 @@
 - **Should a released bypass be called back if another fails?** A hospital's second hose may have been
   released, but still be in the street, when the first bursts. For now it stays `released`, and its removal
   is accepted, since its pair can't be ordered again until then. README.md tells the planner to stop the crew.
-- **May a job be cancelled when it's the last to hold a valve that another job passed on?** Its own crew
-  turned nothing, but the other crew may have left that valve shut, and nobody would be told to open it.
-  So rule 5 wins: it gets `cannot_cancel`, and has to be postponed. The alternative is to cancel it and
-  leave just those valves in its `to_open`, but the ticket says that a cancelled job has none.
 
 ## Rules that must always hold
 1. Only a bypass's failure can cut off a protected building, whichever of the crews' valves are shut.
@@ -33,7 +29,7 @@
     only while its feed has water. So nothing is granted on the strength of a failed one.
 14. No crew is cleared to dig up the feed of a connected bypass.
 15. A job that was ever cleared to dig is never cancelled.
-16. Only a job's own crew or a planner can cancel it, and it stays in the history.
+16. Only whoever claimed a job can cancel it, and it stays in the history.
 17. Opening everything in every `to_open` never lets water reach a cut pipe that's dry, counting as shut
     the valves that are known to be shut and the released ones, but no stuck one.
 
@@ -63,7 +59,7 @@
   confirmation was withdrawn or the valve repaired. A planner's report counts, and a refused one doesn't.
   A job that was only widened or halted by another job's report can still be cancelled.
 - A valve that a finished or postponed job passed on may be shut, whether or not that job confirmed it.
-  A job that holds it can be cancelled only while another job holds it too.
+  A job that holds it can be cancelled only while another job holds it too. The last gets `cannot_cancel`.
 - Where rule 8 stops a release, the shut valves that are nearest to the cut pipe pass to its job. That
   job opens them when its own work ends, even if it has shut a wider boundary meanwhile.
 - A renewed section leaves the list, and listing it again asks for it to be renewed again. A

@@ -101,8 +101,8 @@ So a crew that has lost its clearance has to stay out of the trench until it's c
 
 ### Cancel or postpone?
 
-**Cancel** a job if its crew has turned no valve for it, as when it claimed the wrong section or was
-called away before it left the depot. The job ends at once with the outcome `cancelled`, and has no
+**Cancel** your own job if you've turned no valve for it, as when you claimed the wrong section or were
+called away before you left the depot. The job ends at once with the outcome `cancelled`, and has no
 valves to open. Its section keeps its place on the list, and bypasses stay as they are.
 
 ```sh
@@ -112,6 +112,8 @@ call $ann POST $job/cancel
 
 **Postpone** it if the crew has turned a valve or tried to, even without reporting it, or if you aren't
 sure. The crew then confirms each valve in `to_open` open. After a clearance to dig, it can only finish.
+Only the crew knows what it has turned, so a planner has to postpone somebody else's job, and gets 409
+`cannot_cancel` for trying to cancel it.
 
 Cancelling gets 409 `cannot_cancel`, and changes nothing, once a valve has been confirmed shut or reported
 stuck for the job, or its work has ended. So does a job that was claimed before the service could cancel.
@@ -136,7 +138,7 @@ Bodies are JSON. Everyone who is logged in may read everything.
 | `POST /jobs/:id/dig` | its crew | Asks for clearance to dig |
 | `POST /jobs/:id/finish` | its crew | After a clearance: the pipe is whole again, and the `outcome` is `renewed` or `postponed` |
 | `POST /jobs/:id/postpone` | its crew | Before any clearance: gives the job up |
-| `POST /jobs/:id/cancel` | its crew | Before any valve is turned: ends the job at once, with none to open |
+| `POST /jobs/:id/cancel` | its crew alone | Before any valve is turned: ends the job at once, with none to open |
 | `POST /jobs/:id/open` | its crew | Confirms that `valve` is open again. The last one ends the job |
 | `GET /jobs`, `GET /jobs/:id` | | The active jobs, or any one job |
 | `GET /history?from=…&limit=…` | | Every job, newest first. `from` is the last page's `next` |
@@ -148,11 +150,11 @@ Bodies are JSON. Everyone who is logged in may read everything.
 | `POST /bypasses/:id/release` | planner | Has an `ordered`, `connected` or `failed` bypass taken away. Refused, as a claim would be, unless the active jobs are harmless without it |
 | `POST /bypasses/:id/remove` | | Confirms that a `released` bypass is gone, and takes it off the list |
 
-A planner may take any step for a crew. A job's `stage` is `closing`, `halted`, `digging`, `reopening`
-or `ended`. **A crew turns only the valves in its job's `to_shut` and `to_open`.** One that's missing
-from `to_open` has passed to another job, or is waiting on a valve that's called back. Another crew's stuck
-valve can withdraw a clearance or call a valve back, and the service sends no alerts, so a crew has to keep
-an eye on its job.
+A planner may take any step for a crew, except cancelling. A job's `stage` is `closing`, `halted`, `digging`,
+`reopening` or `ended`. **A crew turns only the valves in its job's `to_shut` and `to_open`.** One that's
+missing from `to_open` has passed to another job, or is waiting on a valve that's called back. Another crew's
+stuck valve can withdraw a clearance or call a valve back, and the service sends no alerts, so a crew has to
+keep an eye on its job.
 
 A `halted` job gets its wider plan in the request that makes room for it, before any new claim can. It's
 then `closing`, and its crew has to confirm the new valves and ask to dig. NOTES.md says who goes first.
@@ -204,7 +206,7 @@ job finishes.
   a boundary, changes the network or releases a bypass always leaves them harmless.
 - A job's record keeps its section and the crew that claimed it. Its outcome is only set as its work
   ends, and can only be `renewed` if it was cleared to dig. It's never removed from the history.
-- Only a job's own crew or a planner can cancel it, and never if it was ever cleared to dig or had a
+- Only whoever claimed a job can cancel it, and never if it was ever cleared to dig or had a
   valve confirmed shut. A cancelled job ends in that same change, which leaves the bypasses alone.
 - Only a job's own crew or a planner can confirm a valve shut for it, have it cleared to dig, or end
   its work. Until its work ends, it keeps all of its valves, whatever other crews report.

@@ -1165,15 +1165,15 @@ test "a job that reported a stuck valve can't be cancelled, or finished as cance
   })
 }
 
-test "only its own crew or a planner cancels a job, and only once" with scenarios {
+test "only its own crew cancels a job, and only once" with scenarios {
   with_server(() => {
     (planner, ann, bo) = set_up_west_first()
     job = job_on(ann, "west")
     refused = cancel(bo, job)
     expect refused.status() == 403 and refused.text_at("error") == "not_your_job"
     expect cancel(bo, "/jobs/unknown").status() == 404
-    expect cancel(planner, job).text_at("outcome") == "cancelled"
-    expect cannot_cancel(planner, job)
+    expect cancel(ann, job).text_at("outcome") == "cancelled"
+    expect cannot_cancel(ann, job) and cannot_cancel(planner, job)
     expect is_refused(report(ann, job, "shut", "V1"), "job_over")
   })
 }
@@ -1271,14 +1271,13 @@ test "another crew's stuck report neither stops a cancellation nor allows one" w
   })
 }
 
-test "of a planner's cancellation and its crew's confirmation at once, one is accepted"
-    with scenarios {
+test "of a cancellation and a confirmation at once, one is accepted" with scenarios {
   with_server(() => {
-    (planner, ann, _) = set_up_west_first()
+    (_, ann, _) = set_up_west_first()
     job = job_on(ann, "west")
     replies = simulate(only: [], () => {
       tasks.map_index(2, i => if i == 0 {
-        cancel(planner, job)
+        cancel(ann, job)
       } else {
         report(ann, job, "shut", "V1")
       })

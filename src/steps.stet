@@ -126,6 +126,12 @@ fn cancel(caller: SignedIn<Text>, request: Request, id: Str) -> Response {
 
   database.write(request, caller, (state, tx) => refusals.answering(() => {
     begin_step(state, edit tx, id)
+
+    // Only the crew knows what it has turned, so here a planner can't speak for it.
+    if state.records.get(id)?.crew_id != tx.user_id {
+      fail error.conflict("only whoever claimed a job can cancel it", code: "cannot_cancel")
+    }
+
     state.board.cancel(id)
     state.record_outcome(id, :cancelled)
     state.board.widen_halted(state.network.value)
