@@ -1516,6 +1516,23 @@ test "a planner removes another for good, but not themselves or a crew" with sce
   })
 }
 
+test "a planner sees every crew, even one that a removed planner added" with scenarios {
+  with_server(() => {
+    planner = log_in("planner")
+    expect planner.get("/crews").body == `{"crews":[]}`
+    crews = ["x7qk", "bo", "ann"].map(name => add_crew(planner, name))
+    expect planner.get("/crews").body == `{"crews":["ann","bo","x7qk"]}`
+    expect crews[2].get("/crews").status() == 403
+    expect anonymous().get("/crews").status() == 401
+
+    sato = add_planner("sato")
+    expect sato.delete("/planners/planner").status() == 204
+    expect sato.get("/crews").body == `{"crews":["ann","bo","x7qk"]}`
+    expect sato.delete("/crews/x7qk").status() == 204
+    expect sato.get("/crews").body == `{"crews":["ann","bo"]}`
+  })
+}
+
 test "a planner can be removed, whatever they're called" with scenarios {
   name = each("mori@example.com", "森", "Mori Aya", "50%?#")
   with_server(() => {
