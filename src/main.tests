@@ -1,5 +1,6 @@
 // These tests run the real server on a simulated network, disk and clock.
 import json
+import random
 import tasks
 import server/access_test { Customer }
 import server/request_search
@@ -1530,6 +1531,40 @@ test "a planner sees every crew, even one that a removed planner added" with sce
     expect sato.get("/crews").body == `{"crews":["ann","bo","x7qk"]}`
     expect sato.delete("/crews/x7qk").status() == 204
     expect sato.get("/crews").body == `{"crews":["ann","bo"]}`
+  })
+}
+
+const bits_of_names: List<Text> = [
+  "a", "Z", "x@y.jp", "x/y@z.jp", "班", "é", "Ａ", " ", ".", "..", "/", "\\", "%2F", "?#", ";",
+  "\"",
+]
+
+test "whatever an intruder calls its crews, the list is enough to shut them all out" (seed: u64)
+    with scenarios {
+  var rng = random.new(seed)
+  names = List.filled_by(12, _ => {
+    List.filled_by(1 + rng.below(3), _ => bits_of_names[rng.below(bits_of_names.size)]).join("")
+  })
+
+  with_server(() => {
+    planner = log_in("planner")
+    var added = List<Text>(), logins = List<Text>()
+    for name in names {
+      login = json.object().put("name", name).put("password", "a long password").finish()
+      reply = planner.post("/crews", login)
+      if reply.status() == 201 {
+        added.push(reply.text_at("name"))
+        logins.push(login)
+      }
+    }
+
+    listed = json.decode<List<Text>>(planner.get("/crews").json_at("crews"))
+    expect listed == added.sorted_by(name => name.bytes)
+    for name in listed {
+      expect planner.delete("/crews/{name.percent_encode()}").status() == 204
+    }
+
+    for login in logins { expect anonymous().post("/login", login).status() == 401 }
   })
 }
 
