@@ -15,9 +15,11 @@ The password only counts the first time that a name is used. Another name adds a
 
 To replace a planner whose password has leaked, start the server with a new name and password, log in
 with those, and remove the old one by `DELETE /planners/:name`. That ends their sessions at once, and
-starting with the old name doesn't bring them back. Crews that they added keep their passwords, so
-replace any crew whose password that planner knew: remove it by `DELETE /crews/:name`, and add it again
-with a new one. A planner then has to take the steps of the old crew's active jobs.
+starting with the old name doesn't bring them back. Crews that they added keep their passwords, so look
+through `GET /crews`, and remove any that you don't know by `DELETE /crews/:name`. Replace any whose password
+that planner knew, by removing it and adding it again with a new one. If a crew can no longer log in, an
+intruder may have taken its name, so replace it too. A planner then has to take the steps of the old crew's
+active jobs. Check each `connected` bypass in the street, and report it failed if it isn't running.
 
 In another shell, enter a small ring main with a hospital on it, and add a crew:
 
@@ -122,12 +124,13 @@ may have left that valve shut, so postpone the job and open it.
 
 ## Routes
 
-Bodies are JSON. Everyone who is logged in may read everything.
+Bodies are JSON. Everyone who is logged in may read everything but the list of crews.
 
 | Route | Who | What it does |
 |-|-|-|
 | `POST /login`, `POST /logout` | | Starts a session, given `name` and `password`, or ends it |
 | `POST /crews`, `DELETE /crews/:name` | planner | Adds a crew, given `name` and `password`, or removes it |
+| `GET /crews` | planner | Every crew's name, in byte order |
 | `DELETE /planners/:name` | planner | Removes another planner. Their jobs go on. Removing yourself gets 409 `own_account` |
 | `PUT /network`, `GET /network` | planner sets | The whole network, as in examples/ring.json. A valve is on a `pipe`, at the end that meets the junction `at` |
 | `PUT /sections`, `GET /sections` | planner sets | The pipes still to renew, most urgent first |
@@ -302,7 +305,7 @@ alone. Both look at where the water is after each step. Between them and the fix
 Other tests cover who may call each route, simultaneous requests, crashes and retries, a full disk,
 the limits of 100 jobs, 100 valves and 200 bypasses, and the largest network, also with 200 bypasses and
 100 jobs active or 99 halted. That a removed planner can do nothing more, and that one is left when two
-remove each other at once, is only tested.
+remove each other at once, is only tested. So is the list of crews.
 
 Nothing can check that the drawing matches the street, that a crew turned the valve that it named or
 turned none for a job that it cancels, or that a hose carries enough water.

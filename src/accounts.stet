@@ -12,6 +12,7 @@ pub const planner_role = 1
 
 pub fn add_routes(edit router: http.Router<Text>) {
   router.write("POST /logout", log_out)
+  router.read("GET /crews", list_crews)
   router.write("DELETE /crews/:name", remove_crew)
   router.write("DELETE /planners/:name", remove_planner)
 
@@ -29,6 +30,16 @@ fn log_in(_: Anyone<NoLimit>, request: Request) -> Response {
 
 fn log_out(caller: SignedIn<Text>, request: Request) -> Response {
   members.log_out(request, caller, database)
+}
+
+data CrewsView is json.Json { crews: List<Text> }
+
+fn list_crews(_: Staff<Text>, request: Request) -> CrewsView {
+  everyone = database.members()
+  request.compute(() => {
+    crews = everyone.list().items.filter(member => member.role < planner_role)
+    CrewsView { crews: crews.map(crew => crew.name).sorted() }
+  })
 }
 
 data NewCrew is json.Json { name: Text, password: Text }
