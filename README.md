@@ -304,8 +304,8 @@ alone. Both look at where the water is after each step. Between them and the fix
 
 Other tests cover who may call each route, simultaneous requests, crashes and retries, a full disk,
 the limits of 100 jobs, 100 valves and 200 bypasses, and the largest network, also with 200 bypasses and
-100 jobs active or 99 halted. That a removed planner can do nothing more, and that one is left when two
-remove each other at once, is only tested. So is the list of crews.
+100 jobs active, 99 halted or 99 calling a valve back. That a removed planner can do nothing more, and that
+one is left when two remove each other at once, is only tested. So is the list of crews.
 
 Nothing can check that the drawing matches the street, that a crew turned the valve that it named or
 turned none for a job that it cancels, or that a hose carries enough water.
