@@ -660,7 +660,11 @@ fn Board.widen_around(edit self, network: Network, id: Str, valve: Str) -> Obsta
     invariant @plans_no_harm(old self, network)
 
     if other_id != id and @jobs[other_id].boundary.has(valve) {
+      spec untried = self
       _ = @widen(edit survey, network, other_id)
+
+      // A plan is checked beside those before it, and one that's refused changes nothing.
+      proof two_steps_plan_no_harm(old self, untried, self, network)
     }
   }
 
@@ -803,6 +807,9 @@ pub fn Board.widen_halted(edit self, network: Network) {
     spec untried = self
     _ = @widen(edit survey, network, id)
     proof room_only_shrinks(self, untried, network)
+
+    // A plan is checked beside those before it, and one that's refused changes nothing.
+    proof two_steps_plan_no_harm(old self, untried, self, network)
   }
 
   prove every id, _ in @jobs { ids.has(id) }
