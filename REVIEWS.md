@@ -1,5 +1,7 @@
 # Reviews
 
+The owner has since decided gaps 1, 2, 3, 6 and 7, and README.md says what happens now.
+
 ## 2027-01-08, of 7c30eb4
 
 **No bug found.** All of this was tried on the built server:

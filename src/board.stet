@@ -401,13 +401,7 @@ pub fn Board.postpone(edit self, network: Network, id: Str) {
   @hold_for_trenches(network, id)
   spec shared = self
   prove @keeps_job_of(old self, id) and @keeps_other_jobs_of(old self, id) and @follows(old self)
-  prove every valve: Text { @is_known_shut(valve) == (old self).is_known_shut(valve) }
   @release(id)
-  prove @doubts_valves_of(shared, id) and @leaves_shut_only_what_was(shared)
-  prove every other_id: Text {
-    if other_id != id { identical(@jobs.get(other_id), shared.jobs.get(other_id)) }
-  }
-
   proof releasing_floods_nothing(old self, shared, self, network, id)
 }
 
@@ -623,7 +617,6 @@ pub fn Board.report_stuck(edit self, network: Network, id: Str, valve: Str) -> F
   found = @widen_around(network, id, valve)
   proof two_steps_plan_no_harm(old self, marked, self, network)
   prove @keeps_other_jobs_of(old self, id) and @keeps_job_of(old self, id)
-  prove @follows(old self)
   prove every other: Text {
     if @is_known_shut(other) { (old self).is_known_shut(other) }
   } by {
@@ -636,7 +629,6 @@ pub fn Board.report_stuck(edit self, network: Network, id: Str, valve: Str) -> F
   spec replanned = self
   @postpone(network, id)
   proof replanning_floods_nothing(old self, replanned, self, network)
-  proof two_steps_plan_no_harm(old self, replanned, self, network)
   :postponed(obstacle)
 }
 

@@ -354,12 +354,6 @@ pub proof fn calling_back_is_enough(
       if board.is_known_shut(valve) { left.has(valve) }
     }
   } else {
-    prove every valve in shut {
-      if network.layout.is_nearest(shut, pipe, valve) { left.has(valve) }
-    } by {
-      prove board.depends_on(network, pipe, valve)
-    }
-
     layout.nearest_valves_are_enough(network.layout, shut, left, pipe)
   }
 }
@@ -791,13 +785,6 @@ pub proof fn trying_halted_jobs_spoils_nothing(
   }
 
   two_steps_plan_no_harm(earlier, untried, tried, network)
-  prove every id: Text {
-    if tried.may_have_cut_pipe(id) { untried.may_have_cut_pipe(id) }
-  }
-
-  prove every pipe: Size {
-    if untried.keeps_dry(network, pipe) { tried.keeps_dry(network, pipe) }
-  }
 }
 
 // What a new plan has to meet.

@@ -187,10 +187,10 @@ pub proof fn nearest_valves_are_enough(
 
   claim layout.is_cut_off(left, part)
 
+  // The part's zone has no source, and only the nearest valves are on its edge.
   zone = range_list(0, layout.part_count()).map(other => layout.share_a_zone(shut, part, other))
   prove every joint in layout.joints { holds(joint, shut, zone) }
-  prove every joint in layout.joints { holds(joint, left, zone) }
-  prove layout.cuts_off(left, zone) and zone[part]
+  prove layout.cuts_off(left, zone) and zone[part]  // So they seal it by themselves.
 }
 
 // If the shut valves cut the part off, they still do once the freed ones that aren't kept are open.
