@@ -1,20 +1,18 @@
 import ./drawing { Drawing, Pipe, Valve }
 import ./refusals
-import ./samples { ring }
+import ./samples { ring_and_lane, valve_set }
 
 // A board on the ring, whose jobs are named for their pipes.
 type Site { network: Network, board: Board = Board {} }
 
-fn site_with_limit(limit: Int) -> Site { Site { network: Network.of(ring(limit)) } }
+fn site_with_limit(limit: Int) -> Site { Site { network: Network.of(ring_and_lane(limit)) } }
 
 fn Site.grant(edit self, pipe: Str) { @board.grant(@network, pipe, @network.pipe_parts[pipe]) }
-
-fn valves(names: Str) -> Set<Text> { Set.of(names.words().map(name => Text(name))) }
 
 test "a job gets the valves around its pipe, and nobody else gets that pipe" {
   var site = site_with_limit(60)
   site.grant("north")
-  expect site.board.jobs["north"].boundary == valves("north-A north-B")
+  expect site.board.jobs["north"].boundary == valve_set("north-A north-B")
   expect site.board.grant(site.network, "again", 1) fails Refusal.section_taken
 }
 
@@ -41,18 +39,18 @@ test "the first available pipe is the first that's free and harmless" {
 test "under active jobs, only harmless changes to the buildings and the limit are allowed" {
   var site = site_with_limit(60)
   site.grant("north")
-  site.board.check_move(site.network, Network.of(ring(20)))
-  expect site.board.check_move(site.network, Network.of(ring(19))) fails Obstacle.harm(
+  site.board.check_move(site.network, Network.of(ring_and_lane(20)))
+  expect site.board.check_move(site.network, Network.of(ring_and_lane(19))) fails Obstacle.harm(
     :too_many_households(20)
   )
 
-  var drawing = ring()
+  var drawing = ring_and_lane()
   drawing.buildings[1].protected = true
   expect site.board.check_move(site.network, Network.of(drawing)) fails Obstacle.harm(
     :protected_building(["north flats"])
   )
 
-  drawing = ring()
+  drawing = ring_and_lane()
   _ = drawing.valves.pop()
   expect site.board.check_move(site.network, Network.of(drawing)) fails Refusal.jobs_active
 }
@@ -67,7 +65,7 @@ test "a cancelled job leaves nothing behind" {
 
 test "a job that was saved before jobs could be cancelled can only be postponed" {
   var site = site_with_limit(60)
-  boundary = valves("north-A north-B")
+  boundary = valve_set("north-A north-B")
   site.board.jobs["north"] = Job { pipe: 1, held: boundary, boundary }
   expect site.board.cancel("north") fails Refusal.cannot_cancel
   site.board.postpone(site.network, "north")
@@ -76,7 +74,7 @@ test "a job that was saved before jobs could be cancelled can only be postponed"
 // The ring's only valve at B is the lane's, and it has none at A. So west, north and east have the
 // same boundary, and nothing is protected.
 fn site_with_one_zone() -> Site {
-  var drawing = ring()
+  var drawing = ring_and_lane()
   drawing.valves.retain(valve => valve.at != "A" and (valve.at != "B" or valve.pipe == "lane"))
   drawing.buildings[2].protected = false
   Site { network: Network.of(drawing) }

@@ -7,7 +7,7 @@ import server/request_search
 import server/scenarios { Reply, TestClient, anonymous, as_user, kill, start }
 import ./drawing { Drawing, Pipe, Valve }
 import ./rulebook { Sheet }
-import ./samples { branches, line, readme_ring, ring }
+import ./samples { branches, line, readme_ring, ring_and_lane }
 import ./workday
 
 fn with_server(scene: fn()) {
@@ -32,13 +32,13 @@ fn add_crew(planner: TestClient, name: Str) -> TestClient {
 test "the planner's network survives a crash, and strangers can't see or change it" with scenarios {
   with_server(() => {
     planner = log_in("planner")
-    expect planner.put("/network", json.encode(ring())).status() == 204
-    expect anonymous().put("/network", json.encode(ring(0))).status() == 401
+    expect planner.put("/network", json.encode(ring_and_lane())).status() == 204
+    expect anonymous().put("/network", json.encode(ring_and_lane(0))).status() == 401
     expect anonymous().get("/network").status() == 401
 
     kill()
     start([])
-    expect planner.get("/network").body == json.encode(ring())
+    expect planner.get("/network").body == json.encode(ring_and_lane())
   })
 }
 
@@ -47,7 +47,7 @@ test "only a planner adds and removes crews, or changes the network" with scenar
     planner = log_in("planner")
     ann = add_crew(planner, "ann")
     expect ann.get("/network").status() == 200
-    expect ann.put("/network", json.encode(ring())).status() == 403
+    expect ann.put("/network", json.encode(ring_and_lane())).status() == 403
     expect ann.post("/crews", `{"name":"bo","password":"bo password"}`).status() == 403
     expect ann.delete("/crews/ann").status() == 403
     expect planner.post("/crews", `{"name":"ann","password":"another password"}`).status() == 409
@@ -75,7 +75,7 @@ test "a crew can be removed, whatever it's called" with scenarios {
 
 test "a network with a mistake is refused, and the reply says where" with scenarios {
   with_server(() => {
-    var drawing = ring()
+    var drawing = ring_and_lane()
     drawing.valves[3].at = "C"
     reply = log_in("planner").put("/network", json.encode(drawing))
     expect reply.status() == 400 and reply.text_at("field") == "valves[3].at"
@@ -90,7 +90,7 @@ fn list_sections(planner: TestClient, names: Str) -> Reply {
 test "the sections are always pipes of the network, each listed once" with scenarios {
   with_server(() => {
     planner = log_in("planner")
-    expect planner.put("/network", json.encode(ring())).status() == 204
+    expect planner.put("/network", json.encode(ring_and_lane())).status() == 204
     expect list_sections(planner, "lane north").status() == 204
     expect list_sections(planner, "lane A").text_at("field") == "sections[1]"
     expect list_sections(planner, "west lane west").text_at("field") == "sections[2]"
@@ -116,7 +116,7 @@ fn claim_section(crew: TestClient, section: Str) -> Reply {
 test "a crew gets the most urgent section that's harmless, and is told who loses water"
     with scenarios {
   with_server(() => {
-    (planner, ann, bo) = set_up(ring(), "east west south lane")
+    (planner, ann, bo) = set_up(ring_and_lane(), "east west south lane")
     expect ann.get("/plan?section=south").int_at("loses_water.households") == 40
     expect ann.get("/plan?section=north").status() == 404
 
@@ -135,13 +135,13 @@ test "a crew gets the most urgent section that's harmless, and is told who loses
 
     expect planner.get("/jobs").int_at("jobs.size") == 2
     expect planner.get("/outage").int_at("households") == 15
-    expect planner.put("/network", json.encode(ring(14))).int_at("households") == 15
+    expect planner.put("/network", json.encode(ring_and_lane(14))).int_at("households") == 15
   })
 }
 
 test "of two claims at once that would cut off the hospital, one is granted" with scenarios {
   with_server(() => {
-    (_, ann, bo) = set_up(ring(), "west south")
+    (_, ann, bo) = set_up(ring_and_lane(), "west south")
     statuses = simulate(only: [], () => {
       tasks.map_index(2, i => if i == 0 {
         claim_section(ann, "west").status()
@@ -156,12 +156,12 @@ test "of two claims at once that would cut off the hospital, one is granted" wit
 
 test "of a claim and a lower limit at once, only one is accepted" with scenarios {
   with_server(() => {
-    (planner, ann, _) = set_up(ring(), "south")
+    (planner, ann, _) = set_up(ring_and_lane(), "south")
     statuses = simulate(only: [], () => {
       tasks.map_index(2, i => if i == 0 {
         claim_section(ann, "south").status()
       } else {
-        planner.put("/network", json.encode(ring(39))).status()
+        planner.put("/network", json.encode(ring_and_lane(39))).status()
       })
     })
 
@@ -172,7 +172,7 @@ test "of a claim and a lower limit at once, only one is accepted" with scenarios
 
 test "crews that ask for any work at once each get a section of their own" with scenarios {
   with_server(() => {
-    (_, ann, _) = set_up(ring(), "west north lane")
+    (_, ann, _) = set_up(ring_and_lane(), "west north lane")
     sections = simulate(only: [], () => {
       tasks.map_index(3, _ => ann.post("/jobs", "\{}").text_at("section"))
     })
@@ -184,7 +184,7 @@ test "crews that ask for any work at once each get a section of their own" with 
 test "a crew that's beaten to the last section is told so, and a retry claims no second"
     with scenarios {
   with_server(() => {
-    (_, ann, _) = set_up(ring(), "west south lane")
+    (_, ann, _) = set_up(ring_and_lane(), "west south lane")
     replies = simulate(only: [], () => tasks.map_index(3, i => ask_for_work(ann, i)))
     expect replies.map(reply => reply.status()).sorted() == [201, 201, 409]
     for i, reply in replies {
@@ -206,7 +206,7 @@ fn report(crew: TestClient, job: Str, step: Str, valve: Str) -> Reply {
 
 test "digging is cleared only once the job's own crew has confirmed every valve" with scenarios {
   with_server(() => {
-    (planner, ann, bo) = set_up(ring(), "north")
+    (planner, ann, bo) = set_up(ring_and_lane(), "north")
     job = job_on(ann, "north")
     expect report(ann, job, "shut", "west-A").text_at("error") == "not_on_boundary"
     for _ in 0..2 {
@@ -225,7 +225,7 @@ test "digging is cleared only once the job's own crew has confirmed every valve"
 
 // The ring without north's valve at A, so that north and west share the valve west-A.
 fn ring_with_a_shared_valve() -> Drawing {
-  var drawing = ring()
+  var drawing = ring_and_lane()
   drawing.valves.retain(valve => valve.id != "north-A")
   drawing
 }
@@ -288,7 +288,7 @@ test "when two jobs finish at once, exactly one is told to open their shared val
 
 test "a stuck valve widens the plan, and every valve is opened afterward" with scenarios {
   with_server(() => {
-    (planner, ann, _) = set_up(ring(), "north")
+    (planner, ann, _) = set_up(ring_and_lane(), "north")
     job = job_on(ann, "north")
     expect report(ann, job, "shut", "north-A").status() == 200
     expect report(ann, job, "stuck", "west-W").text_at("error") == "not_on_boundary"
@@ -307,7 +307,7 @@ test "a stuck valve widens the plan, and every valve is opened afterward" with s
 test "a stuck valve postpones a job whose wider plan is harmful, until it's repaired"
     with scenarios {
   with_server(() => {
-    (planner, ann, _) = set_up(ring(24), "north")
+    (planner, ann, _) = set_up(ring_and_lane(24), "north")
     job = job_on(ann, "north")
     reply = report(ann, job, "stuck", "north-B")
     expect reply.text_at("result") == "postponed" and reply.int_at("obstacle.households") == 25
@@ -324,7 +324,7 @@ test "a stuck valve postpones a job whose wider plan is harmful, until it's repa
 
 test "a valve stays stuck even if a network leaves it out for a while" with scenarios {
   with_server(() => {
-    (planner, ann, _) = set_up(ring(24), "north")
+    (planner, ann, _) = set_up(ring_and_lane(24), "north")
     job = job_on(ann, "north")
     expect report(ann, job, "stuck", "north-A").text_at("result") == "widened"
     expect ann.post("{job}/postpone", "").status() == 200
@@ -333,7 +333,7 @@ test "a valve stays stuck even if a network leaves it out for a while" with scen
     }
 
     expect planner.put("/network", json.encode(ring_with_a_shared_valve())).status() == 204
-    expect planner.put("/network", json.encode(ring())).status() == 204
+    expect planner.put("/network", json.encode(ring_and_lane())).status() == 204
     expect ann.get("/plan?section=north").json_at("boundary") == `["north-B","west-A"]`
 
     // A valve that's gone for good is taken off the list in the same way as one that's mended.
@@ -346,7 +346,7 @@ test "a valve stays stuck even if a network leaves it out for a while" with scen
 
 test "a valve that fails under an open trench halts the job, and releases nothing" with scenarios {
   with_server(() => {
-    (planner, ann, _) = set_up(ring(), "west")
+    (planner, ann, _) = set_up(ring_and_lane(), "west")
     job = job_on(ann, "west")
     shut_and_dig(ann, job, "west-W west-A")
     reply = report(ann, job, "stuck", "west-W")
@@ -374,7 +374,7 @@ test "one crew's stuck valve withdraws the clearance of another that relied on i
 
 // The ring with no valve at A, so that west and north have the same boundary.
 fn ring_with_a_shared_zone() -> Drawing {
-  var drawing = ring()
+  var drawing = ring_and_lane()
   drawing.valves.retain(valve => valve.at != "A")
   drawing
 }
@@ -438,7 +438,7 @@ test "a stuck report leaves no clearance behind, even one that's asked for at th
 
 // The lane goes on, as B --lane-- D --alley-- E --mews-- F.
 fn ring_with_a_long_lane() -> Drawing {
-  var drawing = ring()
+  var drawing = ring_and_lane()
   for pipe in [Pipe { id: "alley", from: "D", to: "E" }, Pipe { id: "mews", from: "E", to: "F" }] {
     drawing.pipes.push(pipe)
     for at in [pipe.from, pipe.to] {
@@ -741,7 +741,7 @@ test "a bypass is listed, oldest first, from its order until its removal" with s
 test "a bypass needs a building and another pipe, when it's ordered and while it's listed"
     with scenarios {
   with_server(() => {
-    (planner, ann, _) = set_up(ring(), "west")
+    (planner, ann, _) = set_up(ring_and_lane(), "west")
     for (building, feed, field) in [
       ("clinic", "west", "building"),
       ("", "west", "building"),
@@ -753,7 +753,7 @@ test "a bypass needs a building and another pipe, when it's ordered and while it
       expect refused.text_at("field") == field
     }
 
-    var (no_lane, no_hospital) = (ring(), ring())
+    var (no_lane, no_hospital) = (ring_and_lane(), ring_and_lane())
     _ = no_lane.pipes.pop()
     no_lane.valves.retain(valve => valve.pipe != "lane")
     no_lane.buildings.retain(building => building.pipe != "lane")
@@ -1092,10 +1092,6 @@ test "a failure is recorded once, whatever is claimed or reported at the same ti
   })
 }
 
-fn set_up_west_first() -> (TestClient, TestClient, TestClient) {
-  set_up(readme_ring(), "west south north east")
-}
-
 fn cancel(caller: TestClient, job: Str) -> Reply { caller.post("{job}/cancel", "") }
 
 // Asks to cancel the job, and says whether that was refused and changed nothing.
@@ -1109,7 +1105,7 @@ fn cannot_cancel(caller: TestClient, job: Str) -> Bool {
 test "a cancelled job ends at once and stays in the history, and its section keeps its place"
     with scenarios {
   with_server(() => {
-    (_, ann, bo) = set_up_west_first()
+    (_, ann, bo) = set_up(readme_ring(), "west south north east")
     job = job_on(ann, "west")
     expect ann.get("/outage").body
       == `{"households":10,"buildings":["Sakura Heights"],"on_bypass":[]}`
@@ -1133,7 +1129,7 @@ test "a cancelled job ends at once and stays in the history, and its section kee
 
 test "a cancelled job no longer stands in the way of a claim" with scenarios {
   with_server(() => {
-    (_, ann, bo) = set_up_west_first()
+    (_, ann, bo) = set_up_readme_ring()
     job = job_on(ann, "west")
     expect is_refused(claim_section(bo, "south"), "protected_building")
     expect cancel(ann, job).status() == 200
@@ -1144,7 +1140,7 @@ test "a cancelled job no longer stands in the way of a claim" with scenarios {
 
 test "a job with a valve confirmed shut can be postponed, but not cancelled" with scenarios {
   with_server(() => {
-    (_, ann, _) = set_up_west_first()
+    (_, ann, _) = set_up_readme_ring()
     job = job_on(ann, "west")
     expect report(ann, job, "shut", "V1").status() == 200
     expect cannot_cancel(ann, job) and has_to_shut(ann, job, "V2")
@@ -1156,7 +1152,7 @@ test "a job with a valve confirmed shut can be postponed, but not cancelled" wit
 test "a job that reported a stuck valve can't be cancelled, or finished as cancelled"
     with scenarios {
   with_server(() => {
-    (_, ann, _) = set_up_west_first()
+    (_, ann, _) = set_up_readme_ring()
     job = job_on(ann, "west")
     expect report(ann, job, "stuck", "V2").json_at("job.to_shut") == `["V1","V3"]`
     expect cannot_cancel(ann, job)
@@ -1168,7 +1164,7 @@ test "a job that reported a stuck valve can't be cancelled, or finished as cance
 
 test "only its own crew cancels a job, and only once" with scenarios {
   with_server(() => {
-    (planner, ann, bo) = set_up_west_first()
+    (planner, ann, bo) = set_up_readme_ring()
     job = job_on(ann, "west")
     refused = cancel(bo, job)
     expect refused.status() == 403 and refused.text_at("error") == "not_your_job"
@@ -1182,7 +1178,7 @@ test "only its own crew cancels a job, and only once" with scenarios {
 test "a planner has to postpone somebody else's job, whose crew may have shut a valve"
     with scenarios {
   with_server(() => {
-    (planner, ann, bo) = set_up_west_first()
+    (planner, ann, bo) = set_up_readme_ring()
     job = job_on(ann, "west")
     expect cannot_cancel(planner, job)
     refused = cancel(bo, job)
@@ -1199,7 +1195,7 @@ test "a planner has to postpone somebody else's job, whose crew may have shut a 
 
 test "a cancelled job's bypass stays connected, and may then be released" with scenarios {
   with_server(() => {
-    (planner, ann, _) = set_up_west_first()
+    (planner, ann, _) = set_up_readme_ring()
     bypass = connected_bypass(planner, hospital, "south")
     job = job_on(ann, "east")
     expect ann.get("/outage").json_at("on_bypass") == `["中央病院"]`
@@ -1225,7 +1221,7 @@ test "a job isn't cancelled if it's the last to hold a valve that another crew m
     with scenarios {
   way = each("finished", "postponed", "stuck")
   with_server(() => {
-    (_, ann, bo) = set_up_west_first()
+    (_, ann, bo) = set_up_readme_ring()
     (west, north) = (job_on(ann, "west"), job_on(bo, "north"))
     if way == "finished" {
       shut_and_dig(bo, north, "V2 V3")
@@ -1245,7 +1241,7 @@ test "a job isn't cancelled if it's the last to hold a valve that another crew m
 
 test "a job may be cancelled beside another that has shut their shared valve" with scenarios {
   with_server(() => {
-    (_, ann, bo) = set_up_west_first()
+    (_, ann, bo) = set_up_readme_ring()
     (west, north) = (job_on(ann, "west"), job_on(bo, "north"))
     shut_and_dig(bo, north, "V2 V3")
     expect cancel(ann, west).status() == 200
@@ -1257,7 +1253,7 @@ test "a job may be cancelled beside another that has shut their shared valve" wi
 test "another crew's stuck report neither stops a cancellation nor allows one" with scenarios {
   has_confirmed = each(false, true)
   with_server(() => {
-    (planner, ann, bo) = set_up_west_first()
+    (planner, ann, bo) = set_up_readme_ring()
     (west, north) = (job_on(ann, "west"), job_on(bo, "north"))
     if has_confirmed { expect report(ann, west, "shut", "V2").status() == 200 }
     expect is_refused(report(ann, west, "shut", "V3"), "not_on_boundary")
@@ -1274,7 +1270,7 @@ test "another crew's stuck report neither stops a cancellation nor allows one" w
 
 test "of a cancellation and a confirmation at once, one is accepted" with scenarios {
   with_server(() => {
-    (_, ann, _) = set_up_west_first()
+    (_, ann, _) = set_up_readme_ring()
     job = job_on(ann, "west")
     replies = simulate(only: [], () => {
       tasks.map_index(2, i => if i == 0 {
@@ -1296,7 +1292,7 @@ test "of a cancellation and a confirmation at once, one is accepted" with scenar
 test "if one job is cancelled as another finishes, their shared valve isn't forgotten"
     with scenarios {
   with_server(() => {
-    (_, ann, bo) = set_up_west_first()
+    (_, ann, bo) = set_up_readme_ring()
     (west, north) = (job_on(ann, "west"), job_on(bo, "north"))
     shut_and_dig(bo, north, "V2 V3")
     replies = simulate(only: [], () => {
@@ -1319,7 +1315,7 @@ test "if one job is cancelled as another finishes, their shared valve isn't forg
 test "a full disk doesn't stop a cancellation, and a repeat of it is told that it's done"
     with scenarios {
   with_server(() => {
-    (_, ann, bo) = set_up_west_first()
+    (_, ann, bo) = set_up_readme_ring()
     job = job_on(ann, "west")
     scenarios.main_host().edit_disk(disk => { disk.free_bytes = 0 })
     expect claim_section(bo, "north").status() == 507
@@ -1356,7 +1352,7 @@ fn depend_on_a_released_valve(ann: TestClient, bo: TestClient) -> (Text, Text) {
 
 test "a released valve is called back when a cut pipe comes to depend on it" with scenarios {
   with_server(() => {
-    (_, ann, bo) = set_up_west_first()
+    (_, ann, bo) = set_up_readme_ring()
     (west, north) = depend_on_a_released_valve(ann, bo)
     expect is_reopening(bo, north, to_shut: "V3")
     kill()
@@ -1374,7 +1370,7 @@ test "a released valve is called back when a cut pipe comes to depend on it" wit
 
 test "a called-back valve may have been opened already" with scenarios {
   with_server(() => {
-    (_, ann, bo) = set_up_west_first()
+    (_, ann, bo) = set_up_readme_ring()
     (west, north) = depend_on_a_released_valve(ann, bo)
     expect report(bo, north, "open", "V3").text_at("stage") == "ended"
     expect has_to_shut(ann, west, "V3")
@@ -1383,7 +1379,7 @@ test "a called-back valve may have been opened already" with scenarios {
 
 test "a valve is no longer called back once the pipe is whole" with scenarios {
   with_server(() => {
-    (_, ann, bo) = set_up_west_first()
+    (_, ann, bo) = set_up_readme_ring()
     (west, north) = depend_on_a_released_valve(ann, bo)
     expect ann.post("{west}/finish", renewed).status() == 200
     expect is_reopening(bo, north, to_open: "V3")
@@ -1449,7 +1445,7 @@ test "a called-back valve passes to every job that called it, and the last one o
 test "if a valve is shut again as the job that called it finishes, just one is told to open it"
     with scenarios {
   with_server(() => {
-    (_, ann, bo) = set_up_west_first()
+    (_, ann, bo) = set_up_readme_ring()
     (west, north) = depend_on_a_released_valve(ann, bo)
     replies = simulate(only: [], () => {
       tasks.map_index(2, i => if i == 0 {
@@ -1487,7 +1483,7 @@ test "a planner removes another for good, but not themselves or a crew" with sce
     mori = log_in("mori")
     sato = add_planner("sato")
     ann = add_crew(mori, "ann")
-    expect sato.put("/network", json.encode(ring())).status() == 204
+    expect sato.put("/network", json.encode(ring_and_lane())).status() == 204
     expect list_sections(sato, "lane west").status() == 204
     lane = job_on(mori, "lane")
 
@@ -1606,7 +1602,7 @@ test "a planner's write that's under way when they're removed is refused" with s
       if i == 1 {
         sato.delete("/planners/planner")
       } else {
-        sato.put("/network", json.encode(ring()))
+        sato.put("/network", json.encode(ring_and_lane()))
       }
     })
 
@@ -1619,7 +1615,7 @@ test "a planner's write that's under way when they're removed is refused" with s
 
 test "the history has every job, newest first, and outlasts a crew's removal" with scenarios {
   with_server(() => {
-    (planner, ann, bo) = set_up(ring(), "lane west")
+    (planner, ann, bo) = set_up(ring_and_lane(), "lane west")
     lane = job_on(ann, "lane")
     expect planner.delete("/crews/ann").status() == 204
     expect add_crew(planner, "ann").post("{lane}/postpone", "").status() == 403
@@ -1640,7 +1636,7 @@ test "the history has every job, newest first, and outlasts a crew's removal" wi
 
 test "a repeated request isn't given a clearance that has since been withdrawn" with scenarios {
   with_server(() => {
-    (_, ann, _) = set_up(ring(), "west")
+    (_, ann, _) = set_up(ring_and_lane(), "west")
     job = job_on(ann, "west")
     for valve in ["west-W", "west-A"] { expect report(ann, job, "shut", valve).status() == 200 }
     retrying = ann.with_header("idempotency-key", "dig")
@@ -1658,7 +1654,7 @@ fn ask_for_work(crew: TestClient, attempt: Int) -> Reply {
 test "whatever fails, a granted job is kept, and a retry doesn't claim another" with scenarios {
   set_time_limit(5m)
   with_server(() => {
-    (_, ann, _) = set_up(ring(), "west north lane")
+    (_, ann, _) = set_up(ring_and_lane(), "west north lane")
     replies = simulate(() => tasks.map_index(2, i => ask_for_work(ann, i)))
     saved = ann.get("/jobs")
     for reply in replies {
@@ -1806,7 +1802,8 @@ test "the rulebook's days do reach every stage, result and refusal but the quota
 fn set_up_crew(name: Str) -> Customer {
   planner = log_in("planner")
   (crew, spare) = (add_crew(planner, name), add_crew(planner, "{name}-spare"))
-  expect planner.put("/network", json.encode(Drawing { ..ring(), sources: ["W", "C"] })).status()
+  expect planner.put("/network", json.encode(Drawing { ..ring_and_lane(), sources: ["W", "C"] }))
+      .status()
     == 204
   expect list_sections(planner, "lane north west south").status() == 204
   expect crew.get("/plan?section=lane").status() == 200

@@ -1,9 +1,9 @@
 import ./drawing { Pipe }
-import ./samples { ring }
+import ./samples { ring_and_lane }
 
 // Returns the field that's blamed once the ring has been spoiled.
 fn blamed_field(spoil: fn(edit Drawing)) -> Text? {
-  var drawing = ring()
+  var drawing = ring_and_lane()
   spoil(edit drawing)
   _ = Network.of(drawing) catch e { return error.field_of(e) }
   none
@@ -34,7 +34,7 @@ test "any drawing is either accepted or refused with a 400" (drawing: Drawing) {
 
 // A saved layout is compared with a new one, so a release mustn't number the parts differently.
 test "junctions and joints are numbered in the order that the pipes name them" {
-  layout = Network.of(ring()).layout
+  layout = Network.of(ring_and_lane()).layout
   expect layout.joints.map(joint => Int(joint.junction)) == [5, 6, 6, 7, 7, 8, 8, 5, 7, 9]
   expect layout.joints_at[..2] == [[0, 1], [2, 3]]
   expect layout.joints_at[5..] == [[0, 7], [1, 2], [3, 4, 8], [5, 6], [9]]

@@ -1,6 +1,9 @@
-// The networks that the tests share.
+// The networks that the tests share, and a short way to name their valves.
 import json
 import ./drawing { Building, Drawing, Pipe, Valve }
+
+// The names are separated by spaces.
+pub fn valve_set(names: Str) -> Set<Text> { Set.of(names.words().map(name => Text(name))) }
 
 // A ring main with a source at W, a valve at each end of each pipe, and one dead end. A valve is
 // named for its pipe and its junction, as in "north-A".
@@ -10,7 +13,7 @@ import ./drawing { Building, Drawing, Pipe, Valve }
 //     +--south-- C ---east---+
 //
 // The hospital is on east. The other pipes' households are 10, 20, 40 and 5, as listed below.
-pub fn ring(household_limit: Int = 60) -> Drawing {
+pub fn ring_and_lane(household_limit: Int = 60) -> Drawing {
   pipes: List<Pipe> = [
     Pipe { id: "west", from: "W", to: "A" },
     Pipe { id: "north", from: "A", to: "B" },

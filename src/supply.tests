@@ -1,9 +1,7 @@
-import ./samples { ring }
-
-fn valves(names: Str) -> Set<Text> { Set.of(names.words().map(name => Text(name))) }
+import ./samples { ring_and_lane, valve_set }
 
 fn harm_on_ring(limit: Int, shut: Str) -> Harm? {
-  harm(Network.of(ring(limit)), Map(), valves(shut))
+  harm(Network.of(ring_and_lane(limit)), Map(), valve_set(shut))
 }
 
 test "the limit may be reached but not passed" {
@@ -19,7 +17,8 @@ test "closures that are harmless apart can cut off the hospital together" {
 }
 
 fn lost(own: Str, others: Str) -> List<Text> {
-  losses(Network.of(ring()), Map(), valves(own), valves(others)).map(tap => tap.building)
+  losses(Network.of(ring_and_lane()), Map(), valve_set(own), valve_set(others))
+    .map(tap => tap.building)
 }
 
 test "a job's losses include what it only cuts off together with the others" {
