@@ -78,7 +78,7 @@ test "a network with a mistake is refused, and the reply says where" with scenar
     var drawing = ring_and_lane()
     drawing.valves[3].at = "C"
     reply = log_in("planner").put("/network", json.encode(drawing))
-    expect reply.status() == 400 and reply.text_at("field") == "valves[3].at"
+    expect is_refused(reply, "bad_network", 400) and reply.text_at("field") == "valves[3].at"
   })
 }
 
@@ -94,8 +94,7 @@ test "the sections are always pipes of the network, each listed once" with scena
     expect list_sections(planner, "lane north").status() == 204
     expect list_sections(planner, "lane A").text_at("field") == "sections[1]"
     expect list_sections(planner, "west lane west").text_at("field") == "sections[2]"
-    expect planner.put("/network", json.encode(Drawing.blank())).text_at("error")
-      == "section_listed"
+    expect is_refused(planner.put("/network", json.encode(Drawing.blank())), "section_listed")
     expect planner.get("/sections").json_at("sections")
       == `[{"section":"lane","job":null},{"section":"north","job":null}]`
   })
@@ -127,11 +126,11 @@ test "a crew gets the most urgent section that's harmless, and is told who loses
     expect bo.get("/jobs/{job.text_at("id")}").body == job.body
     expect planner.get("/sections").text_at("sections.1.job") == job.text_at("id")
 
-    expect claim_section(bo, "west").text_at("error") == "section_taken"
+    expect is_refused(claim_section(bo, "west"), "section_taken")
     expect claim_section(bo, "south").text_at("building") == "hospital"
-    expect bo.get("/plan?section=south").status() == 409
+    expect is_refused(bo.get("/plan?section=south"), "protected_building")
     expect bo.post("/jobs", "\{}").text_at("section") == "lane"
-    expect bo.post("/jobs", "\{}").text_at("error") == "no_work"
+    expect is_refused(bo.post("/jobs", "\{}"), "no_work")
 
     expect planner.get("/jobs").int_at("jobs.size") == 2
     expect planner.get("/outage").int_at("households") == 15
@@ -189,8 +188,8 @@ test "a crew that's beaten to the last section is told so, and a retry claims no
     expect replies.map(reply => reply.status()).sorted() == [201, 201, 409]
     for i, reply in replies {
       error = if reply.status() == 201 { "already_done" } else { "no_work" }
-      expect reply.status() == 201 or reply.text_at("error") == error
-      expect ask_for_work(ann, i).text_at("error") == error
+      expect reply.status() == 201 or is_refused(reply, error)
+      expect is_refused(ask_for_work(ann, i), error)
     }
   })
 }
@@ -208,16 +207,16 @@ test "digging is cleared only once the job's own crew has confirmed every valve"
   with_server(() => {
     (planner, ann, bo) = set_up(ring_and_lane(), "north")
     job = job_on(ann, "north")
-    expect report(ann, job, "shut", "west-A").text_at("error") == "not_on_boundary"
+    expect is_refused(report(ann, job, "shut", "west-A"), "not_on_boundary")
     for _ in 0..2 {
       expect report(ann, job, "shut", "north-A").json_at("to_shut") == `["north-B"]`
     }
 
-    expect report(bo, job, "shut", "north-B").status() == 403
-    expect ann.post("{job}/dig", "").text_at("error") == "valves_unconfirmed"
+    expect is_refused(report(bo, job, "shut", "north-B"), "not_your_job", 403)
+    expect is_refused(ann.post("{job}/dig", ""), "valves_unconfirmed")
 
     expect report(planner, job, "shut", "north-B").text_at("stage") == "closing"
-    expect bo.post("{job}/dig", "").status() == 403
+    expect is_refused(bo.post("{job}/dig", ""), "not_your_job", 403)
     expect ann.post("/jobs/unknown/dig", "").status() == 404
     expect ann.post("{job}/dig", "").text_at("stage") == "digging"
   })
@@ -241,14 +240,14 @@ test "a shared valve is opened by the last job that needs it" with scenarios {
   with_server(() => {
     (planner, ann, bo) = set_up(ring_with_a_shared_valve(), "west north")
     (west, north) = (job_on(ann, "west"), job_on(bo, "north"))
-    expect ann.post("{west}/finish", renewed).text_at("error") == "never_cleared"
+    expect is_refused(ann.post("{west}/finish", renewed), "never_cleared")
     shut_and_dig(ann, west, "west-W west-A")
-    expect report(ann, west, "open", "west-W").text_at("error") == "not_released"
-    expect planner.post("{west}/postpone", "").text_at("error") == "was_cleared"
+    expect is_refused(report(ann, west, "open", "west-W"), "not_released")
+    expect is_refused(planner.post("{west}/postpone", ""), "was_cleared")
 
     expect ann.post("{west}/finish", renewed).json_at("to_open") == `["west-W"]`
-    expect report(ann, west, "open", "west-A").text_at("error") == "not_released"
-    expect ann.post("{west}/dig", "").text_at("error") == "job_over"
+    expect is_refused(report(ann, west, "open", "west-A"), "not_released")
+    expect is_refused(ann.post("{west}/dig", ""), "job_over")
     expect planner.get("/outage").int_at("households") == 30
     expect report(ann, west, "open", "west-W").text_at("stage") == "ended"
     expect planner.get("/outage").int_at("households") == 20
@@ -268,7 +267,7 @@ test "a claim waits for a valve that another crew has been told to open" with sc
     west = job_on(ann, "west")
     expect ann.post("{west}/postpone", "").status() == 200
     refused = claim_section(bo, "north")
-    expect refused.text_at("error") == "valve_being_opened" and refused.text_at("valve") == "west-A"
+    expect is_refused(refused, "valve_being_opened") and refused.text_at("valve") == "west-A"
     expect report(ann, west, "open", "west-A").status() == 200
     expect claim_section(bo, "north").status() == 201
   })
@@ -291,7 +290,7 @@ test "a stuck valve widens the plan, and every valve is opened afterward" with s
     (planner, ann, _) = set_up(ring_and_lane(), "north")
     job = job_on(ann, "north")
     expect report(ann, job, "shut", "north-A").status() == 200
-    expect report(ann, job, "stuck", "west-W").text_at("error") == "not_on_boundary"
+    expect is_refused(report(ann, job, "stuck", "west-W"), "not_on_boundary")
     reply = report(ann, job, "stuck", "north-B")
     expect reply.text_at("result") == "widened"
     expect reply.json_at("job.to_shut") == `["east-B","lane-B"]`
@@ -313,10 +312,10 @@ test "a stuck valve postpones a job whose wider plan is harmful, until it's repa
     expect reply.text_at("result") == "postponed" and reply.int_at("obstacle.households") == 25
     expect reply.text_at("job.outcome") == "postponed"
     for valve in ["north-A", "north-B"] { expect report(ann, job, "open", valve).status() == 200 }
-    expect claim_section(ann, "north").text_at("error") == "too_many_households"
+    expect is_refused(claim_section(ann, "north"), "too_many_households")
 
     expect ann.post("/repairs", `{"valve":"north-B"}`).status() == 403
-    expect planner.post("/repairs", `{"valve":"north-A"}`).text_at("error") == "not_stuck"
+    expect is_refused(planner.post("/repairs", `{"valve":"north-A"}`), "not_stuck")
     expect planner.post("/repairs", `{"valve":"north-B"}`).status() == 204
     expect claim_section(ann, "north").status() == 201
   })
@@ -352,11 +351,11 @@ test "a valve that fails under an open trench halts the job, and releases nothin
     reply = report(ann, job, "stuck", "west-W")
     expect reply.text_at("result") == "halted" and reply.text_at("obstacle.error") == "no_isolation"
     expect reply.text_at("job.stage") == "halted" and reply.json_at("job.to_open") == "[]"
-    expect report(ann, job, "shut", "west-W").text_at("error") == "valve_stuck"
-    expect ann.post("{job}/dig", "").status() == 409
+    expect is_refused(report(ann, job, "shut", "west-W"), "valve_stuck")
+    expect is_refused(ann.post("{job}/dig", ""), "valves_unconfirmed")
 
     expect planner.post("/repairs", `{"valve":"west-W"}`).status() == 204
-    expect ann.post("{job}/dig", "").status() == 409
+    expect is_refused(ann.post("{job}/dig", ""), "valves_unconfirmed")
     shut_and_dig(ann, job, "west-W")
   })
 }
@@ -398,8 +397,8 @@ test "another job that can't be widened is halted, and keeps its valves" with sc
     expect halted.json_at("stuck") == `["west-W"]`
     expect halted.json_at("to_shut") == "[]" and halted.json_at("to_open") == "[]"
     expect planner.get("/outage").int_at("households") == 30
-    expect ann.post("{west}/dig", "").text_at("error") == "valves_unconfirmed"
-    expect report(ann, west, "open", "north-B").text_at("error") == "not_released"
+    expect is_refused(ann.post("{west}/dig", ""), "valves_unconfirmed")
+    expect is_refused(report(ann, west, "open", "north-B"), "not_released")
 
     // After the repair, only the valve that was stuck has to be confirmed again.
     expect planner.post("/repairs", `{"valve":"west-W"}`).status() == 204
@@ -428,9 +427,9 @@ test "a stuck report leaves no clearance behind, even one that's asked for at th
 
     // If Ann was cleared first, she may already have cut the pipe.
     if replies[0].status() == 200 {
-      expect ann.post("{west}/postpone", "").text_at("error") == "was_cleared"
+      expect is_refused(ann.post("{west}/postpone", ""), "was_cleared")
     } else {
-      expect replies[0].text_at("error") == "valves_unconfirmed"
+      expect is_refused(replies[0], "valves_unconfirmed")
       expect ann.post("{west}/postpone", "").text_at("stage") == "reopening"
     }
   })
@@ -466,7 +465,7 @@ test "a valve isn't released while it's what keeps the water from another job's 
     expect report(ann, mews, "stuck", "mews-E").text_at("result") == result
 
     expect bo.post("{lane}/finish", renewed).json_at("to_open") == `["lane-B"]`
-    expect report(bo, lane, "open", "lane-D").text_at("error") == "not_released"
+    expect is_refused(report(bo, lane, "open", "lane-D"), "not_released")
     expect ann.post("{mews}/finish", renewed).json_at("to_open").contains("lane-D")
   })
 }
@@ -511,8 +510,8 @@ test "a halted job gets the room that an opening makes, before any new claim" wi
     expect has_to_shut(ann, a2, "VA1")
     expect ann.get("/outage").int_at("households") == 30
     refused = claim_section(cy, "c")
-    expect refused.text_at("error") == "too_many_households" and refused.int_at("households") == 50
-    expect ann.post("{a2}/dig", "").text_at("error") == "valves_unconfirmed"
+    expect is_refused(refused, "too_many_households") and refused.int_at("households") == 50
+    expect is_refused(ann.post("{a2}/dig", ""), "valves_unconfirmed")
     shut_and_dig(ann, a2, "VA1")
   })
 }
@@ -645,7 +644,7 @@ test "a second bad valve is recorded while its job has yet to open it" with scen
     a1 = job_on(cy, "a1")
     postponed = report(cy, a1, "stuck", "VA1")
     expect postponed.text_at("result") == "postponed"
-    expect report(ann, a1, "stuck", "VA2").status() == 403
+    expect is_refused(report(ann, a1, "stuck", "VA2"), "not_your_job", 403)
     b2 = job_on(bo, "b2")
     shut_and_dig(bo, b2, "VB2")
     job = cy.get(a1).body
@@ -658,17 +657,17 @@ test "a second bad valve is recorded while its job has yet to open it" with scen
 
     for valve in ["VC", "VB2"] {
       refused = report(cy, a1, "stuck", valve)
-      expect refused.status() == 409 and refused.text_at("error") == "job_over"
+      expect is_refused(refused, "job_over")
     }
 
     expect cy.get("/stuck-valves").json_at("valves") == `["VA1","VA2"]`
     expect bo.get(b2).text_at("stage") == "digging"
 
     open_valves(cy, a1, "VA1")
-    expect report(cy, a1, "stuck", "VA1").text_at("error") == "job_over"
+    expect is_refused(report(cy, a1, "stuck", "VA1"), "job_over")
     expect cy.get("/outage").int_at("households") == 20
     open_valves(cy, a1, "VA2")
-    expect ann.get("/plan?section=a2").text_at("error") == "no_isolation"
+    expect is_refused(ann.get("/plan?section=a2"), "no_isolation")
   })
 }
 
@@ -678,8 +677,8 @@ fn set_up_readme_ring(household_limit: Int = 60) -> (TestClient, TestClient, Tes
   set_up(readme_ring(household_limit), "east south west north")
 }
 
-fn is_refused(reply: Reply, error: Str) -> Bool {
-  reply.status() == 409 and reply.text_at("error") == error
+fn is_refused(reply: Reply, error: Str, status: Int = 409) -> Bool {
+  reply.status() == status and reply.text_at("error") == error
 }
 
 test "a refusal names every protected building that would be cut off" with scenarios {
@@ -749,7 +748,7 @@ test "a bypass needs a building and another pipe, when it's ordered and while it
       ("hospital", "east", "feed"),
     ] {
       refused = order(planner, building, feed)
-      expect refused.status() == 400 and refused.text_at("error") == "bad_bypass"
+      expect is_refused(refused, "bad_bypass", 400)
       expect refused.text_at("field") == field
     }
 
@@ -782,7 +781,7 @@ test "a bypass isn't connected to a dry feed, and only a planner orders or relea
     expect is_refused(take_step(ann, bypass, "connect"), "feed_dry")
     expect is_refused(order(planner, hospital, "west"), "has_bypass")
     own_pipe = order(planner, hospital, "east")
-    expect own_pipe.status() == 400 and own_pipe.text_at("error") == "bad_bypass"
+    expect is_refused(own_pipe, "bad_bypass", 400)
     expect order(ann, hospital, "south").status() == 403
     expect take_step(ann, bypass, "release").status() == 403
 
@@ -1167,7 +1166,7 @@ test "only its own crew cancels a job, and only once" with scenarios {
     (planner, ann, bo) = set_up_readme_ring()
     job = job_on(ann, "west")
     refused = cancel(bo, job)
-    expect refused.status() == 403 and refused.text_at("error") == "not_your_job"
+    expect is_refused(refused, "not_your_job", 403)
     expect cancel(bo, "/jobs/unknown").status() == 404
     expect cancel(ann, job).text_at("outcome") == "cancelled"
     expect cannot_cancel(ann, job) and cannot_cancel(planner, job)
@@ -1182,7 +1181,7 @@ test "a planner has to postpone somebody else's job, whose crew may have shut a 
     job = job_on(ann, "west")
     expect cannot_cancel(planner, job)
     refused = cancel(bo, job)
-    expect refused.status() == 403 and refused.text_at("error") == "not_your_job"
+    expect is_refused(refused, "not_your_job", 403)
     expect planner.post("{job}/postpone", "").json_at("to_open") == `["V1","V2"]`
     expect is_refused(claim_section(bo, "south"), "protected_building")
     open_valves(ann, job, "V1 V2")
@@ -1359,7 +1358,7 @@ test "a released valve is called back when a cut pipe comes to depend on it" wit
     start([])
     expect is_reopening(bo, north, to_shut: "V3")
 
-    expect report(ann, north, "shut", "V3").status() == 403
+    expect is_refused(report(ann, north, "shut", "V3"), "not_your_job", 403)
     expect report(bo, north, "shut", "V3").text_at("stage") == "ended"
     expect is_refused(report(bo, north, "open", "V3"), "not_released")
     expect has_to_shut(ann, west, "V3")
@@ -1489,7 +1488,7 @@ test "a planner removes another for good, but not themselves or a crew" with sce
 
     for name in ["sato", "SATO"] {
       refused = sato.delete("/planners/{name}")
-      expect refused.status() == 409 and refused.text_at("error") == "own_account"
+      expect is_refused(refused, "own_account")
     }
 
     expect sato.delete("/planners/ann").status() == 404
@@ -1618,7 +1617,7 @@ test "the history has every job, newest first, and outlasts a crew's removal" wi
     (planner, ann, bo) = set_up(ring_and_lane(), "lane west")
     lane = job_on(ann, "lane")
     expect planner.delete("/crews/ann").status() == 204
-    expect add_crew(planner, "ann").post("{lane}/postpone", "").status() == 403
+    expect is_refused(add_crew(planner, "ann").post("{lane}/postpone", ""), "not_your_job", 403)
     expect planner.post("{lane}/postpone", "").status() == 200
     for valve in ["lane-B", "lane-D"] {
       expect report(planner, lane, "open", valve).status() == 200
@@ -1642,7 +1641,7 @@ test "a repeated request isn't given a clearance that has since been withdrawn" 
     retrying = ann.with_header("idempotency-key", "dig")
     expect retrying.post("{job}/dig", "").text_at("stage") == "digging"
     expect report(ann, job, "stuck", "west-W").text_at("result") == "halted"
-    expect retrying.post("{job}/dig", "").text_at("error") == "already_done"
+    expect is_refused(retrying.post("{job}/dig", ""), "already_done")
   })
 }
 
