@@ -29,6 +29,23 @@ fn add_crew(planner: TestClient, name: Str) -> TestClient {
   log_in(name)
 }
 
+// Sends two requests at the same time. The test is run again for each order that's tried.
+fn at_once(first: concurrent fn() -> Reply, second: concurrent fn() -> Reply) -> (Reply, Reply) {
+  replies = simulate(only: [], () => {
+    tasks.map_index(2, i => if i == 0 { first() } else { second() })
+  })
+
+  (replies[0], replies[1])
+}
+
+// The store only turns to its reserve after a write has met the full disk. The crew's claim on a
+// free section is that write, and is refused.
+fn fill_disk(crew: TestClient, section: Str) {
+  scenarios.main_host().edit_disk(disk => { disk.free_bytes = 0 })
+  expect claim_section(crew, section).status() == 507
+  scenarios.wait(5s)
+}
+
 test "the planner's network survives a crash, and strangers can't see or change it" with scenarios {
   with_server(() => {
     planner = log_in("planner")
@@ -141,30 +158,19 @@ test "a crew gets the most urgent section that's harmless, and is told who loses
 test "of two claims at once that would cut off the hospital, one is granted" with scenarios {
   with_server(() => {
     (_, ann, bo) = set_up(ring_and_lane(), "west south")
-    statuses = simulate(only: [], () => {
-      tasks.map_index(2, i => if i == 0 {
-        claim_section(ann, "west").status()
-      } else {
-        claim_section(bo, "south").status()
-      })
-    })
-
-    expect statuses.sorted() == [201, 409]
+    (west, south) = at_once(() => claim_section(ann, "west"), () => claim_section(bo, "south"))
+    expect [west.status(), south.status()].sorted() == [201, 409]
   })
 }
 
 test "of a claim and a lower limit at once, only one is accepted" with scenarios {
   with_server(() => {
     (planner, ann, _) = set_up(ring_and_lane(), "south")
-    statuses = simulate(only: [], () => {
-      tasks.map_index(2, i => if i == 0 {
-        claim_section(ann, "south").status()
-      } else {
-        planner.put("/network", json.encode(ring_and_lane(39))).status()
-      })
-    })
-
-    expect statuses == [201, 409] or statuses == [409, 204]
+    (claimed, lowered) = at_once(
+      () => claim_section(ann, "south"),
+      () => planner.put("/network", json.encode(ring_and_lane(39))),
+    )
+    expect (claimed.status(), lowered.status()) is (201, 409) | (409, 204)
     expect ann.get("/outage").int_at("households") <= ann.get("/network").int_at("household_limit")
   })
 }
@@ -229,8 +235,12 @@ fn ring_with_a_shared_valve() -> Drawing {
   drawing
 }
 
-fn shut_and_dig(crew: TestClient, job: Str, valves: Str) {
+fn shut_valves(crew: TestClient, job: Str, valves: Str) {
   for valve in valves.words() { expect report(crew, job, "shut", valve).status() == 200 }
+}
+
+fn shut_and_dig(crew: TestClient, job: Str, valves: Str) {
+  shut_valves(crew, job, valves)
   expect crew.post("{job}/dig", "").text_at("stage") == "digging"
 }
 
@@ -254,7 +264,7 @@ test "a shared valve is opened by the last job that needs it" with scenarios {
 
     // Bo never confirmed west-A, but Ann left it shut.
     expect bo.post("{north}/postpone", "").json_at("to_open") == `["north-B","west-A"]`
-    for valve in ["north-B", "west-A"] { expect report(bo, north, "open", valve).status() == 200 }
+    open_valves(bo, north, "north-B west-A")
     expect planner.get("/outage").int_at("households") == 0
     expect planner.get(west).text_at("outcome") == "renewed"
     expect planner.get("/sections").json_at("sections") == `[{"section":"north","job":null}]`
@@ -311,7 +321,7 @@ test "a stuck valve postpones a job whose wider plan is harmful, until it's repa
     reply = report(ann, job, "stuck", "north-B")
     expect reply.text_at("result") == "postponed" and reply.int_at("obstacle.households") == 25
     expect reply.text_at("job.outcome") == "postponed"
-    for valve in ["north-A", "north-B"] { expect report(ann, job, "open", valve).status() == 200 }
+    open_valves(ann, job, "north-A north-B")
     expect is_refused(claim_section(ann, "north"), "too_many_households")
 
     expect ann.post("/repairs", `{"valve":"north-B"}`).status() == 403
@@ -327,9 +337,7 @@ test "a valve stays stuck even if a network leaves it out for a while" with scen
     job = job_on(ann, "north")
     expect report(ann, job, "stuck", "north-A").text_at("result") == "widened"
     expect ann.post("{job}/postpone", "").status() == 200
-    for valve in ["north-A", "north-B", "west-A"] {
-      expect report(ann, job, "open", valve).status() == 200
-    }
+    open_valves(ann, job, "north-A north-B west-A")
 
     expect planner.put("/network", json.encode(ring_with_a_shared_valve())).status() == 204
     expect planner.put("/network", json.encode(ring_and_lane())).status() == 204
@@ -383,7 +391,7 @@ test "another job that can't be widened is halted, and keeps its valves" with sc
   with_server(() => {
     (planner, ann, bo) = set_up(ring_with_a_shared_zone(), "west north")
     (west, north) = (job_on(ann, "west"), job_on(bo, "north"))
-    for valve in ["west-W", "north-B"] { expect report(ann, west, "shut", valve).status() == 200 }
+    shut_valves(ann, west, "west-W north-B")
     if was_cleared { expect ann.post("{west}/dig", "").status() == 200 }
 
     // Bo's job is postponed, and has nothing to open, since Ann's needs both of its valves.
@@ -413,23 +421,17 @@ test "a stuck report leaves no clearance behind, even one that's asked for at th
   with_server(() => {
     (_, ann, bo) = set_up(ring_with_a_shared_zone(), "west north")
     (west, north) = (job_on(ann, "west"), job_on(bo, "north"))
-    for valve in ["west-W", "north-B"] { expect report(ann, west, "shut", valve).status() == 200 }
-    replies = simulate(only: [], () => {
-      tasks.map_index(2, i => if i == 0 {
-        ann.post("{west}/dig", "")
-      } else {
-        report(bo, north, "stuck", "west-W")
-      })
-    })
-
-    expect replies[1].text_at("result") == "postponed"
+    shut_valves(ann, west, "west-W north-B")
+    (cleared, reported) =
+      at_once(() => ann.post("{west}/dig", ""), () => report(bo, north, "stuck", "west-W"))
+    expect reported.text_at("result") == "postponed"
     expect ann.get(west).text_at("stage") == "halted"
 
     // If Ann was cleared first, she may already have cut the pipe.
-    if replies[0].status() == 200 {
+    if cleared.status() == 200 {
       expect is_refused(ann.post("{west}/postpone", ""), "was_cleared")
     } else {
-      expect is_refused(replies[0], "valves_unconfirmed")
+      expect is_refused(cleared, "valves_unconfirmed")
       expect ann.post("{west}/postpone", "").text_at("stage") == "reopening"
     }
   })
@@ -522,15 +524,8 @@ test "a claim that's made at the same time as the opening can't take the room" w
     (a2, c) = (job_on(ann, "a2"), job_on(cy, "c"))
     halt(ann, a2, "VA2")
     expect cy.post("{c}/postpone", "").status() == 200
-    statuses = simulate(only: [], () => {
-      tasks.map_index(2, i => if i == 0 {
-        report(cy, c, "open", "VC").status()
-      } else {
-        claim_section(bo, "b1").status()
-      })
-    })
-
-    expect statuses == [200, 409] and has_to_shut(ann, a2, "VA1")
+    (opened, claimed) = at_once(() => report(cy, c, "open", "VC"), () => claim_section(bo, "b1"))
+    expect opened.status() == 200 and claimed.status() == 409 and has_to_shut(ann, a2, "VA1")
   })
 }
 
@@ -821,15 +816,8 @@ test "of a claim on a feed and its bypass's connection at once, one is accepted"
   with_server(() => {
     (planner, ann, bo) = set_up_readme_ring()
     bypass = bypass_to(planner, hospital, "south")
-    replies = simulate(only: [], () => {
-      tasks.map_index(2, i => if i == 0 {
-        claim_section(ann, "south")
-      } else {
-        take_step(bo, bypass, "connect")
-      })
-    })
-
-    (claimed, connected) = (replies[0], replies[1])
+    (claimed, connected) =
+      at_once(() => claim_section(ann, "south"), () => take_step(bo, bypass, "connect"))
     if claimed.status() == 201 {
       expect is_refused(connected, "feed_dry")
     } else {
@@ -947,15 +935,9 @@ test "of a claim and the release of the bypass that it needs, one is accepted" w
   with_server(() => {
     (planner, ann, _) = set_up_readme_ring()
     bypass = connected_bypass(planner, hospital, "south")
-    statuses = simulate(only: [], () => {
-      tasks.map_index(2, i => if i == 0 {
-        claim_section(ann, "east").status()
-      } else {
-        take_step(planner, bypass, "release").status()
-      })
-    })
-
-    expect statuses == [201, 409] or statuses == [409, 200]
+    (claimed, released) =
+      at_once(() => claim_section(ann, "east"), () => take_step(planner, bypass, "release"))
+    expect (claimed.status(), released.status()) is (201, 409) | (409, 200)
   })
 }
 
@@ -1271,15 +1253,7 @@ test "of a cancellation and a confirmation at once, one is accepted" with scenar
   with_server(() => {
     (_, ann, _) = set_up_readme_ring()
     job = job_on(ann, "west")
-    replies = simulate(only: [], () => {
-      tasks.map_index(2, i => if i == 0 {
-        cancel(ann, job)
-      } else {
-        report(ann, job, "shut", "V1")
-      })
-    })
-
-    (cancelled, confirmed) = (replies[0], replies[1])
+    (cancelled, confirmed) = at_once(() => cancel(ann, job), () => report(ann, job, "shut", "V1"))
     if cancelled.status() == 200 {
       expect is_refused(confirmed, "job_over")
     } else {
@@ -1294,15 +1268,8 @@ test "if one job is cancelled as another finishes, their shared valve isn't forg
     (_, ann, bo) = set_up_readme_ring()
     (west, north) = (job_on(ann, "west"), job_on(bo, "north"))
     shut_and_dig(bo, north, "V2 V3")
-    replies = simulate(only: [], () => {
-      tasks.map_index(2, i => if i == 0 {
-        cancel(ann, west)
-      } else {
-        bo.post("{north}/finish", renewed)
-      })
-    })
-
-    (cancelled, finished) = (replies[0], replies[1])
+    (cancelled, finished) =
+      at_once(() => cancel(ann, west), () => bo.post("{north}/finish", renewed))
     if cancelled.status() == 200 {
       expect finished.json_at("to_open") == `["V2","V3"]`
     } else {
@@ -1316,9 +1283,7 @@ test "a full disk doesn't stop a cancellation, and a repeat of it is told that i
   with_server(() => {
     (_, ann, bo) = set_up_readme_ring()
     job = job_on(ann, "west")
-    scenarios.main_host().edit_disk(disk => { disk.free_bytes = 0 })
-    expect claim_section(bo, "north").status() == 507
-    scenarios.wait(5s)
+    fill_disk(bo, "north")
 
     retrying = ann.with_header("idempotency-key", "cancel")
     expect cancel(retrying, job).status() == 200
@@ -1446,19 +1411,13 @@ test "if a valve is shut again as the job that called it finishes, just one is t
   with_server(() => {
     (_, ann, bo) = set_up_readme_ring()
     (west, north) = depend_on_a_released_valve(ann, bo)
-    replies = simulate(only: [], () => {
-      tasks.map_index(2, i => if i == 0 {
-        report(bo, north, "shut", "V3")
-      } else {
-        ann.post("{west}/finish", renewed)
-      })
-    })
-
-    if replies[0].status() == 200 {
+    (shut, _) =
+      at_once(() => report(bo, north, "shut", "V3"), () => ann.post("{west}/finish", renewed))
+    if shut.status() == 200 {
       expect is_reopening(ann, west, to_open: "V1 V2 V3")
         and bo.get(north).text_at("stage") == "ended"
     } else {
-      expect is_refused(replies[0], "job_over")
+      expect is_refused(shut, "job_over")
       expect is_reopening(ann, west, to_open: "V1 V2") and is_reopening(bo, north, to_open: "V3")
     }
   })
@@ -1619,9 +1578,7 @@ test "the history has every job, newest first, and outlasts a crew's removal" wi
     expect planner.delete("/crews/ann").status() == 204
     expect is_refused(add_crew(planner, "ann").post("{lane}/postpone", ""), "not_your_job", 403)
     expect planner.post("{lane}/postpone", "").status() == 200
-    for valve in ["lane-B", "lane-D"] {
-      expect report(planner, lane, "open", valve).status() == 200
-    }
+    open_valves(planner, lane, "lane-B lane-D")
 
     _ = job_on(bo, "west")
 
@@ -1637,7 +1594,7 @@ test "a repeated request isn't given a clearance that has since been withdrawn" 
   with_server(() => {
     (_, ann, _) = set_up(ring_and_lane(), "west")
     job = job_on(ann, "west")
-    for valve in ["west-W", "west-A"] { expect report(ann, job, "shut", valve).status() == 200 }
+    shut_valves(ann, job, "west-W west-A")
     retrying = ann.with_header("idempotency-key", "dig")
     expect retrying.post("{job}/dig", "").text_at("stage") == "digging"
     expect report(ann, job, "stuck", "west-W").text_at("result") == "halted"
@@ -1671,18 +1628,14 @@ test "a full disk stops new claims, but not a stuck report or the rest of a job"
     (_, ann, bo) = set_up(ring_with_a_shared_valve(), "west north lane")
     (west, north) = (job_on(ann, "west"), job_on(bo, "north"))
     shut_and_dig(ann, west, "west-W west-A")
-    scenarios.main_host().edit_disk(disk => { disk.free_bytes = 0 })
-    expect claim_section(bo, "lane").status() == 507
-    scenarios.wait(5s)
+    fill_disk(bo, "lane")
 
     expect report(bo, north, "stuck", "west-A").status() == 200
     expect ann.get(west).text_at("stage") == "closing"
     expect bo.post("{north}/postpone", "").text_at("stage") == "ended"
     shut_and_dig(ann, west, "north-B")
     expect ann.post("{west}/finish", renewed).status() == 200
-    for valve in ["north-B", "west-A", "west-W"] {
-      expect report(ann, west, "open", valve).status() == 200
-    }
+    open_valves(ann, west, "north-B west-A west-W")
 
     expect claim_section(bo, "lane").status() == 507
   })
@@ -1703,9 +1656,7 @@ test "a full disk doesn't keep a halted job from its room, or a planner from bei
     a2 = job_on(ann, "a2")
     other = job_on(cy, if way == "repair" { "b2" } else { "c" })
     halt(ann, a2, "VA2")
-    scenarios.main_host().edit_disk(disk => { disk.free_bytes = 0 })
-    expect claim_section(cy, "b3").status() == 507
-    scenarios.wait(5s)
+    fill_disk(cy, "b3")
 
     match way {
       "open" => give_up(cy, other, "VC")
@@ -1721,9 +1672,7 @@ test "a full disk doesn't keep a halted job from its room, or a planner from bei
 test "a full disk stops no step of a bypass" with scenarios {
   with_server(() => {
     (planner, ann, bo) = set_up_readme_ring()
-    scenarios.main_host().edit_disk(disk => { disk.free_bytes = 0 })
-    expect claim_section(bo, "west").status() == 507
-    scenarios.wait(5s)
+    fill_disk(bo, "west")
 
     bypass = bypass_to(planner, hospital, "south")
     for (caller, step) in [(ann, "connect"), (ann, "fail"), (planner, "release"), (ann, "remove")] {
@@ -1812,13 +1761,13 @@ fn set_up_crew(name: Str) -> Customer {
   expect spare.get("/stuck-valves").status() == 200
   expect planner.post("/repairs", `{"valve":"lane-D"}`).status() == 204
   expect spare.post("{lane}/postpone", "").status() == 200
-  for valve in ["lane-B", "lane-D"] { expect report(spare, lane, "open", valve).status() == 200 }
+  open_valves(spare, lane, "lane-B lane-D")
 
   expect cancel(crew, job_on(crew, "lane")).status() == 200
   again = job_on(crew, "lane")
   shut_and_dig(crew, again, "lane-B lane-D")
   expect crew.post("{again}/finish", `{"outcome":"postponed"}`).status() == 200
-  for valve in ["lane-B", "lane-D"] { expect report(crew, again, "open", valve).status() == 200 }
+  open_valves(crew, again, "lane-B lane-D")
   _ = job_on(crew, if name == access_test.names[0] { "west" } else { "north" })
 
   bypass = bypass_to(planner, "lane houses", "south")
