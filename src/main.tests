@@ -4,38 +4,27 @@ import random
 import tasks
 import server/access_test { Customer }
 import server/request_search
-import server/scenarios { Reply, TestClient, anonymous, as_user, kill, start }
-import ./drawing { Drawing, Pipe, Valve }
+import server/scenarios { anonymous, as_user, kill, start, TestClient }
+import ./drawing { Drawing }
 import ./rulebook { Sheet }
-import ./samples { branches, line, readme_ring, ring_and_lane }
+import ./samples {
+  branches, hospital, line, readme_ring, ring_and_lane, ring_with_a_long_lane,
+  ring_with_a_shared_valve, ring_with_a_shared_zone,
+}
+import ./scenes/support {
+  add_crew, add_planner, ask_for_work, at_once, bypass_to, cancel, claim_section, connected_bypass,
+  give_up, halt, has_to_shut, is_halted, is_refused, job_on, list_sections, log_in, nobody,
+  open_valves, order, renewed, report, set_up, set_up_branches, set_up_readme_ring, shut_and_dig,
+  shut_valves, take_step,
+}
 import ./workday
 
-fn with_server(scene: fn()) {
+pub fn with_server(scene: fn()) {
   scenarios.run(
     main,
     settings: ["PLANNER_NAME=planner", "PLANNER_PASSWORD=planner password"],
     scene,
   )
-}
-
-fn log_in(name: Str) -> TestClient {
-  as_user(name)
-    .with_login(anonymous().post("/login", "name={name}&password={name}+password", :form))
-}
-
-fn add_crew(planner: TestClient, name: Str) -> TestClient {
-  crew = json.object().put("name", name).put("password", "{name} password").finish()
-  expect planner.post("/crews", crew).status() == 201
-  log_in(name)
-}
-
-// Sends two requests at the same time. The test is run again for each order that's tried.
-fn at_once(first: concurrent fn() -> Reply, second: concurrent fn() -> Reply) -> (Reply, Reply) {
-  replies = simulate(only: [], () => {
-    tasks.map_index(2, i => if i == 0 { first() } else { second() })
-  })
-
-  (replies[0], replies[1])
 }
 
 // The store only turns to its reserve after a write has met the full disk. The crew's claim on a
@@ -99,11 +88,6 @@ test "a network with a mistake is refused, and the reply says where" with scenar
   })
 }
 
-fn list_sections(planner: TestClient, names: Str) -> Reply {
-  sections = names.words().map(name => Text(name))
-  planner.put("/sections", json.object().put("sections", sections).finish())
-}
-
 test "the sections are always pipes of the network, each listed once" with scenarios {
   with_server(() => {
     planner = log_in("planner")
@@ -115,18 +99,6 @@ test "the sections are always pipes of the network, each listed once" with scena
     expect planner.get("/sections").json_at("sections")
       == `[{"section":"lane","job":null},{"section":"north","job":null}]`
   })
-}
-
-// Enters the network and its sections, and returns the planner and two crews.
-fn set_up(drawing: Drawing, sections: Str) -> (TestClient, TestClient, TestClient) {
-  planner = log_in("planner")
-  expect planner.put("/network", json.encode(drawing)).status() == 204
-  expect list_sections(planner, sections).status() == 204
-  (planner, add_crew(planner, "ann"), add_crew(planner, "bo"))
-}
-
-fn claim_section(crew: TestClient, section: Str) -> Reply {
-  crew.post("/jobs", json.object().put("section", section).finish())
 }
 
 test "a crew gets the most urgent section that's harmless, and is told who loses water"
@@ -200,15 +172,6 @@ test "a crew that's beaten to the last section is told so, and a retry claims no
   })
 }
 
-// Claims a section, and returns the job's path.
-fn job_on(crew: TestClient, section: Str) -> Text {
-  "/jobs/{claim_section(crew, section).text_at("id")}"
-}
-
-fn report(crew: TestClient, job: Str, step: Str, valve: Str) -> Reply {
-  crew.post("{job}/{step}", json.object().put("valve", valve).finish())
-}
-
 test "digging is cleared only once the job's own crew has confirmed every valve" with scenarios {
   with_server(() => {
     (planner, ann, bo) = set_up(ring_and_lane(), "north")
@@ -227,24 +190,6 @@ test "digging is cleared only once the job's own crew has confirmed every valve"
     expect ann.post("{job}/dig", "").text_at("stage") == "digging"
   })
 }
-
-// The ring without north's valve at A, so that north and west share the valve west-A.
-fn ring_with_a_shared_valve() -> Drawing {
-  var drawing = ring_and_lane()
-  drawing.valves.retain(valve => valve.id != "north-A")
-  drawing
-}
-
-fn shut_valves(crew: TestClient, job: Str, valves: Str) {
-  for valve in valves.words() { expect report(crew, job, "shut", valve).status() == 200 }
-}
-
-fn shut_and_dig(crew: TestClient, job: Str, valves: Str) {
-  shut_valves(crew, job, valves)
-  expect crew.post("{job}/dig", "").text_at("stage") == "digging"
-}
-
-const renewed = `{"outcome":"renewed"}`
 
 test "a shared valve is opened by the last job that needs it" with scenarios {
   with_server(() => {
@@ -379,13 +324,6 @@ test "one crew's stuck valve withdraws the clearance of another that relied on i
   })
 }
 
-// The ring with no valve at A, so that west and north have the same boundary.
-fn ring_with_a_shared_zone() -> Drawing {
-  var drawing = ring_and_lane()
-  drawing.valves.retain(valve => valve.at != "A")
-  drawing
-}
-
 test "another job that can't be widened is halted, and keeps its valves" with scenarios {
   was_cleared = each(false, true)
   with_server(() => {
@@ -437,19 +375,6 @@ test "a stuck report leaves no clearance behind, even one that's asked for at th
   })
 }
 
-// The lane goes on, as B --lane-- D --alley-- E --mews-- F.
-fn ring_with_a_long_lane() -> Drawing {
-  var drawing = ring_and_lane()
-  for pipe in [Pipe { id: "alley", from: "D", to: "E" }, Pipe { id: "mews", from: "E", to: "F" }] {
-    drawing.pipes.push(pipe)
-    for at in [pipe.from, pipe.to] {
-      drawing.valves.push(Valve { id: "{pipe.id}-{at}", pipe: pipe.id, at })
-    }
-  }
-
-  drawing
-}
-
 test "a valve isn't released while it's what keeps the water from another job's cut pipe"
     with scenarios {
   result = each("widened", "halted")
@@ -470,34 +395,6 @@ test "a valve isn't released while it's what keeps the water from another job's 
     expect is_refused(report(bo, lane, "open", "lane-D"), "not_released")
     expect ann.post("{mews}/finish", renewed).json_at("to_open").contains("lane-D")
   })
-}
-
-// Enters `branches` with all of its pipes listed, and returns the planner and three crews.
-fn set_up_branches() -> (TestClient, TestClient, TestClient, TestClient) {
-  (planner, ann, bo) = set_up(branches(), "a1 a2 b1 b2 b3 c")
-  (planner, ann, bo, add_crew(planner, "cy"))
-}
-
-fn open_valves(crew: TestClient, job: Str, valves: Str) {
-  for valve in valves.words() { expect report(crew, job, "open", valve).status() == 200 }
-}
-
-// Takes the job as far as digging, and then its only valve sticks.
-fn halt(crew: TestClient, job: Str, valve: Str) {
-  shut_and_dig(crew, job, valve)
-  expect report(crew, job, "stuck", valve).text_at("result") == "halted"
-}
-
-fn give_up(crew: TestClient, job: Str, valves: Str) {
-  expect crew.post("{job}/postpone", "").status() == 200
-  open_valves(crew, job, valves)
-}
-
-fn is_halted(crew: TestClient, job: Str) -> Bool { crew.get(job).text_at("stage") == "halted" }
-
-fn has_to_shut(crew: TestClient, job: Str, valve: Str) -> Bool {
-  reply = crew.get(job)
-  reply.text_at("stage") == "closing" and reply.json_at("to_shut") == json.encode([Text(valve)])
 }
 
 test "a halted job gets the room that an opening makes, before any new claim" with scenarios {
@@ -666,16 +563,6 @@ test "a second bad valve is recorded while its job has yet to open it" with scen
   })
 }
 
-const hospital = "中央病院"
-
-fn set_up_readme_ring(household_limit: Int = 60) -> (TestClient, TestClient, TestClient) {
-  set_up(readme_ring(household_limit), "east south west north")
-}
-
-fn is_refused(reply: Reply, error: Str, status: Int = 409) -> Bool {
-  reply.status() == status and reply.text_at("error") == error
-}
-
 test "a refusal names every protected building that would be cut off" with scenarios {
   with_server(() => {
     (planner, ann, _) = set_up_readme_ring()
@@ -690,19 +577,6 @@ test "a refusal names every protected building that would be cut off" with scena
     expect report(ann, south, "stuck", "V4").json_at("obstacle.buildings") == `["中央病院"]`
     expect not planner.put("/network", json.encode(readme_ring(0))).contains("buildings")
   })
-}
-
-fn order(planner: TestClient, building: Str, feed: Str) -> Reply {
-  planner.post("/bypasses", json.object().put("building", building).put("feed", feed).finish())
-}
-
-// Orders a bypass, and returns its path.
-fn bypass_to(planner: TestClient, building: Str, feed: Str) -> Text {
-  "/bypasses/{order(planner, building, feed).text_at("id")}"
-}
-
-fn take_step(caller: TestClient, bypass: Str, step: Str) -> Reply {
-  caller.post("{bypass}/{step}", "")
 }
 
 test "a bypass is listed, oldest first, from its order until its removal" with scenarios {
@@ -825,15 +699,6 @@ test "of a claim on a feed and its bypass's connection at once, one is accepted"
     }
   })
 }
-
-// Orders a bypass and connects it, and returns its path.
-fn connected_bypass(planner: TestClient, building: Str, feed: Str) -> Text {
-  bypass = bypass_to(planner, building, feed)
-  expect take_step(planner, bypass, "connect").text_at("stage") == "connected"
-  bypass
-}
-
-const nobody = `{"households":0,"buildings":[]}`
 
 test "a hospital's main is renewed on a bypass, which stays until the water is back"
     with scenarios {
@@ -1072,8 +937,6 @@ test "a failure is recorded once, whatever is claimed or reported at the same ti
     }
   })
 }
-
-fn cancel(caller: TestClient, job: Str) -> Reply { caller.post("{job}/cancel", "") }
 
 // Asks to cancel the job, and says whether that was refused and changed nothing.
 fn cannot_cancel(caller: TestClient, job: Str) -> Bool {
@@ -1423,12 +1286,6 @@ test "if a valve is shut again as the job that called it finishes, just one is t
   })
 }
 
-// Restarts the server as an operator would to add a planner, and logs in as that one.
-fn add_planner(name: Str) -> TestClient {
-  start(["PLANNER_NAME={name}", "PLANNER_PASSWORD={name} password"])
-  log_in(name)
-}
-
 fn can_log_in(name: Str) -> Bool {
   login = json.object().put("name", name).put("password", "{name} password").finish()
   status = anonymous().post("/login", login).status()
@@ -1600,10 +1457,6 @@ test "a repeated request isn't given a clearance that has since been withdrawn" 
     expect report(ann, job, "stuck", "west-W").text_at("result") == "halted"
     expect is_refused(retrying.post("{job}/dig", ""), "already_done")
   })
-}
-
-fn ask_for_work(crew: TestClient, attempt: Int) -> Reply {
-  crew.with_header("idempotency-key", "claim-{attempt}").post("/jobs", "\{}")
 }
 
 // This runs many times, each with a crash, a power loss or a disk fault at a different moment.

@@ -40,6 +40,33 @@ pub fn ring_and_lane(household_limit: Int = 60) -> Drawing {
   Drawing { pipes, valves, sources: ["W"], buildings, household_limit }
 }
 
+// That ring without north's valve at A, so that north and west share the valve west-A.
+pub fn ring_with_a_shared_valve() -> Drawing {
+  var drawing = ring_and_lane()
+  drawing.valves.retain(valve => valve.id != "north-A")
+  drawing
+}
+
+// That ring with no valve at A, so that west and north have the same boundary.
+pub fn ring_with_a_shared_zone() -> Drawing {
+  var drawing = ring_and_lane()
+  drawing.valves.retain(valve => valve.at != "A")
+  drawing
+}
+
+// That ring's lane goes on, as B --lane-- D --alley-- E --mews-- F.
+pub fn ring_with_a_long_lane() -> Drawing {
+  var drawing = ring_and_lane()
+  for pipe in [Pipe { id: "alley", from: "D", to: "E" }, Pipe { id: "mews", from: "E", to: "F" }] {
+    drawing.pipes.push(pipe)
+    for at in [pipe.from, pipe.to] {
+      drawing.valves.push(Valve { id: "{pipe.id}-{at}", pipe: pipe.id, at })
+    }
+  }
+
+  drawing
+}
+
 const example: [u8] = embed "../examples/ring.json"
 
 // README.md's ring. Its valves V1 to V5 go round from W, and 中央病院 is on east, between V3 and
@@ -47,6 +74,8 @@ const example: [u8] = embed "../examples/ring.json"
 pub fn readme_ring(household_limit: Int = 60) -> Drawing {
   Drawing { ..json.decode<Drawing>(example), household_limit }
 }
+
+pub const hospital = "中央病院"  // The one on README.md's ring.
 
 // Three branches from a source at W. Each pipe but b3 has a valve at its left end, such as "VA1",
 // and the households that are shown. Nothing is protected.
