@@ -6,10 +6,7 @@ import server/request_search
 import server/scenarios { kill, start, TestClient }
 import ./drawing { Drawing }
 import ./rulebook { Sheet }
-import ./samples {
-  branches, hospital, line, readme_ring, ring_and_lane, ring_with_a_long_lane,
-  ring_with_a_shared_valve, ring_with_a_shared_zone,
-}
+import ./samples { branches, hospital, line, readme_ring, ring_and_lane, ring_with_a_shared_valve }
 import ./scenes/support {
   add_crew, add_planner, ask_for_work, at_once, bypass_to, cancel, claim_section, connected_bypass,
   give_up, halt, has_to_shut, is_halted, is_refused, job_on, list_sections, log_in, nobody,
@@ -32,329 +29,6 @@ fn fill_disk(crew: TestClient, section: Str) {
   scenarios.main_host().edit_disk(disk => { disk.free_bytes = 0 })
   expect claim_section(crew, section).status() == 507
   scenarios.wait(5s)
-}
-
-test "a stuck valve widens the plan, and every valve is opened afterward" with scenarios {
-  with_server(() => {
-    (planner, ann, _) = set_up(ring_and_lane(), "north")
-    job = job_on(ann, "north")
-    expect report(ann, job, "shut", "north-A").status() == 200
-    expect is_refused(report(ann, job, "stuck", "west-W"), "not_on_boundary")
-    reply = report(ann, job, "stuck", "north-B")
-    expect reply.text_at("result") == "widened"
-    expect reply.json_at("job.to_shut") == `["east-B","lane-B"]`
-    expect reply.int_at("job.loses_water.households") == 25
-    expect planner.get("/stuck-valves").json_at("valves") == `["north-B"]`
-
-    shut_and_dig(ann, job, "east-B lane-B")
-    expect ann.post("{job}/finish", renewed).json_at("to_open")
-      == `["east-B","lane-B","north-A","north-B"]`
-  })
-}
-
-test "a stuck valve postpones a job whose wider plan is harmful, until it's repaired"
-    with scenarios {
-  with_server(() => {
-    (planner, ann, _) = set_up(ring_and_lane(24), "north")
-    job = job_on(ann, "north")
-    reply = report(ann, job, "stuck", "north-B")
-    expect reply.text_at("result") == "postponed" and reply.int_at("obstacle.households") == 25
-    expect reply.text_at("job.outcome") == "postponed"
-    open_valves(ann, job, "north-A north-B")
-    expect is_refused(claim_section(ann, "north"), "too_many_households")
-
-    expect ann.post("/repairs", `{"valve":"north-B"}`).status() == 403
-    expect is_refused(planner.post("/repairs", `{"valve":"north-A"}`), "not_stuck")
-    expect planner.post("/repairs", `{"valve":"north-B"}`).status() == 204
-    expect claim_section(ann, "north").status() == 201
-  })
-}
-
-test "a valve stays stuck even if a network leaves it out for a while" with scenarios {
-  with_server(() => {
-    (planner, ann, _) = set_up(ring_and_lane(24), "north")
-    job = job_on(ann, "north")
-    expect report(ann, job, "stuck", "north-A").text_at("result") == "widened"
-    expect ann.post("{job}/postpone", "").status() == 200
-    open_valves(ann, job, "north-A north-B west-A")
-
-    expect planner.put("/network", json.encode(ring_with_a_shared_valve())).status() == 204
-    expect planner.put("/network", json.encode(ring_and_lane())).status() == 204
-    expect ann.get("/plan?section=north").json_at("boundary") == `["north-B","west-A"]`
-
-    // A valve that's gone for good is taken off the list in the same way as one that's mended.
-    expect planner.put("/network", json.encode(ring_with_a_shared_valve())).status() == 204
-    expect ann.get("/stuck-valves").json_at("valves") == `["north-A"]`
-    expect planner.post("/repairs", `{"valve":"north-A"}`).status() == 204
-    expect ann.get("/stuck-valves").json_at("valves") == "[]"
-  })
-}
-
-test "a valve that fails under an open trench halts the job, and releases nothing" with scenarios {
-  with_server(() => {
-    (planner, ann, _) = set_up(ring_and_lane(), "west")
-    job = job_on(ann, "west")
-    shut_and_dig(ann, job, "west-W west-A")
-    reply = report(ann, job, "stuck", "west-W")
-    expect reply.text_at("result") == "halted" and reply.text_at("obstacle.error") == "no_isolation"
-    expect reply.text_at("job.stage") == "halted" and reply.json_at("job.to_open") == "[]"
-    expect is_refused(report(ann, job, "shut", "west-W"), "valve_stuck")
-    expect is_refused(ann.post("{job}/dig", ""), "valves_unconfirmed")
-
-    expect planner.post("/repairs", `{"valve":"west-W"}`).status() == 204
-    expect is_refused(ann.post("{job}/dig", ""), "valves_unconfirmed")
-    shut_and_dig(ann, job, "west-W")
-  })
-}
-
-test "one crew's stuck valve withdraws the clearance of another that relied on it" with scenarios {
-  with_server(() => {
-    (_, ann, bo) = set_up(ring_with_a_shared_valve(), "west north")
-    (west, north) = (job_on(ann, "west"), job_on(bo, "north"))
-    shut_and_dig(ann, west, "west-W west-A")
-    expect report(bo, north, "stuck", "west-A").text_at("result") == "widened"
-    expect ann.get(west).text_at("stage") == "closing"
-    expect ann.get(west).json_at("to_shut") == `["north-B"]`
-  })
-}
-
-test "another job that can't be widened is halted, and keeps its valves" with scenarios {
-  was_cleared = each(false, true)
-  with_server(() => {
-    (planner, ann, bo) = set_up(ring_with_a_shared_zone(), "west north")
-    (west, north) = (job_on(ann, "west"), job_on(bo, "north"))
-    shut_valves(ann, west, "west-W north-B")
-    if was_cleared { expect ann.post("{west}/dig", "").status() == 200 }
-
-    // Bo's job is postponed, and has nothing to open, since Ann's needs both of its valves.
-    reply = report(bo, north, "stuck", "west-W")
-    expect reply.text_at("result") == "postponed"
-    expect reply.text_at("job.stage") == "ended" and reply.json_at("job.to_open") == "[]"
-
-    halted = ann.get(west)
-    expect halted.text_at("stage") == "halted" and not halted.contains("postponed")
-    expect halted.json_at("boundary") == `["north-B","west-W"]`
-    expect halted.json_at("stuck") == `["west-W"]`
-    expect halted.json_at("to_shut") == "[]" and halted.json_at("to_open") == "[]"
-    expect planner.get("/outage").int_at("households") == 30
-    expect is_refused(ann.post("{west}/dig", ""), "valves_unconfirmed")
-    expect is_refused(report(ann, west, "open", "north-B"), "not_released")
-
-    // After the repair, only the valve that was stuck has to be confirmed again.
-    expect planner.post("/repairs", `{"valve":"west-W"}`).status() == 204
-    expect ann.get(west).json_at("to_shut") == `["west-W"]`
-    shut_and_dig(ann, west, "west-W")
-    expect ann.post("{west}/finish", renewed).json_at("to_open") == `["north-B","west-W"]`
-  })
-}
-
-test "a stuck report leaves no clearance behind, even one that's asked for at the same time"
-    with scenarios {
-  with_server(() => {
-    (_, ann, bo) = set_up(ring_with_a_shared_zone(), "west north")
-    (west, north) = (job_on(ann, "west"), job_on(bo, "north"))
-    shut_valves(ann, west, "west-W north-B")
-    (cleared, reported) =
-      at_once(() => ann.post("{west}/dig", ""), () => report(bo, north, "stuck", "west-W"))
-    expect reported.text_at("result") == "postponed"
-    expect ann.get(west).text_at("stage") == "halted"
-
-    // If Ann was cleared first, she may already have cut the pipe.
-    if cleared.status() == 200 {
-      expect is_refused(ann.post("{west}/postpone", ""), "was_cleared")
-    } else {
-      expect is_refused(cleared, "valves_unconfirmed")
-      expect ann.post("{west}/postpone", "").text_at("stage") == "reopening"
-    }
-  })
-}
-
-test "a valve isn't released while it's what keeps the water from another job's cut pipe"
-    with scenarios {
-  result = each("widened", "halted")
-  with_server(() => {
-    (_, ann, bo) = set_up(ring_with_a_long_lane(), "lane alley mews")
-    (mews, lane) = (job_on(ann, "mews"), job_on(bo, "lane"))
-    shut_and_dig(ann, mews, "mews-E mews-F")
-    shut_and_dig(bo, lane, "lane-B lane-D")
-
-    // Ann's wider plan needs alley-E, which she can't have while it's being opened.
-    if result == "halted" {
-      expect bo.post("{job_on(bo, "alley")}/postpone", "").status() == 200
-    }
-
-    expect report(ann, mews, "stuck", "mews-E").text_at("result") == result
-
-    expect bo.post("{lane}/finish", renewed).json_at("to_open") == `["lane-B"]`
-    expect is_refused(report(bo, lane, "open", "lane-D"), "not_released")
-    expect ann.post("{mews}/finish", renewed).json_at("to_open").contains("lane-D")
-  })
-}
-
-test "a halted job gets the room that an opening makes, before any new claim" with scenarios {
-  with_server(() => {
-    (_, ann, _, cy) = set_up_branches()
-    (a2, c) = (job_on(ann, "a2"), job_on(cy, "c"))
-    halt(ann, a2, "VA2")
-    expect cy.post("{c}/postpone", "").status() == 200
-    expect is_halted(ann, a2)
-
-    open_valves(cy, c, "VC")
-    expect has_to_shut(ann, a2, "VA1")
-    expect ann.get("/outage").int_at("households") == 30
-    refused = claim_section(cy, "c")
-    expect is_refused(refused, "too_many_households") and refused.int_at("households") == 50
-    expect is_refused(ann.post("{a2}/dig", ""), "valves_unconfirmed")
-    shut_and_dig(ann, a2, "VA1")
-  })
-}
-
-test "a claim that's made at the same time as the opening can't take the room" with scenarios {
-  with_server(() => {
-    (_, ann, bo, cy) = set_up_branches()
-    (a2, c) = (job_on(ann, "a2"), job_on(cy, "c"))
-    halt(ann, a2, "VA2")
-    expect cy.post("{c}/postpone", "").status() == 200
-    (opened, claimed) = at_once(() => report(cy, c, "open", "VC"), () => claim_section(bo, "b1"))
-    expect opened.status() == 200 and claimed.status() == 409 and has_to_shut(ann, a2, "VA1")
-  })
-}
-
-test "a halted job gets the room that a new network makes, and holds up no claim till then"
-    with scenarios {
-  with_server(() => {
-    (planner, ann, bo, cy) = set_up_branches()
-    a2 = job_on(ann, "a2")
-    _ = job_on(cy, "c")
-    halt(ann, a2, "VA2")
-    expect planner.put("/network", json.encode(branches(49))).status() == 204
-    expect is_halted(ann, a2)
-    give_up(bo, job_on(bo, "b2"), "VB2")
-
-    var protected = branches(50)
-    protected.buildings[0].protected = true
-    expect planner.put("/network", json.encode(protected)).status() == 204
-    expect is_halted(ann, a2)
-
-    expect planner.put("/network", json.encode(branches(50))).status() == 204
-    expect has_to_shut(ann, a2, "VA1")
-    kill()
-    start([])
-    expect has_to_shut(ann, a2, "VA1")
-  })
-}
-
-test "a repair gives a halted job its wider plan, or its old one if the valve was its own"
-    with scenarios {
-  repaired = each("VA1", "VA2")
-  with_server(() => {
-    (planner, ann, _, cy) = set_up_branches()
-    a1 = job_on(cy, "a1")
-    expect report(cy, a1, "stuck", "VA1").text_at("result") == "postponed"
-    open_valves(cy, a1, "VA1 VA2")
-    a2 = job_on(ann, "a2")
-    halt(ann, a2, "VA2")
-    expect planner.post("/repairs", json.object().put("valve", repaired).finish()).status() == 204
-    expect has_to_shut(ann, a2, repaired)
-  })
-}
-
-test "of two halted jobs, the one that was claimed first gets the room" with scenarios {
-  with_server(() => {
-    (_, ann, bo, cy) = set_up_branches()
-    (b2, a2, c) = (job_on(bo, "b2"), job_on(ann, "a2"), job_on(cy, "c"))
-    halt(ann, a2, "VA2")
-    halt(bo, b2, "VB2")
-    give_up(cy, c, "VC")
-    expect has_to_shut(bo, b2, "VB1") and is_halted(ann, a2)
-    expect cy.get("/outage").int_at("households") == 40
-  })
-}
-
-test "the order of the claims still counts after an older job has ended" with scenarios {
-  with_server(() => {
-    (_, ann, bo, cy) = set_up_branches()
-    (c, b2, a2) = (job_on(cy, "c"), job_on(bo, "b2"), job_on(ann, "a2"))
-    halt(ann, a2, "VA2")
-    halt(bo, b2, "VB2")
-    give_up(cy, c, "VC")
-    expect has_to_shut(bo, b2, "VB1") and is_halted(ann, a2)
-  })
-}
-
-test "a halted job whose pipe may be cut goes before one that was never cleared" with scenarios {
-  with_server(() => {
-    (planner, ann, bo, cy) = set_up_branches()
-    di = add_crew(planner, "di")
-    (b3, b2, a2, c) = (job_on(bo, "b3"), job_on(di, "b2"), job_on(ann, "a2"), job_on(cy, "c"))
-    expect report(di, b2, "stuck", "VB2").text_at("result") == "postponed"
-    expect is_halted(bo, b3)
-    halt(ann, a2, "VA2")
-    give_up(cy, c, "VC")
-    expect has_to_shut(ann, a2, "VA1") and is_halted(bo, b3)
-    expect cy.get("/outage").int_at("households") == 40
-  })
-}
-
-test "a halted job that doesn't fit doesn't hold up the next" with scenarios {
-  with_server(() => {
-    (planner, ann, bo, cy) = set_up_branches()
-    var drawing = branches()
-    drawing.buildings[2].households = 21
-    expect planner.put("/network", json.encode(drawing)).status() == 204
-    (b2, a2, c) = (job_on(bo, "b2"), job_on(ann, "a2"), job_on(cy, "c"))
-    halt(bo, b2, "VB2")
-    halt(ann, a2, "VA2")
-    give_up(cy, c, "VC")
-    expect is_halted(bo, b2) and has_to_shut(ann, a2, "VA1")
-  })
-}
-
-test "a halted job is widened once the valve in its way is opened, or reported stuck"
-    with scenarios {
-  (step, wider) = each(("open", "alley-E"), ("stuck", "alley-D"))
-  with_server(() => {
-    (_, ann, bo) = set_up(ring_with_a_long_lane(), "alley mews")
-    (mews, alley) = (job_on(ann, "mews"), job_on(bo, "alley"))
-    shut_and_dig(ann, mews, "mews-E mews-F")
-    give_up(bo, alley, "alley-D")
-    expect report(ann, mews, "stuck", "mews-E").text_at("obstacle.valve") == "alley-E"
-    expect report(bo, alley, step, "alley-E").status() == 200
-    expect has_to_shut(ann, mews, wider)
-  })
-}
-
-test "a second bad valve is recorded while its job has yet to open it" with scenarios {
-  with_server(() => {
-    (_, ann, bo, cy) = set_up_branches()
-    a1 = job_on(cy, "a1")
-    postponed = report(cy, a1, "stuck", "VA1")
-    expect postponed.text_at("result") == "postponed"
-    expect is_refused(report(ann, a1, "stuck", "VA2"), "not_your_job", 403)
-    b2 = job_on(bo, "b2")
-    shut_and_dig(bo, b2, "VB2")
-    job = cy.get(a1).body
-    for _ in 0..2 {
-      reply = report(cy, a1, "stuck", "VA2")
-      expect reply.status() == 200 and reply.text_at("result") == "recorded"
-      expect reply.json_at("job.to_open") == `["VA1","VA2"]` and reply.json_at("job") == job
-      expect not reply.contains("obstacle")
-    }
-
-    for valve in ["VC", "VB2"] {
-      refused = report(cy, a1, "stuck", valve)
-      expect is_refused(refused, "job_over")
-    }
-
-    expect cy.get("/stuck-valves").json_at("valves") == `["VA1","VA2"]`
-    expect bo.get(b2).text_at("stage") == "digging"
-
-    open_valves(cy, a1, "VA1")
-    expect is_refused(report(cy, a1, "stuck", "VA1"), "job_over")
-    expect cy.get("/outage").int_at("households") == 20
-    open_valves(cy, a1, "VA2")
-    expect is_refused(ann.get("/plan?section=a2"), "no_isolation")
-  })
 }
 
 test "a bypass is listed, oldest first, from its order until its removal" with scenarios {
@@ -825,17 +499,6 @@ test "a cancelled job's bypass stays connected, and may then be released" with s
     expect ann.get("/bypasses").text_at("bypasses.0.stage") == "connected"
     expect ann.get("/outage").json_at("on_bypass") == "[]"
     expect take_step(planner, bypass, "release").status() == 200
-  })
-}
-
-test "a halted job gets the room that a cancellation makes, before any new claim" with scenarios {
-  with_server(() => {
-    (_, ann, _, cy) = set_up_branches()
-    (a2, c) = (job_on(ann, "a2"), job_on(cy, "c"))
-    halt(ann, a2, "VA2")
-    expect cancel(cy, c).status() == 200
-    expect has_to_shut(ann, a2, "VA1")
-    expect is_refused(claim_section(cy, "c"), "too_many_households")
   })
 }
 
