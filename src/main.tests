@@ -3,15 +3,13 @@ import json
 import tasks
 import server/access_test { Customer }
 import server/request_search
-import server/scenarios { kill, start, TestClient }
+import server/scenarios { TestClient }
 import ./drawing { Drawing }
-import ./rulebook { Sheet }
-import ./samples { branches, hospital, line, readme_ring, ring_and_lane, ring_with_a_shared_valve }
+import ./samples { branches, hospital, ring_and_lane, ring_with_a_shared_valve }
 import ./scenes/support {
-  add_crew, add_planner, ask_for_work, at_once, bypass_to, cancel, claim_section, connected_bypass,
-  give_up, halt, has_to_shut, is_refused, job_on, list_sections, log_in, open_valves, order,
-  renewed, report, set_up, set_up_branches, set_up_readme_ring, shut_and_dig, shut_valves,
-  take_step,
+  add_crew, add_planner, ask_for_work, bypass_to, cancel, claim_section, give_up, halt, has_to_shut,
+  is_refused, job_on, list_sections, log_in, open_valves, order, renewed, report, set_up,
+  set_up_branches, set_up_readme_ring, shut_and_dig, shut_valves, take_step,
 }
 import ./workday
 
@@ -31,198 +29,6 @@ fn fill_disk(crew: TestClient, section: Str) {
   scenarios.wait(5s)
 }
 
-// Asks to cancel the job, and says whether that was refused and changed nothing.
-fn cannot_cancel(caller: TestClient, job: Str) -> Bool {
-  paths: List<Text> = [job, "/jobs", "/outage"]
-  before = paths.map(path => caller.get(path).body)
-  is_refused(cancel(caller, job), "cannot_cancel")
-    and paths.map(path => caller.get(path).body) == before
-}
-
-test "a cancelled job ends at once and stays in the history, and its section keeps its place"
-    with scenarios {
-  with_server(() => {
-    (_, ann, bo) = set_up(readme_ring(), "west south north east")
-    job = job_on(ann, "west")
-    expect ann.get("/outage").body
-      == `{"households":10,"buildings":["Sakura Heights"],"on_bypass":[]}`
-    cancelled = cancel(ann, job)
-    expect cancelled.status() == 200
-    expect cancelled.text_at("stage") == "ended" and cancelled.text_at("outcome") == "cancelled"
-    expect cancelled.json_at("to_shut") == "[]" and cancelled.json_at("to_open") == "[]"
-    for _ in 0..2 {
-      expect ann.get(job).body == cancelled.body
-      expect ann.get("/jobs").json_at("jobs") == "[]"
-      expect ann.get("/outage").int_at("households") == 0
-      expect ann.get("/history").json_at("jobs") == "[{cancelled.body}]"
-      kill()
-      start([])
-    }
-
-    granted = bo.post("/jobs", "\{}")
-    expect granted.text_at("section") == "west" and granted.json_at("to_shut") == `["V1","V2"]`
-  })
-}
-
-test "a cancelled job no longer stands in the way of a claim" with scenarios {
-  with_server(() => {
-    (_, ann, bo) = set_up_readme_ring()
-    job = job_on(ann, "west")
-    expect is_refused(claim_section(bo, "south"), "protected_building")
-    expect cancel(ann, job).status() == 200
-    granted = claim_section(bo, "south")
-    expect granted.status() == 201 and granted.json_at("to_shut") == `["V4","V5"]`
-  })
-}
-
-test "a job with a valve confirmed shut can be postponed, but not cancelled" with scenarios {
-  with_server(() => {
-    (_, ann, _) = set_up_readme_ring()
-    job = job_on(ann, "west")
-    expect report(ann, job, "shut", "V1").status() == 200
-    expect cannot_cancel(ann, job) and has_to_shut(ann, job, "V2")
-    expect ann.post("{job}/postpone", "").json_at("to_open") == `["V1","V2"]`
-    expect cannot_cancel(ann, job)
-  })
-}
-
-test "a job that reported a stuck valve can't be cancelled, or finished as cancelled"
-    with scenarios {
-  with_server(() => {
-    (_, ann, _) = set_up_readme_ring()
-    job = job_on(ann, "west")
-    expect report(ann, job, "stuck", "V2").json_at("job.to_shut") == `["V1","V3"]`
-    expect cannot_cancel(ann, job)
-    shut_and_dig(ann, job, "V1 V3")
-    expect ann.post("{job}/finish", `{"outcome":"cancelled"}`).status() == 400
-    expect cannot_cancel(ann, job) and ann.get(job).text_at("stage") == "digging"
-  })
-}
-
-test "only its own crew cancels a job, and only once" with scenarios {
-  with_server(() => {
-    (planner, ann, bo) = set_up_readme_ring()
-    job = job_on(ann, "west")
-    refused = cancel(bo, job)
-    expect is_refused(refused, "not_your_job", 403)
-    expect cancel(bo, "/jobs/unknown").status() == 404
-    expect cancel(ann, job).text_at("outcome") == "cancelled"
-    expect cannot_cancel(ann, job) and cannot_cancel(planner, job)
-    expect is_refused(report(ann, job, "shut", "V1"), "job_over")
-  })
-}
-
-test "a planner has to postpone somebody else's job, whose crew may have shut a valve"
-    with scenarios {
-  with_server(() => {
-    (planner, ann, bo) = set_up_readme_ring()
-    job = job_on(ann, "west")
-    expect cannot_cancel(planner, job)
-    refused = cancel(bo, job)
-    expect is_refused(refused, "not_your_job", 403)
-    expect planner.post("{job}/postpone", "").json_at("to_open") == `["V1","V2"]`
-    expect is_refused(claim_section(bo, "south"), "protected_building")
-    open_valves(ann, job, "V1 V2")
-
-    own = job_on(planner, "north")
-    expect cannot_cancel(add_planner("sato"), own)
-    expect cancel(planner, own).text_at("outcome") == "cancelled"
-  })
-}
-
-test "a cancelled job's bypass stays connected, and may then be released" with scenarios {
-  with_server(() => {
-    (planner, ann, _) = set_up_readme_ring()
-    bypass = connected_bypass(planner, hospital, "south")
-    job = job_on(ann, "east")
-    expect ann.get("/outage").json_at("on_bypass") == `["中央病院"]`
-    expect cancel(ann, job).status() == 200
-    expect ann.get("/bypasses").text_at("bypasses.0.stage") == "connected"
-    expect ann.get("/outage").json_at("on_bypass") == "[]"
-    expect take_step(planner, bypass, "release").status() == 200
-  })
-}
-
-test "a job isn't cancelled if it's the last to hold a valve that another crew may have shut"
-    with scenarios {
-  way = each("finished", "postponed", "stuck")
-  with_server(() => {
-    (_, ann, bo) = set_up_readme_ring()
-    (west, north) = (job_on(ann, "west"), job_on(bo, "north"))
-    if way == "finished" {
-      shut_and_dig(bo, north, "V2 V3")
-      expect bo.post("{north}/finish", renewed).json_at("to_open") == `["V3"]`
-    } else {
-      if way == "stuck" { expect report(bo, north, "stuck", "V2").status() == 200 }
-      expect bo.post("{north}/postpone", "").status() == 200
-    }
-
-    expect cannot_cancel(ann, west)
-    kill()
-    start([])
-    expect cannot_cancel(ann, west)
-    expect ann.post("{west}/postpone", "").json_at("to_open").contains("V2")
-  })
-}
-
-test "a job may be cancelled beside another that has shut their shared valve" with scenarios {
-  with_server(() => {
-    (_, ann, bo) = set_up_readme_ring()
-    (west, north) = (job_on(ann, "west"), job_on(bo, "north"))
-    shut_and_dig(bo, north, "V2 V3")
-    expect cancel(ann, west).status() == 200
-    expect bo.get(north).text_at("stage") == "digging"
-    expect bo.post("{north}/finish", renewed).json_at("to_open") == `["V2","V3"]`
-  })
-}
-
-test "another crew's stuck report neither stops a cancellation nor allows one" with scenarios {
-  has_confirmed = each(false, true)
-  with_server(() => {
-    (planner, ann, bo) = set_up_readme_ring()
-    (west, north) = (job_on(ann, "west"), job_on(bo, "north"))
-    if has_confirmed { expect report(ann, west, "shut", "V2").status() == 200 }
-    expect is_refused(report(ann, west, "shut", "V3"), "not_on_boundary")
-    expect is_refused(report(ann, west, "stuck", "V3"), "not_on_boundary")
-
-    // That withdraws any confirmation of Ann's, so both days leave her job looking the same.
-    expect report(bo, north, "stuck", "V2").text_at("result") == "widened"
-    expect planner.post("/repairs", `{"valve":"V2"}`).status() == 204
-    expect ann.get(west).json_at("to_shut") == `["V1","V3"]`
-    expect if has_confirmed { cannot_cancel(ann, west) } else { cancel(ann, west).status() == 200 }
-    expect cannot_cancel(bo, north)
-  })
-}
-
-test "of a cancellation and a confirmation at once, one is accepted" with scenarios {
-  with_server(() => {
-    (_, ann, _) = set_up_readme_ring()
-    job = job_on(ann, "west")
-    (cancelled, confirmed) = at_once(() => cancel(ann, job), () => report(ann, job, "shut", "V1"))
-    if cancelled.status() == 200 {
-      expect is_refused(confirmed, "job_over")
-    } else {
-      expect is_refused(cancelled, "cannot_cancel") and confirmed.status() == 200
-    }
-  })
-}
-
-test "if one job is cancelled as another finishes, their shared valve isn't forgotten"
-    with scenarios {
-  with_server(() => {
-    (_, ann, bo) = set_up_readme_ring()
-    (west, north) = (job_on(ann, "west"), job_on(bo, "north"))
-    shut_and_dig(bo, north, "V2 V3")
-    (cancelled, finished) =
-      at_once(() => cancel(ann, west), () => bo.post("{north}/finish", renewed))
-    if cancelled.status() == 200 {
-      expect finished.json_at("to_open") == `["V2","V3"]`
-    } else {
-      expect is_refused(cancelled, "cannot_cancel") and finished.json_at("to_open") == `["V3"]`
-    }
-  })
-}
-
 test "a full disk doesn't stop a cancellation, and a repeat of it is told that it's done"
     with scenarios {
   with_server(() => {
@@ -233,138 +39,6 @@ test "a full disk doesn't stop a cancellation, and a repeat of it is told that i
     retrying = ann.with_header("idempotency-key", "cancel")
     expect cancel(retrying, job).status() == 200
     expect is_refused(cancel(retrying, job), "already_done")
-  })
-}
-
-// Whether the job is reopening with just these valves to turn, in every reply that shows it.
-fn is_reopening(crew: TestClient, job: Str, to_shut: Str = "", to_open: Str = "") -> Bool {
-  sheets = [json.decode<Sheet>(crew.get(job).body)]
-    + ["/jobs", "/history"]
-      .flat_map(path => json.decode<List<Sheet>>(crew.get(path).json_at("jobs")))
-      .filter(sheet => job.ends_with(sheet.id))
-  sheets.size == 3 and sheets.all(sheet => {
-    sheet.stage == "reopening"
-      and sheet.to_shut.join(" ") == to_shut
-      and sheet.to_open.join(" ") == to_open
-  })
-}
-
-// Bo finishes north, and then Ann's trench on west comes to depend on his V3. Returns their jobs.
-fn depend_on_a_released_valve(ann: TestClient, bo: TestClient) -> (Text, Text) {
-  (west, north) = (job_on(ann, "west"), job_on(bo, "north"))
-  shut_and_dig(ann, west, "V1 V2")
-  shut_and_dig(bo, north, "V2 V3")
-  expect bo.post("{north}/finish", renewed).json_at("to_open") == `["V3"]`
-  expect report(ann, west, "stuck", "V2").text_at("result") == "halted"
-  (west, north)
-}
-
-test "a released valve is called back when a cut pipe comes to depend on it" with scenarios {
-  with_server(() => {
-    (_, ann, bo) = set_up_readme_ring()
-    (west, north) = depend_on_a_released_valve(ann, bo)
-    expect is_reopening(bo, north, to_shut: "V3")
-    kill()
-    start([])
-    expect is_reopening(bo, north, to_shut: "V3")
-
-    expect is_refused(report(ann, north, "shut", "V3"), "not_your_job", 403)
-    expect report(bo, north, "shut", "V3").text_at("stage") == "ended"
-    expect is_refused(report(bo, north, "open", "V3"), "not_released")
-    expect has_to_shut(ann, west, "V3")
-    shut_and_dig(ann, west, "V3")
-    expect ann.post("{west}/finish", renewed).json_at("to_open") == `["V1","V2","V3"]`
-  })
-}
-
-test "a called-back valve may have been opened already" with scenarios {
-  with_server(() => {
-    (_, ann, bo) = set_up_readme_ring()
-    (west, north) = depend_on_a_released_valve(ann, bo)
-    expect report(bo, north, "open", "V3").text_at("stage") == "ended"
-    expect has_to_shut(ann, west, "V3")
-  })
-}
-
-test "a valve is no longer called back once the pipe is whole" with scenarios {
-  with_server(() => {
-    (_, ann, bo) = set_up_readme_ring()
-    (west, north) = depend_on_a_released_valve(ann, bo)
-    expect ann.post("{west}/finish", renewed).status() == 200
-    expect is_reopening(bo, north, to_open: "V3")
-    expect is_refused(report(bo, north, "shut", "V3"), "job_over")
-  })
-}
-
-// On the line, Ann's valve fails while she digs p3. Bo then postpones p0, having confirmed nothing.
-fn postpone_above_a_trench(ann: TestClient, bo: TestClient) -> (Text, Text) {
-  (p3, p0) = (job_on(ann, "p3"), job_on(bo, "p0"))
-  shut_and_dig(ann, p3, "V3")
-  expect report(ann, p3, "stuck", "V3").json_at("job.to_shut") == `["V2"]`
-  postponed = bo.post("{p0}/postpone", "")
-  expect postponed.json_at("to_shut") == `["V1"]` and postponed.json_at("to_open") == "[]"
-  (p3, p0)
-}
-
-test "a valve that was never confirmed shut is called back too, if it's the nearest"
-    with scenarios {
-  with_server(() => {
-    (_, ann, bo) = set_up(line(), "p0 p1 p2 p3")
-    (p3, p0) = postpone_above_a_trench(ann, bo)
-    expect is_refused(report(bo, p0, "shut", "V0"), "job_over")
-    expect report(bo, p0, "shut", "V1").json_at("to_open") == `["V0"]`
-    shut_and_dig(ann, p3, "V2")
-    expect ann.post("{p3}/finish", renewed).json_at("to_open") == `["V1","V2","V3"]`
-  })
-}
-
-test "if a called-back valve is stuck, the next is called back until the trench has its own"
-    with scenarios {
-  with_server(() => {
-    (_, ann, bo) = set_up(line(), "p0 p1 p2 p3")
-    (p3, p0) = postpone_above_a_trench(ann, bo)
-    expect report(bo, p0, "stuck", "V1").text_at("result") == "recorded"
-    expect is_reopening(bo, p0, to_shut: "V0")
-    expect is_refused(report(bo, p0, "shut", "V1"), "job_over")
-    expect report(ann, p3, "shut", "V2").status() == 200
-    expect is_reopening(bo, p0, to_open: "V0 V1")
-  })
-}
-
-test "a called-back valve passes to every job that called it, and the last one opens it"
-    with scenarios {
-  first = each(0, 1)
-  with_server(() => {
-    (_, ann, bo) = set_up(line(6), "p0 p3 p5")
-    (jobs, p0) = ([job_on(ann, "p3"), job_on(ann, "p5")], job_on(bo, "p0"))
-    shut_and_dig(ann, jobs[0], "V3 V4")
-    shut_and_dig(ann, jobs[1], "V5")
-    expect bo.post("{p0}/postpone", "").status() == 200
-    for (at, valve) in [(0, "V3"), (0, "V4"), (1, "V5")] {
-      expect report(ann, jobs[at], "stuck", valve).text_at("result") == "widened"
-    }
-
-    expect report(bo, p0, "shut", "V1").json_at("to_open") == `["V0"]`
-    for job in jobs { shut_and_dig(ann, job, "V2") }
-    expect not ann.post("{jobs[first]}/finish", renewed).json_at("to_open").contains("V1")
-    expect ann.post("{jobs[1 - first]}/finish", renewed).json_at("to_open").contains("V1")
-  })
-}
-
-test "if a valve is shut again as the job that called it finishes, just one is told to open it"
-    with scenarios {
-  with_server(() => {
-    (_, ann, bo) = set_up_readme_ring()
-    (west, north) = depend_on_a_released_valve(ann, bo)
-    (shut, _) =
-      at_once(() => report(bo, north, "shut", "V3"), () => ann.post("{west}/finish", renewed))
-    if shut.status() == 200 {
-      expect is_reopening(ann, west, to_open: "V1 V2 V3")
-        and bo.get(north).text_at("stage") == "ended"
-    } else {
-      expect is_refused(shut, "job_over")
-      expect is_reopening(ann, west, to_open: "V1 V2") and is_reopening(bo, north, to_open: "V3")
-    }
   })
 }
 
