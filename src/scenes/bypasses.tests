@@ -2,7 +2,6 @@
 import json
 import tasks
 import server/scenarios { kill, start }
-import ../drawing
 import ../main { with_server }
 import ../samples { hospital, readme_ring, ring_and_lane }
 import ./support {

@@ -4,7 +4,7 @@ import ../main { with_server }
 import ../samples { hospital, readme_ring }
 import ./support {
   add_planner, at_once, cancel, claim_section, connected_bypass, has_to_shut, is_refused, job_on,
-  open_valves, renewed, report, set_up, set_up_readme_ring, shut_and_dig, take_step,
+  open_valves, renewed, report, set_up, set_up_readme_ring, shut_and_dig, shut_valves, take_step,
 }
 
 // Asks to cancel the job, and says whether that was refused and changed nothing.
@@ -195,6 +195,21 @@ test "if one job is cancelled as another finishes, their shared valve isn't forg
       expect finished.json_at("to_open") == `["V2","V3"]`
     } else {
       expect is_refused(cancelled, "cannot_cancel") and finished.json_at("to_open") == `["V3"]`
+    }
+  })
+}
+
+test "a crew and a planner are each told their own reason why they can't cancel" with scenarios {
+  with_server(() => {
+    (planner, ann, _) = set_up_readme_ring()
+    job = job_on(ann, "west")
+    shut_valves(ann, job, "V1")
+    for (caller, message) in [
+      (ann, "the work on this job is over, or one of its valves may have been turned"),
+      (planner, "only whoever claimed a job can cancel it"),
+    ] {
+      refused = cancel(caller, job)
+      expect is_refused(refused, "cannot_cancel") and refused.text_at("message") == message
     }
   })
 }

@@ -5,8 +5,8 @@ import server/scenarios { kill, start }
 import ../main { with_server }
 import ../samples { branches, hospital }
 import ./support {
-  bypass_to, claim_section, connected_bypass, halt, has_to_shut, is_refused, job_on, nobody, set_up,
-  set_up_readme_ring, shut_and_dig, take_step,
+  bypass_to, claim_section, connected_bypass, halt, has_to_shut, is_refused, job_on, nobody, order,
+  set_up, set_up_readme_ring, shut_and_dig, take_step,
 }
 
 test "a burst bypass supplies nobody, and nothing is granted until it's connected again"
@@ -105,5 +105,40 @@ test "a failure is recorded once, whatever is claimed or reported at the same ti
     } else {
       expect is_refused(replies[0], "protected_building") and dry == "[]"
     }
+  })
+}
+
+test "no bypass is released while a failure has a protected building dry" with scenarios {
+  with_server(() => {
+    (planner, ann, bo) = set_up_readme_ring()
+    needed = connected_bypass(planner, hospital, "south")
+    unrelated = bypass_to(planner, "Kita Court", "west")
+    _ = job_on(ann, "east")
+    expect take_step(bo, needed, "fail").status() == 200
+    refused = take_step(planner, unrelated, "release")
+    expect is_refused(refused, "protected_building")
+    expect refused.json_at("buildings") == `["中央病院"]`
+
+    expect take_step(bo, needed, "connect").status() == 200
+    expect take_step(planner, unrelated, "release").text_at("stage") == "released"
+  })
+}
+
+test "a released bypass isn't called back when another fails, but can be ordered afresh"
+    with scenarios {
+  with_server(() => {
+    (planner, ann, bo) = set_up_readme_ring()
+    from_south = connected_bypass(planner, hospital, "south")
+    from_north = connected_bypass(planner, hospital, "north")
+    _ = job_on(ann, "east")
+    expect take_step(planner, from_north, "release").status() == 200
+    expect take_step(bo, from_south, "fail").status() == 200
+    expect bo.get("/outage").json_at("buildings") == `["中央病院"]`
+    expect is_refused(take_step(bo, from_north, "connect"), "wrong_stage")
+    expect is_refused(order(planner, hospital, "north"), "has_bypass")
+
+    expect take_step(bo, from_north, "remove").status() == 204
+    expect take_step(bo, bypass_to(planner, hospital, "north"), "connect").status() == 200
+    expect bo.get("/outage").body == `{"households":0,"buildings":[],"on_bypass":["中央病院"]}`
   })
 }

@@ -3,8 +3,10 @@ import json
 import server/scenarios { anonymous, kill, start }
 import ../drawing { Drawing }
 import ../main { with_server }
-import ../samples { ring_and_lane }
-import ./support { is_refused, list_sections, log_in }
+import ../samples { readme_ring, ring_and_lane }
+import ./support {
+  claim_section, give_up, is_refused, job_on, list_sections, log_in, set_up_readme_ring,
+}
 
 test "the planner's network survives a crash, and strangers can't see or change it" with scenarios {
   with_server(() => {
@@ -38,5 +40,24 @@ test "the sections are always pipes of the network, each listed once" with scena
     expect is_refused(planner.put("/network", json.encode(Drawing.blank())), "section_listed")
     expect planner.get("/sections").json_at("sections")
       == `[{"section":"lane","job":null},{"section":"north","job":null}]`
+  })
+}
+
+test "a correction that shows harm waits for the jobs, and an empty list stops claims till then"
+    with scenarios {
+  with_server(() => {
+    (planner, ann, bo) = set_up_readme_ring()
+    job = job_on(ann, "west")
+    var corrected = readme_ring()
+    corrected.buildings[0].households = 100
+    refused = planner.put("/network", json.encode(corrected))
+    expect is_refused(refused, "too_many_households") and refused.int_at("households") == 100
+    expect planner.get("/outage").int_at("households") == 10
+
+    expect list_sections(planner, "").status() == 204
+    expect claim_section(bo, "north").status() == 404
+    expect is_refused(bo.post("/jobs", "\{}"), "no_work")
+    give_up(ann, job, "V1 V2")
+    expect planner.put("/network", json.encode(corrected)).status() == 204
   })
 }

@@ -3,11 +3,11 @@ import json
 import server/scenarios
 import ../main { with_server }
 import ../samples {
-  ring_and_lane, ring_with_a_long_lane, ring_with_a_shared_valve, ring_with_a_shared_zone,
+  line, ring_and_lane, ring_with_a_long_lane, ring_with_a_shared_valve, ring_with_a_shared_zone,
 }
 import ./support {
-  at_once, claim_section, is_refused, job_on, open_valves, renewed, report, set_up, set_up_branches,
-  shut_and_dig, shut_valves,
+  at_once, claim_section, give_up, is_refused, job_on, open_valves, renewed, report, set_up,
+  set_up_branches, set_up_readme_ring, shut_and_dig, shut_valves,
 }
 
 test "a stuck valve widens the plan, and every valve is opened afterward" with scenarios {
@@ -197,5 +197,40 @@ test "a valve isn't released while it's what keeps the water from another job's 
     expect bo.post("{lane}/finish", renewed).json_at("to_open") == `["lane-B"]`
     expect is_refused(report(bo, lane, "open", "lane-D"), "not_released")
     expect ann.post("{mews}/finish", renewed).json_at("to_open").contains("lane-D")
+  })
+}
+
+test "a valve that passes to a cut pipe's job can't be seen or reported until that finishes"
+    with scenarios {
+  with_server(() => {
+    (_, ann, bo) = set_up(line(), "p0 p1 p2 p3")
+    (p3, p0) = (job_on(ann, "p3"), job_on(bo, "p0"))
+    shut_and_dig(ann, p3, "V3")
+    shut_and_dig(bo, p0, "V0 V1")
+    expect report(ann, p3, "stuck", "V3").status() == 200
+    expect bo.post("{p0}/finish", renewed).json_at("to_open") == `["V0"]`
+    expect not ann.get("/jobs").contains(`"V1"`)
+    expect is_refused(report(ann, p3, "stuck", "V1"), "not_on_boundary")
+    expect is_refused(report(bo, p0, "stuck", "V1"), "job_over")
+
+    expect ann.post("{p3}/finish", renewed).json_at("to_open") == `["V1","V2","V3"]`
+    expect report(ann, p3, "stuck", "V1").text_at("result") == "recorded"
+  })
+}
+
+test "a valve that was confirmed open by mistake counts as shut again under a new job"
+    with scenarios {
+  with_server(() => {
+    (_, ann, bo) = set_up_readme_ring()
+    first = job_on(ann, "west")
+    give_up(ann, first, "V1 V2")
+    expect is_refused(report(ann, first, "stuck", "V2"), "job_over")
+
+    second = job_on(ann, "west")
+    expect ann.post("{second}/postpone", "").json_at("to_open") == `["V1","V2"]`
+    open_valves(ann, second, "V1")
+    expect report(ann, second, "stuck", "V2").text_at("result") == "recorded"
+    expect ann.get("/outage").int_at("households") == 0
+    expect is_refused(claim_section(bo, "south"), "protected_building")
   })
 }
