@@ -388,6 +388,8 @@ test "in any town, plans are the model's, and crews that follow them harm nobody
   _ = play(seed)
 }
 
+// The seeds are fixed, so that this can't fail by bad luck. No rule lies behind the odds, the
+// length of a day or these counts. If a change leaves one short, play more days.
 test "the model's days do reach several crews digging at once, and other jobs being replanned" {
   set_time_limit(120s)
   days = List.filled_by(80, seed => play(u64(seed)))

@@ -216,14 +216,16 @@ pub fn Rulebook.postpone(edit self, at: Size) -> List<Reason> {
   []
 }
 
-// Returns the reason why the job can't be cancelled, though a client is only told that it can't.
-pub fn Rulebook.bar_to_cancelling(self, at: Size) -> Str? {
+// Why a job can't be cancelled, though a client is only told that it can't.
+pub type Bar = work_over | cleared | reported | valve_passed_on
+
+pub fn Rulebook.bar_to_cancelling(self, at: Size) -> Bar? {
   job = @jobs[at]
-  if job.outcome is not none { return "work over" }
-  if job.was_cleared { return "cleared" }
-  if job.has_reported { return "reported" }
+  if job.outcome is not none { return :work_over }
+  if job.was_cleared { return :cleared }
+  if job.has_reported { return :reported }
   still_held = @held_by(other => other.id != job.id)
-  if @jobs.all(other => still_held.has_all(other.unopened)) { none } else { "valve passed on" }
+  if @jobs.all(other => still_held.has_all(other.unopened)) { none } else { :valve_passed_on }
 }
 
 pub fn Rulebook.cancel(edit self, at: Size) -> List<Reason> {

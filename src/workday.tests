@@ -1,12 +1,15 @@
 // A day's work through the real routes. Every reply has to be the rulebook's. Each crew turns real
 // valves by the last reply that it read, which may be out of date, and now and then it reports on a
 // valve that it was never given.
+//
+// No rule lies behind the odds or the lengths of the days. They only have to reach every case in a
+// few days, which scenes/random_days.tests checks by the Tally.
 import json { Json }
 import random { Rng }
 import server/scenarios { Reply, TestClient, kill, start }
 import ./drawing { Drawing }
 import ./plain { Hose, Reason }
-import ./rulebook { Bypass, Entry, Outage, refused, Rulebook, Sheet, WholeOutage }
+import ./rulebook { Bar, Bypass, Entry, Outage, refused, Rulebook, Sheet, WholeOutage }
 
 data Sheets is Json { jobs: List<Sheet> }
 data Plan is Json { section: Text, boundary: List<Text>, loses_water: Outage }
@@ -15,6 +18,27 @@ data Listed is Json { section: Text, job: Text? }
 data Sections is Json { sections: List<Listed> }
 data StuckValves is Json { valves: List<Text> }
 data Bypasses is Json { bypasses: List<Bypass> }
+
+pub type ValveStep = shut | open | stuck
+
+// What came up in a day, so that a test can tell whether the days reach every case.
+pub data Tally {
+  errors: Set<Text> = Set(),   // The `error` of each refusal.
+  stages: Set<Text> = Set(),   // The `stage` of each active job.
+  results: Set<Text> = Set(),  // The `result` of each stuck report.
+  others_widened: Int = 0,
+  others_halted: Int = 0,
+  given_room: Int = 0,
+  cancelled: Int = 0,
+  bars_to_cancelling: Set<Bar> = Set(),
+  turns_on_bypass: Int = 0,
+  releases_refused_for_harm: Int = 0,
+  harmful_bursts: Int = 0,
+
+  // The steps that were taken on a valve while one cut pipe called it back, or several did.
+  called_back_by_one: Set<ValveStep> = Set(),
+  called_back_by_several: Set<ValveStep> = Set(),
+}
 
 type Day {
   rng: Rng,
@@ -26,7 +50,7 @@ type Day {
   really_shut: Set<Text> = Set(),
   has_turned: Set<Size> = Set(),  // The jobs whose crews have really shut a valve.
   left_dry: Set<Text> = Set(),    // The buildings in an outage that a burst hose made unacceptable.
-  seen: Set<Text> = Set(),        // The errors, results and stages that have come up.
+  tally: Tally = Tally {},
 }
 
 fn Day.one_in(edit self, n: Size) -> Bool { @rng.below(n) == 0 }
@@ -55,7 +79,7 @@ fn Day.is_accepted(edit self, reply: Reply, reasons: [Reason]) -> Bool {
     else => 409
   }
 
-  @seen.add(reason.error)
+  @tally.errors.add(reason.error)
   false
 }
 
@@ -153,21 +177,20 @@ fn Day.step(edit self, at: Size, step: Str, body: Str, reasons: [Reason]) {
 }
 
 // Notes a step that's about to be taken on a valve, if that has been called back.
-fn Day.note_call_back(edit self, at: Size, valve: Str, step: Str) {
+fn Day.note_call_back(edit self, at: Size, valve: Str, step: ValveStep) {
   if not @book.is_released_to(at, valve) { return }
   callers = @book.callers_of(valve).size
-  if callers > 0 {
-    @seen.add("called back by {if callers == 1 { "one" } else { "several" }}: {step}")
-  }
+  if callers == 1 { @tally.called_back_by_one.add(step) }
+  if callers > 1 { @tally.called_back_by_several.add(step) }
 }
 
 fn Day.shut(edit self, at: Size, valve: Str) {
-  @note_call_back(at, valve, "shut")
+  @note_call_back(at, valve, :shut)
   @step(at, "shut", of_valve(valve), @book.shut(at, valve))
 }
 
 fn Day.open(edit self, at: Size, valve: Str) {
-  @note_call_back(at, valve, "open")
+  @note_call_back(at, valve, :open)
   @step(at, "open", of_valve(valve), @book.open(at, valve))
 }
 
@@ -178,8 +201,12 @@ fn Day.postpone(edit self, at: Size) { @step(at, "postpone", "", @book.postpone(
 // doesn't know what it has shut.
 fn Day.cancel(edit self, at: Size) {
   _ = @is_accepted(@planner.post("/jobs/{@book.jobs[at].id}/cancel", ""), refused("cannot_cancel"))
-  if @has_turned.has(at) and @book.bar_to_cancelling(at) is none { return }
-  @seen.add("cancel: {@book.bar_to_cancelling(at) else "accepted"}")
+  match @book.bar_to_cancelling(at) {
+    some(bar) => @tally.bars_to_cancelling.add(bar)
+    none if @has_turned.has(at) => return
+    none => @tally.cancelled += 1
+  }
+
   @step(at, "cancel", "", @book.cancel(at))
 }
 
@@ -189,7 +216,7 @@ fn Day.finish(edit self, at: Size) {
 }
 
 fn Day.report_stuck(edit self, at: Size, valve: Str) {
-  @note_call_back(at, valve, "stuck")
+  @note_call_back(at, valve, :stuck)
   reply = @send(at, "stuck", of_valve(valve))
   if not @is_accepted(reply, @book.check_report(at, valve)) { return @read_again(at) }
 
@@ -204,8 +231,9 @@ fn Day.report_stuck(edit self, at: Size, valve: Str) {
   expect answer.result == result
   expect if answer.obstacle is some(reason) { reasons.has(reason) } else { reasons.is_empty() }
   @read(at, answer.job)
-  @seen.add("reporter {result}")
-  for other in others { @seen.add("other {@book.brief_sheet(other).stage}") }
+  @tally.results.add(result)
+  @tally.others_widened += others.count(other => @book.brief_sheet(other).stage == "closing")
+  @tally.others_halted += others.count(other => @book.brief_sheet(other).stage == "halted")
 }
 
 fn Day.really_shut_for(edit self, at: Size, valve: Str) {
@@ -285,7 +313,7 @@ fn Day.burst(edit self, at: Size) -> List<Reason> {
   reasons = @book.report_failure(at)
   if reasons.is_empty() and not @book.is_acceptable() {
     @left_dry = Set.of(@book.outage().buildings)
-    @seen.add("harmful burst")
+    @tally.harmful_bursts += 1
   }
 
   reasons
@@ -308,7 +336,7 @@ fn Day.work_on_bypass(edit self) {
   }
 
   if reasons.any(it => it.buildings is not none or it.households is not none) {
-    @seen.add("bypass needed")
+    @tally.releases_refused_for_harm += 1
   }
 }
 
@@ -352,6 +380,7 @@ fn Day.expect_right_lists(self) {
     == List.filled_by(@book.jobs.size, at => @book.brief_sheet(at)).reversed()
 }
 
+// About half of the turns go to the active jobs, so that those get through all of their stages.
 fn Day.take_turn(edit self) {
   active = @book.active()
   match @rng.below(125) {
@@ -373,7 +402,7 @@ fn Day.take_turn(edit self) {
 
   // A job is seldom in this state for long enough that its crew would try by chance.
   for at in active {
-    if @book.bar_to_cancelling(at) == "valve passed on" { @cancel(at) }
+    if @book.bar_to_cancelling(at) is some(:valve_passed_on) { @cancel(at) }
   }
 
   @look_around()
@@ -424,16 +453,16 @@ fn Day.look_around(edit self) {
   @expect_no_harm(jobs, bypasses)
   @expect_no_flood(jobs)
   expect not @book.active().any(at => @book.has_room_for(at))
-  @seen.extend(jobs.map(job => job.stage))
-  if not @book.outage().on_bypass.is_empty() { @seen.add("on bypass") }
+  @tally.stages.extend(jobs.map(job => job.stage))
+  if not @book.outage().on_bypass.is_empty() { @tally.turns_on_bypass += 1 }
   if @one_in(5) { @expect_right_lists() }
 }
 
 // An ordinary day seldom leaves a cut pipe depending on another job's valves.
 pub type Kind = ordinary | in_trenches
 
-// Plays out a day on a new server, and returns the errors, results and stages that came up.
-pub fn play(seed: u64, kind: Kind, planner: TestClient, crews: [TestClient]) -> Set<Text> {
+// Plays out a day on a new server.
+pub fn play(seed: u64, kind: Kind, planner: TestClient, crews: [TestClient]) -> Tally {
   var rng = random.new(seed)
   town = match kind {
     :ordinary => plain.random_town(edit rng)
@@ -449,6 +478,5 @@ pub fn play(seed: u64, kind: Kind, planner: TestClient, crews: [TestClient]) -> 
   }
 
   day.expect_right_lists()
-  if day.book.times_room_given > 0 { day.seen.add("room given") }
-  day.seen
+  Tally { ..day.tally, given_room: day.book.times_room_given }
 }
