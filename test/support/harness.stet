@@ -1,4 +1,5 @@
 // What the scripts share: starting the built server, the largest network, and common requests.
+// They're for what a simulation can't show: real sockets and files, and speed.
 import exec
 import json { Json }
 import settings
@@ -21,14 +22,14 @@ pub data Refused is Json { error: Text }
 const password = "a long password"
 
 // Starts the server, and waits until it says that it's ready.
-pub fn start(folder: Str = "data") -> exec.Child {
+pub fn start() -> exec.Child {
   program = settings.program("PROGRAM") else panic("PROGRAM isn't set")
   options = exec.Start {
     output: :pipe,
     error: :inherit,
     overrides: exec.any_environment(),
     env: [
-      exec.Variable { name: "DATA", value: folder },
+      exec.Variable { name: "DATA", value: "data" },
       exec.Variable { name: "PLANNER_NAME", value: "planner" },
       exec.Variable { name: "PLANNER_PASSWORD", value: password },
     ],
@@ -43,7 +44,7 @@ pub fn start(folder: Str = "data") -> exec.Child {
 pub fn name(kind: Str, number: Int) -> Text { "{kind}{number}".pad_start(64, '.') }
 
 // The largest network allowed: a ladder with a source at each end of both rails, and a valve at
-// each end of each pipe.
+// each end of each pipe. Each pipe has four buildings, of one household each.
 pub fn largest_network() -> Drawing {
   var pipes = List<Pipe>(), valves = List<Valve>()
   for i in 0..5_000 {
@@ -70,6 +71,12 @@ pub fn largest_network() -> Drawing {
 
 pub fn put(api: web.Client, path: Url, body: Str) {
   _ = api.request(path, web.Request { method: "PUT", body: :bytes("application/json", body) })
+}
+
+// Lists as many sections as are allowed, which is every fifth pipe of the largest network.
+pub fn list_most_sections(api: web.Client) {
+  sections = List.filled_by(1_000, i => name("P", 5 * i))
+  put(api, "/sections", json.encode(Sections { sections }))
 }
 
 pub fn expect_refused(api: web.Client, path: Url, body: Str, code: Str) {

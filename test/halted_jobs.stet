@@ -1,46 +1,11 @@
-// Runs the built server, for what a simulation can't show: real sockets and files, and speed.
+// Runs the built server with as many halted jobs as can wait for another's room.
 import exec
 import json
-import tasks
 import web
 import /src/drawing { Building, Drawing, Pipe, Valve }
 import ./support/harness {
-  cancel, expect_no_job, give_up, Job, Jobs, largest_network, log_in, name, of_valve, order, Outage,
-  Plan, post, put, renew, Sections, start,
-}
-
-fn time_to_post(api: web.Client, path: Url, body: Str) -> Duration {
-  began = Clock.monotonic()
-  post(api, path, body)
-  Clock.monotonic() - began
-}
-
-// Many crews ask for any work at once, and each has to search most of the list. Meanwhile another
-// keeps confirming a valve. Its waits are compared with the whole rush, to suit any machine.
-fn rush(api: web.Client, take drawing: Drawing) {
-  for i in 0..950 { drawing.buildings[4 * 5 * i].protected = true }
-  put(api, "/network", json.encode(drawing))
-  working = api.post_json<Job>("/jobs", "\{}")
-  crews = 8
-  times = tasks.map_index(crews + 1, i => if i > 0 {
-    time_to_post(api, "/jobs", "\{}")
-  } else {
-    var longest = 0s
-    while api.get_json<Jobs>("/jobs").jobs.size <= crews {
-      valve = of_valve(working.to_shut[0])
-      longest = max(longest, time_to_post(api, "/jobs/{working.id}/shut", valve))
-    }
-
-    longest
-  })
-
-  whole = times.max() else panic("there are crews")
-  if times[0] > max(whole / 5, 500ms) {
-    Log.line("a step took {times[0]} of the rush's {whole}")
-    panic("a step waited for other crews' searches")
-  }
-
-  for job in api.get_json<Jobs>("/jobs").jobs { give_up(api, job) }
+  cancel, give_up, Job, Jobs, log_in, name, of_valve, order, Outage, Plan, post, put, Sections,
+  start,
 }
 
 // As large a network, with 100 branches from one source. In each, a feed leads to 48 pipes side by
@@ -113,31 +78,7 @@ fn free_halted_jobs(api: web.Client) {
 }
 
 fn main() {
-  var server = start()
-  api = log_in()
-
-  // The longest search: every section is tried, and none can be granted.
-  drawing = largest_network()
-  put(api, "/network", json.encode(Drawing { ..drawing, household_limit: 0 }))
-  sections = List.filled_by(1_000, i => name("P", 5 * i))
-  put(api, "/sections", json.encode(Sections { sections }))
-  expect_no_job(api, "no_work")
-  rush(api, drawing)
-
-  put(api, "/network", json.encode(drawing))
-  jobs = List.filled_by(100, _ => api.post_json<Job>("/jobs", "\{}"))
-  expect_no_job(api, "too_many_jobs")
-  renew(api, jobs[50])
-
-  // It's all really on the disk.
-  _ = exec.stop(server, :kill, 0s)
   server = start()
-  if api.get_json<Drawing>("/network") != drawing { panic("the network is lost") }
-  if api.get_json<Jobs>("/jobs").jobs.size != 99 { panic("the jobs are wrong") }
-  if api.get_json<Outage>("/outage").households != 99 * 4 { panic("the outage is wrong") }
-  if exec.stop(server, :term, 10s) is not :exited(0) { panic("the server didn't stop cleanly") }
-
-  server = start("branches")
   free_halted_jobs(log_in())
   _ = exec.stop(server, :kill, 0s)
 }
