@@ -1,6 +1,6 @@
 // The active jobs, the valves that they hold, and the bypasses. Only this module can change them,
 // and each of its steps is proved to keep the rules in board_rules.stet.
-part board_bypasses, board_call_backs, board_rules
+part board_bypasses, board_call_backs, board_plans, board_rules, board_steps
 
 import server/store
 import ./bypass { Bypass, Bypasses, connects_no_more }
@@ -161,160 +161,6 @@ pub fn Board.job_on(self, pipe: Size) -> Text? {
   none
 }
 
-// What a plan needs to know about the valves and bypasses. One survey serves for trying many pipes.
-type Survey { working: Set<Text>, held: Set<Text>, being_opened: Set<Text>, bypasses: Bypasses }
-
-fn Board.survey(self, network: Network) -> Survey {
-  claim result.is_of(self, network)
-
-  Survey {
-    working: network.valves.difference(@stuck),
-    held: @held(),
-    being_opened: @being_opened(),
-    bypasses: @bypasses,
-  }
-}
-
-fn Survey.plan(self, network: Network, pipe: Size) -> Set<Text> {
-  boundary = network.layout.boundary(@working, pipe) else fail Obstacle.no_isolation
-
-  // For Board.plan: any other set of the same valves would be over the limit too.
-  prove every valves: Set<Text> {
-    if every valve in boundary { valves.has(valve) } { boundary.size <= valves.size }
-  }
-
-  if boundary.size > max_boundary_valves { fail Obstacle.too_many_valves }
-
-  // The crew that was told to open such a valve could do so after this one had shut it.
-  for valve in boundary {
-    if @being_opened.has(valve) { fail Obstacle.valve_being_opened(valve) }
-  }
-
-  all = @held.union(boundary)
-  prove every valves: Set<Text> {
-    if (every valve in boundary { valves.has(valve) }) and @has_room_for(network, valves) {
-      supply.is_harmless(network, @bypasses, all)
-    }
-  }
-
-  if supply.harm(network, @bypasses, all) is some(harm) { fail Obstacle.harm(harm) }
-  boundary
-}
-
-// Returns the valves that would isolate the pipe, or fails with the Obstacle to shutting them.
-fn Board.plan(self, survey: Survey, network: Network, pipe: Size) -> Set<Text> {
-  proved require survey.is_of(self, network)
-  claim if succeeds { network.layout.is_cut_off(result, pipe) }
-  claim if succeeds { @may_also_shut(network, result) }
-  claim if succeeds { @is_plan_for(network, pipe, result) }
-  claim if succeeds {
-    every valve in result { not @stuck.has(valve) }
-  }
-
-  claim every valves: Set<Text> {
-    if @is_plan_for(network, pipe, valves) and @allows(network, valves) { succeeds }
-  }
-
-  prove every working: Set<Text> {
-    if @are_working(network, working) {
-      every valve: Text {
-        network.layout.is_nearest(working, pipe, valve)
-          == network.layout.is_nearest(survey.working, pipe, valve)
-      }
-    }
-  }
-
-  prove every valves: Set<Text> {
-    if @may_also_shut(network, valves) { survey.has_room_for(network, valves) }
-  }
-
-  boundary = survey.plan(network, pipe)
-  spec all = survey.held.union(boundary)
-  prove every shut: Set<Text> {
-    if every valve in shut { @holds(valve) or boundary.has(valve) } {
-      supply.is_harmless(network, @bypasses, shut)
-    }
-  } by {
-    supply.fewer_valves_do_no_more_harm(network, @bypasses, shut, all)
-  }
-
-  boundary
-}
-
-// Whether the pipe is free, and can be isolated now.
-fn Board.can_take(self, survey: Survey, network: Network, pipe: Size) -> Bool {
-  if @job_on(pipe) is not none or @feeds_a_bypass(network, pipe) { return false }
-  _ = survey.plan(network, pipe) catch _ { return false }
-  true
-}
-
-pub fn Board.is_available(self, network: Network, pipe: Size) -> Bool {
-  @can_take(@survey(network), network, pipe)
-}
-
-pub fn Board.first_available(self, network: Network, pipes: [Size]) -> Size? {
-  survey = @survey(network)
-  pipes.first_where(pipe => @can_take(survey, network, pipe))
-}
-
-pub fn Board.plan_new_job(self, network: Network, pipe: Size) -> Set<Text> {
-  if @job_on(pipe) is not none { fail Refusal.section_taken }
-  if @jobs.size >= max_jobs { fail Refusal.too_many_jobs }
-  if @feeds_a_bypass(network, pipe) { fail Refusal.feeds_bypass }
-  @plan(@survey(network), network, pipe)
-}
-
-// Adds a job for the pipe, under an id that's new.
-pub fn Board.grant(edit self, network: Network, id: Str, pipe: Size) {
-  require not @jobs.has(id)
-  claim if (old self).is_sound(network) { @is_sound(network) }
-  claim if succeeds { @keeps_supply(network) }
-
-  claim if succeeds {
-    @is_at_work(id) and @is_untouched(id) and @jobs[id].pipe == pipe
-  }
-
-  claim if succeeds { (old self).is_plan_for(network, pipe, @jobs[id].boundary) }
-  claim every valves: Set<Text> {
-    if (old self).is_plan_for(network, pipe, valves)
-        and (old self).allows(network, valves)
-        and (old @jobs).size < max_jobs
-        and not (old self).is_a_feed(network, pipe)
-        and every _, job in old @jobs { job.pipe != pipe } {
-      succeeds
-    }
-  }
-
-  claim @keeps_other_jobs_of(old self, id)
-
-  boundary = @plan_new_job(network, pipe)
-  @jobs[id] = Job { pipe, held: boundary, boundary, is_untouched: true }
-  prove if (old self).is_sound(network) { @keeps_jobs_apart() }
-  prove if (old self).is_sound(network) { @spares_every_feed(network) }
-}
-
-// Fails unless a new network may be used. It needs both ends of every bypass. Under active jobs,
-// only the buildings and the limit may change, and only if their closures are still harmless.
-pub fn Board.check_move(self, current: Network, next: Network) {
-  claim if succeeds and @is_sound(current) { @is_sound(next) }
-  claim if succeeds { @keeps_supply(next) }
-  claim if succeeds {
-    every _, job in @jobs {
-      next.layout.pipes.get(job.pipe) == current.layout.pipes.get(job.pipe)
-    }
-  }
-
-  if not @bypasses.all((_, bypass) => next.has_ends_of(bypass)) { fail Refusal.bypass_listed }
-  if not @jobs.is_empty() and next.layout != current.layout { fail Refusal.jobs_active }
-  held = @held()
-  if supply.harm(next, @bypasses, held) is some(harm) { fail Obstacle.harm(harm) }
-  prove every shut: Set<Text> {
-    if every valve in shut { @holds(valve) } { supply.is_harmless(next, @bypasses, shut) }
-  } by {
-    supply.fewer_valves_do_no_more_harm(next, @bypasses, shut, held)
-  }
-}
-
 // Returns a job that hasn't begun to reopen its valves.
 fn Board.job_at_work(self, id: Str) -> Job {
   job = @jobs.get(id) else fail Refusal.job_over
@@ -322,252 +168,8 @@ fn Board.job_at_work(self, id: Str) -> Job {
   job
 }
 
-// Each crew confirms a valve for itself, even if another has already shut it.
-pub fn Board.confirm_shut(edit self, id: Str, valve: Str) {
-  claim every network: Network {
-    if (old self).is_sound(network) { @is_sound(network) }
-  }
-
-  claim every job_id: Text {
-    every other: Text {
-      @has_confirmed(job_id, other)
-        == ((old self).has_confirmed(job_id, other)
-          or (succeeds and job_id == id and other == valve))
-    }
-  }
-
-  claim succeeds
-    == ((old self).is_at_work(id)
-      and (old @jobs)[id].boundary.has(valve)
-      and not (old @stuck).has(valve))
-
-  var job = @job_at_work(id)
-  if not job.boundary.has(valve) { fail Refusal.not_on_boundary }
-  if @stuck.has(valve) { fail Refusal.valve_stuck }
-  job.confirmed.add(valve)
-  job.is_untouched = false
-  @jobs[id] = job
-}
-
-pub fn Board.clear_to_dig(edit self, id: Str) {
-  claim every network: Network {
-    if (old self).is_sound(network) { @is_sound(network) }
-  }
-
-  claim succeeds
-    == ((old self).is_at_work(id)
-      and every valve in (old @jobs)[id].boundary { (old self).has_confirmed(id, valve) })
-  claim if succeeds { @is_digging(id) and @may_have_cut_pipe(id) }
-
-  var job = @job_at_work(id)
-  if not job.confirmed.has_all(job.boundary) { fail Refusal.valves_unconfirmed }
-  job.stage = :digging
-  job.was_cleared = true
-  job.is_untouched = false
-  @jobs[id] = job
-}
-
-// The crew says that the pipe is whole again, and ready for water.
-pub fn Board.finish(edit self, network: Network, id: Str) {
-  claim if (old self).is_sound(network) { @is_sound(network) }
-  claim @floods_no_trench(old self, network)
-  claim @keeps_other_jobs_of(old self, id)
-  claim succeeds == (old self).may_have_cut_pipe(id)
-  claim if succeeds { not @is_at_work(id) and @doubts_valves_of(old self, id) }
-
-  if not @job_at_work(id).was_cleared { fail Refusal.never_cleared }
-  @hold_for_trenches(network, id)
-  spec shared = self
-  prove @keeps_job_of(old self, id) and @keeps_other_jobs_of(old self, id) and @follows(old self)
-  prove every valve: Text { @is_known_shut(valve) == (old self).is_known_shut(valve) }
-  @release(id)
-  prove @doubts_valves_of(shared, id) and @leaves_shut_only_what_was(shared)
-  prove every other_id: Text {
-    if other_id != id { identical(@jobs.get(other_id), shared.jobs.get(other_id)) }
-  }
-
-  proof releasing_floods_nothing(old self, shared, self, network, id)
-}
-
-// Gives up a job whose pipe hasn't been touched.
-pub fn Board.postpone(edit self, network: Network, id: Str) {
-  claim if (old self).is_sound(network) { @is_sound(network) }
-  claim @floods_no_trench(old self, network)
-  claim @keeps_other_jobs_of(old self, id)
-  claim succeeds == ((old self).is_at_work(id) and not (old self).may_have_cut_pipe(id))
-  claim if succeeds { not @is_at_work(id) and @doubts_valves_of(old self, id) }
-
-  if @job_at_work(id).was_cleared { fail Refusal.was_cleared }
-  @hold_for_trenches(network, id)
-  spec shared = self
-  prove @keeps_job_of(old self, id) and @keeps_other_jobs_of(old self, id) and @follows(old self)
-  @release(id)
-  proof releasing_floods_nothing(old self, shared, self, network, id)
-}
-
-// The crew says that it has turned no valve, so the job ends with none to open. That says nothing
-// of a valve that another job passed on, so some job has to go on holding each of those.
-pub fn Board.cancel(edit self, id: Str) {
-  claim every network: Network {
-    if (old self).is_sound(network) { @is_sound(network) }
-  }
-
-  claim every valve: Text {
-    if (old self).knows_what_was_touched() {
-      @is_known_shut(valve) == (old self).is_known_shut(valve)
-    }
-  }
-
-  claim succeeds
-    == ((old self).is_untouched(id)
-      and (old self).is_at_work(id)
-      and not (old self).may_have_cut_pipe(id)
-      and every valve in old @passed_on { not (old self).is_held_only_by(id, valve) })
-  claim if succeeds { @only_drops_job(old self, id) } else { identical(self, old self) }
-  claim every other_id, job in old @jobs {
-    every valve in job.held {
-      @holds(valve) or (other_id == id and not (old self).may_be_turned(valve))
-    }
-  }
-
-  job = @jobs.get(id) else fail Refusal.cannot_cancel
-  if job.stage is :reopening or job.was_cleared { fail Refusal.cannot_cancel }
-  if not job.is_untouched or @held_only_by(id).has_any(@passed_on) { fail Refusal.cannot_cancel }
-  @jobs.swap_remove(id)
-}
-
-// Once a valve has stuck, another job's cut pipe may be dry only because of valves that this job is
-// about to release. That job then holds them too.
-fn Board.hold_for_trenches(edit self, network: Network, id: Str) {
-  proved require @is_at_work(id)
-  claim @only_shares_valves_of(old self, id)
-  claim if (old self).is_sound(network) { @is_sound(network) } by {
-    sharing_is_sound(self, old self, network, id)
-  }
-
-  claim @keeps_trenches_dry_without(old self, network, id)
-
-  (shut, freed) = (@known_shut(), @held_only_by(id))
-  ids = @jobs.keys()
-  for done, other_id in ids {
-    invariant @only_shares_valves_of(old self, id)
-    invariant every earlier in ids[..done] {
-      if earlier != id and @may_have_cut_pipe(earlier) {
-        network.layout.stays_dry(shut, freed, @jobs[earlier].held, @jobs[earlier].pipe)
-      }
-    }
-
-    edit other = @jobs[other_id]
-    if other_id != id and other.was_cleared and other.stage is not :reopening {
-      other.held.add_all(network.layout.needed_to_stay_dry(shut, freed, other.pipe))
-    }
-  }
-
-  prove every other_id, job in old @jobs {
-    if other_id != id and @may_have_cut_pipe(other_id) and (old self).keeps_dry(network, job.pipe) {
-      @keeps_dry_without(network, job.pipe, id)
-    }
-  } by {
-    prove network.layout.is_cut_off(shut, job.pipe) by {
-      known_valves_keep_dry(old self, network, shut, job.pipe)
-    }
-
-    prove network.layout.stays_dry(shut, freed, @jobs[other_id].held, job.pipe)
-    prove every valve in shut {
-      if @jobs[other_id].held.has(valve) or not freed.has(valve) { @stays_shut_without(id, valve) }
-    }
-  }
-}
-
-// Tells the crew to open the valves that no other job holds. The rest pass to the jobs that do. An
-// unconfirmed valve has to be opened too, since the crew may have shut it and not said so.
-fn Board.release(edit self, id: Str) {
-  claim every network: Network {
-    if (old self).is_sound(network) { @is_sound(network) }
-  }
-
-  claim @keeps_other_jobs_of(old self, id)
-  claim every valve: Text {
-    if (old self).stays_shut_without(id, valve) { @is_known_shut(valve) }
-  }
-
-  claim succeeds == (old self).is_at_work(id) and not @is_at_work(id)
-  claim if succeeds { @doubts_valves_of(old self, id) }
-
-  job = @job_at_work(id)
-  held = @held_only_by(id)
-  @left_shut = @left_shut.union(job.confirmed).difference(held)
-  @passed_on = @passed_on.union(job.held).difference(held)
-  if held.is_empty() {
-    @jobs.swap_remove(id)
-  } else {
-    @jobs[id] = Job {
-      ..job,
-      stage: :reopening,
-      held,
-      boundary: Set(),
-      confirmed: Set(),
-      is_untouched: false,
-    }
-  }
-
-  prove every valve: Text { @holds(valve) == (old self).holds(valve) }
-  prove every valve: Text {
-    @is_being_opened(valve)
-      == ((old self).is_being_opened(valve) or (old self).is_held_only_by(id, valve))
-  }
-
-  prove @doubts_valves_of(old self, id)
-  prove @keeps_turned_valves_of(old self)
-  prove if (old self).digs_only_when_shut() and (old self).knows_what_was_touched() {
-    @knows_what_was_touched()
-  }
-}
-
 fn Board.has_yet_to_open(self, id: Str, valve: Str) -> Bool {
   @jobs.get(id) is some(job) and job.stage is :reopening and job.held.has(valve)
-}
-
-// The job ends with its last valve.
-pub fn Board.confirm_open(edit self, id: Str, valve: Str) {
-  claim every network: Network {
-    if (old self).is_sound(network) { @is_sound(network) }
-  }
-
-  claim succeeds
-    == ((old @jobs).get(id) is some(job) and job.stage is :reopening and job.held.has(valve))
-  claim if succeeds { (old self).is_being_opened(valve) }
-  claim every other_id, job in old @jobs {
-    if other_id != id {
-      every other in job.held { @holds(other) }
-    }
-  }
-
-  claim every other_id: Text {
-    if other_id != id or (old self).is_at_work(id) {
-      identical(@jobs.get(other_id), (old @jobs).get(other_id))
-    }
-  }
-
-  claim every network: Network {
-    if (old self).is_sound(network) {
-      every other: Text { @is_known_shut(other) == (old self).is_known_shut(other) }
-    }
-  }
-
-  claim if succeeds and @jobs.get(id) is some(job) { not job.held.has(valve) }
-  claim every other: Text {
-    if (old self).holds(other) { @holds(other) or (succeeds and other == valve) }
-  }
-
-  claim every other: Text {
-    if (old self).may_be_turned(other) { @may_be_turned(other) or (succeeds and other == valve) }
-  }
-
-  edit job = @jobs.get(id) else fail Refusal.not_released
-  if job.stage is not :reopening or not job.held.has(valve) { fail Refusal.not_released }
-  job.held.swap_remove(valve)
-  if job.held.is_empty() { @jobs.swap_remove(id) }
 }
 
 // What became of the job whose crew found a stuck valve. If its work was already over, the valve is
