@@ -133,8 +133,8 @@ fn Board.held_only_by(self, id: Str) -> Set<Text> {
   @jobs[id].held.difference(@held_by((other_id, _) => other_id != id))
 }
 
-fn Board.being_opened(self) -> Set<Text> {
-  claim every valve: Text { result.has(valve) == @is_being_opened(valve) }
+fn Board.released(self) -> Set<Text> {
+  claim every valve: Text { result.has(valve) == @is_released(valve) }
 
   @held_by((_, job) => job.stage is :reopening)
 }

@@ -39,20 +39,21 @@ test "the first available pipe is the first that's free and harmless" {
 test "under active jobs, only harmless changes to the buildings and the limit are allowed" {
   var site = site_with_limit(60)
   site.grant("north")
-  site.board.check_move(site.network, Network.of(ring_and_lane(20)))
-  expect site.board.check_move(site.network, Network.of(ring_and_lane(19))) fails Obstacle.harm(
-    :too_many_households(20)
-  )
+  site.board.check_new_network(site.network, Network.of(ring_and_lane(20)))
+  expect site.board.check_new_network(
+    site.network,
+    Network.of(ring_and_lane(19)),
+  ) fails Obstacle.harm(:too_many_households(20))
 
   var drawing = ring_and_lane()
   drawing.buildings[1].protected = true
-  expect site.board.check_move(site.network, Network.of(drawing)) fails Obstacle.harm(
+  expect site.board.check_new_network(site.network, Network.of(drawing)) fails Obstacle.harm(
     :protected_building(["north flats"])
   )
 
   drawing = ring_and_lane()
   _ = drawing.valves.pop()
-  expect site.board.check_move(site.network, Network.of(drawing)) fails Refusal.jobs_active
+  expect site.board.check_new_network(site.network, Network.of(drawing)) fails Refusal.jobs_active
 }
 
 test "a cancelled job leaves nothing behind" {

@@ -141,7 +141,7 @@ pub fn Board.remove_bypass(edit self, id: Str) {
 
 // The board as it would be with every ordered or failed bypass connected, which is only for showing
 // a plan. The halted jobs would get their room before any claim could.
-pub fn Board.with_ordered_connected(self, network: Network) -> Board {
+pub fn Board.with_ordered_and_failed_connected(self, network: Network) -> Board {
   var board = self
   if not @bypasses.any((_, bypass) => bypass.stage.awaits_connection()) { return board }
   for _, edit bypass in board.bypasses {

@@ -3,10 +3,11 @@
 part of board
 
 // The valves that are called back, under the id of each job whose pipe calls them.
-fn Board.call_backs(self, network: Network) -> Map<Text, Set<Text>> {
+fn Board.called_back_valves_by_job(self, network: Network) -> Map<Text, Set<Text>> {
   claim every id: Text {
     every valve: Text {
-      (result.get(id) is some(valves) and valves.has(valve)) == @calls_back(network, id, valve)
+      (result.get(id) is some(valves) and valves.has(valve))
+        == @is_called_back_by(network, id, valve)
     }
   }
 
@@ -15,7 +16,7 @@ fn Board.call_backs(self, network: Network) -> Map<Text, Set<Text>> {
   }
 
   var calls = Map<Text, Set<Text>>()
-  released = @being_opened()
+  released = @released()
   if released.is_empty() { return calls }
 
   known = @known_shut()
@@ -25,7 +26,7 @@ fn Board.call_backs(self, network: Network) -> Map<Text, Set<Text>> {
     invariant every caller: Text {
       every valve: Text {
         (calls.get(caller) is some(valves) and valves.has(valve))
-          == (not _rest.has(caller) and @calls_back(network, caller, valve))
+          == (not _rest.has(caller) and @is_called_back_by(network, caller, valve))
       }
     }
 
@@ -39,10 +40,10 @@ fn Board.call_backs(self, network: Network) -> Map<Text, Set<Text>> {
   calls
 }
 
-pub fn Board.called_back(self, network: Network) -> Set<Text> {
+pub fn Board.called_back_valves(self, network: Network) -> Set<Text> {
   claim every valve: Text { result.has(valve) == @is_called_back(network, valve) }
 
-  calls = @call_backs(network)
+  calls = @called_back_valves_by_job(network)
   var all = Set<Text>()
   for _, valves in calls {
     invariant every valve: Text {
@@ -53,7 +54,7 @@ pub fn Board.called_back(self, network: Network) -> Set<Text> {
   }
 
   prove every id, valves in calls {
-    every valve in valves { @calls_back(network, id, valve) }
+    every valve in valves { @is_called_back_by(network, id, valve) }
   }
 
   all
@@ -81,16 +82,19 @@ pub fn Board.confirm_called_back(edit self, network: Network, id: Str, valve: St
       } else {
         (old @jobs).get(other_id) is some(was)
           and job.held.has(valve)
-            == (was.held.has(valve) or (old self).calls_back(network, other_id, valve))
+            == (was.held.has(valve) or (old self).is_called_back_by(network, other_id, valve))
       }
     }
   }
 
   if not @has_yet_to_open(id, valve) { fail Refusal.job_over }
-  calls = @call_backs(network)
+  calls = @called_back_valves_by_job(network)
   if not calls.any((_, valves) => valves.has(valve)) { fail Refusal.job_over }
 
-  prove every caller, valves in calls { valves.has(valve) == @calls_back(network, caller, valve) }
+  prove every caller, valves in calls {
+    valves.has(valve) == @is_called_back_by(network, caller, valve)
+  }
+
   prove @is_called_back(network, valve)
   for caller, valves in calls {
     invariant identical(self, Board { ..old self, jobs: @jobs })

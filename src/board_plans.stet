@@ -2,7 +2,7 @@
 part of board
 
 // What a plan needs to know about the valves and bypasses. One survey serves for trying many pipes.
-type Survey { working: Set<Text>, held: Set<Text>, being_opened: Set<Text>, bypasses: Bypasses }
+type Survey { working: Set<Text>, held: Set<Text>, released: Set<Text>, bypasses: Bypasses }
 
 fn Board.survey(self, network: Network) -> Survey {
   claim result.is_of(self, network)
@@ -10,7 +10,7 @@ fn Board.survey(self, network: Network) -> Survey {
   Survey {
     working: network.valves.difference(@stuck),
     held: @held(),
-    being_opened: @being_opened(),
+    released: @released(),
     bypasses: @bypasses,
   }
 }
@@ -27,7 +27,7 @@ fn Survey.plan(self, network: Network, pipe: Size) -> Set<Text> {
 
   // The crew that was told to open such a valve could do so after this one had shut it.
   for valve in boundary {
-    if @being_opened.has(valve) { fail Obstacle.valve_being_opened(valve) }
+    if @released.has(valve) { fail Obstacle.valve_being_opened(valve) }
   }
 
   all = @held.union(boundary)
@@ -135,7 +135,7 @@ pub fn Board.grant(edit self, network: Network, id: Str, pipe: Size) {
 
 // Fails unless a new network may be used. It needs both ends of every bypass. Under active jobs,
 // only the buildings and the limit may change, and only if their closures are still harmless.
-pub fn Board.check_move(self, current: Network, next: Network) {
+pub fn Board.check_new_network(self, current: Network, next: Network) {
   claim if succeeds and @is_sound(current) { @is_sound(next) }
   claim if succeeds { @keeps_supply(next) }
   claim if succeeds {

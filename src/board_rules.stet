@@ -237,7 +237,7 @@ spec fn Board.is_known_shut(self, valve: Text) -> Bool {
 // Like a confirmed valve, one that was left shut stops counting once it's stuck or released.
 spec fn Board.holds_what_was_left_shut(self) -> Bool {
   every valve in @left_shut {
-    @holds(valve) and not @is_being_opened(valve) and not @stuck.has(valve)
+    @holds(valve) and not @is_released(valve) and not @stuck.has(valve)
   }
 }
 
@@ -275,17 +275,16 @@ spec fn Board.keeps_dry(self, network: Network, pipe: Size) -> Bool {
 // Rule 17's count of the shut valves.
 pub spec fn Board.count_as_shut(self, valves: Set<Text>) -> Bool {
   every valve: Text {
-    valves.has(valve)
-      == ((@is_known_shut(valve) or @is_being_opened(valve)) and not @stuck.has(valve))
+    valves.has(valve) == ((@is_known_shut(valve) or @is_released(valve)) and not @stuck.has(valve))
   }
 }
 
 // The job's cut pipe is dry by that count, but wouldn't be with the released valves open, and this
 // is one of those that are nearest to it.
-spec fn Board.calls_back(self, network: Network, id: Text, valve: Text) -> Bool {
+spec fn Board.is_called_back_by(self, network: Network, id: Text, valve: Text) -> Bool {
   @may_have_cut_pipe(id)
     and @jobs.get(id) is some(job)
-    and @is_being_opened(valve)
+    and @is_released(valve)
     and @depends_on(network, job.pipe, valve)
 }
 
@@ -337,7 +336,7 @@ pub proof fn calling_back_is_enough(
   require board.is_sound(network) and board.count_as_shut(shut) and board.may_have_cut_pipe(id)
   require network.layout.is_cut_off(shut, board.jobs[id].pipe)
   require every valve in shut {
-    left.has(valve) or (board.is_being_opened(valve) and not board.is_called_back(network, valve))
+    left.has(valve) or (board.is_released(valve) and not board.is_called_back(network, valve))
   }
 
   claim network.layout.is_cut_off(left, board.jobs[id].pipe)
@@ -345,9 +344,7 @@ pub proof fn calling_back_is_enough(
   pipe = board.jobs[id].pipe
   if board.keeps_dry(network, pipe) {
     prove every valve: Text {
-      if board.is_known_shut(valve) {
-        not board.is_being_opened(valve) and not board.stuck.has(valve)
-      }
+      if board.is_known_shut(valve) { not board.is_released(valve) and not board.stuck.has(valve) }
     }
 
     prove every valve: Text {
@@ -359,7 +356,7 @@ pub proof fn calling_back_is_enough(
 }
 
 pub spec fn Board.is_called_back(self, network: Network, valve: Text) -> Bool {
-  any id, _ in @jobs { @calls_back(network, id, valve) }
+  any id, _ in @jobs { @is_called_back_by(network, id, valve) }
 }
 
 // Nothing has changed, except that the valve is left shut, and has passed from this job to some
@@ -423,7 +420,7 @@ proof fn passing_on_is_sound(
 
   prove every other: Text { board.holds(other) == earlier.holds(other) }
   prove every other: Text {
-    if board.is_being_opened(other) { earlier.is_being_opened(other) and other != valve }
+    if board.is_released(other) { earlier.is_released(other) and other != valve }
   }
 
   prove board.isolates_every_job(network)
@@ -503,9 +500,7 @@ proof fn sharing_is_sound(board: Board, earlier: Board, network: Network, id: Te
   claim board.is_sound(network)
 
   prove every valve: Text { board.holds(valve) == earlier.holds(valve) }
-  prove every valve: Text {
-    board.is_being_opened(valve) == earlier.is_being_opened(valve)
-  }
+  prove every valve: Text { board.is_released(valve) == earlier.is_released(valve) }
 
   prove every other_id, job in board.jobs {
     earlier.jobs.get(other_id) is some(was) and identical(job, Job { ..was, held: job.held })
@@ -660,9 +655,7 @@ proof fn widening_is_sound(board: Board, earlier: Board, network: Network, id: T
       board.holds(valve) == (earlier.holds(valve) or board.jobs[id].boundary.has(valve))
     }
 
-    prove every valve: Text {
-      board.is_being_opened(valve) == earlier.is_being_opened(valve)
-    }
+    prove every valve: Text { board.is_released(valve) == earlier.is_released(valve) }
 
     prove every other_id, other in board.jobs {
       if other_id != id {
@@ -691,7 +684,7 @@ spec fn Board.follows(self, earlier: Board) -> Bool {
 }
 
 spec fn Survey.has_room_for(self, network: Network, valves: Set<Text>) -> Bool {
-  (every valve in valves { not @being_opened.has(valve) }) and every shut: Set<Text> {
+  (every valve in valves { not @released.has(valve) }) and every shut: Set<Text> {
     if every valve in shut { @held.has(valve) or valves.has(valve) } {
       supply.is_harmless(network, @bypasses, shut)
     }
@@ -702,8 +695,7 @@ spec fn Survey.is_of(self, board: Board, network: Network) -> Bool {
   identical(@bypasses, board.bypasses)
     and board.are_working(network, @working)
     and every valve: Text {
-      @held.has(valve) == board.holds(valve)
-        and @being_opened.has(valve) == board.is_being_opened(valve)
+      @held.has(valve) == board.holds(valve) and @released.has(valve) == board.is_released(valve)
     }
 }
 
@@ -747,7 +739,7 @@ pub spec fn Board.makes_no_room(self, earlier: Board) -> Bool {
     and @holds_all_of(earlier)
     and connects_no_more(@bypasses, earlier.bypasses)
     and (every valve: Text {
-      if earlier.is_being_opened(valve) { @is_being_opened(valve) }
+      if earlier.is_released(valve) { @is_released(valve) }
     })
     and every id, job in @jobs {
       if job.relies_on_any(@stuck) {
@@ -808,7 +800,7 @@ pub proof fn no_water_reaches_a_trench(board: Board, network: Network, really_sh
   require board.is_sound(network)
   require every _, job in board.jobs {
     every valve in job.confirmed {
-      really_shut.has(valve) or board.stuck.has(valve) or board.is_being_opened(valve)
+      really_shut.has(valve) or board.stuck.has(valve) or board.is_released(valve)
     }
   }
 
@@ -816,12 +808,12 @@ pub proof fn no_water_reaches_a_trench(board: Board, network: Network, really_sh
     if job.stage is :digging { network.layout.is_cut_off(really_shut, job.pipe) }
   } by {
     if job.stage is :digging {
-      prove every valve in job.boundary { not board.is_being_opened(valve) }
+      prove every valve in job.boundary { not board.is_released(valve) }
       layout.stays_cut_off(network.layout, job.boundary, really_shut, job.pipe)
     }
   }
 }
 
-pub spec fn Board.is_being_opened(self, valve: Text) -> Bool {
+pub spec fn Board.is_released(self, valve: Text) -> Bool {
   any _, job in @jobs { job.stage is :reopening and job.held.has(valve) }
 }

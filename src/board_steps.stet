@@ -161,8 +161,7 @@ fn Board.release(edit self, id: Str) {
 
   prove every valve: Text { @holds(valve) == (old self).holds(valve) }
   prove every valve: Text {
-    @is_being_opened(valve)
-      == ((old self).is_being_opened(valve) or (old self).is_held_only_by(id, valve))
+    @is_released(valve) == ((old self).is_released(valve) or (old self).is_held_only_by(id, valve))
   }
 
   prove @doubts_valves_of(old self, id)
@@ -180,7 +179,7 @@ pub fn Board.confirm_open(edit self, id: Str, valve: Str) {
 
   claim succeeds
     == ((old @jobs).get(id) is some(job) and job.stage is :reopening and job.held.has(valve))
-  claim if succeeds { (old self).is_being_opened(valve) }
+  claim if succeeds { (old self).is_released(valve) }
   claim every other_id, job in old @jobs {
     if other_id != id {
       every other in job.held { @holds(other) }

@@ -33,7 +33,7 @@ fn show_plan(_: SignedIn<Text>, request: Request, wanted: WantedPlan) -> Respons
   database.read(request, state => refusals.answering(() => {
     (network, pipe) = (state.network.value, listed_pipe(state, wanted.section))
     board = if wanted.with_ordered {
-      state.board.with_ordered_connected(network)
+      state.board.with_ordered_and_failed_connected(network)
     } else {
       state.board
     }

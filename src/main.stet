@@ -38,7 +38,7 @@ claim before State.record_outcome(_, id, outcome) {
 }
 
 // A claim never counts an ordered or failed bypass.
-claim never uses Board.with_ordered_connected except [claims.show_plan]
+claim never uses Board.with_ordered_and_failed_connected except [claims.show_plan]
 
 // This permission covers every account, so it's kept to the route that checks for itself.
 claim never uses members.allowed_by_app except [accounts.remove_planner]

@@ -38,10 +38,10 @@ type Town {
 }
 
 fn Town.valves(self) -> Valves {
-  var valves = Valves { held: Set(), being_opened: Set(), stuck: @stuck }
+  var valves = Valves { held: Set(), released: Set(), stuck: @stuck }
   for _, job in @board.jobs {
     valves.held.add_all(job.held)
-    if job.stage is :reopening { valves.being_opened.add_all(job.held) }
+    if job.stage is :reopening { valves.released.add_all(job.held) }
   }
 
   valves
@@ -153,7 +153,7 @@ fn Town.give_room(edit self) {
 
 // Has the crew shut a released valve again, and returns true, if a cut pipe calls it back.
 fn Town.shuts_again(edit self, id: Str, valve: Str) -> Bool {
-  released = @valves().being_opened
+  released = @valves().released
   shut = @said_shut.union(released).difference(@stuck)
   var jobs = copy @board.jobs
   for _, edit job in jobs {
@@ -319,7 +319,7 @@ fn Town.expect_no_harm(self) {
 // cut pipe.
 fn Town.expect_no_flood(edit self) {
   before = @said_shut
-  @said_shut = before.difference(@valves().being_opened)
+  @said_shut = before.difference(@valves().released)
   if @said_shut == before { return }
   flooded = wet(@drawing, @said_shut).difference(wet(@drawing, before))
   for _, job in @board.jobs {

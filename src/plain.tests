@@ -111,7 +111,7 @@ pub data Reason {
 pub Reason is Json
 
 // What the other jobs and the stuck reports say about the valves.
-pub data Valves { held: Set<Text>, being_opened: Set<Text>, stuck: Set<Text> }
+pub data Valves { held: Set<Text>, released: Set<Text>, stuck: Set<Text> }
 
 // The nearest working valves around a pipe, and every true reason for refusing to shut them.
 pub data Verdict { boundary: Set<Text>, reasons: List<Reason> }
@@ -145,7 +145,7 @@ pub fn judge(town: Drawing, hoses: [Hose], valves: Valves, pipe: Str) -> Verdict
 
   boundary =
     Set.of(working.filter(it => zone.has(it.pipe) != zone.has(it.at)).map(it => Text(it.id)))
-  clashes = boundary.intersection(valves.being_opened)
+  clashes = boundary.intersection(valves.released)
     .map(valve => Reason { error: "valve_being_opened", valve })
   Verdict { boundary, reasons: clashes + harms(town, hoses, valves.held.union(boundary)) }
 }

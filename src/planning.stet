@@ -33,7 +33,7 @@ fn set_network(planner: Staff<Text>, request: Request, drawing: Drawing) -> Resp
       fail error.conflict("a pipe that's listed for renewal is missing", code: "section_listed")
     }
 
-    state.board.check_move(state.network.value, network.value)
+    state.board.check_new_network(state.network.value, network.value)
     state.drawing = Frozen.of(drawing)
     state.network = network
     state.board.widen_halted(state.network.value)

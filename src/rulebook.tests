@@ -95,8 +95,8 @@ pub fn Rulebook.callers_of(self, valve: Str) -> List<Size> {
 }
 
 fn Rulebook.judge(self, section: Str) -> Verdict {
-  being_opened = @released()
-  plain.judge(@town, @hoses(), Valves { held: @held(), being_opened, stuck: @stuck }, section)
+  released = @released()
+  plain.judge(@town, @hoses(), Valves { held: @held(), released, stuck: @stuck }, section)
 }
 
 pub fn Rulebook.job_on(self, section: Str) -> Text? {
@@ -385,7 +385,7 @@ pub fn Rulebook.remove(edit self, at: Size) -> List<Reason> {
   []
 }
 
-pub fn Rulebook.connect_all_ordered(edit self) {
+pub fn Rulebook.connect_ordered_and_failed(edit self) {
   for edit bypass in @bypasses {
     if bypass.awaits_connection() { bypass.stage = "connected" }
   }

@@ -53,7 +53,7 @@ pub State is saved_state.Stored {
       proved require every valve: Text {
         if before.board.holds(valve) {
           after.board.holds(valve)
-            or before.board.is_being_opened(valve)
+            or before.board.is_released(valve)
             or not before.board.may_be_turned(valve)
         }
       }

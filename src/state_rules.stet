@@ -206,7 +206,7 @@ spec fn remembers_what_was_touched(before: State, after: State) -> Bool {
     })
     and every valve: Text {
       if before.board.may_be_turned(valve) {
-        after.board.may_be_turned(valve) or before.board.is_being_opened(valve)
+        after.board.may_be_turned(valve) or before.board.is_released(valve)
       }
     }
 }

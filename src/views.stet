@@ -125,7 +125,7 @@ pub fn jobs_in_brief(state: State, ids: [Text]) -> List<JobView> {
     every view in result { view.is_safe_to_follow(state) }
   }
 
-  called_back = state.board.called_back(state.network.value)
+  called_back = state.board.called_back_valves(state.network.value)
   ids.map(id => job_in_brief(state, called_back, id))
 }
 
@@ -134,7 +134,7 @@ pub fn job(state: State, id: Str) -> JobView {
   claim if succeeds and state.is_sound() { result.is_safe_to_follow(state) }
 
   called_back = if state.board.is_reopening(id) {
-    state.board.called_back(state.network.value)
+    state.board.called_back_valves(state.network.value)
   } else {
     Set()
   }

@@ -118,7 +118,7 @@ fn Day.repair(edit self) {
 fn Day.preview(edit self, section: Str) {
   with_ordered = @one_in(2)
   var book = copy @book
-  if with_ordered { book.connect_all_ordered() }
+  if with_ordered { book.connect_ordered_and_failed() }
   verdict = book.plan(section)
   reply = @crews[0].get("/plan?section={section}&with_ordered={with_ordered}")
   if not @is_accepted(reply, verdict.reasons) { return }
