@@ -33,6 +33,8 @@ pub data Job {
   is_untouched: Bool = false,
 }
 
+fn Job.pipe_may_be_cut(self) -> Bool { @was_cleared and @stage is not :reopening }
+
 pub type Board {
   pub readonly jobs: Map<Text, Job> = Map(),
   pub readonly stuck: Set<Text> = Set(),  // The valves that can't be relied on to shut.
@@ -52,7 +54,7 @@ pub type Board {
   claim every method except [grant] { @keeps_touches_of(old self) }
   claim every method except [confirm_shut] { @confirms_no_more_than(old self) }
   claim every method except [clear_to_dig] { @digs_no_more_than(old self) }
-  claim every method except [finish, release] { @keeps_cut_pipes_of(old self) }
+  claim every method except [finish, end_work, release] { @keeps_cut_pipes_of(old self) }
   claim every method except [mark_repaired] { @keeps_stuck_marks_of(old self) }
   claim every method except [
     cancel,
@@ -133,6 +135,7 @@ fn Board.held_only_by(self, id: Str) -> Set<Text> {
   @jobs[id].held.difference(@held_by((other_id, _) => other_id != id))
 }
 
+// The valves that the reopening jobs have yet to open.
 fn Board.released(self) -> Set<Text> {
   claim every valve: Text { result.has(valve) == @is_released(valve) }
 

@@ -30,7 +30,7 @@ fn Board.called_back_valves_by_job(self, network: Network) -> Map<Text, Set<Text
       }
     }
 
-    if job.was_cleared and job.stage is not :reopening and not dry[job.pipe] {
+    if job.pipe_may_be_cut() and not dry[job.pipe] {
       if network.layout.boundary(shut, job.pipe) is some(nearest) {
         calls[id] = nearest.intersection(released)
       }

@@ -55,17 +55,7 @@ pub fn Board.finish(edit self, network: Network, id: Str) {
   claim if succeeds { not @is_at_work(id) and @doubts_valves_of(old self, id) }
 
   if not @job_at_work(id).was_cleared { fail Refusal.never_cleared }
-  @hold_for_trenches(network, id)
-  spec shared = self
-  prove @keeps_job_of(old self, id) and @keeps_other_jobs_of(old self, id) and @follows(old self)
-  prove every valve: Text { @is_known_shut(valve) == (old self).is_known_shut(valve) }
-  @release(id)
-  prove @doubts_valves_of(shared, id) and @leaves_shut_only_what_was(shared)
-  prove every other_id: Text {
-    if other_id != id { identical(@jobs.get(other_id), shared.jobs.get(other_id)) }
-  }
-
-  proof releasing_floods_nothing(old self, shared, self, network, id)
+  @end_work(network, id)
 }
 
 // Gives up a job whose pipe hasn't been touched.
@@ -77,10 +67,23 @@ pub fn Board.postpone(edit self, network: Network, id: Str) {
   claim if succeeds { not @is_at_work(id) and @doubts_valves_of(old self, id) }
 
   if @job_at_work(id).was_cleared { fail Refusal.was_cleared }
+  @end_work(network, id)
+}
+
+// Releases the job's valves, except for those that another job needs.
+fn Board.end_work(edit self, network: Network, id: Str) {
+  proved require @is_at_work(id)
+  claim if (old self).is_sound(network) { @is_sound(network) }
+  claim @floods_no_trench(old self, network)
+  claim @keeps_other_jobs_of(old self, id)
+  claim succeeds and not @is_at_work(id) and @doubts_valves_of(old self, id)
+
   @hold_for_trenches(network, id)
   spec shared = self
   prove @keeps_job_of(old self, id) and @keeps_other_jobs_of(old self, id) and @follows(old self)
+  prove every valve: Text { @is_known_shut(valve) == (old self).is_known_shut(valve) }
   @release(id)
+  prove @doubts_valves_of(shared, id) and @leaves_shut_only_what_was(shared)
   proof releasing_floods_nothing(old self, shared, self, network, id)
 }
 
@@ -106,7 +109,7 @@ fn Board.hold_for_trenches(edit self, network: Network, id: Str) {
     }
 
     edit other = @jobs[other_id]
-    if other_id != id and other.was_cleared and other.stage is not :reopening {
+    if other_id != id and other.pipe_may_be_cut() {
       other.held.add_all(network.layout.needed_to_stay_dry(shut, freed, other.pipe))
     }
   }
@@ -207,8 +210,8 @@ pub fn Board.confirm_open(edit self, id: Str, valve: Str) {
     if (old self).may_be_turned(other) { @may_be_turned(other) or (succeeds and other == valve) }
   }
 
-  edit job = @jobs.get(id) else fail Refusal.not_released
-  if job.stage is not :reopening or not job.held.has(valve) { fail Refusal.not_released }
+  if not @has_yet_to_open(id, valve) { fail Refusal.not_released }
+  edit job = @jobs[id]
   job.held.swap_remove(valve)
   if job.held.is_empty() { @jobs.swap_remove(id) }
 }
