@@ -40,12 +40,6 @@ spec fn Board.plans_no_harm(self, earlier: Board, network: Network) -> Bool {
   @keeps_supply(network) or @plans_no_more_than(earlier)
 }
 
-proof fn two_steps_plan_no_harm(earlier: Board, middle: Board, last: Board, network: Network) {
-  require middle.plans_no_harm(earlier, network) and last.plans_no_harm(middle, network)
-  require identical(last.bypasses, middle.bypasses)
-  claim last.plans_no_harm(earlier, network)
-}
-
 spec fn Board.knows_every_feed(self, network: Network) -> Bool {
   every _, bypass in @bypasses { network.pipe_parts.has(bypass.feed) }
 }
@@ -245,13 +239,6 @@ pub spec fn Board.leaves_shut_only_what_was(self, earlier: Board) -> Bool {
   every valve in @left_shut { earlier.is_known_shut(valve) }
 }
 
-proof fn knows_no_more(board: Board, earlier: Board) {
-  require board.confirms_no_more_than(earlier) and board.leaves_shut_only_what_was(earlier)
-  claim every valve: Text {
-    if board.is_known_shut(valve) { earlier.is_known_shut(valve) }
-  }
-}
-
 // Rule 8. If shut valves kept the water from a cut pipe, and none of them has stuck since, then
 // shut valves still do. They needn't be its own job's.
 pub spec fn Board.floods_no_trench(self, earlier: Board, network: Network) -> Bool {
@@ -294,34 +281,6 @@ spec fn Board.depends_on(self, network: Network, pipe: Size, valve: Text) -> Boo
     @count_as_shut(shut)
       and network.layout.is_cut_off(shut, pipe)
       and network.layout.is_nearest(shut, pipe, valve)
-  }
-}
-
-proof fn calls_back_by_these_valves(
-  board: Board,
-  network: Network,
-  known: Set<Text>,
-  shut: Set<Text>,
-) {
-  require board.count_as_shut(shut)
-  require every valve: Text { known.has(valve) == board.is_known_shut(valve) }
-  claim every pipe: Size {
-    every valve: Text {
-      board.depends_on(network, pipe, valve)
-        == (not network.layout.is_cut_off(known, pipe)
-          and network.layout.is_cut_off(shut, pipe)
-          and network.layout.is_nearest(shut, pipe, valve))
-    }
-  }
-
-  prove every pipe: Size {
-    board.keeps_dry(network, pipe) == network.layout.is_cut_off(known, pipe)
-  }
-
-  prove every same: Set<Text> {
-    if board.count_as_shut(same) { network.layout.cuts_alike(same, shut) }
-  } by {
-    layout.same_valves_cut_alike(network.layout, same, shut)
   }
 }
 
@@ -393,57 +352,6 @@ spec fn Job.only_trades(self, was: Job, valve: Text, is_giver: Bool) -> Bool {
     }
 }
 
-proof fn passing_on_is_sound(
-  board: Board,
-  earlier: Board,
-  network: Network,
-  id: Text,
-  valve: Text,
-) {
-  require earlier.has_yet_to_open(id, valve) and not earlier.stuck.has(valve)
-  require board.only_passes_on(earlier, id, valve) and earlier.is_sound(network)
-  claim board.is_sound(network)
-
-  prove every job_id, was in earlier.jobs {
-    was.held.has(valve) == (job_id == id)
-      and not was.confirmed.has(valve)
-      and not was.boundary.has(valve)
-  }
-
-  prove every job_id, job in board.jobs {
-    earlier.jobs.get(job_id) is some(was) and identical(job, Job { ..was, held: job.held })
-  }
-
-  prove every _, job in board.jobs {
-    if job.held.has(valve) { job.stage is not :reopening }
-  }
-
-  prove every other: Text { board.holds(other) == earlier.holds(other) }
-  prove every other: Text {
-    if board.is_released(other) { earlier.is_released(other) and other != valve }
-  }
-
-  prove board.isolates_every_job(network)
-  prove board.digs_only_when_shut()
-  prove board.keeps_jobs_apart()
-  prove board.needs_nothing_to_reopen()
-  prove board.holds_what_was_left_shut()
-  prove board.spares_every_feed(network)
-  prove board.knows_what_was_touched() by { passing_on_loses_nothing(board, earlier, id, valve) }
-}
-
-proof fn passing_on_loses_nothing(board: Board, earlier: Board, id: Text, valve: Text) {
-  require earlier.has_yet_to_open(id, valve) and board.only_passes_on(earlier, id, valve)
-  claim every other: Text { board.holds(other) == earlier.holds(other) }
-  claim board.keeps_other_jobs_of(earlier, id)
-  claim board.keeps_turned_valves_of(earlier)
-  claim if earlier.needs_nothing_to_reopen() {
-    every other: Text {
-      board.is_known_shut(other) == (earlier.is_known_shut(other) or other == valve)
-    }
-  }
-}
-
 spec fn Board.keeps_trenches_dry_without(self, earlier: Board, network: Network, id: Text) -> Bool {
   every other_id, job in earlier.jobs {
     if other_id != id and @may_have_cut_pipe(other_id) and earlier.keeps_dry(network, job.pipe) {
@@ -492,64 +400,6 @@ spec fn Job.only_gains_from(self, was: Job, giver: Job) -> Bool {
     and every valve in @held {
       was.held.has(valve) or (@stage is not :reopening and giver.held.has(valve))
     }
-}
-
-proof fn sharing_is_sound(board: Board, earlier: Board, network: Network, id: Text) {
-  require board.only_shares_valves_of(earlier, id) and earlier.is_at_work(id)
-  require earlier.is_sound(network)
-  claim board.is_sound(network)
-
-  prove every valve: Text { board.holds(valve) == earlier.holds(valve) }
-  prove every valve: Text { board.is_released(valve) == earlier.is_released(valve) }
-
-  prove every other_id, job in board.jobs {
-    earlier.jobs.get(other_id) is some(was) and identical(job, Job { ..was, held: job.held })
-  }
-
-  prove board.isolates_every_job(network)
-  prove board.digs_only_when_shut()
-  prove board.keeps_jobs_apart()
-  prove board.needs_nothing_to_reopen()
-  prove board.knows_what_was_touched()
-}
-
-proof fn known_valves_keep_dry(board: Board, network: Network, known: Set<Text>, pipe: Size) {
-  require board.keeps_dry(network, pipe)
-  require every valve: Text { known.has(valve) == board.is_known_shut(valve) }
-  claim network.layout.is_cut_off(known, pipe)
-}
-
-proof fn releasing_floods_nothing(
-  earlier: Board,
-  shared: Board,
-  released: Board,
-  network: Network,
-  id: Text,
-) {
-  require shared.keeps_trenches_dry_without(earlier, network, id)
-  require every other_id: Text {
-    if released.may_have_cut_pipe(other_id) {
-      other_id != id and shared.may_have_cut_pipe(other_id)
-    }
-  }
-
-  require every valve: Text {
-    if shared.stays_shut_without(id, valve) { released.is_known_shut(valve) }
-  }
-
-  claim released.floods_no_trench(earlier, network)
-}
-
-proof fn replanning_floods_nothing(
-  earlier: Board,
-  replanned: Board,
-  last: Board,
-  network: Network,
-) {
-  require replanned.forgets_only_stuck_valves_of(earlier) and replanned.has_only_jobs_of(earlier)
-  require last.keeps_stuck_marks_of(replanned) and last.has_only_jobs_of(replanned)
-  require last.floods_no_trench(replanned, network)
-  claim last.floods_no_trench(earlier, network)
 }
 
 // No job has been added, or moved to another pipe.
@@ -631,45 +481,6 @@ spec fn Job.only_replans(self, was: Job) -> Bool {
   identical(self, was) or (was.stage is not :reopening and @is_replanned(was))
 }
 
-proof fn widening_is_sound(board: Board, earlier: Board, network: Network, id: Text) {
-  require board.has_same_marks_as(earlier)
-  require identical(board.bypasses, earlier.bypasses)
-  require every other_id: Text {
-    if other_id != id {
-      identical(board.jobs.get(other_id), earlier.jobs.get(other_id))
-    }
-  }
-
-  require earlier.is_at_work(id)
-    and board.jobs.get(id) is some(job)
-    and job.is_replanned(earlier.jobs[id])
-    and (every valve: Text {
-      job.held.has(valve) == (earlier.jobs[id].held.has(valve) or job.boundary.has(valve))
-    })
-    and network.layout.is_cut_off(job.boundary, job.pipe)
-    and earlier.may_also_shut(network, job.boundary)
-  claim if earlier.is_sound(network) { board.is_sound(network) }
-
-  if earlier.is_sound(network) {
-    prove every valve: Text {
-      board.holds(valve) == (earlier.holds(valve) or board.jobs[id].boundary.has(valve))
-    }
-
-    prove every valve: Text { board.is_released(valve) == earlier.is_released(valve) }
-
-    prove every other_id, other in board.jobs {
-      if other_id != id {
-        earlier.jobs.get(other_id) is some(was) and identical(other, was)
-      }
-    }
-
-    prove board.isolates_every_job(network)
-    prove board.digs_only_when_shut()
-    prove board.keeps_jobs_apart()
-    prove board.needs_nothing_to_reopen()
-  }
-}
-
 // What holds across most steps.
 spec fn Board.follows(self, earlier: Board) -> Bool {
   @holds_all_of(earlier)
@@ -746,37 +557,6 @@ pub spec fn Board.makes_no_room(self, earlier: Board) -> Bool {
         earlier.jobs.get(id) is some(was) and was.pipe == job.pipe and was.relies_on_any(@stuck)
       }
     }
-}
-
-// So a change that makes no room can't leave a job waiting, unless one already was.
-pub proof fn room_only_shrinks(board: Board, earlier: Board, network: Network) {
-  require board.makes_no_room(earlier)
-  claim every pipe: Size {
-    if board.has_room_for(network, pipe) { earlier.has_room_for(network, pipe) }
-  }
-
-  claim if earlier.keeps_no_job_waiting(network) { board.keeps_no_job_waiting(network) }
-
-  supply.more_bypasses_do_no_more_harm(network, board.bypasses, earlier.bypasses)
-}
-
-// What held across a step still does once the halted jobs have been tried.
-pub proof fn trying_halted_jobs_spoils_nothing(
-  earlier: Board,
-  untried: Board,
-  tried: Board,
-  network: Network,
-) {
-  require tried.only_widens_halted_jobs_of(untried) and tried.has_same_marks_as(untried)
-  require tried.plans_no_harm(untried, network) and identical(tried.bypasses, untried.bypasses)
-  require every valve: Text { tried.is_known_shut(valve) == untried.is_known_shut(valve) }
-  require untried.plans_no_harm(earlier, network) and untried.floods_no_trench(earlier, network)
-  claim tried.plans_no_harm(earlier, network) and tried.floods_no_trench(earlier, network)
-  claim every id: Text {
-    if untried.keeps_job_of(earlier, id) { tried.keeps_job_of(earlier, id) }
-  }
-
-  two_steps_plan_no_harm(earlier, untried, tried, network)
 }
 
 // What a new plan has to meet.
