@@ -1,7 +1,7 @@
 // The active jobs, the valves that they hold, and the bypasses. Only this module can change them,
 // and each of its steps is proved to keep the rules in board_rules.stet.
 part board_bypasses, board_call_backs, board_plans, board_steps, board_stuck_valves
-part board_lemmas, board_rules
+part board_changes, board_lemmas, board_rules, board_terms
 
 import server/store
 import ./bypass { Bypass, Bypasses, connects_no_more }
