@@ -73,7 +73,11 @@ pub fn Board.confirm_called_back(edit self, network: Network, id: Str, valve: St
 
   claim succeeds
     == ((old self).has_yet_to_open(id, valve) and (old self).is_called_back(network, valve))
-  claim if succeeds { @only_passes_on(old self, id, valve) } else { identical(self, old self) }
+  claim if succeeds {
+    @only_passes_on_called_back(old self, id, valve)
+  } else {
+    identical(self, old self)
+  }
 
   claim if succeeds {
     every other_id, job in @jobs {
@@ -101,7 +105,7 @@ pub fn Board.confirm_called_back(edit self, network: Network, id: Str, valve: St
     invariant every job_id: Text { @jobs.has(job_id) == (old @jobs).has(job_id) }
     invariant every job_id, job in @jobs {
       (old @jobs).get(job_id) is some(was)
-        and job.only_trades(was, valve, is_giver: false)
+        and job.differs_only_by_passing(was, valve, is_giver: false)
         and job.held.has(valve)
           == (was.held.has(valve)
             or (not _rest.has(job_id) and calls.get(job_id) is some(called) and called.has(valve)))
@@ -114,7 +118,7 @@ pub fn Board.confirm_called_back(edit self, network: Network, id: Str, valve: St
   @passed_on.add(valve)
   @jobs[id].held.swap_remove(valve)
   if @jobs[id].held.is_empty() { @jobs.swap_remove(id) }
-  prove @only_passes_on(old self, id, valve)
+  prove @only_passes_on_called_back(old self, id, valve)
   proof passing_on_loses_nothing(self, old self, id, valve)
   prove if (old self).is_sound(network) { @is_sound(network) } by {
     passing_on_is_sound(self, old self, network, id, valve)

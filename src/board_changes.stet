@@ -40,8 +40,9 @@ spec fn Board.forgets_only_stuck_valves_of(self, earlier: Board) -> Bool {
   }
 }
 
-// What holds across most steps.
-spec fn Board.follows(self, earlier: Board) -> Bool {
+// No job has been added, had a valve confirmed, been cleared, finished or let a valve go, and the
+// bypasses are as they were.
+spec fn Board.advances_no_job_since(self, earlier: Board) -> Bool {
   @holds_all_of(earlier)
     and identical(@bypasses, earlier.bypasses)
     and @confirms_no_more_than(earlier)
@@ -78,7 +79,7 @@ pub spec fn Board.is_an_opening(self, earlier: Board, valve: Text) -> Bool {
 }
 
 // Any valve that the job held may be turned.
-spec fn Board.doubts_valves_of(self, earlier: Board, id: Text) -> Bool {
+spec fn Board.may_have_turned_valves_of(self, earlier: Board, id: Text) -> Bool {
   earlier.jobs.get(id) is some(was) and every valve in was.held { @may_be_turned(valve) }
 }
 
@@ -91,20 +92,21 @@ spec fn Board.only_drops_job(self, earlier: Board, id: Text) -> Bool {
 
 // Passing valves on
 
-// Nothing has changed, except that jobs which are at work may have come to hold this job's valves.
-spec fn Board.only_shares_valves_of(self, earlier: Board, id: Text) -> Bool {
+// Nothing has changed, except that this job's valves may have passed on to jobs that are at work.
+// It still holds them too.
+spec fn Board.only_passes_on_valves_of(self, earlier: Board, id: Text) -> Bool {
   @has_same_marks_as(earlier)
     and identical(@bypasses, earlier.bypasses)
     and earlier.jobs.get(id) is some(giver)
     and (every other_id, was in earlier.jobs {
-      @jobs.get(other_id) is some(job) and job.only_gains_from(was, giver)
+      @jobs.get(other_id) is some(job) and job.differs_only_by_passing_from(was, giver)
     })
     and every other_id, job in @jobs {
-      earlier.jobs.get(other_id) is some(was) and job.only_gains_from(was, giver)
+      earlier.jobs.get(other_id) is some(was) and job.differs_only_by_passing_from(was, giver)
     }
 }
 
-spec fn Job.only_gains_from(self, was: Job, giver: Job) -> Bool {
+spec fn Job.differs_only_by_passing_from(self, was: Job, giver: Job) -> Bool {
   identical(self, Job { ..was, held: @held })
     and (every valve in was.held { @held.has(valve) })
     and every valve in @held {
@@ -122,7 +124,7 @@ spec fn Board.keeps_trenches_dry_without(self, earlier: Board, network: Network,
 
 // Nothing has changed, except that the valve is left shut, and has passed from this job to some
 // that are at work. This job is gone if it had no other.
-spec fn Board.only_passes_on(self, earlier: Board, id: Text, valve: Text) -> Bool {
+spec fn Board.only_passes_on_called_back(self, earlier: Board, id: Text, valve: Text) -> Bool {
   identical(@stuck, earlier.stuck)
     and identical(@bypasses, earlier.bypasses)
     and @holds(valve)
@@ -132,17 +134,18 @@ spec fn Board.only_passes_on(self, earlier: Board, id: Text, valve: Text) -> Boo
     })
     and (every job_id, was in earlier.jobs {
       if @jobs.get(job_id) is some(job) {
-        job.only_trades(was, valve, job_id == id)
+        job.differs_only_by_passing(was, valve, job_id == id)
       } else {
         job_id == id and every other in was.held { other == valve }
       }
     })
     and every job_id, job in @jobs {
-      earlier.jobs.get(job_id) is some(was) and job.only_trades(was, valve, job_id == id)
+      earlier.jobs.get(job_id) is some(was)
+        and job.differs_only_by_passing(was, valve, job_id == id)
     }
 }
 
-spec fn Job.only_trades(self, was: Job, valve: Text, is_giver: Bool) -> Bool {
+spec fn Job.differs_only_by_passing(self, was: Job, valve: Text, is_giver: Bool) -> Bool {
   identical(self, Job { ..was, held: @held })
     and (every other: Text {
       if other != valve { @held.has(other) == was.held.has(other) }

@@ -82,7 +82,7 @@ pub proof fn trying_halted_jobs_spoils_nothing(
 // Passing valves on
 
 proof fn sharing_is_sound(board: Board, earlier: Board, network: Network, id: Text) {
-  require board.only_shares_valves_of(earlier, id) and earlier.is_at_work(id)
+  require board.only_passes_on_valves_of(earlier, id) and earlier.is_at_work(id)
   require earlier.is_sound(network)
   claim board.is_sound(network)
 
@@ -108,7 +108,7 @@ proof fn passing_on_is_sound(
   valve: Text,
 ) {
   require earlier.has_yet_to_open(id, valve) and not earlier.stuck.has(valve)
-  require board.only_passes_on(earlier, id, valve) and earlier.is_sound(network)
+  require board.only_passes_on_called_back(earlier, id, valve) and earlier.is_sound(network)
   claim board.is_sound(network)
 
   prove every job_id, was in earlier.jobs {
@@ -140,7 +140,8 @@ proof fn passing_on_is_sound(
 }
 
 proof fn passing_on_loses_nothing(board: Board, earlier: Board, id: Text, valve: Text) {
-  require earlier.has_yet_to_open(id, valve) and board.only_passes_on(earlier, id, valve)
+  require earlier.has_yet_to_open(id, valve)
+    and board.only_passes_on_called_back(earlier, id, valve)
   claim every other: Text { board.holds(other) == earlier.holds(other) }
   claim board.keeps_other_jobs_of(earlier, id)
   claim board.keeps_turned_valves_of(earlier)
@@ -168,20 +169,20 @@ proof fn known_valves_keep_dry(board: Board, network: Network, known: Set<Text>,
 
 proof fn releasing_floods_nothing(
   earlier: Board,
-  shared: Board,
+  passed: Board,
   released: Board,
   network: Network,
   id: Text,
 ) {
-  require shared.keeps_trenches_dry_without(earlier, network, id)
+  require passed.keeps_trenches_dry_without(earlier, network, id)
   require every other_id: Text {
     if released.may_have_cut_pipe(other_id) {
-      other_id != id and shared.may_have_cut_pipe(other_id)
+      other_id != id and passed.may_have_cut_pipe(other_id)
     }
   }
 
   require every valve: Text {
-    if shared.stays_shut_without(id, valve) { released.is_known_shut(valve) }
+    if passed.stays_shut_without(id, valve) { released.is_known_shut(valve) }
   }
 
   claim released.floods_no_trench(earlier, network)

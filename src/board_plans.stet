@@ -32,7 +32,7 @@ fn Survey.plan(self, network: Network, pipe: Size) -> Set<Text> {
 
   all = @held.union(boundary)
   prove every valves: Set<Text> {
-    if (every valve in boundary { valves.has(valve) }) and @has_room_for(network, valves) {
+    if (every valve in boundary { valves.has(valve) }) and @may_also_shut(network, valves) {
       supply.is_harmless(network, @bypasses, all)
     }
   }
@@ -65,7 +65,7 @@ fn Board.plan(self, survey: Survey, network: Network, pipe: Size) -> Set<Text> {
   }
 
   prove every valves: Set<Text> {
-    if @may_also_shut(network, valves) { survey.has_room_for(network, valves) }
+    if @may_also_shut(network, valves) { survey.may_also_shut(network, valves) }
   }
 
   boundary = survey.plan(network, pipe)

@@ -52,7 +52,9 @@ pub fn Board.finish(edit self, network: Network, id: Str) {
   claim @floods_no_trench(old self, network)
   claim @keeps_other_jobs_of(old self, id)
   claim succeeds == (old self).may_have_cut_pipe(id)
-  claim if succeeds { not @is_at_work(id) and @doubts_valves_of(old self, id) }
+  claim if succeeds {
+    not @is_at_work(id) and @may_have_turned_valves_of(old self, id)
+  }
 
   if not @job_at_work(id).was_cleared { fail Refusal.never_cleared }
   @end_work(network, id)
@@ -64,7 +66,9 @@ pub fn Board.postpone(edit self, network: Network, id: Str) {
   claim @floods_no_trench(old self, network)
   claim @keeps_other_jobs_of(old self, id)
   claim succeeds == ((old self).is_at_work(id) and not (old self).may_have_cut_pipe(id))
-  claim if succeeds { not @is_at_work(id) and @doubts_valves_of(old self, id) }
+  claim if succeeds {
+    not @is_at_work(id) and @may_have_turned_valves_of(old self, id)
+  }
 
   if @job_at_work(id).was_cleared { fail Refusal.was_cleared }
   @end_work(network, id)
@@ -76,22 +80,24 @@ fn Board.end_work(edit self, network: Network, id: Str) {
   claim if (old self).is_sound(network) { @is_sound(network) }
   claim @floods_no_trench(old self, network)
   claim @keeps_other_jobs_of(old self, id)
-  claim succeeds and not @is_at_work(id) and @doubts_valves_of(old self, id)
+  claim succeeds and not @is_at_work(id) and @may_have_turned_valves_of(old self, id)
 
-  @hold_for_trenches(network, id)
-  spec shared = self
-  prove @keeps_job_of(old self, id) and @keeps_other_jobs_of(old self, id) and @follows(old self)
+  @pass_on_to_trenches(network, id)
+  spec passed = self
+  prove @keeps_job_of(old self, id)
+    and @keeps_other_jobs_of(old self, id)
+    and @advances_no_job_since(old self)
   prove every valve: Text { @is_known_shut(valve) == (old self).is_known_shut(valve) }
   @release(id)
-  prove @doubts_valves_of(shared, id) and @leaves_shut_only_what_was(shared)
-  proof releasing_floods_nothing(old self, shared, self, network, id)
+  prove @may_have_turned_valves_of(passed, id) and @leaves_shut_only_what_was(passed)
+  proof releasing_floods_nothing(old self, passed, self, network, id)
 }
 
 // Once a valve has stuck, another job's cut pipe may be dry only because of valves that this job is
-// about to release. That job then holds them too.
-fn Board.hold_for_trenches(edit self, network: Network, id: Str) {
+// about to release. Those pass on to that job.
+fn Board.pass_on_to_trenches(edit self, network: Network, id: Str) {
   proved require @is_at_work(id)
-  claim @only_shares_valves_of(old self, id)
+  claim @only_passes_on_valves_of(old self, id)
   claim if (old self).is_sound(network) { @is_sound(network) } by {
     sharing_is_sound(self, old self, network, id)
   }
@@ -101,7 +107,7 @@ fn Board.hold_for_trenches(edit self, network: Network, id: Str) {
   (shut, freed) = (@known_shut(), @held_only_by(id))
   ids = @jobs.keys()
   for done, other_id in ids {
-    invariant @only_shares_valves_of(old self, id)
+    invariant @only_passes_on_valves_of(old self, id)
     invariant every earlier in ids[..done] {
       if earlier != id and @may_have_cut_pipe(earlier) {
         network.layout.stays_dry(shut, freed, @jobs[earlier].held, @jobs[earlier].pipe)
@@ -143,7 +149,7 @@ fn Board.release(edit self, id: Str) {
   }
 
   claim succeeds == (old self).is_at_work(id) and not @is_at_work(id)
-  claim if succeeds { @doubts_valves_of(old self, id) }
+  claim if succeeds { @may_have_turned_valves_of(old self, id) }
 
   job = @job_at_work(id)
   held = @held_only_by(id)
@@ -167,7 +173,7 @@ fn Board.release(edit self, id: Str) {
     @is_released(valve) == ((old self).is_released(valve) or (old self).is_held_only_by(id, valve))
   }
 
-  prove @doubts_valves_of(old self, id)
+  prove @may_have_turned_valves_of(old self, id)
   prove @keeps_turned_valves_of(old self)
   prove if (old self).digs_only_when_shut() and (old self).knows_what_was_touched() {
     @knows_what_was_touched()

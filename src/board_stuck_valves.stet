@@ -26,7 +26,7 @@ pub fn Board.report_stuck(edit self, network: Network, id: Str, valve: Str) -> F
   claim if (old self).has_yet_to_open(id, valve) { identical(@jobs, old @jobs) }
   claim if succeeds { (result is :postponed(_) | :recorded) == not @is_at_work(id) }
   claim if succeeds and (old self).is_at_work(id) {
-    not @is_untouched(id) and @doubts_valves_of(old self, id)
+    not @is_untouched(id) and @may_have_turned_valves_of(old self, id)
   }
 
   claim @keeps_other_jobs_of(old self, id)
@@ -68,7 +68,9 @@ fn Board.mark_touched(edit self, id: Str) {
     if (old self).is_sound(network) { @is_sound(network) }
   }
 
-  claim @has_same_marks_as(old self) and not @is_untouched(id) and @doubts_valves_of(old self, id)
+  claim @has_same_marks_as(old self)
+    and not @is_untouched(id)
+    and @may_have_turned_valves_of(old self, id)
   claim every valve: Text { @is_known_shut(valve) == (old self).is_known_shut(valve) }
   claim every other_id: Text {
     @is_at_work(other_id) == (old self).is_at_work(other_id)
@@ -94,7 +96,7 @@ fn Board.mark_stuck(edit self, valve: Str) {
       if (old self).is_sound(network) { @is_sound(network) }
     }
 
-    invariant @follows(old self) and identical(@stuck, old @stuck)
+    invariant @advances_no_job_since(old self) and identical(@stuck, old @stuck)
     invariant every other: Text {
       if (old self).is_at_work(other) { @keeps_job_of(old self, other) }
     }

@@ -175,7 +175,7 @@ spec fn Survey.is_of(self, board: Board, network: Network) -> Bool {
     }
 }
 
-spec fn Survey.has_room_for(self, network: Network, valves: Set<Text>) -> Bool {
+spec fn Survey.may_also_shut(self, network: Network, valves: Set<Text>) -> Bool {
   (every valve in valves { not @released.has(valve) }) and every shut: Set<Text> {
     if every valve in shut { @held.has(valve) or valves.has(valve) } {
       supply.is_harmless(network, @bypasses, shut)
