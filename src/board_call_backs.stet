@@ -121,6 +121,7 @@ pub fn Board.confirm_called_back(edit self, network: Network, id: Str, valve: St
   prove @only_passes_on_called_back(old self, id, valve)
   proof passing_on_loses_nothing(self, old self, id, valve)
   prove if (old self).is_sound(network) { @is_sound(network) } by {
-    passing_on_is_sound(self, old self, network, id, valve)
+    called_back_valve_leaves_its_job(self, old self, id, valve)
+    passing_on_is_sound(self, old self, network)
   }
 }

@@ -81,54 +81,34 @@ pub proof fn trying_halted_jobs_spoils_nothing(
 
 // Passing valves on
 
-proof fn sharing_is_sound(board: Board, earlier: Board, network: Network, id: Text) {
-  require board.only_passes_on_valves_of(earlier, id) and earlier.is_at_work(id)
-  require earlier.is_sound(network)
-  claim board.is_sound(network)
-
-  prove every valve: Text { board.holds(valve) == earlier.holds(valve) }
-  prove every valve: Text { board.is_released(valve) == earlier.is_released(valve) }
-
-  prove every other_id, job in board.jobs {
-    earlier.jobs.get(other_id) is some(was) and identical(job, Job { ..was, held: job.held })
+// What both ways of passing valves on have in common. A job that's reopening can only lose valves,
+// and one that's at work can only get more, none of which is still released.
+spec fn Board.passes_only_to_jobs_at_work(self, earlier: Board) -> Bool {
+  every id, job in @jobs {
+    earlier.jobs.get(id) is some(was)
+      and identical(job, Job { ..was, held: job.held })
+      and if job.stage is :reopening {
+        every valve in job.held { was.held.has(valve) }
+      } else {
+        (every valve in was.held { job.held.has(valve) })
+          and every valve in job.held { was.held.has(valve) or not @is_released(valve) }
+      }
   }
-
-  prove board.isolates_every_job(network)
-  prove board.digs_only_when_shut()
-  prove board.keeps_jobs_apart()
-  prove board.needs_nothing_to_reopen()
-  prove board.knows_what_was_touched()
 }
 
-proof fn passing_on_is_sound(
-  board: Board,
-  earlier: Board,
-  network: Network,
-  id: Text,
-  valve: Text,
-) {
-  require earlier.has_yet_to_open(id, valve) and not earlier.stuck.has(valve)
-  require board.only_passes_on_called_back(earlier, id, valve) and earlier.is_sound(network)
+proof fn passing_on_is_sound(board: Board, earlier: Board, network: Network) {
+  require earlier.is_sound(network) and board.passes_only_to_jobs_at_work(earlier)
+  require identical(board.stuck, earlier.stuck) and identical(board.bypasses, earlier.bypasses)
+  require board.holds_all_of(earlier) and board.keeps_turned_valves_of(earlier)
+  require every valve in board.left_shut {
+    earlier.left_shut.has(valve)
+      or (board.passed_on.has(valve)
+        and board.holds(valve)
+        and not board.is_released(valve)
+        and not board.stuck.has(valve))
+  }
+
   claim board.is_sound(network)
-
-  prove every job_id, was in earlier.jobs {
-    was.held.has(valve) == (job_id == id)
-      and not was.confirmed.has(valve)
-      and not was.boundary.has(valve)
-  }
-
-  prove every job_id, job in board.jobs {
-    earlier.jobs.get(job_id) is some(was) and identical(job, Job { ..was, held: job.held })
-  }
-
-  prove every _, job in board.jobs {
-    if job.held.has(valve) { job.stage is not :reopening }
-  }
-
-  prove every other: Text { board.holds(other) == earlier.holds(other) }
-  prove every other: Text {
-    if board.is_released(other) { earlier.is_released(other) and other != valve }
-  }
 
   prove board.isolates_every_job(network)
   prove board.digs_only_when_shut()
@@ -136,7 +116,19 @@ proof fn passing_on_is_sound(
   prove board.needs_nothing_to_reopen()
   prove board.holds_what_was_left_shut()
   prove board.spares_every_feed(network)
-  prove board.knows_what_was_touched() by { passing_on_loses_nothing(board, earlier, id, valve) }
+  prove board.knows_what_was_touched()
+}
+
+proof fn called_back_valve_leaves_its_job(board: Board, earlier: Board, id: Text, valve: Text) {
+  require earlier.keeps_jobs_apart() and earlier.has_yet_to_open(id, valve)
+  require board.only_passes_on_called_back(earlier, id, valve)
+  claim board.passes_only_to_jobs_at_work(earlier) and not board.is_released(valve)
+
+  // No other job held the valve, so only those that it passed on to hold it now.
+  prove every job_id, was in earlier.jobs { was.held.has(valve) == (job_id == id) }
+  prove every _, job in board.jobs {
+    if job.held.has(valve) { job.stage is not :reopening }
+  }
 }
 
 proof fn passing_on_loses_nothing(board: Board, earlier: Board, id: Text, valve: Text) {

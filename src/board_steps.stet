@@ -99,7 +99,7 @@ fn Board.pass_on_to_trenches(edit self, network: Network, id: Str) {
   proved require @is_at_work(id)
   claim @only_passes_on_valves_of(old self, id)
   claim if (old self).is_sound(network) { @is_sound(network) } by {
-    sharing_is_sound(self, old self, network, id)
+    passing_on_is_sound(self, old self, network)
   }
 
   claim @keeps_trenches_dry_without(old self, network, id)
