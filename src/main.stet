@@ -10,7 +10,8 @@ import server/saved_state
 import ./accounts { planner_role }
 import ./board { Board }
 import ./bypassing
-import ./claims
+import ./claiming
+import ./overview
 import ./planning
 import ./state { database, State }
 import ./steps
@@ -38,18 +39,19 @@ claim before State.record_outcome(_, id, outcome) {
 }
 
 // A claim never counts an ordered or failed bypass.
-claim never uses Board.with_ordered_and_failed_connected except [claims.show_plan]
+claim never uses Board.with_ordered_and_failed_connected except [claiming.show_plan]
 
 // This permission covers every account, so it's kept to the route that checks for itself.
 claim never uses members.allowed_by_app except [accounts.remove_planner]
 
 // Searching a long list is slow, and in a change it would hold up every other crew's steps.
-claim never uses Board.first_available except [claims.search_for_work]
+claim never uses Board.first_available except [claiming.search_for_work]
 
 fn add_routes(edit router: http.Router<Text>) {
   accounts.add_routes(edit router)
   planning.add_routes(edit router)
-  claims.add_routes(edit router)
+  claiming.add_routes(edit router)
+  overview.add_routes(edit router)
   steps.add_routes(edit router)
   bypassing.add_routes(edit router)
   router.health("/healthz", () => true)

@@ -1,21 +1,17 @@
-// The routes by which crews ask for work, and see what's under way.
+// The routes by which crews look at a plan, and claim a section.
 import error
 import json { Json }
 import server/http { Request, Response, SignedIn }
 import server/saved_state { Tx }
 import server/verbs { Verbs }
 import ./drawing { Name }
-import ./refusals { Explanation }
+import ./refusals
 import ./state { database, JobRecord, State }
-import ./views { JobView, OutageView }
+import ./views
 
 pub fn add_routes(edit router: http.Router<Text>) {
   router.read("GET /plan", show_plan)
   router.write("POST /jobs", claim_job)
-  router.read("GET /jobs", list_jobs)
-  router.read("GET /jobs/:id", show_job)
-  router.read("GET /history", list_history)
-  router.read("GET /outage", show_outage)
 }
 
 fn listed_pipe(state: State, section: Str) -> Size {
@@ -101,33 +97,4 @@ inline fn grant(edit state: State, edit tx: Tx, section: Str) -> Response {
     tx.mark_response_secret()
     http.json_of(201, views.job(state, id))
   })
-}
-
-data JobsView is Json { jobs: List<JobView> }
-
-fn list_jobs(_: SignedIn<Text>, request: Request) -> JobsView {
-  database.read(request, state => {
-    JobsView { jobs: views.jobs_in_brief(state, state.board.jobs.keys().sorted()) }
-  })
-}
-
-type PageSize = Int where 1 <= it <= 200
-data WantedPage is http.Query { from: Text = "", limit: PageSize = 50 }
-data HistoryView is Json { jobs: List<JobView>, next: Text? }
-
-// Every job, whether or not it has ended, with the newest first.
-fn list_history(_: SignedIn<Text>, request: Request, wanted: WantedPage) -> HistoryView {
-  database.read(request, state => {
-    rows = state.records.all().reversed()
-    page = rows.page(wanted.from, wanted.limit, (id, _) => Text(id))
-    HistoryView { jobs: views.jobs_in_brief(state, page.items), next: page.next }
-  })
-}
-
-fn show_job(_: SignedIn<Text>, request: Request, id: Str) -> JobView {
-  database.read(request, state => views.job(state, id))
-}
-
-fn show_outage(_: SignedIn<Text>, request: Request) -> OutageView {
-  database.read(request, state => views.outage(state))
 }
