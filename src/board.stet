@@ -99,6 +99,7 @@ pub table Refusal    | message: Str {
   never_cleared      | "this job was never cleared to dig, so it can only be postponed"
   was_cleared        | "the pipe may be cut, so this job can only be finished"
   cannot_cancel      | "the work on this job is over, or one of its valves may have been turned"
+  not_claimant       | "only whoever claimed a job can cancel it"
   not_released       | "that valve isn't one that this job has yet to open"
   not_stuck          | "that valve hasn't been reported stuck"
   feeds_bypass       | "the section feeds a connected bypass"

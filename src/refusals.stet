@@ -45,12 +45,17 @@ pub fn explain(obstacle: Obstacle) -> Explanation {
   }
 }
 
+// Both reasons for refusing a cancellation have the same code, and differ in their messages.
+fn code_of(refusal: Refusal) -> Text {
+  if refusal is :not_claimant { Refusal.cannot_cancel.name } else { refusal.name }
+}
+
 // Runs the body of a change, and answers 409 if the board refuses. The change then saves nothing.
 pub inline fn answering(body: fn() -> Response fails Obstacle | Refusal | error.Error) -> Response {
   body() catch e {
     explanation = match e {
       Obstacle(obstacle) => explain(obstacle)
-      Refusal(refusal) => Explanation { error: refusal.name, message: refusal.message }
+      Refusal(refusal) => Explanation { error: code_of(refusal), message: refusal.message }
       error.Error(other) => fail other
     }
 

@@ -5,7 +5,7 @@ import server/http { Request, Response, SignedIn }
 import server/saved_state { Tx }
 import server/verbs { Verbs }
 import ./accounts { planner_role }
-import ./board { Board }
+import ./board { Board, Refusal }
 import ./drawing { Name }
 import ./refusals { Explanation }
 import ./state { database, State }
@@ -21,11 +21,19 @@ pub fn add_routes(edit router: http.Router<Text>) {
   router.write("POST /jobs/:id/open", confirm_open)
 }
 
-// Every step on a job begins here. A planner may act for any crew, such as one that has left.
-fn begin_step(state: State, edit tx: Tx, id: Str) {
+// Who may take a step. A planner may act for a crew, such as one that has left, but can't cancel
+// for it, since only the crew knows what it has turned.
+type Taker = crew_or_planner | crew_alone
+
+// Every step on a job begins here.
+fn begin_step(state: State, edit tx: Tx, id: Str, taker: Taker = :crew_or_planner) {
   record = error.found(state.records.get(id))
-  if record.crew_id != tx.user_id and tx.role < planner_role {
-    fail error.forbidden("this is another crew's job", code: "not_your_job")
+  if record.crew_id != tx.user_id {
+    if tx.role < planner_role {
+      fail error.forbidden("this is another crew's job", code: "not_your_job")
+    }
+
+    if taker is :crew_alone { fail Refusal.not_claimant }
   }
 
   // A clearance or a list of valves goes out of date, so a repeated request mustn't get it again.
@@ -125,13 +133,7 @@ fn cancel(caller: SignedIn<Text>, request: Request, id: Str) -> Response {
   claim before Board.cancel(_, job) { job == id }
 
   database.write(request, caller, (state, tx) => refusals.answering(() => {
-    begin_step(state, edit tx, id)
-
-    // Only the crew knows what it has turned, so here a planner can't speak for it.
-    if state.records.get(id)?.crew_id != tx.user_id {
-      fail error.conflict("only whoever claimed a job can cancel it", code: "cannot_cancel")
-    }
-
+    begin_step(state, edit tx, id, :crew_alone)
     state.board.cancel(id)
     state.record_outcome(id, :cancelled)
     state.board.widen_halted(state.network.value)
