@@ -67,7 +67,7 @@ fn connect(caller: SignedIn<Text>, request: Request, id: Str) -> Response {
   database.write(request, caller, (state, tx) => refusals.answering(() => {
     begin_step(state, edit tx, id)
     state.board.connect_bypass(state.network.value, id)
-    state.board.widen_halted(state.network.value)
+    state.try_halted_jobs()  // The building may no longer be in a plan's way.
     http.json_of(200, view(state, id))
   }))
 }

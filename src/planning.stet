@@ -36,7 +36,7 @@ fn set_network(planner: Staff<Text>, request: Request, drawing: Drawing) -> Resp
     state.board.check_new_network(state.network.value, network.value)
     state.drawing = Frozen.of(drawing)
     state.network = network
-    state.board.widen_halted(state.network.value)
+    state.try_halted_jobs()  // The new buildings or limit may allow more.
     http.empty(204)
   }))
 }
@@ -88,7 +88,7 @@ fn record_repair(planner: Staff<Text>, request: Request, repair: Repair) -> Resp
 
   database.write(request, planner, (state, _) => refusals.answering(() => {
     state.board.mark_repaired(repair.valve)
-    state.board.widen_halted(state.network.value)
+    state.try_halted_jobs()  // A plan may use the valve again.
     http.empty(204)
   }))
 }

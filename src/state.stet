@@ -40,6 +40,11 @@ pub fn State.record_outcome(edit self, id: Str, outcome: Outcome) {
   @records.put(id, record)
 }
 
+// Rule 9. Every change that may make room for a halted job ends with this, so that no new claim can
+// take the room first. A route that leaves it out fails the proof of `gives_room_to_halted_jobs`.
+// The other changes skip it, since it searches the network for each halted job.
+pub fn State.try_halted_jobs(edit self) { @board.widen_halted(@network.value) }
+
 pub const database = saved_state.Database<State>.new()
 
 pub State is saved_state.Stored {

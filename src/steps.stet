@@ -53,7 +53,7 @@ fn confirm_shut(caller: SignedIn<Text>, request: Request, id: Str, body: OfValve
     begin_step(state, edit tx, id)
     if state.board.is_reopening(id) {
       state.board.confirm_called_back(state.network.value, id, body.valve)
-      state.board.widen_halted(state.network.value)
+      state.try_halted_jobs()  // The valve is no longer released, so a plan may use it.
     } else {
       state.board.confirm_shut(id, body.valve)
     }
@@ -75,7 +75,7 @@ fn report_stuck(caller: SignedIn<Text>, request: Request, id: Str, body: OfValve
 
     // A plan goes around a stuck valve, and may then be clear of what was in its way.
     spec untried = state.board
-    state.board.widen_halted(state.network.value)
+    state.try_halted_jobs()
     proof board.trying_halted_jobs_spoils_nothing(
       earlier, untried, state.board, state.network.value,
     )
@@ -136,7 +136,7 @@ fn cancel(caller: SignedIn<Text>, request: Request, id: Str) -> Response {
     begin_step(state, edit tx, id, :crew_alone)
     state.board.cancel(id)
     state.record_outcome(id, :cancelled)
-    state.board.widen_halted(state.network.value)
+    state.try_halted_jobs()  // The job's valves no longer count as shut.
     http.json_of(200, views.job(state, id))
   }))
 }
@@ -147,7 +147,7 @@ fn confirm_open(caller: SignedIn<Text>, request: Request, id: Str, body: OfValve
   database.write(request, caller, (state, tx) => refusals.answering(() => {
     begin_step(state, edit tx, id)
     state.board.confirm_open(id, body.valve)
-    state.board.widen_halted(state.network.value)
+    state.try_halted_jobs()  // The valve is now neither shut nor released.
     http.json_of(200, views.job(state, id))
   }))
 }
