@@ -67,7 +67,14 @@ pub type JobView {
 
 pub JobView is Json
 
-// Finding the called-back valves takes a search, which a list of jobs only makes once.
+// The called-back valves, as far as these jobs' views need them. Finding them takes a search, and
+// only a reopening job shows any, so without such a job there's no search and the set is empty.
+fn called_back_for(state: State, ids: [Text]) -> Set<Text> {
+  if not ids.any(id => state.board.is_reopening(id)) { return Set() }
+  state.board.called_back_valves(state.network.value)
+}
+
+// It's given the called-back valves, so that a list of jobs only searches for them once.
 fn job_in_brief(state: State, called_back: Set<Text>, id: Str) -> JobView {
   proved require every valve: Text {
     if state.board.is_reopening(id) {
@@ -125,7 +132,7 @@ pub fn jobs_in_brief(state: State, ids: [Text]) -> List<JobView> {
     every view in result { view.is_safe_to_follow(state) }
   }
 
-  called_back = state.board.called_back_valves(state.network.value)
+  called_back = called_back_for(state, ids)
   ids.map(id => job_in_brief(state, called_back, id))
 }
 
@@ -133,13 +140,7 @@ pub fn job(state: State, id: Str) -> JobView {
   claim if succeeds { result.shows(state, id) }
   claim if succeeds and state.is_sound() { result.is_safe_to_follow(state) }
 
-  called_back = if state.board.is_reopening(id) {
-    state.board.called_back_valves(state.network.value)
-  } else {
-    Set()
-  }
-
-  var view = job_in_brief(state, called_back, id)
+  var view = job_in_brief(state, called_back_for(state, [Text(id)]), id)
   if state.board.jobs.get(id) is some(active) {
     others = state.board.held_by((other_id, _) => other_id != id)
     losses = supply.losses(state.network.value, state.board.bypasses, active.held, others)
