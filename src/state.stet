@@ -53,32 +53,31 @@ pub State is saved_state.Stored {
   // These are proved for every route, including any that's added later.
   fn rules(before: State, after: State, edit tx: Tx) {
     if not tx.skips_proof {
+      // The state as a whole, and the supply.
       proved require if before.is_sound() { after.is_sound() }
       proved require harms_only_by_a_failure(before, after)
-      proved require every valve: Text {
-        if before.board.holds(valve) {
-          after.board.holds(valve)
-            or before.board.is_released(valve)
-            or not before.board.may_be_turned(valve)
-        }
-      }
-
-      proved require keeps_its_records(before, after, tx)
       proved require is_redrawn_only_by_a_planner(before, after, tx)
-      proved require shuts_only_by_confirming(before, after, tx)
+      proved require moves_bypasses_in_order(before, after, tx)
+
+      // Jobs.
+      proved require keeps_its_records(before, after, tx)
       proved require digs_only_by_asking(before, after, tx)
-      proved require releases_only_its_own_jobs(before, after, tx)
-      proved require releases_cut_pipes_only_by_finishing(before, after, tx)
-      proved require if before.is_sound() { opens_only_by_confirming(before, after, tx) }
       proved require if before.is_sound() { cancels_only_untouched_jobs(before, after, tx) }
       proved require if before.is_sound() { remembers_what_was_touched(before, after) }
-      proved require unsticks_only_by_repairing(before, after, tx)
-      proved require moves_bypasses_in_order(before, after, tx)
       proved require if before.is_sound() { gives_room_to_halted_jobs(before, after) }
+
+      // Valves.
+      proved require shuts_only_by_confirming(before, after, tx)
       proved require leaves_shut_only_what_is_confirmed(before, after, tx)
+      proved require releases_only_its_own_jobs(before, after, tx)
+      proved require releases_cut_pipes_only_by_finishing(before, after, tx)
       proved require if before.is_sound() {
         after.board.floods_no_trench(before.board, before.network.value)
       }
+
+      proved require forgets_no_turned_valve(before, after)
+      proved require if before.is_sound() { opens_only_by_confirming(before, after, tx) }
+      proved require unsticks_only_by_repairing(before, after, tx)
     }
   }
 }

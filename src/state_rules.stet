@@ -157,6 +157,18 @@ spec fn releases_cut_pipes_only_by_finishing(before: State, after: State, tx: Tx
   }
 }
 
+// Rule 5. A valve that may have been turned stays held until it has been released. The next rule
+// says more, but only of a sound state. This one holds whatever data the server was started on.
+spec fn forgets_no_turned_valve(before: State, after: State) -> Bool {
+  every valve: Text {
+    if before.board.holds(valve) {
+      after.board.holds(valve)
+        or before.board.is_released(valve)
+        or not before.board.may_be_turned(valve)
+    }
+  }
+}
+
 // Rule 5. A valve counts as shut until the crew that was told to open it says that it has, or
 // until the last job that holds it is cancelled by its own crew and nobody may have turned it.
 spec fn opens_only_by_confirming(before: State, after: State, tx: Tx) -> Bool {
