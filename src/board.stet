@@ -1,5 +1,8 @@
 // The active jobs, the valves that they hold, and the bypasses. Only this module can change them,
 // and each of its steps is proved to keep the rules in board_rules.stet.
+//
+// The parts on the first line below are the steps. Those on the second are for the prover, and
+// board_rules.stet is the one to read first.
 part board_bypasses, board_call_backs, board_plans, board_steps, board_stuck_valves
 part board_changes, board_lemmas, board_rules, board_terms
 
