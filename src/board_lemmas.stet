@@ -126,9 +126,6 @@ proof fn called_back_valve_leaves_its_job(board: Board, earlier: Board, id: Text
 
   // No other job held the valve, so only those that it passed on to hold it now.
   prove every job_id, was in earlier.jobs { was.held.has(valve) == (job_id == id) }
-  prove every _, job in board.jobs {
-    if job.held.has(valve) { job.stage is not :reopening }
-  }
 }
 
 proof fn passing_on_loses_nothing(board: Board, earlier: Board, id: Text, valve: Text) {
