@@ -344,7 +344,7 @@ released while a `reopening` job holds it.
 halted jobs, so it can still widen one of those.
 
 - A new job gets the nearest valves that aren't stuck. The board grants it whenever those isolate the
-  pipe, are harmless and aren't being opened, the pipe is free and feeds no connected bypass, and the
+  pipe, are harmless and aren't released, the pipe is free and feeds no connected bypass, and the
   limits on jobs and valves allow.
 - Confirming, reporting a stuck valve, digging, finishing, postponing, opening and repairing are
   accepted whenever the job or the valve is ready for them.

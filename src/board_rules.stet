@@ -40,7 +40,7 @@ spec fn Board.digs_only_when_shut(self) -> Bool {
   }
 }
 
-// Rules 4 and 6. No other job holds a valve that's being opened, or has the same pipe.
+// Rules 4 and 6. No other job holds a valve that's released, or has the same pipe.
 spec fn Board.keeps_jobs_apart(self) -> Bool {
   every id, job in @jobs {
     every other_id, other in @jobs {

@@ -33,7 +33,7 @@ pub fn Board.report_stuck(edit self, network: Network, id: Str, valve: Str) -> F
   claim if @is_at_work(id) { @keeps_job_of(old self, id) }
   claim @floods_no_trench(old self, network)
 
-  // No job relies on a valve that's being opened.
+  // No job relies on a valve that's released.
   if @has_yet_to_open(id, valve) {
     @stuck.add(valve)
     return :recorded

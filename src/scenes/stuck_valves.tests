@@ -187,7 +187,7 @@ test "a valve isn't released while it's what keeps the water from another job's 
     shut_and_dig(ann, mews, "mews-E mews-F")
     shut_and_dig(bo, lane, "lane-B lane-D")
 
-    // Ann's wider plan needs alley-E, which she can't have while it's being opened.
+    // Ann's wider plan needs alley-E, which she can't have while it's released.
     if result == "halted" {
       expect bo.post("{job_on(bo, "alley")}/postpone", "").status() == 200
     }
